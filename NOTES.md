@@ -1,0 +1,64 @@
+# Notes
+
+## Open questions
+The brief is silent on these. Each says what the app does for now.
+
+- **Should a session that's logged late change a charge that has been made?** It doesn't. It counts
+  toward the pieces that haven't been charged for, and the charge lists it as logged too late. A
+  keeper can cancel the charge and record it again, which takes the session in.
+- **Should canceling a charge thaw its sessions?** It doesn't, since the brief says that a session is
+  frozen once it has been used. So a wrong session that has been charged for can't be corrected.
+- **Who pays for a piece that nobody played?** Nobody is charged, so whoever bought the new one does.
+- **Who is the money owed to?** To whoever bought the replacement, who needn't be the keeper. The app
+  keeps track of who has paid, and moves no money.
+
+## Rules that must always hold
+
+### Who may see and do what
+- A **stranger** sees nothing, and can't join without a keeper's invitation.
+- A **drummer** sees the kit, everyone's sessions, and every charge and payment. They log their own
+  sessions, report breaks, and mark what's owed to them as paid.
+- A **keeper** is a drummer who also looks after the kit, records replacements, cancels charges, and
+  invites and disables people. Only keepers see email addresses.
+- Nobody else can read the note on my session, not even a keeper.
+
+### Sessions
+- Only I can log, edit or delete my sessions. A keeper can't.
+- Once a session has been used in a charge, nobody can edit or delete it.
+- I can't log a session that hasn't ended, or two that overlap.
+
+### Charges
+- Only the time that I played between a piece's installation and its replacement counts toward it.
+- I pay nothing toward a piece for a session in which I swapped it for my own.
+- My share is the price times my part of the hours, to within a cent, and the shares add up to the
+  price exactly.
+- Reporting a break never changes what anyone pays.
+- Nobody is charged twice for the same time on the same piece.
+- Only a keeper can change the kit or make a charge.
+- A charge is never edited or erased. A keeper can cancel it, and it stays on the record.
+
+### Payments
+- I can't mark my own debt as paid, even if I'm a keeper. The person who is owed can, and so can a
+  keeper who isn't the debtor.
+- A charge can't be canceled while any of it is marked as paid.
+
+## Other rules
+- Time is counted in whole minutes, and shown in the device's time zone.
+- A session is from 5 minutes to 12 hours long. Two drummers' sessions may overlap, as in a lesson.
+- A session that runs across a replacement is divided at that minute, between the old piece and the
+  new one.
+- A swap is for a spot on the kit, such as the crash, and covers whichever piece was there.
+- Cents that don't divide go to the shares that lost most by rounding, and in a tie to whoever played
+  the piece first.
+- What's building up is what I'd pay if every piece broke now. It goes by the price that a keeper
+  expects, which after a replacement is the price just paid.
+- A piece that's reported broken goes on counting until it's replaced. It has one report at a time,
+  which its reporter or a keeper can withdraw.
+- A replacement can be dated in the past, but not before the old piece went on, or in the future.
+- Only a spot's latest charge can be canceled. That puts the old piece back, without its report.
+- A piece's installation time can be corrected only if it didn't replace another.
+- Taking a piece off the kit charges nobody, and is final. Its earlier charges stand, and can no
+  longer be canceled.
+- Someone who is disabled keeps their hours, and is still charged for them.
+- No two people, and no two spots on the kit, have the same name.
+- The currency can't be changed once there has been a charge.
