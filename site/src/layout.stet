@@ -24,7 +24,7 @@ pub view Doorway(children: view()) in Layout { <main class="flow narrow">childre
 
 // Goes around the screens that need an account.
 pub view Shell(children: view()) in Layout {
-  live name = await Server.account.my_name()
+  live me = await Server.account.me()
   live section = router.segments().first() else "kit"
 
   task live { await Server.follow_changes() }
@@ -33,12 +33,17 @@ pub view Shell(children: view()) in Layout {
     <header>
       <a class="brand" href="/"><Icon name={icons.drum}/>"Who Wore Out the Cymbal"</a>
       <nav>
-        <a href="/" aria-current={if @section == "kit" { "page" }}>
-          <Icon name={icons.drum}/>"Kit"
-        </a>
+        <SectionLink to="/" is_open={@section == "kit"}><Icon name={icons.drum}/>"Kit"</SectionLink>
+        if @me.is_keeper {
+          <SectionLink to="/people" is_open={@section == "people"}>
+            <Icon name={icons.users}/>"People"
+          </SectionLink>
+        }
       </nav>
       <div class="row">
-        <a class="account-link" href="/account" aria-label="Your account"><Avatar name={@name}/></a>
+        <a class="account-link" href="/account" aria-label="Your account">
+          <Avatar name={@me.name}/>
+        </a>
         <button class="ghost icon" aria-label="Sign out" on.click={Server.sign_out("/")}>
           <Icon name={icons.log_out}/>
         </button>
@@ -48,6 +53,12 @@ pub view Shell(children: view()) in Layout {
   </div>
   <dialog.ConfirmDialog/>
   <toasts.ToastList/>
+}
+
+view SectionLink(to: Href, is_open: Bool, children: view()) {
+  <a href={to} aria-current={if is_open { "page" }}>
+    children()
+  </a>
 }
 
 // An input and its label. If what's typed is refused, Stet puts the reason after the label, inside
