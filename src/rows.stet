@@ -1,18 +1,23 @@
 // The rows that the server saves. The page never gets these, but records that are made from them.
 import unicode
 import server/store
-import ../share/gear { Model, SpotName }
+import ../share/gear { Model, Place, SpotName }
 import ../share/minutes { Minute }
 import ../share/money { Price }
 
 // One drumhead, cymbal or other part. `price` is what the next one is expected to cost.
 pub data Piece { model: Model, price: Price, installed: Minute }
 
-// A job on the kit, such as the crash, and the piece that's doing it now.
-pub data Spot { name: SpotName, piece: Piece }
+// A job on the kit, such as the crash, and the piece that's doing it now. A spot that's taken off
+// the kit is kept, since sessions and charges name it.
+pub data Spot { name: SpotName, place: Place, piece: Piece, is_retired: Bool = false }
 
-pub data SpotIndexes { name: store.Index<Text> }
+pub data SpotIndexes { name: store.Index<Text>, place: store.Index<Text> }
 
 pub SpotIndexes is store.Indexes<Text, Spot> {
-  fn add_keys(edit self, _id: Text, spot: Spot) { @name.add_unique(unicode.name_key(spot.name)) }
+  fn add_keys(edit self, _id: Text, spot: Spot) {
+    if spot.is_retired { return }
+    @name.add_unique(unicode.name_key(spot.name))
+    if spot.place is not :elsewhere { @place.add_unique(spot.place.name) }
+  }
 }

@@ -2,7 +2,11 @@
 // would notice if a rule were weakened or removed. The same works for a rule that you add.
 import ./rows { Piece }
 
-const crash = Spot { name: "Crash", piece: Piece { model: "", price: 200, installed: 0 } }
+const crash = Spot {
+  name: "Crash",
+  place: :left_crash,
+  piece: Piece { model: "", price: 200, installed: 0 },
+}
 
 // Returns whether the rules let `user_id` make this edit, starting from a State in which the kit
 // has a crash.

@@ -1,0 +1,73 @@
+// How keepers set up the kit, and keep its description right.
+import calls { Edit, Seen }
+import unicode
+import server/backend { Staff, Tx }
+import ../share/gear { Place, SpotName }
+import ../share/money { Price }
+import ./access
+import ./entered
+import ./kit { Details, details_of }
+import ./rows { Piece, Spot }
+import ./state { State }
+
+export mutation add(_: Staff, edit db: State, edit tx: Tx, details: Details) -> Text {
+  id = tx.new_id()
+  save(edit db, id, details, tx.now)
+  id
+}
+
+export mutation update(
+  _: Staff,
+  edit db: State,
+  edit tx: Tx,
+  id: Text,
+  change: Edit<Details>,
+) -> Details {
+  details = change.over(details_of(access.spot(db, id)))
+  save(edit db, id, details, tx.now)
+  details_of(access.spot(db, id))
+}
+
+fn save(edit db: State, id: Str, details: Details, now: Moment) {
+  Details { name, place, model, price, .. } = details
+  installed = entered.past_minute(details.installed, now, "installed")
+  if db.spots.find(it => it.name, unicode.name_key(name)) is some((other_id, _))
+      and other_id != id {
+    fail calls.invalid("The kit already has a piece with that name.", field: "name")
+  }
+
+  if db.spots.find(it => it.place, place.name) is some((other_id, other)) and other_id != id {
+    fail calls.invalid("{other.name} is already there in the drawing.", field: "place")
+  }
+
+  db.spots.put(id, Spot { name, place, piece: Piece { model, price, installed } })
+}
+
+// For a piece that goes without being replaced, as when it's sold or was added by mistake.
+export mutation retire(_: Staff, edit db: State, id: Text, seen: Seen<Details>) {
+  spot = access.spot(db, id)
+  seen.check_unchanged(details_of(spot))
+  db.spots.put(id, Spot { ..spot, is_retired: true })
+}
+
+data StandardPiece { name: SpotName, place: Place, price: Price }
+
+const standard_kit: List<StandardPiece> = [
+  StandardPiece { name: "Hi-hats", place: :hi_hats, price: 300 },
+  StandardPiece { name: "Crash", place: :left_crash, price: 240 },
+  StandardPiece { name: "Ride", place: :ride, price: 320 },
+  StandardPiece { name: "Snare head", place: :snare, price: 22 },
+  StandardPiece { name: "High tom head", place: :high_tom, price: 18 },
+  StandardPiece { name: "Mid tom head", place: :mid_tom, price: 20 },
+  StandardPiece { name: "Floor tom head", place: :floor_tom, price: 25 },
+  StandardPiece { name: "Kick head", place: :kick, price: 55 },
+]
+
+// Gives a new room five drums and their cymbals, at typical prices that the keeper can correct.
+export mutation add_standard_kit(_: Staff, edit db: State, edit tx: Tx) {
+  if not access.spots(db).is_empty() { fail calls.invalid("The kit has already been set up.") }
+  for piece in standard_kit {
+    StandardPiece { name, place, price } = piece
+    save(edit db, tx.new_id(), Details { name, place, model: "", price, installed: tx.now }, tx.now)
+  }
+}

@@ -1,0 +1,78 @@
+import server/scenarios { TestClient }
+import ./account { joined, signed_in }
+import ./helpers { add_piece, march, piece_details }
+import ./main { play }
+
+with scenarios
+
+fn names_on_kit(drummer: TestClient) -> List<Text> {
+  drummer.send(Server.kit.overview()).map(piece => Text(piece.details.name))
+}
+
+test "the standard kit is added once, in the order of the drawing" {
+  play(() => {
+    keeper = signed_in("admin")
+    keeper.send(Server.upkeep.add_standard_kit())
+    expect keeper.send(Server.upkeep.add_standard_kit()) fails e
+      and e.message == "The kit has already been set up."
+    expect names_on_kit(keeper).join(", ")
+      == "Hi-hats, Crash, Ride, Snare head, High tom head, Mid tom head, Floor tom head, Kick head"
+  })
+}
+
+test "two pieces can't share a name or a place, until one is taken off" {
+  play(() => {
+    keeper = signed_in("admin")
+    crash = Details { ..piece_details("Crash", 240), place: :left_crash }
+    id = keeper.send(Server.upkeep.add(crash))
+    expect keeper.send(Server.upkeep.add(piece_details("crash ", 10))) fails e
+      and e.message == "The kit already has a piece with that name."
+    expect keeper.send(Server.upkeep.add(Details { ..crash, name: "Gong" })) fails e
+      and e.message == "Crash is already there in the drawing."
+
+    keeper.send(Server.upkeep.retire(id, Seen.of(crash)))
+    _ = keeper.send(Server.upkeep.add(crash))
+    _ = (add_piece("Pedal", 90), add_piece("Throne", 70))
+    expect names_on_kit(keeper) == ["Crash", "Pedal", "Throne"]
+  })
+}
+
+test "a piece can't have been installed in the future, or before 1970" {
+  play(() => {
+    for (installed, reason) in [
+      (march(2, 9), "in the future"),
+      (Moment.epoch() - 1m, "too long ago"),
+    ] {
+      adding = Server.upkeep.add(Details { ..piece_details("Crash", 240), installed })
+      expect signed_in("admin").send(adding) fails e and e.message.contains(reason)
+    }
+  })
+}
+
+test "a keeper's old screen can't undo a newer edit, or bring back a piece" {
+  play(() => {
+    (keeper, id, crash) = (signed_in("admin"), add_piece("Crash", 240), piece_details("Crash", 240))
+    dearer = keeper.send(Server.upkeep.update(id, Edit.of(crash, Details { ..crash, price: 260 })))
+    expect dearer.price == 260
+    expect keeper.send(Server.upkeep.update(id, Edit.of(crash, Details {
+      ..crash,
+      model: "K",
+    }))) fails _
+
+    expect keeper.send(Server.upkeep.retire(id, Seen.of(crash))) fails _
+
+    keeper.send(Server.upkeep.retire(id, Seen.of(dearer)))
+    expect keeper.send(Server.upkeep.update(id, Edit.of(dearer, crash))) fails e
+      and e.message == "That piece has been taken off the kit."
+  })
+}
+
+test "a drummer can't change the kit" {
+  play(() => {
+    (ann, id, crash) = (joined("ann"), add_piece("Crash", 240), piece_details("Crash", 240))
+    expect ann.send(Server.upkeep.add(piece_details("Ride", 1))) fails e and e.kind is :forbidden
+    expect ann.send(Server.upkeep.update(id, Edit.of(crash, crash))) fails e
+      and e.kind is :forbidden
+    expect ann.send(Server.upkeep.retire(id, Seen.of(crash))) fails e and e.kind is :forbidden
+  })
+}
