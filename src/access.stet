@@ -1,7 +1,11 @@
-// Who may see and do what. Everyone who is signed in was invited, and may see the whole kit. An
-// export that takes `Staff` is for keepers, and every other test of who is asking is here.
+// Who may see and do what. Everyone who is signed in was invited, and may see the whole kit and
+// what has been played on it. An export that takes `Staff` is for keepers, and every other test of
+// who is asking is here.
 import calls
-import ./rows { Spot }
+import server/backend { User }
+import server/private_rows { Private }
+import ../share/playing { Note }
+import ./rows { Session, Spot }
 import ./state { State }
 
 // ## The kit
@@ -21,4 +25,41 @@ pub fn spots(db: State) -> List<(Text, Spot)> {
     .to_list()
     .filter(((_, spot)) => not spot.is_retired)
     .sorted_by(((_, spot)) => Int(spot.place))
+}
+
+// ## Sessions
+
+pub fn session(db: State, id: Str) -> Session {
+  db.sessions.get(id) else fail calls.not_found("That session has been deleted.")
+}
+
+// Returns why the user can't edit or delete this session, or none if they can. The screens ask this
+// too, so they offer only what the server would allow.
+pub fn session_refusal(user_id: Str, saved: Session) -> Str? {
+  if saved.drummer_id != user_id {
+    return "Only the drummer who logged a session can change it."
+  }
+
+  none
+}
+
+pub fn session_to_change(db: State, user_id: Str, id: Str) -> Session {
+  saved = session(db, id)
+  if session_refusal(user_id, saved) is some(reason) { fail calls.forbidden(reason) }
+  saved
+}
+
+// Someone else's note reads as blank.
+pub fn note(db: State, user: User, session_id: Str) -> Note {
+  stored = db.notes.get(session_id) else return ""
+  own(user, stored) else ""
+}
+
+// Returns none if the row is someone else's.
+pub fn own<T>(user: User, stored: Private<T>) -> read T? {
+  from stored
+
+  claim if result is not none { stored.owner == user.id }
+
+  stored.read(private_rows.read_as(user.id))
 }

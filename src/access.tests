@@ -2,8 +2,10 @@ import server/access_test { Customer }
 import server/scenarios { anonymous }
 import server/two_worlds
 import ./account { joined, signed_in }
+import ./helpers { february }
 import ./main { play }
 import ./people { invited }
+import ./sessions { Entry }
 
 // This fails if a user can see or change what's another's, or use what's only for staff. It finds
 // each export by itself, so keep it when you replace the example. If the app is meant to share
@@ -14,6 +16,7 @@ test "each route keeps users apart" with scenarios {
     :shared("/_calls/account/join"),
     :shared("/_calls/reset/*"),
     :shared("/_calls/kit/overview"),
+    :shared("/_calls/history/*"),
   ])
 }
 
@@ -29,6 +32,19 @@ test "only a keeper can tell what a drummer's email address is" with scenarios {
       outsiders: [bo, anonymous()],
       () => admin.post_call(Server.people.invite("Ann", "ann@example.com", :drummer)),
       () => admin.post_call(Server.people.invite("Ann", "amy@example.com", :drummer)),
+    )
+  })
+}
+
+test "nobody else can tell what a drummer's note says" with scenarios {
+  set_time_limit(5m)
+  two_worlds.run(play, worlds => {
+    (ann, entry) = (joined("ann"), Entry { start: february(2, 18), minutes: 60 })
+    _ = worlds.secretly_either(
+      owner: ann,
+      outsiders: [joined("bo"), signed_in("admin"), anonymous()],
+      () => ann.post_call(Server.sessions.log(Entry { ..entry, note: "Flams" })),
+      () => ann.post_call(Server.sessions.log(Entry { ..entry, note: "Audition" })),
     )
   })
 }

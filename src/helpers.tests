@@ -1,10 +1,13 @@
 // What the scenes share. A scene starts on 2027-03-01, just after 09:00 UTC, so they fill in what
 // was played in February.
 import time
+import server/scenarios { TestClient }
 import ../share/gear { SpotName }
 import ../share/money { Price }
+import ../share/playing { Length }
 import ./account { signed_in }
 import ./kit { Details }
+import ./sessions { Entry }
 import ./upkeep
 
 pub fn february(day: Int, hour: Int) -> Moment {
@@ -21,4 +24,14 @@ pub fn piece_details(name: SpotName, price: Price) -> Details {
 // Has the keeper add such a piece, and returns its spot's id.
 pub fn add_piece(name: SpotName, price: Price) -> Text {
   signed_in("admin").send(Server.upkeep.add(piece_details(name, price)))
+}
+
+// Returns the session's id.
+pub fn log_session(
+  drummer: TestClient,
+  start: Moment,
+  minutes: Length,
+  swapped: List<Text> = [],
+) -> Text {
+  drummer.send(Server.sessions.log(Entry { start, minutes, swapped }))
 }

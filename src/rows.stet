@@ -4,6 +4,7 @@ import server/store
 import ../share/gear { Model, Place, SpotName }
 import ../share/minutes { Minute }
 import ../share/money { Price }
+import ../share/playing { Length }
 
 // One drumhead, cymbal or other part. `price` is what the next one is expected to cost.
 pub data Piece { model: Model, price: Price, installed: Minute }
@@ -19,5 +20,19 @@ pub SpotIndexes is store.Indexes<Text, Spot> {
     if spot.is_retired { return }
     @name.add_unique(unicode.name_key(spot.name))
     if spot.place is not :elsewhere { @place.add_unique(spot.place.name) }
+  }
+}
+
+// `swapped` has the ids of the spots where the drummer used their own gear.
+pub data Session { drummer_id: Text, start: Minute, minutes: Length, swapped: List<Text> }
+
+pub fn Session.end(self) -> Int { @start + @minutes }
+
+pub data SessionIndexes { drummer: store.Index<Text>, start: store.Index<Int> }
+
+pub SessionIndexes is store.Indexes<Text, Session> {
+  fn add_keys(edit self, _id: Text, session: Session) {
+    @drummer.add(session.drummer_id)
+    @start.add(session.start)
   }
 }

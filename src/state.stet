@@ -1,20 +1,26 @@
 // What the server saves, and the rules that it follows. Rows are held in memory, and each change is
 // synced to a log on disk before the reply is sent.
 import server/members
+import server/private_rows { Private }
 import server/saved_state
 import server/store
+import ../share/playing { Note, longest_session }
 import ./roles { Role }
-import ./rows { Spot, SpotIndexes }
+import ./rows { Session, SessionIndexes, Spot, SpotIndexes }
+import ./rules
 
 // A form shows the message that follows each `where`.
 pub type UserName = Text
   where not it.is_blank() and it.char_count() <= 100, "Enter a name of up to 100 characters."
 
-// Every user may see all of these rows. In a table that would hurt to leak, make them private.
+// Everyone in the room may see all of these rows, except for the private ones.
 pub type State {
   // By user id. Show these to others, and not email addresses.
   pub names: store.Table<Text, UserName> = store.Table(),
   pub spots: store.Table<Text, Spot, store.InMemory, SpotIndexes> = store.Table(),  // by id
+  // by id
+  pub sessions: store.Table<Text, Session, store.InMemory, SessionIndexes> = store.Table(),
+  pub notes: store.Table<Text, Private<Note>> = store.Table(),  // by session id
 }
 
 pub State is store.Tables
@@ -35,17 +41,48 @@ pub State is saved_state.Stored {
   keeps_jobs = true
   staff_role = Role.keeper.rank()  // The lowest rank for an export that takes `Staff`.
 
-  // This runs after every change, whichever mutation, job or sign-up made it. If a rule is broken,
-  // nothing is saved. To add a rule, copy one of these, and test it in state.tests.
+  // This runs after every change, whichever mutation made it. If a rule is broken, nothing is
+  // saved. rules.stet has what each rule tests, and rules.tests breaks each on purpose.
   fn rules(before: State, after: State, edit tx: saved_state.Tx) {
-    // A new table won't compile until it's listed here. Give it a rule, or write `name: _`.
-    State { names, spots } = after
-    is_keeper = roles.is_keeper(tx.role)
+    // A new table won't compile until it's listed here, as a reminder to give it a rule.
+    State { names: _, spots: _, sessions: _, notes: _ } = after
 
-    only_own_name = names.all_changes(before.names, (member_id, _, _) => member_id == tx.user_id)
-    tx.guard_rule("only a keeper can set someone else's name", only_own_name or is_keeper)
-
-    is_kit_same = spots.all_changes(before.spots, (_, _, _) => false)
-    tx.guard_rule("only a keeper can change the kit", is_kit_same or is_keeper)
+    tx.guard_rule(
+      "only a keeper can set someone else's name",
+      rules.only_own_name(before, after, tx),
+    )
+    tx.guard_rule(
+      "only a keeper can change the kit",
+      rules.only_keepers_change_kit(before, after, tx),
+    )
+    tx.guard_rule(
+      "drummers change only their own sessions",
+      rules.only_own_sessions(before, after, tx),
+    )
+    tx.guard_rule("drummers change only their own notes", rules.only_own_notes(before, after, tx))
+    tx.guard_rule(
+      "a session is logged once it's over",
+      rules.sessions_have_ended(before, after, tx),
+    )
   }
+
+  // A new release also tests these on all the rows that it starts with.
+  fn invariants(before: State, after: State, edit checks: saved_state.Checks) {
+    checks.guard_rule("a drummer's sessions don't overlap", rules.sessions_are_apart(before, after))
+  }
+}
+
+// Whether the same drummer has another session that shares a minute with this one.
+pub fn State.overlaps_another(self, id: Str, session: Session) -> Bool {
+  for row in @sessions
+      .all_by(it => it.start)
+      .from(session.start - longest_session)
+      .before(session.end()) {
+    other = row.value()
+    if row.key() != id and other.drummer_id == session.drummer_id and other.end() > session.start {
+      return true
+    }
+  }
+
+  false
 }

@@ -1,0 +1,80 @@
+// These tests break each rule on purpose. The mutations never do, so nothing else would notice if a
+// rule were weakened or removed.
+import server/private_rows { Private }
+import ./roles { Role }
+import ./rows { Piece, Session, Spot }
+
+const crash = Spot {
+  name: "Crash",
+  place: :left_crash,
+  piece: Piece { model: "", price: 200, installed: 0 },
+}
+
+const anns_hour = Session { drummer_id: "ann", start: 100, minutes: 60, swapped: [] }
+
+// A room with a crash, which Ann has played for an hour.
+fn room() -> State {
+  var db = State {}
+  db.spots.insert("crash", crash)
+  db.sessions.insert("1", anns_hour)
+  db.notes.insert("1", Private("ann", "Flams"))
+  db
+}
+
+// Returns the rule that this edit breaks, if it's made at minute 1,000. Kim is the keeper.
+fn broken_rule(user_id: Str, make_edit: fn(edit State), before: State = room()) -> Text? {
+  role = if user_id == "kim" { Role.keeper } else { Role.drummer }
+  var after = copy before, tx = saved_state.fake_tx(user_id, Moment.epoch() + 1_000m, role.rank())
+  make_edit(edit after)
+  saved_state.run_rules(before, after, edit tx)
+  tx.broken_rule.map(error => Text(error.text()))
+}
+
+test "only a keeper can set someone else's name" {
+  expect broken_rule(each("ann", "kim"), db => db.names.put("ann", "Ann")) is none
+  expect broken_rule("bo", db => db.names.put("ann", "Ann"))
+    == "only a keeper can set someone else's name"
+}
+
+test "only a keeper can change the kit" {
+  expect broken_rule("kim", db => db.spots.remove("crash")) is none
+  expect broken_rule("ann", db => db.spots.remove("crash")) == "only a keeper can change the kit"
+}
+
+test "drummers change only their own sessions" {
+  (rule, other) = ("drummers change only their own sessions", each("bo", "kim"))
+  expect broken_rule("ann", db => db.sessions.remove("1")) is none
+  expect broken_rule(other, db => db.sessions.remove("1")) == rule
+  expect broken_rule(other, db => db.sessions.put(each("1", "2"), Session {
+    ..anns_hour,
+    start: 500,
+  })) == rule
+
+  expect broken_rule("ann", db => db.sessions.put("1", Session { ..anns_hour, drummer_id: other }))
+    == rule
+}
+
+test "drummers change only their own notes" {
+  rule = "drummers change only their own notes"
+  expect broken_rule("ann", db => db.notes.remove("1")) is none
+  expect broken_rule("kim", db => db.notes.put("1", Private("kim", ""))) == rule
+  expect broken_rule("kim", db => db.notes.put("2", Private("ann", ""))) == rule
+}
+
+test "a session is logged once it's over" {
+  expect broken_rule("ann", db => db.sessions.put("2", Session { ..anns_hour, start: 940 })) is none
+  expect broken_rule("ann", db => db.sessions.put("2", Session { ..anns_hour, start: 941 }))
+    == "a session is logged once it's over"
+}
+
+test "a drummer's sessions don't overlap" {
+  expect broken_rule("ann", db => db.sessions.put("2", Session {
+    ..anns_hour,
+    start: each(40, 160),
+  })) is none
+
+  expect broken_rule("ann", db => db.sessions.put("2", Session {
+    ..anns_hour,
+    start: each(41, 159),
+  })) == "a drummer's sessions don't overlap"
+}

@@ -1,0 +1,69 @@
+// How drummers log their sessions, and correct them.
+import calls { Edit, Seen }
+import server/backend { Tx, User }
+import server/private_rows { Private }
+import ../share/minutes { minute_of, moment_of }
+import ../share/playing { Length, Note }
+import ./access
+import ./entered
+import ./rows { Session }
+import ./state { State }
+
+// `swapped` has the ids of the spots where the drummer used their own gear.
+pub data Entry { start: Moment, minutes: Length, swapped: List<Text> = [], note: Note = "" }
+
+// The note is blank unless the session is the user's own.
+pub fn entry_of(user: User, db: State, id: Str, session: Session) -> Entry {
+  Session { start, minutes, swapped, .. } = session
+  Entry { start: moment_of(start), minutes, swapped, note: access.note(db, user, id) }
+}
+
+export mutation log(user: User, edit db: State, edit tx: Tx, entry: Entry) -> Text {
+  id = tx.new_id()
+  db.sessions.insert(id, checked_session(db, tx, id, entry))
+  db.notes.insert(id, Private(user.id, entry.note))
+  id
+}
+
+export mutation update(
+  user: User,
+  edit db: State,
+  edit tx: Tx,
+  id: Text,
+  change: Edit<Entry>,
+) -> Entry {
+  entry = change.over(entry_of(user, db, id, access.session_to_change(db, tx.user_id, id)))
+  session = checked_session(db, tx, id, entry)
+  db.sessions.put(id, session)
+  db.notes.put(id, Private(user.id, entry.note))
+  entry_of(user, db, id, session)
+}
+
+export mutation delete(user: User, edit db: State, edit tx: Tx, id: Text, seen: Seen<Entry>) {
+  seen.check_unchanged(entry_of(user, db, id, access.session_to_change(db, tx.user_id, id)))
+  db.sessions.remove(id)
+  db.notes.remove(id)
+}
+
+fn checked_session(db: State, tx: Tx, id: Str, entry: Entry) -> Session {
+  if not entry.swapped.all(spot_id => db.spots.has(spot_id)) {
+    fail calls.invalid("Something that you swapped isn't part of the kit.")
+  }
+
+  session = Session {
+    drummer_id: tx.user_id,
+    start: entered.past_minute(entry.start, tx.now, "start"),
+    minutes: entry.minutes,
+    swapped: db.spots.all().keys().filter(spot_id => entry.swapped.has(spot_id)),
+  }
+
+  if session.end() > minute_of(tx.now) {
+    fail calls.invalid("That session hasn't ended yet. Log it once it's over.", field: "minutes")
+  }
+
+  if db.overlaps_another(id, session) {
+    fail calls.invalid("You've already logged a session that overlaps this one.", field: "start")
+  }
+
+  session
+}

@@ -1,0 +1,106 @@
+import tasks
+import server/scenarios { TestClient, kill, start, stored_rows }
+import ./account { joined, signed_in }
+import ./helpers { add_piece, february, log_session, march }
+import ./history
+import ./main { play }
+
+with scenarios
+
+fn saved_entry(drummer: TestClient, id: Str) -> Entry {
+  drummer.send(Server.history.session(id)).entry
+}
+
+test "a drummer logs a session, corrects it and deletes it" {
+  play(() => {
+    (ann, crash) = (joined("ann"), add_piece("Crash", 240))
+    entry = Entry { start: february(2, 18), minutes: 90, swapped: [crash], note: "Paradiddles" }
+    id = ann.send(Server.sessions.log(entry))
+    expect saved_entry(ann, id) == entry
+
+    longer = Entry { ..entry, minutes: 120, swapped: [], note: "Flams" }
+    _ = ann.send(Server.sessions.update(id, Edit.of(entry, longer)))
+    expect saved_entry(ann, id) == longer
+    expect ann.send(Server.sessions.delete(id, Seen.of(entry))) fails e
+      and e.message.contains("changed since")
+
+    ann.send(Server.sessions.delete(id, Seen.of(longer)))
+    expect saved_entry(ann, id) fails e and e.message == "That session has been deleted."
+    expect stored_rows("notes").is_empty()
+  })
+}
+
+test "nobody else can change a session or read its note, not even a keeper" {
+  play(() => {
+    id = joined("ann")
+      .send(Server.sessions.log(Entry { start: february(2, 18), minutes: 90, note: "Flams" }))
+    for other in [joined("bo"), signed_in("admin")] {
+      seen = saved_entry(other, id)
+      expect seen.minutes == 90 and seen.note == ""
+      expect other.send(Server.sessions.update(id, Edit.of(seen, Entry {
+        ..seen,
+        minutes: 5,
+      }))) fails e and e.message == "Only the drummer who logged a session can change it."
+
+      expect other.send(Server.sessions.delete(id, Seen.of(seen))) fails e and e.kind is :forbidden
+    }
+  })
+}
+
+test "a session can't be logged until it's over" {
+  play(() => {
+    ann = joined("ann")
+    expect log_session(ann, march(2, 8), 60) fails e and e.message.contains("in the future")
+    expect log_session(ann, march(1, 8), 61) fails e and e.message.contains("hasn't ended yet")
+    _ = log_session(ann, march(1, 8), 60)
+  })
+}
+
+test "a drummer's sessions may touch but not overlap, though two drummers' may" {
+  play(() => {
+    ann = joined("ann")
+    _ = log_session(ann, february(2, 18), 60)
+    for (begins, minutes) in [
+      (february(2, 17), 61),
+      (february(2, 18) + 59m, 5),
+      (february(2, 17), 300),
+    ] {
+      expect log_session(ann, begins, minutes) fails e and e.message.contains("overlaps")
+    }
+
+    _ = (log_session(ann, february(2, 17), 60), log_session(joined("bo"), february(2, 18), 60))
+    later = log_session(ann, february(2, 19), 60)
+    seen = saved_entry(ann, later)
+    moving = Server.sessions.update(later, Edit.of(seen, Entry { ..seen, start: seen.start - 1m }))
+    expect ann.send(moving) fails e and e.message.contains("overlaps")
+  })
+}
+
+test "only pieces of the kit can be swapped, and each only once" {
+  play(() => {
+    (ann, crash) = (joined("ann"), add_piece("Crash", 240))
+    expect log_session(ann, february(2, 18), 60, swapped: ["gong"]) fails e
+      and e.message.contains("isn't part of the kit")
+    id = log_session(ann, february(2, 18), 60, swapped: [crash, crash])
+    expect saved_entry(ann, id).swapped == [crash]
+  })
+}
+
+test "a session that's sent from three devices at once is logged once" {
+  play(() => {
+    ann = joined("ann")
+    logging = Server.sessions.log(Entry { start: february(2, 18), minutes: 60 })
+    replies = tasks.map_index(3, _ => ann.post_call(logging))
+    expect replies.count(reply => reply.status() == 200) == 1 and stored_rows("sessions").size == 1
+  })
+}
+
+test "a session that's sent again after the server is killed gets the same answer" {
+  play(() => {
+    same_call = joined("ann").with_header("idempotency-key", "k1")
+    id = log_session(same_call, february(2, 18), 60)
+    kill()
+    start([])
+    expect log_session(same_call, february(2, 18), 60) == id and stored_rows("sessions").size == 1
+  })
+}
