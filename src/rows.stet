@@ -3,8 +3,8 @@ import unicode
 import server/store
 import ../share/gear { Model, Place, SpotName }
 import ../share/minutes { Minute }
-import ../share/money { Price }
-import ../share/playing { Length }
+import ../share/money { Money, Price }
+import ../share/playing { Length, longest_session }
 
 // One drumhead, cymbal or other part. `price` is what the next one is expected to cost.
 pub data Piece { model: Model, price: Price, installed: Minute }
@@ -36,3 +36,11 @@ pub SessionIndexes is store.Indexes<Text, Session> {
     @start.add(session.start)
   }
 }
+
+// The minutes of one session that were played on a piece.
+pub data Use { session_id: Text, drummer_id: Text, minutes: Played }
+
+pub type Played = Int where 1 <= it <= longest_session
+
+// One drummer's part of a price, and the minutes that it's for.
+pub data Share { drummer_id: Text, minutes: Int, amount: Money }
