@@ -3,6 +3,7 @@ import calls { Edit }
 import unicode
 import server/backend { Password, Session, User }
 import ../share/joining { anyone_may_join }
+import ../share/prices { Currency }
 import ./account_mail
 import ./roles
 import ./state { database, State }
@@ -11,11 +12,11 @@ pub type UserName = state.UserName
 
 pub fn name_of(db: State, user_id: Str) -> Text { db.names.get(user_id) else "" }
 
-pub data Me { id: Text, name: UserName, is_keeper: Bool }
+pub data Me { id: Text, name: UserName, is_keeper: Bool, currency: Currency }
 
 export query me(user: User, db: State) -> Me {
   name = db.names.get(user.id) else panic("every account is made with a name")
-  Me { id: user.id, name, is_keeper: roles.is_keeper(user.role) }
+  Me { id: user.id, name, is_keeper: roles.is_keeper(user.role), currency: db.currency }
 }
 
 // People are told apart by name on every screen, so two can't have the same one.

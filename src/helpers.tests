@@ -1,11 +1,12 @@
 // What the scenes share. A scene starts on 2027-03-01, just after 09:00 UTC, so they fill in what
 // was played in February.
+import test_tabs { BrowserTab, css }
 import time
 import server/scenarios { TestClient }
 import ../share/gear { SpotName }
-import ../share/money { Price }
+import ../share/prices { Price }
 import ../share/playing { Length }
-import ./account { signed_in }
+import ./account { joined, signed_in }
 import ./kit { Details }
 import ./sessions { Entry }
 import ./upkeep
@@ -34,4 +35,36 @@ pub fn log_session(
   swapped: List<Text> = [],
 ) -> Text {
   drummer.send(Server.sessions.log(Entry { start, minutes, swapped }))
+}
+
+// `crash` and `snare` are the ids of spots, and `first_session` is the id of Ann's on February 2.
+pub data Room {
+  keeper: TestClient,
+  ann: TestClient,
+  bo: TestClient,
+  crash: Text,
+  snare: Text,
+  first_session: Text,
+}
+
+// Ann has played a 240.00 crash for 3 hours and Bo for 1, and each has played a 20.00 snare head
+// for 3. Bo's other hours were on his own crash, or before either piece was installed.
+pub fn played_room() -> Room {
+  (ann, bo) = (joined("ann"), joined("bo"))
+  (crash, snare) = (add_piece("Crash", 240), add_piece("Snare head", 20))
+  _ = log_session(bo, february(1, 8), 240)
+  first_session = log_session(ann, february(2, 18), 120)
+  _ = log_session(bo, february(3, 18), 60)
+  _ = log_session(bo, february(10, 18), 120, swapped: [crash])
+  _ = log_session(ann, february(20, 18), 60)
+  Room { keeper: signed_in("admin"), ann, bo, crash, snare, first_session }
+}
+
+// Returns each row of the table that has this label, as its cells' texts with bars between them.
+pub fn rows_of(tab: BrowserTab, label: Str) -> List<Text> {
+  cells: Text = "table[aria-label='{label}'] tbody td"
+  width = tab.count(css("table[aria-label='{label}'] thead th"))
+  tab.texts(css(cells))
+    .chunks(width)
+    .map(row => row.filter(cell => not cell.is_blank()).join(" | "))
 }

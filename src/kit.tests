@@ -1,15 +1,40 @@
 import test_tabs { css }
 import server/scenarios { anonymous }
-import ./account { joined }
-import ./helpers { add_piece }
+import ./account { joined, signed_in }
+import ./helpers { played_room, rows_of }
 import ./main { play }
 
 with scenarios
 
-test "everyone in the room sees a piece that the keeper adds" with test_tabs {
+test "each drummer sees the share that they're building up on each piece" with test_tabs {
   play(() => {
-    _ = add_piece("Crash", 240)
-    expect joined("ann").open_tab("/").texts(css("li")) == ["Crash"]
+    room = played_room()
+    tab = room.ann.open_tab("/")
+    expect rows_of(tab, "Pieces")
+      == ["Crash | 4h | 3h | $240.00 | $180.00", "Snare head | 6h | 3h | $20.00 | $10.00"]
+    expect tab.texts(css(".stats dd"))[0] == "$190.00"
+    expect tab.texts(css(".totals li span")) == ["ann", "$190.00", "bo", "$70.00"]
+    expect tab.count(css(`.stake-bar[aria-label="ann 3h, bo 1h"] [style*="75%"]`)) == 1
+
+    expect rows_of(room.bo.open_tab("/"), "Pieces")
+      == ["Crash | 4h | 1h | $240.00 | $60.00", "Snare head | 6h | 3h | $20.00 | $10.00"]
+    expect signed_in("admin").open_tab("/").texts(css(".stats dd"))[0] == "$0.00"
+  })
+}
+
+test "a keeper sets up an empty room, and a drummer who is waiting sees the kit arrive"
+    with test_tabs {
+  play(() => {
+    tab = joined("ann").open_tab("/")
+    expect tab.is_visible("There's no kit here yet") and not tab.is_visible("Set up a standard kit")
+    signed_in("admin").open_tab("/").click("Set up a standard kit")
+    expect test_tabs.becomes_true(10s, () => tab.is_visible("Nobody has played this gear yet."))
+    expect rows_of(tab, "Pieces")[0] == "Hi-hats | 0h | 0h | $300.00 | $0.00"
+  })
+}
+
+test "a stranger sees nothing of the kit" {
+  play(() => {
     expect anonymous().send(Server.kit.overview()) fails e and e.kind is :signed_out
   })
 }

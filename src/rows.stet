@@ -3,7 +3,7 @@ import unicode
 import server/store
 import ../share/gear { Model, Place, SpotName }
 import ../share/minutes { Minute }
-import ../share/money { Money, Price }
+import ../share/prices { Money, Price }
 import ../share/playing { Length, longest_session }
 
 // One drumhead, cymbal or other part. `price` is what the next one is expected to cost.

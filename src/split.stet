@@ -1,5 +1,5 @@
 // How a price is divided among those who played a piece. Who reported the break isn't an input.
-import ../share/money { Money, Price }
+import ../share/prices { Money, Price }
 import ./rows { Share, Use }
 
 data Tally { drummer_id: Text, minutes: Int }

@@ -4,6 +4,7 @@ import server/members
 import server/private_rows { Private }
 import server/saved_state
 import server/store
+import ../share/prices { Currency }
 import ../share/playing { Note, longest_session }
 import ./roles { Role }
 import ./rows { Session, SessionIndexes, Spot, SpotIndexes }
@@ -15,6 +16,8 @@ pub type UserName = Text
 
 // Everyone in the room may see all of these rows, except for the private ones.
 pub type State {
+  pub currency: Currency = :usd,
+
   // By user id. Show these to others, and not email addresses.
   pub names: store.Table<Text, UserName> = store.Table(),
   pub spots: store.Table<Text, Spot, store.InMemory, SpotIndexes> = store.Table(),  // by id
@@ -45,7 +48,7 @@ pub State is saved_state.Stored {
   // saved. rules.stet has what each rule tests, and rules.tests breaks each on purpose.
   fn rules(before: State, after: State, edit tx: saved_state.Tx) {
     // A new table won't compile until it's listed here, as a reminder to give it a rule.
-    State { names: _, spots: _, sessions: _, notes: _ } = after
+    State { currency: _, names: _, spots: _, sessions: _, notes: _ } = after
 
     tx.guard_rule(
       "only a keeper can set someone else's name",

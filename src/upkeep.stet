@@ -3,7 +3,7 @@ import calls { Edit, Seen }
 import unicode
 import server/backend { Staff, Tx }
 import ../share/gear { Place, SpotName }
-import ../share/money { Price }
+import ../share/prices { Price }
 import ./access
 import ./entered
 import ./kit { Details, details_of }

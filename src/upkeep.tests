@@ -6,7 +6,7 @@ import ./main { play }
 with scenarios
 
 fn names_on_kit(drummer: TestClient) -> List<Text> {
-  drummer.send(Server.kit.overview()).map(piece => Text(piece.details.name))
+  drummer.send(Server.kit.overview()).pieces.map(piece => Text(piece.details.name))
 }
 
 test "the standard kit is added once, in the order of the drawing" {

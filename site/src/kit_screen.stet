@@ -1,12 +1,102 @@
-// The first screen, which has the kit.
-import ../../src/kit
+// The first screen, which has the kit and what everyone is building up on it.
+import icons { Icon }
+import extra/data_table { column }
+import ../../share/prices { Currency }
+import ../../src/kit { KitPiece, Total }
 import ./layout { Shell }
+import ./stakes { DrummerName, StakeBar }
+import ./wording { hours, money }
+import ../../src/account
+import ../../src/upkeep
 
 view KitScreen() at "/" in Shell {
-  live pieces = await Server.kit.overview()
+  live me = await Server.account.me()
+  live room = await Server.kit.overview()
 
-  <h1>"The kit"</h1>
-  <ul class="list">
-    for piece in @pieces { <li>{piece.details.name}</li> }
-  </ul>
+  <title>"The kit"</title>
+  <header>
+    <hgroup>
+      <h1>"The kit"</h1><p>"When a piece gives out, you pay for your hours on it."</p>
+    </hgroup>
+  </header>
+  if @room.pieces.is_empty() {
+    <NoKit is_keeper={@me.is_keeper}/>
+  } else {
+    <dl class="stats">
+      <div>
+        <dt>"You're building up"</dt>
+        <dd>{money(@room.pieces.sum(piece => piece.my_amount), @me.currency)}</dd>
+        <dd>"if everything broke today"</dd>
+      </div>
+    </dl>
+    <Totals totals={@room.totals} currency={@me.currency}/>
+    <section>
+      <header><h2>"Piece by piece"</h2></header>
+      <PieceTable pieces={@room.pieces} currency={@me.currency}/>
+    </section>
+  }
+}
+
+view NoKit(is_keeper: Bool) {
+  <div class="empty">
+    <Icon name={icons.drum}/>
+    <h2>"There's no kit here yet"</h2>
+    if is_keeper {
+      <p>
+        "Start with five drums, hi-hats, a crash and a ride. You can then correct their prices and dates."
+      </p>
+      <div class="row">
+        <button class="primary" on.click={await Server.upkeep.add_standard_kit()}>
+          "Set up a standard kit"
+        </button>
+      </div>
+    } else {
+      <p>"Once the room's keeper has added it, you'll see your share of each piece here."</p>
+    }
+  </div>
+}
+
+view Totals(totals: List<Total>, currency: Currency) {
+  <div class="totals">
+    <h2>"Everyone's share so far"</h2>
+    if totals.is_empty() { <p class="muted">"Nobody has played this gear yet."</p> }
+    <ul class="list">
+      for total in totals key total.drummer.id {
+        <li>
+          <div><DrummerName drummer={total.drummer}/></div>
+          <span class="number">{money(total.amount, currency)}</span>
+        </li>
+      }
+    </ul>
+  </div>
+}
+
+view PieceTable(pieces: List<KitPiece>, currency: Currency) {
+  live columns = [
+    column("details.name", "Piece"),
+    column("stakes", "Who wore it", cell_class: "bar-cell", has_data: false),
+    column("minutes", "Played"),
+    column("my_minutes", "By you"),
+    column("details.price", "New one"),
+    column("my_amount", "Your share"),
+  ]
+  live table = data_table.table(pieces, piece => piece.id, @columns, is_paged: false)
+
+  <data_table.Table table={@table} label="Pieces">
+    view cell(piece, field) {
+      match field {
+        "details.name" => {
+          <a class="row-link" href="/kit/{piece.id}">{piece.details.name}</a>
+          if not piece.details.model.is_blank() {
+            <small class="muted model">{piece.details.model}</small>
+          }
+        }
+        "stakes" => <StakeBar stakes={piece.stakes}/>
+        "minutes" => "{hours(piece.minutes)}"
+        "my_minutes" => "{hours(piece.my_minutes)}"
+        "details.price" => "{money(piece.details.price, currency)}"
+        else => <strong>{money(piece.my_amount, currency)}</strong>
+      }
+    }
+  </data_table.Table>
 }

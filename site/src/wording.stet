@@ -1,0 +1,21 @@
+// How figures are written.
+import locale
+import ../../share/prices { Currency, Money }
+
+pub fn money(amount: Money, currency: Currency) -> Text { locale.money(amount, currency.code) }
+
+// Playing time never turns into days, since hours are what a price is divided by.
+pub fn hours(minutes: Int) -> Text {
+  match (minutes / 60, minutes % 60) {
+    (whole, 0) => "{whole.with_commas()}h"
+    (0, rest) => "{rest}m"
+    (whole, rest) => "{whole.with_commas()}h {rest}m"
+  }
+}
+
+expect [0, 45, 60, 90, 72_001].map(hours) == ["0h", "45m", "1h", "1h 30m", "1,200h 1m"]
+
+// From 0 to 100. It's 0 if there's nothing to be a part of.
+pub fn percent(part: Int, whole: Int) -> F64 {
+  if whole == 0 { 0.0 } else { F64(part) * 100.0 / F64(whole) }
+}

@@ -1,0 +1,28 @@
+// How people and their shares are shown to the others. Only people.stet gives out email addresses.
+import fields
+import ../share/prices { Money }
+import ./account
+import ./rows { Share }
+import ./state { State }
+
+// `number` counts from 0 in the order that they were invited, and picks their color.
+pub data Drummer { key id: Text, name: Text, number: Int }
+
+pub fn drummer(db: State, id: Str) -> Drummer {
+  Drummer { id, name: account.name_of(db, id), number: db.names.all().before(id).count() }
+}
+
+// One drummer's part of a price.
+pub data Stake { drummer: Drummer, minutes: Int, amount: Money }
+
+pub Drummer is fields.Fields
+pub Stake is fields.Fields
+
+// Whoever played most comes first.
+pub fn stakes(db: State, shares: [Share]) -> List<Stake> {
+  shares.sorted_by(share => -share.minutes).map(share => Stake {
+    drummer: drummer(db, share.drummer_id),
+    minutes: share.minutes,
+    amount: share.amount,
+  })
+}
