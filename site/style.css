@@ -32,14 +32,13 @@ h1, .brand, .stats dd:first-of-type { font-weight: 750; letter-spacing: -0.02em 
 .stake-bar {
   display: flex;
   gap: 2px;
-  min-width: 9rem;
+  min-width: 6rem;
   height: 0.6rem;
   overflow: hidden;
   border-radius: 1rem;
 }
 .stake-bar:empty { background: var(--muted) }
 .stake-bar > span { background: var(--drummer) }
-.bar-cell { width: 30% }
 
 .sign-in { width: 100%; max-width: 24rem; margin-inline: auto }
 .signed-out { visibility: hidden }
@@ -48,3 +47,8 @@ h1, .brand, .stats dd:first-of-type { font-weight: 750; letter-spacing: -0.02em 
 .sign-in-again > .row { order: -1 }
 .sign-in-again::backdrop { background: var(--background) }
 fieldset[name=code] { display: contents }
+
+.stats { margin-block-end: 1.5rem }
+.stage { display: flex; flex-wrap: wrap; gap: 1.5rem 2rem; align-items: start }
+.stage > svg { flex: 3 1 32rem; min-width: 0 }
+.stage > div { flex: 1 1 15rem }

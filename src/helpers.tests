@@ -3,7 +3,7 @@
 import test_tabs { BrowserTab, css }
 import time
 import server/scenarios { TestClient }
-import ../share/gear { SpotName }
+import ../share/gear { Place, SpotName }
 import ../share/prices { Price }
 import ../share/playing { Length }
 import ./account { joined, signed_in }
@@ -19,7 +19,13 @@ pub fn march(day: Int, hour: Int) -> Moment { february(28, hour) + 24h * day }
 
 // A piece that was installed at noon on February 1.
 pub fn piece_details(name: SpotName, price: Price) -> Details {
-  Details { name, place: :elsewhere, model: "", price, installed: february(1, 12) }
+  place: Place = match name {
+    "Crash" => :left_crash
+    "Snare head" => :snare
+    else => :elsewhere
+  }
+
+  Details { name, place, model: "", price, installed: february(1, 12) }
 }
 
 // Has the keeper add such a piece, and returns its spot's id.

@@ -22,6 +22,20 @@ test "each drummer sees the share that they're building up on each piece" with t
   })
 }
 
+test "the drawing has the viewer's share of each piece, and an arc for each drummer"
+    with test_tabs {
+  play(() => {
+    tab = played_room().bo.open_tab("/")
+    expect tab.texts(css(".kit text")) == ["Crash", "$60.00", "Snare head", "$10.00"]
+    expect tab.count(css(".kit .arc")) == 4
+    (anns, bos) = (css("[aria-label^=Crash] .color-1"), css("[aria-label^=Crash] .color-2"))
+    expect tab.attribute(anns, "stroke-dasharray") == "75.0 100"
+    expect tab.attribute(bos, "stroke-dasharray") == "25.0 100"
+    expect tab.attribute(bos, "stroke-dashoffset") == "-75.0"
+    expect tab.texts(css(".totals .color-2")) == ["bo"]
+  })
+}
+
 test "a keeper sets up an empty room, and a drummer who is waiting sees the kit arrive"
     with test_tabs {
   play(() => {

@@ -23,7 +23,7 @@ test "the standard kit is added once, in the order of the drawing" {
 test "two pieces can't share a name or a place, until one is taken off" {
   play(() => {
     keeper = signed_in("admin")
-    crash = Details { ..piece_details("Crash", 240), place: :left_crash }
+    crash = piece_details("Crash", 240)
     id = keeper.send(Server.upkeep.add(crash))
     expect keeper.send(Server.upkeep.add(piece_details("crash ", 10))) fails e
       and e.message == "The kit already has a piece with that name."

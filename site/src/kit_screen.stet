@@ -3,6 +3,7 @@ import icons { Icon }
 import extra/data_table { column }
 import ../../share/prices { Currency }
 import ../../src/kit { KitPiece, Total }
+import ./kit_drawing { KitDrawing }
 import ./layout { Shell }
 import ./stakes { DrummerName, StakeBar }
 import ./wording { hours, money }
@@ -29,7 +30,12 @@ view KitScreen() at "/" in Shell {
         <dd>"if everything broke today"</dd>
       </div>
     </dl>
-    <Totals totals={@room.totals} currency={@me.currency}/>
+    <div class="stage">
+      if @room.pieces.any(piece => piece.details.place is not :elsewhere) {
+        <KitDrawing pieces={@room.pieces} currency={@me.currency}/>
+      }
+      <Totals totals={@room.totals} currency={@me.currency}/>
+    </div>
     <section>
       <header><h2>"Piece by piece"</h2></header>
       <PieceTable pieces={@room.pieces} currency={@me.currency}/>
@@ -74,11 +80,11 @@ view Totals(totals: List<Total>, currency: Currency) {
 view PieceTable(pieces: List<KitPiece>, currency: Currency) {
   live columns = [
     column("details.name", "Piece"),
-    column("stakes", "Who wore it", cell_class: "bar-cell", has_data: false),
-    column("minutes", "Played"),
+    column("stakes", "Who wore it", width: 300, has_data: false),
+    column("minutes", "Played", cell_class: "wide-only"),
     column("my_minutes", "By you"),
-    column("details.price", "New one"),
-    column("my_amount", "Your share"),
+    column("details.price", "New one", cell_class: "wide-only"),
+    column("my_amount", "Your share", cell_class: "card-top"),
   ]
   live table = data_table.table(pieces, piece => piece.id, @columns, is_paged: false)
 
