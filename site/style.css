@@ -52,3 +52,6 @@ fieldset[name=code] { display: contents }
 .stage { display: flex; flex-wrap: wrap; gap: 1.5rem 2rem; align-items: start }
 .stage > svg { flex: 3 1 32rem; min-width: 0 }
 .stage > div { flex: 1 1 15rem }
+
+.page-form { width: 100%; max-width: 38rem; margin-inline: auto }
+.pair { display: grid; grid-template-columns: repeat(auto-fit, minmax(14rem, 1fr)); gap: 1rem }

@@ -74,3 +74,6 @@ pub fn rows_of(tab: BrowserTab, label: Str) -> List<Text> {
     .chunks(width)
     .map(row => row.filter(cell => not cell.is_blank()).join(" | "))
 }
+
+// Returns the large figures at the top of a screen.
+pub fn stats(tab: BrowserTab) -> List<Text> { tab.texts(css(".stats dd:first-of-type")) }

@@ -68,3 +68,9 @@ fn totals(pieces: [KitPiece]) -> List<Total> {
 
   by_drummer.values().sorted_by(total => -total.amount.units)
 }
+
+pub data PiecePage { piece: KitPiece }
+
+export query piece(user: User, db: State, now: Now, id: Text) -> PiecePage {
+  PiecePage { piece: forecast(user, db, now, id, access.spot(db, id)) }
+}

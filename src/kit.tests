@@ -1,7 +1,7 @@
 import test_tabs { css }
 import server/scenarios { anonymous }
 import ./account { joined, signed_in }
-import ./helpers { played_room, rows_of }
+import ./helpers { played_room, rows_of, stats }
 import ./main { play }
 
 with scenarios
@@ -12,13 +12,13 @@ test "each drummer sees the share that they're building up on each piece" with t
     tab = room.ann.open_tab("/")
     expect rows_of(tab, "Pieces")
       == ["Crash | 4h | 3h | $240.00 | $180.00", "Snare head | 6h | 3h | $20.00 | $10.00"]
-    expect tab.texts(css(".stats dd"))[0] == "$190.00"
+    expect stats(tab)[0] == "$190.00"
     expect tab.texts(css(".totals li span")) == ["ann", "$190.00", "bo", "$70.00"]
     expect tab.count(css(`.stake-bar[aria-label="ann 3h, bo 1h"] [style*="75%"]`)) == 1
 
     expect rows_of(room.bo.open_tab("/"), "Pieces")
       == ["Crash | 4h | 1h | $240.00 | $60.00", "Snare head | 6h | 3h | $20.00 | $10.00"]
-    expect signed_in("admin").open_tab("/").texts(css(".stats dd"))[0] == "$0.00"
+    expect stats(room.keeper.open_tab("/"))[0] == "$0.00"
   })
 }
 
@@ -44,6 +44,16 @@ test "a keeper sets up an empty room, and a drummer who is waiting sees the kit 
     signed_in("admin").open_tab("/").click("Set up a standard kit")
     expect test_tabs.becomes_true(10s, () => tab.is_visible("Nobody has played this gear yet."))
     expect rows_of(tab, "Pieces")[0] == "Hi-hats | 0h | 0h | $300.00 | $0.00"
+  })
+}
+
+test "a piece's screen has everyone's hours and share" with test_tabs {
+  play(() => {
+    tab = played_room().bo.open_tab("/")
+    tab.click("Crash, your share $60.00")
+    expect stats(tab) == ["$60.00", "4h", "$240.00"] and tab.is_visible("1h by you")
+    expect rows_of(tab, "Shares") == ["ann | 3h | 75.0% | $180.00", "bo | 1h | 25.0% | $60.00"]
+    expect not tab.is_visible("More")
   })
 }
 

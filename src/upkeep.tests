@@ -1,6 +1,7 @@
+import test_tabs { css }
 import server/scenarios { TestClient }
 import ./account { joined, signed_in }
-import ./helpers { add_piece, march, piece_details }
+import ./helpers { add_piece, march, piece_details, played_room, rows_of }
 import ./main { play }
 
 with scenarios
@@ -74,5 +75,37 @@ test "a drummer can't change the kit" {
     expect ann.send(Server.upkeep.update(id, Edit.of(crash, crash))) fails e
       and e.kind is :forbidden
     expect ann.send(Server.upkeep.retire(id, Seen.of(crash))) fails e and e.kind is :forbidden
+  })
+}
+
+// ## Through the page
+
+test "a keeper adds a piece, corrects its date, and takes it off" with test_tabs {
+  play(() => {
+    tab = played_room().keeper.open_tab("/")
+    tab.click("Add a piece")
+    tab.type("Name", "Ride")
+    tab.type("Place in the drawing", "ride")
+    tab.type("Price of a new one (USD)", "0")
+    tab.type("Installed", "2027-02-15T12:00")
+    tab.click("Add to the kit")
+    expect tab.is_visible("Enter a price from 0.01 to 100,000.")
+    tab.type("Price of a new one (USD)", "300")
+    tab.click("Add to the kit")
+    expect rows_of(tab, "Shares") == ["ann | 1h | 100.0% | $300.00"]
+
+    tab.click("More")
+    tab.click("Edit details")
+    tab.type("Installed", "2027-04-05T12:00")
+    tab.click("Save")
+    expect tab.texts(css(".field-error")) == ["That's in the future. Check the date and time."]
+    tab.type("Installed", "2027-02-05T12:00")
+    tab.click("Save")
+    expect rows_of(tab, "Shares") == ["bo | 2h | 66.7% | $200.00", "ann | 1h | 33.3% | $100.00"]
+
+    tab.click("More")
+    tab.click("Take off the kit")
+    tab.click("Take it off")
+    expect tab.address() == "/" and rows_of(tab, "Pieces").size == 2
   })
 }

@@ -6,6 +6,8 @@ import ./layout { Doorway }
 import ./account_screen
 import ./kit_screen
 import ./people_screen
+import ./piece_forms
+import ./piece_screen
 import ./reset_screens
 import ./sign_in { SignInForm }
 

@@ -4,7 +4,7 @@ import extra/data_table { column }
 import ../../share/prices { Currency }
 import ../../src/kit { KitPiece, Total }
 import ./kit_drawing { KitDrawing }
-import ./layout { Shell }
+import ./layout { Shell, Stat }
 import ./stakes { DrummerName, StakeBar }
 import ./wording { hours, money }
 import ../../src/account
@@ -24,11 +24,11 @@ view KitScreen() at "/" in Shell {
     <NoKit is_keeper={@me.is_keeper}/>
   } else {
     <dl class="stats">
-      <div>
-        <dt>"You're building up"</dt>
-        <dd>{money(@room.pieces.sum(piece => piece.my_amount), @me.currency)}</dd>
-        <dd>"if everything broke today"</dd>
-      </div>
+      <Stat
+        label="You're building up"
+        value={money(@room.pieces.sum(piece => piece.my_amount), @me.currency)}
+        hint="if everything broke today"
+      />
     </dl>
     <div class="stage">
       if @room.pieces.any(piece => piece.details.place is not :elsewhere) {
@@ -37,7 +37,12 @@ view KitScreen() at "/" in Shell {
       <Totals totals={@room.totals} currency={@me.currency}/>
     </div>
     <section>
-      <header><h2>"Piece by piece"</h2></header>
+      <header>
+        <h2>"Piece by piece"</h2>
+        if @me.is_keeper {
+          <a class="button" href="/new-piece"><Icon name={icons.plus}/>"Add a piece"</a>
+        }
+      </header>
       <PieceTable pieces={@room.pieces} currency={@me.currency}/>
     </section>
   }
@@ -55,6 +60,7 @@ view NoKit(is_keeper: Bool) {
         <button class="primary" on.click={await Server.upkeep.add_standard_kit()}>
           "Set up a standard kit"
         </button>
+        <a class="button" href="/new-piece">"Add pieces one by one"</a>
       </div>
     } else {
       <p>"Once the room's keeper has added it, you'll see your share of each piece here."</p>

@@ -33,7 +33,9 @@ pub view Shell(children: view()) in Layout {
     <header>
       <a class="brand" href="/"><Icon name={icons.drum}/>"Who Wore Out the Cymbal"</a>
       <nav>
-        <SectionLink to="/" is_open={@section == "kit"}><Icon name={icons.drum}/>"Kit"</SectionLink>
+        <SectionLink to="/" is_open={@section is "kit" | "new-piece"}>
+          <Icon name={icons.drum}/>"Kit"
+        </SectionLink>
         if @me.is_keeper {
           <SectionLink to="/people" is_open={@section == "people"}>
             <Icon name={icons.users}/>"People"
@@ -64,3 +66,16 @@ view SectionLink(to: Href, is_open: Bool, children: view()) {
 // An input and its label. If what's typed is refused, Stet puts the reason after the label, inside
 // the div.
 pub view Field(label: Str, ...input) {<div><label>{label} <input .../></label></div>}
+
+// Cancel is a button and not a link, since what was typed would come back after a link.
+pub view FormButtons(accept: Str, on.cancel) {
+  <footer>
+    <button type="button" class="ghost" on.click={on.cancel()}>"Cancel"</button>
+    <button class="primary">{accept}</button>
+  </footer>
+}
+
+// One figure in a `<dl class="stats">`.
+pub view Stat(label: Str, value: Str, hint: Str) {
+  <div><dt>{label}</dt><dd>{value}</dd><dd>{hint}</dd></div>
+}

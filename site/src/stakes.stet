@@ -1,6 +1,8 @@
 // Drummers and their shares. Each drummer has the same color on every screen.
+import extra/data_table { column }
+import ../../share/prices { Currency }
 import ../../src/drummers { Drummer, Stake }
-import ./wording { hours, percent }
+import ./wording { hours, money, percent }
 
 // style.css has a class for each color, from color-0 on.
 pub fn color_of(drummer: Drummer) -> Int { drummer.number % 10 }
@@ -26,4 +28,32 @@ pub view StakeBar(stakes: List<Stake>) {
       ></span>
     }
   </div>
+}
+
+// How a price is divided.
+pub view StakeTable(stakes: List<Stake>, currency: Currency) {
+  live total = stakes.sum(stake => stake.minutes)
+  live columns = [
+    column("drummer.name", "Drummer"),
+    column("minutes", "Played"),
+    column("part", "Part", numeric: true, has_data: false),
+    column("amount", "Share"),
+  ]
+  live table = data_table.table(stakes, stake => stake.drummer.id, @columns, is_paged: false)
+
+  if stakes.is_empty() {
+    <p class="muted">"Nobody has played this piece, so there's nothing to divide."</p>
+  } else {
+    <StakeBar stakes={stakes}/>
+    <data_table.Table table={@table} label="Shares" cards={false}>
+      view cell(stake, field) {
+        match field {
+          "drummer.name" => <DrummerName drummer={stake.drummer}/>
+          "minutes" => "{hours(stake.minutes)}"
+          "part" => "{percent(stake.minutes, @total).to_fixed(1)}%"
+          else => <strong>{money(stake.amount, currency)}</strong>
+        }
+      }
+    </data_table.Table>
+  }
 }

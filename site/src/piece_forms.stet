@@ -1,0 +1,80 @@
+// Where a keeper adds a piece, or corrects one.
+import editing { Draft }
+import router
+import ../../share/gear { Place }
+import ../../share/prices { Currency }
+import ../../src/account
+import ../../src/kit { Details }
+import ../../src/upkeep
+import ./layout { Field, FormButtons, Shell }
+
+view NewPieceScreen() at "/new-piece" in Shell {
+  live me = await Server.account.me()
+  var now = Clock.now().round_down(1m)
+  var draft = Draft<Details>.blank().preset((edit new) => {
+    new.place.set(:elsewhere)
+    new.installed.set(@now)
+  })
+
+  <title>"Add a piece"</title>
+  <form
+    class="page-form"
+    edits={edit @draft}
+    key={1}
+    on.submit={
+      id = await Server.upkeep.add(form)
+      router.push("/kit/{id}")
+    }
+  >
+    <h1>"Add a piece"</h1>
+    <PieceFields details={edit @draft} currency={@me.currency}/>
+    <FormButtons accept="Add to the kit" on.cancel={router.push("/")}/>
+  </form>
+}
+
+view EditPieceScreen(id: Text) at "/kit/{id}/edit" in Shell {
+  live me = await Server.account.me()
+  live page = await Server.kit.piece(id)
+  live details = @page.piece.details
+  var draft = Draft.of(@details)
+
+  <title>"Edit {@details.name}"</title>
+  <form
+    class="page-form"
+    edits={edit @draft}
+    key={id}
+    on.submit={
+      await Server.upkeep.update(id, form)
+      router.push("/kit/{id}")
+    }
+  >
+    <h1>"Edit {@details.name}"</h1>
+    <PieceFields details={edit @draft} currency={@me.currency}/>
+    <FormButtons accept="Save" on.cancel={router.push("/kit/{id}")}/>
+  </form>
+}
+
+view PieceFields(edit details: Draft<Details>, currency: Currency) {
+  <div class="pair">
+    <Field label="Name" value={edit @details.name} placeholder="Snare head" required/>
+    <label>
+      "Place in the drawing"
+      <select value={edit @details.place}>
+        for place in Place.all { <option value={place}>{place.title}</option> }
+      </select>
+    </label>
+  </div>
+  <Field label="Make and model" value={edit @details.model} placeholder="Optional"/>
+  <div class="pair">
+    <Field
+      label="Price of a new one ({currency.code})"
+      value={edit @details.price}
+      inputmode="decimal"
+      required
+    />
+    <Field label="Installed" type="datetime-local" value={edit @details.installed} required/>
+  </div>
+  <p class="muted">
+    "Every session since it was installed counts toward it, including those that are already logged."
+  </p>
+}

@@ -1,0 +1,73 @@
+// One piece, with how its price would be divided if it broke now.
+import calls
+import icons { Icon }
+import locale
+import router
+import widgets/dialog
+import widgets/menus
+import ../../src/account
+import ../../src/kit { KitPiece }
+import ../../src/upkeep
+import ./layout { Shell, Stat }
+import ./stakes { StakeTable }
+import ./wording { hours, money }
+
+view PieceScreen(id: Text) at "/kit/{id}" in Shell {
+  live me = await Server.account.me()
+  live page = await Server.kit.piece(id)
+  live piece = @page.piece
+  live details = @piece.details
+
+  <title>{@details.name}</title>
+  <header>
+    <hgroup>
+      <h1>{@details.name}</h1>
+      <p>
+        if not @details.model.is_blank() { "{@details.model} · " }
+        "On the kit since {locale.date_time(@details.installed)}"
+      </p>
+    </hgroup>
+    if @me.is_keeper { <KeeperButtons piece={@piece}/> }
+  </header>
+  <dl class="stats">
+    <Stat
+      label="Your share"
+      value={money(@piece.my_amount, @me.currency)}
+      hint="if it broke today"
+    />
+    <Stat label="Played" value={hours(@piece.minutes)} hint="{hours(@piece.my_minutes)} by you"/>
+    <Stat
+      label="A new one"
+      value={money(@details.price, @me.currency)}
+      hint="is what the keeper expects"
+    />
+  </dl>
+  <section>
+    <h2>"If it broke today"</h2>
+    <StakeTable stakes={@piece.stakes} currency={@me.currency}/>
+  </section>
+}
+
+view KeeperButtons(piece: KitPiece) {
+  live decision = calls.deciding_on(piece.details)
+
+  fn retire() {
+    is_sure = await dialog.confirm(
+      "Take {piece.details.name} off the kit?",
+      detail: "Nobody will be charged for it, and this can't be undone. If it broke, record a replacement instead.",
+      accept: "Take it off",
+      is_destructive: true,
+    )
+    if not is_sure { return }
+    await Server.upkeep.retire(piece.id, @decision.seen)
+    router.push("/")
+  }
+
+  <div class="row">
+    <menus.Menu class="icon" aria-label="More">
+      view label() { <Icon name={icons.ellipsis}/> }
+      <menus.MenuLink href="/kit/{piece.id}/edit">"Edit details"</menus.MenuLink>
+      <menus.MenuItem on.click={await retire()}>"Take off the kit"</menus.MenuItem>
+    </menus.Menu>
+  </div>
+}
