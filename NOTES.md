@@ -48,6 +48,7 @@ The brief is silent on these. Each says what the app does for now.
 - A session that runs across a replacement is divided at that minute, between the old piece and the
   new one.
 - A swap is for a spot on the kit, such as the crash, and covers whichever piece was there.
+- The form for a new session has a swap ticked already if it was made in both of the last two.
 - Cents that don't divide go to the shares that lost most by rounding, and in a tie to whoever played
   the piece first.
 - What's building up is what I'd pay if every piece broke now. It goes by the price that a keeper

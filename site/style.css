@@ -55,3 +55,15 @@ fieldset[name=code] { display: contents }
 
 .page-form { width: 100%; max-width: 38rem; margin-inline: auto }
 .pair { display: grid; grid-template-columns: repeat(auto-fit, minmax(14rem, 1fr)); gap: 1rem }
+.note { white-space: pre-wrap; overflow-wrap: anywhere }
+
+.swaps { display: grid; grid-template-columns: repeat(auto-fill, minmax(9.5rem, 1fr)); gap: 0.5rem }
+.swaps label {
+  padding: 0.65rem 0.75rem;
+  border: 1px solid var(--border);
+  border-radius: var(--radius);
+  background: var(--card);
+  cursor: pointer;
+  overflow-wrap: anywhere;
+}
+.swaps label:has(:checked) { border-color: var(--primary-text); background: var(--accent) }

@@ -39,7 +39,7 @@ test "only a keeper can tell what a drummer's email address is" with scenarios {
 test "nobody else can tell what a drummer's note says" with scenarios {
   set_time_limit(5m)
   two_worlds.run(play, worlds => {
-    (ann, entry) = (joined("ann"), Entry { start: february(2, 18), minutes: 60 })
+    (ann, entry) = (joined("ann"), Entry { finished: february(2, 18), minutes: 60 })
     _ = worlds.secretly_either(
       owner: ann,
       outsiders: [joined("bo"), signed_in("admin"), anonymous()],

@@ -9,13 +9,39 @@ import ./entered
 import ./rows { Session }
 import ./state { State }
 
-// `swapped` has the ids of the spots where the drummer used their own gear.
-pub data Entry { start: Moment, minutes: Length, swapped: List<Text> = [], note: Note = "" }
+// A session is entered by its end, since most are logged just as they finish. `swapped` has the ids
+// of the spots where the drummer used their own gear.
+pub data Entry { finished: Moment, minutes: Length, swapped: List<Text> = [], note: Note = "" }
 
 // The note is blank unless the session is the user's own.
 pub fn entry_of(user: User, db: State, id: Str, session: Session) -> Entry {
   Session { start, minutes, swapped, .. } = session
-  Entry { start: moment_of(start), minutes, swapped, note: access.note(db, user, id) }
+  Entry {
+    finished: moment_of(start) + 1m * minutes,
+    minutes,
+    swapped,
+    note: access.note(db, user, id),
+  }
+}
+
+// A spot that can be ticked.
+pub data Swappable { key id: Text, name: Text }
+
+export query swappable(_user: User, db: State) -> List<Swappable> {
+  access.spots(db).map(((id, spot)) => Swappable { id, name: spot.name })
+}
+
+// A starting point for a drummer's next session.
+pub data Habit { minutes: Length = 60, swapped: List<Text> = [] }
+
+// A tick that's carried over unnoticed makes the others pay more. So a swap is only taken for a
+// habit once it has been made twice running.
+export query habit(user: User, db: State) -> Habit {
+  own_sessions = db.sessions.all_with_key(it => it.drummer, user.id).values()
+  [latest, previous, ..] = own_sessions.sorted_by(session => -session.start) else return Habit {}
+  usual =
+    latest.swapped.filter(id => previous.swapped.has(id) and db.spots.get(id)?.is_retired == false)
+  Habit { minutes: latest.minutes, swapped: usual }
 }
 
 export mutation log(user: User, edit db: State, edit tx: Tx, entry: Entry) -> Text {
@@ -52,17 +78,17 @@ fn checked_session(db: State, tx: Tx, id: Str, entry: Entry) -> Session {
 
   session = Session {
     drummer_id: tx.user_id,
-    start: entered.past_minute(entry.start, tx.now, "start"),
+    start: entered.past_minute(entry.finished - 1m * entry.minutes, tx.now, "finished"),
     minutes: entry.minutes,
     swapped: db.spots.all().keys().filter(spot_id => entry.swapped.has(spot_id)),
   }
 
   if session.end() > minute_of(tx.now) {
-    fail calls.invalid("That session hasn't ended yet. Log it once it's over.", field: "minutes")
+    fail calls.invalid("That session hasn't ended yet. Log it once it's over.", field: "finished")
   }
 
   if db.overlaps_another(id, session) {
-    fail calls.invalid("You've already logged a session that overlaps this one.", field: "start")
+    fail calls.invalid("You've already logged a session that overlaps this one.", field: "finished")
   }
 
   session

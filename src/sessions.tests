@@ -1,7 +1,8 @@
 import tasks
+import test_tabs { css, open_blank_tab, wait }
 import server/scenarios { TestClient, kill, start, stored_rows }
-import ./account { joined, signed_in }
-import ./helpers { add_piece, february, log_session, march }
+import ./account { joined, sign_in_by_form, signed_in }
+import ./helpers { add_piece, february, log_session, march, played_room, rows_of, stats }
 import ./history
 import ./main { play }
 
@@ -14,7 +15,7 @@ fn saved_entry(drummer: TestClient, id: Str) -> Entry {
 test "a drummer logs a session, corrects it and deletes it" {
   play(() => {
     (ann, crash) = (joined("ann"), add_piece("Crash", 240))
-    entry = Entry { start: february(2, 18), minutes: 90, swapped: [crash], note: "Paradiddles" }
+    entry = Entry { finished: february(2, 18), minutes: 90, swapped: [crash], note: "Paradiddles" }
     id = ann.send(Server.sessions.log(entry))
     expect saved_entry(ann, id) == entry
 
@@ -33,7 +34,7 @@ test "a drummer logs a session, corrects it and deletes it" {
 test "nobody else can change a session or read its note, not even a keeper" {
   play(() => {
     id = joined("ann")
-      .send(Server.sessions.log(Entry { start: february(2, 18), minutes: 90, note: "Flams" }))
+      .send(Server.sessions.log(Entry { finished: february(2, 18), minutes: 90, note: "Flams" }))
     for other in [joined("bo"), signed_in("admin")] {
       seen = saved_entry(other, id)
       expect seen.minutes == 90 and seen.note == ""
@@ -71,7 +72,8 @@ test "a drummer's sessions may touch but not overlap, though two drummers' may" 
     _ = (log_session(ann, february(2, 17), 60), log_session(joined("bo"), february(2, 18), 60))
     later = log_session(ann, february(2, 19), 60)
     seen = saved_entry(ann, later)
-    moving = Server.sessions.update(later, Edit.of(seen, Entry { ..seen, start: seen.start - 1m }))
+    moving =
+      Server.sessions.update(later, Edit.of(seen, Entry { ..seen, finished: seen.finished - 1m }))
     expect ann.send(moving) fails e and e.message.contains("overlaps")
   })
 }
@@ -89,7 +91,7 @@ test "only pieces of the kit can be swapped, and each only once" {
 test "a session that's sent from three devices at once is logged once" {
   play(() => {
     ann = joined("ann")
-    logging = Server.sessions.log(Entry { start: february(2, 18), minutes: 60 })
+    logging = Server.sessions.log(Entry { finished: february(2, 18), minutes: 60 })
     replies = tasks.map_index(3, _ => ann.post_call(logging))
     expect replies.count(reply => reply.status() == 200) == 1 and stored_rows("sessions").size == 1
   })
@@ -102,5 +104,81 @@ test "a session that's sent again after the server is killed gets the same answe
     kill()
     start([])
     expect log_session(same_call, february(2, 18), 60) == id and stored_rows("sessions").size == 1
+  })
+}
+
+// ## Through the page
+
+test "a session adds to every piece but those that were swapped" with test_tabs {
+  play(() => {
+    tab = played_room().bo.open_tab("/")
+    tab.click("Log a session")
+    tab.click("2h")
+    expect tab.texts(css("output")) == ["Mar 1, 2027, 7:00 AM to 9:00 AM"]
+    tab.click("Snare head")
+    tab.click("Log it")
+    expect rows_of(tab, "Pieces")
+      == ["Crash | 6h | 3h | $240.00 | $120.00", "Snare head | 6h | 3h | $20.00 | $10.00"]
+
+    tab.click("Log a session")
+    tab.click("Log it")
+    expect tab.texts(css(".field-error"))
+      == ["You've already logged a session that overlaps this one."]
+    tab.type("Minutes played", "900")
+    tab.click("Log it")
+    expect tab.is_visible("Enter from 5 to 720 minutes, which is 12 hours.")
+  })
+}
+
+test "a swap is ticked in advance once it has been made twice running" with test_tabs {
+  play(() => {
+    room = played_room()
+    _ = log_session(room.bo, february(11, 18), 45, swapped: [room.crash, room.snare])
+    tab = room.bo.open_tab("/log")
+    expect tab.value("Minutes played") == "45"
+    expect tab.is_checked("Crash") and not tab.is_checked("Snare head")
+  })
+}
+
+test "a session is logged once though the reply is lost" with test_tabs {
+  play(() => {
+    _ = add_piece("Crash", 240)
+    tab = joined("ann").open_tab("/log")
+    tab.set_network(:lost_reply(1))
+    tab.click("Log it")
+    wait(30s)
+    expect rows_of(tab, "Pieces") == ["Crash | 1h | 1h | $240.00 | $240.00"]
+  })
+}
+
+test "times are entered and shown in the drummer's own time zone" with test_tabs {
+  play(() => {
+    room = played_room()
+    tab = open_blank_tab()
+    tab.set_time_zone("America/New_York")
+    tab.visit("/sessions/{room.first_session}")
+    sign_in_by_form(tab, "ann", "a-password")
+    expect tab.value("Finished") == "2027-02-02T15:00"
+    tab.type("Finished", "2027-02-02T16:00")
+    tab.click("Save")
+    expect saved_entry(room.ann, room.first_session).finished == february(2, 21)
+  })
+}
+
+test "a session is a form for its drummer, and only something to read for the rest" with test_tabs {
+  play(() => {
+    room = played_room()
+    (anns, bos) = (room.ann.open_tab("/sessions/{room.first_session}"), room.bo.open_tab("/"))
+    anns.click("Crash")
+    anns.type("Note to self", "Flams")
+    anns.click("Save")
+    bos.visit("/sessions/{room.first_session}")
+    expect stats(bos) == ["2h", "1 piece"] and bos.is_visible("Crash")
+    expect not bos.is_visible("Save") and not bos.received_text().contains("Flams")
+
+    anns.visit("/sessions/{room.first_session}")
+    anns.click("Delete")
+    anns.click("Delete it")
+    expect saved_entry(room.ann, room.first_session) fails e and e.kind is :not_found
   })
 }

@@ -9,6 +9,7 @@ import ./people_screen
 import ./piece_forms
 import ./piece_screen
 import ./reset_screens
+import ./session_screen
 import ./sign_in { SignInForm }
 
 // The page's settings, which an ordinary app leaves as they are.

@@ -4,7 +4,7 @@ import extra/data_table { column }
 import ../../share/prices { Currency }
 import ../../src/kit { KitPiece, Total }
 import ./kit_drawing { KitDrawing }
-import ./layout { Shell, Stat }
+import ./layout { LogButton, Shell, Stat }
 import ./stakes { DrummerName, StakeBar }
 import ./wording { hours, money }
 import ../../src/account
@@ -19,6 +19,7 @@ view KitScreen() at "/" in Shell {
     <hgroup>
       <h1>"The kit"</h1><p>"When a piece gives out, you pay for your hours on it."</p>
     </hgroup>
+    if not @room.pieces.is_empty() { <LogButton/> }
   </header>
   if @room.pieces.is_empty() {
     <NoKit is_keeper={@me.is_keeper}/>

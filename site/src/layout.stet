@@ -79,3 +79,7 @@ pub view FormButtons(accept: Str, on.cancel) {
 pub view Stat(label: Str, value: Str, hint: Str) {
   <div><dt>{label}</dt><dd>{value}</dd><dd>{hint}</dd></div>
 }
+
+pub view LogButton() {
+  <a class="button primary" href="/log"><Icon name={icons.plus}/>"Log a session"</a>
+}

@@ -15,6 +15,11 @@ pub fn hours(minutes: Int) -> Text {
 
 expect [0, 45, 60, 90, 72_001].map(hours) == ["0h", "45m", "1h", "1h 30m", "1,200h 1m"]
 
+// When a session was, as in "Feb 2, 2027, 6:00 PM to 8:00 PM".
+pub fn stretch(finished: Moment, minutes: Int) -> Text {
+  "{locale.date_time(finished - 1m * minutes)} to {locale.moment_time(finished)}"
+}
+
 // From 0 to 100. It's 0 if there's nothing to be a part of.
 pub fn percent(part: Int, whole: Int) -> F64 {
   if whole == 0 { 0.0 } else { F64(part) * 100.0 / F64(whole) }

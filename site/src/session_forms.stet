@@ -1,0 +1,110 @@
+// Where a drummer logs a session, or corrects one.
+import calls
+import editing { Draft }
+import router
+import widgets/dialog
+import widgets/toasts
+import ../../share/playing { Length }
+import ../../src/sessions { Entry, Swappable }
+import ./layout { Field, FormButtons, Shell }
+import ./wording { hours, stretch }
+
+// The form starts as a session that has just ended, and otherwise follows the drummer's habit.
+view LogScreen() at "/log" in Shell {
+  live pieces = await Server.sessions.swappable()
+  live habit = await Server.sessions.habit()
+  var now = Clock.now().round_down(5m)
+  var draft = Draft<Entry>.blank().preset((edit new) => {
+    new.set(Entry { finished: @now, minutes: @habit.minutes, swapped: @habit.swapped })
+  })
+
+  <title>"Log a session"</title>
+  <form
+    class="page-form"
+    edits={edit @draft}
+    key={1}
+    on.submit={
+      _ = await Server.sessions.log(form)
+      toasts.show("Your session has been logged.", kind: :success)
+      router.push("/")
+    }
+  >
+    <h1>"Log a session"</h1>
+    <EntryFields entry={edit @draft} pieces={@pieces}/>
+    <FormButtons accept="Log it" on.cancel={router.push("/")}/>
+  </form>
+}
+
+pub view SessionEditor(id: Text, entry: Entry, pieces: List<Swappable>) {
+  live decision = calls.deciding_on(entry)
+  var draft = Draft.of(entry)
+
+  fn delete() {
+    if await dialog.confirm("Delete this session?", accept: "Delete it", is_destructive: true) {
+      await Server.sessions.delete(id, @decision.seen)
+      router.replace("/sessions")
+    }
+  }
+
+  <form
+    class="page-form"
+    edits={edit @draft}
+    key={id}
+    on.submit={
+      await Server.sessions.update(id, form)
+      router.push("/sessions")
+    }
+  >
+    <header class="row">
+      <h1>"Your session"</h1>
+      <button type="button" class="ghost danger end" on.click={await delete()}>"Delete"</button>
+    </header>
+    <EntryFields entry={edit @draft} pieces={pieces}/>
+    <FormButtons accept="Save" on.cancel={router.push("/sessions")}/>
+  </form>
+}
+
+const usual_lengths: List<Length> = [30, 45, 60, 90, 120, 180]
+
+view EntryFields(edit entry: Draft<Entry>, pieces: List<Swappable>) {
+  <div class="pair">
+    <Field label="Minutes played" value={edit @entry.minutes} inputmode="numeric" required/>
+    <Field label="Finished" type="datetime-local" value={edit @entry.finished} required/>
+  </div>
+  <div class="row">
+    <div class="segmented" role="group" aria-label="Usual lengths">
+      for length in usual_lengths {
+        <button
+          type="button"
+          aria-pressed={@entry.minutes.value() == length}
+          on.click={@entry.minutes.set(length)}
+        >
+          {hours(length)}
+        </button>
+      }
+    </div>
+    if @entry.finished.value() is some(finished) and @entry.minutes.value() is some(minutes) {
+      <output class="muted end">{stretch(finished, minutes)}</output>
+    }
+  </div>
+  if not pieces.is_empty() {
+    <fieldset>
+      <legend>"Did you swap anything for your own?"</legend>
+      <p class="muted">"This session won't count toward the pieces that you tick."</p>
+      <div class="swaps">
+        for piece in pieces {
+          <label>
+            <input type="checkbox" value={piece.id} checked={edit @entry.swapped}/> {piece.name}
+          </label>
+        }
+      </div>
+    </fieldset>
+  }
+  <label>
+    "Note to self"
+    <textarea
+      value={edit @entry.note}
+      placeholder="What you worked on. Only you can see this."
+    ></textarea>
+  </label>
+}
