@@ -1,5 +1,6 @@
 // How drummers log their sessions, and correct them.
 import calls { Edit, Seen }
+import fields
 import server/backend { Tx, User }
 import server/private_rows { Private }
 import ../share/minutes { minute_of, moment_of }
@@ -12,6 +13,8 @@ import ./state { State }
 // A session is entered by its end, since most are logged just as they finish. `swapped` has the ids
 // of the spots where the drummer used their own gear.
 pub data Entry { finished: Moment, minutes: Length, swapped: List<Text> = [], note: Note = "" }
+
+pub Entry is fields.Fields
 
 // The note is blank unless the session is the user's own.
 pub fn entry_of(user: User, db: State, id: Str, session: Session) -> Entry {

@@ -9,7 +9,7 @@ import ./main { play }
 with scenarios
 
 fn saved_entry(drummer: TestClient, id: Str) -> Entry {
-  drummer.send(Server.history.session(id)).entry
+  drummer.send(Server.history.session(id)).row.entry
 }
 
 test "a drummer logs a session, corrects it and deletes it" {

@@ -10,6 +10,7 @@ import ./piece_forms
 import ./piece_screen
 import ./reset_screens
 import ./session_screen
+import ./sessions_screen
 import ./sign_in { SignInForm }
 
 // The page's settings, which an ordinary app leaves as they are.

@@ -4,6 +4,7 @@ import icons { Icon }
 import router
 import widgets/dialog
 import widgets/toasts
+import widgets/tooltips
 import ../../src/account
 import ./sign_in { SignInAgain }
 
@@ -36,6 +37,9 @@ pub view Shell(children: view()) in Layout {
         <SectionLink to="/" is_open={@section is "kit" | "new-piece"}>
           <Icon name={icons.drum}/>"Kit"
         </SectionLink>
+        <SectionLink to="/sessions" is_open={@section is "sessions" | "log"}>
+          <Icon name={icons.timer}/>"Sessions"
+        </SectionLink>
         if @me.is_keeper {
           <SectionLink to="/people" is_open={@section == "people"}>
             <Icon name={icons.users}/>"People"
@@ -55,6 +59,7 @@ pub view Shell(children: view()) in Layout {
   </div>
   <dialog.ConfirmDialog/>
   <toasts.ToastList/>
+  <tooltips.Tooltips/>
 }
 
 view SectionLink(to: Href, is_open: Bool, children: view()) {
