@@ -5,7 +5,7 @@ import calls
 import server/backend { User }
 import server/private_rows { Private }
 import ../share/playing { Note }
-import ./rows { Session, Spot }
+import ./rows { Charge, Session, Spot }
 import ./state { State }
 
 // ## The kit
@@ -35,7 +35,13 @@ pub fn session(db: State, id: Str) -> Session {
 
 // Returns why the user can't edit or delete this session, or none if they can. The screens ask this
 // too, so they offer only what the server would allow.
-pub fn session_refusal(user_id: Str, saved: Session) -> Str? {
+pub fn session_refusal(db: State, user_id: Str, id: Str, saved: Session) -> Str? {
+  claim (result is none) == (saved.drummer_id == user_id and not db.is_frozen(id))
+
+  if db.is_frozen(id) {
+    return "This session has been used in a charge, so it's frozen."
+  }
+
   if saved.drummer_id != user_id {
     return "Only the drummer who logged a session can change it."
   }
@@ -45,7 +51,7 @@ pub fn session_refusal(user_id: Str, saved: Session) -> Str? {
 
 pub fn session_to_change(db: State, user_id: Str, id: Str) -> Session {
   saved = session(db, id)
-  if session_refusal(user_id, saved) is some(reason) { fail calls.forbidden(reason) }
+  if session_refusal(db, user_id, id, saved) is some(reason) { fail calls.forbidden(reason) }
   saved
 }
 
@@ -62,4 +68,15 @@ pub fn own<T>(user: User, stored: Private<T>) -> read T? {
   claim if result is not none { stored.owner == user.id }
 
   stored.read(private_rows.read_as(user.id))
+}
+
+// ## Charges
+
+pub fn charge(db: State, id: Str) -> Charge {
+  db.charges.get(id) else fail calls.not_found("There's no such charge.")
+}
+
+// This leaves out anyone who hasn't accepted their invitation, since that can still be withdrawn.
+pub fn may_be_buyer(db: State, keeper_id: Str, buyer_id: Str) -> Bool {
+  buyer_id == keeper_id or db.sessions.count_by(it => it.drummer, buyer_id) > 0
 }

@@ -1,10 +1,10 @@
 // Puts wear.stet and split.stet together. A forecast, a preview and a charge all come from `bill`,
 // so they can't disagree.
 import ../share/prices { Price }
-import ./rows { Share, Use }
+import ./rows { Life, Share, Use }
 import ./split
 import ./state { State }
-import ./wear { Life }
+import ./wear
 
 pub data Bill { uses: List<Use>, shares: List<Share> }
 

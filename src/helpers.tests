@@ -1,5 +1,6 @@
 // What the scenes share. A scene starts on 2027-03-01, just after 09:00 UTC, so they fill in what
 // was played in February.
+import calls { ExportCall, Seen }
 import test_tabs { BrowserTab, css }
 import time
 import server/scenarios { TestClient }
@@ -7,7 +8,9 @@ import ../share/gear { Place, SpotName }
 import ../share/prices { Price }
 import ../share/playing { Length }
 import ./account { joined, signed_in }
+import ./charges
 import ./kit { Details }
+import ./replacements { Replacement }
 import ./sessions { Entry }
 import ./upkeep
 
@@ -64,6 +67,45 @@ pub fn played_room() -> Room {
   _ = log_session(bo, february(10, 18), 120, swapped: [crash])
   _ = log_session(ann, february(20, 18), 60)
   Room { keeper: signed_in("admin"), ann, bo, crash, snare, first_session }
+}
+
+pub fn id_of(person: TestClient) -> Text { person.send(Server.account.me()).id }
+
+// The call that the keeper's page would make, after showing them the shares as they are now.
+pub fn recording(
+  room: Room,
+  spot_id: Str,
+  price: Price,
+  replaced: Moment = march(1, 9),
+  buyer_id: Text? = none,
+) -> ExportCall<Text> {
+  piece = room.keeper.send(Server.kit.piece(spot_id)).piece
+  stakes = room.keeper.send(Server.replacements.preview(spot_id, replaced, price))
+  replacement = Replacement {
+    price,
+    replaced,
+    buyer_id: buyer_id else id_of(room.keeper),
+    model: "",
+  }
+
+  Server.replacements.record(spot_id, Seen.of(piece.details), Seen.of(stakes), replacement)
+}
+
+// Returns the charge's id.
+pub fn replace_piece(
+  room: Room,
+  spot_id: Str,
+  price: Price,
+  replaced: Moment = march(1, 9),
+  buyer_id: Text? = none,
+) -> Text {
+  room.keeper.send(recording(room, spot_id, price, replaced, buyer_id))
+}
+
+// Returns each drummer's name, minutes and share.
+pub fn bill_of(room: Room, charge_id: Str) -> Text {
+  stakes = room.ann.send(Server.charges.receipt(charge_id)).stakes
+  stakes.map(stake => "{stake.drummer.name} {stake.minutes} {stake.amount}").join(", ")
 }
 
 // Returns each row of the table that has this label, as its cells' texts with bars between them.

@@ -37,7 +37,7 @@ export query session(user: User, db: State, id: Text) -> SessionPage {
   found = access.session(db, id)
   SessionPage {
     row: row_of(user, db, id, found),
-    refusal: access.session_refusal(user.id, found).map(reason => Text(reason)),
+    refusal: access.session_refusal(db, user.id, id, found).map(reason => Text(reason)),
   }
 }
 

@@ -7,9 +7,8 @@ import ../share/prices { Money, Price }
 import ./access
 import ./billing
 import ./drummers { Drummer, Stake }
-import ./rows { Piece, Spot }
+import ./rows { Life, Piece, Spot }
 import ./state { State }
-import ./wear { Life }
 
 // What a keeper says about a piece.
 pub data Details { name: SpotName, place: Place, model: Model, price: Price, installed: Moment }

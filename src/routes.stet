@@ -3,9 +3,11 @@ import server/backend
 import server/http
 import ./account
 import ./account_mail
+import ./charges
 import ./history
 import ./kit
 import ./people
+import ./replacements
 import ./reset
 import ./sessions
 import ./state { database }
@@ -21,9 +23,11 @@ pub fn config() -> http.Config {
 // A file's add_routes serves its queries and mutations.
 pub fn add(edit router: backend.Router) {
   account.add_routes(edit router)
+  charges.add_routes(edit router)
   history.add_routes(edit router)
   kit.add_routes(edit router)
   people.add_routes(edit router)
+  replacements.add_routes(edit router)
   reset.add_routes(edit router)
   sessions.add_routes(edit router)
   upkeep.add_routes(edit router)

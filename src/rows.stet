@@ -37,6 +37,9 @@ pub SessionIndexes is store.Indexes<Text, Session> {
   }
 }
 
+// The time that a piece was on the kit, from the minute `installed` up to the minute `removed`.
+pub data Life { spot_id: Text, installed: Int, removed: Int }
+
 // The minutes of one session that were played on a piece.
 pub data Use { session_id: Text, drummer_id: Text, minutes: Played }
 
@@ -44,3 +47,34 @@ pub type Played = Int where 1 <= it <= longest_session
 
 // One drummer's part of a price, and the minutes that it's for.
 pub data Share { drummer_id: Text, minutes: Int, amount: Money }
+
+// The record of a replacement. `name` and `piece` are the spot's as they were, and each share is
+// owed to the buyer.
+pub data Charge {
+  spot_id: Text,
+  name: SpotName,
+  piece: Piece,
+  replaced: Minute,
+  price: Price,
+  buyer_id: Text,
+  recorded_by: Text,
+  uses: List<Use>,
+  shares: List<Share>,
+} where piece.installed < replaced
+
+pub fn Charge.life(self) -> Life {
+  Life { spot_id: @spot_id, installed: @piece.installed, removed: @replaced }
+}
+
+pub fn Charge.share_of(self, drummer_id: Str) -> read Share? {
+  @shares.first_where(share => share.drummer_id == drummer_id)
+}
+
+pub data ChargeIndexes { spot: store.Index<Text>, session: store.Index<Text> }
+
+pub ChargeIndexes is store.Indexes<Text, Charge> {
+  fn add_keys(edit self, _id: Text, charge: Charge) {
+    @spot.add(charge.spot_id)
+    for use in charge.uses { @session.add(use.session_id) }
+  }
+}

@@ -2,6 +2,7 @@
 // before the change with the State after it.
 import server/saved_state { Tx }
 import ../share/minutes { minute_of }
+import ./billing { Bill }
 import ./roles
 import ./state { State }
 
@@ -44,4 +45,53 @@ pub fn sessions_are_apart(before: State, after: State) -> Bool {
     session = changed else return true
     not after.overlaps_another(id, session)
   })
+}
+
+pub fn used_sessions_are_frozen(before: State, after: State) -> Bool {
+  after.sessions.all_changes(
+    before.sessions,
+    (id, old_session, _) => old_session is none or not before.is_frozen(id),
+  )
+}
+
+// ## Charges
+
+pub fn only_keepers_charge(before: State, after: State, tx: Tx) -> Bool {
+  roles.is_keeper(tx.role) or after.charges.all_changes(before.charges, (_, _, _) => false)
+}
+
+// A new charge is for the piece that was on the kit, and for the sessions that had been logged.
+pub fn charges_follow_hours(before: State, after: State) -> Bool {
+  after.charges.all_changes(before.charges, (_, old_charge, new_charge) => {
+    (none, some(charge)) = (old_charge, new_charge) else return true
+    before.spots.get(charge.spot_id)?.piece == charge.piece
+      and billing.bill(before, charge.life(), charge.price)
+        == Bill { uses: charge.uses, shares: charge.shares }
+  })
+}
+
+pub fn charges_are_kept(before: State, after: State) -> Bool {
+  after.charges.all_old_rows(before.charges, _ => false)
+}
+
+pub fn lives_are_apart(before: State, after: State) -> Bool {
+  after.spots.all_changes(before.spots, (id, _, _) => has_lives_apart(after, id))
+    and after.charges.all_changes(before.charges, (_, _, changed) => {
+      charge = changed else return true
+      has_lives_apart(after, charge.spot_id)
+    })
+}
+
+// Whether each of a spot's pieces came off before the next went on, up to the one that's there now.
+fn has_lives_apart(db: State, spot_id: Str) -> Bool {
+  var free_from = 0
+  for charge in db.charges
+      .all_with_key(it => it.spot, spot_id)
+      .values()
+      .sorted_by(it => it.replaced) {
+    if charge.piece.installed < free_from { return false }
+    free_from = charge.replaced
+  }
+
+  free_from <= (db.spots.get(spot_id)?.piece.installed else 0)
 }

@@ -1,8 +1,9 @@
 // These tests break each rule on purpose. The mutations never do, so nothing else would notice if a
 // rule were weakened or removed.
 import server/private_rows { Private }
+import ../share/minutes { Minute }
 import ./roles { Role }
-import ./rows { Piece, Session, Spot }
+import ./rows { Charge, Piece, Session, Share, Spot, Use }
 
 const crash = Spot {
   name: "Crash",
@@ -77,4 +78,80 @@ test "a drummer's sessions don't overlap" {
     ..anns_hour,
     start: each(41, 159),
   })) == "a drummer's sessions don't overlap"
+}
+
+const anns_charge = Charge {
+  spot_id: "crash",
+  name: "Crash",
+  piece: crash.piece,
+  replaced: 500,
+  price: 240,
+  buyer_id: "bo",
+  recorded_by: "kim",
+  uses: [Use { session_id: "1", drummer_id: "ann", minutes: 60 }],
+  shares: [Share { drummer_id: "ann", minutes: 60, amount: 240 }],
+}
+
+fn install(edit db: State, installed: Minute) {
+  db.spots.put("crash", Spot { ..crash, piece: Piece { ..crash.piece, installed } })
+}
+
+fn add_charge(edit db: State, charge: Charge) {
+  db.charges.put("c", charge)
+  install(edit db, charge.replaced)
+}
+
+// The room once Ann has been charged for the crash, which Bo bought.
+fn charged_room() -> State {
+  var db = room()
+  add_charge(edit db, anns_charge)
+  db
+}
+
+test "a session that was used in a charge is frozen" {
+  rule = "a session that was used in a charge is frozen"
+  expect broken_rule("ann", db => db.sessions.remove("1"), charged_room()) == rule
+  expect broken_rule(
+    "ann",
+    db => db.sessions.put("1", Session { ..anns_hour, minutes: 5 }),
+    charged_room(),
+  ) == rule
+}
+
+test "only a keeper can make a charge" {
+  expect broken_rule("kim", db => add_charge(edit db, anns_charge)) is none
+  expect broken_rule("bo", db => db.charges.put("c", anns_charge))
+    == "only a keeper can make a charge"
+}
+
+test "a charge is the price divided by the hours" {
+  wrong = each(
+    Charge { ..anns_charge, price: 241 },
+    Charge { ..anns_charge, uses: [] },
+    Charge { ..anns_charge, replaced: 159 },
+    Charge { ..anns_charge, piece: Piece { ..crash.piece, installed: 1 } },
+    Charge { ..anns_charge, shares: [Share { drummer_id: "bo", minutes: 60, amount: 240 }] },
+  )
+  expect broken_rule("kim", db => add_charge(edit db, wrong))
+    == "a charge is the price divided by the hours"
+}
+
+test "a charge is never edited or erased" {
+  rule = "a charge is never edited or erased"
+  expect broken_rule("kim", db => db.charges.remove("c"), charged_room()) == rule
+  expect broken_rule(
+    "kim",
+    db => db.charges.put("c", Charge { ..anns_charge, buyer_id: "kim" }),
+    charged_room(),
+  ) == rule
+}
+
+test "no time on a piece is charged for twice" {
+  rule = "no time on a piece is charged for twice"
+  expect broken_rule("kim", db => db.charges.put("c", anns_charge)) == rule
+  expect broken_rule("kim", db => install(edit db, 499), charged_room()) == rule
+  expect broken_rule("kim", db => {
+    add_charge(edit db, anns_charge)
+    db.charges.put("d", anns_charge)
+  }) == rule
 }

@@ -7,7 +7,7 @@ import server/store
 import ../share/prices { Currency }
 import ../share/playing { Note, longest_session }
 import ./roles { Role }
-import ./rows { Session, SessionIndexes, Spot, SpotIndexes }
+import ./rows { Charge, ChargeIndexes, Session, SessionIndexes, Spot, SpotIndexes }
 import ./rules
 
 // A form shows the message that follows each `where`.
@@ -24,6 +24,7 @@ pub type State {
   // by id
   pub sessions: store.Table<Text, Session, store.InMemory, SessionIndexes> = store.Table(),
   pub notes: store.Table<Text, Private<Note>> = store.Table(),  // by session id
+  pub charges: store.Table<Text, Charge, store.InMemory, ChargeIndexes> = store.Table(),  // by id
 }
 
 pub State is store.Tables
@@ -48,7 +49,7 @@ pub State is saved_state.Stored {
   // saved. rules.stet has what each rule tests, and rules.tests breaks each on purpose.
   fn rules(before: State, after: State, edit tx: saved_state.Tx) {
     // A new table won't compile until it's listed here, as a reminder to give it a rule.
-    State { currency: _, names: _, spots: _, sessions: _, notes: _ } = after
+    State { currency: _, names: _, spots: _, sessions: _, notes: _, charges: _ } = after
 
     tx.guard_rule(
       "only a keeper can set someone else's name",
@@ -67,11 +68,25 @@ pub State is saved_state.Stored {
       "a session is logged once it's over",
       rules.sessions_have_ended(before, after, tx),
     )
+    tx.guard_rule(
+      "a session that was used in a charge is frozen",
+      rules.used_sessions_are_frozen(before, after),
+    )
+    tx.guard_rule("only a keeper can make a charge", rules.only_keepers_charge(before, after, tx))
+    tx.guard_rule(
+      "a charge is the price divided by the hours",
+      rules.charges_follow_hours(before, after),
+    )
+    tx.guard_rule("a charge is never edited or erased", rules.charges_are_kept(before, after))
   }
 
   // A new release also tests these on all the rows that it starts with.
   fn invariants(before: State, after: State, edit checks: saved_state.Checks) {
     checks.guard_rule("a drummer's sessions don't overlap", rules.sessions_are_apart(before, after))
+    checks.guard_rule(
+      "no time on a piece is charged for twice",
+      rules.lives_are_apart(before, after),
+    )
   }
 }
 
@@ -88,4 +103,8 @@ pub fn State.overlaps_another(self, id: Str, session: Session) -> Bool {
   }
 
   false
+}
+
+pub fn State.is_frozen(self, session_id: Str) -> Bool {
+  @charges.count_by(it => it.session, session_id) > 0
 }

@@ -23,7 +23,15 @@ export mutation update(
   id: Text,
   change: Edit<Details>,
 ) -> Details {
-  details = change.over(details_of(access.spot(db, id)))
+  saved = details_of(access.spot(db, id))
+  details = change.over(saved)
+  if details.installed != saved.installed and db.charges.count_by(it => it.spot, id) > 0 {
+    fail calls.invalid(
+      "This piece replaced another, so it counts from that moment.",
+      field: "installed",
+    )
+  }
+
   save(edit db, id, details, tx.now)
   details_of(access.spot(db, id))
 }

@@ -1,8 +1,5 @@
 // Which sessions count toward a piece, and for how long.
-import ./rows { Session, Use }
-
-// The time that a piece was on the kit, from the minute `installed` up to the minute `removed`.
-pub data Life { spot_id: Text, installed: Int, removed: Int }
+import ./rows { Life, Session, Use }
 
 spec fn is_playing(session: Session, life: Life, minute: Int) -> Bool {
   session.start <= minute < session.start + session.minutes

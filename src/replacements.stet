@@ -1,0 +1,82 @@
+// How a keeper records that a piece was replaced, which makes a charge.
+import calls { Seen }
+import server/backend { Staff, Tx }
+import ../share/gear { Model }
+import ../share/minutes { minute_of }
+import ../share/prices { Price }
+import ./access
+import ./billing
+import ./drummers { Stake }
+import ./entered
+import ./kit { Details, details_of }
+import ./rows { Charge, Life, Piece, Spot }
+import ./state { State }
+
+// `model` is the new piece's.
+pub data Replacement { price: Price, replaced: Moment, buyer_id: Text, model: Model }
+
+// How the price would be divided.
+export query preview(_: Staff, db: State, id: Text, replaced: Moment, price: Price) -> List<Stake> {
+  life = Life {
+    spot_id: id,
+    installed: access.spot(db, id).piece.installed,
+    removed: minute_of(replaced),
+  }
+
+  drummers.stakes(db, billing.bill(db, life, price).shares)
+}
+
+// Returns the charge's id. Since this freezes sessions for good, it's refused unless the piece and
+// the shares are just as the keeper was shown them.
+export mutation record(
+  _: Staff,
+  edit db: State,
+  edit tx: Tx,
+  id: Text,
+  seen_piece: Seen<Details>,
+  seen_stakes: Seen<List<Stake>>,
+  replacement: Replacement,
+) -> Text {
+  spot = access.spot(db, id)
+  seen_piece.check_unchanged(
+    details_of(spot),
+    "That piece has just been replaced or edited. Check it again.",
+  )
+  charge = charge_for(db, tx, id, spot, replacement)
+  seen_stakes.check_unchanged(
+    drummers.stakes(db, charge.shares),
+    "The hours have just changed. Check the new shares, and record it again.",
+  )
+
+  charge_id = tx.new_id()
+  new_piece = Piece { model: replacement.model, price: charge.price, installed: charge.replaced }
+  db.spots.put(id, Spot { ..spot, piece: new_piece })
+  db.charges.insert(charge_id, charge)
+  charge_id
+}
+
+fn charge_for(db: State, tx: Tx, spot_id: Str, spot: Spot, replacement: Replacement) -> Charge {
+  Replacement { price, buyer_id, .. } = replacement
+  replaced = entered.past_minute(replacement.replaced, tx.now, "replaced")
+  if replaced <= spot.piece.installed {
+    fail calls.invalid("That has to be after the old piece was installed.", field: "replaced")
+  }
+
+  if not access.may_be_buyer(db, tx.user_id, buyer_id) {
+    fail calls.invalid("Choose yourself, or a drummer who has logged a session.", field: "buyer_id")
+  }
+
+  bill =
+    billing.bill(db, Life { spot_id, installed: spot.piece.installed, removed: replaced }, price)
+  Charge {
+    spot_id,
+    name: spot.name,
+    piece: spot.piece,
+    replaced,
+    price,
+    buyer_id,
+    recorded_by: tx.user_id,
+    uses: bill.uses,
+    shares: bill.shares,
+  }
+}
