@@ -67,3 +67,4 @@ fieldset[name=code] { display: contents }
   overflow-wrap: anywhere;
 }
 .swaps label:has(:checked) { border-color: var(--primary-text); background: var(--accent) }
+.trailing { margin-inline-start: 0.5rem }

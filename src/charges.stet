@@ -5,8 +5,8 @@ import ../share/minutes { moment_of }
 import ../share/prices { Money }
 import ./access
 import ./account
-import ./drummers { Stake }
-import ./rows { Charge }
+import ./drummers { Drummer, Stake }
+import ./rows { Charge, Use }
 import ./state { State }
 
 // `model` is the old piece's, and `minutes` is how long it lasted.
@@ -36,7 +36,35 @@ fn row_of(user: User, db: State, id: Str, charge: Charge) -> ChargeRow {
   }
 }
 
-pub data Receipt { row: ChargeRow, installed: Moment, recorded_by: Text, stakes: List<Stake> }
+// Gives the charges for one spot, or else all of them.
+export query list(user: User, db: State, spot_id: Text?) -> List<ChargeRow> {
+  found =
+    db.charges.all().to_list().filter(((_, charge)) => spot_id is none or spot_id == charge.spot_id)
+  found.map(((id, charge)) => row_of(user, db, id, charge))
+}
+
+// A session, and how much of it was played on the piece.
+pub data UseRow { session_id: Text, drummer: Drummer, start: Moment, minutes: Int }
+
+pub UseRow is fields.Fields
+
+fn use_row(db: State, use: Use) -> UseRow {
+  session = db.sessions.get(use.session_id) else panic("a session that was used can't be deleted")
+  UseRow {
+    session_id: use.session_id,
+    drummer: drummers.drummer(db, use.drummer_id),
+    start: moment_of(session.start),
+    minutes: use.minutes,
+  }
+}
+
+pub data Receipt {
+  row: ChargeRow,
+  installed: Moment,
+  recorded_by: Text,
+  stakes: List<Stake>,
+  uses: List<UseRow>,
+}
 
 export query receipt(user: User, db: State, id: Text) -> Receipt {
   charge = access.charge(db, id)
@@ -45,5 +73,6 @@ export query receipt(user: User, db: State, id: Text) -> Receipt {
     installed: moment_of(charge.piece.installed),
     recorded_by: account.name_of(db, charge.recorded_by),
     stakes: drummers.stakes(db, charge.shares),
+    uses: charge.uses.map(use => use_row(db, use)),
   }
 }

@@ -13,7 +13,13 @@ import ./sessions { Entry, entry_of }
 import ./state { State }
 
 // `swapped` has the pieces' names.
-pub data SessionRow { key id: Text, drummer: Drummer, entry: Entry, swapped: List<Text> }
+pub data SessionRow {
+  key id: Text,
+  drummer: Drummer,
+  entry: Entry,
+  swapped: List<Text>,
+  is_frozen: Bool,
+}
 
 pub SessionRow is fields.Fields
 
@@ -23,6 +29,7 @@ fn row_of(user: User, db: State, id: Str, played: Session) -> SessionRow {
     drummer: drummer(db, played.drummer_id),
     entry: entry_of(user, db, id, played),
     swapped: swapped_names(db, played),
+    is_frozen: db.is_frozen(id),
   }
 }
 

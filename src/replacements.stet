@@ -6,7 +6,7 @@ import ../share/minutes { minute_of }
 import ../share/prices { Price }
 import ./access
 import ./billing
-import ./drummers { Stake }
+import ./drummers { Drummer, Stake }
 import ./entered
 import ./kit { Details, details_of }
 import ./rows { Charge, Life, Piece, Spot }
@@ -14,6 +14,19 @@ import ./state { State }
 
 // `model` is the new piece's.
 pub data Replacement { price: Price, replaced: Moment, buyer_id: Text, model: Model }
+
+// Someone who may be named as the buyer, and when their latest session ended.
+pub data Regular { drummer: Drummer, last_played: Moment? }
+
+export query regulars(staff: Staff, db: State) -> List<Regular> {
+  ids = db.names.all().keys().filter(id => access.may_be_buyer(db, staff.id, id))
+  ids.map(id => Regular { drummer: drummers.drummer(db, id), last_played: last_played(db, id) })
+}
+
+fn last_played(db: State, drummer_id: Str) -> Moment? {
+  played = db.sessions.all_with_key(it => it.drummer, drummer_id).values()
+  played.map(session => session.finished()).max()
+}
 
 // How the price would be divided.
 export query preview(_: Staff, db: State, id: Text, replaced: Moment, price: Price) -> List<Stake> {

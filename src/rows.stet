@@ -2,7 +2,7 @@
 import unicode
 import server/store
 import ../share/gear { Model, Place, SpotName }
-import ../share/minutes { Minute }
+import ../share/minutes { Minute, moment_of }
 import ../share/prices { Money, Price }
 import ../share/playing { Length, longest_session }
 
@@ -27,6 +27,8 @@ pub SpotIndexes is store.Indexes<Text, Spot> {
 pub data Session { drummer_id: Text, start: Minute, minutes: Length, swapped: List<Text> }
 
 pub fn Session.end(self) -> Int { @start + @minutes }
+
+pub fn Session.finished(self) -> Moment { moment_of(@start) + 1m * @minutes }
 
 pub data SessionIndexes { drummer: store.Index<Text>, start: store.Index<Int> }
 

@@ -3,7 +3,7 @@ import calls { Edit, Seen }
 import fields
 import server/backend { Tx, User }
 import server/private_rows { Private }
-import ../share/minutes { minute_of, moment_of }
+import ../share/minutes { minute_of }
 import ../share/playing { Length, Note }
 import ./access
 import ./entered
@@ -18,13 +18,8 @@ pub Entry is fields.Fields
 
 // The note is blank unless the session is the user's own.
 pub fn entry_of(user: User, db: State, id: Str, session: Session) -> Entry {
-  Session { start, minutes, swapped, .. } = session
-  Entry {
-    finished: moment_of(start) + 1m * minutes,
-    minutes,
-    swapped,
-    note: access.note(db, user, id),
-  }
+  Session { minutes, swapped, .. } = session
+  Entry { finished: session.finished(), minutes, swapped, note: access.note(db, user, id) }
 }
 
 // A spot that can be ticked.

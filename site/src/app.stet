@@ -4,10 +4,13 @@ import calls { CallError }
 import site
 import ./layout { Doorway }
 import ./account_screen
+import ./charges_screen
 import ./kit_screen
 import ./people_screen
 import ./piece_forms
 import ./piece_screen
+import ./receipt_screen
+import ./replace_screen
 import ./reset_screens
 import ./session_screen
 import ./sessions_screen

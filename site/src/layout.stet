@@ -40,6 +40,9 @@ pub view Shell(children: view()) in Layout {
         <SectionLink to="/sessions" is_open={@section is "sessions" | "log"}>
           <Icon name={icons.timer}/>"Sessions"
         </SectionLink>
+        <SectionLink to="/charges" is_open={@section == "charges"}>
+          <Icon name={icons.receipt}/>"Charges"
+        </SectionLink>
         if @me.is_keeper {
           <SectionLink to="/people" is_open={@section == "people"}>
             <Icon name={icons.users}/>"People"

@@ -8,13 +8,16 @@ import widgets/menus
 import ../../src/account
 import ../../src/kit { KitPiece }
 import ../../src/upkeep
+import ./charges_screen { ChargeTable }
 import ./layout { Shell, Stat }
 import ./stakes { StakeTable }
 import ./wording { hours, money }
+import ../../src/charges
 
 view PieceScreen(id: Text) at "/kit/{id}" in Shell {
   live me = await Server.account.me()
   live page = await Server.kit.piece(id)
+  live earlier = await Server.charges.list(id)
   live piece = @page.piece
   live details = @piece.details
 
@@ -46,6 +49,12 @@ view PieceScreen(id: Text) at "/kit/{id}" in Shell {
     <h2>"If it broke today"</h2>
     <StakeTable stakes={@piece.stakes} currency={@me.currency}/>
   </section>
+  if not @earlier.is_empty() {
+    <section>
+      <h2>"The ones before it"</h2>
+      <ChargeTable rows={@earlier} currency={@me.currency}/>
+    </section>
+  }
 }
 
 view KeeperButtons(piece: KitPiece) {
@@ -64,6 +73,7 @@ view KeeperButtons(piece: KitPiece) {
   }
 
   <div class="row">
+    <a class="button primary" href="/kit/{piece.id}/replace">"Record replacement"</a>
     <menus.Menu class="icon" aria-label="More">
       view label() { <Icon name={icons.ellipsis}/> }
       <menus.MenuLink href="/kit/{piece.id}/edit">"Edit details"</menus.MenuLink>

@@ -1,4 +1,5 @@
 // Everything that has been played. The server sends a page at a time.
+import icons { Icon }
 import extra/data_table { FilterOption, Query, column }
 import ../../src/drummers { Drummer }
 import ../../src/history { SessionRow }
@@ -60,7 +61,7 @@ view SessionsScreen(
 fn columns_for(players: [Drummer]) -> List<data_table.Column> {
   options = players.map(player => FilterOption { value: player.id, label: player.name })
   [
-    column("when", "When", width: 310),
+    column("when", "When", width: 380),
     column("drummer", "Drummer", options: options),
     column("minutes", "Played", width: 110, numeric: true, cell_class: "card-top"),
     column("swapped", "Swapped", sortable: false, cell_class: "wrap"),
@@ -70,9 +71,14 @@ fn columns_for(players: [Drummer]) -> List<data_table.Column> {
 
 view SessionCell(row: SessionRow, field: Str) {
   match field {
-    "when" => <a class="row-link" href="/sessions/{row.id}">
-      {stretch(row.entry.finished, row.entry.minutes)}
-    </a>
+    "when" => {
+      <a class="row-link" href="/sessions/{row.id}">
+        {stretch(row.entry.finished, row.entry.minutes)}
+      </a>
+      if row.is_frozen {
+        <span class="badge trailing"><Icon name={icons.lock}/>"Frozen"</span>
+      }
+    }
     "drummer" => <DrummerName drummer={row.drummer}/>
     "minutes" => "{hours(row.entry.minutes)}"
     "swapped" => "{row.swapped.join(", ")}"

@@ -1,0 +1,69 @@
+// One charge, with all that's needed to check it.
+import locale
+import extra/data_table { column }
+import ../../src/account
+import ../../src/charges { UseRow }
+import ./layout { Shell, Stat }
+import ./stakes { DrummerName, StakeTable }
+import ./wording { hours, money }
+
+view ReceiptScreen(id: Text) at "/charges/{id}" in Shell {
+  live me = await Server.account.me()
+  live receipt = await Server.charges.receipt(id)
+  live row = @receipt.row
+
+  <title>"Who wore out the {@row.name}"</title>
+  <header>
+    <hgroup>
+      <h1>"{@row.name}, replaced {locale.moment_date(@row.replaced)}"</h1>
+      <p>
+        if not @row.model.is_blank() { "{@row.model} · " }
+        "On the kit from {locale.date_time(@receipt.installed)} to {locale.date_time(@row.replaced)}"
+      </p>
+    </hgroup>
+  </header>
+  <dl class="stats">
+    <Stat label="Your share" value={money(@row.my_amount, @me.currency)} hint=""/>
+    <Stat
+      label="It lasted"
+      value={hours(@row.minutes)}
+      hint="over {@receipt.uses.size.with_noun("session", "sessions")}"
+    />
+    <Stat
+      label="The new one"
+      value={money(@row.price, @me.currency)}
+      hint="was bought by {@row.buyer}"
+    />
+  </dl>
+  <section>
+    <h2>"Who wore it out"</h2>
+    <StakeTable stakes={@receipt.stakes} currency={@me.currency}/>
+    <p class="muted">"Recorded by {@receipt.recorded_by}."</p>
+  </section>
+  if not @receipt.uses.is_empty() {
+    <section>
+      <h2>"The sessions that counted"</h2>
+      <UseTable uses={@receipt.uses} label="Sessions that counted"/>
+    </section>
+  }
+}
+
+view UseTable(uses: List<UseRow>, label: Str) {
+  live columns = [
+    column("start", "Began"), column("drummer.name", "Drummer"), column("minutes", "On this piece"),
+  ]
+  live table = data_table.table(uses, use => use.session_id, @columns, default_sort: "-start")
+
+  <data_table.Table table={@table} label={label} cards={false}>
+    view cell(use, field) {
+      match field {
+        "start" => <a class="row-link" href="/sessions/{use.session_id}">
+          {locale.date_time(use.start)}
+        </a>
+        "drummer.name" => <DrummerName drummer={use.drummer}/>
+        else => "{hours(use.minutes)}"
+      }
+    }
+  </data_table.Table>
+  if @table.page_count > 1 { <data_table.Footer table={@table}/> }
+}

@@ -1,0 +1,104 @@
+// Where a keeper records a replacement, and sees how it would be divided before they do.
+import calls { Seen }
+import editing { Draft }
+import locale
+import router
+import ../../src/account
+import ../../src/kit
+import ../../src/replacements { Regular, Replacement }
+import ./layout { Field, FormButtons, Shell }
+import ./stakes { DrummerName, StakeTable }
+
+view ReplaceScreen(id: Text) at "/kit/{id}/replace" in Shell {
+  live me = await Server.account.me()
+  live page = await Server.kit.piece(id)
+  live regulars = await Server.replacements.regulars()
+  live details = @page.piece.details
+  live decision = calls.deciding_on(@details)
+  var now = Clock.now().round_down(1m)
+  var draft = Draft<Replacement>.blank().preset((edit new) => {
+    new.set(Replacement {
+      price: @details.price,
+      replaced: @now,
+      buyer_id: @me.id,
+      model: @details.model,
+    })
+  })
+
+  live preview = Server.replacements.preview(
+    id,
+    @draft.replaced.value() else @now,
+    @draft.price.value() else @details.price,
+  )
+
+  <title>"Replace {@details.name}"</title>
+  <header>
+    <hgroup>
+      <h1>"Replace {@details.name}"</h1>
+      <p>"The old one went on {locale.date_time(@details.installed)}."</p>
+    </hgroup>
+  </header>
+  <div class="columns">
+    <form
+      edits={edit @draft}
+      key={id}
+      on.submit={
+        stakes = @preview else fail calls.invalid(
+          "The shares are still being worked out. Check them, and press again."
+        )
+        charge_id = await Server.replacements.record(id, @decision.seen, Seen.of(stakes), form)
+        router.push("/charges/{charge_id}")
+      }
+    >
+      <div class="pair">
+        <Field
+          label="Price paid ({@me.currency.code})"
+          value={edit @draft.price}
+          inputmode="decimal"
+          required
+        />
+        <label>
+          "Bought by"
+          <select value={edit @draft.buyer_id}>
+            for regular in @regulars key regular.drummer.id {
+              <option value={regular.drummer.id}>{regular.drummer.name}</option>
+            }
+          </select>
+        </label>
+      </div>
+      <Field
+        label="When the new one went on"
+        type="datetime-local"
+        value={edit @draft.replaced}
+        required
+      />
+      <Field
+        label="Make and model of the new one"
+        value={edit @draft.model}
+        placeholder="Optional"
+      />
+      <h2>"Who pays what"</h2>
+      if @preview is some(stakes) and @draft.price.value() is not none {
+        <StakeTable stakes={stakes} currency={@me.currency}/>
+      }
+      <p class="muted">"The sessions that this uses will be frozen for good."</p>
+      <FormButtons accept="Record and charge" on.cancel={router.push("/kit/{id}")}/>
+    </form>
+    <LastLogged regulars={@regulars}/>
+  </div>
+}
+
+view LastLogged(regulars: List<Regular>) {
+  <aside class="card stack">
+    <h2>"Is everyone up to date?"</h2>
+    <p class="muted">
+      "A session that's logged afterward won't be in this charge. These are the latest so far."
+    </p>
+    <ul class="list">
+      for regular in regulars key regular.drummer.id {
+        last_played = regular.last_played else continue
+        <li><div><DrummerName drummer={regular.drummer}/></div>{locale.date_time(last_played)}</li>
+      }
+    </ul>
+  </aside>
+}
