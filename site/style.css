@@ -68,3 +68,7 @@ fieldset[name=code] { display: contents }
 }
 .swaps label:has(:checked) { border-color: var(--primary-text); background: var(--accent) }
 .trailing { margin-inline-start: 0.5rem }
+
+.debts small { padding-inline-start: 1.15rem }
+.debts small a { color: inherit }
+.debts strong { min-width: 4.5rem; text-align: end }

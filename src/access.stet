@@ -2,9 +2,10 @@
 // what has been played on it. An export that takes `Staff` is for keepers, and every other test of
 // who is asking is here.
 import calls
-import server/backend { User }
+import server/backend { Tx, User }
 import server/private_rows { Private }
 import ../share/playing { Note }
+import ./roles
 import ./rows { Charge, Session, Spot }
 import ./state { State }
 
@@ -79,4 +80,22 @@ pub fn charge(db: State, id: Str) -> Charge {
 // This leaves out anyone who hasn't accepted their invitation, since that can still be withdrawn.
 pub fn may_be_buyer(db: State, keeper_id: Str, buyer_id: Str) -> Bool {
   buyer_id == keeper_id or db.sessions.count_by(it => it.drummer, buyer_id) > 0
+}
+
+// Returns why the user can't mark this debtor's share as paid or unpaid, or none if they can.
+pub fn payment_refusal(user_id: Str, rank: Int, saved: Charge, debtor_id: Str) -> Str? {
+  if not saved.is_owed_by(debtor_id) { return "They owe nothing for that charge." }
+  if user_id == debtor_id {
+    return "You can't mark your own debt. Ask the person you paid."
+  }
+
+  if user_id == saved.buyer_id or roles.is_keeper(rank) { return none }
+  "Only the person who is owed, or a keeper, can mark a payment."
+}
+
+pub fn check_payment(db: State, tx: Tx, charge_id: Str, debtor_id: Str) {
+  saved = charge(db, charge_id)
+  if payment_refusal(tx.user_id, tx.role, saved, debtor_id) is some(reason) {
+    fail calls.forbidden(reason)
+  }
 }

@@ -18,6 +18,8 @@ test "each route keeps users apart" with scenarios {
     :shared("/_calls/kit/*"),
     :shared("/_calls/history/*"),
     :shared("/_calls/charges/*"),
+    :shared("/_calls/payments/for_charge"),
+    :shared("/_calls/payments/outstanding"),
   ])
 }
 

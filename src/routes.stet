@@ -6,6 +6,7 @@ import ./account_mail
 import ./charges
 import ./history
 import ./kit
+import ./payments
 import ./people
 import ./replacements
 import ./reset
@@ -26,6 +27,7 @@ pub fn add(edit router: backend.Router) {
   charges.add_routes(edit router)
   history.add_routes(edit router)
   kit.add_routes(edit router)
+  payments.add_routes(edit router)
   people.add_routes(edit router)
   replacements.add_routes(edit router)
   reset.add_routes(edit router)

@@ -72,6 +72,11 @@ pub fn Charge.share_of(self, drummer_id: Str) -> read Share? {
   @shares.first_where(share => share.drummer_id == drummer_id)
 }
 
+// The buyer doesn't owe themselves their own share.
+pub fn Charge.is_owed_by(self, drummer_id: Str) -> Bool {
+  drummer_id != @buyer_id and @share_of(drummer_id) is some(share) and share.amount > 0
+}
+
 pub data ChargeIndexes { spot: store.Index<Text>, session: store.Index<Text> }
 
 pub ChargeIndexes is store.Indexes<Text, Charge> {
@@ -80,3 +85,6 @@ pub ChargeIndexes is store.Indexes<Text, Charge> {
     for use in charge.uses { @session.add(use.session_id) }
   }
 }
+
+// Says that one share of one charge has been paid.
+pub data Payment { marked_by: Text, marked: Moment }

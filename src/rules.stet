@@ -95,3 +95,12 @@ fn has_lives_apart(db: State, spot_id: Str) -> Bool {
 
   free_from <= (db.spots.get(spot_id)?.piece.installed else 0)
 }
+
+// ## Payments
+
+pub fn payments_are_vouched_for(before: State, after: State, tx: Tx) -> Bool {
+  after.payments.all_changes(before.payments, ((charge_id, debtor_id), _, _) => {
+    is_buyer = after.charges.get(charge_id)?.buyer_id == tx.user_id
+    debtor_id != tx.user_id and (is_buyer or roles.is_keeper(tx.role))
+  })
+}

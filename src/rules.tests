@@ -3,7 +3,7 @@
 import server/private_rows { Private }
 import ../share/minutes { Minute }
 import ./roles { Role }
-import ./rows { Charge, Piece, Session, Share, Spot, Use }
+import ./rows { Charge, Payment, Piece, Session, Share, Spot, Use }
 
 const crash = Spot {
   name: "Crash",
@@ -154,4 +154,15 @@ test "no time on a piece is charged for twice" {
     add_charge(edit db, anns_charge)
     db.charges.put("d", anns_charge)
   }) == rule
+}
+
+fn mark_paid(edit db: State, debtor_id: Str) {
+  db.payments.put(("c", debtor_id), Payment { marked_by: "", marked: Moment.epoch() })
+}
+
+test "a payment is marked by the buyer or a keeper, and never the debtor" {
+  rule = "a payment is marked by the buyer or a keeper, and never the debtor"
+  expect broken_rule(each("bo", "kim"), db => mark_paid(edit db, "ann"), charged_room()) is none
+  expect broken_rule(each("ann", "cy"), db => mark_paid(edit db, "ann"), charged_room()) == rule
+  expect broken_rule("kim", db => mark_paid(edit db, "kim"), charged_room()) == rule
 }

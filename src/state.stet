@@ -7,7 +7,7 @@ import server/store
 import ../share/prices { Currency }
 import ../share/playing { Note, longest_session }
 import ./roles { Role }
-import ./rows { Charge, ChargeIndexes, Session, SessionIndexes, Spot, SpotIndexes }
+import ./rows { Charge, ChargeIndexes, Payment, Session, SessionIndexes, Spot, SpotIndexes }
 import ./rules
 
 // A form shows the message that follows each `where`.
@@ -25,6 +25,7 @@ pub type State {
   pub sessions: store.Table<Text, Session, store.InMemory, SessionIndexes> = store.Table(),
   pub notes: store.Table<Text, Private<Note>> = store.Table(),  // by session id
   pub charges: store.Table<Text, Charge, store.InMemory, ChargeIndexes> = store.Table(),  // by id
+  pub payments: store.Table<(Text, Text), Payment> = store.Table(),  // by charge id and debtor id
 }
 
 pub State is store.Tables
@@ -49,7 +50,8 @@ pub State is saved_state.Stored {
   // saved. rules.stet has what each rule tests, and rules.tests breaks each on purpose.
   fn rules(before: State, after: State, edit tx: saved_state.Tx) {
     // A new table won't compile until it's listed here, as a reminder to give it a rule.
-    State { currency: _, names: _, spots: _, sessions: _, notes: _, charges: _ } = after
+    State { currency: _, names: _, spots: _, sessions: _, notes: _, charges: _, payments: _ } =
+      after
 
     tx.guard_rule(
       "only a keeper can set someone else's name",
@@ -78,6 +80,10 @@ pub State is saved_state.Stored {
       rules.charges_follow_hours(before, after),
     )
     tx.guard_rule("a charge is never edited or erased", rules.charges_are_kept(before, after))
+    tx.guard_rule(
+      "a payment is marked by the buyer or a keeper, and never the debtor",
+      rules.payments_are_vouched_for(before, after, tx),
+    )
   }
 
   // A new release also tests these on all the rows that it starts with.

@@ -4,11 +4,14 @@ import extra/data_table { column }
 import ../../share/prices { Currency }
 import ../../src/account
 import ../../src/charges { ChargeRow }
+import ../../src/payments
+import ./debts { Balances, DebtList }
 import ./layout { Shell }
 import ./wording { hours, money }
 
 view ChargesScreen() at "/charges" in Shell {
   live me = await Server.account.me()
+  live outstanding = await Server.payments.outstanding()
   live all = await Server.charges.list(none)
 
   <title>"Charges"</title>
@@ -17,6 +20,15 @@ view ChargesScreen() at "/charges" in Shell {
       <h1>"Charges"</h1><p>"Each share is owed to whoever bought the replacement."</p>
     </hgroup>
   </header>
+  <dl class="stats"><Balances outstanding={@outstanding} me={@me}/></dl>
+  <section>
+    <h2>"Still to settle"</h2>
+    if @outstanding.is_empty() {
+      <p class="muted">"Everyone is paid up."</p>
+    } else {
+      <DebtList debts={@outstanding} me={@me}/>
+    }
+  </section>
   <section>
     <h2>"What has been replaced"</h2>
     <ChargeTable rows={@all} currency={@me.currency}/>

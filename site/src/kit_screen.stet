@@ -3,15 +3,18 @@ import icons { Icon }
 import extra/data_table { column }
 import ../../share/prices { Currency }
 import ../../src/kit { KitPiece, Total }
+import ./debts { Balances }
 import ./kit_drawing { KitDrawing }
 import ./layout { LogButton, Shell, Stat }
 import ./stakes { DrummerName, StakeBar }
 import ./wording { hours, money }
 import ../../src/account
+import ../../src/payments
 import ../../src/upkeep
 
 view KitScreen() at "/" in Shell {
   live me = await Server.account.me()
+  live outstanding = await Server.payments.outstanding()
   live room = await Server.kit.overview()
 
   <title>"The kit"</title>
@@ -30,6 +33,7 @@ view KitScreen() at "/" in Shell {
         value={money(@room.pieces.sum(piece => piece.my_amount), @me.currency)}
         hint="if everything broke today"
       />
+      <Balances outstanding={@outstanding} me={@me}/>
     </dl>
     <div class="stage">
       if @room.pieces.any(piece => piece.details.place is not :elsewhere) {

@@ -3,6 +3,8 @@ import locale
 import extra/data_table { column }
 import ../../src/account
 import ../../src/charges { UseRow }
+import ../../src/payments
+import ./debts { DebtList }
 import ./layout { Shell, Stat }
 import ./stakes { DrummerName, StakeTable }
 import ./wording { hours, money }
@@ -10,6 +12,7 @@ import ./wording { hours, money }
 view ReceiptScreen(id: Text) at "/charges/{id}" in Shell {
   live me = await Server.account.me()
   live receipt = await Server.charges.receipt(id)
+  live debts = await Server.payments.for_charge(id)
   live row = @receipt.row
 
   <title>"Who wore out the {@row.name}"</title>
@@ -40,6 +43,9 @@ view ReceiptScreen(id: Text) at "/charges/{id}" in Shell {
     <StakeTable stakes={@receipt.stakes} currency={@me.currency}/>
     <p class="muted">"Recorded by {@receipt.recorded_by}."</p>
   </section>
+  if not @debts.is_empty() {
+    <section><h2>"Who has paid"</h2><DebtList debts={@debts} me={@me}/></section>
+  }
   if not @receipt.uses.is_empty() {
     <section>
       <h2>"The sessions that counted"</h2>

@@ -1,0 +1,101 @@
+// Lists of who owes whom.
+import locale
+import widgets/toasts
+import ../../share/prices { Money }
+import ../../src/account { Me }
+import ../../src/payments { Debt }
+import ./layout { Stat }
+import ./stakes { color_of }
+import ./wording { money }
+
+fn total(debts: [Debt]) -> Money { debts.sum(debt => debt.items.sum(item => item.amount)) }
+
+// Two figures for a `<dl class="stats">`.
+pub view Balances(outstanding: List<Debt>, me: Me) {
+  live owing = outstanding.filter(debt => debt.debtor.id == me.id)
+  live owed = outstanding.filter(debt => debt.creditor.id == me.id)
+
+  <Stat
+    label="You owe"
+    value={money(total(@owing), me.currency)}
+    hint={
+      if @owing.is_empty() {
+        "You're all paid up"
+      } else {
+        "to {locale.list(@owing.map(debt => copy debt.creditor.name))}"
+      }
+    }
+  />
+  <Stat
+    label="You're owed"
+    value={money(total(@owed), me.currency)}
+    hint={
+      if @owed.is_empty() {
+        "Nobody owes you"
+      } else {
+        "by {locale.list(@owed.map(debt => copy debt.debtor.name))}"
+      }
+    }
+  />
+}
+
+// The viewer's own come first.
+pub view DebtList(debts: List<Debt>, me: Me) {
+  <ul class="list debts">
+    for debt in debts.sorted_by(it => (it.debtor.id != me.id, it.creditor.id != me.id))
+        key (debt.debtor.id, debt.creditor.id) {
+      <DebtRow debt={debt} me={me}/>
+    }
+  </ul>
+}
+
+fn headline(debt: Debt, me: Me) -> Text {
+  is_mine = debt.debtor.id == me.id
+  debtor = if is_mine { "You" } else { debt.debtor.name[..] }
+  creditor = if debt.creditor.id == me.id { "you" } else { debt.creditor.name[..] }
+  verb = if debt.is_paid { "paid" } else if is_mine { "owe" } else { "owes" }
+  "{debtor} {verb} {creditor}"
+}
+
+// This isn't in the row, which may be gone by the time that Undo is pressed.
+action mark_paid(debt: Debt) {
+  overlap if running
+
+  charge_ids = debt.items.map(item => copy item.charge_id)
+  await Server.payments.set_paid(debt.debtor.id, charge_ids, true)
+  if await toasts.show_with_button("{debt.debtor.name} has paid.", "Undo", kind: :success) {
+    await Server.payments.set_paid(debt.debtor.id, charge_ids, false)
+  }
+}
+
+view DebtRow(debt: Debt, me: Me) {
+  live title = headline(debt, me)
+  live charge_ids = debt.items.map(item => copy item.charge_id)
+
+  <li>
+    <div>
+      <span class="drummer color-{color_of(debt.debtor)}">{@title}</span>
+      <small>
+        for i, item in debt.items {
+          if i > 0 { ", " }
+          <a href="/charges/{item.charge_id}">"{item.name} {money(item.amount, me.currency)}"</a>
+        }
+      </small>
+    </div>
+    if debt.is_paid { <span class="badge success">"Paid"</span> }
+    if debt.may_mark and debt.is_paid {
+      <button
+        class="small ghost"
+        aria-label="Mark unpaid: {@title}"
+        on.click={await Server.payments.set_paid(debt.debtor.id, @charge_ids, false)}
+      >
+        "Mark unpaid"
+      </button>
+    } else if debt.may_mark {
+      <button class="small" aria-label="Mark paid: {@title}" on.click={mark_paid(debt)}>
+        "Mark paid"
+      </button>
+    }
+    <strong class="number">{money(total([debt]), me.currency)}</strong>
+  </li>
+}

@@ -1,0 +1,92 @@
+import test_tabs { css }
+import server/scenarios { TestClient }
+import ./account { joined }
+import ./helpers { Room, february, id_of, log_session, played_room, replace_piece, stats }
+import ./main { play }
+
+with scenarios
+
+// Ann buys both pieces, so Bo owes her 60.00 and 10.00. Returns the crash's charge.
+fn ann_buys_both(room: Room) -> Text {
+  crash_charge = replace_piece(room, room.crash, 240, buyer_id: id_of(room.ann))
+  _ = replace_piece(room, room.snare, 20, buyer_id: id_of(room.ann))
+  crash_charge
+}
+
+fn unpaid(viewer: TestClient) -> List<Text> {
+  viewer.send(Server.payments.outstanding()).map(debt => {
+    "{debt.debtor.name} {debt.creditor.name} {debt.items.sum(item => item.amount)}"
+  })
+}
+
+test "only the person who is owed, or a keeper, can mark a share as paid" {
+  play(() => {
+    room = played_room()
+    (charge, bo) = (ann_buys_both(room), id_of(room.bo))
+    expect unpaid(room.bo) == ["bo ann 70.00"]
+    expect room.bo.send(Server.payments.set_paid(bo, [charge], true)) fails e
+      and e.message.contains("your own")
+    expect joined("cy").send(Server.payments.set_paid(bo, [charge], true)) fails e
+      and e.kind is :forbidden
+
+    room.ann.send(Server.payments.set_paid(bo, [charge], true))
+    room.keeper.send(Server.payments.set_paid(bo, [charge], true))
+    expect unpaid(room.bo) == ["bo ann 10.00"]
+    room.keeper.send(Server.payments.set_paid(bo, [charge], false))
+    expect unpaid(room.bo) == ["bo ann 70.00"]
+  })
+}
+
+test "a keeper can't mark their own debt as paid" {
+  play(() => {
+    room = played_room()
+    _ = log_session(room.keeper, february(25, 18), 60)
+    paying = Server.payments.set_paid(id_of(room.keeper), [ann_buys_both(room)], true)
+    expect room.keeper.send(paying) fails e and e.message.contains("your own")
+  })
+}
+
+test "someone who owes nothing can't be marked as having paid" {
+  play(() => {
+    room = played_room()
+    charge = ann_buys_both(room)
+    for debtor in [id_of(room.ann), "nobody"] {
+      expect room.keeper.send(Server.payments.set_paid(debtor, [charge], true)) fails e
+        and e.message.contains("owe nothing")
+    }
+  })
+}
+
+// ## Through the page
+
+test "each person sees what they owe and are owed" with test_tabs {
+  play(() => {
+    room = played_room()
+    _ = replace_piece(room, room.crash, 240, buyer_id: id_of(room.ann))
+    _ = replace_piece(room, room.snare, 20)
+    expect stats(room.ann.open_tab("/")) == ["$0.00", "$10.00", "$60.00"]
+
+    tab = room.bo.open_tab("/charges")
+    expect stats(tab) == ["$70.00", "$0.00"] and tab.is_visible("to ann and Keeper")
+    expect tab.texts(css(".debts .drummer")) == ["You owe ann", "You owe Keeper", "ann owes Keeper"]
+    expect tab.texts(css(".debts strong")) == ["$60.00", "$10.00", "$10.00"]
+    expect tab.count(css(".debts button")) == 0
+  })
+}
+
+test "one press settles all that was shown, and can be undone" with test_tabs {
+  play(() => {
+    room = played_room()
+    charge = ann_buys_both(room)
+    tab = room.ann.open_tab("/charges")
+    expect tab.texts(css(".debts small")) == ["Crash $60.00, Snare head $10.00"]
+    tab.click("Mark paid: bo owes you")
+    expect tab.is_visible("Everyone is paid up.")
+    tab.click("Undo")
+    tab.click("Mark paid: bo owes you")
+
+    tab.visit("/charges/{charge}")
+    tab.click("Mark unpaid: bo paid you")
+    expect unpaid(room.bo) == ["bo ann 60.00"]
+  })
+}
