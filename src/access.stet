@@ -84,6 +84,7 @@ pub fn may_be_buyer(db: State, keeper_id: Str, buyer_id: Str) -> Bool {
 
 // Returns why the user can't mark this debtor's share as paid or unpaid, or none if they can.
 pub fn payment_refusal(user_id: Str, rank: Int, saved: Charge, debtor_id: Str) -> Str? {
+  if not saved.stands() { return "That charge has been canceled." }
   if not saved.is_owed_by(debtor_id) { return "They owe nothing for that charge." }
   if user_id == debtor_id {
     return "You can't mark your own debt. Ask the person you paid."

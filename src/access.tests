@@ -61,7 +61,9 @@ fn set_up_users(name: Str) -> Customer {
   Customer {
     people: [user],
     staff: [copy admin],  // They may see every user's data.
-    staff_only: ["/_calls/people/*", "/_calls/replacements/*", "/_calls/upkeep/*"],
+    staff_only: [
+      "/_calls/corrections/*", "/_calls/people/*", "/_calls/replacements/*", "/_calls/upkeep/*",
+    ],
     refused: [(signed_out, "/_calls/account/me")],
     leavers: [(leaver, admin.new_call(Server.people.set_disabled(leaver_id, true)))],
   }

@@ -5,6 +5,7 @@ import ../share/minutes { moment_of }
 import ../share/prices { Money }
 import ./access
 import ./account
+import ./corrections
 import ./drummers { Drummer, Stake }
 import ./rows { Charge, Use }
 import ./state { State }
@@ -19,6 +20,8 @@ pub data ChargeRow {
   buyer: Text,
   minutes: Int,
   my_amount: Money,
+  is_canceled: Bool,
+  late_count: Int,
 }
 
 pub ChargeRow is fields.Fields
@@ -32,7 +35,9 @@ fn row_of(user: User, db: State, id: Str, charge: Charge) -> ChargeRow {
     price: charge.price,
     buyer: account.name_of(db, charge.buyer_id),
     minutes: charge.shares.sum(share => share.minutes),
-    my_amount: charge.share_of(user.id)?.amount else 0,
+    my_amount: if charge.stands() { charge.share_of(user.id)?.amount else 0 } else { 0 },
+    is_canceled: not charge.stands(),
+    late_count: corrections.late_uses(db, charge).size,
   }
 }
 
@@ -58,21 +63,35 @@ fn use_row(db: State, use: Use) -> UseRow {
   }
 }
 
+pub data Canceled { keeper: Text, at: Moment }
+
+// `cancel_refusal` says why a keeper couldn't cancel the charge, and is none if they could.
 pub data Receipt {
+  spot_id: Text,
   row: ChargeRow,
   installed: Moment,
   recorded_by: Text,
   stakes: List<Stake>,
   uses: List<UseRow>,
+  late_uses: List<UseRow>,
+  canceled: Canceled?,
+  cancel_refusal: Text?,
 }
 
 export query receipt(user: User, db: State, id: Text) -> Receipt {
   charge = access.charge(db, id)
   Receipt {
+    spot_id: charge.spot_id,
     row: row_of(user, db, id, charge),
     installed: moment_of(charge.piece.installed),
     recorded_by: account.name_of(db, charge.recorded_by),
     stakes: drummers.stakes(db, charge.shares),
     uses: charge.uses.map(use => use_row(db, use)),
+    late_uses: corrections.late_uses(db, charge).map(use => use_row(db, use)),
+    canceled: charge.canceled.map(it => Canceled {
+      keeper: account.name_of(db, it.canceled_by),
+      at: it.at,
+    }),
+    cancel_refusal: corrections.cancel_refusal(db, id, charge).map(reason => Text(reason)),
   }
 }

@@ -43,7 +43,7 @@ pub fn log_session(
   minutes: Length,
   swapped: List<Text> = [],
 ) -> Text {
-  drummer.send(Server.sessions.log(Entry { finished: start + 1m * minutes, minutes, swapped }))
+  drummer.send(Server.sessions.log(Entry { finished: start + 1m * minutes, minutes, swapped })).id
 }
 
 // `crash` and `snare` are the ids of spots, and `first_session` is the id of Ann's on February 2.

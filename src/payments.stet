@@ -20,6 +20,7 @@ pub data Debt {
 
 // Gives a debt of one item for each share that's owed.
 fn debts_in(user: User, db: State, charge_id: Str, charge: Charge) -> List<Debt> {
+  if not charge.stands() { return [] }
   charge.shares.filter(share => charge.is_owed_by(share.drummer_id)).map(share => Debt {
     debtor: drummer(db, share.drummer_id),
     creditor: drummer(db, charge.buyer_id),

@@ -1,8 +1,8 @@
 // How a keeper records that a piece was replaced, which makes a charge.
 import calls { Seen }
-import server/backend { Staff, Tx }
+import server/backend { Now, Staff, Tx }
 import ../share/gear { Model }
-import ../share/minutes { minute_of }
+import ../share/minutes { minute_of, moment_of }
 import ../share/prices { Price }
 import ./access
 import ./billing
@@ -14,6 +14,20 @@ import ./state { State }
 
 // `model` is the new piece's.
 pub data Replacement { price: Price, replaced: Moment, buyer_id: Text, model: Model }
+
+// What the form starts with. That's a replacement just now, unless it's to `redo` a charge.
+export query suggestion(staff: Staff, db: State, now: Now, id: Text, redo: Text?) -> Replacement {
+  Piece { model, price, .. } = access.spot(db, id).piece
+  charge_id = redo
+    else return Replacement { price, replaced: now.round_down(1m), buyer_id: staff.id, model }
+  charge = access.charge(db, charge_id)
+  Replacement {
+    price: charge.price,
+    replaced: moment_of(charge.replaced),
+    buyer_id: charge.buyer_id,
+    model,
+  }
+}
 
 // Someone who may be named as the buyer, and when their latest session ended.
 pub data Regular { drummer: Drummer, last_played: Moment? }

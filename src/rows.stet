@@ -62,7 +62,12 @@ pub data Charge {
   recorded_by: Text,
   uses: List<Use>,
   shares: List<Share>,
+  canceled: Cancellation? = none,
 } where piece.installed < replaced
+
+pub data Cancellation { canceled_by: Text, at: Moment }
+
+pub fn Charge.stands(self) -> Bool { @canceled is none }
 
 pub fn Charge.life(self) -> Life {
   Life { spot_id: @spot_id, installed: @piece.installed, removed: @replaced }
@@ -77,11 +82,12 @@ pub fn Charge.is_owed_by(self, drummer_id: Str) -> Bool {
   drummer_id != @buyer_id and @share_of(drummer_id) is some(share) and share.amount > 0
 }
 
-pub data ChargeIndexes { spot: store.Index<Text>, session: store.Index<Text> }
+// `standing` has the spot of each charge that hasn't been canceled.
+pub data ChargeIndexes { standing: store.Index<Text>, session: store.Index<Text> }
 
 pub ChargeIndexes is store.Indexes<Text, Charge> {
   fn add_keys(edit self, _id: Text, charge: Charge) {
-    @spot.add(charge.spot_id)
+    if charge.stands() { @standing.add(charge.spot_id) }
     for use in charge.uses { @session.add(use.session_id) }
   }
 }

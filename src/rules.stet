@@ -4,6 +4,7 @@ import server/saved_state { Tx }
 import ../share/minutes { minute_of }
 import ./billing { Bill }
 import ./roles
+import ./rows { Charge }
 import ./state { State }
 
 // ## People and the kit
@@ -70,8 +71,12 @@ pub fn charges_follow_hours(before: State, after: State) -> Bool {
   })
 }
 
+// All that can happen to a charge is that it's canceled, once.
 pub fn charges_are_kept(before: State, after: State) -> Bool {
-  after.charges.all_old_rows(before.charges, _ => false)
+  after.charges.all_changes(before.charges, (_, old_charge, new_charge) => {
+    previous = old_charge else return true
+    new_charge is some(charge) and Charge { ..charge, canceled: none } == previous
+  })
 }
 
 pub fn lives_are_apart(before: State, after: State) -> Bool {
@@ -86,7 +91,7 @@ pub fn lives_are_apart(before: State, after: State) -> Bool {
 fn has_lives_apart(db: State, spot_id: Str) -> Bool {
   var free_from = 0
   for charge in db.charges
-      .all_with_key(it => it.spot, spot_id)
+      .all_with_key(it => it.standing, spot_id)
       .values()
       .sorted_by(it => it.replaced) {
     if charge.piece.installed < free_from { return false }
@@ -103,4 +108,13 @@ pub fn payments_are_vouched_for(before: State, after: State, tx: Tx) -> Bool {
     is_buyer = after.charges.get(charge_id)?.buyer_id == tx.user_id
     debtor_id != tx.user_id and (is_buyer or roles.is_keeper(tx.role))
   })
+}
+
+pub fn paid_charges_stand(before: State, after: State) -> Bool {
+  after.payments.all_changes(before.payments, ((charge_id, _), _, payment) => {
+    payment is none or (after.charges.get(charge_id) is some(charge) and charge.stands())
+  })
+    and after.charges.all_changes(before.charges, (id, _, changed) => {
+      (changed is some(charge) and charge.stands()) or after.payments.count_under(id) == 0
+    })
 }

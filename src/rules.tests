@@ -3,7 +3,7 @@
 import server/private_rows { Private }
 import ../share/minutes { Minute }
 import ./roles { Role }
-import ./rows { Charge, Payment, Piece, Session, Share, Spot, Use }
+import ./rows { Cancellation, Charge, Payment, Piece, Session, Share, Spot, Use }
 
 const crash = Spot {
   name: "Crash",
@@ -136,8 +136,19 @@ test "a charge is the price divided by the hours" {
     == "a charge is the price divided by the hours"
 }
 
+fn cancel(edit db: State) {
+  db.charges.put("c", Charge {
+    ..anns_charge,
+    canceled: Cancellation { canceled_by: "kim", at: Moment.epoch() },
+  })
+}
+
 test "a charge is never edited or erased" {
   rule = "a charge is never edited or erased"
+  var canceled_room = charged_room()
+  cancel(edit canceled_room)
+  expect broken_rule("kim", cancel, charged_room()) is none
+  expect broken_rule("kim", db => db.charges.put("c", anns_charge), canceled_room) == rule
   expect broken_rule("kim", db => db.charges.remove("c"), charged_room()) == rule
   expect broken_rule(
     "kim",
@@ -165,4 +176,13 @@ test "a payment is marked by the buyer or a keeper, and never the debtor" {
   expect broken_rule(each("bo", "kim"), db => mark_paid(edit db, "ann"), charged_room()) is none
   expect broken_rule(each("ann", "cy"), db => mark_paid(edit db, "ann"), charged_room()) == rule
   expect broken_rule("kim", db => mark_paid(edit db, "kim"), charged_room()) == rule
+}
+
+test "nothing is paid toward a canceled charge" {
+  rule = "nothing is paid toward a canceled charge"
+  var paid_room = charged_room(), canceled_room = charged_room()
+  mark_paid(edit paid_room, "ann")
+  cancel(edit canceled_room)
+  expect broken_rule("kim", cancel, paid_room) == rule
+  expect broken_rule("kim", db => mark_paid(edit db, "ann"), canceled_room) == rule
 }

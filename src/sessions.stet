@@ -6,6 +6,7 @@ import server/private_rows { Private }
 import ../share/minutes { minute_of }
 import ../share/playing { Length, Note }
 import ./access
+import ./corrections
 import ./entered
 import ./rows { Session }
 import ./state { State }
@@ -42,11 +43,16 @@ export query habit(user: User, db: State) -> Habit {
   Habit { minutes: latest.minutes, swapped: usual }
 }
 
-export mutation log(user: User, edit db: State, edit tx: Tx, entry: Entry) -> Text {
+// `missed` names the pieces that the session would have counted toward, but are already charged
+// for.
+pub data Logged { id: Text, missed: List<Text> }
+
+export mutation log(user: User, edit db: State, edit tx: Tx, entry: Entry) -> Logged {
   id = tx.new_id()
-  db.sessions.insert(id, checked_session(db, tx, id, entry))
+  session = checked_session(db, tx, id, entry)
+  db.sessions.insert(id, session)
   db.notes.insert(id, Private(user.id, entry.note))
-  id
+  Logged { id, missed: corrections.missed_pieces(db, session) }
 }
 
 export mutation update(

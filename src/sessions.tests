@@ -16,7 +16,7 @@ test "a drummer logs a session, corrects it and deletes it" {
   play(() => {
     (ann, crash) = (joined("ann"), add_piece("Crash", 240))
     entry = Entry { finished: february(2, 18), minutes: 90, swapped: [crash], note: "Paradiddles" }
-    id = ann.send(Server.sessions.log(entry))
+    id = ann.send(Server.sessions.log(entry)).id
     expect saved_entry(ann, id) == entry
 
     longer = Entry { ..entry, minutes: 120, swapped: [], note: "Flams" }
@@ -33,8 +33,8 @@ test "a drummer logs a session, corrects it and deletes it" {
 
 test "nobody else can change a session or read its note, not even a keeper" {
   play(() => {
-    id = joined("ann")
-      .send(Server.sessions.log(Entry { finished: february(2, 18), minutes: 90, note: "Flams" }))
+    entry = Entry { finished: february(2, 18), minutes: 90, note: "Flams" }
+    id = joined("ann").send(Server.sessions.log(entry)).id
     for other in [joined("bo"), signed_in("admin")] {
       seen = saved_entry(other, id)
       expect seen.minutes == 90 and seen.note == ""

@@ -93,6 +93,10 @@ pub State is saved_state.Stored {
       "no time on a piece is charged for twice",
       rules.lives_are_apart(before, after),
     )
+    checks.guard_rule(
+      "nothing is paid toward a canceled charge",
+      rules.paid_charges_stand(before, after),
+    )
   }
 }
 

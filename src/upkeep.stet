@@ -25,7 +25,7 @@ export mutation update(
 ) -> Details {
   saved = details_of(access.spot(db, id))
   details = change.over(saved)
-  if details.installed != saved.installed and db.charges.count_by(it => it.spot, id) > 0 {
+  if details.installed != saved.installed and db.charges.count_by(it => it.standing, id) > 0 {
     fail calls.invalid(
       "This piece replaced another, so it counts from that moment.",
       field: "installed",

@@ -51,6 +51,12 @@ pub view ChargeTable(rows: List<ChargeRow>, currency: Currency) {
       match field {
         "name" => {
           <a class="row-link" href="/charges/{row.id}">{row.name}</a>
+          if row.is_canceled { <span class="badge trailing">"Canceled"</span> }
+          if row.late_count > 0 {
+            <span class="badge warning trailing">
+              {row.late_count.with_noun("late session", "late sessions")}
+            </span>
+          }
           if not row.model.is_blank() { <small class="muted model">{row.model}</small> }
         }
         "replaced" => "{locale.moment_date(row.replaced)}"

@@ -1,8 +1,12 @@
 // One charge, with all that's needed to check it.
+import calls
+import icons { Icon }
 import locale
 import extra/data_table { column }
+import widgets/dialog
 import ../../src/account
-import ../../src/charges { UseRow }
+import ../../src/charges { Canceled, Receipt, UseRow }
+import ../../src/corrections
 import ../../src/payments
 import ./debts { DebtList }
 import ./layout { Shell, Stat }
@@ -24,7 +28,11 @@ view ReceiptScreen(id: Text) at "/charges/{id}" in Shell {
         "On the kit from {locale.date_time(@receipt.installed)} to {locale.date_time(@row.replaced)}"
       </p>
     </hgroup>
+    if @me.is_keeper and not @row.is_canceled { <CancelButton receipt={@receipt}/> }
   </header>
+  if @receipt.canceled is some(canceled) {
+    <CanceledNotice canceled={canceled} receipt={@receipt} is_keeper={@me.is_keeper}/>
+  }
   <dl class="stats">
     <Stat label="Your share" value={money(@row.my_amount, @me.currency)} hint=""/>
     <Stat
@@ -46,12 +54,47 @@ view ReceiptScreen(id: Text) at "/charges/{id}" in Shell {
   if not @debts.is_empty() {
     <section><h2>"Who has paid"</h2><DebtList debts={@debts} me={@me}/></section>
   }
+  if not @receipt.late_uses.is_empty() {
+    <section>
+      <h2>"Logged too late to count"</h2>
+      <p class="muted">"To take these in, a keeper can cancel the charge and record it again."</p>
+      <UseTable uses={@receipt.late_uses} label="Late sessions"/>
+    </section>
+  }
   if not @receipt.uses.is_empty() {
     <section>
       <h2>"The sessions that counted"</h2>
       <UseTable uses={@receipt.uses} label="Sessions that counted"/>
     </section>
   }
+}
+
+view CancelButton(receipt: Receipt) {
+  fn cancel() {
+    if receipt.cancel_refusal is some(reason) { fail calls.invalid(reason) }
+    is_sure = await dialog.confirm(
+      "Cancel this charge?",
+      detail: "Nobody will owe anything for it, and the old piece goes back on the kit. Its sessions stay frozen.",
+      accept: "Cancel the charge",
+      decline: "Keep it",
+      is_destructive: true,
+    )
+    if is_sure { await Server.corrections.cancel(receipt.row.id) }
+  }
+
+  <button on.click={await cancel()}>"Cancel this charge"</button>
+}
+
+view CanceledNotice(canceled: Canceled, receipt: Receipt, is_keeper: Bool) {
+  <div class="alert warning">
+    <Icon name={icons.ban}/>
+    <p>
+      "{canceled.keeper} canceled this on {locale.moment_date(canceled.at)}, so nothing is owed for it. "
+      if is_keeper {
+        <a href="/kit/{receipt.spot_id}/replace?redo={receipt.row.id}">"Record it again"</a>
+      }
+    </p>
+  </div>
 }
 
 view UseTable(uses: List<UseRow>, label: Str) {

@@ -9,26 +9,19 @@ import ../../src/replacements { Regular, Replacement }
 import ./layout { Field, FormButtons, Shell }
 import ./stakes { DrummerName, StakeTable }
 
-view ReplaceScreen(id: Text) at "/kit/{id}/replace" in Shell {
+// `redo` is the id of a canceled charge to start from.
+view ReplaceScreen(id: Text, redo: Text? = none) at "/kit/{id}/replace" in Shell {
   live me = await Server.account.me()
   live page = await Server.kit.piece(id)
+  live suggested = await Server.replacements.suggestion(id, redo)
   live regulars = await Server.replacements.regulars()
   live details = @page.piece.details
   live decision = calls.deciding_on(@details)
-  var now = Clock.now().round_down(1m)
-  var draft = Draft<Replacement>.blank().preset((edit new) => {
-    new.set(Replacement {
-      price: @details.price,
-      replaced: @now,
-      buyer_id: @me.id,
-      model: @details.model,
-    })
-  })
-
+  var draft = Draft<Replacement>.blank().preset((edit new) => new.set(@suggested))
   live preview = Server.replacements.preview(
     id,
-    @draft.replaced.value() else @now,
-    @draft.price.value() else @details.price,
+    @draft.replaced.value() else @suggested.replaced,
+    @draft.price.value() else @suggested.price,
   )
 
   <title>"Replace {@details.name}"</title>

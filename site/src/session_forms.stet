@@ -1,11 +1,12 @@
 // Where a drummer logs a session, or corrects one.
 import calls
 import editing { Draft }
+import locale
 import router
 import widgets/dialog
 import widgets/toasts
 import ../../share/playing { Length }
-import ../../src/sessions { Entry, Swappable }
+import ../../src/sessions { Entry, Logged, Swappable }
 import ./layout { Field, FormButtons, Shell }
 import ./wording { hours, stretch }
 
@@ -24,8 +25,7 @@ view LogScreen() at "/log" in Shell {
     edits={edit @draft}
     key={1}
     on.submit={
-      _ = await Server.sessions.log(form)
-      toasts.show("Your session has been logged.", kind: :success)
+      announce(await Server.sessions.log(form))
       router.push("/")
     }
   >
@@ -33,6 +33,18 @@ view LogScreen() at "/log" in Shell {
     <EntryFields entry={edit @draft} pieces={@pieces}/>
     <FormButtons accept="Log it" on.cancel={router.push("/")}/>
   </form>
+}
+
+fn announce(logged: Logged) {
+  if logged.missed.is_empty() {
+    return toasts.show("Your session has been logged.", kind: :success)
+  }
+
+  toasts.show(
+    "Logged, but too late to count toward {locale.list(logged.missed)}. Tell the keeper, who can redo the charge.",
+    kind: :warning,
+    duration: 15s,
+  )
 }
 
 pub view SessionEditor(id: Text, entry: Entry, pieces: List<Swappable>) {

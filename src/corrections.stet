@@ -1,0 +1,59 @@
+// What happens when a charge turns out to be wrong. It's never edited, but a keeper can cancel it
+// and record it again.
+import calls
+import server/backend { Staff, Tx }
+import ../share/playing { longest_session }
+import ./access
+import ./rows { Cancellation, Charge, Session, Spot, Use }
+import ./state { State }
+import ./wear
+
+// The sessions that would have counted toward a charge, had they been logged before it was made.
+pub fn late_uses(db: State, charge: Charge) -> List<Use> {
+  if not charge.stands() { return [] }
+  counted = Set.of(charge.uses.map(use => copy use.session_id))
+  nearby = db.sessions
+    .all_by(it => it.start)
+    .from(charge.piece.installed - longest_session)
+    .before(charge.replaced)
+  wear.uses(nearby.to_list().filter(((id, _)) => not counted.has(id)), charge.life())
+}
+
+// The names of the pieces that this session has come too late for.
+pub fn missed_pieces(db: State, session: Session) -> List<Text> {
+  missed = db.charges.all()
+    .values()
+    .filter(charge => charge.stands() and wear.minutes_on(session, charge.life()) > 0)
+  missed.map(charge => Text(charge.name))
+}
+
+// Returns why this charge can't be canceled, or none if it can.
+pub fn cancel_refusal(db: State, id: Str, charge: Charge) -> Str? {
+  if not charge.stands() { return "That charge has already been canceled." }
+  spot = db.spots.get(charge.spot_id) else panic("a spot is never removed")
+  if spot.is_retired {
+    return "This piece has been taken off the kit, so its charges are final."
+  }
+
+  if spot.piece.installed != charge.replaced {
+    return "This piece has been replaced again since. Cancel that charge first."
+  }
+
+  if db.payments.count_under(id) > 0 {
+    return "Some of this has been paid. Have that returned and marked as unpaid first."
+  }
+
+  none
+}
+
+// Puts the old piece back. The charge stays on the record, and its sessions stay frozen.
+export mutation cancel(_: Staff, edit db: State, edit tx: Tx, id: Text) {
+  charge = access.charge(db, id)
+  if cancel_refusal(db, id, charge) is some(reason) { fail calls.invalid(reason) }
+  spot = access.spot(db, charge.spot_id)
+  db.spots.put(charge.spot_id, Spot { ..spot, piece: charge.piece })
+  db.charges.put(id, Charge {
+    ..charge,
+    canceled: Cancellation { canceled_by: tx.user_id, at: tx.now },
+  })
+}

@@ -1,0 +1,93 @@
+import calls { Seen }
+import test_tabs { css }
+import server/scenarios
+import ./helpers {
+  bill_of, february, id_of, log_session, played_room, replace_piece, rows_of, stats,
+}
+import ./main { play }
+import ./kit
+import ./payments
+import ./history
+import ./upkeep
+
+with scenarios
+
+test "canceling a charge puts the old piece back, and its sessions stay frozen" {
+  play(() => {
+    room = played_room()
+    before = room.ann.send(Server.kit.piece(room.crash)).piece
+    charge = replace_piece(room, room.crash, 2_400, february(15, 12))
+    expect room.ann.send(Server.corrections.cancel(charge)) fails e and e.kind is :forbidden
+    room.keeper.send(Server.corrections.cancel(charge))
+
+    expect room.ann.send(Server.kit.piece(room.crash)).piece == before
+    expect room.ann.send(Server.payments.outstanding()).is_empty()
+    expect room.ann.send(Server.history.session(room.first_session)).row.is_frozen
+    expect room.keeper.send(Server.payments.set_paid(id_of(room.ann), [charge], true)) fails e
+      and e.message.contains("canceled")
+  })
+}
+
+test "canceling a charge again doesn't undo the one that took its place" {
+  play(() => {
+    room = played_room()
+    mistake = replace_piece(room, room.crash, 2_400)
+    room.keeper.send(Server.corrections.cancel(mistake))
+    expect bill_of(room, replace_piece(room, room.crash, 240)) == "ann 180 180.00, bo 60 60.00"
+    expect room.keeper.send(Server.corrections.cancel(mistake)) fails e
+      and e.message.contains("already been canceled")
+  })
+}
+
+test "a charge can't be canceled while it's partly paid, has a later one, or its piece is gone" {
+  play(() => {
+    room = played_room()
+    (first, second) =
+      (replace_piece(room, room.crash, 240, february(15, 12)), replace_piece(room, room.crash, 240))
+    expect room.keeper.send(Server.corrections.cancel(first)) fails e
+      and e.message.contains("replaced again")
+
+    room.keeper.send(Server.payments.set_paid(id_of(room.ann), [second], true))
+    expect room.keeper.send(Server.corrections.cancel(second)) fails e
+      and e.message.contains("has been paid")
+    room.keeper.send(Server.payments.set_paid(id_of(room.ann), [second], false))
+    room.keeper.send(Server.corrections.cancel(second))
+
+    crash = room.keeper.send(Server.kit.piece(room.crash)).piece.details
+    room.keeper.send(Server.upkeep.retire(room.crash, Seen.of(crash)))
+    expect room.keeper.send(Server.corrections.cancel(first)) fails e
+      and e.message.contains("are final")
+    expect room.ann.send(Server.payments.outstanding()).size == 2
+  })
+}
+
+test "a late session is pointed out, and the keeper takes it in by recording the charge again"
+    with test_tabs {
+  play(() => {
+    room = played_room()
+    charge = replace_piece(room, room.crash, 200, february(27, 12), buyer_id: id_of(room.ann))
+    _ = log_session(room.ann, february(28, 18), 60)
+    _ = log_session(room.bo, february(26, 18), 60, swapped: [room.crash])
+    bos = room.bo.open_tab("/log")
+    bos.click("Crash")  // He has swapped it twice running, so this unticks it.
+    bos.type("Minutes played", "120")
+    bos.type("Finished", "2027-02-25T20:00")
+    bos.click("Log it")
+    expect bos.has_text(css(".toast"), "too late to count toward Crash")
+    expect bill_of(room, charge) == "ann 180 150.00, bo 60 50.00"
+
+    tab = room.keeper.open_tab("/charges")
+    expect tab.is_visible("1 late session")
+    tab.click("Crash")
+    expect rows_of(tab, "Late sessions") == ["Feb 25, 2027, 6:00 PM | bo | 2h"]
+    tab.click("Cancel this charge")
+    tab.click("Cancel the charge")
+    expect tab.has_text(css(".alert"), "Keeper canceled this on Mar 1, 2027")
+    expect stats(room.ann.open_tab("/charges/{charge}"))[0] == "$0.00"
+
+    tab.click("Record it again")
+    expect rows_of(tab, "Shares") == ["ann | 3h | 50.0% | $100.00", "bo | 3h | 50.0% | $100.00"]
+    tab.click("Record and charge")
+    expect tab.is_visible("bo owes ann") and not tab.is_visible("Logged too late to count")
+  })
+}
