@@ -5,6 +5,8 @@ pub type SpotName = Text
 
 pub type Model = Text where it.char_count() <= 80, "Keep the make and model to 80 characters."
 
+pub type Damage = Text where it.char_count() <= 200, "Keep it to 200 characters."
+
 // Where a piece is in the drawing of the kit. Any number of pieces can be `elsewhere`.
 pub table Place | title: Str {
   hi_hats       | "Hi-hats"

@@ -72,3 +72,6 @@ fieldset[name=code] { display: contents }
 .debts small { padding-inline-start: 1.15rem }
 .debts small a { color: inherit }
 .debts strong { min-width: 4.5rem; text-align: end }
+
+.break .row { flex: 1; justify-content: space-between }
+.break p { overflow-wrap: anywhere }

@@ -6,7 +6,7 @@ import server/backend { Tx, User }
 import server/private_rows { Private }
 import ../share/playing { Note }
 import ./roles
-import ./rows { Charge, Session, Spot }
+import ./rows { Charge, Report, Session, Spot }
 import ./state { State }
 
 // ## The kit
@@ -26,6 +26,20 @@ pub fn spots(db: State) -> List<(Text, Spot)> {
     .to_list()
     .filter(((_, spot)) => not spot.is_retired)
     .sorted_by(((_, spot)) => Int(spot.place))
+}
+
+pub fn may_withdraw(user_id: Str, rank: Int, report: Report) -> Bool {
+  report.reporter_id == user_id or roles.is_keeper(rank)
+}
+
+pub fn report_to_withdraw(db: State, tx: Tx, spot_id: Str) -> Report {
+  report =
+    db.reports.get(spot_id) else fail calls.not_found("That report has already been dealt with.")
+  if not may_withdraw(tx.user_id, tx.role, report) {
+    fail calls.forbidden("Only whoever reported it, or a keeper, can withdraw a report.")
+  }
+
+  report
 }
 
 // ## Sessions

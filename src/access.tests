@@ -16,6 +16,7 @@ test "each route keeps users apart" with scenarios {
     :shared("/_calls/account/join"),
     :shared("/_calls/reset/*"),
     :shared("/_calls/kit/*"),
+    :shared("/_calls/reports/add"),
     :shared("/_calls/history/*"),
     :shared("/_calls/charges/*"),
     :shared("/_calls/payments/for_charge"),

@@ -71,6 +71,7 @@ pub data Receipt {
   row: ChargeRow,
   installed: Moment,
   recorded_by: Text,
+  reported_by: Text?,
   stakes: List<Stake>,
   uses: List<UseRow>,
   late_uses: List<UseRow>,
@@ -85,6 +86,7 @@ export query receipt(user: User, db: State, id: Text) -> Receipt {
     row: row_of(user, db, id, charge),
     installed: moment_of(charge.piece.installed),
     recorded_by: account.name_of(db, charge.recorded_by),
+    reported_by: charge.report.map(report => account.name_of(db, report.reporter_id)),
     stakes: drummers.stakes(db, charge.shares),
     uses: charge.uses.map(use => use_row(db, use)),
     late_uses: corrections.late_uses(db, charge).map(use => use_row(db, use)),

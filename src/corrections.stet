@@ -52,6 +52,7 @@ export mutation cancel(_: Staff, edit db: State, edit tx: Tx, id: Text) {
   if cancel_refusal(db, id, charge) is some(reason) { fail calls.invalid(reason) }
   spot = access.spot(db, charge.spot_id)
   db.spots.put(charge.spot_id, Spot { ..spot, piece: charge.piece })
+  db.reports.remove(charge.spot_id)  // Any report was about the new piece.
   db.charges.put(id, Charge {
     ..charge,
     canceled: Cancellation { canceled_by: tx.user_id, at: tx.now },

@@ -15,12 +15,12 @@ with scenarios
 test "canceling a charge puts the old piece back, and its sessions stay frozen" {
   play(() => {
     room = played_room()
-    before = room.ann.send(Server.kit.piece(room.crash)).piece
+    before = room.ann.send(Server.kit.piece(room.crash))
     charge = replace_piece(room, room.crash, 2_400, february(15, 12))
     expect room.ann.send(Server.corrections.cancel(charge)) fails e and e.kind is :forbidden
     room.keeper.send(Server.corrections.cancel(charge))
 
-    expect room.ann.send(Server.kit.piece(room.crash)).piece == before
+    expect room.ann.send(Server.kit.piece(room.crash)) == before
     expect room.ann.send(Server.payments.outstanding()).is_empty()
     expect room.ann.send(Server.history.session(room.first_session)).row.is_frozen
     expect room.keeper.send(Server.payments.set_paid(id_of(room.ann), [charge], true)) fails e
@@ -53,7 +53,7 @@ test "a charge can't be canceled while it's partly paid, has a later one, or its
     room.keeper.send(Server.payments.set_paid(id_of(room.ann), [second], false))
     room.keeper.send(Server.corrections.cancel(second))
 
-    crash = room.keeper.send(Server.kit.piece(room.crash)).piece.details
+    crash = room.keeper.send(Server.kit.piece(room.crash)).details
     room.keeper.send(Server.upkeep.retire(room.crash, Seen.of(crash)))
     expect room.keeper.send(Server.corrections.cancel(first)) fails e
       and e.message.contains("are final")

@@ -79,7 +79,7 @@ pub fn recording(
   replaced: Moment = march(1, 9),
   buyer_id: Text? = none,
 ) -> ExportCall<Text> {
-  piece = room.keeper.send(Server.kit.piece(spot_id)).piece
+  piece = room.keeper.send(Server.kit.piece(spot_id))
   stakes = room.keeper.send(Server.replacements.preview(spot_id, replaced, price))
   replacement = Replacement {
     price,

@@ -7,6 +7,7 @@ import ../share/prices { Money, Price }
 import ./access
 import ./billing
 import ./drummers { Drummer, Stake }
+import ./reports { Break }
 import ./rows { Life, Piece, Spot }
 import ./state { State }
 
@@ -22,6 +23,7 @@ pub fn details_of(spot: Spot) -> Details {
 pub data KitPiece {
   key id: Text,
   details: Details,
+  broken: Break?,
   stakes: List<Stake>,
   minutes: Int,
   my_minutes: Int,
@@ -38,6 +40,7 @@ fn forecast(user: User, db: State, now: Moment, id: Str, spot: Spot) -> KitPiece
   KitPiece {
     id,
     details: details_of(spot),
+    broken: reports.break_at(user, db, id),
     stakes: drummers.stakes(db, shares),
     minutes: shares.sum(share => share.minutes),
     my_minutes: mine?.minutes else 0,
@@ -68,8 +71,6 @@ fn totals(pieces: [KitPiece]) -> List<Total> {
   by_drummer.values().sorted_by(total => -total.amount.units)
 }
 
-pub data PiecePage { piece: KitPiece }
-
-export query piece(user: User, db: State, now: Now, id: Text) -> PiecePage {
-  PiecePage { piece: forecast(user, db, now, id, access.spot(db, id)) }
+export query piece(user: User, db: State, now: Now, id: Text) -> KitPiece {
+  forecast(user, db, now, id, access.spot(db, id))
 }

@@ -78,6 +78,7 @@ export mutation record(
   charge_id = tx.new_id()
   new_piece = Piece { model: replacement.model, price: charge.price, installed: charge.replaced }
   db.spots.put(id, Spot { ..spot, piece: new_piece })
+  db.reports.remove(id)
   db.charges.insert(charge_id, charge)
   charge_id
 }
@@ -103,6 +104,7 @@ fn charge_for(db: State, tx: Tx, spot_id: Str, spot: Spot, replacement: Replacem
     price,
     buyer_id,
     recorded_by: tx.user_id,
+    report: db.reports.get(spot_id),
     uses: bill.uses,
     shares: bill.shares,
   }

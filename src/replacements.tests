@@ -20,7 +20,7 @@ test "a price is divided by the hours between installation and replacement, and 
     start([])
     expect bill_of(room, charge) == "ann 120 200.00, bo 60 100.00"
 
-    crash = room.ann.send(Server.kit.piece(room.crash)).piece
+    crash = room.ann.send(Server.kit.piece(room.crash))
     expect crash.details.installed == february(15, 12) and crash.details.price == 300
     expect crash.minutes == 60 and crash.my_amount == 300
   })
@@ -120,7 +120,7 @@ test "a piece that replaced another can't be dated back into that one's life" {
   play(() => {
     room = played_room()
     _ = replace_piece(room, room.crash, 240, february(15, 12))
-    seen = room.keeper.send(Server.kit.piece(room.crash)).piece.details
+    seen = room.keeper.send(Server.kit.piece(room.crash)).details
     backdating = Edit.of(seen, Details { ..seen, installed: february(2, 12) })
     expect room.keeper.send(Server.upkeep.update(room.crash, backdating)) fails e
       and e.message.contains("replaced another")

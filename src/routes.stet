@@ -10,6 +10,7 @@ import ./kit
 import ./payments
 import ./people
 import ./replacements
+import ./reports
 import ./reset
 import ./sessions
 import ./state { database }
@@ -32,6 +33,7 @@ pub fn add(edit router: backend.Router) {
   payments.add_routes(edit router)
   people.add_routes(edit router)
   replacements.add_routes(edit router)
+  reports.add_routes(edit router)
   reset.add_routes(edit router)
   sessions.add_routes(edit router)
   upkeep.add_routes(edit router)

@@ -1,7 +1,7 @@
 // The rows that the server saves. The page never gets these, but records that are made from them.
 import unicode
 import server/store
-import ../share/gear { Model, Place, SpotName }
+import ../share/gear { Damage, Model, Place, SpotName }
 import ../share/minutes { Minute, moment_of }
 import ../share/prices { Money, Price }
 import ../share/playing { Length, longest_session }
@@ -22,6 +22,9 @@ pub SpotIndexes is store.Indexes<Text, Spot> {
     if spot.place is not :elsewhere { @place.add_unique(spot.place.name) }
   }
 }
+
+// Says that a spot's piece is broken, until it's replaced.
+pub data Report { reporter_id: Text, damage: Damage, reported: Moment }
 
 // `swapped` has the ids of the spots where the drummer used their own gear.
 pub data Session { drummer_id: Text, start: Minute, minutes: Length, swapped: List<Text> }
@@ -60,6 +63,7 @@ pub data Charge {
   price: Price,
   buyer_id: Text,
   recorded_by: Text,
+  report: Report? = none,
   uses: List<Use>,
   shares: List<Share>,
   canceled: Cancellation? = none,

@@ -17,6 +17,13 @@ pub fn only_keepers_change_kit(before: State, after: State, tx: Tx) -> Bool {
   roles.is_keeper(tx.role) or after.spots.all_changes(before.spots, (_, _, _) => false)
 }
 
+pub fn only_own_reports(before: State, after: State, tx: Tx) -> Bool {
+  after.reports.all_changes(before.reports, (_, old_report, new_report) => {
+    (new_report is none or new_report?.reporter_id == tx.user_id)
+      and (old_report is none or old_report?.reporter_id == tx.user_id or roles.is_keeper(tx.role))
+  })
+}
+
 // ## Sessions
 
 pub fn only_own_sessions(before: State, after: State, tx: Tx) -> Bool {

@@ -3,7 +3,7 @@
 import server/private_rows { Private }
 import ../share/minutes { Minute }
 import ./roles { Role }
-import ./rows { Cancellation, Charge, Payment, Piece, Session, Share, Spot, Use }
+import ./rows { Cancellation, Charge, Payment, Piece, Report, Session, Share, Spot, Use }
 
 const crash = Spot {
   name: "Crash",
@@ -40,6 +40,17 @@ test "only a keeper can set someone else's name" {
 test "only a keeper can change the kit" {
   expect broken_rule("kim", db => db.spots.remove("crash")) is none
   expect broken_rule("ann", db => db.spots.remove("crash")) == "only a keeper can change the kit"
+}
+
+test "a report is its reporter's, though a keeper can remove it" {
+  rule = "a report is its reporter's, though a keeper can remove it"
+  anns_report = Report { reporter_id: "ann", damage: "", reported: Moment.epoch() }
+  var reported_room = room()
+  reported_room.reports.put("crash", anns_report)
+  expect broken_rule("ann", db => db.reports.put("crash", anns_report)) is none
+  expect broken_rule("kim", db => db.reports.put("crash", anns_report)) == rule
+  expect broken_rule(each("ann", "kim"), db => db.reports.remove("crash"), reported_room) is none
+  expect broken_rule("bo", db => db.reports.remove("crash"), reported_room) == rule
 }
 
 test "drummers change only their own sessions" {

@@ -7,7 +7,7 @@ import server/store
 import ../share/prices { Currency }
 import ../share/playing { Note, longest_session }
 import ./roles { Role }
-import ./rows { Charge, ChargeIndexes, Payment, Session, SessionIndexes, Spot, SpotIndexes }
+import ./rows { Charge, ChargeIndexes, Payment, Report, Session, SessionIndexes, Spot, SpotIndexes }
 import ./rules
 
 // A form shows the message that follows each `where`.
@@ -22,6 +22,7 @@ pub type State {
   pub names: store.Table<Text, UserName> = store.Table(),
   pub spots: store.Table<Text, Spot, store.InMemory, SpotIndexes> = store.Table(),  // by id
   // by id
+  pub reports: store.Table<Text, Report> = store.Table(),                           // by spot id
   pub sessions: store.Table<Text, Session, store.InMemory, SessionIndexes> = store.Table(),
   pub notes: store.Table<Text, Private<Note>> = store.Table(),  // by session id
   pub charges: store.Table<Text, Charge, store.InMemory, ChargeIndexes> = store.Table(),  // by id
@@ -50,8 +51,16 @@ pub State is saved_state.Stored {
   // saved. rules.stet has what each rule tests, and rules.tests breaks each on purpose.
   fn rules(before: State, after: State, edit tx: saved_state.Tx) {
     // A new table won't compile until it's listed here, as a reminder to give it a rule.
-    State { currency: _, names: _, spots: _, sessions: _, notes: _, charges: _, payments: _ } =
-      after
+    State {
+      currency: _,
+      names: _,
+      spots: _,
+      reports: _,
+      sessions: _,
+      notes: _,
+      charges: _,
+      payments: _,
+    } = after
 
     tx.guard_rule(
       "only a keeper can set someone else's name",
@@ -60,6 +69,10 @@ pub State is saved_state.Stored {
     tx.guard_rule(
       "only a keeper can change the kit",
       rules.only_keepers_change_kit(before, after, tx),
+    )
+    tx.guard_rule(
+      "a report is its reporter's, though a keeper can remove it",
+      rules.only_own_reports(before, after, tx),
     )
     tx.guard_rule(
       "drummers change only their own sessions",

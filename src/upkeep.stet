@@ -56,6 +56,7 @@ export mutation retire(_: Staff, edit db: State, id: Text, seen: Seen<Details>) 
   spot = access.spot(db, id)
   seen.check_unchanged(details_of(spot))
   db.spots.put(id, Spot { ..spot, is_retired: true })
+  db.reports.remove(id)
 }
 
 data StandardPiece { name: SpotName, place: Place, price: Price }

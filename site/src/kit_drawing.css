@@ -14,6 +14,7 @@
 .track, .arc { fill: none; stroke-width: 8 }
 .track { stroke: #ffffff17 }
 .arc { stroke: var(--drummer) }
+.warning-sign { fill: #dc2626; stroke: white; stroke-width: 3; stroke-linecap: round }
 
 text { fill: #2b1c08; text-anchor: middle }
 .name { font-size: 13px }

@@ -74,6 +74,12 @@ view DrawnPiece(piece: KitPiece, outline: Outline, amount: Str) {
       }
       <text class="name" y="-8">{shortened(piece.details.name, outline.width / 8)}</text>
       <text class="amount" y="14">{amount}</text>
+      if piece.broken is not none {
+        <g class="warning-sign" transform="translate(0 {-outline.height / 2 + 14})">
+          <circle r="14"/>
+          <path d="M0 -7 V1 M0 7 V7"/>
+        </g>
+      }
     </a>
   </g>
 }

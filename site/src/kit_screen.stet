@@ -3,6 +3,7 @@ import icons { Icon }
 import extra/data_table { column }
 import ../../share/prices { Currency }
 import ../../src/kit { KitPiece, Total }
+import ./breaks { BreakNotice }
 import ./debts { Balances }
 import ./kit_drawing { KitDrawing }
 import ./layout { LogButton, Shell, Stat }
@@ -24,6 +25,14 @@ view KitScreen() at "/" in Shell {
     </hgroup>
     if not @room.pieces.is_empty() { <LogButton/> }
   </header>
+  for piece in @room.pieces {
+    broken = piece.broken else continue
+    <BreakNotice piece={piece} broken={broken}>
+      if @me.is_keeper {
+        <a class="button small" href="/kit/{piece.id}/replace">"Record replacement"</a>
+      }
+    </BreakNotice>
+  }
   if @room.pieces.is_empty() {
     <NoKit is_keeper={@me.is_keeper}/>
   } else {
@@ -104,6 +113,7 @@ view PieceTable(pieces: List<KitPiece>, currency: Currency) {
       match field {
         "details.name" => {
           <a class="row-link" href="/kit/{piece.id}">{piece.details.name}</a>
+          if piece.broken is not none { <span class="badge danger trailing">"Broken"</span> }
           if not piece.details.model.is_blank() {
             <small class="muted model">{piece.details.model}</small>
           }

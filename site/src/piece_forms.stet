@@ -34,8 +34,8 @@ view NewPieceScreen() at "/new-piece" in Shell {
 
 view EditPieceScreen(id: Text) at "/kit/{id}/edit" in Shell {
   live me = await Server.account.me()
-  live page = await Server.kit.piece(id)
-  live details = @page.piece.details
+  live piece = await Server.kit.piece(id)
+  live details = @piece.details
   var draft = Draft.of(@details)
 
   <title>"Edit {@details.name}"</title>

@@ -8,6 +8,7 @@ import widgets/menus
 import ../../src/account
 import ../../src/kit { KitPiece }
 import ../../src/upkeep
+import ./breaks { BreakNotice, ReportButton, WithdrawButton }
 import ./charges_screen { ChargeTable }
 import ./layout { Shell, Stat }
 import ./stakes { StakeTable }
@@ -16,9 +17,8 @@ import ../../src/charges
 
 view PieceScreen(id: Text) at "/kit/{id}" in Shell {
   live me = await Server.account.me()
-  live page = await Server.kit.piece(id)
+  live piece = await Server.kit.piece(id)
   live earlier = await Server.charges.list(id)
-  live piece = @page.piece
   live details = @piece.details
 
   <title>{@details.name}</title>
@@ -30,8 +30,16 @@ view PieceScreen(id: Text) at "/kit/{id}" in Shell {
         "On the kit since {locale.date_time(@details.installed)}"
       </p>
     </hgroup>
-    if @me.is_keeper { <KeeperButtons piece={@piece}/> }
+    <div class="row">
+      <ReportButton piece={@piece}/>
+      if @me.is_keeper { <KeeperButtons piece={@piece}/> }
+    </div>
   </header>
+  if @piece.broken is some(broken) {
+    <BreakNotice piece={@piece} broken={broken}>
+      <WithdrawButton piece={@piece} broken={broken}/>
+    </BreakNotice>
+  }
   <dl class="stats">
     <Stat
       label="Your share"

@@ -49,7 +49,12 @@ view ReceiptScreen(id: Text) at "/charges/{id}" in Shell {
   <section>
     <h2>"Who wore it out"</h2>
     <StakeTable stakes={@receipt.stakes} currency={@me.currency}/>
-    <p class="muted">"Recorded by {@receipt.recorded_by}."</p>
+    <p class="muted">
+      "Recorded by {@receipt.recorded_by}."
+      if @receipt.reported_by is some(reporter) {
+        " {reporter} reported the break, and pays nothing extra for that."
+      }
+    </p>
   </section>
   if not @debts.is_empty() {
     <section><h2>"Who has paid"</h2><DebtList debts={@debts} me={@me}/></section>

@@ -12,10 +12,10 @@ import ./stakes { DrummerName, StakeTable }
 // `redo` is the id of a canceled charge to start from.
 view ReplaceScreen(id: Text, redo: Text? = none) at "/kit/{id}/replace" in Shell {
   live me = await Server.account.me()
-  live page = await Server.kit.piece(id)
+  live piece = await Server.kit.piece(id)
   live suggested = await Server.replacements.suggestion(id, redo)
   live regulars = await Server.replacements.regulars()
-  live details = @page.piece.details
+  live details = @piece.details
   live decision = calls.deciding_on(@details)
   var draft = Draft<Replacement>.blank().preset((edit new) => new.set(@suggested))
   live preview = Server.replacements.preview(

@@ -1,0 +1,49 @@
+// How a drummer tells the room that a piece has given out. Nothing here is used to work out a
+// share.
+import calls { Seen }
+import fields
+import server/backend { Tx, User }
+import ../share/gear { Damage }
+import ../share/minutes { moment_of }
+import ./access
+import ./account
+import ./rows { Report }
+import ./state { State }
+
+pub data Break { reporter: Text, damage: Text, reported: Moment, may_withdraw: Bool }
+
+pub Break is fields.Fields
+
+pub fn break_at(user: User, db: State, spot_id: Str) -> Break? {
+  report = try db.reports.get(spot_id)
+  Break {
+    reporter: account.name_of(db, report.reporter_id),
+    damage: report.damage,
+    reported: report.reported,
+    may_withdraw: access.may_withdraw(user.id, user.role, report),
+  }
+}
+
+// `installed` says which piece is meant, since it may have been replaced while the screen was open.
+export mutation add(
+  edit db: State,
+  edit tx: Tx,
+  id: Text,
+  installed: Seen<Moment>,
+  damage: Damage,
+) {
+  installed.check_unchanged(
+    moment_of(access.spot(db, id).piece.installed),
+    "That piece has just been replaced.",
+  )
+  if db.reports.get(id) is some(earlier) {
+    fail calls.invalid("{account.name_of(db, earlier.reporter_id)} has already reported that.")
+  }
+
+  db.reports.insert(id, Report { reporter_id: tx.user_id, damage, reported: tx.now })
+}
+
+export mutation withdraw(edit db: State, edit tx: Tx, id: Text, reported: Seen<Moment>) {
+  reported.check_unchanged(access.report_to_withdraw(db, tx, id).reported)
+  db.reports.remove(id)
+}

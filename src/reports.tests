@@ -1,0 +1,79 @@
+import test_tabs { css }
+import server/scenarios { TestClient, stored_rows }
+import ./helpers { Room, bill_of, february, piece_details, played_room, replace_piece }
+import ./kit
+import ./main { play }
+import ./upkeep
+
+with scenarios
+
+fn report_crash(reporter: TestClient, room: Room) {
+  reporter.send(Server.reports.add(room.crash, Seen.of(february(1, 12)), ""))
+}
+
+test "the shares are the same whoever reports the break" {
+  play(() => {
+    room = played_room()
+    reporter = each("ann", "bo", "keeper")
+    report_crash(
+      if reporter == "ann" {
+        copy room.ann
+      } else if reporter == "bo" {
+        copy room.bo
+      } else {
+        copy room.keeper
+      },
+      room,
+    )
+    expect bill_of(room, replace_piece(room, room.crash, 0.1)) == "ann 180 0.08, bo 60 0.02"
+  })
+}
+
+test "a piece has one report, which only its reporter or a keeper can withdraw" {
+  play(() => {
+    room = played_room()
+    for withdrawer in [copy room.ann, copy room.keeper] {
+      report_crash(room.ann, room)
+      expect report_crash(room.bo, room) fails e and e.message == "ann has already reported that."
+      broken = room.bo.send(Server.kit.piece(room.crash)).broken else panic("it was reported")
+      withdrawing = Server.reports.withdraw(room.crash, Seen.of(broken.reported))
+      expect room.bo.send(withdrawing) fails e and e.kind is :forbidden
+      withdrawer.send(withdrawing)
+    }
+  })
+}
+
+test "a report goes with its piece, and a late one isn't put on the new piece" {
+  play(() => {
+    room = played_room()
+    report_crash(room.ann, room)
+    room.bo.send(Server.reports.add(room.snare, Seen.of(february(1, 12)), ""))
+    _ = replace_piece(room, room.crash, 240)
+    room.keeper.send(Server.upkeep.retire(room.snare, Seen.of(piece_details("Snare head", 20))))
+    expect report_crash(room.bo, room) fails e and e.message == "That piece has just been replaced."
+    expect stored_rows("reports").is_empty()
+  })
+}
+
+test "a drummer reports a break, and the keeper goes from its notice to the charge" with test_tabs {
+  play(() => {
+    room = played_room()
+    bos = room.bo.open_tab("/kit/{room.crash}")
+    bos.click("Report a break")
+    bos.type("What happened", "Cracked at the edge")
+    bos.click("Report it")
+    expect bos.is_visible("Withdraw the report") and not bos.is_visible("Report a break")
+    expect not room.ann.open_tab("/kit/{room.crash}").is_visible("Withdraw the report")
+
+    tab = room.keeper.open_tab("/")
+    expect tab.texts(css(".break p"))
+      == ["Crash is broken. bo reported it on Mar 1, 2027: “Cracked at the edge”"]
+    expect tab.count(css("[aria-label^=Crash] .warning-sign")) == 1
+      and tab.count(css(".warning-sign")) == 1
+    tab.click("Record replacement")
+    tab.click("Record and charge")
+    expect tab.is_visible(
+      "Recorded by Keeper. bo reported the break, and pays nothing extra for that."
+    )
+  })
+}
