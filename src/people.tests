@@ -22,7 +22,7 @@ fn id_of(staff: TestClient, name: Str) -> Text {
 test "a keeper invites another, demotes them, and disables them" with scenarios, test_tabs {
   play(() => {
     (office, since) = (signed_in("admin").open_tab("/"), checkpoint())
-    office.click("People")
+    office.click("Room")
     office.type("Their name", "ann")
     office.type("Their email", "ann@example.com")
     office.type("Their role", "keeper")

@@ -17,6 +17,10 @@ pub fn only_keepers_change_kit(before: State, after: State, tx: Tx) -> Bool {
   roles.is_keeper(tx.role) or after.spots.all_changes(before.spots, (_, _, _) => false)
 }
 
+pub fn currency_is_settled(before: State, after: State, tx: Tx) -> Bool {
+  after.currency == before.currency or (roles.is_keeper(tx.role) and before.charges.size() == 0)
+}
+
 pub fn only_own_reports(before: State, after: State, tx: Tx) -> Bool {
   after.reports.all_changes(before.reports, (_, old_report, new_report) => {
     (new_report is none or new_report?.reporter_id == tx.user_id)

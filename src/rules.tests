@@ -197,3 +197,10 @@ test "nothing is paid toward a canceled charge" {
   expect broken_rule("kim", cancel, paid_room) == rule
   expect broken_rule("kim", db => mark_paid(edit db, "ann"), canceled_room) == rule
 }
+
+test "only a keeper sets the currency, before the first charge" {
+  rule = "only a keeper sets the currency, before the first charge"
+  expect broken_rule("kim", db => db.currency = :eur) is none
+  expect broken_rule("ann", db => db.currency = :eur) == rule
+  expect broken_rule("kim", db => db.currency = :eur, charged_room()) == rule
+}

@@ -71,6 +71,10 @@ pub State is saved_state.Stored {
       rules.only_keepers_change_kit(before, after, tx),
     )
     tx.guard_rule(
+      "only a keeper sets the currency, before the first charge",
+      rules.currency_is_settled(before, after, tx),
+    )
+    tx.guard_rule(
       "a report is its reporter's, though a keeper can remove it",
       rules.only_own_reports(before, after, tx),
     )

@@ -3,7 +3,7 @@ import calls { Edit, Seen }
 import unicode
 import server/backend { Staff, Tx }
 import ../share/gear { Place, SpotName }
-import ../share/prices { Price }
+import ../share/prices { Currency, Price }
 import ./access
 import ./entered
 import ./kit { Details, details_of }
@@ -57,6 +57,17 @@ export mutation retire(_: Staff, edit db: State, id: Text, seen: Seen<Details>) 
   seen.check_unchanged(details_of(spot))
   db.spots.put(id, Spot { ..spot, is_retired: true })
   db.reports.remove(id)
+}
+
+// Amounts aren't converted, so this is only for a room that has made no charges.
+export mutation set_currency(_: Staff, edit db: State, change: Edit<Currency>) -> Currency {
+  currency = change.over(db.currency)
+  if currency != db.currency and db.charges.size() > 0 {
+    fail calls.invalid("The currency can't be changed once there has been a charge.")
+  }
+
+  db.currency = currency
+  currency
 }
 
 data StandardPiece { name: SpotName, place: Place, price: Price }

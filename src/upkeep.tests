@@ -1,7 +1,7 @@
 import test_tabs { css }
 import server/scenarios { TestClient }
 import ./account { joined, signed_in }
-import ./helpers { add_piece, march, piece_details, played_room, rows_of }
+import ./helpers { add_piece, march, piece_details, played_room, replace_piece, rows_of, stats }
 import ./main { play }
 
 with scenarios
@@ -107,5 +107,20 @@ test "a keeper adds a piece, corrects its date, and takes it off" with test_tabs
     tab.click("Take off the kit")
     tab.click("Take it off")
     expect tab.address() == "/" and rows_of(tab, "Pieces").size == 2
+  })
+}
+
+test "a keeper chooses the currency, which the first charge fixes" with test_tabs {
+  play(() => {
+    room = played_room()
+    tab = room.keeper.open_tab("/room")
+    tab.type("Currency", "eur")
+    tab.click("Save currency")
+    expect stats(room.ann.open_tab("/"))[0] == "€190.00"
+
+    _ = replace_piece(room, room.crash, 240)
+    tab.type("Currency", "gbp")
+    tab.click("Save currency")
+    expect tab.is_visible("The currency can't be changed once there has been a charge.")
   })
 }

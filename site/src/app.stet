@@ -6,12 +6,12 @@ import ./layout { Doorway }
 import ./account_screen
 import ./charges_screen
 import ./kit_screen
-import ./people_screen
 import ./piece_forms
 import ./piece_screen
 import ./receipt_screen
 import ./replace_screen
 import ./reset_screens
+import ./room_screen
 import ./session_screen
 import ./sessions_screen
 import ./sign_in { SignInForm }

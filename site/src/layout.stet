@@ -44,8 +44,8 @@ pub view Shell(children: view()) in Layout {
           <Icon name={icons.receipt}/>"Charges"
         </SectionLink>
         if @me.is_keeper {
-          <SectionLink to="/people" is_open={@section == "people"}>
-            <Icon name={icons.users}/>"People"
+          <SectionLink to="/room" is_open={@section == "room"}>
+            <Icon name={icons.users}/>"Room"
           </SectionLink>
         }
       </nav>

@@ -1,10 +1,14 @@
-// The keepers' list of accounts. For anyone else the query is refused, and they get the error page.
+// Where keepers manage people and the currency. Anyone else is refused, and gets the error page.
+import editing { Draft }
 import icons { Icon }
 import extra/data_table { column }
 import widgets/menus
 import widgets/toasts
+import ../../share/prices { Currency }
+import ../../src/account
 import ../../src/people { Person }
 import ../../src/roles { Role }
+import ../../src/upkeep
 import ./layout { Field, Shell }
 
 table role_title(role: Role) -> Str {
@@ -12,14 +16,20 @@ table role_title(role: Role) -> Str {
   :keeper  => "Keeper"
 }
 
-view PeopleScreen() at "/people" in Shell {
+view RoomScreen() at "/room" in Shell {
   live everyone = await Server.people.list()
+  live me = await Server.account.me()
 
-  <title>"People"</title>
-  <h1>"People"</h1>
+  <title>"The room"</title>
+  <header>
+    <hgroup>
+      <h1>"The room"</h1>
+      <p>"Someone who is disabled keeps their hours, and is still charged for them."</p>
+    </hgroup>
+  </header>
   <div class="columns">
     <div class="wide"><PeopleTable everyone={@everyone}/></div>
-    <InviteForm/>
+    <div class="stack"><InviteForm/><CurrencyForm currency={@me.currency}/></div>
   </div>
 }
 
@@ -85,5 +95,28 @@ view InviteForm() {
     </label>
     <p class="muted">"A keeper can make charges, and can demote or disable any other keeper."</p>
     <footer><button class="primary">"Invite"</button></footer>
+  </form>
+}
+
+view CurrencyForm(currency: Currency) {
+  var draft = Draft.of(currency)
+
+  <form
+    class="card"
+    edits={edit @draft}
+    key={1}
+    on.submit={
+      await Server.upkeep.set_currency(form)
+      toasts.show("The currency has been saved.", kind: :success)
+    }
+  >
+    <label>
+      "Currency"
+      <select value={edit @draft}>
+        for choice in Currency.all { <option value={choice}>{choice.title}</option> }
+      </select>
+    </label>
+    <p class="muted">"Prices aren't converted, and the currency is fixed by the first charge."</p>
+    <footer><button>"Save currency"</button></footer>
   </form>
 }
