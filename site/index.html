@@ -4,6 +4,7 @@
   <meta charset="utf-8">
   <meta name="viewport" content="width=device-width, initial-scale=1">
   <title>Who Wore Out the Cymbal</title>
+  <link rel="icon" href="/cymbal.svg">
   %SCRIPTS%
   %STYLES%
 </head>

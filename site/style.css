@@ -4,6 +4,7 @@
 @palette { color: #b4690e; gray: warm; buttons: ink }
 
 h1, .brand, .stats dd:first-of-type { font-weight: 750; letter-spacing: -0.02em }
+.empty > .row { justify-content: center; margin-top: 1rem }
 .account-link { display: flex; text-decoration: none }
 .model { display: block; font-weight: normal }
 
@@ -40,6 +41,8 @@ h1, .brand, .stats dd:first-of-type { font-weight: 750; letter-spacing: -0.02em 
 .stake-bar:empty { background: var(--muted) }
 .stake-bar > span { background: var(--drummer) }
 
+.doorway { max-width: 30rem; margin-inline: auto; padding: 10vh 1rem 2rem }
+.sign-in > svg { width: 3rem; height: 3rem; color: var(--primary-text) }
 .sign-in { width: 100%; max-width: 24rem; margin-inline: auto }
 .signed-out { visibility: hidden }
 .sign-in-again { width: 26rem; border: 0; background: none; box-shadow: none }
@@ -50,13 +53,17 @@ fieldset[name=code] { display: contents }
 
 .stats { margin-block-end: 1.5rem }
 .stage { display: flex; flex-wrap: wrap; gap: 1.5rem 2rem; align-items: start }
-.stage > svg { flex: 3 1 32rem; min-width: 0 }
+.stage > figure { flex: 3 1 32rem; min-width: 0; margin: 0 }
+.stage figcaption { margin-top: 0.5rem }
 .stage > div { flex: 1 1 15rem }
 
 .page-form { width: 100%; max-width: 38rem; margin-inline: auto }
+.columns > aside, .columns > form { align-self: start }
 .pair { display: grid; grid-template-columns: repeat(auto-fit, minmax(14rem, 1fr)); gap: 1rem }
 .note { white-space: pre-wrap; overflow-wrap: anywhere }
 
+.lengths { width: 100% }
+.lengths > button { flex: 1 }
 .swaps { display: grid; grid-template-columns: repeat(auto-fill, minmax(9.5rem, 1fr)); gap: 0.5rem }
 .swaps label {
   padding: 0.65rem 0.75rem;
@@ -69,6 +76,7 @@ fieldset[name=code] { display: contents }
 .swaps label:has(:checked) { border-color: var(--primary-text); background: var(--accent) }
 .trailing { margin-inline-start: 0.5rem }
 
+.debts li { align-items: center }
 .debts small { padding-inline-start: 1.15rem }
 .debts small a { color: inherit }
 .debts strong { min-width: 4.5rem; text-align: end }

@@ -71,6 +71,7 @@ test "a session that's frozen while it's being edited says why, and is marked in
       () => tab.is_visible("This session has been used in a charge, so it's frozen."),
     )
     expect not tab.is_visible("Save") and not tab.is_visible("Delete")
+    expect tab.texts(css("main li")) == ["Crash, replaced Feb 3, 2027"]
     tab.click("Sessions")
     expect tab.texts(css("tr:has(.badge) a")) == ["Feb 2, 2027, 6:00 PM to 8:00 PM"]
   })

@@ -37,13 +37,24 @@ fn swapped_names(db: State, played: Session) -> List<Text> {
   played.swapped.filter_map(id => db.spots.get(id).map(spot => Text(spot.name)))
 }
 
+pub data UsedIn { key charge_id: Text, name: Text, replaced: Moment, is_canceled: Bool }
+
 // `refusal` says why the user can't change the session, and is none if they can.
-pub data SessionPage { row: SessionRow, refusal: Text? }
+pub data SessionPage { row: SessionRow, used_in: List<UsedIn>, refusal: Text? }
 
 export query session(user: User, db: State, id: Text) -> SessionPage {
   found = access.session(db, id)
   SessionPage {
     row: row_of(user, db, id, found),
+    used_in: db.charges
+      .all_with_key(it => it.session, id)
+      .to_list()
+      .map(((charge_id, charge)) => UsedIn {
+        charge_id,
+        name: charge.name,
+        replaced: moment_of(charge.replaced),
+        is_canceled: not charge.stands(),
+      }),
     refusal: access.session_refusal(db, user.id, id, found).map(reason => Text(reason)),
   }
 }

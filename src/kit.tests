@@ -62,3 +62,12 @@ test "a stranger sees nothing of the kit" {
     expect anonymous().send(Server.kit.overview()) fails e and e.kind is :signed_out
   })
 }
+
+test "every share can be read on a phone without scrolling sideways" with test_tabs {
+  play(() => {
+    room = played_room()
+    tab = room.ann.open_tab("/kit/{room.crash}")
+    tab.resize(360, 800)
+    expect tab.bounding_boxes(css("td strong")).all(box => box.x + box.width <= 360.0)
+  })
+}

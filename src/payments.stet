@@ -2,6 +2,7 @@
 import server/backend { Tx, User }
 import ../share/prices { Money }
 import ./access
+import ./account
 import ./drummers { Drummer, drummer }
 import ./rows { Charge, Payment }
 import ./state { State }
@@ -9,14 +10,10 @@ import ./state { State }
 // One share of one charge.
 pub data Item { key charge_id: Text, name: Text, amount: Money }
 
+pub data Paid { marked_by: Text, marked: Moment }
+
 // What one drummer owes another, or has paid them.
-pub data Debt {
-  debtor: Drummer,
-  creditor: Drummer,
-  items: List<Item>,
-  is_paid: Bool,
-  may_mark: Bool,
-}
+pub data Debt { debtor: Drummer, creditor: Drummer, items: List<Item>, paid: Paid?, may_mark: Bool }
 
 // Gives a debt of one item for each share that's owed.
 fn debts_in(user: User, db: State, charge_id: Str, charge: Charge) -> List<Debt> {
@@ -25,7 +22,10 @@ fn debts_in(user: User, db: State, charge_id: Str, charge: Charge) -> List<Debt>
     debtor: drummer(db, share.drummer_id),
     creditor: drummer(db, charge.buyer_id),
     items: [Item { charge_id, name: charge.name, amount: share.amount }],
-    is_paid: db.payments.has((charge_id, share.drummer_id)),
+    paid: db.payments.get((charge_id, share.drummer_id)).map(payment => Paid {
+      marked_by: account.name_of(db, payment.marked_by),
+      marked: payment.marked,
+    }),
     may_mark: access.payment_refusal(user.id, user.role, charge, share.drummer_id) is none,
   })
 }
@@ -39,7 +39,7 @@ export query outstanding(user: User, db: State) -> List<Debt> {
   var by_pair = Map<(Text, Text), Debt>()
   for row in db.charges.all() {
     for debt in debts_in(user, db, row.key(), row.value()) {
-      if debt.is_paid { continue }
+      if debt.paid is not none { continue }
       edit gathered =
         by_pair.get_or_insert((debt.debtor.id, debt.creditor.id), Debt { ..debt, items: [] })
       gathered.items.extend(debt.items)

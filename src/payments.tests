@@ -86,6 +86,7 @@ test "one press settles all that was shown, and can be undone" with test_tabs {
     tab.click("Mark paid: bo owes you")
 
     tab.visit("/charges/{charge}")
+    expect tab.is_visible("Marked by ann on Mar 1, 2027")
     tab.click("Mark unpaid: bo paid you")
     expect unpaid(room.bo) == ["bo ann 60.00"]
   })

@@ -67,7 +67,7 @@ test "a drummer reports a break, and the keeper goes from its notice to the char
 
     tab = room.keeper.open_tab("/")
     expect tab.texts(css(".break p"))
-      == ["Crash is broken. bo reported it on Mar 1, 2027: “Cracked at the edge”"]
+      == ["Broken: Crash. bo reported it on Mar 1, 2027: “Cracked at the edge”"]
     expect tab.count(css("[aria-label^=Crash] .warning-sign")) == 1
       and tab.count(css(".warning-sign")) == 1
     tab.click("Record replacement")

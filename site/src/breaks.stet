@@ -22,7 +22,7 @@ pub view ReportButton(piece: KitPiece) {
           @is_open = false
         }
       >
-        <h2>"Has {piece.details.name} given out?"</h2>
+        <h2>"Report a break: {piece.details.name}"</h2>
         <p>
           "Saying so costs you nothing extra. Everyone pays for their own hours, whoever hit it last."
         </p>
@@ -44,7 +44,7 @@ pub view BreakNotice(piece: KitPiece, broken: Break, children: view()) {
     <Icon name={icons.triangle_alert}/>
     <div class="row">
       <p>
-        <strong>"{piece.details.name} is broken."</strong>
+        <strong>"Broken: {piece.details.name}."</strong>
         " {broken.reporter} reported it on {locale.moment_date(broken.reported)}"
         if broken.damage.is_blank() { "." } else { ": “{broken.damage}”" }
       </p>

@@ -26,7 +26,7 @@ view ChargesScreen() at "/charges" in Shell {
     if @outstanding.is_empty() {
       <p class="muted">"Everyone is paid up."</p>
     } else {
-      <DebtList debts={@outstanding} me={@me}/>
+      <DebtList debts={@outstanding} me={@me} is_itemized={true}/>
     }
   </section>
   <section>

@@ -40,11 +40,11 @@ pub view Balances(outstanding: List<Debt>, me: Me) {
 }
 
 // The viewer's own come first.
-pub view DebtList(debts: List<Debt>, me: Me) {
+pub view DebtList(debts: List<Debt>, me: Me, is_itemized: Bool) {
   <ul class="list debts">
     for debt in debts.sorted_by(it => (it.debtor.id != me.id, it.creditor.id != me.id))
         key (debt.debtor.id, debt.creditor.id) {
-      <DebtRow debt={debt} me={me}/>
+      <DebtRow debt={debt} me={me} is_itemized={is_itemized}/>
     }
   </ul>
 }
@@ -53,7 +53,7 @@ fn headline(debt: Debt, me: Me) -> Text {
   is_mine = debt.debtor.id == me.id
   debtor = if is_mine { "You" } else { debt.debtor.name[..] }
   creditor = if debt.creditor.id == me.id { "you" } else { debt.creditor.name[..] }
-  verb = if debt.is_paid { "paid" } else if is_mine { "owe" } else { "owes" }
+  verb = if debt.paid is not none { "paid" } else if is_mine { "owe" } else { "owes" }
   "{debtor} {verb} {creditor}"
 }
 
@@ -68,22 +68,25 @@ action mark_paid(debt: Debt) {
   }
 }
 
-view DebtRow(debt: Debt, me: Me) {
+view DebtRow(debt: Debt, me: Me, is_itemized: Bool) {
   live title = headline(debt, me)
   live charge_ids = debt.items.map(item => copy item.charge_id)
 
   <li>
     <div>
       <span class="drummer color-{color_of(debt.debtor)}">{@title}</span>
-      <small>
-        for i, item in debt.items {
-          if i > 0 { ", " }
-          <a href="/charges/{item.charge_id}">"{item.name} {money(item.amount, me.currency)}"</a>
-        }
-      </small>
+      if debt.paid is some(paid) {
+        <small>"Marked by {paid.marked_by} on {locale.moment_date(paid.marked)}"</small>
+      } else if is_itemized {
+        <small>
+          for i, item in debt.items {
+            if i > 0 { ", " }
+            <a href="/charges/{item.charge_id}">"{item.name} {money(item.amount, me.currency)}"</a>
+          }
+        </small>
+      }
     </div>
-    if debt.is_paid { <span class="badge success">"Paid"</span> }
-    if debt.may_mark and debt.is_paid {
+    if debt.may_mark and debt.paid is not none {
       <button
         class="small ghost"
         aria-label="Mark unpaid: {@title}"
@@ -96,6 +99,8 @@ view DebtRow(debt: Debt, me: Me) {
         "Mark paid"
       </button>
     }
-    <strong class="number">{money(total([debt]), me.currency)}</strong>
+    <strong class="number" class.success={debt.paid is not none}>
+      {money(total([debt]), me.currency)}
+    </strong>
   </li>
 }

@@ -46,7 +46,12 @@ view KitScreen() at "/" in Shell {
     </dl>
     <div class="stage">
       if @room.pieces.any(piece => piece.details.place is not :elsewhere) {
-        <KitDrawing pieces={@room.pieces} currency={@me.currency}/>
+        <figure>
+          <KitDrawing pieces={@room.pieces} currency={@me.currency}/>
+          <figcaption class="muted">
+            "Each ring shows who has played the piece, and the figure is your share. Pick one to see more, or to report a break."
+          </figcaption>
+        </figure>
       }
       <Totals totals={@room.totals} currency={@me.currency}/>
     </div>

@@ -20,8 +20,8 @@ pub view Layout(children: view()) {
   if Server.session_ended { <title>"Sign in again"</title> }
 }
 
-// Goes around the screens for someone who isn't signed in.
-pub view Doorway(children: view()) in Layout { <main class="flow narrow">children()</main> }
+// Goes around the screens for choosing a password.
+pub view Doorway(children: view()) in Layout { <main class="stack doorway">children()</main> }
 
 // Goes around the screens that need an account.
 pub view Shell(children: view()) in Layout {

@@ -46,19 +46,23 @@ view ReceiptScreen(id: Text) at "/charges/{id}" in Shell {
       hint="was bought by {@row.buyer}"
     />
   </dl>
-  <section>
-    <h2>"Who wore it out"</h2>
-    <StakeTable stakes={@receipt.stakes} currency={@me.currency}/>
-    <p class="muted">
-      "Recorded by {@receipt.recorded_by}."
-      if @receipt.reported_by is some(reporter) {
-        " {reporter} reported the break, and pays nothing extra for that."
-      }
-    </p>
-  </section>
-  if not @debts.is_empty() {
-    <section><h2>"Who has paid"</h2><DebtList debts={@debts} me={@me}/></section>
-  }
+  <div class="columns">
+    <section>
+      <h2>"Who wore it out"</h2>
+      <StakeTable stakes={@receipt.stakes} currency={@me.currency}/>
+      <p class="muted">
+        "Recorded by {@receipt.recorded_by}."
+        if @receipt.reported_by is some(reporter) {
+          " {reporter} reported the break, and pays nothing extra for that."
+        }
+      </p>
+    </section>
+    if not @debts.is_empty() {
+      <section>
+        <h2>"Who has paid"</h2><DebtList debts={@debts} me={@me} is_itemized={false}/>
+      </section>
+    }
+  </div>
   if not @receipt.late_uses.is_empty() {
     <section>
       <h2>"Logged too late to count"</h2>
@@ -104,11 +108,13 @@ view CanceledNotice(canceled: Canceled, receipt: Receipt, is_keeper: Bool) {
 
 view UseTable(uses: List<UseRow>, label: Str) {
   live columns = [
-    column("start", "Began"), column("drummer.name", "Drummer"), column("minutes", "On this piece"),
+    column("start", "Began"),
+    column("drummer.name", "Drummer"),
+    column("minutes", "On this piece", cell_class: "card-top"),
   ]
   live table = data_table.table(uses, use => use.session_id, @columns, default_sort: "-start")
 
-  <data_table.Table table={@table} label={label} cards={false}>
+  <data_table.Table table={@table} label={label}>
     view cell(use, field) {
       match field {
         "start" => <a class="row-link" href="/sessions/{use.session_id}">

@@ -31,7 +31,7 @@ view ReplaceScreen(id: Text, redo: Text? = none) at "/kit/{id}/replace" in Shell
       <p>"The old one went on {locale.date_time(@details.installed)}."</p>
     </hgroup>
   </header>
-  <div class="columns">
+  <div class="columns" style.gap="3rem">
     <form
       edits={edit @draft}
       key={id}

@@ -24,13 +24,11 @@ view RoomScreen() at "/room" in Shell {
   <header>
     <hgroup>
       <h1>"The room"</h1>
-      <p>"Someone who is disabled keeps their hours, and is still charged for them."</p>
+      <p>"When someone leaves, disable their account. They're still charged for their hours."</p>
     </hgroup>
   </header>
-  <div class="columns">
-    <div class="wide"><PeopleTable everyone={@everyone}/></div>
-    <div class="stack"><InviteForm/><CurrencyForm currency={@me.currency}/></div>
-  </div>
+  <PeopleTable everyone={@everyone}/>
+  <div class="columns"><InviteForm/><CurrencyForm currency={@me.currency}/></div>
 }
 
 view PeopleTable(everyone: List<Person>) {

@@ -79,12 +79,9 @@ pub view SessionEditor(id: Text, entry: Entry, pieces: List<Swappable>) {
 const usual_lengths: List<Length> = [30, 45, 60, 90, 120, 180]
 
 view EntryFields(edit entry: Draft<Entry>, pieces: List<Swappable>) {
-  <div class="pair">
-    <Field label="Minutes played" value={edit @entry.minutes} inputmode="numeric" required/>
-    <Field label="Finished" type="datetime-local" value={edit @entry.finished} required/>
-  </div>
-  <div class="row">
-    <div class="segmented" role="group" aria-label="Usual lengths">
+  <fieldset>
+    <legend>"How long did you play?"</legend>
+    <div class="segmented lengths">
       for length in usual_lengths {
         <button
           type="button"
@@ -95,10 +92,14 @@ view EntryFields(edit entry: Draft<Entry>, pieces: List<Swappable>) {
         </button>
       }
     </div>
+    <div class="pair">
+      <Field label="Minutes played" value={edit @entry.minutes} inputmode="numeric" required/>
+      <Field label="Finished" type="datetime-local" value={edit @entry.finished} required/>
+    </div>
     if @entry.finished.value() is some(finished) and @entry.minutes.value() is some(minutes) {
-      <output class="muted end">{stretch(finished, minutes)}</output>
+      <output class="muted">{stretch(finished, minutes)}</output>
     }
-  </div>
+  </fieldset>
   if not pieces.is_empty() {
     <fieldset>
       <legend>"Did you swap anything for your own?"</legend>

@@ -1,7 +1,7 @@
 // One session. It's a form for whoever may change it.
 import icons { Icon }
 import locale
-import ../../src/history { SessionRow }
+import ../../src/history { SessionRow, UsedIn }
 import ../../src/sessions
 import ./layout { Shell, Stat }
 import ./session_forms { SessionEditor }
@@ -15,6 +15,7 @@ view SessionScreen(id: Text) at "/sessions/{id}" in Shell {
   if @page.refusal is some(reason) {
     <SessionDetails row={@page.row}/>
     <p class="alert"><Icon name={icons.lock}/>{reason}</p>
+    if not @page.used_in.is_empty() { <UsedInList used_in={@page.used_in}/> }
   } else {
     <SessionEditor id={id} entry={@page.row.entry} pieces={@pieces}/>
   }
@@ -36,4 +37,20 @@ view SessionDetails(row: SessionRow) {
     />
   </dl>
   if not row.entry.note.is_blank() { <blockquote class="note">{row.entry.note}</blockquote> }
+}
+
+view UsedInList(used_in: List<UsedIn>) {
+  <section>
+    <h2>"The charges that used it"</h2>
+    <ul class="list">
+      for charge in used_in {
+        <li>
+          <a href="/charges/{charge.charge_id}">
+            "{charge.name}, replaced {locale.moment_date(charge.replaced)}"
+          </a>
+          if charge.is_canceled { <span class="badge">"Canceled"</span> }
+        </li>
+      }
+    </ul>
+  </section>
 }

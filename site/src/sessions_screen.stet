@@ -65,7 +65,7 @@ fn columns_for(players: [Drummer]) -> List<data_table.Column> {
     column("drummer", "Drummer", options: options),
     column("minutes", "Played", width: 110, numeric: true, cell_class: "card-top"),
     column("swapped", "Swapped", sortable: false, cell_class: "wrap"),
-    column("note", "Your note", sortable: false, cell_class: "wide-only"),
+    column("note", "Your note", sortable: false, width: 260, cell_class: "wide-only"),
   ]
 }
 

@@ -1,5 +1,6 @@
 // Signing in and joining. Either one loads the page afresh, at the same address.
 import calls
+import icons { Icon }
 import ../../share/joining { anyone_may_join }
 import ../../src/account
 import ./layout { Field }
@@ -8,6 +9,7 @@ pub view SignInForm() {
   var is_joining = false
 
   <div class="card stack sign-in">
+    <Icon name={icons.drum}/>
     <hgroup>
       <h1>"Who Wore Out the Cymbal"</h1>
       <p>"Log what you play. When something breaks, everyone pays for their own hours on it."</p>

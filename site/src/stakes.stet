@@ -34,10 +34,10 @@ pub view StakeBar(stakes: List<Stake>) {
 pub view StakeTable(stakes: List<Stake>, currency: Currency) {
   live total = stakes.sum(stake => stake.minutes)
   live columns = [
-    column("drummer.name", "Drummer"),
-    column("minutes", "Played"),
+    column("drummer.name", "Drummer", sortable: false),
+    column("minutes", "Played", sortable: false),
     column("part", "Part", numeric: true, has_data: false),
-    column("amount", "Share"),
+    column("amount", "Share", sortable: false, cell_class: "card-top"),
   ]
   live table = data_table.table(stakes, stake => stake.drummer.id, @columns, is_paged: false)
 
@@ -45,7 +45,7 @@ pub view StakeTable(stakes: List<Stake>, currency: Currency) {
     <p class="muted">"Nobody has played this piece, so there's nothing to divide."</p>
   } else {
     <StakeBar stakes={stakes}/>
-    <data_table.Table table={@table} label="Shares" cards={false}>
+    <data_table.Table table={@table} label="Shares">
       view cell(stake, field) {
         match field {
           "drummer.name" => <DrummerName drummer={stake.drummer}/>
