@@ -72,7 +72,7 @@ pub fn session_to_change(db: State, user_id: Str, id: Str) -> Session {
 
 // Someone else's note reads as blank.
 pub fn note(db: State, user: User, session_id: Str) -> Note {
-  stored = db.notes.get(session_id) else return ""
+  stored = db.notes.get((user.id, session_id)) else return ""
   own(user, stored) else ""
 }
 

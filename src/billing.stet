@@ -8,16 +8,38 @@ import ./wear
 
 pub data Bill { uses: List<Use>, shares: List<Share> }
 
+// The minutes that one drummer has logged on a piece.
+spec fn played_by(db: State, life: Life, drummer_id: Str) -> Int {
+  db.sessions.entries().sum(((_, session)) => if session.drummer_id == drummer_id {
+    wear.minutes_on(session, life)
+  } else {
+    0
+  })
+}
+
+// The minutes that everyone has.
+spec fn played(db: State, life: Life) -> Int {
+  db.sessions.entries().sum(((_, session)) => wear.minutes_on(session, life))
+}
+
 // What each drummer pays if a piece with this life is replaced at this price.
 pub fn bill(db: State, life: Life, price: Price) -> Bill {
-  // A share is for all that its drummer has logged on the piece, and for nothing else.
-  claim every share in result.shares {
-    share.minutes
-      == db.sessions.entries().sum(((_, session)) => if session.drummer_id == share.drummer_id {
-        wear.minutes_on(session, life)
-      } else {
-        0
-      })
+  // A share is for all that its drummer has logged on the piece, and nobody's time is left out.
+  claim every share in result.shares { share.minutes == played_by(db, life, share.drummer_id) }
+  claim result.shares.sum(share => share.minutes) == played(db, life)
+
+  // The shares add up to the price, and each is less than a cent from its exact part of it.
+  claim if played(db, life) > 0 {
+    result.shares.sum(share => share.amount.units) == price.units
+  }
+
+  claim every share in result.shares { split.is_fair(share, price, played(db, life)) }
+
+  // Every session that counts is named, which is what freezes it.
+  claim every entry in db.sessions.entries() {
+    if wear.minutes_on(entry.1, life) > 0 {
+      any use in result.uses { use.session_id == entry.0 }
+    }
   }
 
   var sessions = db.sessions.all().to_list()

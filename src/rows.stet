@@ -91,6 +91,10 @@ pub data ChargeIndexes { standing: store.Index<Text>, session: store.Index<Text>
 
 pub ChargeIndexes is store.Indexes<Text, Charge> {
   fn add_keys(edit self, _id: Text, charge: Charge) {
+    claim every id: Text {
+      @session.has(id) == (old @session.has(id) or charge.uses.any(use => use.session_id == id))
+    }
+
     if charge.stands() { @standing.add(charge.spot_id) }
     for use in charge.uses { @session.add(use.session_id) }
   }

@@ -40,8 +40,9 @@ pub fn only_own_sessions(before: State, after: State, tx: Tx) -> Bool {
 }
 
 pub fn only_own_notes(before: State, after: State, tx: Tx) -> Bool {
-  after.notes.all_old_rows(before.notes, note => note.owner == tx.user_id)
-    and after.notes.all_new_values(before.notes, note => note.owner, id => id == tx.user_id)
+  after.notes.all_changes(before.notes, ((drummer_id, _), _, note) => {
+    drummer_id == tx.user_id and (note is none or note?.owner == tx.user_id)
+  })
 }
 
 pub fn sessions_have_ended(before: State, after: State, tx: Tx) -> Bool {

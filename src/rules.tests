@@ -18,7 +18,7 @@ fn room() -> State {
   var db = State {}
   db.spots.insert("crash", crash)
   db.sessions.insert("1", anns_hour)
-  db.notes.insert("1", Private("ann", "Flams"))
+  db.notes.insert(("ann", "1"), Private("ann", "Flams"))
   db
 }
 
@@ -68,9 +68,9 @@ test "drummers change only their own sessions" {
 
 test "drummers change only their own notes" {
   rule = "drummers change only their own notes"
-  expect broken_rule("ann", db => db.notes.remove("1")) is none
-  expect broken_rule("kim", db => db.notes.put("1", Private("kim", ""))) == rule
-  expect broken_rule("kim", db => db.notes.put("2", Private("ann", ""))) == rule
+  expect broken_rule("ann", db => db.notes.remove(("ann", "1"))) is none
+  expect broken_rule("kim", db => db.notes.put(("ann", "1"), Private("kim", ""))) == rule
+  expect broken_rule("kim", db => db.notes.put(("kim", "2"), Private("ann", ""))) == rule
 }
 
 test "a session is logged once it's over" {

@@ -47,11 +47,11 @@ export query habit(user: User, db: State) -> Habit {
 // for.
 pub data Logged { id: Text, missed: List<Text> }
 
-export mutation log(user: User, edit db: State, edit tx: Tx, entry: Entry) -> Logged {
+export mutation log(edit db: State, edit tx: Tx, entry: Entry) -> Logged {
   id = tx.new_id()
   session = checked_session(db, tx, id, entry)
   db.sessions.insert(id, session)
-  db.notes.insert(id, Private(user.id, entry.note))
+  db.notes.insert((tx.user_id, id), Private(tx.user_id, entry.note))
   Logged { id, missed: corrections.missed_pieces(db, session) }
 }
 
@@ -65,14 +65,14 @@ export mutation update(
   entry = change.over(entry_of(user, db, id, access.session_to_change(db, tx.user_id, id)))
   session = checked_session(db, tx, id, entry)
   db.sessions.put(id, session)
-  db.notes.put(id, Private(user.id, entry.note))
+  db.notes.put((tx.user_id, id), Private(tx.user_id, entry.note))
   entry_of(user, db, id, session)
 }
 
 export mutation delete(user: User, edit db: State, edit tx: Tx, id: Text, seen: Seen<Entry>) {
   seen.check_unchanged(entry_of(user, db, id, access.session_to_change(db, tx.user_id, id)))
   db.sessions.remove(id)
-  db.notes.remove(id)
+  db.notes.remove((tx.user_id, id))
 }
 
 fn checked_session(db: State, tx: Tx, id: Str, entry: Entry) -> Session {

@@ -31,6 +31,13 @@ fn tally(uses: [Use]) -> List<Tally> {
   lines
 }
 
+// Whether a share is less than a cent from the price times that drummer's part of the minutes.
+pub spec fn is_fair(share: Share, price: Price, all_minutes: Int) -> Bool {
+  (share.amount.units - 1) * all_minutes
+    < price.units * share.minutes
+    < (share.amount.units + 1) * all_minutes
+}
+
 // Gives one share for each drummer who played, or none at all if nobody did.
 pub fn shares(price: Price, uses: [Use]) -> List<Share> {
   spec total = uses.sum(use => use.minutes)
@@ -47,12 +54,9 @@ pub fn shares(price: Price, uses: [Use]) -> List<Share> {
     every j in 0..i { result[i].drummer_id != result[j].drummer_id }
   }
 
-  // Each share is less than a cent from the price times that drummer's part of the minutes.
-  claim every share in result {
-    (share.amount.units - 1) * total
-      < price.units * share.minutes
-      < (share.amount.units + 1) * total
-  }
+  // Everyone's time is counted, and pays at the same rate.
+  claim result.sum(share => share.minutes) == total
+  claim every share in result { is_fair(share, price, total) }
 
   // Nobody is paid for playing.
   claim every share in result { share.amount >= 0 }

@@ -24,7 +24,7 @@ pub type State {
   // by id
   pub reports: store.Table<Text, Report> = store.Table(),                           // by spot id
   pub sessions: store.Table<Text, Session, store.InMemory, SessionIndexes> = store.Table(),
-  pub notes: store.Table<Text, Private<Note>> = store.Table(),  // by session id
+  pub notes: store.Table<(Text, Text), Private<Note>> = store.Table(),  // by drummer and session
   pub charges: store.Table<Text, Charge, store.InMemory, ChargeIndexes> = store.Table(),  // by id
   pub payments: store.Table<(Text, Text), Payment> = store.Table(),  // by charge id and debtor id
 }
@@ -48,7 +48,8 @@ pub State is saved_state.Stored {
   staff_role = Role.keeper.rank()  // The lowest rank for an export that takes `Staff`.
 
   // This runs after every change, whichever mutation made it. If a rule is broken, nothing is
-  // saved. rules.stet has what each rule tests, and rules.tests breaks each on purpose.
+  // saved, and `stet prove` shows that no mutation breaks one. rules.stet has what each rule tests,
+  // and rules.tests breaks each on purpose.
   fn rules(before: State, after: State, edit tx: saved_state.Tx) {
     // A new table won't compile until it's listed here, as a reminder to give it a rule.
     State {
@@ -62,45 +63,71 @@ pub State is saved_state.Stored {
       payments: _,
     } = after
 
-    tx.guard_rule(
+    kept_names = tx.keeps_rule(
       "only a keeper can set someone else's name",
       rules.only_own_name(before, after, tx),
     )
-    tx.guard_rule(
+    proved require kept_names
+
+    kept_kit = tx.keeps_rule(
       "only a keeper can change the kit",
       rules.only_keepers_change_kit(before, after, tx),
     )
-    tx.guard_rule(
+    proved require kept_kit
+
+    kept_currency = tx.keeps_rule(
       "only a keeper sets the currency, before the first charge",
       rules.currency_is_settled(before, after, tx),
     )
-    tx.guard_rule(
+    proved require kept_currency
+
+    kept_reports = tx.keeps_rule(
       "a report is its reporter's, though a keeper can remove it",
       rules.only_own_reports(before, after, tx),
     )
-    tx.guard_rule(
+    proved require kept_reports
+
+    kept_own_sessions = tx.keeps_rule(
       "drummers change only their own sessions",
       rules.only_own_sessions(before, after, tx),
     )
-    tx.guard_rule("drummers change only their own notes", rules.only_own_notes(before, after, tx))
-    tx.guard_rule(
+    proved require kept_own_sessions
+
+    kept_notes =
+      tx.keeps_rule("drummers change only their own notes", rules.only_own_notes(before, after, tx))
+    proved require kept_notes
+
+    kept_ended = tx.keeps_rule(
       "a session is logged once it's over",
       rules.sessions_have_ended(before, after, tx),
     )
-    tx.guard_rule(
+    proved require kept_ended
+
+    kept_frozen = tx.keeps_rule(
       "a session that was used in a charge is frozen",
       rules.used_sessions_are_frozen(before, after),
     )
-    tx.guard_rule("only a keeper can make a charge", rules.only_keepers_charge(before, after, tx))
-    tx.guard_rule(
+    proved require kept_frozen
+
+    kept_keepers_charge =
+      tx.keeps_rule("only a keeper can make a charge", rules.only_keepers_charge(before, after, tx))
+    proved require kept_keepers_charge
+
+    kept_division = tx.keeps_rule(
       "a charge is the price divided by the hours",
       rules.charges_follow_hours(before, after),
     )
-    tx.guard_rule("a charge is never edited or erased", rules.charges_are_kept(before, after))
-    tx.guard_rule(
+    proved require kept_division
+
+    kept_charges =
+      tx.keeps_rule("a charge is never edited or erased", rules.charges_are_kept(before, after))
+    proved require kept_charges
+
+    kept_payments = tx.keeps_rule(
       "a payment is marked by the buyer or a keeper, and never the debtor",
       rules.payments_are_vouched_for(before, after, tx),
     )
+    proved require kept_payments
   }
 
   // A new release also tests these on all the rows that it starts with.
@@ -110,10 +137,12 @@ pub State is saved_state.Stored {
       "no time on a piece is charged for twice",
       rules.lives_are_apart(before, after),
     )
-    checks.guard_rule(
+
+    kept_paid_charges = checks.keeps_rule(
       "nothing is paid toward a canceled charge",
       rules.paid_charges_stand(before, after),
     )
+    proved require kept_paid_charges
   }
 }
 
@@ -134,4 +163,11 @@ pub fn State.overlaps_another(self, id: Str, session: Session) -> Bool {
 
 pub fn State.is_frozen(self, session_id: Str) -> Bool {
   @charges.count_by(it => it.session, session_id) > 0
+}
+
+// Any session that a charge has used is frozen, even if the charge has been canceled since.
+pub proof fn using_a_session_freezes_it(db: State, charge_id: Text, at: Size) {
+  claim if db.charges.row(charge_id) is some(charge) and at < charge.uses.size {
+    db.is_frozen(charge.uses[at].session_id)
+  }
 }

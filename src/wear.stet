@@ -42,6 +42,8 @@ pub fn uses(sessions: [(Text, Session)], life: Life) -> List<Use> {
       })
   }
 
+  claim result.sum(use => use.minutes) == sessions.sum(((_, session)) => minutes_on(session, life))
+
   // Every session that counts is named, which is what freezes it.
   claim every entry in sessions {
     if minutes_on(entry.1, life) > 0 {

@@ -1,5 +1,5 @@
 // Reporting that a piece has given out, and the notice that everyone then sees.
-import calls { Seen }
+import calls
 import icons { Icon }
 import locale
 import widgets/dialog
@@ -54,11 +54,10 @@ pub view BreakNotice(piece: KitPiece, broken: Break, children: view()) {
 }
 
 pub view WithdrawButton(piece: KitPiece, broken: Break) {
+  live decision = calls.deciding_on(broken.reported)
+
   if broken.may_withdraw {
-    <button
-      class="small"
-      on.click={await Server.reports.withdraw(piece.id, Seen.of(broken.reported))}
-    >
+    <button class="small" on.click={await Server.reports.withdraw(piece.id, @decision.seen)}>
       "Withdraw the report"
     </button>
   }
