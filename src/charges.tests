@@ -35,7 +35,7 @@ test "a keeper whose form was open doesn't charge for a piece that has been repl
   play(() => {
     room = played_room()
     tab = room.keeper.open_tab("/kit/{room.crash}/replace")
-    _ = replace_piece(room, room.crash, 240, february(15, 12))
+    _ = replace_piece(room.crash, 240, february(15, 12))
     expect becomes_true(10s, () => tab.has_text(css("hgroup"), "Feb 15"))
     tab.click("Record and charge")
     expect tab.has_text(css("form"), "has changed since")
@@ -46,8 +46,8 @@ test "a keeper whose form was open doesn't charge for a piece that has been repl
 test "the list has every charge, and a piece's screen has its own" {
   play(() => {
     room = played_room()
-    _ = replace_piece(room, room.crash, 300, february(15, 12))
-    _ = replace_piece(room, room.snare, 30, buyer_id: id_of(room.ann))
+    _ = replace_piece(room.crash, 300, february(15, 12))
+    _ = replace_piece(room.snare, 30, buyer_id: id_of(room.ann))
     crash: Text = "Crash | Feb 15, 2027 | Keeper | 3h | $300.00 | $100.00"
     expect rows_of(room.bo.open_tab("/charges"), "Charges")
       == ["Snare head | Mar 1, 2027 | ann | 6h | $30.00 | $15.00", copy crash]
@@ -65,7 +65,7 @@ test "a session that's frozen while it's being edited says why, and is marked in
   play(() => {
     room = played_room()
     tab = room.ann.open_tab("/sessions/{room.first_session}")
-    _ = replace_piece(room, room.crash, 240, february(3, 12))
+    _ = replace_piece(room.crash, 240, february(3, 12))
     expect becomes_true(
       10s,
       () => tab.is_visible("This session has been used in a charge, so it's frozen."),

@@ -16,7 +16,7 @@ test "canceling a charge puts the old piece back, and its sessions stay frozen" 
   play(() => {
     room = played_room()
     before = room.ann.send(Server.kit.piece(room.crash))
-    charge = replace_piece(room, room.crash, 2_400, february(15, 12))
+    charge = replace_piece(room.crash, 2_400, february(15, 12))
     expect room.ann.send(Server.corrections.cancel(charge)) fails e and e.kind is :forbidden
     room.keeper.send(Server.corrections.cancel(charge))
 
@@ -31,9 +31,9 @@ test "canceling a charge puts the old piece back, and its sessions stay frozen" 
 test "canceling a charge again doesn't undo the one that took its place" {
   play(() => {
     room = played_room()
-    mistake = replace_piece(room, room.crash, 2_400)
+    mistake = replace_piece(room.crash, 2_400)
     room.keeper.send(Server.corrections.cancel(mistake))
-    expect bill_of(room, replace_piece(room, room.crash, 240)) == "ann 180 180.00, bo 60 60.00"
+    expect bill_of(room, replace_piece(room.crash, 240)) == "ann 180 180.00, bo 60 60.00"
     expect room.keeper.send(Server.corrections.cancel(mistake)) fails e
       and e.message.contains("already been canceled")
   })
@@ -43,7 +43,7 @@ test "a charge can't be canceled while it's partly paid, has a later one, or its
   play(() => {
     room = played_room()
     (first, second) =
-      (replace_piece(room, room.crash, 240, february(15, 12)), replace_piece(room, room.crash, 240))
+      (replace_piece(room.crash, 240, february(15, 12)), replace_piece(room.crash, 240))
     expect room.keeper.send(Server.corrections.cancel(first)) fails e
       and e.message.contains("replaced again")
 
@@ -65,7 +65,7 @@ test "a late session is pointed out, and the keeper takes it in by recording the
     with test_tabs {
   play(() => {
     room = played_room()
-    charge = replace_piece(room, room.crash, 200, february(27, 12), buyer_id: id_of(room.ann))
+    charge = replace_piece(room.crash, 200, february(27, 12), buyer_id: id_of(room.ann))
     _ = log_session(room.ann, february(28, 18), 60)
     _ = log_session(room.bo, february(26, 18), 60, swapped: [room.crash])
     bos = room.bo.open_tab("/log")

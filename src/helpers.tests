@@ -73,33 +73,26 @@ pub fn id_of(person: TestClient) -> Text { person.send(Server.account.me()).id }
 
 // The call that the keeper's page would make, after showing them the shares as they are now.
 pub fn recording(
-  room: Room,
   spot_id: Str,
   price: Price,
   replaced: Moment = march(1, 9),
   buyer_id: Text? = none,
 ) -> ExportCall<Text> {
-  piece = room.keeper.send(Server.kit.piece(spot_id))
-  stakes = room.keeper.send(Server.replacements.preview(spot_id, replaced, price))
-  replacement = Replacement {
-    price,
-    replaced,
-    buyer_id: buyer_id else id_of(room.keeper),
-    model: "",
-  }
-
+  keeper = signed_in("admin")
+  piece = keeper.send(Server.kit.piece(spot_id))
+  stakes = keeper.send(Server.replacements.preview(spot_id, replaced, price))
+  replacement = Replacement { price, replaced, buyer_id: buyer_id else id_of(keeper), model: "" }
   Server.replacements.record(spot_id, Seen.of(piece.details), Seen.of(stakes), replacement)
 }
 
 // Returns the charge's id.
 pub fn replace_piece(
-  room: Room,
   spot_id: Str,
   price: Price,
   replaced: Moment = march(1, 9),
   buyer_id: Text? = none,
 ) -> Text {
-  room.keeper.send(recording(room, spot_id, price, replaced, buyer_id))
+  signed_in("admin").send(recording(spot_id, price, replaced, buyer_id))
 }
 
 // Returns each drummer's name, minutes and share.

@@ -8,8 +8,8 @@ with scenarios
 
 // Ann buys both pieces, so Bo owes her 60.00 and 10.00. Returns the crash's charge.
 fn ann_buys_both(room: Room) -> Text {
-  crash_charge = replace_piece(room, room.crash, 240, buyer_id: id_of(room.ann))
-  _ = replace_piece(room, room.snare, 20, buyer_id: id_of(room.ann))
+  crash_charge = replace_piece(room.crash, 240, buyer_id: id_of(room.ann))
+  _ = replace_piece(room.snare, 20, buyer_id: id_of(room.ann))
   crash_charge
 }
 
@@ -62,8 +62,8 @@ test "someone who owes nothing can't be marked as having paid" {
 test "each person sees what they owe and are owed" with test_tabs {
   play(() => {
     room = played_room()
-    _ = replace_piece(room, room.crash, 240, buyer_id: id_of(room.ann))
-    _ = replace_piece(room, room.snare, 20)
+    _ = replace_piece(room.crash, 240, buyer_id: id_of(room.ann))
+    _ = replace_piece(room.snare, 20)
     expect stats(room.ann.open_tab("/")) == ["$0.00", "$10.00", "$60.00"]
 
     tab = room.bo.open_tab("/charges")

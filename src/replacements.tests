@@ -15,7 +15,7 @@ with scenarios
 test "a price is divided by the hours between installation and replacement, and the new piece has the rest" {
   play(() => {
     room = played_room()
-    charge = replace_piece(room, room.crash, 300, february(15, 12))
+    charge = replace_piece(room.crash, 300, february(15, 12))
     kill()
     start([])
     expect bill_of(room, charge) == "ann 120 200.00, bo 60 100.00"
@@ -29,17 +29,16 @@ test "a price is divided by the hours between installation and replacement, and 
 test "a session that runs across a replacement is divided between the two pieces" {
   play(() => {
     room = played_room()
-    expect bill_of(room, replace_piece(room, room.crash, 140, february(3, 18) + 20m))
+    expect bill_of(room, replace_piece(room.crash, 140, february(3, 18) + 20m))
       == "ann 120 120.00, bo 20 20.00"
-    expect bill_of(room, replace_piece(room, room.crash, 100, march(1, 9)))
-      == "ann 60 60.00, bo 40 40.00"
+    expect bill_of(room, replace_piece(room.crash, 100, march(1, 9))) == "ann 60 60.00, bo 40 40.00"
   })
 }
 
 test "nobody is charged for a piece that nobody played" {
   play(() => {
     room = played_room()
-    expect bill_of(room, replace_piece(room, room.crash, 240, february(2, 18))) == ""
+    expect bill_of(room, replace_piece(room.crash, 240, february(2, 18))) == ""
   })
 }
 
@@ -47,7 +46,7 @@ test "a drummer who has left is still charged for their hours" {
   play(() => {
     room = played_room()
     room.keeper.send(Server.people.set_disabled(id_of(room.bo), true))
-    expect bill_of(room, replace_piece(room, room.crash, 240)) == "ann 180 180.00, bo 60 60.00"
+    expect bill_of(room, replace_piece(room.crash, 240)) == "ann 180 180.00, bo 60 60.00"
   })
 }
 
@@ -56,7 +55,7 @@ test "a charge freezes the sessions that it used, and no others" {
     room = played_room()
     on_own_crash = log_session(room.ann, february(5, 18), 60, swapped: [room.crash])
     afterward = log_session(room.ann, february(15, 12), 60)
-    _ = replace_piece(room, room.crash, 240, february(15, 12))
+    _ = replace_piece(room.crash, 240, february(15, 12))
 
     seen = room.ann.send(Server.history.session(room.first_session)).row.entry
     shortening =
@@ -74,20 +73,20 @@ test "a charge freezes the sessions that it used, and no others" {
 test "a replacement can't be in the future or before the piece went on" {
   play(() => {
     room = played_room()
-    expect replace_piece(room, room.crash, 240, march(1, 10)) fails e
+    expect replace_piece(room.crash, 240, march(1, 10)) fails e
       and e.message.contains("in the future")
-    expect replace_piece(room, room.crash, 240, february(1, 12)) fails e
+    expect replace_piece(room.crash, 240, february(1, 12)) fails e
       and e.message.contains("after the old piece")
-    expect replace_piece(room, room.crash, 240, buyer_id: "nobody") fails e
+    expect replace_piece(room.crash, 240, buyer_id: "nobody") fails e
       and e.message.contains("Choose yourself")
-    expect room.ann.send(recording(room, room.crash, 240)) fails e and e.kind is :forbidden
+    expect room.ann.send(recording(room.crash, 240)) fails e and e.kind is :forbidden
   })
 }
 
 test "a charge isn't made from shares that are out of date" {
   play(() => {
     room = played_room()
-    stale = recording(room, room.crash, 240)
+    stale = recording(room.crash, 240)
     _ = log_session(room.bo, february(25, 18), 60)
     expect room.keeper.send(stale) fails e and e.message.contains("The hours have just changed.")
   })
@@ -96,7 +95,7 @@ test "a charge isn't made from shares that are out of date" {
 test "a piece that's recorded from three screens at once is charged for once" {
   play(() => {
     room = played_room()
-    call = recording(room, add_piece("Ride", 300), 300)
+    call = recording(add_piece("Ride", 300), 300)
     replies = tasks.map_index(3, _ => room.keeper.post_call(call))
     expect replies.count(reply => reply.contains("has just been replaced")) == 2
     expect stored_rows("charges").size == 1
@@ -109,7 +108,7 @@ test "when a drummer deletes a session as the keeper charges for it, just one of
       room = played_room()
       seen = room.ann.send(Server.history.session(room.first_session)).row.entry
       deleting = room.ann.new_call(Server.sessions.delete(room.first_session, Seen.of(seen)))
-      charging = room.keeper.new_call(recording(room, room.crash, 240))
+      charging = room.keeper.new_call(recording(room.crash, 240))
       replies = tasks.map([deleting, charging], call => call.send())
       expect replies.count(reply => reply.status() == 200) == 1
     })
@@ -119,7 +118,7 @@ test "when a drummer deletes a session as the keeper charges for it, just one of
 test "a piece that replaced another can't be dated back into that one's life" {
   play(() => {
     room = played_room()
-    _ = replace_piece(room, room.crash, 240, february(15, 12))
+    _ = replace_piece(room.crash, 240, february(15, 12))
     seen = room.keeper.send(Server.kit.piece(room.crash)).details
     backdating = Edit.of(seen, Details { ..seen, installed: february(2, 12) })
     expect room.keeper.send(Server.upkeep.update(room.crash, backdating)) fails e

@@ -25,7 +25,7 @@ test "the shares are the same whoever reports the break" {
       },
       room,
     )
-    expect bill_of(room, replace_piece(room, room.crash, 0.1)) == "ann 180 0.08, bo 60 0.02"
+    expect bill_of(room, replace_piece(room.crash, 0.1)) == "ann 180 0.08, bo 60 0.02"
   })
 }
 
@@ -48,7 +48,7 @@ test "a report goes with its piece, and a late one isn't put on the new piece" {
     room = played_room()
     report_crash(room.ann, room)
     room.bo.send(Server.reports.add(room.snare, Seen.of(february(1, 12)), ""))
-    _ = replace_piece(room, room.crash, 240)
+    _ = replace_piece(room.crash, 240)
     room.keeper.send(Server.upkeep.retire(room.snare, Seen.of(piece_details("Snare head", 20))))
     expect report_crash(room.bo, room) fails e and e.message == "That piece has just been replaced."
     expect stored_rows("reports").is_empty()

@@ -118,7 +118,7 @@ test "a keeper chooses the currency, which the first charge fixes" with test_tab
     tab.click("Save currency")
     expect stats(room.ann.open_tab("/"))[0] == "€190.00"
 
-    _ = replace_piece(room, room.crash, 240)
+    _ = replace_piece(room.crash, 240)
     tab.type("Currency", "gbp")
     tab.click("Save currency")
     expect tab.is_visible("The currency can't be changed once there has been a charge.")
