@@ -1,0 +1,94 @@
+#!/usr/bin/env python3
+"""Fills the built server with ten years of a busy room, and checks that its screens stay right.
+
+One account logs every session, which is the worst case for the queries that go by drummer.
+"""
+import http.cookiejar
+import json
+import os
+import subprocess
+import time
+import urllib.request
+from datetime import datetime, timedelta, timezone
+
+URL = os.environ["URL"]
+FIRST_DAY = datetime(2012, 1, 1, tzinfo=timezone.utc)
+DAYS = 3650
+SLOWEST_SECONDS = 5
+
+browser = urllib.request.build_opener(
+    urllib.request.ProxyHandler({}),
+    urllib.request.HTTPCookieProcessor(http.cookiejar.CookieJar()),
+)
+
+
+def call(export, **arguments):
+    headers = {"content-type": "application/json", "origin": URL}
+    request = urllib.request.Request(f"{URL}/_calls/{export}", json.dumps(arguments).encode(), headers)
+    with browser.open(request, timeout=30) as reply:
+        return json.load(reply)
+
+
+def timed(export, **arguments):
+    began = time.monotonic()
+    result = call(export, **arguments)
+    seconds = time.monotonic() - began
+    print(f"{export}: {seconds * 1000:.0f} ms")
+    assert seconds < SLOWEST_SECONDS
+    return result
+
+
+def moment(day, hour=0):
+    return (FIRST_DAY + timedelta(days=day, hours=hour)).strftime("%Y-%m-%dT%H:%M:%S.000Z")
+
+
+def sign_in():
+    for _ in range(300):
+        try:
+            return call("account/sign_in", email="keeper@example.com", password="a-long-password")
+        except urllib.error.URLError:
+            time.sleep(0.1)
+    raise SystemExit("the server didn't start")
+
+
+def add_piece(name):
+    details = {"name": name, "place": "elsewhere", "model": "", "price": 20, "installed": moment(0)}
+    return call("upkeep/add", details=details)
+
+
+def replace(spot, day):
+    replacement = {"price": 20, "replaced": moment(day), "buyer_id": call("account/me")["id"], "model": ""}
+    return call(
+        "replacements/record",
+        id=spot,
+        seen_piece=call("kit/piece", id=spot)["details"],
+        seen_stakes=call("replacements/preview", id=spot, replaced=moment(day), price=20),
+        replacement=replacement,
+    )
+
+
+def fill_and_check():
+    sign_in()
+    spots = [add_piece(f"Piece {number}") for number in range(12)]
+    for day in range(DAYS):
+        for hour in (10, 14, 18):
+            call("sessions/log", entry={"finished": moment(day, hour), "minutes": 60, "swapped": [], "note": ""})
+        if day % 20 == 19:
+            replace(spots[0], day + 1)
+    whole_life = replace(spots[1], DAYS)
+
+    played = [piece["minutes"] for piece in timed("kit/overview")["pieces"]]
+    assert played == [10 * 180, 0] + [DAYS * 180] * 10
+    assert len(timed("charges/receipt", id=whole_life)["uses"]) == DAYS * 3
+    assert [charge["minutes"] for charge in timed("charges/list")] == [20 * 180] * 182 + [DAYS * 180]
+    assert timed("history/list", query={"search": "keeper"})["total"] == DAYS * 3
+
+
+settings = {"ADMIN_EMAIL": "keeper@example.com", "ADMIN_PASSWORD": "a-long-password", "DATA": "data"}
+with open("server.log", "w") as log:
+    server = subprocess.Popen([os.environ["PROGRAM"]], env=os.environ | settings, stdout=log, stderr=log)
+    try:
+        fill_and_check()
+    finally:
+        server.terminate()
+        server.wait()
