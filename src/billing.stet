@@ -1,7 +1,7 @@
 // Puts wear.stet and split.stet together. A forecast, a preview and a charge all come from `bill`,
 // so they can't disagree.
 import ../share/prices { Price }
-import ./rows { Life, Share, Use }
+import ./rows { Life, Report, Share, Use }
 import ./split
 import ./state { State }
 import ./wear
@@ -46,4 +46,15 @@ pub fn bill(db: State, life: Life, price: Price) -> Bill {
   sessions.sort_by(((_, session)) => session.start)
   uses = wear.uses(sessions, life)
   Bill { uses, shares: split.shares(price, uses) }
+}
+
+// Nothing calls this. Its proof shows that no report, by anyone, moves so much as a cent.
+pub fn reporting_costs_nothing(edit db: State, life: Life, price: Price, report: Report) -> Bool
+    fails nothing {
+  claim result
+
+  db.reports.remove(life.spot_id)
+  unreported = bill(db, life, price)
+  db.reports.put(life.spot_id, report)
+  bill(db, life, price) == unreported
 }
