@@ -56,6 +56,7 @@ The brief is silent on these. Each says what the app does for now.
 - A piece that's reported broken goes on counting until it's replaced. It has one report at a time,
   which its reporter or a keeper can withdraw.
 - A replacement can be dated in the past, but not before the old piece went on, or in the future.
+- The buyer can be the keeper who records it, or anyone who has logged a session or bought before.
 - Only a spot's latest charge can be canceled. That puts the old piece back, with no report on it.
 - A piece's installation time can be corrected only if it didn't replace another.
 - Taking a piece off the kit charges nobody, and is final. Its earlier charges stand, and can no

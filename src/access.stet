@@ -93,7 +93,9 @@ pub fn charge(db: State, id: Str) -> Charge {
 
 // This leaves out anyone who hasn't accepted their invitation, since that can still be withdrawn.
 pub fn may_be_buyer(db: State, keeper_id: Str, buyer_id: Str) -> Bool {
-  buyer_id == keeper_id or db.sessions.count_by(it => it.drummer, buyer_id) > 0
+  buyer_id == keeper_id
+    or db.sessions.count_by(it => it.drummer, buyer_id) > 0
+    or db.charges.count_by(it => it.buyer, buyer_id) > 0
 }
 
 // Returns why the user can't mark this debtor's share as paid or unpaid, or none if they can.

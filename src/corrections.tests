@@ -7,6 +7,7 @@ import ./helpers {
 import ./main { play }
 import ./kit
 import ./payments
+import ./people { invited }
 import ./history
 import ./upkeep
 
@@ -89,5 +90,17 @@ test "a late session is pointed out, and the keeper takes it in by recording the
     expect rows_of(tab, "Shares") == ["ann | 3h | 50.0% | $100.00", "bo | 3h | 50.0% | $100.00"]
     tab.click("Record and charge")
     expect tab.is_visible("bo owes ann") and not tab.is_visible("Logged too late to count")
+  })
+}
+
+test "another keeper can redo a charge whose buyer doesn't play" with test_tabs {
+  play(() => {
+    (room, (kim, _)) = (played_room(), invited("kim", :keeper))
+    charge = replace_piece(room.crash, 240)
+    kim.send(Server.corrections.cancel(charge))
+    tab = kim.open_tab("/charges/{charge}")
+    tab.click("Record it again")
+    tab.click("Record and charge")
+    expect tab.is_visible("was bought by Keeper")
   })
 }

@@ -87,7 +87,7 @@ pub fn Charge.is_owed_by(self, drummer_id: Str) -> Bool {
 }
 
 // `standing` has the spot of each charge that hasn't been canceled.
-pub data ChargeIndexes { standing: store.Index<Text>, session: store.Index<Text> }
+pub data ChargeIndexes { standing: store.Index<Text>, buyer: store.Index<Text>, session: store.Index<Text> }
 
 pub ChargeIndexes is store.Indexes<Text, Charge> {
   fn add_keys(edit self, _id: Text, charge: Charge) {
@@ -96,6 +96,7 @@ pub ChargeIndexes is store.Indexes<Text, Charge> {
     }
 
     if charge.stands() { @standing.add(charge.spot_id) }
+    @buyer.add(charge.buyer_id)
     for use in charge.uses { @session.add(use.session_id) }
   }
 }
