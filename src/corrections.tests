@@ -4,11 +4,11 @@ import server/scenarios
 import ./helpers {
   bill_of, february, id_of, log_session, played_room, replace_piece, rows_of, stats,
 }
-import ./main { play }
+import ./history
 import ./kit
+import ./main { play }
 import ./payments
 import ./people { invited }
-import ./history
 import ./upkeep
 
 with scenarios

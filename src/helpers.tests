@@ -5,8 +5,8 @@ import test_tabs { BrowserTab, css }
 import time
 import server/scenarios { TestClient }
 import ../share/gear { Place, SpotName }
-import ../share/prices { Price }
 import ../share/playing { Length }
+import ../share/prices { Price }
 import ./account { joined, signed_in }
 import ./charges
 import ./kit { Details }

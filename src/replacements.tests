@@ -6,8 +6,8 @@ import ./helpers {
 }
 import ./history
 import ./main { play }
-import ./sessions { Entry }
 import ./people
+import ./sessions { Entry }
 import ./upkeep
 
 with scenarios

@@ -3,8 +3,8 @@ import unicode
 import server/store
 import ../share/gear { Damage, Model, Place, SpotName }
 import ../share/minutes { Minute, moment_of }
-import ../share/prices { Money, Price }
 import ../share/playing { Length, longest_session }
+import ../share/prices { Money, Price }
 
 // One drumhead, cymbal or other part. `price` is what the next one is expected to cost.
 pub data Piece { model: Model, price: Price, installed: Minute }
@@ -87,7 +87,11 @@ pub fn Charge.is_owed_by(self, drummer_id: Str) -> Bool {
 }
 
 // `standing` has the spot of each charge that hasn't been canceled.
-pub data ChargeIndexes { standing: store.Index<Text>, buyer: store.Index<Text>, session: store.Index<Text> }
+pub data ChargeIndexes {
+  standing: store.Index<Text>,
+  buyer: store.Index<Text>,
+  session: store.Index<Text>,
+}
 
 pub ChargeIndexes is store.Indexes<Text, Charge> {
   fn add_keys(edit self, _id: Text, charge: Charge) {

@@ -4,8 +4,8 @@ import server/members
 import server/private_rows { Private }
 import server/saved_state
 import server/store
-import ../share/prices { Currency }
 import ../share/playing { Note, longest_session }
+import ../share/prices { Currency }
 import ./roles { Role }
 import ./rows { Charge, ChargeIndexes, Payment, Report, Session, SessionIndexes, Spot, SpotIndexes }
 import ./rules
@@ -14,19 +14,25 @@ import ./rules
 pub type UserName = Text
   where not it.is_blank() and it.char_count() <= 100, "Enter a name of up to 100 characters."
 
-// Everyone in the room may see all of these rows, except for the private ones.
+// Everyone in the room may see all of these rows, except for the private ones. A table's key is its
+// row's id, unless a comment says otherwise.
 pub type State {
   pub currency: Currency = :usd,
+  pub spots: store.Table<Text, Spot, store.InMemory, SpotIndexes> = store.Table(),
+  pub sessions: store.Table<Text, Session, store.InMemory, SessionIndexes> = store.Table(),
+  pub charges: store.Table<Text, Charge, store.InMemory, ChargeIndexes> = store.Table(),
 
   // By user id. Show these to others, and not email addresses.
   pub names: store.Table<Text, UserName> = store.Table(),
-  pub spots: store.Table<Text, Spot, store.InMemory, SpotIndexes> = store.Table(),  // by id
-  // by id
-  pub reports: store.Table<Text, Report> = store.Table(),                           // by spot id
-  pub sessions: store.Table<Text, Session, store.InMemory, SessionIndexes> = store.Table(),
-  pub notes: store.Table<(Text, Text), Private<Note>> = store.Table(),  // by drummer and session
-  pub charges: store.Table<Text, Charge, store.InMemory, ChargeIndexes> = store.Table(),  // by id
-  pub payments: store.Table<(Text, Text), Payment> = store.Table(),  // by charge id and debtor id
+
+  // By spot id.
+  pub reports: store.Table<Text, Report> = store.Table(),
+
+  // By drummer id and session id.
+  pub notes: store.Table<(Text, Text), Private<Note>> = store.Table(),
+
+  // By charge id and debtor id.
+  pub payments: store.Table<(Text, Text), Payment> = store.Table(),
 }
 
 pub State is store.Tables

@@ -2,10 +2,10 @@
 // import that file here.
 import calls { CallError }
 import site
-import ./layout { Layout }
 import ./account_screen
 import ./charges_screen
 import ./kit_screen
+import ./layout { Layout }
 import ./piece_forms
 import ./piece_screen
 import ./receipt_screen

@@ -2,16 +2,16 @@
 import icons { Icon }
 import extra/data_table { column }
 import ../../share/prices { Currency }
+import ../../src/account
 import ../../src/kit { KitPiece, Total }
+import ../../src/payments
+import ../../src/upkeep
 import ./breaks { BreakNotice }
 import ./debts { Balances }
 import ./kit_drawing { KitDrawing }
 import ./layout { LogButton, Shell, Stat }
 import ./stakes { DrummerName, StakeBar }
 import ./wording { hours, money }
-import ../../src/account
-import ../../src/payments
-import ../../src/upkeep
 
 view KitScreen() at "/" in Shell {
   live me = await Server.account.me()

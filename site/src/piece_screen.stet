@@ -6,6 +6,7 @@ import router
 import widgets/dialog
 import widgets/menus
 import ../../src/account
+import ../../src/charges
 import ../../src/kit { KitPiece }
 import ../../src/upkeep
 import ./breaks { BreakNotice, ReportButton, WithdrawButton }
@@ -13,7 +14,6 @@ import ./charges_screen { ChargeTable }
 import ./layout { Shell, Stat }
 import ./stakes { StakeTable }
 import ./wording { hours, money }
-import ../../src/charges
 
 view PieceScreen(id: Text) at "/kit/{id}" in Shell {
   live me = await Server.account.me()
