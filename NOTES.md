@@ -8,6 +8,8 @@ The brief is silent on these. Each says what the app does for now.
   keeper can cancel the charge and record it again, which takes the session in.
 - **Should canceling a charge thaw its sessions?** It doesn't, since the brief says that a session is
   frozen once it has been used. So a wrong session that has been charged for can't be corrected.
+- **Should sessions freeze as soon as a break is reported?** They don't, since the brief freezes them
+  at the charge. Until then a drummer can still shorten or delete theirs, so hours are on trust.
 - **Who pays for a piece that nobody played?** Nobody is charged, so whoever bought the new one does.
 - **Who is the money owed to?** To whoever bought the replacement, who needn't be the keeper. The app
   keeps track of who has paid, and moves no money.
@@ -45,6 +47,7 @@ The brief is silent on these. Each says what the app does for now.
 ## Other rules
 - Time is counted in whole minutes, and shown in the device's time zone.
 - A session is from 5 minutes to 12 hours long. Two drummers' sessions may overlap, as in a lesson.
+- A session's note is frozen along with it.
 - A session that runs across a replacement is divided at that minute, between the old piece and the
   new one.
 - A swap is for a spot on the kit, such as the crash, and covers whichever piece was there.
