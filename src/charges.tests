@@ -17,10 +17,13 @@ test "a keeper sees the shares as they type, and the receipt has the same" {
 
     tab.type("Price paid (USD)", "100")
     tab.type("When the new one went on", "2027-02-03T18:30")
+    tab.type("Make and model of the new one", "Paiste 2002")
     tab.type("Bought by", id_of(room.bo))
     shares: List<Text> = ["ann | 2h | 80.0% | $80.00", "bo | 30m | 20.0% | $20.00"]
     expect rows_of(tab, "Shares") == shares
     tab.click("Record and charge")
+
+    expect room.ann.open_tab("/kit/{room.crash}").has_text(css("hgroup"), "Paiste 2002")
 
     receipt = room.ann.open_tab(tab.address())
     expect stats(receipt) == ["$80.00", "2h 30m", "$100.00"]

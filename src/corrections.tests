@@ -1,6 +1,7 @@
 import calls { Seen }
 import test_tabs { css }
 import server/scenarios
+import ./charges
 import ./helpers {
   bill_of, february, id_of, log_session, played_room, replace_piece, rows_of, stats,
 }
@@ -9,6 +10,7 @@ import ./kit
 import ./main { play }
 import ./payments
 import ./people { invited }
+import ./sessions { Entry }
 import ./upkeep
 
 with scenarios
@@ -102,5 +104,19 @@ test "another keeper can redo a charge whose buyer doesn't play" with test_tabs 
     tab.click("Record it again")
     tab.click("Record and charge")
     expect tab.is_visible("was bought by Keeper")
+  })
+}
+
+test "a late session is found though it began before the piece went on, until the charge is canceled" {
+  play(() => {
+    room = played_room()
+    charge = replace_piece(room.crash, 240)
+    _ = log_session(room.ann, february(1, 1), 720)
+    expect room.bo.send(Server.charges.receipt(charge)).late_uses.map(use => use.minutes) == [60]
+
+    room.keeper.send(Server.corrections.cancel(charge))
+    expect room.bo.send(Server.charges.receipt(charge)).late_uses.is_empty()
+    logging = Server.sessions.log(Entry { finished: february(25, 18), minutes: 60 })
+    expect room.bo.send(logging).missed.is_empty()
   })
 }

@@ -42,6 +42,18 @@ test "the chart has each week's hours, and each drummer's part of them" with tes
   })
 }
 
+test "the chart goes back twelve weeks, and a bar is as high as its hours" with test_tabs {
+  play(() => {
+    room = played_room()
+    first_monday = march(1, 0) - 24h * 77
+    _ = (log_session(room.ann, first_monday, 105), log_session(room.bo, first_monday - 1h, 60))
+    tab = room.ann.open_tab("/sessions")
+    expect tab.texts(css(".weeks li:first-child :is(.total, small)")) == ["1h 45m", "Dec 14"]
+    expect tab.attribute(css(".weeks li:first-child .bar"), "style") == "height: 25%;"
+    expect tab.attribute(css(".weeks li:first-child .part"), "style") == "height: 100%;"
+  })
+}
+
 test "a room where nobody has played says so" with test_tabs {
   play(() => {
     expect joined("ann").open_tab("/sessions").is_visible("Nobody has logged a session yet.")

@@ -57,6 +57,14 @@ test "someone who owes nothing can't be marked as having paid" {
   })
 }
 
+test "a share that rounds to nothing isn't a debt" {
+  play(() => {
+    room = played_room()
+    _ = replace_piece(room.crash, 0.01)
+    expect unpaid(room.bo) == ["ann Keeper 0.01"]
+  })
+}
+
 // ## Through the page
 
 test "each person sees what they owe and are owed" with test_tabs {

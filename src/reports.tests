@@ -1,5 +1,6 @@
 import test_tabs { css }
 import server/scenarios { TestClient, stored_rows }
+import ./corrections
 import ./helpers { Room, bill_of, february, piece_details, played_room, replace_piece }
 import ./kit
 import ./main { play }
@@ -52,6 +53,16 @@ test "a report goes with its piece, and a late one isn't put on the new piece" {
     room.keeper.send(Server.upkeep.retire(room.snare, Seen.of(piece_details("Snare head", 20))))
     expect report_crash(room.bo, room) fails e and e.message == "That piece has just been replaced."
     expect stored_rows("reports").is_empty()
+  })
+}
+
+test "a report on a new piece isn't left on the old one when that's put back" {
+  play(() => {
+    room = played_room()
+    charge = replace_piece(room.crash, 240, february(15, 12))
+    room.ann.send(Server.reports.add(room.crash, Seen.of(february(15, 12)), ""))
+    room.keeper.send(Server.corrections.cancel(charge))
+    expect room.ann.send(Server.kit.piece(room.crash)).broken is none
   })
 }
 
