@@ -28,6 +28,12 @@ pub fn bill(db: State, life: Life, price: Price) -> Bill {
   claim every share in result.shares { share.minutes == played_by(db, life, share.drummer_id) }
   claim result.shares.sum(share => share.minutes) == played(db, life)
 
+  // Only those who played have a share, and nobody has two.
+  claim every share in result.shares { share.minutes > 0 }
+  claim every i in 0..result.shares.size {
+    every j in 0..i { result.shares[i].drummer_id != result.shares[j].drummer_id }
+  }
+
   // The shares add up to the price, and each is less than a cent from its exact part of it.
   claim if played(db, life) > 0 {
     result.shares.sum(share => share.amount.units) == price.units
