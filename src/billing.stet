@@ -48,6 +48,13 @@ pub fn bill(db: State, life: Life, price: Price) -> Bill {
     }
   }
 
+  // No other session is named, so no other is frozen.
+  claim every use in result.uses {
+    db.sessions.row(use.session_id) is some(session)
+      and use.drummer_id == session.drummer_id
+      and use.minutes == wear.minutes_on(session, life)
+  }
+
   var sessions = db.sessions.all().to_list()
   sessions.sort_by(((_, session)) => session.start)
   uses = wear.uses(sessions, life)

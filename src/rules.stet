@@ -60,11 +60,17 @@ pub fn sessions_are_apart(before: State, after: State) -> Bool {
   })
 }
 
+// This covers a session's note too, and the very change that makes the charge.
 pub fn used_sessions_are_frozen(before: State, after: State) -> Bool {
-  after.sessions.all_changes(
-    before.sessions,
-    (id, old_session, _) => old_session is none or not before.is_frozen(id),
-  )
+  after.sessions.all_changes(before.sessions, (id, _, _) => may_change_session(before, after, id))
+    and after.notes.all_changes(
+      before.notes,
+      ((_, id), _, _) => may_change_session(before, after, id),
+    )
+}
+
+fn may_change_session(before: State, after: State, id: Str) -> Bool {
+  not before.sessions.has(id) or not (before.is_frozen(id) or after.is_frozen(id))
 }
 
 // ## Charges

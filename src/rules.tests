@@ -2,6 +2,7 @@
 // rule were weakened or removed.
 import server/private_rows { Private }
 import ../share/minutes { Minute }
+import ../share/playing { Note }
 import ./roles { Role }
 import ./rows { Cancellation, Charge, Payment, Piece, Report, Session, Share, Spot, Use }
 
@@ -127,6 +128,33 @@ test "a session that was used in a charge is frozen" {
     db => db.sessions.put("1", Session { ..anns_hour, minutes: 5 }),
     charged_room(),
   ) == rule
+}
+
+test "a session is frozen from the very change that charges for it" {
+  var kims_room = room()
+  kims_room.sessions.put("1", Session { ..anns_hour, drummer_id: "kim" })
+  kims_charge = Charge {
+    ..anns_charge,
+    uses: [Use { session_id: "1", drummer_id: "kim", minutes: 60 }],
+    shares: [Share { drummer_id: "kim", minutes: 60, amount: 240 }],
+  }
+
+  expect broken_rule("kim", db => add_charge(edit db, kims_charge), kims_room) is none
+  expect broken_rule("kim", db => {
+    add_charge(edit db, kims_charge)
+    match each(0..3) {
+      0 => db.sessions.remove("1")
+      1 => db.sessions.put("1", Session { ..anns_hour, drummer_id: "kim", minutes: 5 })
+      else => db.notes.put(("kim", "1"), Private("kim", "Rolls"))
+    }
+  }, kims_room) == "a session that was used in a charge is frozen"
+}
+
+test "a session's note is frozen along with it" {
+  (rule, note) = ("a session that was used in a charge is frozen", Private<Note>("ann", "Rolls"))
+  expect broken_rule("ann", db => db.notes.put(("ann", "1"), note)) is none
+  expect broken_rule("ann", db => db.notes.put(("ann", "1"), note), charged_room()) == rule
+  expect broken_rule("ann", db => db.notes.remove(("ann", "1")), charged_room()) == rule
 }
 
 test "only a keeper can make a charge" {

@@ -51,6 +51,15 @@ pub fn uses(sessions: [(Text, Session)], life: Life) -> List<Use> {
     }
   }
 
+  // No other is named, and each is put down to its own drummer, for the minutes that it counts.
+  claim every use in result {
+    any entry in sessions {
+      use.session_id == entry.0
+        and use.drummer_id == entry.1.drummer_id
+        and use.minutes == minutes_on(entry.1, life)
+    }
+  }
+
   var found = List<Use>()
   for (session_id, session) in sessions {
     minutes = minutes_on(session, life)
