@@ -4,7 +4,7 @@ import server/saved_state { Tx }
 import ../share/minutes { minute_of }
 import ./billing { Bill }
 import ./roles
-import ./rows { Charge }
+import ./rows { Cancellation, Charge }
 import ./state { State }
 
 // ## People and the kit
@@ -87,6 +87,24 @@ pub fn charges_follow_hours(before: State, after: State) -> Bool {
       and billing.bill(before, charge.life(), charge.price)
         == Bill { uses: charge.uses, shares: charge.shares }
   })
+}
+
+pub fn charges_are_past(before: State, after: State, tx: Tx) -> Bool {
+  after.charges.all_new_values(
+    before.charges,
+    charge => charge.replaced,
+    replaced => replaced <= minute_of(tx.now),
+  )
+}
+
+pub fn charges_are_signed(before: State, after: State, tx: Tx) -> Bool {
+  after.charges.all_new_values(before.charges, charge => charge.recorded_by, id => id == tx.user_id)
+    and after.charges.all_new_values(
+      before.charges,
+      charge => charge.canceled,
+      canceled => canceled is none
+        or canceled == Cancellation { canceled_by: tx.user_id, at: tx.now },
+    )
 }
 
 // All that can happen to a charge is that it's canceled, once.

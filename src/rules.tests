@@ -23,10 +23,12 @@ fn room() -> State {
   db
 }
 
-// Returns the rule that this edit breaks, if it's made at minute 1,000. Kim is the keeper.
+const now = Moment.epoch() + 1_000m
+
+// Returns the rule that this edit breaks, if it's made now. Kim is the keeper.
 fn broken_rule(user_id: Str, make_edit: fn(edit State), before: State = room()) -> Text? {
   role = if user_id == "kim" { Role.keeper } else { Role.drummer }
-  var after = copy before, tx = saved_state.fake_tx(user_id, Moment.epoch() + 1_000m, role.rank())
+  var after = copy before, tx = saved_state.fake_tx(user_id, now, role.rank())
   make_edit(edit after)
   saved_state.run_rules(before, after, edit tx)
   tx.broken_rule.map(error => Text(error.text()))
@@ -175,11 +177,30 @@ test "a charge is the price divided by the hours" {
     == "a charge is the price divided by the hours"
 }
 
+test "a charge isn't dated in the future" {
+  expect broken_rule("kim", db => add_charge(edit db, Charge { ..anns_charge, replaced: 1_000 }))
+    is none
+  expect broken_rule("kim", db => add_charge(edit db, Charge { ..anns_charge, replaced: 1_001 }))
+    == "a charge isn't dated in the future"
+}
+
+const by_kim = Cancellation { canceled_by: "kim", at: now }
+
 fn cancel(edit db: State) {
-  db.charges.put("c", Charge {
-    ..anns_charge,
-    canceled: Cancellation { canceled_by: "kim", at: Moment.epoch() },
-  })
+  db.charges.put("c", Charge { ..anns_charge, canceled: by_kim })
+}
+
+test "a charge names who recorded it, and who canceled it and when" {
+  rule = "a charge names who recorded it, and who canceled it and when"
+  expect broken_rule("kim", db => add_charge(edit db, Charge { ..anns_charge, recorded_by: "bo" }))
+    == rule
+
+  forged =
+    each(Cancellation { ..by_kim, canceled_by: "bo" }, Cancellation { ..by_kim, at: now - 1m })
+  expect broken_rule("kim", db => {
+    cancel(edit db)
+    db.charges.put("c", Charge { ..anns_charge, canceled: forged })
+  }, charged_room()) == rule
 }
 
 test "a charge is never edited or erased" {

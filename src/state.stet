@@ -125,6 +125,12 @@ pub State is saved_state.Stored {
     )
     proved require kept_division
 
+    kept_past = tx.keeps_rule("a charge isn't dated in the future", rules.charges_are_past(before, after, tx))
+    proved require kept_past
+
+    kept_signed_charges = tx.keeps_rule("a charge names who recorded it, and who canceled it and when", rules.charges_are_signed(before, after, tx))
+    proved require kept_signed_charges
+
     kept_charges =
       tx.keeps_rule("a charge is never edited or erased", rules.charges_are_kept(before, after))
     proved require kept_charges
