@@ -58,6 +58,18 @@ export mutation set_paid(
   charge_ids: List<Text>,
   is_paid: Bool,
 ) {
+  // It marks all that was asked for, and nothing else.
+  claim if succeeds {
+    every id in charge_ids { (db.payments.row((id, debtor_id)) is not none) == is_paid }
+  }
+
+  claim every id: Text {
+    every other_id: Text {
+      (other_id == debtor_id and charge_ids.has(id))
+        or db.payments.row((id, other_id)) == (old db).payments.row((id, other_id))
+    }
+  }
+
   for charge_id in charge_ids {
     access.check_payment(db, tx, charge_id, debtor_id)
     if not is_paid {

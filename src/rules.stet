@@ -4,7 +4,7 @@ import server/saved_state { Tx }
 import ../share/minutes { minute_of }
 import ./billing { Bill }
 import ./roles
-import ./rows { Cancellation, Charge }
+import ./rows { Cancellation, Charge, Payment }
 import ./state { State }
 
 // ## People and the kit
@@ -143,6 +143,19 @@ pub fn payments_are_vouched_for(before: State, after: State, tx: Tx) -> Bool {
   after.payments.all_changes(before.payments, ((charge_id, debtor_id), _, _) => {
     is_buyer = after.charges.get(charge_id)?.buyer_id == tx.user_id
     debtor_id != tx.user_id and (is_buyer or roles.is_keeper(tx.role))
+  })
+}
+
+pub fn payments_are_signed(before: State, after: State, tx: Tx) -> Bool {
+  after.payments.all_changes(before.payments, (_, _, payment) => {
+    payment is none or payment == Payment { marked_by: tx.user_id, marked: tx.now }
+  })
+}
+
+pub fn only_debts_are_paid(before: State, after: State) -> Bool {
+  after.payments.all_changes(before.payments, ((charge_id, debtor_id), _, payment) => {
+    payment is none
+      or (after.charges.get(charge_id) is some(charge) and charge.is_owed_by(debtor_id))
   })
 }
 

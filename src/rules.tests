@@ -227,15 +227,45 @@ test "no time on a piece is charged for twice" {
   }) == rule
 }
 
-fn mark_paid(edit db: State, debtor_id: Str) {
-  db.payments.put(("c", debtor_id), Payment { marked_by: "", marked: Moment.epoch() })
+fn mark_paid(edit db: State, debtor_id: Str, marked_by: Str = "kim") {
+  db.payments.put(("c", debtor_id), Payment { marked_by, marked: now })
 }
 
 test "a payment is marked by the buyer or a keeper, and never the debtor" {
   rule = "a payment is marked by the buyer or a keeper, and never the debtor"
-  expect broken_rule(each("bo", "kim"), db => mark_paid(edit db, "ann"), charged_room()) is none
-  expect broken_rule(each("ann", "cy"), db => mark_paid(edit db, "ann"), charged_room()) == rule
+  for marker in ["bo", "kim"] {
+    expect broken_rule(marker, db => mark_paid(edit db, "ann", marker), charged_room()) is none
+  }
+
+  for marker in ["ann", "cy"] {
+    expect broken_rule(marker, db => mark_paid(edit db, "ann", marker), charged_room()) == rule
+  }
+
   expect broken_rule("kim", db => mark_paid(edit db, "kim"), charged_room()) == rule
+}
+
+test "a payment names who marked it, and when" {
+  rule = "a payment names who marked it, and when"
+  backdated = Payment { marked_by: "kim", marked: now - 1m }
+  expect broken_rule("kim", db => mark_paid(edit db, "ann", "bo"), charged_room()) == rule
+  expect broken_rule("kim", db => db.payments.put(("c", "ann"), backdated), charged_room()) == rule
+}
+
+test "a payment is for a share that's owed" {
+  // Bo bought the piece, Cy's share rounded to nothing, and Di has none.
+  var shared_room = room()
+  add_charge(edit shared_room, Charge {
+    ..anns_charge,
+    shares: [
+      Share { drummer_id: "ann", minutes: 60, amount: 120 },
+      Share { drummer_id: "bo", minutes: 60, amount: 120 },
+      Share { drummer_id: "cy", minutes: 1, amount: 0 },
+    ],
+  })
+
+  expect broken_rule("kim", db => mark_paid(edit db, "ann"), shared_room) is none
+  expect broken_rule("kim", db => mark_paid(edit db, each("bo", "cy", "di")), shared_room)
+    == "a payment is for a share that's owed"
 }
 
 test "nothing is paid toward a canceled charge" {

@@ -140,6 +140,9 @@ pub State is saved_state.Stored {
       rules.payments_are_vouched_for(before, after, tx),
     )
     proved require kept_payments
+
+    kept_signed_payments = tx.keeps_rule("a payment names who marked it, and when", rules.payments_are_signed(before, after, tx))
+    proved require kept_signed_payments
   }
 
   // A new release also tests these on all the rows that it starts with.
@@ -155,6 +158,9 @@ pub State is saved_state.Stored {
       rules.paid_charges_stand(before, after),
     )
     proved require kept_paid_charges
+
+    kept_debts = checks.keeps_rule("a payment is for a share that's owed", rules.only_debts_are_paid(before, after))
+    proved require kept_debts
   }
 }
 
