@@ -17,6 +17,14 @@ pub fn only_keepers_change_kit(before: State, after: State, tx: Tx) -> Bool {
   roles.is_keeper(tx.role) or after.spots.all_changes(before.spots, (_, _, _) => false)
 }
 
+// Sessions and charges name a spot, so it's never removed. Once it's off the kit, it's never
+// edited.
+pub fn spots_are_kept(before: State, after: State) -> Bool {
+  after.spots.all_changes(before.spots, (_, old_spot, new_spot) => {
+    new_spot is not none and old_spot?.is_retired != true
+  })
+}
+
 pub fn currency_is_settled(before: State, after: State, tx: Tx) -> Bool {
   after.currency == before.currency or (roles.is_keeper(tx.role) and before.charges.size() == 0)
 }
@@ -112,6 +120,22 @@ pub fn charges_are_kept(before: State, after: State) -> Bool {
   after.charges.all_changes(before.charges, (_, old_charge, new_charge) => {
     previous = old_charge else return true
     new_charge is some(charge) and Charge { ..charge, canceled: none } == previous
+  })
+}
+
+// A charge puts the new piece on at the minute that the old one came off, and canceling it undoes
+// just that. Neither can happen at a spot that has been taken off the kit.
+pub fn kit_follows_charges(before: State, after: State) -> Bool {
+  after.charges.all_changes(before.charges, (_, old_charge, new_charge) => {
+    charge = new_charge else return true
+    old_spot = before.spots.get(charge.spot_id) else return false
+    new_spot = after.spots.get(charge.spot_id) else return false
+    if old_spot.is_retired { return false }
+    if old_charge is none {
+      charge.stands() and new_spot.piece.installed == charge.replaced
+    } else {
+      old_spot.piece.installed == charge.replaced and new_spot.piece == charge.piece
+    }
   })
 }
 

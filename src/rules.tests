@@ -40,9 +40,22 @@ test "only a keeper can set someone else's name" {
     == "only a keeper can set someone else's name"
 }
 
+fn retire(edit db: State) {
+  _ = db.spots.update("crash", spot => { spot.is_retired = true })
+}
+
 test "only a keeper can change the kit" {
-  expect broken_rule("kim", db => db.spots.remove("crash")) is none
+  expect broken_rule("kim", retire) is none
+  expect broken_rule("ann", retire) == "only a keeper can change the kit"
   expect broken_rule("ann", db => db.spots.remove("crash")) == "only a keeper can change the kit"
+}
+
+test "a spot is never erased, and taking it off the kit is final" {
+  rule = "a spot is never erased, and taking it off the kit is final"
+  var retired_room = room()
+  retire(edit retired_room)
+  expect broken_rule("kim", db => db.spots.remove("crash")) == rule
+  expect broken_rule("kim", db => db.spots.put("crash", crash), retired_room) == rule
 }
 
 test "a report is its reporter's, though a keeper can remove it" {
@@ -188,6 +201,7 @@ const by_kim = Cancellation { canceled_by: "kim", at: now }
 
 fn cancel(edit db: State) {
   db.charges.put("c", Charge { ..anns_charge, canceled: by_kim })
+  install(edit db, crash.piece.installed)
 }
 
 test "a charge names who recorded it, and who canceled it and when" {
@@ -217,9 +231,63 @@ test "a charge is never edited or erased" {
   ) == rule
 }
 
+const swap_rule = "a charge puts the new piece on, and canceling it puts the old one back"
+
+test "a charge puts the new piece on at the minute that the old one came off" {
+  expect broken_rule("kim", db => db.charges.put("c", anns_charge)) == swap_rule
+  expect broken_rule("kim", db => {
+    add_charge(edit db, anns_charge)
+    install(edit db, each(499, 501, 900))
+  }) == swap_rule
+
+  // This would freeze Ann's session, and charge her nothing for it.
+  expect broken_rule("kim", db => add_charge(edit db, Charge { ..anns_charge, canceled: by_kim }))
+    == swap_rule
+}
+
+test "canceling a charge puts the old piece back, just as it was" {
+  wrong = each(
+    Piece { ..crash.piece, installed: 500 },
+    Piece { ..crash.piece, installed: 1 },
+    Piece { ..crash.piece, price: 240 },
+  )
+  expect broken_rule("kim", db => {
+    cancel(edit db)
+    db.spots.put("crash", Spot { ..crash, piece: wrong })
+  }, charged_room()) == swap_rule
+}
+
+// The charge for the crash that took the first one's place, which nobody played.
+const next_charge = Charge {
+  ..anns_charge,
+  piece: Piece { ..crash.piece, installed: 500 },
+  replaced: 700,
+  uses: [],
+  shares: [],
+}
+
+fn charge_again(edit db: State) {
+  db.charges.put("d", next_charge)
+  install(edit db, next_charge.replaced)
+}
+
+test "only a spot's latest charge can be canceled" {
+  var db = charged_room()
+  charge_again(edit db)
+  expect broken_rule("kim", cancel, db) == swap_rule
+}
+
+test "a piece that has been taken off the kit isn't charged for, and its charges stand" {
+  var db = charged_room()
+  retire(edit db)
+  canceled = Charge { ..anns_charge, canceled: by_kim }
+  expect broken_rule("kim", charge_again, charged_room()) is none
+  expect broken_rule("kim", it => it.charges.put("d", next_charge), db) == swap_rule
+  expect broken_rule("kim", it => it.charges.put("c", canceled), db) == swap_rule
+}
+
 test "no time on a piece is charged for twice" {
   rule = "no time on a piece is charged for twice"
-  expect broken_rule("kim", db => db.charges.put("c", anns_charge)) == rule
   expect broken_rule("kim", db => install(edit db, 499), charged_room()) == rule
   expect broken_rule("kim", db => {
     add_charge(edit db, anns_charge)

@@ -81,6 +81,9 @@ pub State is saved_state.Stored {
     )
     proved require kept_kit
 
+    kept_spots = tx.keeps_rule("a spot is never erased, and taking it off the kit is final", rules.spots_are_kept(before, after))
+    proved require kept_spots
+
     kept_currency = tx.keeps_rule(
       "only a keeper sets the currency, before the first charge",
       rules.currency_is_settled(before, after, tx),
@@ -134,6 +137,9 @@ pub State is saved_state.Stored {
     kept_charges =
       tx.keeps_rule("a charge is never edited or erased", rules.charges_are_kept(before, after))
     proved require kept_charges
+
+    kept_swap = tx.keeps_rule("a charge puts the new piece on, and canceling it puts the old one back", rules.kit_follows_charges(before, after))
+    proved require kept_swap
 
     kept_payments = tx.keeps_rule(
       "a payment is marked by the buyer or a keeper, and never the debtor",

@@ -12,7 +12,7 @@ import ./state { State }
 
 export mutation add(_: Staff, edit db: State, edit tx: Tx, details: Details) -> Text {
   id = tx.new_id()
-  save(edit db, id, details, tx.now)
+  db.spots.insert(id, checked_spot(db, id, details, tx.now))
   id
 }
 
@@ -32,11 +32,11 @@ export mutation update(
     )
   }
 
-  save(edit db, id, details, tx.now)
+  db.spots.put(id, checked_spot(db, id, details, tx.now))
   details_of(access.spot(db, id))
 }
 
-fn save(edit db: State, id: Str, details: Details, now: Moment) {
+fn checked_spot(db: State, id: Str, details: Details, now: Moment) -> Spot {
   Details { name, place, model, price, .. } = details
   installed = entered.past_minute(details.installed, now, "installed")
   if db.spots.find(it => it.name, unicode.name_key(name)) is some((other_id, _))
@@ -48,7 +48,7 @@ fn save(edit db: State, id: Str, details: Details, now: Moment) {
     fail calls.invalid("{other.name} is already there in the drawing.", field: "place")
   }
 
-  db.spots.put(id, Spot { name, place, piece: Piece { model, price, installed } })
+  Spot { name, place, piece: Piece { model, price, installed } }
 }
 
 // For a piece that goes without being replaced, as when it's sold or was added by mistake.
@@ -88,6 +88,7 @@ export mutation add_standard_kit(_: Staff, edit db: State, edit tx: Tx) {
   if not access.spots(db).is_empty() { fail calls.invalid("The kit has already been set up.") }
   for piece in standard_kit {
     StandardPiece { name, place, price } = piece
-    save(edit db, tx.new_id(), Details { name, place, model: "", price, installed: tx.now }, tx.now)
+    (id, details) = (tx.new_id(), Details { name, place, model: "", price, installed: tx.now })
+    db.spots.insert(id, checked_spot(db, id, details, tx.now))
   }
 }
