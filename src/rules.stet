@@ -6,6 +6,7 @@ import ./billing { Bill }
 import ./roles
 import ./rows { Cancellation, Charge, Payment }
 import ./state { State }
+import ./valid
 
 // ## People and the kit
 
@@ -62,10 +63,22 @@ pub fn sessions_have_ended(before: State, after: State, tx: Tx) -> Bool {
 }
 
 pub fn sessions_are_apart(before: State, after: State) -> Bool {
+  if before.sessions.size() == 0 { return all_sessions_are_apart(after) }
   after.sessions.all_changes(before.sessions, (id, _, changed) => {
     session = changed else return true
     not after.overlaps_another(id, session)
   })
+}
+
+// This is the test at a start, when every row is new.
+fn all_sessions_are_apart(db: State) -> Bool {
+  claim result == valid.has_sessions_apart(db)
+
+  for row in db.sessions.all() {
+    if db.overlaps_another(row.key(), row.value()) { return false }
+  }
+
+  true
 }
 
 // This covers a session's note too, and the very change that makes the charge.

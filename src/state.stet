@@ -9,6 +9,7 @@ import ../share/prices { Currency }
 import ./roles { Role }
 import ./rows { Charge, ChargeIndexes, Payment, Report, Session, SessionIndexes, Spot, SpotIndexes }
 import ./rules
+import ./valid
 
 // A form shows the message that follows each `where`.
 pub type UserName = Text
@@ -81,7 +82,10 @@ pub State is saved_state.Stored {
     )
     proved require kept_kit
 
-    kept_spots = tx.keeps_rule("a spot is never erased, and taking it off the kit is final", rules.spots_are_kept(before, after))
+    kept_spots = tx.keeps_rule(
+      "a spot is never erased, and taking it off the kit is final",
+      rules.spots_are_kept(before, after),
+    )
     proved require kept_spots
 
     kept_currency = tx.keeps_rule(
@@ -128,17 +132,24 @@ pub State is saved_state.Stored {
     )
     proved require kept_division
 
-    kept_past = tx.keeps_rule("a charge isn't dated in the future", rules.charges_are_past(before, after, tx))
+    kept_past =
+      tx.keeps_rule("a charge isn't dated in the future", rules.charges_are_past(before, after, tx))
     proved require kept_past
 
-    kept_signed_charges = tx.keeps_rule("a charge names who recorded it, and who canceled it and when", rules.charges_are_signed(before, after, tx))
+    kept_signed_charges = tx.keeps_rule(
+      "a charge names who recorded it, and who canceled it and when",
+      rules.charges_are_signed(before, after, tx),
+    )
     proved require kept_signed_charges
 
     kept_charges =
       tx.keeps_rule("a charge is never edited or erased", rules.charges_are_kept(before, after))
     proved require kept_charges
 
-    kept_swap = tx.keeps_rule("a charge puts the new piece on, and canceling it puts the old one back", rules.kit_follows_charges(before, after))
+    kept_swap = tx.keeps_rule(
+      "a charge puts the new piece on, and canceling it puts the old one back",
+      rules.kit_follows_charges(before, after),
+    )
     proved require kept_swap
 
     kept_payments = tx.keeps_rule(
@@ -147,8 +158,16 @@ pub State is saved_state.Stored {
     )
     proved require kept_payments
 
-    kept_signed_payments = tx.keeps_rule("a payment names who marked it, and when", rules.payments_are_signed(before, after, tx))
+    kept_signed_payments = tx.keeps_rule(
+      "a payment names who marked it, and when",
+      rules.payments_are_signed(before, after, tx),
+    )
     proved require kept_signed_payments
+
+    // Only the tests in rules.tests skip the proof, since they break rules on purpose.
+    if not tx.skips_proof {
+      proved require if valid.has_sessions_apart(before) { valid.has_sessions_apart(after) }
+    }
   }
 
   // A new release also tests these on all the rows that it starts with.
@@ -165,13 +184,25 @@ pub State is saved_state.Stored {
     )
     proved require kept_paid_charges
 
-    kept_debts = checks.keeps_rule("a payment is for a share that's owed", rules.only_debts_are_paid(before, after))
+    kept_debts = checks.keeps_rule(
+      "a payment is for a share that's owed",
+      rules.only_debts_are_paid(before, after),
+    )
     proved require kept_debts
+
+    // These guards are strict enough that whatever rows pass them are valid.
+    proved require if valid.has_sessions_apart(before) and checks.have_passed() {
+      valid.has_sessions_apart(after)
+    }
   }
 }
 
 // Whether the same drummer has another session that shares a minute with this one.
 pub fn State.overlaps_another(self, id: Str, session: Session) -> Bool {
+  claim result == any other_id: Text {
+    other_id != id and @sessions.row(other_id) is some(other) and valid.clash(session, other)
+  }
+
   for row in @sessions
       .all_by(it => it.start)
       .from(session.start - longest_session)
