@@ -104,6 +104,10 @@ pub ChargeIndexes is store.Indexes<Text, Charge> {
       @session.has(id) == (old @session.has(id) or charge.uses.any(use => use.session_id == id))
     }
 
+    claim every id: Text {
+      @standing.has(id) == (old @standing.has(id) or (charge.stands() and charge.spot_id == id))
+    }
+
     if charge.stands() { @standing.add(charge.spot_id) }
     @buyer.add(charge.buyer_id)
     for use in charge.uses { @session.add(use.session_id) }

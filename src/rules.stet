@@ -152,26 +152,57 @@ pub fn kit_follows_charges(before: State, after: State) -> Bool {
   })
 }
 
-pub fn lives_are_apart(before: State, after: State) -> Bool {
-  after.spots.all_changes(before.spots, (id, _, _) => has_lives_apart(after, id))
+pub fn lives_are_unbroken(before: State, after: State) -> Bool {
+  if before.spots.size() == 0 { return all_lives_are_unbroken(after) }
+  after.spots.all_changes(before.spots, (id, _, _) => has_lives_in_a_row(after, id))
     and after.charges.all_changes(before.charges, (_, _, changed) => {
       charge = changed else return true
-      has_lives_apart(after, charge.spot_id)
+      has_lives_in_a_row(after, charge.spot_id)
     })
 }
 
-// Whether each of a spot's pieces came off before the next went on, up to the one that's there now.
-fn has_lives_apart(db: State, spot_id: Str) -> Bool {
-  var free_from = 0
-  for charge in db.charges
-      .all_with_key(it => it.standing, spot_id)
-      .values()
-      .sorted_by(it => it.replaced) {
-    if charge.piece.installed < free_from { return false }
-    free_from = charge.replaced
+// This is the test at a start, when every row is new.
+fn all_lives_are_unbroken(db: State) -> Bool {
+  claim if result { valid.has_unbroken_lives(db) }
+
+  for row in db.charges.all() {
+    if not db.spots.has(row.value().spot_id) { return false }
   }
 
-  free_from <= (db.spots.get(spot_id)?.piece.installed else 0)
+  db.spots.all().keys().all(id => has_lives_in_a_row(db, id))
+}
+
+// Whether each of a spot's pieces came off just as the next went on, up to the one that's there.
+fn has_lives_in_a_row(db: State, spot_id: Str) -> Bool {
+  claim if result { valid.has_no_overlap(db, spot_id) }
+  claim if result { valid.has_no_gap(db, spot_id) }
+
+  var standing = db.charges.all_with_key(it => it.standing, spot_id).to_list()
+  standing.sort_by(((_, charge)) => charge.replaced)
+  prove every id: Text {
+    if db.charges.row(id) is some(charge) and valid.stands_at(charge, spot_id) {
+      any i in 0..standing.size { standing[i].0 == id }
+    }
+  }
+
+  prove every entry in standing {
+    db.charges.row(entry.0) is some(charge)
+      and identical(charge, entry.1)
+      and valid.stands_at(charge, spot_id)
+  }
+
+  (_, latest) = standing.last() else return true
+  for i in 1..standing.size {
+    if standing[i - 1].1.replaced != standing[i].1.piece.installed { return false }
+  }
+
+  prove every i in 0..standing.size { standing[i].1.replaced <= latest.replaced }
+
+  prove every i in 0..standing.size - 1 {
+    standing[i + 1].1.piece.installed == standing[i].1.replaced
+  }
+
+  db.spots.get(spot_id)?.piece.installed == latest.replaced
 }
 
 // ## Payments

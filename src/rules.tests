@@ -286,13 +286,37 @@ test "a piece that has been taken off the kit isn't charged for, and its charges
   expect broken_rule("kim", it => it.charges.put("c", canceled), db) == swap_rule
 }
 
-test "no time on a piece is charged for twice" {
-  rule = "no time on a piece is charged for twice"
-  expect broken_rule("kim", db => install(edit db, 499), charged_room()) == rule
+test "no time at a spot is charged for twice, or left out" {
+  rule = "no time at a spot is charged for twice, or left out"
+  expect broken_rule("kim", db => install(edit db, each(499, 501, 900)), charged_room()) == rule
   expect broken_rule("kim", db => {
     add_charge(edit db, anns_charge)
     db.charges.put("d", anns_charge)
   }) == rule
+}
+
+// No change could make these rows, but they could come from a backup or another release.
+test "a server starts on a spot's charges just when each minute belongs to one piece" {
+  (installed, present) = (each(499, 500, 501), each(699, 700, 701))
+  var db = charged_room()
+  db.charges.put(each("a", "d"), Charge {
+    ..next_charge,
+    piece: Piece { ..crash.piece, installed },
+  })
+
+  db.charges.put("e", Charge { ..anns_charge, replaced: 600, canceled: by_kim })
+  install(edit db, present)
+  expect lives_are_unbroken(State {}, db) == (installed == 500 and present == 700)
+
+  db.spots.remove("crash")
+  expect not lives_are_unbroken(State {}, db)
+}
+
+test "a server starts on a drummer's sessions just when they don't overlap" {
+  var db = room()
+  (drummer_id, start) = (each("ann", "bo"), each(159, 160))
+  db.sessions.put("2", Session { ..anns_hour, drummer_id, start })
+  expect sessions_are_apart(State {}, db) == (drummer_id == "bo" or start == 160)
 }
 
 fn mark_paid(edit db: State, debtor_id: Str, marked_by: Str = "kim") {

@@ -166,7 +166,7 @@ pub State is saved_state.Stored {
 
     // Only the tests in rules.tests skip the proof, since they break rules on purpose.
     if not tx.skips_proof {
-      proved require if valid.has_sessions_apart(before) { valid.has_sessions_apart(after) }
+      proved require if valid.is_valid(before) { valid.is_valid(after) }
     }
   }
 
@@ -174,8 +174,8 @@ pub State is saved_state.Stored {
   fn invariants(before: State, after: State, edit checks: saved_state.Checks) {
     checks.guard_rule("a drummer's sessions don't overlap", rules.sessions_are_apart(before, after))
     checks.guard_rule(
-      "no time on a piece is charged for twice",
-      rules.lives_are_apart(before, after),
+      "no time at a spot is charged for twice, or left out",
+      rules.lives_are_unbroken(before, after),
     )
 
     kept_paid_charges = checks.keeps_rule(
@@ -193,6 +193,10 @@ pub State is saved_state.Stored {
     // These guards are strict enough that whatever rows pass them are valid.
     proved require if valid.has_sessions_apart(before) and checks.have_passed() {
       valid.has_sessions_apart(after)
+    }
+
+    proved require if valid.has_unbroken_lives(before) and checks.have_passed() {
+      valid.has_unbroken_lives(after)
     }
   }
 }
