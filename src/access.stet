@@ -22,6 +22,18 @@ pub fn spot(db: State, id: Str) -> Spot {
 
 // The spots that are on the kit now, with their ids, in the order of the drawing.
 pub fn spots(db: State) -> List<(Text, Spot)> {
+  claim every entry in result {
+    db.spots.row(entry.0) is some(saved) and identical(saved, entry.1)
+  }
+
+  claim every id: Text {
+    (db.spots.row(id)?.is_retired == false) == any entry in result { entry.0 == id }
+  }
+
+  claim every i in 0..result.size {
+    every j in 0..i { result[i].0 != result[j].0 }
+  }
+
   db.spots.all()
     .to_list()
     .filter(((_, spot)) => not spot.is_retired)

@@ -9,7 +9,7 @@ import ./wear
 pub data Bill { uses: List<Use>, shares: List<Share> }
 
 // The minutes that one drummer has logged on a piece.
-spec fn played_by(db: State, life: Life, drummer_id: Str) -> Int {
+pub spec fn played_by(db: State, life: Life, drummer_id: Str) -> Int {
   db.sessions.entries().sum(((_, session)) => if session.drummer_id == drummer_id {
     wear.minutes_on(session, life)
   } else {
@@ -18,7 +18,7 @@ spec fn played_by(db: State, life: Life, drummer_id: Str) -> Int {
 }
 
 // The minutes that everyone has.
-spec fn played(db: State, life: Life) -> Int {
+pub spec fn played(db: State, life: Life) -> Int {
   db.sessions.entries().sum(((_, session)) => wear.minutes_on(session, life))
 }
 
@@ -28,7 +28,11 @@ pub fn bill(db: State, life: Life, price: Price) -> Bill {
   claim every share in result.shares { share.minutes == played_by(db, life, share.drummer_id) }
   claim result.shares.sum(share => share.minutes) == played(db, life)
 
-  // Only those who played have a share, and nobody has two.
+  // Just those who played have a share, and nobody has two.
+  claim every id: Text {
+    played_by(db, life, id) == 0 or any share in result.shares { share.drummer_id == id }
+  }
+
   claim every share in result.shares { share.minutes > 0 }
   claim every i in 0..result.shares.size {
     every j in 0..i { result.shares[i].drummer_id != result.shares[j].drummer_id }

@@ -9,6 +9,7 @@ import ./billing
 import ./drummers { Drummer, Stake }
 import ./reports { Break }
 import ./rows { Life, Piece, Spot }
+import ./split
 import ./state { State }
 
 // What a keeper says about a piece.
@@ -33,7 +34,31 @@ pub data KitPiece {
 pub Details is fields.Fields
 pub KitPiece is fields.Fields
 
+// Whether these figures are what a charge would come to, if the piece were replaced now at the
+// price that's expected.
+spec fn is_forecast(shown: KitPiece, user: User, db: State, now: Moment) -> Bool {
+  spot = db.spots.row(shown.id) else return false
+  life = Life { spot_id: shown.id, installed: spot.piece.installed, removed: minute_of(now) }
+  (price, all_minutes) = (spot.piece.price, billing.played(db, life))
+  shown.minutes == all_minutes
+    and shown.my_minutes == billing.played_by(db, life, user.id)
+    and (shown.my_minutes > 0 or shown.my_amount == 0)
+    and shown.stakes.sum(stake => stake.minutes) == all_minutes
+    and (all_minutes == 0 or shown.stakes.sum(stake => stake.amount.units) == price.units)
+    and (every id: Text {
+      billing.played_by(db, life, id) == 0 or any stake in shown.stakes { stake.drummer.id == id }
+    })
+    and every stake in shown.stakes {
+      stake.minutes == billing.played_by(db, life, stake.drummer.id)
+        and split.is_fair(drummers.share_in(stake), price, all_minutes)
+        and (stake.drummer.id != user.id or stake.amount == shown.my_amount)
+    }
+}
+
 fn forecast(user: User, db: State, now: Moment, id: Str, spot: Spot) -> KitPiece {
+  proved require db.spots.row(id) is some(saved) and identical(saved, spot)
+  claim result.id == id and is_forecast(result, user, db, now)
+
   life = Life { spot_id: id, installed: spot.piece.installed, removed: minute_of(now) }
   shares = billing.bill(db, life, spot.piece.price).shares
   mine = shares.first_where(share => share.drummer_id == user.id)
@@ -54,23 +79,67 @@ pub data Total { drummer: Drummer, amount: Money }
 pub data Overview { pieces: List<KitPiece>, totals: List<Total> }
 
 export query overview(user: User, db: State, now: Now) -> Overview {
+  claim succeeds and every piece in result.pieces { is_forecast(piece, user, db, now) }
+  claim succeeds and are_totals_of(result.totals, result.pieces)
+
+  // Each piece that's on the kit is counted once, and no other is.
+  claim succeeds and every id: Text {
+    (db.spots.row(id)?.is_retired == false) == any piece in result.pieces { piece.id == id }
+  }
+
+  claim succeeds and every i in 0..result.pieces.size {
+    every j in 0..i { result.pieces[i].id != result.pieces[j].id }
+  }
+
   pieces = access.spots(db).map(((id, spot)) => forecast(user, db, now, id, spot))
   Overview { pieces, totals: totals(pieces) }
 }
 
+spec fn amount_in(stakes: [Stake], drummer_id: Str) -> Int {
+  stakes.sum(stake => if stake.drummer.id == drummer_id { stake.amount.units } else { 0 })
+}
+
+// Whether everyone with a share is listed once, for the sum of their shares of all these pieces.
+spec fn are_totals_of(totals: [Total], pieces: [KitPiece]) -> Bool {
+  (every total in totals {
+    total.amount.units == pieces.sum(piece => amount_in(piece.stakes, total.drummer.id))
+  })
+    and (every id: Text {
+      pieces.sum(piece => amount_in(piece.stakes, id)) == 0
+        or any total in totals { total.drummer.id == id }
+    })
+    and every i in 0..totals.size {
+      every j in 0..i { totals[i].drummer.id != totals[j].drummer.id }
+    }
+}
+
 // The largest comes first.
 fn totals(pieces: [KitPiece]) -> List<Total> {
+  claim are_totals_of(result, pieces)
+
   var by_drummer = Map<Text, Total>()
-  for stake in pieces.flat_map(piece => copy piece.stakes) {
+  stakes = pieces.flat_map(piece => copy piece.stakes)
+  for at, stake in stakes {
+    invariant every id, total in by_drummer { total.drummer.id == id }
+    invariant every id: Text {
+      (by_drummer.get(id)?.amount.units else 0) == amount_in(stakes[..at], id)
+    }
+
     by_drummer.get_or_insert(stake.drummer.id, Total {
       drummer: stake.drummer,
       amount: 0,
     }).amount += stake.amount
   }
 
+  prove every id: Text {
+    amount_in(stakes, id) == pieces.sum(piece => amount_in(piece.stakes, id))
+  }
+
   by_drummer.values().sorted_by(total => -total.amount.units)
 }
 
 export query piece(user: User, db: State, now: Now, id: Text) -> KitPiece {
+  claim if succeeds { result.id == id and is_forecast(result, user, db, now) }
+
   forecast(user, db, now, id, access.spot(db, id))
 }

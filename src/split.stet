@@ -19,6 +19,10 @@ fn tally(uses: [Use]) -> List<Tally> {
     every j in 0..i { result[i].drummer_id != result[j].drummer_id }
   }
 
+  claim every id: Text {
+    minutes_of(uses, id) == 0 or any line in result { line.drummer_id == id }
+  }
+
   var lines = List<Tally>()
   for use in uses {
     if lines.find_where(line => line.drummer_id == use.drummer_id) is some(at) {
@@ -55,6 +59,10 @@ pub fn shares(price: Price, uses: [Use]) -> List<Share> {
   }
 
   // Everyone's time is counted, and pays at the same rate.
+  claim every id: Text {
+    minutes_of(uses, id) == 0 or any share in result { share.drummer_id == id }
+  }
+
   claim result.sum(share => share.minutes) == total
   claim every share in result { is_fair(share, price, total) }
 
