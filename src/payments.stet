@@ -15,10 +15,56 @@ pub data Paid { marked_by: Text, marked: Moment }
 // What one drummer owes another, or has paid them.
 pub data Debt { debtor: Drummer, creditor: Drummer, items: List<Item>, paid: Paid?, may_mark: Bool }
 
+// The cents that one drummer still owes another for one charge, going by the saved rows.
+spec fn owed_for(
+  db: State,
+  charge_id: Str,
+  charge: Charge,
+  debtor_id: Str,
+  creditor_id: Str,
+) -> Int {
+  is_due = charge.canceled is none
+    and charge.buyer_id == creditor_id
+    and debtor_id != creditor_id
+    and db.payments.row((charge_id, debtor_id)) is none
+  charge.shares.sum(share => if is_due and share.drummer_id == debtor_id and share.amount > 0 {
+    share.amount.units
+  } else {
+    0
+  })
+}
+
+// The cents that they owe for all of these charges.
+spec fn owed(db: State, charges: [(Text, Charge)], debtor_id: Str, creditor_id: Str) -> Int {
+  charges.sum(((id, charge)) => owed_for(db, id, charge, debtor_id, creditor_id))
+}
+
+spec fn cents_in(debt: Debt) -> Int { debt.items.sum(item => item.amount.units) }
+
+// The cents that a list shows one drummer as still owing another.
+spec fn shown_as_owed(debts: [Debt], debtor_id: Str, creditor_id: Str) -> Int {
+  debts.sum(
+    debt => if debt.paid is none
+        and debt.debtor.id == debtor_id
+        and debt.creditor.id == creditor_id {
+      cents_in(debt)
+    } else {
+      0
+    }
+  )
+}
+
 // Gives a debt of one item for each share that's owed.
 fn debts_in(user: User, db: State, charge_id: Str, charge: Charge) -> List<Debt> {
+  claim every debtor_id: Text {
+    every creditor_id: Text {
+      shown_as_owed(result, debtor_id, creditor_id)
+        == owed_for(db, charge_id, charge, debtor_id, creditor_id)
+    }
+  }
+
   if not charge.stands() { return [] }
-  charge.shares.filter(share => charge.is_owed_by(share.drummer_id)).map(share => Debt {
+  charge.shares.filter(share => charge.is_debt(share)).map(share => Debt {
     debtor: drummer(db, share.drummer_id),
     creditor: drummer(db, charge.buyer_id),
     items: [Item { charge_id, name: charge.name, amount: share.amount }],
@@ -36,17 +82,71 @@ export query for_charge(user: User, db: State, id: Text) -> List<Debt> {
 
 // All that's unpaid in the room, with one debt for each debtor and creditor.
 export query outstanding(user: User, db: State) -> List<Debt> {
-  var by_pair = Map<(Text, Text), Debt>()
-  for row in db.charges.all() {
-    for debt in debts_in(user, db, row.key(), row.value()) {
-      if debt.paid is not none { continue }
-      edit gathered =
-        by_pair.get_or_insert((debt.debtor.id, debt.creditor.id), Debt { ..debt, items: [] })
-      gathered.items.extend(debt.items)
+  // Each debt is for just what's still owed, and none is left out or listed twice.
+  claim succeeds and every debt in result {
+    debt.paid is none
+      and cents_in(debt) == owed(db, db.charges.entries(), debt.debtor.id, debt.creditor.id)
+  }
+
+  claim succeeds and every debtor_id: Text {
+    every creditor_id: Text {
+      owed(db, db.charges.entries(), debtor_id, creditor_id) == 0 or any debt in result {
+        debt.debtor.id == debtor_id and debt.creditor.id == creditor_id
+      }
     }
   }
 
+  claim succeeds and every i in 0..result.size {
+    every j in 0..i {
+      result[i].debtor.id != result[j].debtor.id or result[i].creditor.id != result[j].creditor.id
+    }
+  }
+
+  var by_pair = Map<(Text, Text), Debt>()
+  charges = db.charges.all().to_list()
+  for at, (id, charge) in charges {
+    invariant is_by_pair(by_pair)
+    invariant every debtor_id: Text {
+      every creditor_id: Text {
+        gathered_for(by_pair, debtor_id, creditor_id)
+          == owed(db, charges[..at], debtor_id, creditor_id)
+      }
+    }
+
+    gather(edit by_pair, debts_in(user, db, id, charge))
+  }
+
   by_pair.values()
+}
+
+spec fn gathered_for(by_pair: Map<(Text, Text), Debt>, debtor_id: Text, creditor_id: Text) -> Int {
+  if by_pair.get((debtor_id, creditor_id)) is some(debt) { cents_in(debt) } else { 0 }
+}
+
+spec fn is_by_pair(by_pair: Map<(Text, Text), Debt>) -> Bool {
+  every pair, debt in by_pair {
+    pair == (debt.debtor.id, debt.creditor.id) and debt.paid is none
+  }
+}
+
+// Adds the items of each unpaid debt to those that its debtor already owes its creditor.
+fn gather(edit by_pair: Map<(Text, Text), Debt>, debts: [Debt]) {
+  proved require is_by_pair(by_pair)
+  claim is_by_pair(by_pair)
+  claim every debtor_id: Text {
+    every creditor_id: Text {
+      gathered_for(by_pair, debtor_id, creditor_id)
+        == gathered_for(old by_pair, debtor_id, creditor_id)
+          + shown_as_owed(debts, debtor_id, creditor_id)
+    }
+  }
+
+  for debt in debts {
+    if debt.paid is not none { continue }
+    edit gathered =
+      by_pair.get_or_insert((debt.debtor.id, debt.creditor.id), Debt { ..debt, items: [] })
+    gathered.items.extend(debt.items)
+  }
 }
 
 // The page names the charges that it showed, so one that has been made since isn't marked with

@@ -82,13 +82,16 @@ pub fn Charge.share_of(self, drummer_id: Str) -> read Share? {
 }
 
 // The buyer doesn't owe themselves their own share.
-pub fn Charge.is_owed_by(self, drummer_id: Str) -> Bool {
-  claim if result {
-    drummer_id != @buyer_id
-      and any share in @shares { share.drummer_id == drummer_id and share.amount > 0 }
-  }
+pub fn Charge.is_debt(self, share: Share) -> Bool {
+  share.drummer_id != @buyer_id and share.amount > 0
+}
 
-  drummer_id != @buyer_id and @share_of(drummer_id) is some(share) and share.amount > 0
+pub fn Charge.is_owed_by(self, drummer_id: Str) -> Bool {
+  claim result
+    == (drummer_id != @buyer_id
+      and any share in @shares { share.drummer_id == drummer_id and share.amount > 0 })
+
+  @shares.any(share => share.drummer_id == drummer_id and @is_debt(share))
 }
 
 // `standing` has the spot of each charge that hasn't been canceled.
