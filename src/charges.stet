@@ -80,6 +80,16 @@ pub data Receipt {
 }
 
 export query receipt(user: User, db: State, id: Text) -> Receipt {
+  // It shows the saved shares, and nothing to pay once the charge has been canceled.
+  claim if succeeds {
+    db.charges.row(id) is some(saved)
+      and (every stake in result.stakes { saved.shares.has(drummers.share_in(stake)) })
+      and (every share in saved.shares {
+        any stake in result.stakes { drummers.share_in(stake) == share }
+      })
+      and (saved.canceled is none or result.row.my_amount == 0)
+  }
+
   charge = access.charge(db, id)
   Receipt {
     spot_id: charge.spot_id,

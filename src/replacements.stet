@@ -64,6 +64,16 @@ export mutation record(
   seen_stakes: Seen<List<Stake>>,
   replacement: Replacement,
 ) -> Text {
+  // What's saved is what the keeper entered.
+  claim if succeeds {
+    db.charges.row(result) is some(saved)
+      and saved.spot_id == id
+      and saved.price == replacement.price
+      and saved.buyer_id == replacement.buyer_id
+      and saved.replaced == minute_of(replacement.replaced)
+      and db.spots.row(id)?.piece.price == replacement.price
+  }
+
   spot = access.spot(db, id)
   seen_piece.check_unchanged(
     details_of(spot),

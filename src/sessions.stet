@@ -47,7 +47,17 @@ export query habit(user: User, db: State) -> Habit {
 // for.
 pub data Logged { id: Text, missed: List<Text> }
 
+// Whether the session that's saved has the times and the swaps that were entered.
+spec fn is_saved_as(entry: Entry, db: State, id: Str) -> Bool {
+  db.sessions.row(id) is some(saved)
+    and saved.minutes == entry.minutes
+    and saved.start + saved.minutes == minute_of(entry.finished)
+    and every spot_id: Text { saved.swapped.has(spot_id) == entry.swapped.has(spot_id) }
+}
+
 export mutation log(edit db: State, edit tx: Tx, entry: Entry) -> Logged {
+  claim if succeeds { is_saved_as(entry, db, result.id) }
+
   id = tx.new_id()
   session = checked_session(db, tx, id, entry)
   db.sessions.insert(id, session)
