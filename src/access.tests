@@ -1,15 +1,20 @@
-import calls { Seen }
+import calls { Edit, Seen }
 import server/access_test { Customer }
 import server/scenarios { TestClient, anonymous }
 import server/two_worlds
-import ../share/gear { SpotName }
+import ../share/gear { Place, SpotName }
 import ../share/playing { Note }
-import ./account { joined, signed_in }
-import ./helpers { february, id_of, log_session, piece_details, replace_piece }
+import ../share/prices { Currency }
+import ./account { UserName, joined, signed_in }
+import ./charges
+import ./helpers {
+  add_piece, february, id_of, log_session, piece_details, recording, replace_piece,
+}
 import ./kit { Details }
 import ./main { play }
 import ./payments
 import ./people { invited }
+import ./replacements
 import ./reports
 import ./sessions { Entry }
 import ./upkeep
@@ -18,7 +23,7 @@ import ./upkeep
 // finds each export by itself, so list here whatever the whole room is meant to share.
 test "each route keeps users apart" with scenarios {
   set_time_limit(5m)
-  access_test.run(play, set_up_users, [
+  access_test.run(play_in_used_room, set_up_users, [
     :shared("/_calls/account/join"),
     :shared("/_calls/reset/*"),
     :shared("/_calls/kit/*"),
@@ -32,18 +37,40 @@ test "each route keeps users apart" with scenarios {
   ])
 }
 
-// The test above lets a `:shared` route send anything. This one plays a scene twice, changing only
+// The test above needs charges, which fix the currency. So it can't choose another, and says so.
+test "a keeper can choose any currency for a new room, and nobody else can" with scenarios {
+  play(() => {
+    (keeper, ann) = (signed_in("admin"), joined("ann"))
+    for currency in Currency.all.reversed() {
+      choosing =
+        Server.upkeep.set_currency(Edit.of(ann.send(Server.account.me()).currency, currency))
+      expect ann.send(choosing) fails e and e.kind is :forbidden
+      expect anonymous().send(choosing) fails e and e.kind is :signed_out
+      _ = keeper.send(choosing)
+      expect ann.send(Server.account.me()).currency == currency
+    }
+  })
+}
+
+// The access test lets a `:shared` route send anything. This one plays a scene twice, changing only
 // a secret, and fails if any route then sends an outsider something different.
 test "only a keeper can tell what a drummer's email address is" with scenarios {
   set_time_limit(5m)
   two_worlds.run(play, worlds => {
     (admin, (bo, _)) = (signed_in("admin"), invited("bo"))
+    charging = recording(add_piece("Crash", 240), 240)
     _ = worlds.secretly_either(
       owner: admin,
       outsiders: [bo, anonymous()],
       () => admin.post_call(Server.people.invite("Ann", "ann@example.com", :drummer)),
       () => admin.post_call(Server.people.invite("Ann", "amy@example.com", :drummer)),
     )
+
+    // The test can't make these two calls up by itself.
+    for outsider in [bo, anonymous()] {
+      expect outsider.send(charging) fails _
+      expect outsider.send(Server.upkeep.add_standard_kit()) fails _
+    }
   })
 }
 
@@ -51,51 +78,96 @@ test "nobody else can tell what a drummer's note says" with scenarios {
   set_time_limit(5m)
   two_worlds.run(play, worlds => {
     (ann, entry) = (joined("ann"), Entry { finished: february(2, 18), minutes: 60 })
+    (bo, admin) = (joined("bo"), signed_in("admin"))
     _ = worlds.secretly_either(
       owner: ann,
-      outsiders: [joined("bo"), signed_in("admin"), anonymous()],
+      outsiders: [bo, admin, anonymous()],
       () => ann.post_call(Server.sessions.log(Entry { ..entry, note: "Flams" })),
       () => ann.post_call(Server.sessions.log(Entry { ..entry, note: "Audition" })),
     )
+
+    // The test can't make these calls up by itself, or can't try every input.
+    admin.send(Server.upkeep.add_standard_kit())
+    gong = add_piece("Gong", 240)
+    for outsider in [bo, admin, anonymous()] {
+      name: UserName = outsider.send(Server.account.me()).name catch _ { "Guest" }
+      _ = outsider.post_call(Server.upkeep.add_standard_kit())
+      _ = outsider.post_call(Server.replacements.preview(gong, february(3, 0), 240))
+      _ = outsider.post_call(Server.account.rename(Edit.of(name, "Flams")))
+    }
+
+    // A charge for the session gives the others a receipt to look in.
+    _ = replace_piece(gong, 240)
   })
 }
+
+// Starts the server with a pedal that has been replaced once, so that there's a charge to redo.
+fn play_in_used_room(scene: fn()) {
+  play(() => {
+    _ = replace_piece(add_piece("Pedal", 90), 90, february(1, 13))
+    scene()
+  })
+}
+
+// All but joining, signing in and out, and resetting a password.
+const members_routes = "/_calls/* except /_calls/account/join /_calls/account/sign_in /_calls/reset/* /_calls/session /_calls/sign_out"
 
 // This is called for each of two users, on one server. If the test can't make an export work, it
 // prints a line to add here, and a release waits for that.
 fn set_up_users(name: Str) -> Customer {
   (user, signed_out, admin) = (joined(name), joined("old-{name}"), signed_in("admin"))
-  (leaver, leaver_id) = invited("left-{name}")
-  _ = log_session(leaver, february(1, 6), 60)
-  use_the_room(name, user, signed_out)
+  (leaver, leaver_id) = invited("left-{name}", :keeper)
+  (disabled, disabled_id) = invited("off-{name}")
+  _ = (log_session(leaver, february(1, 6), 60), log_session(disabled, february(1, 6), 60))
+  admin.send(Server.people.set_disabled(disabled_id, true))
   expect signed_out.post("/_calls/sign_out", "").status() == 204
+  use_the_room(name, user, leaver)
+  use_every_place(admin)
   Customer {
     people: [user],
     staff: [copy admin],  // They may see every user's data.
     staff_only: [
       "/_calls/corrections/*", "/_calls/people/*", "/_calls/replacements/*", "/_calls/upkeep/*",
     ],
-    refused: [(signed_out, "/_calls/account/me")],
+    refused: [(signed_out, members_routes), (disabled, members_routes)],
     leavers: [(leaver, admin.new_call(Server.people.set_disabled(leaver_id, true)))],
   }
 }
 
-// Gives the user a session, a payment and a report, so that there's something for another to try.
+// Gives the user sessions, a payment and a report, so that there's something for another to try.
 fn use_the_room(name: Str, user: TestClient, debtor: TestClient) {
+  keeper = signed_in("admin")
+  pedal = keeper.send(Server.kit.overview()).pieces[0].id
+  _ = keeper.send(
+    Server.replacements.suggestion(pedal, keeper.send(Server.charges.list(none))[0].id)
+  )
+
   // Each user's piece has a day of its own, so that the other's sessions don't count toward it.
   day = if name == access_test.names[0] { 2 } else { 4 }
   details = piece_details(SpotName.of("{name} crash") else panic("that's short enough"), 240)
-  crash =
-    signed_in("admin").send(Server.upkeep.add(Details { ..details, installed: february(day, 0) }))
+  crash = keeper.send(Server.upkeep.add(Details { ..details, installed: february(day, 0) }))
+
+  // Twice running makes the swaps a habit.
   note = Note.of("{name} flams") else panic("that's short enough")
-  _ = user.send(Server.sessions.log(Entry {
-    finished: february(20, 18),
-    minutes: 60,
-    swapped: [crash],
-    note,
-  }))
+  for finished in [february(20, 18), february(21, 18)] {
+    _ = user.send(Server.sessions.log(Entry {
+      finished,
+      minutes: 60,
+      swapped: [crash, pedal],
+      note,
+    }))
+  }
 
   _ = log_session(debtor, february(day, 18), 60)
   charge = replace_piece(crash, 240, february(day, 23), buyer_id: id_of(user))
   user.send(Server.payments.set_paid(id_of(debtor), [charge], true))
   user.send(Server.reports.add(crash, Seen.of(february(day, 23)), "Cracked"))
+}
+
+// The test can't do this by itself, since it would give each piece the same name.
+fn use_every_place(keeper: TestClient) {
+  for place in Place.all {
+    details = Details { ..piece_details("Spare", 20), place }
+    keeper.send(Server.upkeep.retire(keeper.send(Server.upkeep.add(details)), Seen.of(details)))
+  }
 }
