@@ -1,100 +1,349 @@
 // Plays generated histories against the server, and against a plain model that counts half hours
 // one at a time. The model shares no code with the server, and has to stay that way.
-import calls { Seen }
-import server/scenarios { TestClient }
+import calls { Edit, Seen }
+import server/scenarios { TestClient, kill, start }
 import ./account { joined, signed_in }
 import ./charges
 import ./corrections
 import ./drummers { Stake }
-import ./helpers { add_piece, february, log_session, replace_piece }
+import ./helpers { add_piece, february, id_of }
 import ./history
-import ./kit
+import ./kit { Details }
 import ./main { play }
-import ./sessions
+import ./payments
+import ./replacements { Replacement }
+import ./reports
+import ./sessions { Entry }
+import ./upkeep
 
-// Time is in half hours, and the crash goes on at 0.
+// Time is in half hours, and both pieces go on at 0.
 type Slot = Int where -3 <= it <= 16
 type SlotCount = Int where 1 <= it <= 5
-type Name = ann | bo | cy
+type Name = ann | bo | cy | keeper
+type Gear = crash | snare
 
+table Cost | price: Price {
+  tiny     | 0.02
+  odd      | 99.99
+  round    | 20
+  huge     | 100_000
+}
+
+data Playing { start: Slot, count: SlotCount, has_own_crash: Bool, has_own_snare: Bool }
+
+// `which` picks one of the sessions or the charges, and `by` is who tries it.
 type Step =
-  | log(name: Name, start: Slot, count: SlotCount, has_own_crash: Bool)
+  | log(name: Name, playing: Playing)
+  | correct(which: u8, playing: Playing)
   | delete(which: u8)
-  | replace(at: Slot)
-  | cancel
+  | report(gear: Gear, by: Name)
+  | describe(gear: Gear, cost: Cost, installed: Slot?)
+  | replace(gear: Gear, at: Slot, cost: Cost, buyer: Name)
+  | cancel(which: u8)
+  | mark(which: u8, debtor: Name, by: Name, is_paid: Bool)
+  | restart
 
-data Played { id: Text, name: Name, slots: List<Int>, has_own_crash: Bool, is_frozen: Bool = false }
+data Played { id: Text, name: Name, playing: Playing }
+data OnKit { installed: Int = 0, price: Price = 99.99 }
+data Part { name: Name, slots: Int, cents: Int }
 
-// `charges` has the id of each one that stands, and when its piece went on.
-data Model { sessions: List<Played> = [], installed: Int = 0, charges: List<(Text, Int)> = [] }
-
-fn Model.slots_on_crash(self, played: Played, until: Int) -> Int {
-  if played.has_own_crash { 0 } else { played.slots.count(slot => @installed <= slot < until) }
+data Charged {
+  id: Text,
+  gear: Gear,
+  piece: OnKit,
+  replaced: Int,
+  buyer: Name,
+  parts: List<Part>,
+  session_ids: List<Text>,
+  paid_by: List<Name> = [],
+  is_canceled: Bool = false,
 }
 
-fn Model.check_stakes(self, stakes: [Stake], until: Int) {
-  all_slots = @sessions.sum(played => @slots_on_crash(played, until))
-  for name in Name.all {
-    slots = @sessions.filter(it => it.name == name).sum(played => @slots_on_crash(played, until))
-    theirs = stakes.filter(stake => stake.drummer.name == name.name)
-    expect theirs.sum(stake => stake.minutes) == 30 * slots
-    exact_cents = 9_999.0 * F64(slots) / F64(max(all_slots, 1))
-    expect (F64(theirs.sum(stake => stake.amount.units)) - exact_cents).abs() < 1.0
+// `clients` and `user_ids` go by Name, and `spot_ids` and `pieces` by Gear.
+data Model {
+  clients: List<TestClient>,
+  user_ids: List<Text>,
+  spot_ids: List<Text>,
+  pieces: List<OnKit> = [OnKit {}, OnKit {}],
+  sessions: List<Played> = [],
+  charges: List<Charged> = [],
+}
+
+// ## What the rules say
+
+fn Playing.slots(self) -> List<Int> { List.filled_by(@count, i => @start + i) }
+
+fn Playing.has_own(self, gear: Gear) -> Bool {
+  if gear is :crash { @has_own_crash } else { @has_own_snare }
+}
+
+fn Playing.slots_on(self, gear: Gear, from: Int, until: Int) -> Int {
+  if @has_own(gear) { 0 } else { @slots().count(slot => from <= slot < until) }
+}
+
+fn Model.counted(self, gear: Gear, from: Int, until: Int) -> List<Played> {
+  @sessions.filter(it => it.playing.slots_on(gear, from, until) > 0)
+}
+
+// Each share is rounded down, and the spare cents go to those who lost most by that. In a tie
+// they go to whoever played first.
+fn Model.divide(self, gear: Gear, until: Int, price: Price) -> List<Part> {
+  from = @pieces[Int(gear)].installed
+  counted = @counted(gear, from, until).sorted_by(it => it.playing.start)
+  all_slots = counted.sum(it => it.playing.slots_on(gear, from, until))
+  var parts = List<Part>()
+  for name in counted.map(it => it.name) {
+    if parts.any(part => part.name == name) { continue }
+    slots = counted.filter(it => it.name == name).sum(it => it.playing.slots_on(gear, from, until))
+    parts.push(Part { name, slots, cents: price.units * slots / all_slots })
   }
+
+  parts.sort_by(part => -(price.units * part.slots % all_slots))
+  spare = price.units - parts.sum(part => part.cents)
+  for i in 0..min(spare, parts.size) { parts[i].cents += 1 }
+  parts
 }
+
+fn cents_of(parts: [Part], name: Name) -> Int {
+  parts.filter(part => part.name == name).sum(part => part.cents)
+}
+
+fn Charged.owed_by(self, name: Name) -> Int {
+  if @is_canceled or name == @buyer { 0 } else { cents_of(@parts, name) }
+}
+
+fn Model.is_frozen(self, id: Str) -> Bool { @charges.any(it => it.session_ids.has(id)) }
+
+fn Model.clashes(self, name: Name, playing: Playing, id: Str = "") -> Bool {
+  @sessions.any(it => {
+    it.id != id and it.name == name and it.playing.slots().any(slot => playing.slots().has(slot))
+  })
+}
+
+fn Model.latest_charge(self, gear: Gear) -> Text? {
+  @charges.last_where(it => it.gear == gear and not it.is_canceled).map(it => copy it.id)
+}
+
+// ## Taking a step in both
 
 fn time_of(slot: Int) -> Moment { february(1, 12) + 30m * slot }
 
-fn Model.take_step(edit self, step: Step, clients: [TestClient], crash: Str) {
-  match step {
-    :log(name, start, count, has_own_crash) => {
-      slots = List.filled_by(count, i => start + i)
-      clashes = @sessions.any(it => it.name == name and it.slots.any(slot => slots.has(slot)))
-      swapped: List<Text> = if has_own_crash { [crash] } else { [] }
-      id = log_session(clients[Int(name)], time_of(start), 30 * count, swapped: swapped) catch _ {
-        expect clashes
-        return
-      }
+fn Model.entry(self, playing: Playing) -> Entry {
+  Entry {
+    finished: time_of(playing.start + playing.count),
+    minutes: 30 * playing.count,
+    swapped: Gear.all.filter(gear => playing.has_own(gear)).map(gear => copy @spot_ids[Int(gear)]),
+  }
+}
 
-      expect not clashes
-      @sessions.push(Played { id, name, slots, has_own_crash })
+// Returns none if the call is refused. A change that only `State.rules` stops isn't a refusal.
+fn attempt<T>(call: fn() -> T fails calls.CallError) -> T? {
+  some(call() catch e {
+    expect e.kind is :invalid | :forbidden
+    return none
+  })
+}
+
+fn Model.take_step(edit self, step: Step) {
+  keeper = copy @clients[Int(Name.keeper)]
+  match step {
+    :log(name, playing) => {
+      logged = attempt(() => @clients[Int(name)].send(Server.sessions.log(@entry(playing))))
+      expect (logged is none) == @clashes(name, playing)
+      if logged is some(it) { @sessions.push(Played { id: it.id, name, playing }) }
+    }
+    :correct(which, playing) => {
+      at = pick(which, @sessions.size) else return
+      Played { id, name, .. } = copy @sessions[at]
+      change = Edit.of(@entry(@sessions[at].playing), @entry(playing))
+      saved = attempt(() => @clients[Int(name)].send(Server.sessions.update(id, change)))
+      expect (saved is none) == (@is_frozen(id) or @clashes(name, playing, id))
+      if saved is not none { @sessions[at].playing = playing }
     }
     :delete(which) => {
-      if @sessions.is_empty() { return }
-      at = Int(which) % @sessions.size
-      Played { id, name, is_frozen, .. } = copy @sessions[at]
-      seen = Seen.of(clients[Int(name)].send(Server.history.session(id)).row.entry)
-      expect (clients[Int(name)].send(Server.sessions.delete(id, seen)) fails _) == is_frozen
-      if not is_frozen { _ = @sessions.remove(at) }
+      at = pick(which, @sessions.size) else return
+      Played { id, name, playing } = copy @sessions[at]
+      done = attempt(
+        () => @clients[Int(name)].send(Server.sessions.delete(id, Seen.of(@entry(playing))))
+      )
+      expect (done is none) == @is_frozen(id)
+      if done is not none { _ = @sessions.remove(at) }
     }
-    :replace(at) => {
-      id = replace_piece(crash, 99.99, time_of(at)) catch _ {
-        expect at <= @installed
-        return
-      }
+    :report(gear, by) => {
+      // The model has no reports, since they change nothing.
+      (id, installed) = (@spot_ids[Int(gear)], time_of(@pieces[Int(gear)].installed))
+      _ = attempt(() => @clients[Int(by)].send(Server.reports.add(id, Seen.of(installed), "")))
+    }
+    :describe(gear, cost, new_date) => {
+      (id, before) = (@spot_ids[Int(gear)], @pieces[Int(gear)].installed)
+      installed: Int = if new_date is some(slot) { slot } else { before }
+      seen = keeper.send(Server.kit.piece(id)).details
+      change = Edit.of(seen, Details { ..seen, price: cost.price, installed: time_of(installed) })
+      saved = attempt(() => keeper.send(Server.upkeep.update(id, change)))
+      expect (saved is none) == (installed != before and @latest_charge(gear) is not none)
+      if saved is not none { @pieces[Int(gear)] = OnKit { installed, price: cost.price } }
+    }
+    :replace(gear, at, cost, buyer) => {
+      (spot_id, piece) = (copy @spot_ids[Int(gear)], copy @pieces[Int(gear)])
+      may_buy = buyer is :keeper
+        or @sessions.any(it => it.name == buyer)
+        or @charges.any(it => it.buyer == buyer)
+      parts = @divide(gear, at, cost.price)
+      stakes = keeper.send(Server.replacements.preview(spot_id, time_of(at), cost.price))
+      @check_stakes(stakes, parts)
 
-      @check_stakes(clients[0].send(Server.charges.receipt(id)).stakes, at)
-      @sessions =
-        @sessions.map(it => Played { ..it, is_frozen: it.is_frozen or @slots_on_crash(it, at) > 0 })
-      @charges.push((id, @installed))
-      @installed = at
+      recording = Server.replacements.record(
+        spot_id,
+        Seen.of(keeper.send(Server.kit.piece(spot_id)).details),
+        Seen.of(stakes),
+        Replacement {
+          price: cost.price,
+          replaced: time_of(at),
+          buyer_id: @user_ids[Int(buyer)],
+          model: "",
+        },
+      )
+      made = attempt(() => keeper.send(recording))
+      expect (made is not none) == (at > piece.installed and may_buy)
+      id = made else return
+      session_ids = @counted(gear, piece.installed, at).map(it => copy it.id)
+      @charges.push(Charged { id, gear, piece, replaced: at, buyer, parts, session_ids })
+      @pieces[Int(gear)] = OnKit { installed: at, price: cost.price }
     }
-    :cancel => {
-      (id, installed) = @charges.pop() else return
-      signed_in("admin").send(Server.corrections.cancel(id))
-      @installed = installed
+    :cancel(which) => {
+      at = pick(which, @charges.size) else return
+      Charged { id, gear, piece, paid_by, .. } = copy @charges[at]
+      done = attempt(() => keeper.send(Server.corrections.cancel(id)))
+      expect (done is not none) == (@latest_charge(gear) == id and paid_by.is_empty())
+      if done is none { return }
+      @charges[at].is_canceled = true
+      @pieces[Int(gear)] = piece
+    }
+    :mark(which, debtor, by, is_paid) => {
+      at = pick(which, @charges.size) else return
+      charge = copy @charges[at]
+      marking = Server.payments.set_paid(@user_ids[Int(debtor)], [charge.id], is_paid)
+      done = attempt(() => @clients[Int(by)].send(marking))
+      may_mark = by != debtor and (by == charge.buyer or by is :keeper)
+      expect (done is not none) == (may_mark and charge.owed_by(debtor) > 0)
+      if done is none { return }
+      @charges[at].paid_by.retain(name => name != debtor)
+      if is_paid { @charges[at].paid_by.push(debtor) }
+    }
+    :restart => {
+      kill()
+      start([])
     }
   }
 }
 
-test "charges, forecasts and frozen sessions match the model" (steps: List<Step>) with scenarios {
-  set_time_limit(5m)
+// This counts back from the newest.
+fn pick(which: u8, size: Int) -> Int? {
+  if size == 0 { none } else { size - 1 - Int(which) % size }
+}
+
+// ## Comparing what's shown
+
+fn Model.check_stakes(self, stakes: [Stake], parts: [Part]) {
+  expect stakes.map(it => (copy it.drummer.id, it.minutes, it.amount.units)).sorted()
+    == parts.map(it => (copy @user_ids[Int(it.name)], 30 * it.slots, it.cents)).sorted()
+}
+
+fn Model.check_kit(self, viewer: Name) {
+  shown = @clients[Int(viewer)].send(Server.kit.overview())
+  var all_parts = List<Part>()
+  for gear in Gear.all {
+    (piece, on_kit) = (shown.pieces[Int(gear)], @pieces[Int(gear)])
+    parts = @divide(gear, 100, on_kit.price)
+    expect piece.details.installed == time_of(on_kit.installed)
+    expect piece.my_amount.units == cents_of(parts, viewer)
+    @check_stakes(piece.stakes, parts)
+    all_parts.extend(parts)
+  }
+
+  players = Name.all.filter(name => all_parts.any(part => part.name == name))
+  expect shown.totals.map(it => (copy it.drummer.id, it.amount.units)).sorted()
+    == players.map(name => (copy @user_ids[Int(name)], cents_of(all_parts, name))).sorted()
+}
+
+fn Model.check_charges(self, viewer: Name) {
+  for charge in @charges {
+    receipt = @clients[Int(viewer)].send(Server.charges.receipt(charge.id))
+    @check_stakes(receipt.stakes, charge.parts)
+    expect receipt.row.my_amount.units
+      == if charge.is_canceled { 0 } else { cents_of(charge.parts, viewer) }
+    expect receipt.uses.map(use => copy use.session_id).sorted() == charge.session_ids.sorted()
+
+    late = @counted(charge.gear, charge.piece.installed, charge.replaced)
+      .filter(it => not charge.is_canceled and not charge.session_ids.has(it.id))
+    expect receipt.late_uses.map(use => copy use.session_id).sorted()
+      == late.map(it => copy it.id).sorted()
+  }
+}
+
+fn Model.check_debts(self, viewer: Name) {
+  var owed = List<(Text, Text, Text, Int)>(), shown = List<(Text, Text, Text, Int)>()
+  for charge in @charges {
+    for name in Name.all {
+      if charge.owed_by(name) == 0 or charge.paid_by.has(name) { continue }
+      owed.push(
+        (@user_ids[Int(name)], @user_ids[Int(charge.buyer)], charge.id, charge.owed_by(name))
+      )
+    }
+  }
+
+  for debt in @clients[Int(viewer)].send(Server.payments.outstanding()) {
+    for item in debt.items {
+      shown.push((debt.debtor.id, debt.creditor.id, item.charge_id, item.amount.units))
+    }
+  }
+
+  expect shown.sorted() == owed.sorted()
+}
+
+fn compare(steps: [Step]) {
   play(() => {
-    (clients, crash) = (Name.all.map(name => joined(name.name)), add_piece("Crash", 99.99))
-    var model = Model {}
-    for step in steps {
-      model.take_step(step, clients, crash)
-      model.check_stakes(clients[0].send(Server.kit.piece(crash)).stakes, 100)
+    clients =
+      Name.all.map(name => if name is :keeper { signed_in("admin") } else { joined(name.name) })
+    var model = Model {
+      user_ids: clients.map(client => id_of(client)),
+      clients,
+      spot_ids: [add_piece("Crash", 99.99), add_piece("Snare head", 99.99)],
+    }
+
+    for i, step in steps {
+      model.take_step(step)
+      viewer = Name.all[i % Name.all.size]
+      model.check_kit(viewer)
+      model.check_charges(viewer)
+      model.check_debts(viewer)
     }
   })
+}
+
+test "charges, forecasts, debts and frozen sessions match the model" (steps: List<Step>)
+    with scenarios {
+  set_time_limit(5m)
+  compare(steps)
+}
+
+fn on_the_kit(start: Slot, count: SlotCount) -> Playing {
+  Playing { start, count, has_own_crash: false, has_own_snare: false }
+}
+
+// Few generated histories get as far as a debt, so these begin with several.
+test "so do those of a room where money is already owed" (steps: List<Step>) with scenarios {
+  set_time_limit(5m)
+  opening: List<Step> = [
+    :log(:bo, on_the_kit(-1, 3)),
+    :log(:ann, on_the_kit(1, 2)),
+    :log(:keeper, on_the_kit(2, 5)),
+    :replace(:crash, 3, :odd, :ann),
+    :replace(:snare, 4, :round, :ann),
+    :mark(0, :bo, :ann, true),
+    :log(:cy, on_the_kit(2, 3)),
+    :replace(:crash, 6, :tiny, :bo),
+    :log(:bo, on_the_kit(8, 2)),
+  ]
+  compare(opening + steps)
 }
