@@ -1,6 +1,5 @@
 // Joining, signing in, and a user's own account.
 import calls { Edit }
-import unicode
 import server/backend { Password, Session, User }
 import ../share/joining { anyone_may_join }
 import ../share/prices { Currency }
@@ -21,10 +20,8 @@ export query me(user: User, db: State) -> Me {
 
 // People are told apart by name on every screen, so two can't have the same one.
 pub fn set_name(edit db: State, user_id: Str, name: UserName) {
-  for row in db.names.all() {
-    if row.key() != user_id and unicode.name_key(row.value()) == unicode.name_key(name) {
-      fail calls.invalid("Someone in the room already goes by that name.", field: "name")
-    }
+  if db.has_namesake(user_id, name) {
+    fail calls.invalid("Someone in the room already goes by that name.", field: "name")
   }
 
   db.names.put(user_id, name)

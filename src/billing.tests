@@ -7,7 +7,6 @@ import ./charges
 import ./corrections
 import ./drummers { Stake }
 import ./helpers { add_piece, february, id_of }
-import ./history
 import ./kit { Details }
 import ./main { play }
 import ./payments

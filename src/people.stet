@@ -29,7 +29,9 @@ pub fn add_first_keeper() {
 // What such a keeper is called until they choose a name.
 fn first_name(db: State) -> UserName {
   if db.names.size() == 0 { return "Keeper" }
-  UserName.of("Keeper {db.names.size() + 1}") else panic("that's short enough")
+  var number: Int = db.names.size() + 1
+  while db.has_namesake("", "Keeper {number}") { number += 1 }
+  UserName.of("Keeper {number}") else panic("that's short enough")
 }
 
 pub data Person {

@@ -72,3 +72,11 @@ test "a drummer changes their name, but not to someone else's" with scenarios, t
     expect ann.send(Server.account.me()).name == "Annie"
   })
 }
+
+test "a keeper who's added at a start doesn't get a name that someone has" {
+  var db = State {}
+  expect first_name(db) == "Keeper"
+  db.names.insert("1", "Keeper")
+  db.names.insert("2", "keeper 3")
+  expect first_name(db) == "Keeper 4"
+}

@@ -14,6 +14,13 @@ pub fn only_own_name(before: State, after: State, tx: Tx) -> Bool {
   roles.is_keeper(tx.role) or after.names.all_changes(before.names, (id, _, _) => id == tx.user_id)
 }
 
+pub fn names_differ(before: State, after: State) -> Bool {
+  after.names.all_changes(before.names, (id, _, changed) => {
+    name = changed else return true
+    not after.has_namesake(id, name)
+  })
+}
+
 pub fn only_keepers_change_kit(before: State, after: State, tx: Tx) -> Bool {
   roles.is_keeper(tx.role) or after.spots.all_changes(before.spots, (_, _, _) => false)
 }

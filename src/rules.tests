@@ -40,6 +40,14 @@ test "only a keeper can set someone else's name" {
     == "only a keeper can set someone else's name"
 }
 
+test "no two people have the same name" {
+  var named_room = room()
+  named_room.names.put("ann", "Ann")
+  expect broken_rule("ann", db => db.names.put("ann", "ANN"), named_room) is none
+  expect broken_rule("bo", db => db.names.put("bo", "ANN"), named_room)
+    == "no two people have the same name"
+}
+
 fn retire(edit db: State) {
   _ = db.spots.update("crash", spot => { spot.is_retired = true })
 }

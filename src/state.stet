@@ -1,5 +1,6 @@
 // What the server saves, and the rules that it follows. Rows are held in memory, and each change is
 // synced to a log on disk before the reply is sent.
+import unicode
 import server/members
 import server/private_rows { Private }
 import server/saved_state
@@ -75,6 +76,9 @@ pub State is saved_state.Stored {
       rules.only_own_name(before, after, tx),
     )
     proved require kept_names
+
+    // This one is checked on every change, but not proved.
+    tx.guard_rule("no two people have the same name", rules.names_differ(before, after))
 
     kept_kit = tx.keeps_rule(
       "only a keeper can change the kit",
@@ -199,6 +203,17 @@ pub State is saved_state.Stored {
       valid.has_unbroken_lives(after)
     }
   }
+}
+
+// Whether anyone but this user goes by this name, however it's capitalized or spaced.
+pub fn State.has_namesake(self, user_id: Str, name: Str) -> Bool {
+  for row in @names.all() {
+    if row.key() != user_id and unicode.name_key(row.value()) == unicode.name_key(name) {
+      return true
+    }
+  }
+
+  false
 }
 
 // Whether the same drummer has another session that shares a minute with this one.
