@@ -1,7 +1,11 @@
+import tasks
 import test_tabs { css }
-import server/scenarios { TestClient }
-import ./account { joined }
-import ./helpers { Room, february, id_of, log_session, played_room, replace_piece, stats }
+import server/scenarios { TestClient, stored_rows }
+import ./account { joined, signed_in }
+import ./corrections
+import ./helpers {
+  Room, add_piece, february, id_of, log_session, played_room, replace_piece, stats,
+}
 import ./main { play }
 
 with scenarios
@@ -62,6 +66,20 @@ test "a share that rounds to nothing isn't a debt" {
     room = played_room()
     _ = replace_piece(room.crash, 0.01)
     expect unpaid(room.bo) == ["ann Keeper 0.01"]
+  })
+}
+
+test "when a share is marked as paid as its charge is canceled, just one of them succeeds" {
+  play(() => {
+    (ann, keeper) = (joined("ann"), signed_in("admin"))
+    _ = log_session(ann, february(2, 18), 60)
+    charge = replace_piece(add_piece("Crash", 240), 240)
+    marking = keeper.new_call(Server.payments.set_paid(id_of(ann), [charge], true))
+    canceling = keeper.new_call(Server.corrections.cancel(charge))
+    statuses =
+      simulate(only: [], () => tasks.map([marking, canceling], call => call.send().status()))
+    expect statuses == [200, 400] or statuses == [403, 200]
+    expect stored_rows("payments").size == if statuses[0] == 200 { 1 } else { 0 }
   })
 }
 
