@@ -36,12 +36,14 @@ The brief is silent on these. Each says what the app does for now.
   price exactly.
 - Reporting a break never changes what anyone pays.
 - Nobody is charged twice for the same time on the same piece.
+- No time falls between two pieces: the new one goes on at the minute that the old one came off.
 - Only a keeper can change the kit or make a charge.
 - A charge is never edited or erased. A keeper can cancel it, and it stays on the record.
 
 ### Payments
 - I can't mark my own debt as paid, even if I'm a keeper. The person who is owed can, and so can a
   keeper who isn't the debtor.
+- Only a share that's owed can be marked as paid, and the mark says who made it.
 - A charge can't be canceled while any of it is marked as paid.
 
 ## Other rules

@@ -17,24 +17,44 @@ Open http://127.0.0.1:8081 and sign in. You're the keeper, so set up the kit, an
 Of the arithmetic, for any sessions that may be saved (src/wear.stet, split.stet and billing.stet):
 - A minute counts toward a piece just when it's in a session, the piece was on the kit, and it wasn't swapped. A replacement in the middle of a session neither loses a minute nor counts one twice.
 - If anyone played the piece, the shares add up to the price. Each drummer who played has one share, which is less than a cent from the price times their part of the time, and nobody else has any.
+- A bill names just the sessions that count toward it, which are the ones that a charge freezes.
 - For a given price and dates, the shares are the same whoever has reported the break, or if nobody has.
 
-Of every mutation, including any that's added later (src/state.stet and rules.stet):
-- A new charge is for the piece that was on the kit, and its shares are what that arithmetic gives for its price and dates.
-- Drummers change only their own sessions and notes, and no session is saved before it has ended.
-- A session that a charge has used is never edited or deleted.
-- Only a keeper changes the kit or makes a charge, and all that can then happen to a charge is that it's canceled.
-- A payment is marked only by the buyer or a keeper, and never by the debtor. None is marked on a canceled charge.
+Of the saved rows, at a start and after every change (src/valid.stet):
+- No drummer has two sessions that overlap.
+- From a spot's first piece on, each minute belongs to just one piece: one that has a standing charge, or the one that's there now. So no time is charged for twice, and none falls between two pieces.
 
-The compiler also checks that only one function can open a saved note, and that function is proved to open only its caller's. The proofs take Stet's own libraries, such as its store, on trust.
+Of every mutation, including any that's added later (src/state.stet and rules.stet):
+- A new charge is for the piece that was on the kit, isn't dated in the future, and has the shares that the arithmetic gives for its price and dates.
+- The new piece goes on at the minute that the old one came off. Only a spot's latest charge can be canceled, and that puts the old piece back as it was.
+- Drummers change only their own sessions and notes, and no session is saved before it has ended.
+- A session that a charge has used is never edited or deleted, and nor is its note, even by the change that makes the charge.
+- Only a keeper changes the kit or makes a charge, and all that can then happen to a charge is that it's canceled. It names whoever did each. A spot is never erased, or changed once it's off the kit.
+- A payment is marked only by the buyer or a keeper, in their own name, and never by the debtor. It's for a share that's owed, of a charge that stands.
+
+Of what the server saves and answers:
+- A new session is saved with the times and swaps that were sent, and a charge with the price, date and buyer. Marking payments changes the ones that were asked for, and no others.
+- What's building up on a piece is its expected price, divided as above by the minutes logged on it so far. The overview has each piece on the kit once, and a drummer's total is the sum of their shares (src/kit.stet).
+- Who owes whom has each debtor and creditor once, for exactly the unpaid shares of the charges that stand (src/payments.stet). A receipt has the shares that were saved.
+- Only one function can open a saved note, and it opens only its caller's. Nobody else's note makes any difference to the reply for a session's screen, or to a refusal of it (src/privacy.stet).
+
+### Where the proofs stop
+- They end at the server's reply. The page adds up its own headline figures, and is only tested.
+- They say what an accepted change may do, and not that a fair one is accepted, or that a call never panics.
+- They take Stet's own libraries, such as its store and its sign-in, on trust, and the server's clock too.
+- Rows from a backup or another release weren't made by these mutations. A start checks that their sessions don't overlap, that their pieces follow one another, and that their payments are for debts. It refuses them otherwise, but doesn't work their shares out again.
 
 ## What's only checked or tested
-These are checked on every change, which is refused if it breaks one: that no time on a piece is charged for twice, and that a drummer's sessions don't overlap.
+That no two people, and no two spots, have the same name is checked on every change, which is refused if it breaks that.
 
-The rest is tested. That includes signing in, that allowed changes go through, that what's typed is what's saved, that no reply gives away a note or an email address, the forecasts, the totals of who owes what, finding late sessions, and everything on the page. src/billing.tests compares the server with a plain model, and test/ten_years.py runs it with 11,000 sessions.
+The rest is tested. That includes signing in, that allowed changes go through, that a correction is saved as it was typed, who gets a spare cent, the preview of a charge, "your share" on a charge, which charge each item of a debt names, finding late sessions, and everything on the page. That no other reply gives away a note, and none gives a drummer an email address, is tested by playing a scene twice with different secrets.
+
+src/billing.tests compares the server with a plain model, to the cent, over generated histories of two pieces with corrections, cancellations, payments and restarts. src/rules.tests breaks each rule on purpose, and test/ten_years.py runs the server with 11,000 sessions.
+
+The access test prints one "Not tested" note. Its room has charges, so it can't choose another currency. The test after it tries each currency in a new room.
 
 ## Finding your way
-The server is in src/. Start with rows.stet for the data, state.stet for the rules, and access.stet for who may do what. The page starts in site/src/app.stet, and both sides use share/.
+The server is in src/. Start with rows.stet for the data, state.stet and valid.stet for the rules, and access.stet for who may do what. The page starts in site/src/app.stet, and both sides use share/.
 
 The page uses Stet's look, data table, dialogs, menus, toasts, tooltips and icons. It doesn't use MultiSelect for the swaps, or a combobox for the buyer, since there are only about a dozen choices and a phone shows them all at once. Stet has no charts here, so the kit and the weekly hours are drawn by hand.
 

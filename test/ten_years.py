@@ -81,6 +81,7 @@ def fill_and_check():
     assert played == [10 * 180, 0] + [DAYS * 180] * 10
     assert len(timed("charges/receipt", id=whole_life)["uses"]) == DAYS * 3
     assert [charge["minutes"] for charge in timed("charges/list")] == [20 * 180] * 182 + [DAYS * 180]
+    assert timed("payments/outstanding") == []
     assert timed("history/list", query={"search": "keeper"})["total"] == DAYS * 3
 
 
