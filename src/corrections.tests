@@ -1,5 +1,5 @@
 import calls { Seen }
-import test_tabs { css }
+import test_tabs { becomes_true, css }
 import server/scenarios
 import ./charges
 import ./helpers {
@@ -92,6 +92,19 @@ test "a late session is pointed out, and the keeper takes it in by recording the
     expect rows_of(tab, "Shares") == ["ann | 3h | 50.0% | $100.00", "bo | 3h | 50.0% | $100.00"]
     tab.click("Record and charge")
     expect tab.is_visible("bo owes ann") and not tab.is_visible("Logged too late to count")
+  })
+}
+
+test "a charge that has been recorded again can't be recorded a third time" with test_tabs {
+  play(() => {
+    room = played_room()
+    mistake = replace_piece(room.crash, 300, february(25, 12))
+    room.keeper.send(Server.corrections.cancel(mistake))
+    left_open = room.keeper.open_tab("/kit/{room.crash}/replace?redo={mistake}")
+    _ = replace_piece(room.crash, 300, february(15, 12))
+
+    expect not room.keeper.open_tab("/charges/{mistake}").is_visible("Record it again")
+    expect becomes_true(10s, () => not left_open.is_visible("Record and charge"))
   })
 }
 
