@@ -43,7 +43,10 @@ type Step =
   | restart
 
 data Played { id: Text, name: Name, playing: Playing }
-data OnKit { installed: Int = 0, price: Price = 99.99 }
+
+// `number` tells a spot's pieces apart, whatever happens to their dates.
+data OnKit { number: Int = 1, installed: Int = 0, price: Price = 99.99 }
+
 data Part { name: Name, slots: Int, cents: Int }
 
 data Charged {
@@ -51,6 +54,7 @@ data Charged {
   gear: Gear,
   piece: OnKit,
   replaced: Int,
+  price: Price,
   buyer: Name,
   parts: List<Part>,
   session_ids: List<Text>,
@@ -180,7 +184,8 @@ fn Model.take_step(edit self, step: Step) {
       change = Edit.of(seen, Details { ..seen, price: cost.price, installed: time_of(installed) })
       saved = attempt(() => keeper.send(Server.upkeep.update(id, change)))
       expect (saved is none) == (installed != before and @latest_charge(gear) is not none)
-      if saved is not none { @pieces[Int(gear)] = OnKit { installed, price: cost.price } }
+      if saved is none { return }
+      @pieces[Int(gear)] = OnKit { ..@pieces[Int(gear)], installed, price: cost.price }
     }
     :replace(gear, at, cost, buyer) => {
       (spot_id, piece) = (copy @spot_ids[Int(gear)], copy @pieces[Int(gear)])
@@ -206,8 +211,18 @@ fn Model.take_step(edit self, step: Step) {
       expect (made is not none) == (at > piece.installed and may_buy)
       id = made else return
       session_ids = @counted(gear, piece.installed, at).map(it => copy it.id)
-      @charges.push(Charged { id, gear, piece, replaced: at, buyer, parts, session_ids })
-      @pieces[Int(gear)] = OnKit { installed: at, price: cost.price }
+      @charges.push(Charged {
+        id,
+        gear,
+        piece,
+        replaced: at,
+        price: cost.price,
+        buyer,
+        parts,
+        session_ids,
+      })
+
+      @pieces[Int(gear)] = OnKit { number: piece.number + 1, installed: at, price: cost.price }
     }
     :cancel(which) => {
       at = pick(which, @charges.size) else return
@@ -280,6 +295,26 @@ fn Model.check_charges(self, viewer: Name) {
   }
 }
 
+// A charge can be recorded again just while the piece that it was for is back on the kit, so no
+// purchase is charged for twice. The form then starts with what the keeper had entered.
+fn Model.check_redos(self) {
+  for charge in @charges {
+    entered = Replacement {
+      price: charge.price,
+      replaced: time_of(charge.replaced),
+      buyer_id: @user_ids[Int(charge.buyer)],
+      model: "",
+    }
+
+    for gear in Gear.all {
+      asking = Server.replacements.suggestion(@spot_ids[Int(gear)], charge.id)
+      is_back = gear == charge.gear and @pieces[Int(gear)].number == charge.piece.number
+      expect attempt(() => @clients[Int(Name.keeper)].send(asking))
+        == if is_back { some(copy entered) } else { none }
+    }
+  }
+}
+
 fn Model.check_debts(self, viewer: Name) {
   var owed = List<(Text, Text, Text, Int)>(), shown = List<(Text, Text, Text, Int)>()
   for charge in @charges {
@@ -315,6 +350,7 @@ fn compare(steps: [Step]) {
       viewer = Name.all[i % Name.all.size]
       model.check_kit(viewer)
       model.check_charges(viewer)
+      model.check_redos()
       model.check_debts(viewer)
     }
   })
@@ -343,6 +379,22 @@ test "so do those of a room where money is already owed" (steps: List<Step>) wit
     :log(:cy, on_the_kit(2, 3)),
     :replace(:crash, 6, :tiny, :bo),
     :log(:bo, on_the_kit(8, 2)),
+  ]
+  compare(opening + steps)
+}
+
+// Few get as far as a correction either. Here two charges are canceled to mend the first one's
+// dates, and the second is still to be recorded again.
+test "so do those of a room where charges are being corrected" (steps: List<Step>) with scenarios {
+  set_time_limit(5m)
+  opening: List<Step> = [
+    :log(:ann, on_the_kit(1, 5)),
+    :replace(:crash, 4, :odd, :ann),
+    :replace(:crash, 8, :round, :keeper),
+    :cancel(0),
+    :cancel(1),
+    :describe(:crash, :odd, 2),
+    :replace(:crash, 3, :odd, :ann),
   ]
   compare(opening + steps)
 }
