@@ -63,6 +63,7 @@ The brief is silent on these. Each says what the app does for now.
 - A replacement can be dated in the past, but not before the old piece went on, or in the future.
 - The buyer can be the keeper who records it, or anyone who has logged a session or bought before.
 - Only a spot's latest charge can be canceled. That puts the old piece back, with no report on it.
+- A canceled charge can be recorded again from its receipt only while its piece is back on the kit.
 - A piece's installation time can be corrected only if it didn't replace another.
 - Taking a piece off the kit charges nobody, and is final. Its earlier charges stand, and can no
   longer be canceled.

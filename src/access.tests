@@ -7,6 +7,7 @@ import ../share/playing { Note }
 import ../share/prices { Currency }
 import ./account { UserName, joined, signed_in }
 import ./charges
+import ./corrections
 import ./helpers {
   add_piece, february, id_of, log_session, piece_details, recording, replace_piece,
 }
@@ -101,10 +102,11 @@ test "nobody else can tell what a drummer's note says" with scenarios {
   })
 }
 
-// Starts the server with a pedal that has been replaced once, so that there's a charge to redo.
+// Starts the server with a pedal whose charge has been canceled, so that there's one to redo.
 fn play_in_used_room(scene: fn()) {
   play(() => {
-    _ = replace_piece(add_piece("Pedal", 90), 90, february(1, 13))
+    charge = replace_piece(add_piece("Pedal", 90), 90, february(1, 13))
+    signed_in("admin").send(Server.corrections.cancel(charge))
     scene()
   })
 }

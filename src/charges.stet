@@ -63,7 +63,7 @@ fn use_row(db: State, use: Use) -> UseRow {
   }
 }
 
-pub data Canceled { keeper: Text, at: Moment }
+pub data Canceled { keeper: Text, at: Moment, may_redo: Bool }
 
 // `cancel_refusal` says why a keeper couldn't cancel the charge, and is none if they could.
 pub data Receipt {
@@ -103,6 +103,7 @@ export query receipt(user: User, db: State, id: Text) -> Receipt {
     canceled: charge.canceled.map(it => Canceled {
       keeper: account.name_of(db, it.canceled_by),
       at: it.at,
+      may_redo: corrections.may_redo(db, charge),
     }),
     cancel_refusal: corrections.cancel_refusal(db, id, charge).map(reason => Text(reason)),
   }

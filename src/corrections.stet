@@ -46,6 +46,18 @@ pub fn cancel_refusal(db: State, id: Str, charge: Charge) -> Str? {
   none
 }
 
+// Which of a spot's pieces is on the kit, counting from 1. A date can't say that, since a charge is
+// often canceled in order to correct one.
+fn piece_number(db: State, spot_id: Str) -> Int {
+  db.charges.count_by(it => it.standing, spot_id) + 1
+}
+
+// Whether this charge was canceled, and its piece is on the kit and waiting to be charged for.
+pub fn may_redo(db: State, charge: Charge) -> Bool {
+  charge.canceled?.piece_number == piece_number(db, charge.spot_id)
+    and db.spots.get(charge.spot_id)?.is_retired == false
+}
+
 // Puts the old piece back. The charge stays on the record, and its sessions stay frozen.
 export mutation cancel(_: Staff, edit db: State, edit tx: Tx, id: Text) {
   charge = access.charge(db, id)
@@ -55,6 +67,10 @@ export mutation cancel(_: Staff, edit db: State, edit tx: Tx, id: Text) {
   db.reports.remove(charge.spot_id)  // Any report was about the new piece.
   db.charges.put(id, Charge {
     ..charge,
-    canceled: Cancellation { canceled_by: tx.user_id, at: tx.now },
+    canceled: Cancellation {
+      canceled_by: tx.user_id,
+      at: tx.now,
+      piece_number: piece_number(db, charge.spot_id) - 1,
+    },
   })
 }

@@ -6,6 +6,7 @@ import ../share/minutes { minute_of, moment_of }
 import ../share/prices { Price }
 import ./access
 import ./billing
+import ./corrections
 import ./drummers { Drummer, Stake }
 import ./entered
 import ./kit { Details, details_of }
@@ -21,6 +22,13 @@ export query suggestion(staff: Staff, db: State, now: Now, id: Text, redo: Text?
   charge_id = redo
     else return Replacement { price, replaced: now.round_down(1m), buyer_id: staff.id, model }
   charge = access.charge(db, charge_id)
+  if charge.spot_id != id or not corrections.may_redo(db, charge) {
+    // This kind of refusal also takes away a form that's already open.
+    fail calls.forbidden(
+      "That charge can't be recorded again, since its piece isn't the one on the kit."
+    )
+  }
+
   Replacement {
     price: charge.price,
     replaced: moment_of(charge.replaced),

@@ -69,7 +69,9 @@ pub data Charge {
   canceled: Cancellation? = none,
 } where piece.installed < replaced
 
-pub data Cancellation { canceled_by: Text, at: Moment }
+// `piece_number` says which of the spot's pieces was put back. It's none if an earlier release
+// saved this.
+pub data Cancellation { canceled_by: Text, at: Moment, piece_number: Int? = none }
 
 pub fn Charge.stands(self) -> Bool { @canceled is none }
 

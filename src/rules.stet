@@ -4,7 +4,7 @@ import server/saved_state { Tx }
 import ../share/minutes { minute_of }
 import ./billing { Bill }
 import ./roles
-import ./rows { Cancellation, Charge, Payment }
+import ./rows { Charge, Payment }
 import ./state { State }
 import ./valid
 
@@ -131,7 +131,7 @@ pub fn charges_are_signed(before: State, after: State, tx: Tx) -> Bool {
       before.charges,
       charge => charge.canceled,
       canceled => canceled is none
-        or canceled == Cancellation { canceled_by: tx.user_id, at: tx.now },
+        or (canceled?.canceled_by == tx.user_id and canceled?.at == tx.now),
     )
 }
 

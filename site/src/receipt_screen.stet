@@ -99,7 +99,7 @@ view CanceledNotice(canceled: Canceled, receipt: Receipt, is_keeper: Bool) {
     <Icon name={icons.ban}/>
     <p>
       "{canceled.keeper} canceled this on {locale.moment_date(canceled.at)}, so nothing is owed for it. "
-      if is_keeper {
+      if is_keeper and canceled.may_redo {
         <a href="/kit/{receipt.spot_id}/replace?redo={receipt.row.id}">"Record it again"</a>
       }
     </p>
