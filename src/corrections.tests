@@ -108,6 +108,20 @@ test "a charge that has been recorded again can't be recorded a third time" with
   })
 }
 
+test "recording a charge again keeps the make and model of the new piece" with test_tabs {
+  play(() => {
+    room = played_room()
+    tab = room.keeper.open_tab("/kit/{room.crash}/replace")
+    tab.type("Make and model of the new one", "Paiste 2002")
+    tab.click("Record and charge")
+    tab.click("Cancel this charge")
+    tab.click("Cancel the charge")
+    tab.click("Record it again")
+    tab.click("Record and charge")
+    expect room.ann.send(Server.kit.piece(room.crash)).details.model == "Paiste 2002"
+  })
+}
+
 test "another keeper can redo a charge whose buyer doesn't play" with test_tabs {
   play(() => {
     (room, (kim, _)) = (played_room(), invited("kim", :keeper))
