@@ -21,11 +21,11 @@ type SlotCount = Int where 1 <= it <= 5
 type Name = ann | bo | cy | keeper
 type Gear = crash | snare
 
-table Cost | price: Price {
-  tiny     | 0.02
-  odd      | 99.99
-  round    | 20
-  huge     | 100_000
+table Cost | price: Price | make: Str {
+  tiny     | 0.02         | "Tin"
+  odd      | 99.99        | "Brass"
+  round    | 20           | ""
+  huge     | 100_000      | "Gold"
 }
 
 data Playing { start: Slot, count: SlotCount, has_own_crash: Bool, has_own_snare: Bool }
@@ -45,7 +45,7 @@ type Step =
 data Played { id: Text, name: Name, playing: Playing }
 
 // `number` tells a spot's pieces apart, whatever happens to their dates.
-data OnKit { number: Int = 1, installed: Int = 0, price: Price = 99.99 }
+data OnKit { number: Int = 1, installed: Int = 0, price: Price = 99.99, make: Text = "" }
 
 data Part { name: Name, slots: Int, cents: Int }
 
@@ -60,6 +60,7 @@ data Charged {
   session_ids: List<Text>,
   paid_by: List<Name> = [],
   is_canceled: Bool = false,
+  new_make: Text = "",  // The new piece's, when the charge was canceled.
 }
 
 // `clients` and `user_ids` go by Name, and `spot_ids` and `pieces` by Gear.
@@ -181,11 +182,22 @@ fn Model.take_step(edit self, step: Step) {
       (id, before) = (@spot_ids[Int(gear)], @pieces[Int(gear)].installed)
       installed: Int = if new_date is some(slot) { slot } else { before }
       seen = keeper.send(Server.kit.piece(id)).details
-      change = Edit.of(seen, Details { ..seen, price: cost.price, installed: time_of(installed) })
+      change = Edit.of(seen, Details {
+        ..seen,
+        model: cost.make,
+        price: cost.price,
+        installed: time_of(installed),
+      })
+
       saved = attempt(() => keeper.send(Server.upkeep.update(id, change)))
       expect (saved is none) == (installed != before and @latest_charge(gear) is not none)
       if saved is none { return }
-      @pieces[Int(gear)] = OnKit { ..@pieces[Int(gear)], installed, price: cost.price }
+      @pieces[Int(gear)] = OnKit {
+        ..@pieces[Int(gear)],
+        installed,
+        price: cost.price,
+        make: cost.make,
+      }
     }
     :replace(gear, at, cost, buyer) => {
       (spot_id, piece) = (copy @spot_ids[Int(gear)], copy @pieces[Int(gear)])
@@ -204,7 +216,7 @@ fn Model.take_step(edit self, step: Step) {
           price: cost.price,
           replaced: time_of(at),
           buyer_id: @user_ids[Int(buyer)],
-          model: "",
+          model: cost.make,
         },
       )
       made = attempt(() => keeper.send(recording))
@@ -222,7 +234,12 @@ fn Model.take_step(edit self, step: Step) {
         session_ids,
       })
 
-      @pieces[Int(gear)] = OnKit { number: piece.number + 1, installed: at, price: cost.price }
+      @pieces[Int(gear)] = OnKit {
+        number: piece.number + 1,
+        installed: at,
+        price: cost.price,
+        make: cost.make,
+      }
     }
     :cancel(which) => {
       at = pick(which, @charges.size) else return
@@ -231,6 +248,7 @@ fn Model.take_step(edit self, step: Step) {
       expect (done is not none) == (@latest_charge(gear) == id and paid_by.is_empty())
       if done is none { return }
       @charges[at].is_canceled = true
+      @charges[at].new_make = @pieces[Int(gear)].make
       @pieces[Int(gear)] = piece
     }
     :mark(which, debtor, by, is_paid) => {
@@ -270,6 +288,7 @@ fn Model.check_kit(self, viewer: Name) {
     (piece, on_kit) = (shown.pieces[Int(gear)], @pieces[Int(gear)])
     parts = @divide(gear, 100, on_kit.price)
     expect piece.details.installed == time_of(on_kit.installed)
+    expect piece.details.price == on_kit.price and piece.details.model == on_kit.make
     expect piece.my_amount.units == cents_of(parts, viewer)
     @check_stakes(piece.stakes, parts)
     all_parts.extend(parts)
@@ -303,7 +322,7 @@ fn Model.check_redos(self) {
       price: charge.price,
       replaced: time_of(charge.replaced),
       buyer_id: @user_ids[Int(charge.buyer)],
-      model: "",
+      model: charge.new_make,
     }
 
     for gear in Gear.all {
