@@ -64,6 +64,7 @@ The brief is silent on these. Each says what the app does for now.
 - The buyer can be the keeper who records it, or anyone who has logged a session or bought before.
 - Only a spot's latest charge can be canceled. That puts the old piece back, with no report on it.
 - A canceled charge can be recorded again from its receipt only while its piece is back on the kit.
+  The form starts with its price, date and buyer, and the new piece's make and model.
 - A piece's installation time can be corrected only if it didn't replace another.
 - Taking a piece off the kit charges nobody, and is final. Its earlier charges stand, and can no
   longer be canceled.

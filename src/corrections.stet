@@ -71,6 +71,7 @@ export mutation cancel(_: Staff, edit db: State, edit tx: Tx, id: Text) {
       canceled_by: tx.user_id,
       at: tx.now,
       piece_number: piece_number(db, charge.spot_id) - 1,
+      new_model: spot.piece.model,
     },
   })
 }

@@ -29,11 +29,12 @@ export query suggestion(staff: Staff, db: State, now: Now, id: Text, redo: Text?
     )
   }
 
+  canceled = charge.canceled else panic("only a canceled charge can be redone")
   Replacement {
     price: charge.price,
     replaced: moment_of(charge.replaced),
     buyer_id: charge.buyer_id,
-    model,
+    model: canceled.new_model,
   }
 }
 

@@ -69,9 +69,9 @@ pub data Charge {
   canceled: Cancellation? = none,
 } where piece.installed < replaced
 
-// `piece_number` says which of the spot's pieces was put back. It's none if an earlier release
-// saved this.
-pub data Cancellation { canceled_by: Text, at: Moment, piece_number: Int? = none }
+// `piece_number` says which of the spot's pieces was put back, and is none if an earlier release
+// saved this. `new_model` is that of the piece that came off to make way for it.
+pub data Cancellation { canceled_by: Text, at: Moment, piece_number: Int? = none, new_model: Model = "" }
 
 pub fn Charge.stands(self) -> Bool { @canceled is none }
 
