@@ -147,3 +147,15 @@ test "a late session is found though it began before the piece went on, until th
     expect room.bo.send(logging).missed.is_empty()
   })
 }
+
+test "a drummer who corrects a session into a piece that's been charged for is told so"
+    with test_tabs {
+  play(() => {
+    room = played_room()
+    _ = replace_piece(room.crash, 240, february(15, 12))
+    tab = room.bo.open_tab("/sessions/{log_session(room.bo, february(25, 18), 60)}")
+    tab.type("Finished", "2027-02-14T19:00")
+    tab.click("Save")
+    expect tab.texts(css(".toast")).any(text => text.contains("too late to count toward Crash"))
+  })
+}
