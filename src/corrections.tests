@@ -159,3 +159,35 @@ test "a drummer who corrects a session into a piece that's been charged for is t
     expect tab.texts(css(".toast")).any(text => text.contains("too late to count toward Crash"))
   })
 }
+
+// The crash's charge is for the time up to noon on February 15.
+test "by either form, a drummer is warned just when a charge has missed their session"
+    with test_tabs {
+  set_time_limit(3m)
+  play(() => {
+    room = played_room()
+    charge = replace_piece(room.crash, 240, february(15, 12))
+    for is_correction in [false, true] {
+      for (finished, has_own_crash, is_missed) in [
+        ("2027-02-15T12:59", false, true),
+        ("2027-02-15T13:00", false, false),
+        ("2027-02-14T19:00", true, false),
+      ] {
+        drummer = invited("cy{room.keeper.send(Server.people.list()).size}").0
+        tab = if is_correction {
+          drummer.open_tab("/sessions/{log_session(drummer, february(25, 18), 60)}")
+        } else {
+          drummer.open_tab("/log")
+        }
+
+        tab.type("Finished", finished)
+        if has_own_crash { tab.click("Crash") }
+        tab.click(if is_correction { "Save" } else { "Log it" })
+        late_uses = drummer.send(Server.charges.receipt(charge)).late_uses
+        expect late_uses.any(use => use.drummer.id == id_of(drummer)) == is_missed
+        expect tab.texts(css(".toast")).any(text => text.contains("too late")) == is_missed
+        tab.close()
+      }
+    }
+  })
+}
