@@ -50,6 +50,7 @@ The brief is silent on these. Each says what the app does for now.
 - Time is counted in whole minutes, and shown in the device's time zone.
 - A session is from 5 minutes to 12 hours long. Two drummers' sessions may overlap, as in a lesson.
 - A session's note is frozen along with it.
+- A drummer who logs or corrects a session too late for a charge is told so.
 - A session that runs across a replacement is divided at that minute, between the old piece and the
   new one.
 - A swap is for a spot on the kit, such as the crash, and covers whichever piece was there.

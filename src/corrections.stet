@@ -20,10 +20,11 @@ pub fn late_uses(db: State, charge: Charge) -> List<Use> {
 }
 
 // The names of the pieces that this session has come too late for.
-pub fn missed_pieces(db: State, session: Session) -> List<Text> {
+pub fn missed_pieces(db: State, id: Str, session: Session) -> List<Text> {
   missed = db.charges.all()
     .values()
     .filter(charge => charge.stands() and wear.minutes_on(session, charge.life()) > 0)
+    .filter(charge => not charge.uses.any(use => use.session_id == id))
   missed.map(charge => Text(charge.name))
 }
 

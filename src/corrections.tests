@@ -138,7 +138,9 @@ test "a late session is found though it began before the piece went on, until th
   play(() => {
     room = played_room()
     charge = replace_piece(room.crash, 240)
-    _ = log_session(room.ann, february(1, 1), 720)
+    late = log_session(room.ann, february(1, 1), 720)
+    expect room.ann.send(Server.history.session(late)).missed == ["Crash"]
+    expect room.ann.send(Server.history.session(room.first_session)).missed.is_empty()
     expect room.bo.send(Server.charges.receipt(charge)).late_uses.map(use => use.minutes) == [60]
 
     room.keeper.send(Server.corrections.cancel(charge))

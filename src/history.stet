@@ -7,6 +7,7 @@ import server/backend { Now, User }
 import ../share/minutes { minute_of, moment_of }
 import ./access
 import ./account
+import ./corrections
 import ./drummers { Drummer, drummer }
 import ./rows { Session }
 import ./sessions { Entry, entry_of }
@@ -39,8 +40,9 @@ fn swapped_names(db: State, played: Session) -> List<Text> {
 
 pub data UsedIn { key charge_id: Text, name: Text, replaced: Moment, is_canceled: Bool }
 
-// `refusal` says why the user can't change the session, and is none if they can.
-pub data SessionPage { row: SessionRow, used_in: List<UsedIn>, refusal: Text? }
+// `missed` names the pieces that it came too late for. `refusal` says why the user can't change the
+// session, and is none if they can.
+pub data SessionPage { row: SessionRow, used_in: List<UsedIn>, missed: List<Text>, refusal: Text? }
 
 export query session(user: User, db: State, id: Text) -> SessionPage {
   found = access.session(db, id)
@@ -55,6 +57,7 @@ export query session(user: User, db: State, id: Text) -> SessionPage {
         replaced: moment_of(charge.replaced),
         is_canceled: not charge.stands(),
       }),
+    missed: corrections.missed_pieces(db, id, found),
     refusal: access.session_refusal(db, user.id, id, found).map(reason => Text(reason)),
   }
 }

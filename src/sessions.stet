@@ -62,7 +62,7 @@ export mutation log(edit db: State, edit tx: Tx, entry: Entry) -> Logged {
   session = checked_session(db, tx, id, entry)
   db.sessions.insert(id, session)
   db.notes.insert((tx.user_id, id), Private(tx.user_id, entry.note))
-  Logged { id, missed: corrections.missed_pieces(db, session) }
+  Logged { id, missed: corrections.missed_pieces(db, id, session) }
 }
 
 export mutation update(

@@ -6,7 +6,8 @@ import router
 import widgets/dialog
 import widgets/toasts
 import ../../share/playing { Length }
-import ../../src/sessions { Entry, Logged, Swappable }
+import ../../src/history
+import ../../src/sessions { Entry, Swappable }
 import ./layout { Field, FormButtons, Shell }
 import ./wording { hours, stretch }
 
@@ -25,7 +26,8 @@ view LogScreen() at "/log" in Shell {
     edits={edit @draft}
     key={1}
     on.submit={
-      announce(await Server.sessions.log(form))
+      logged = await Server.sessions.log(form)
+      announce("logged", logged.missed)
       router.push("/")
     }
   >
@@ -35,13 +37,14 @@ view LogScreen() at "/log" in Shell {
   </form>
 }
 
-fn announce(logged: Logged) {
-  if logged.missed.is_empty() {
-    return toasts.show("Your session has been logged.", kind: :success)
+// `missed` names the pieces that the session came too late for.
+fn announce(done: Str, missed: [Text]) {
+  if missed.is_empty() {
+    return toasts.show("Your session has been {done}.", kind: :success)
   }
 
   toasts.show(
-    "Logged, but too late to count toward {locale.list(logged.missed)}. Tell the keeper, who can redo the charge.",
+    "It's {done}, but too late to count toward {locale.list(missed)}. Tell the keeper, who can redo the charge.",
     kind: :warning,
     duration: 15s,
   )
@@ -64,6 +67,8 @@ pub view SessionEditor(id: Text, entry: Entry, pieces: List<Swappable>) {
     key={id}
     on.submit={
       await Server.sessions.update(id, form)
+      saved = await Server.history.session(id)
+      announce("saved", saved.missed)
       router.push("/sessions")
     }
   >
