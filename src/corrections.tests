@@ -193,3 +193,17 @@ test "by either form, a drummer is warned just when a charge has missed their se
     }
   })
 }
+
+test "nobody is promised a redo of a charge that's final" with test_tabs {
+  play(() => {
+    room = played_room()
+    charge = replace_piece(room.crash, 240)
+    crash = room.keeper.send(Server.kit.piece(room.crash)).details
+    room.keeper.send(Server.upkeep.retire(room.crash, Seen.of(crash)))
+    tab = room.bo.open_tab("/log")
+    tab.click("Log it")
+    expect tab.has_text(css(".toast"), "too late") and not tab.has_text(css(".toast"), "redo")
+    tab.visit("/charges/{charge}")
+    expect tab.has_text(css("main"), "its charges are final")
+  })
+}
