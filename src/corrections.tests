@@ -207,3 +207,27 @@ test "nobody is promised a redo of a charge that's final" with test_tabs {
     expect tab.has_text(css("main"), "its charges are final")
   })
 }
+
+test "a receipt offers to take late sessions in just when that would work, or says why not"
+    with test_tabs {
+  play(() => {
+    room = played_room()
+    charge = replace_piece(room.crash, 240, february(15, 12))
+    _ = log_session(room.bo, february(14, 18), 60)
+    crash = room.keeper.send(Server.kit.piece(room.crash)).details
+    match each("nothing", "a payment", "a later charge", "retirement") {
+      "a payment" => room.keeper.send(Server.payments.set_paid(id_of(room.ann), [charge], true))
+      "a later charge" => _ = replace_piece(room.crash, 240)
+      "retirement" => room.keeper.send(Server.upkeep.retire(room.crash, Seen.of(crash)))
+      else => {}
+    }
+
+    shown = room.ann.open_tab("/charges/{charge}").screen()
+    room.keeper.send(Server.corrections.cancel(charge)) catch refusal {
+      expect shown.contains(refusal.message) and not shown.contains("a keeper can cancel")
+      return
+    }
+
+    expect shown.contains("a keeper can cancel")
+  })
+}
