@@ -71,7 +71,7 @@ view KeeperButtons(piece: KitPiece) {
   fn retire() {
     is_sure = await dialog.confirm(
       "Take {piece.details.name} off the kit?",
-      detail: "Nobody will be charged for it, and this can't be undone. If it broke, record a replacement instead.",
+      detail: "Nobody will be charged for it, any earlier charges become final, and this can't be undone. If it broke, record a replacement instead.",
       accept: "Take it off",
       is_destructive: true,
     )

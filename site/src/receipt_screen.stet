@@ -66,7 +66,13 @@ view ReceiptScreen(id: Text) at "/charges/{id}" in Shell {
   if not @receipt.late_uses.is_empty() {
     <section>
       <h2>"Logged too late to count"</h2>
-      <p class="muted">"To take these in, a keeper can cancel the charge and record it again."</p>
+      <p class="muted">
+        if @receipt.cancel_refusal is some(reason) {
+          "These can't be taken in as things stand. {reason}"
+        } else {
+          "To take these in, a keeper can cancel the charge and record it again."
+        }
+      </p>
       <UseTable uses={@receipt.late_uses} label="Late sessions"/>
     </section>
   }

@@ -44,7 +44,7 @@ fn announce(done: Str, missed: [Text]) {
   }
 
   toasts.show(
-    "It's {done}, but too late to count toward {locale.list(missed)}. Tell the keeper, who can redo the charge.",
+    "It's {done}, but too late to count toward {locale.list(missed)}. Please tell the keeper.",
     kind: :warning,
     duration: 15s,
   )
