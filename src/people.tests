@@ -1,3 +1,4 @@
+import calls { Edit }
 import test_tabs { css }
 import server/scenarios { TestClient, anonymous, checkpoint }
 import ./account { mailed_code, signed_in }
@@ -79,4 +80,16 @@ test "a keeper who's added at a start doesn't get a name that someone has" {
   db.names.insert("1", "Keeper")
   db.names.insert("2", "keeper 3")
   expect first_name(db) == "Keeper 4"
+}
+
+test "nobody can take another's name by adding a space or an invisible character" with scenarios {
+  play(() => {
+    ((ann, _), (bo, _)) = (invited("ann"), invited("bo"))
+    _ = ann.send(Server.account.rename(Edit.of("ann", "Ann Lee")))
+    twins: List<UserName> = ["Ann  Lee", "Ann Lee\u{200b}", "An\u{ad}n Lee"]
+    for twin in twins {
+      expect bo.send(Server.account.rename(Edit.of("bo", twin))) fails e
+        and e.message.contains("already goes by")
+    }
+  })
 }

@@ -38,6 +38,13 @@ test "two pieces can't share a name or a place, until one is taken off" {
   })
 }
 
+test "two pieces' names can't differ by only an extra space" {
+  play(() => {
+    _ = add_piece("Floor tom", 25)
+    expect add_piece("Floor  tom", 25) fails e and e.message.contains("already has a piece")
+  })
+}
+
 test "a piece can't have been installed in the future, or before 1970" {
   play(() => {
     for (installed, reason) in [
