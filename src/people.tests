@@ -1,11 +1,15 @@
 import calls { Edit }
 import test_tabs { css }
-import server/scenarios { TestClient, anonymous, checkpoint }
+import server/scenarios { Reply, TestClient, anonymous, checkpoint }
+import ../share/gear { SpotName }
 import ./account { mailed_code, signed_in }
+import ./helpers { add_piece, piece_details }
+import ./kit { Details }
 import ./main { play }
 import ./people
 import ./reset
 import ./roles { Role }
+import ./upkeep
 
 // Returns someone whom the first keeper has invited, and their account's id.
 pub fn invited(name: Str, role: Role = :drummer) -> (TestClient, Text) {
@@ -90,6 +94,55 @@ test "nobody can take another's name by adding a space or an invisible character
     for twin in twins {
       expect bo.send(Server.account.rename(Edit.of("bo", twin))) fails e
         and e.message.contains("already goes by")
+    }
+  })
+}
+
+// A change to a name that doesn't make it another. `at` and `which` pick a place and a character.
+type Disguise = capital(at: u8) | invisible(at: u8, which: u8) | wider_gap(which: u8)
+
+const invisibles: List<Text> = [
+  "\u{ad}",
+  "\u{200b}",
+  "\u{200d}",
+  "\u{200e}",
+  "\u{2060}",
+  "\u{fe0f}",
+  "\u{feff}",
+  "\u{1}",
+]
+
+const gaps: List<Text> = ["  ", "\t", "\n", "\u{a0}", "\u{2003}", " \u{a0}"]
+
+fn disguised(name: Str, disguises: [Disguise]) -> Text {
+  var letters = List.filled_by(name.size, i => Text(name[i..i + 1]))
+  gap_at = name.find(' ') else panic("the name has two words")
+  for disguise in disguises {
+    match disguise {
+      :capital(at) => letters[Int(at) % name.size] = letters[Int(at) % name.size].upper_ascii()
+      :invisible(at, which) =>
+        letters[Int(at) % name.size] += invisibles[Int(which) % invisibles.size]
+      :wider_gap(which) => letters[gap_at] = gaps[Int(which) % gaps.size]
+    }
+  }
+
+  letters.join("")
+}
+
+test "a name is taken however it's disguised, and one with another letter isn't" (
+  disguises: [Disguise; 4],
+) with scenarios {
+  play(() => {
+    (keeper, crash) = (signed_in("admin"), piece_details("Crash", 240))
+    keeper.send(Server.people.invite("Ann Lee", "ann@example.com", :drummer))
+    (_, crash_id) = (add_piece("Ann Lee", 90), keeper.send(Server.upkeep.add(crash)))
+    for (typed, is_taken) in [("Ann Lee", true), ("Ann Lea", false)] {
+      name = SpotName.of(disguised(typed, disguises)) else panic("that's short enough")
+      replies: List<Reply> = [
+        keeper.post_call(Server.people.invite(name, "bo@example.com", :drummer)),
+        keeper.post_call(Server.upkeep.update(crash_id, Edit.of(crash, Details { ..crash, name }))),
+      ]
+      expect replies.all(reply => reply.status() == if is_taken { 400 } else { 200 })
     }
   })
 }
