@@ -70,5 +70,6 @@ The brief is silent on these. Each says what the app does for now.
 - Taking a piece off the kit charges nobody, and is final. Its earlier charges stand, and can no
   longer be canceled.
 - Someone who is disabled keeps their hours, and is still charged for them.
-- No two people, and no two spots on the kit, have the same name.
+- No two people, and no two spots on the kit, have the same name. Case, extra spaces and invisible
+  characters don't make a name different.
 - The currency can't be changed once there has been a charge.

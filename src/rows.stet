@@ -18,6 +18,8 @@ pub data SpotIndexes { name: store.Index<Text>, place: store.Index<Text> }
 pub SpotIndexes is store.Indexes<Text, Spot> {
   fn add_keys(edit self, _id: Text, spot: Spot) {
     if spot.is_retired { return }
+
+    // upkeep.stet is stricter. If this were too, a server couldn't start on names that it once took.
     @name.add_unique(unicode.name_key(spot.name))
     if spot.place is not :elsewhere { @place.add_unique(spot.place.name) }
   }

@@ -1,12 +1,12 @@
 // What the server saves, and the rules that it follows. Rows are held in memory, and each change is
 // synced to a log on disk before the reply is sent.
-import unicode
 import server/members
 import server/private_rows { Private }
 import server/saved_state
 import server/store
 import ../share/playing { Note, longest_session }
 import ../share/prices { Currency }
+import ./names
 import ./roles { Role }
 import ./rows { Charge, ChargeIndexes, Payment, Report, Session, SessionIndexes, Spot, SpotIndexes }
 import ./rules
@@ -208,7 +208,7 @@ pub State is saved_state.Stored {
 // Whether anyone but this user goes by this name, however it's capitalized or spaced.
 pub fn State.has_namesake(self, user_id: Str, name: Str) -> Bool {
   for row in @names.all() {
-    if row.key() != user_id and unicode.name_key(row.value()) == unicode.name_key(name) {
+    if row.key() != user_id and names.key_of(row.value()) == names.key_of(name) {
       return true
     }
   }

@@ -1,12 +1,12 @@
 // How keepers set up the kit, and keep its description right.
 import calls { Edit, Seen }
-import unicode
 import server/backend { Staff, Tx }
 import ../share/gear { Place, SpotName }
 import ../share/prices { Currency, Price }
 import ./access
 import ./entered
 import ./kit { Details, details_of }
+import ./names
 import ./rows { Piece, Spot }
 import ./state { State }
 
@@ -39,8 +39,9 @@ export mutation update(
 fn checked_spot(db: State, id: Str, details: Details, now: Moment) -> Spot {
   Details { name, place, model, price, .. } = details
   installed = entered.past_minute(details.installed, now, "installed")
-  if db.spots.find(it => it.name, unicode.name_key(name)) is some((other_id, _))
-      and other_id != id {
+  if access.spots(db).any(
+    ((other_id, other)) => other_id != id and names.key_of(other.name) == names.key_of(name)
+  ) {
     fail calls.invalid("The kit already has a piece with that name.", field: "name")
   }
 
