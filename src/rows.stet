@@ -19,7 +19,8 @@ pub SpotIndexes is store.Indexes<Text, Spot> {
   fn add_keys(edit self, _id: Text, spot: Spot) {
     if spot.is_retired { return }
 
-    // upkeep.stet is stricter. If this were too, a server couldn't start on names that it once took.
+    // upkeep.stet is stricter. If this were too, a server couldn't start on names that it once
+    // took.
     @name.add_unique(unicode.name_key(spot.name))
     if spot.place is not :elsewhere { @place.add_unique(spot.place.name) }
   }
@@ -73,7 +74,12 @@ pub data Charge {
 
 // `piece_number` says which of the spot's pieces was put back, and is none if an earlier release
 // saved this. `new_model` is that of the piece that came off to make way for it.
-pub data Cancellation { canceled_by: Text, at: Moment, piece_number: Int? = none, new_model: Model = "" }
+pub data Cancellation {
+  canceled_by: Text,
+  at: Moment,
+  piece_number: Int? = none,
+  new_model: Model = "",
+}
 
 pub fn Charge.stands(self) -> Bool { @canceled is none }
 

@@ -208,9 +208,7 @@ pub State is saved_state.Stored {
 // Whether anyone but this user goes by this name, however it's capitalized or spaced.
 pub fn State.has_namesake(self, user_id: Str, name: Str) -> Bool {
   for row in @names.all() {
-    if row.key() != user_id and names.key_of(row.value()) == names.key_of(name) {
-      return true
-    }
+    if row.key() != user_id and names.key_of(row.value()) == names.key_of(name) { return true }
   }
 
   false

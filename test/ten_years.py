@@ -6,6 +6,7 @@ One account logs every session, which is the worst case for the queries that go 
 import http.cookiejar
 import json
 import os
+import re
 import subprocess
 import time
 import urllib.request
@@ -15,6 +16,7 @@ URL = os.environ["URL"]
 FIRST_DAY = datetime(2012, 1, 1, tzinfo=timezone.utc)
 DAYS = 3650
 SLOWEST_SECONDS = 5
+SLOWEST_PADDED_SECONDS = 2
 
 browser = urllib.request.build_opener(
     urllib.request.ProxyHandler({}),
@@ -29,12 +31,12 @@ def call(export, **arguments):
         return json.load(reply)
 
 
-def timed(export, **arguments):
+def timed(export, limit=SLOWEST_SECONDS, **arguments):
     began = time.monotonic()
     result = call(export, **arguments)
     seconds = time.monotonic() - began
     print(f"{export}: {seconds * 1000:.0f} ms")
-    assert seconds < SLOWEST_SECONDS
+    assert seconds < limit
     return result
 
 
@@ -51,13 +53,25 @@ def sign_in():
     raise SystemExit("the server didn't start")
 
 
+def sign_in_as_new_drummer():
+    call("people/invite", name="Ann", email="ann@example.com", role="drummer")
+    for _ in range(300):
+        with open("server.log") as log:
+            link = re.search(r"/reset#([\w.-]+)", log.read())
+        if link:
+            call("reset/set_password", code=link[1], password="a-long-password")
+            return call("account/sign_in", email="ann@example.com", password="a-long-password")
+        time.sleep(0.1)
+    raise SystemExit("the invitation wasn't printed")
+
+
 def add_piece(name):
     details = {"name": name, "place": "elsewhere", "model": "", "price": 20, "installed": moment(0)}
     return call("upkeep/add", details=details)
 
 
-def replace(spot, day):
-    replacement = {"price": 20, "replaced": moment(day), "buyer_id": call("account/me")["id"], "model": ""}
+def replace(spot, day, buyer=None):
+    replacement = {"price": 20, "replaced": moment(day), "buyer_id": buyer or call("account/me")["id"], "model": ""}
     return call(
         "replacements/record",
         id=spot,
@@ -83,9 +97,24 @@ def fill_and_check():
     assert [charge["minutes"] for charge in timed("charges/list")] == [20 * 180] * 182 + [DAYS * 180]
     assert timed("payments/outstanding") == []
     assert timed("history/list", query={"search": "keeper"})["total"] == DAYS * 3
+    check_padded_calls(spots[2])
 
 
-settings = {"ADMIN_EMAIL": "keeper@example.com", "ADMIN_PASSWORD": "a-long-password", "DATA": "data"}
+def check_padded_calls(spot):
+    """One drummer's padded request mustn't hold up the room."""
+    keeper = call("account/me")["id"]
+    sign_in_as_new_drummer()
+    ann = call("account/me")["id"]
+    call("sessions/log", entry={"finished": moment(-1), "minutes": 60, "swapped": [], "note": ""})
+    sign_in()
+    charge = replace(spot, DAYS, buyer=ann)
+    call("account/sign_in", email="ann@example.com", password="a-long-password")
+
+    timed("payments/set_paid", SLOWEST_PADDED_SECONDS, debtor_id=keeper, charge_ids=[charge] * 50_000, is_paid=True)
+    assert call("payments/outstanding") == []
+
+
+settings = {"ADMIN_EMAIL": "keeper@example.com", "ADMIN_PASSWORD": "a-long-password", "DATA": "data", "SMTP": "log"}
 with open("server.log", "w") as log:
     server = subprocess.Popen([os.environ["PROGRAM"]], env=os.environ | settings, stdout=log, stderr=log)
     try:
