@@ -101,7 +101,10 @@ def fill_and_check():
 
 
 def check_padded_calls(spot):
-    """One drummer's padded request mustn't hold up the room."""
+    """Pads each unbounded argument that a drummer can send, to near the largest body that's taken.
+
+    The work mustn't be the padding times the history, or one request would hold up the room.
+    """
     keeper = call("account/me")["id"]
     sign_in_as_new_drummer()
     ann = call("account/me")["id"]
@@ -110,8 +113,21 @@ def check_padded_calls(spot):
     charge = replace(spot, DAYS, buyer=ann)
     call("account/sign_in", email="ann@example.com", password="a-long-password")
 
-    timed("payments/set_paid", SLOWEST_PADDED_SECONDS, debtor_id=keeper, charge_ids=[charge] * 50_000, is_paid=True)
-    assert call("payments/outstanding") == []
+    def padded(export, **arguments):
+        return timed(export, SLOWEST_PADDED_SECONDS, **arguments)
+
+    assert padded("history/list", query={"search": "e" * 1_800_000})["total"] == 0
+    assert padded("history/list", query={"search": "e " * 900_000})["total"] == DAYS * 3
+    assert padded("history/list", query={"filter": ",".join([f"drummer:{ann}"] * 40_000)})["total"] == 1
+
+    entry = {"finished": moment(-2), "minutes": 60, "swapped": [spot], "note": ""}
+    longest = entry | {"swapped": [spot] * 50_000}
+    session = padded("sessions/log", entry=longest)["id"]
+    assert padded("sessions/update", id=session, change={"was": entry, "now": longest}) == entry
+
+    for is_paid in (True, False):
+        padded("payments/set_paid", debtor_id=keeper, charge_ids=[charge] * 50_000, is_paid=is_paid)
+        assert (call("payments/outstanding") == []) == is_paid
 
 
 settings = {"ADMIN_EMAIL": "keeper@example.com", "ADMIN_PASSWORD": "a-long-password", "DATA": "data", "SMTP": "log"}
