@@ -85,10 +85,11 @@ export query list(user: User, db: State, query: Query) -> ServerPage<SessionRow>
   }
 }
 
-// This searches the row that the user would be sent, so it can't find someone else's note.
+// This searches the row that the user would be sent, so it can't find someone else's note. The
+// words are already folded.
 fn has_words(row: SessionRow, words: [Text]) -> Bool {
-  text: Text = "{row.drummer.name} {row.swapped.join(" ")} {row.entry.note}"
-  words.all(word => text_search.contains(text, word))
+  text = text_search.fold("{row.drummer.name} {row.swapped.join(" ")} {row.entry.note}")
+  words.all(word => text.contains(word))
 }
 
 // Everyone who has logged a session.

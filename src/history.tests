@@ -72,6 +72,7 @@ test "a search finds a note only for its writer" {
     searching = Server.history.list(Query { search: "audition" })
     expect room.ann.send(searching).total == 1 and room.keeper.send(searching).total == 0
     expect room.keeper.send(Server.history.list(Query { search: "bo crash" })).total == 1
+    expect room.ann.send(Server.history.list(Query { search: "PIÈCE" })).total == 1
   })
 }
 

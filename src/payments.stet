@@ -170,7 +170,8 @@ export mutation set_paid(
     }
   }
 
-  for charge_id in charge_ids {
+  // A charge can be large, and other changes wait for this one, so each is only read once.
+  for charge_id in Set.of(charge_ids) {
     access.check_payment(db, tx, charge_id, debtor_id)
     if not is_paid {
       db.payments.remove((charge_id, debtor_id))
