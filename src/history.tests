@@ -1,4 +1,4 @@
-import test_tabs { css }
+import test_tabs { becomes_true, css }
 import server/scenarios
 import ./account { joined }
 import ./helpers { february, log_session, march, played_room, rows_of }
@@ -39,6 +39,14 @@ test "the chart has each week's hours, and each drummer's part of them" with tes
     expect tab.texts(css(".weeks .total")) == ["7h", "2h", "1h", "1h 30m", "30m"]
     expect tab.attribute(css(".weeks li:nth-child(8) .bar"), "style") == "height: 100%;"
     expect tab.attribute(css(".weeks li:nth-child(8) .color-2"), "aria-label") == "bo 5h"
+  })
+}
+
+test "a keyboard can find out each drummer's hours in a week" with test_tabs {
+  play(() => {
+    tab = played_room().ann.open_tab("/sessions")
+    tab.press_in(css("main header a"), "tab")
+    expect becomes_true(2s, () => tab.is_visible("ann 2h, bo 5h"))
   })
 }
 
