@@ -1,7 +1,7 @@
 import test_tabs { css }
 import server/scenarios { anonymous }
 import ./account { joined, signed_in }
-import ./helpers { played_room, rows_of, stats }
+import ./helpers { played_room, replace_piece, rows_of, stats }
 import ./main { play }
 
 with scenarios
@@ -69,5 +69,32 @@ test "every share can be read on a phone without scrolling sideways" with test_t
     tab = room.ann.open_tab("/kit/{room.crash}")
     tab.resize(360, 800)
     expect tab.bounding_boxes(css("td strong")).all(box => box.x + box.width <= 360.0)
+  })
+}
+
+test "on every screen, whatever has a tooltip can be reached by Tab" with scenarios, test_tabs {
+  set_time_limit(2m)
+  play(() => {
+    room = played_room()
+    charge = replace_piece(room.snare, 20)
+    tab = room.keeper.open_tab("/")
+    paths: List<Text> = [
+      "/",
+      "/kit/{room.crash}",
+      "/kit/{room.crash}/edit",
+      "/kit/{room.crash}/replace",
+      "/new-piece",
+      "/log",
+      "/sessions",
+      "/sessions/{room.first_session}",
+      "/charges",
+      "/charges/{charge}",
+      "/room",
+      "/account",
+    ]
+    for path in paths {
+      tab.visit(path)
+      expect tab.count(css("[data-tip]:not(a[href], button, [tabindex='0'])")) == 0
+    }
   })
 }
