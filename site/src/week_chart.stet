@@ -49,10 +49,13 @@ pub view WeekChart(recent: List<Playing>) {
   </figure>
 }
 
+// A week has one tooltip, so that it's one stop for Tab however many played.
 view WeekBar(week: Week, busiest: Int) {
+  live summary = week.parts.map(part => "{part.drummer.name} {hours(part.minutes)}").join(", ")
+
   <li>
     <div class="plot">
-      <div class="bar" style.height="{percent(week.minutes, busiest)}%">
+      <div class="bar" style.height="{percent(week.minutes, busiest)}%" role="group" aria-label="Week of {locale.date(week.monday, :month_and_day)}" tabindex={if week.minutes > 0 { 0 }} data-tip={if week.minutes > 0 { copy @summary }}>
         if week.minutes > 0 { <span class="total">{hours(week.minutes)}</span> }
         for part in week.parts key part.drummer.id {
           <span
@@ -60,7 +63,6 @@ view WeekBar(week: Week, busiest: Int) {
             style.height="{percent(part.minutes, week.minutes)}%"
             role="img"
             aria-label="{part.drummer.name} {hours(part.minutes)}"
-            data-tip="{part.drummer.name} {hours(part.minutes)}"
           ></span>
         }
       </div>
