@@ -4,7 +4,12 @@
 // Minutes since the start of 1970, in UTC. The limit is in the year 9575.
 pub type Minute = Int where 0 <= it <= 4_000_000_000
 
-pub fn minute_of(moment: Moment) -> Int { moment.ms().floor_div(60_000) }
+pub fn minute_of(moment: Moment) -> Int {
+  // The rules about the future go by this, so it's never a minute that hasn't begun.
+  claim result * 60_000 <= moment.ms() < (result + 1) * 60_000
+
+  moment.ms().floor_div(60_000)
+}
 
 pub fn moment_of(minute: Minute) -> Moment { Moment.from_ms(minute * 60_000) }
 

@@ -59,6 +59,9 @@ pub fn bill(db: State, life: Life, price: Price) -> Bill {
       and use.minutes == wear.minutes_on(session, life)
   }
 
+  // Nor is any named twice, or the sessions on a receipt wouldn't add up to its hours.
+  claim result.uses.sum(use => use.minutes) == played(db, life)
+
   var sessions = db.sessions.all().to_list()
   sessions.sort_by(((_, session)) => session.start)
   uses = wear.uses(sessions, life)

@@ -80,13 +80,16 @@ pub data Receipt {
 }
 
 export query receipt(user: User, db: State, id: Text) -> Receipt {
-  // It shows the saved shares, and nothing to pay once the charge has been canceled.
+  // It shows the saved price and shares, and nothing to pay once the charge has been canceled.
   claim if succeeds {
     db.charges.row(id) is some(saved)
       and (every stake in result.stakes { saved.shares.has(drummers.share_in(stake)) })
       and (every share in saved.shares {
         any stake in result.stakes { drummers.share_in(stake) == share }
       })
+      and result.stakes.sum(stake => stake.amount.units)
+        == saved.shares.sum(share => share.amount.units)
+      and result.row.price == saved.price
       and (saved.canceled is none or result.row.my_amount == 0)
   }
 

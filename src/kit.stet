@@ -40,7 +40,8 @@ spec fn is_forecast(shown: KitPiece, user: User, db: State, now: Moment) -> Bool
   spot = db.spots.row(shown.id) else return false
   life = Life { spot_id: shown.id, installed: spot.piece.installed, removed: minute_of(now) }
   (price, all_minutes) = (spot.piece.price, billing.played(db, life))
-  shown.minutes == all_minutes
+  shown.details.price == price
+    and shown.minutes == all_minutes
     and shown.my_minutes == billing.played_by(db, life, user.id)
     and (shown.my_minutes > 0 or shown.my_amount == 0)
     and shown.stakes.sum(stake => stake.minutes) == all_minutes

@@ -11,6 +11,11 @@ pub table Role.rank(self) -> Int {
 
 pub fn is_keeper(rank: Int) -> Bool { rank >= Role.keeper.rank() }
 
+// The rules ask `is_keeper` just as the mutations do, so they'd all hold if it let everyone in.
+pub proof fn only_keepers_are_keepers(role: Role) {
+  claim is_keeper(role.rank()) == (role is :keeper)
+}
+
 pub fn with_rank(rank: Int) -> Role {
   if is_keeper(rank) { :keeper } else { :drummer }
 }

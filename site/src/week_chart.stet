@@ -55,7 +55,14 @@ view WeekBar(week: Week, busiest: Int) {
 
   <li>
     <div class="plot">
-      <div class="bar" style.height="{percent(week.minutes, busiest)}%" role="group" aria-label="Week of {locale.date(week.monday, :month_and_day)}" tabindex={if week.minutes > 0 { 0 }} data-tip={if week.minutes > 0 { copy @summary }}>
+      <div
+        class="bar"
+        style.height="{percent(week.minutes, busiest)}%"
+        role="group"
+        aria-label="Week of {locale.date(week.monday, :month_and_day)}"
+        tabindex={if week.minutes > 0 { 0 }}
+        data-tip={if week.minutes > 0 { copy @summary }}
+      >
         if week.minutes > 0 { <span class="total">{hours(week.minutes)}</span> }
         for part in week.parts key part.drummer.id {
           <span
