@@ -17,7 +17,7 @@ Open http://127.0.0.1:8081 and sign in. You're the keeper, so set up the kit, an
 Of the arithmetic, for any sessions that may be saved (src/wear.stet, split.stet and billing.stet):
 - A minute counts toward a piece just when it's in a session, the piece was on the kit, and it wasn't swapped. A replacement in the middle of a session neither loses a minute nor counts one twice.
 - If anyone played the piece, the shares add up to the price. Each drummer who played has one share, which is less than a cent from the price times their part of the time, and nobody else has any.
-- A bill names just the sessions that count toward it, which are the ones that a charge freezes.
+- A bill names just the sessions that count toward it, which are the ones that a charge freezes. Their minutes add up to the bill's.
 - For a given price and dates, the shares are the same whoever has reported the break, or if nobody has.
 
 Of the saved rows, at a start and after every change (src/valid.stet):
@@ -35,21 +35,22 @@ Of every mutation, including any that's added later (src/state.stet and rules.st
 Of what the server saves and answers:
 - A new session is saved with the times and swaps that were sent, and a charge with the price, date and buyer. Marking payments changes the ones that were asked for, and no others.
 - What's building up on a piece is its expected price, divided as above by the minutes logged on it so far. The overview has each piece on the kit once, and a drummer's total is the sum of their shares (src/kit.stet).
-- Who owes whom has each debtor and creditor once, for exactly the unpaid shares of the charges that stand (src/payments.stet). A receipt has the shares that were saved.
+- Who owes whom has each debtor and creditor once, for exactly the unpaid shares of the charges that stand (src/payments.stet). A receipt has the price and the shares that were saved.
 - Only one function can open a saved note, and it opens only its caller's. Nobody else's note makes any difference to the reply for a session's screen, or to a refusal of it (src/privacy.stet).
 
 ### Where the proofs stop
 - They end at the server's reply. The page adds up its own headline figures, and is only tested.
 - They say what an accepted change may do, and not that a fair one is accepted, or that a call never panics.
+- They don't know which purchase a charge is for. A keeper can record one twice, for different hours.
 - They take Stet's own libraries, such as its store and its sign-in, on trust, and the server's clock too.
 - Rows from a backup or another release weren't made by these mutations. A start checks that their sessions don't overlap, that their pieces follow one another, and that their payments are for debts. It refuses them otherwise, but doesn't work their shares out again.
 
 ## What's only checked or tested
-That no two people, and no two spots, have the same name is checked on every change, which is refused if it breaks that.
+That no two people, and no two spots, have the same name is checked on every change, which is refused if it breaks that. For spots, that check ignores only case and the spaces at each end, and the rest of what counts as the same name is tested.
 
-The rest is tested. That includes signing in, that allowed changes go through, that a correction is saved as it was typed, who gets a spare cent, the preview of a charge, "your share" on a charge, which charge each item of a debt names, finding late sessions, and everything on the page. That no other reply gives away a note, and none gives a drummer an email address, is tested by playing a scene twice with different secrets.
+The rest is tested. That includes signing in, that allowed changes go through, that a correction is saved as it was typed, who gets a spare cent, the preview of a charge, "your share" on a charge, which charge each item of a debt names, finding late sessions, when a charge can be recorded again, and everything on the page. That no other reply gives away a note, and none gives a drummer an email address, is tested by playing a scene twice with different secrets.
 
-src/billing.tests compares the server with a plain model, to the cent, over generated histories of two pieces with corrections, cancellations, payments and restarts. src/rules.tests breaks each rule on purpose, and test/ten_years.py runs the server with 11,000 sessions.
+src/billing.tests compares the server with a plain model, to the cent, over generated histories of two pieces with corrections, cancellations, payments and restarts. src/rules.tests breaks each rule on purpose, and test/ten_years.py runs the server with 11,000 sessions, and sends it padded requests.
 
 The access test prints one "Not tested" note. Its room has charges, so it can't choose another currency. The test after it tries each currency in a new room.
 
