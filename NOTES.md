@@ -3,14 +3,6 @@
 ## Open questions
 The brief is silent on these. Each says what the app does for now.
 
-- **Should a session that's logged late change a charge that has been made?** It doesn't. It counts
-  toward the pieces that haven't been charged for, and the charge lists it as logged too late. A
-  keeper can cancel the charge and record it again, which takes the session in, but only after
-  undoing its payments and the spot's later charges, and never once the piece is off the kit. So
-  logging late is free, and the others pay for it. The alternative is a further charge that adjusts
-  the first.
-- **Should canceling a charge thaw its sessions?** It doesn't, since the brief says that a session is
-  frozen once it has been used. So a wrong session that has been charged for can't be corrected.
 - **Should sessions freeze as soon as a break is reported?** They don't, since the brief freezes them
   at the charge. Until then a drummer can still shorten or delete theirs, and that leaves no trace.
   Deleting two of her three hours takes one drummer's share of a 240.00 crash from 180.00 to 120.00.
@@ -19,20 +11,8 @@ The brief is silent on these. Each says what the app does for now.
   frozen. So if a keeper adds a pedal and dates it back, a drummer who always brought their own pays
   for it. The alternative is to let a frozen session's swaps change for pieces that it wasn't
   charged for.
-- **How far is a keeper trusted?** Fully. One who owes money can cancel the charge and take the piece
-  off the kit, date a first piece after their own sessions, or invite their own second address as a
-  keeper and mark the debt as paid. The alternative is to need the buyer's agreement.
 - **Should marking a share as unpaid leave a record?** It doesn't, so the debtor has nothing to show
   that it was ever marked as paid.
-- **Who marks a sole keeper's debt to a buyer who has been disabled?** Nobody can, until the buyer is
-  enabled or there's a second keeper.
-- **Should there be a limit on logging, or a way to remove a rogue drummer's sessions?** There's
-  neither. One account logged 100,000 in eight minutes, which slowed the kit's screen to 0.7 s, and
-  disabling it leaves them there.
-- **Should names that only look alike be refused?** A Latin "a" and a Cyrillic one count as different.
-- **Who pays for a piece that nobody played?** Nobody is charged, so whoever bought the new one does.
-- **Who is the money owed to?** To whoever bought the replacement, who needn't be the keeper. The app
-  keeps track of who has paid, and moves no money.
 
 ## Rules that must always hold
 
@@ -69,7 +49,11 @@ The brief is silent on these. Each says what the app does for now.
 ## Other rules
 - Time is counted in whole minutes, and shown in the device's time zone.
 - A session is from 5 minutes to 12 hours long. Two drummers' sessions may overlap, as in a lesson.
-- A session's note is frozen along with it.
+- Logging has no limit, and nobody can remove another drummer's sessions.
+- A session's note is frozen along with it. Canceling a charge thaws no session.
+- A late session changes no charge. It counts toward the pieces that haven't been charged for, and
+  the receipt lists it as logged too late. A keeper can take it in by canceling the charge and
+  recording it again.
 - A drummer who logs or corrects a session too late for a charge is told so.
 - A session that runs across a replacement is divided at that minute, between the old piece and the
   new one.
@@ -82,6 +66,12 @@ The brief is silent on these. Each says what the app does for now.
 - A piece that's reported broken goes on counting until it's replaced. It has one report at a time,
   which its reporter or a keeper can withdraw.
 - A replacement can be dated in the past, but not before the old piece went on, or in the future.
+- A piece that nobody played is charged to nobody.
+- Shares are owed to whoever bought the replacement. The app keeps track of who has paid, and moves
+  no money.
+- A sole keeper's debt to a disabled buyer waits until that buyer is enabled, or there's a second
+  keeper.
+- Keepers are trusted fully. Nothing that they do needs anyone else's agreement.
 - The buyer can be the keeper who records it, or anyone who has logged a session or bought before.
 - Only a spot's latest charge can be canceled. That puts the old piece back, with no report on it.
   Any report on the new piece is dropped, and recording the charge again brings back neither.
@@ -92,5 +82,5 @@ The brief is silent on these. Each says what the app does for now.
   longer be canceled.
 - Someone who is disabled keeps their hours, and is still charged for them.
 - No two people, and no two spots on the kit, have the same name. Case, extra spaces and invisible
-  characters don't make a name different.
+  characters don't make a name different. Look-alike letters of different alphabets do.
 - The currency can't be changed once there has been a charge.

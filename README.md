@@ -13,6 +13,11 @@ Open http://127.0.0.1:8081 and sign in. You're the keeper, so set up the kit, an
     stet test --scripts    # runs the tests, and then the built server
     stet accept            # records the saved types, after they change
 
+## Its limits
+- Keepers are trusted fully. One who owes money can cancel the charge and take the piece off the kit, date a first piece after their own sessions, or invite a second address of their own as a keeper and mark the debt as paid.
+- Logging has no limit, and disabling a drummer leaves their sessions there. 100,000 of them slow the kit's screen to about 0.7 s.
+- Look-alike letters of different alphabets, such as a Latin "a" and a Cyrillic one, make different names.
+
 ## What's proved
 Of the arithmetic, for any sessions that may be saved (src/wear.stet, split.stet and billing.stet):
 - A minute counts toward a piece just when it's in a session, the piece was on the kit, and it wasn't swapped. A replacement in the middle of a session neither loses a minute nor counts one twice.
