@@ -3,7 +3,7 @@
 import calls { ExportCall, Seen }
 import test_tabs { BrowserTab, css }
 import time
-import server/scenarios { TestClient }
+import server/scenarios { TestClient, move_clock }
 import ../share/gear { Place, SpotName }
 import ../share/playing { Length }
 import ../share/prices { Price }
@@ -67,6 +67,33 @@ pub fn played_room() -> Room {
   _ = log_session(bo, february(10, 18), 120, swapped: [crash])
   _ = log_session(ann, february(20, 18), 60)
   Room { keeper: signed_in("admin"), ann, bo, crash, snare, first_session }
+}
+
+// `anns` has the ids of her sessions, oldest first.
+pub data MarchRoom {
+  keeper: TestClient,
+  ann: TestClient,
+  bo: TestClient,
+  crash: Text,
+  anns: List<Text>,
+  bos: Text,
+}
+
+// It's March 20. A 240.00 crash went on on March 1. Ann played it for an hour on each of the next
+// three days, and Bo on the day after.
+pub fn march_room() -> MarchRoom {
+  move_clock(19 * 24h)
+  (keeper, ann, bo) = (signed_in("admin"), joined("ann"), joined("bo"))
+  crash = add_march_piece("Crash", 240)
+  anns = [2, 3, 4].map(day => log_session(ann, march(day, 18), 60))
+  bos = log_session(bo, march(5, 18), 60)
+  MarchRoom { keeper, ann, bo, crash, anns, bos }
+}
+
+// Has the keeper add a piece that's dated March 1, and returns its spot's id.
+pub fn add_march_piece(name: SpotName, price: Price) -> Text {
+  details = Details { ..piece_details(name, price), installed: march(1, 12) }
+  signed_in("admin").send(Server.upkeep.add(details))
 }
 
 pub fn id_of(person: TestClient) -> Text { person.send(Server.account.me()).id }
