@@ -29,8 +29,15 @@ pub SpotIndexes is store.Indexes<Text, Spot> {
 // Says that a spot's piece is broken, until it's replaced.
 pub data Report { reporter_id: Text, damage: Damage, reported: Moment }
 
-// `swapped` has the ids of the spots where the drummer used their own gear.
-pub data Session { drummer_id: Text, start: Minute, minutes: Length, swapped: List<Text> }
+// `swapped` has the ids of the spots where the drummer ticked that they used their own gear.
+// `marked` has those where they said so afterward, since the spot wasn't there to tick.
+pub data Session {
+  drummer_id: Text,
+  start: Minute,
+  minutes: Length,
+  swapped: List<Text>,
+  marked: List<Text> = [],
+}
 
 pub fn Session.end(self) -> Int { @start + @minutes }
 

@@ -5,6 +5,7 @@ spec fn is_playing(session: Session, life: Life, minute: Int) -> Bool {
   session.start <= minute < session.start + session.minutes
     and life.installed <= minute < life.removed
     and not session.swapped.has(life.spot_id)
+    and not session.marked.has(life.spot_id)
 }
 
 // How many of a session's minutes were played on this piece.
@@ -28,6 +29,12 @@ pub proof fn each_minute_counts_once(session: Session, life: Life, replaced: Int
   claim minutes_on(session, Life { ..life, removed: replaced })
       + minutes_on(session, Life { ..life, installed: replaced })
     == minutes_on(session, life)
+}
+
+// Whatever a drummer marks or unmarks for other spots, their time on this one stays the same.
+pub proof fn other_marks_change_nothing(session: Session, marked: List<Text>, life: Life) {
+  require marked.has(life.spot_id) == session.marked.has(life.spot_id)
+  claim minutes_on(Session { ..session, marked }, life) == minutes_on(session, life)
 }
 
 // The sessions that count toward a piece, out of some that are given with their ids.
