@@ -82,6 +82,30 @@ pub fn session_to_change(db: State, user_id: Str, id: Str) -> Session {
   saved
 }
 
+// The user's sessions that can be marked for this spot, with their ids. An id sorts after earlier
+// ones, so these are the ones that were logged before the spot was added.
+pub fn markable_sessions(db: State, user_id: Str, spot_id: Str) -> List<(Text, Session)> {
+  if not spot(db, spot_id).takes_marks { return [] }
+  db.sessions.all_with_key(it => it.drummer, user_id).before(spot_id).to_list()
+}
+
+pub fn session_to_mark(db: State, user_id: Str, spot_id: Str, session_id: Str) -> Session {
+  saved = session(db, session_id)
+  if saved.drummer_id != user_id {
+    fail calls.forbidden("Only the drummer who logged a session can mark it.")
+  }
+
+  if not spot(db, spot_id).takes_marks {
+    fail calls.invalid("That piece was on the kit before sessions could be marked.")
+  }
+
+  if session_id >= spot_id {
+    fail calls.invalid("That piece was there to tick when you logged this session.")
+  }
+
+  saved
+}
+
 // Someone else's note reads as blank.
 pub fn note(db: State, user: User, session_id: Str) -> Note {
   stored = db.notes.get((user.id, session_id)) else return ""

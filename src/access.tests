@@ -13,6 +13,7 @@ import ./helpers {
 }
 import ./kit { Details }
 import ./main { play }
+import ./marks
 import ./payments
 import ./people { invited }
 import ./replacements
@@ -32,6 +33,7 @@ test "each route keeps users apart" with scenarios {
     :shared("/_calls/history/*"),
     :shared("/_calls/sessions/swappable"),
     :shared_input("/_calls/sessions/log /_calls/sessions/update", "swapped"),
+    :shared_input("/_calls/marks/*", "spot_id"),
     :shared("/_calls/charges/*"),
     :shared("/_calls/payments/for_charge"),
     :shared("/_calls/payments/outstanding"),
@@ -136,7 +138,8 @@ fn set_up_users(name: Str) -> Customer {
   }
 }
 
-// Gives the user sessions, a payment and a report, so that there's something for another to try.
+// Gives the user sessions, a mark, a payment and a report, so that there's something for another to
+// try.
 fn use_the_room(name: Str, user: TestClient, debtor: TestClient) {
   keeper = signed_in("admin")
   pedal = keeper.send(Server.kit.overview()).pieces[0].id
@@ -159,6 +162,10 @@ fn use_the_room(name: Str, user: TestClient, debtor: TestClient) {
       note,
     }))
   }
+
+  unticked = log_session(user, february(19, 18), 60)
+  stool = add_piece(SpotName.of("{name} stool") else panic("that's short enough"), 40)
+  user.send(Server.marks.set(stool, unticked, true))
 
   _ = log_session(debtor, february(day, 18), 60)
   charge = replace_piece(crash, 240, february(day, 23), buyer_id: id_of(user))

@@ -9,6 +9,7 @@ import ../share/playing { Length }
 import ../share/prices { Price }
 import ./account { joined, signed_in }
 import ./charges
+import ./drummers { Stake }
 import ./kit { Details }
 import ./replacements { Replacement }
 import ./sessions { Entry }
@@ -123,9 +124,18 @@ pub fn replace_piece(
 }
 
 // Returns each drummer's name, minutes and share.
-pub fn bill_of(room: Room, charge_id: Str) -> Text {
-  stakes = room.ann.send(Server.charges.receipt(charge_id)).stakes
+pub fn summary(stakes: [Stake]) -> Text {
   stakes.map(stake => "{stake.drummer.name} {stake.minutes} {stake.amount}").join(", ")
+}
+
+pub fn bill_of(room: Room, charge_id: Str) -> Text { billed(room.ann, charge_id) }
+
+pub fn billed(viewer: TestClient, charge_id: Str) -> Text {
+  summary(viewer.send(Server.charges.receipt(charge_id)).stakes)
+}
+
+pub fn building_up(viewer: TestClient, spot_id: Str) -> Text {
+  summary(viewer.send(Server.kit.piece(spot_id)).stakes)
 }
 
 // Returns each row of the table that has this label, as its cells' texts with bars between them.

@@ -1,9 +1,123 @@
+import calls { Edit, Seen }
+import tasks
 import test_tabs
 import server/scenarios
-import ./helpers { add_march_piece, march, march_room, replace_piece, rows_of }
+import ./charges
+import ./corrections
+import ./helpers {
+  add_march_piece, billed, building_up, log_session, march, march_room, recording, replace_piece,
+  rows_of,
+}
+import ./history
+import ./kit { Details }
 import ./main { play }
+import ./sessions { Entry }
+import ./upkeep
 
 with scenarios
+
+test "a mark counts as a swap for that spot alone, and its session stays frozen" {
+  play(() => {
+    room = march_room()
+    charge = replace_piece(room.crash, 240, march(10, 12))
+    (pedal, stool) = (add_march_piece("Pedal", 120), add_march_piece("Stool", 40))
+    entry = room.ann.send(Server.history.session(room.anns[0])).row.entry
+    expect building_up(room.bo, pedal) == "ann 180 90.00, bo 60 30.00"
+
+    room.ann.send(Server.marks.set(pedal, room.anns[0], true))
+    expect building_up(room.bo, pedal) == "ann 120 80.00, bo 60 40.00"
+    room.ann.send(Server.marks.set_all(pedal, true))
+    expect building_up(room.bo, pedal) == "bo 60 120.00"
+    room.ann.send(Server.marks.set(pedal, room.anns[2], false))
+    expect building_up(room.bo, pedal) == "ann 60 60.00, bo 60 60.00"
+
+    expect building_up(room.bo, stool) == "ann 180 30.00, bo 60 10.00"
+    expect billed(room.bo, charge) == "ann 180 180.00, bo 60 60.00"
+    expect room.ann.send(Server.history.session(room.anns[0])).row.entry == entry
+    shortening = Server.sessions.update(room.anns[0], Edit.of(entry, Entry { ..entry, minutes: 5 }))
+    expect room.ann.send(shortening) fails e and e.message.contains("frozen")
+    expect room.ann.send(Server.sessions.delete(room.anns[0], Seen.of(entry))) fails e
+      and e.message.contains("frozen")
+  })
+}
+
+test "a mark is refused on someone else's session, and on one whose form had the tick" {
+  play(() => {
+    room = march_room()
+    charge = replace_piece(room.crash, 240, march(10, 12))
+    pedal = add_march_piece("Pedal", 120)
+    for other in [copy room.bo, copy room.keeper] {
+      expect other.send(Server.marks.set(pedal, room.anns[0], true)) fails e
+        and e.kind is :forbidden
+    }
+
+    later = log_session(room.ann, march(6, 18), 60)
+    expect room.ann.send(Server.marks.set(pedal, later, true)) fails e
+      and e.message.contains("there to tick")
+    room.keeper.send(Server.corrections.cancel(charge))
+    expect room.ann.send(Server.marks.set(room.crash, room.anns[0], true)) fails e
+      and e.message.contains("there to tick")
+
+    room.ann.send(Server.marks.set_all(pedal, true))
+    expect building_up(room.bo, pedal) == "bo 60 60.00, ann 60 60.00"
+  })
+}
+
+test "a spot's marks can't be changed until its charge is canceled" {
+  play(() => {
+    room = march_room()
+    _ = replace_piece(room.crash, 240, march(10, 12))
+    pedal = add_march_piece("Pedal", 120)
+    first = replace_piece(pedal, 120, march(11, 12))
+    expect room.ann.send(Server.marks.set(pedal, room.anns[0], true)) fails e
+      and e.message.contains("has to be canceled first")
+
+    room.keeper.send(Server.corrections.cancel(first))
+    room.ann.send(Server.marks.set_all(pedal, true))
+    second = replace_piece(pedal, 120, march(11, 12))
+    expect billed(room.bo, first) == "ann 180 90.00, bo 60 30.00"
+    expect billed(room.bo, second) == "bo 60 120.00"
+    expect room.bo.send(Server.charges.receipt(second)).late_uses.is_empty()
+    expect room.ann.send(Server.history.session(room.anns[0])).missed.is_empty()
+    expect room.ann.send(Server.marks.set_all(pedal, false)) fails e
+      and e.message.contains("has to be canceled first")
+  })
+}
+
+test "a mark outlasts an edit of its session or its spot" {
+  play(() => {
+    room = march_room()
+    pedal = add_march_piece("Pedal", 120)
+    room.ann.send(Server.marks.set(pedal, room.anns[0], true))
+    entry = room.ann.send(Server.history.session(room.anns[0])).row.entry
+    _ = room.ann.send(Server.sessions.update(room.anns[0], Edit.of(entry, Entry {
+      ..entry,
+      minutes: 120,
+    })))
+
+    details = room.keeper.send(Server.kit.piece(pedal)).details
+    _ = room.keeper.send(Server.upkeep.update(pedal, Edit.of(details, Details {
+      ..details,
+      price: 60,
+    })))
+
+    expect building_up(room.bo, pedal) == "ann 120 40.00, bo 60 20.00"
+
+    room.ann.send(Server.marks.set(pedal, room.anns[0], false))
+    expect building_up(room.bo, pedal) == "ann 240 48.00, bo 60 12.00"
+  })
+}
+
+test "when a drummer marks a piece as the keeper charges for it, just one of them succeeds" {
+  play(() => {
+    room = march_room()
+    pedal = add_march_piece("Pedal", 120)
+    marking = room.ann.new_call(Server.marks.set_all(pedal, true))
+    charging = room.keeper.new_call(recording(pedal, 120, march(11, 12)))
+    replies = simulate(only: [], () => tasks.map([marking, charging], call => call.send()))
+    expect replies.count(reply => reply.status() == 200) == 1
+  })
+}
 
 test "a drummer with frozen sessions needn't pay for a pedal that's dated back" with test_tabs {
   play(() => {

@@ -7,6 +7,7 @@ import ./charges
 import ./corrections
 import ./history
 import ./kit
+import ./marks
 import ./payments
 import ./people
 import ./replacements
@@ -30,6 +31,7 @@ pub fn add(edit router: backend.Router) {
   corrections.add_routes(edit router)
   history.add_routes(edit router)
   kit.add_routes(edit router)
+  marks.add_routes(edit router)
   payments.add_routes(edit router)
   people.add_routes(edit router)
   replacements.add_routes(edit router)

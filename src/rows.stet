@@ -10,8 +10,15 @@ import ../share/prices { Money, Price }
 pub data Piece { model: Model, price: Price, installed: Minute }
 
 // A job on the kit, such as the crash, and the piece that's doing it now. A spot that's taken off
-// the kit is kept, since sessions and charges name it.
-pub data Spot { name: SpotName, place: Place, piece: Piece, is_retired: Bool = false }
+// the kit is kept, since sessions and charges name it. `takes_marks` is false if an earlier release
+// added it.
+pub data Spot {
+  name: SpotName,
+  place: Place,
+  piece: Piece,
+  is_retired: Bool = false,
+  takes_marks: Bool = false,
+}
 
 pub data SpotIndexes { name: store.Index<Text>, place: store.Index<Text> }
 

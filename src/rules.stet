@@ -4,7 +4,7 @@ import server/saved_state { Tx }
 import ../share/minutes { minute_of }
 import ./billing { Bill }
 import ./roles
-import ./rows { Charge, Payment }
+import ./rows { Charge, Payment, Session }
 import ./state { State }
 import ./valid
 
@@ -88,9 +88,12 @@ fn all_sessions_are_apart(db: State) -> Bool {
   true
 }
 
-// This covers a session's note too, and the very change that makes the charge.
+// This covers a session's note too, and the very change that makes the charge. Its marks have a
+// rule of their own.
 pub fn used_sessions_are_frozen(before: State, after: State) -> Bool {
-  after.sessions.all_changes(before.sessions, (id, _, _) => may_change_session(before, after, id))
+  after.sessions.all_changes(before.sessions, (id, old_session, new_session) => {
+    may_change_session(before, after, id) or differ_only_in_marks(old_session, new_session)
+  })
     and after.notes.all_changes(
       before.notes,
       ((_, id), _, _) => may_change_session(before, after, id),
@@ -99,6 +102,30 @@ pub fn used_sessions_are_frozen(before: State, after: State) -> Bool {
 
 fn may_change_session(before: State, after: State, id: Str) -> Bool {
   not before.sessions.has(id) or not (before.is_frozen(id) or after.is_frozen(id))
+}
+
+fn differ_only_in_marks(old_session: Session?, new_session: Session?) -> Bool {
+  (some(previous), some(session)) = (old_session, new_session) else return false
+  Session { ..session, marked: previous.marked } == previous
+}
+
+// This tests each mark that's made or taken away, unless its session is deleted.
+pub fn marks_are_allowed(before: State, after: State) -> Bool {
+  after.sessions.all_changes(before.sessions, (id, old_session, new_session) => {
+    session = new_session else return true
+    previous = old_session else return session.marked.is_empty()
+    session.marked.all(spot_id => previous.marked.has(spot_id) or may_mark(after, id, spot_id))
+      and previous.marked.all(
+        spot_id => session.marked.has(spot_id) or may_mark(after, id, spot_id)
+      )
+  })
+}
+
+// An id sorts after earlier ones.
+fn may_mark(db: State, session_id: Str, spot_id: Str) -> Bool {
+  session_id < spot_id
+    and db.spots.get(spot_id)?.takes_marks == true
+    and db.charges.count_by(it => it.standing, spot_id) == 0
 }
 
 // ## Charges

@@ -180,6 +180,50 @@ test "a session's note is frozen along with it" {
   expect broken_rule("ann", db => db.notes.remove(("ann", "1")), charged_room()) == rule
 }
 
+const pedal = Spot { ..crash, name: "Pedal", place: :elsewhere, takes_marks: true }
+
+// The charged room once it has a pedal, whose id sorts after that of Ann's session.
+fn pedal_room() -> State {
+  var db = charged_room()
+  db.spots.insert("pedal", pedal)
+  db
+}
+
+fn set_marks(edit db: State, marked: List<Text>) {
+  db.sessions.put("1", Session { ..anns_hour, marked })
+}
+
+test "only its drummer can mark a frozen session, and can change nothing else about it" {
+  expect broken_rule("ann", db => set_marks(edit db, ["pedal"]), pedal_room()) is none
+  expect broken_rule(each("bo", "kim"), db => set_marks(edit db, ["pedal"]), pedal_room())
+    == "drummers change only their own sessions"
+
+  marked = Session { ..anns_hour, marked: ["pedal"] }
+  edited = each(
+    Session { ..marked, start: 99 },
+    Session { ..marked, minutes: 5 },
+    Session { ..marked, swapped: ["pedal"] },
+  )
+  expect broken_rule("ann", db => db.sessions.put("1", edited), pedal_room())
+    == "a session that was used in a charge is frozen"
+}
+
+test "a mark is for a spot that came after the session, and has no standing charge" {
+  rule = "a mark is for a spot that came after the session, and has no standing charge"
+  var db = pedal_room()
+  db.spots.insert("0", Spot { ..pedal, name: "Earlier" })
+  db.spots.insert("older", Spot { ..pedal, name: "Older", takes_marks: false })
+  expect broken_rule("ann", it => set_marks(edit it, [each("0", "older", "unknown")]), db) == rule
+
+  born_marked = Session { ..anns_hour, start: 600, marked: ["pedal"] }
+  expect broken_rule("ann", it => it.sessions.put("2", born_marked), db) == rule
+
+  db.charges.put("p", Charge { ..anns_charge, spot_id: "pedal" })
+  expect broken_rule("ann", it => set_marks(edit it, ["pedal"]), db) == rule
+  set_marks(edit db, ["pedal"])
+  expect broken_rule("ann", it => set_marks(edit it, []), db) == rule
+}
+
 test "only a keeper can make a charge" {
   expect broken_rule("kim", db => add_charge(edit db, anns_charge)) is none
   expect broken_rule("bo", db => db.charges.put("c", anns_charge))

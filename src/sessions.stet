@@ -72,6 +72,9 @@ export mutation update(
   id: Text,
   change: Edit<Entry>,
 ) -> Entry {
+  // The form doesn't have the session's marks, and leaves them as they are.
+  claim db.sessions.row(id)?.marked == (old db).sessions.row(id)?.marked
+
   entry = change.over(entry_of(user, db, id, access.session_to_change(db, tx.user_id, id)))
   session = checked_session(db, tx, id, entry)
   db.sessions.put(id, session)
@@ -95,6 +98,7 @@ fn checked_session(db: State, tx: Tx, id: Str, entry: Entry) -> Session {
     start: entered.past_minute(entry.finished - 1m * entry.minutes, tx.now, "finished"),
     minutes: entry.minutes,
     swapped: db.spots.all().keys().filter(spot_id => entry.swapped.has(spot_id)),
+    marked: db.sessions.get(id)?.marked else [],
   }
 
   if session.end() > minute_of(tx.now) {

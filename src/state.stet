@@ -126,6 +126,12 @@ pub State is saved_state.Stored {
     )
     proved require kept_frozen
 
+    kept_marks = tx.keeps_rule(
+      "a mark is for a spot that came after the session, and has no standing charge",
+      rules.marks_are_allowed(before, after),
+    )
+    proved require kept_marks
+
     kept_keepers_charge =
       tx.keeps_rule("only a keeper can make a charge", rules.only_keepers_charge(before, after, tx))
     proved require kept_keepers_charge

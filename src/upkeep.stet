@@ -49,7 +49,8 @@ fn checked_spot(db: State, id: Str, details: Details, now: Moment) -> Spot {
     fail calls.invalid("{other.name} is already there in the drawing.", field: "place")
   }
 
-  Spot { name, place, piece: Piece { model, price, installed } }
+  takes_marks = db.spots.get(id)?.takes_marks else true
+  Spot { name, place, piece: Piece { model, price, installed }, takes_marks }
 }
 
 // For a piece that goes without being replaced, as when it's sold or was added by mistake.

@@ -75,6 +75,21 @@ test "a keeper's old screen can't undo a newer edit, or bring back a piece" {
   })
 }
 
+test "a spot that an earlier release added takes no marks, even after it's edited" {
+  details = piece_details("Crash", 240)
+  var db = State {}
+  db.spots.insert("old", Spot {
+    name: "Crash",
+    place: :left_crash,
+    piece: Piece { model: "", price: 240, installed: 0 },
+  })
+
+  db.sessions.insert("1", rows.Session { drummer_id: "ann", start: 100, minutes: 60, swapped: [] })
+  db.spots.put("old", checked_spot(db, "old", details, details.installed))
+  expect access.markable_sessions(db, "ann", "old").is_empty()
+  expect access.session_to_mark(db, "ann", "old", "1") fails e and e.kind is :invalid
+}
+
 test "a drummer can't change the kit" {
   play(() => {
     (ann, id, crash) = (joined("ann"), add_piece("Crash", 240), piece_details("Crash", 240))

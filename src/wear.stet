@@ -18,7 +18,7 @@ pub fn minutes_on(session: Session, life: Life) -> Int {
     is_playing(session, life, minute) == (first <= minute < first + result)
   }
 
-  if session.swapped.has(life.spot_id) { return 0 }
+  if session.swapped.has(life.spot_id) or session.marked.has(life.spot_id) { return 0 }
   (from, to) = (max(session.start, life.installed), min(session.end(), life.removed))
   if from < to { to - from } else { 0 }
 }
