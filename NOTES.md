@@ -7,10 +7,6 @@ The brief is silent on these. Each says what the app does for now.
   at the charge. Until then a drummer can still shorten or delete theirs, and that leaves no trace.
   Deleting two of her three hours takes one drummer's share of a 240.00 crash from 180.00 to 120.00.
   The alternative is to freeze at the report, or to show corrections.
-- **Can a swap be added for a piece that was entered after the session?** Not once the session is
-  frozen. So if a keeper adds a pedal and dates it back, a drummer who always brought their own pays
-  for it. The alternative is to let a frozen session's swaps change for pieces that it wasn't
-  charged for.
 - **Should marking a share as unpaid leave a record?** It doesn't, so the debtor has nothing to show
   that it was ever marked as paid.
 
@@ -28,10 +24,12 @@ The brief is silent on these. Each says what the app does for now.
 - Only I can log, edit or delete my sessions. A keeper can't.
 - Once a session has been used in a charge, nobody can edit or delete it.
 - I can't log a session that hasn't ended, or two that overlap.
+- Only I can say that I used my own gear, and saying so never changes a frozen session's times, note
+  or ticks, another spot's shares or any charge.
 
 ### Charges
 - Only the time that I played between a piece's installation and its replacement counts toward it.
-- I pay nothing toward a piece for a session in which I swapped it for my own.
+- I pay nothing toward a piece for a session in which I swapped it for my own, by a tick or a mark.
 - My share is the price times my part of the hours, to within a cent, and the shares add up to the
   price exactly.
 - Reporting a break never changes what anyone pays.
@@ -58,7 +56,13 @@ The brief is silent on these. Each says what the app does for now.
 - A session that runs across a replacement is divided at that minute, between the old piece and the
   new one.
 - A swap is for a spot on the kit, such as the crash, and covers whichever piece was there.
-- The form for a new session has a swap ticked already if it was made in both of the last two.
+- The form for a new session has a swap ticked already if it was ticked in both of the last two.
+- A drummer can mark "I used my own" for a spot, on their sessions that were logged before it was
+  added, frozen or not. They mark or unmark one or all, from the piece's screen, but not while the
+  spot has a standing charge. A spot that a release without marks added offers none.
+- The kit's screen points out each spot where a drummer can mark, unless its piece went on after all
+  of those sessions had ended.
+- A mark stays when its session is edited, and everyone sees it beside the session's ticks.
 - Cents that don't divide go to the shares that lost most by rounding, and in a tie to whoever played
   the piece first.
 - What's building up is what I'd pay if every piece broke now. It goes by the price that a keeper

@@ -33,6 +33,7 @@ test "each route keeps users apart" with scenarios {
     :shared("/_calls/history/*"),
     :shared("/_calls/sessions/swappable"),
     :shared_input("/_calls/sessions/log /_calls/sessions/update", "swapped"),
+    :shared("/_calls/marks/open_spots"),
     :shared_input("/_calls/marks/*", "spot_id"),
     :shared("/_calls/charges/*"),
     :shared("/_calls/payments/for_charge"),

@@ -13,12 +13,13 @@ import ./rows { Session }
 import ./sessions { Entry, entry_of }
 import ./state { State }
 
-// `swapped` has the pieces' names.
+// `swapped` and `marked` have the pieces' names.
 pub data SessionRow {
   key id: Text,
   drummer: Drummer,
   entry: Entry,
   swapped: List<Text>,
+  marked: List<Text>,
   is_frozen: Bool,
 }
 
@@ -29,13 +30,14 @@ fn row_of(user: User, db: State, id: Str, played: Session) -> SessionRow {
     id,
     drummer: drummer(db, played.drummer_id),
     entry: entry_of(user, db, id, played),
-    swapped: swapped_names(db, played),
+    swapped: spot_names(db, played.swapped),
+    marked: spot_names(db, played.marked),
     is_frozen: db.is_frozen(id),
   }
 }
 
-fn swapped_names(db: State, played: Session) -> List<Text> {
-  played.swapped.filter_map(id => db.spots.get(id).map(spot => Text(spot.name)))
+fn spot_names(db: State, spot_ids: [Text]) -> List<Text> {
+  spot_ids.filter_map(id => db.spots.get(id).map(spot => Text(spot.name)))
 }
 
 pub data UsedIn { key charge_id: Text, name: Text, replaced: Moment, is_canceled: Bool }
@@ -88,7 +90,8 @@ export query list(user: User, db: State, query: Query) -> ServerPage<SessionRow>
 // This searches the row that the user would be sent, so it can't find someone else's note. The
 // words are already folded.
 fn has_words(row: SessionRow, words: [Text]) -> Bool {
-  text = text_search.fold("{row.drummer.name} {row.swapped.join(" ")} {row.entry.note}")
+  pieces = "{row.swapped.join(" ")} {row.marked.join(" ")}"
+  text = text_search.fold("{row.drummer.name} {pieces} {row.entry.note}")
   words.all(word => text.contains(word))
 }
 

@@ -60,8 +60,7 @@ fn forecast(user: User, db: State, now: Moment, id: Str, spot: Spot) -> KitPiece
   proved require db.spots.row(id) is some(saved) and identical(saved, spot)
   claim result.id == id and is_forecast(result, user, db, now)
 
-  life = Life { spot_id: id, installed: spot.piece.installed, removed: minute_of(now) }
-  shares = billing.bill(db, life, spot.piece.price).shares
+  shares = billing.bill(db, spot.life(id, now), spot.piece.price).shares
   mine = shares.first_where(share => share.drummer_id == user.id)
   KitPiece {
     id,

@@ -1,12 +1,12 @@
 import calls { Edit, Seen }
 import tasks
-import test_tabs
+import test_tabs { css }
 import server/scenarios
 import ./charges
 import ./corrections
 import ./helpers {
-  add_march_piece, billed, building_up, log_session, march, march_room, recording, replace_piece,
-  rows_of,
+  add_march_piece, billed, building_up, log_session, march, march_room, piece_details, recording,
+  replace_piece, rows_of,
 }
 import ./history
 import ./kit { Details }
@@ -127,5 +127,51 @@ test "a drummer with frozen sessions needn't pay for a pedal that's dated back" 
     expect rows_of(tab, "Shares") == ["ann | 3h | 75.0% | $90.00", "bo | 1h | 25.0% | $30.00"]
     tab.click("Mark all")
     expect rows_of(tab, "Shares") == ["bo | 1h | 100.0% | $120.00"]
+  })
+}
+
+test "the kit's screen leads a drummer to the sessions that they can mark" with test_tabs {
+  play(() => {
+    room = march_room()
+    _ = room.keeper.send(Server.upkeep.add(Details {
+      ..piece_details("Gong", 90),
+      installed: march(4, 19),
+    }))
+
+    tab = room.ann.open_tab("/")
+    expect tab.count(css(".markable")) == 0
+    expect room.bo.open_tab("/").texts(css(".markable a")) == ["Gong"]
+
+    pedal = add_march_piece("Pedal", 120)
+    _ = log_session(room.ann, march(6, 18), 30)
+    expect room.keeper.open_tab("/").count(css(".markable")) == 0
+    tab.reload()
+    tab.click(css(".markable a", text: "Pedal"))
+    tab.click("Mark Mar 2, 2027, 6:00 PM")
+    expect rows_of(tab, "Sessions that you can mark") == [
+      "Mar 4, 2027, 6:00 PM | 1h | 1h | Mark",
+      "Mar 3, 2027, 6:00 PM | 1h | 1h | Mark",
+      "Mar 2, 2027, 6:00 PM I used my own | 1h | 0h | Unmark",
+    ]
+    tab.click("Mark all")
+    tab.click("Unmark Mar 4, 2027, 6:00 PM")
+    expect building_up(room.bo, pedal) == "ann 90 72.00, bo 60 48.00"
+    expect room.bo.open_tab("/sessions/{room.anns[0]}").is_visible("Pedal (marked)")
+    expect room.bo.open_tab("/sessions?search=pedal").count(css("td", text: "Pedal (marked)")) == 2
+    expect room.ann.open_tab("/sessions/{room.anns[0]}").has_text(css("main"), "your own Pedal")
+    tab.click("Unmark all")
+    expect building_up(room.bo, pedal) == "ann 210 93.33, bo 60 26.67"
+  })
+}
+
+test "a drummer is told that a spot's charge has to be canceled first" with test_tabs {
+  play(() => {
+    room = march_room()
+    pedal = add_march_piece("Pedal", 120)
+    _ = replace_piece(pedal, 120, march(3, 12))
+    tab = room.ann.open_tab("/")
+    expect tab.count(css(".markable")) == 0
+    tab.visit("/kit/{pedal}")
+    expect tab.has_text(css("main"), "has to be canceled first") and not tab.is_visible("Mark all")
   })
 }

@@ -53,12 +53,7 @@ fn last_played(db: State, drummer_id: Str) -> Moment? {
 
 // How the price would be divided.
 export query preview(_: Staff, db: State, id: Text, replaced: Moment, price: Price) -> List<Stake> {
-  life = Life {
-    spot_id: id,
-    installed: access.spot(db, id).piece.installed,
-    removed: minute_of(replaced),
-  }
-
+  life = access.spot(db, id).life(id, replaced)
   drummers.stakes(db, billing.bill(db, life, price).shares)
 }
 

@@ -2,7 +2,7 @@
 import unicode
 import server/store
 import ../share/gear { Damage, Model, Place, SpotName }
-import ../share/minutes { Minute, moment_of }
+import ../share/minutes { Minute, minute_of, moment_of }
 import ../share/playing { Length, longest_session }
 import ../share/prices { Money, Price }
 
@@ -61,6 +61,11 @@ pub SessionIndexes is store.Indexes<Text, Session> {
 
 // The time that a piece was on the kit, from the minute `installed` up to the minute `removed`.
 pub data Life { spot_id: Text, installed: Int, removed: Int }
+
+// The life of the piece that's on the kit, were it to come off at this moment.
+pub fn Spot.life(self, id: Str, until: Moment) -> Life {
+  Life { spot_id: id, installed: @piece.installed, removed: minute_of(until) }
+}
 
 // The minutes of one session that were played on a piece.
 pub data Use { session_id: Text, drummer_id: Text, minutes: Played }

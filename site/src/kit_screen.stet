@@ -4,12 +4,14 @@ import extra/data_table { column }
 import ../../share/prices { Currency }
 import ../../src/account
 import ../../src/kit { KitPiece, Total }
+import ../../src/marks
 import ../../src/payments
 import ../../src/upkeep
 import ./breaks { BreakNotice }
 import ./debts { Balances }
 import ./kit_drawing { KitDrawing }
 import ./layout { LogButton, Shell, Stat }
+import ./marking { MarkNotice }
 import ./stakes { DrummerName, StakeBar }
 import ./wording { hours, money }
 
@@ -17,6 +19,7 @@ view KitScreen() at "/" in Shell {
   live me = await Server.account.me()
   live outstanding = await Server.payments.outstanding()
   live room = await Server.kit.overview()
+  live markable = await Server.marks.open_spots()
 
   <title>"The kit"</title>
   <header>
@@ -33,6 +36,7 @@ view KitScreen() at "/" in Shell {
       }
     </BreakNotice>
   }
+  if not @markable.is_empty() { <MarkNotice spots={@markable}/> }
   if @room.pieces.is_empty() {
     <NoKit is_keeper={@me.is_keeper}/>
   } else {

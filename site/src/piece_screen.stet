@@ -8,10 +8,12 @@ import widgets/menus
 import ../../src/account
 import ../../src/charges
 import ../../src/kit { KitPiece }
+import ../../src/marks
 import ../../src/upkeep
 import ./breaks { BreakNotice, ReportButton, WithdrawButton }
 import ./charges_screen { ChargeTable }
 import ./layout { Shell, Stat }
+import ./marking { MarkSection }
 import ./stakes { StakeTable }
 import ./wording { hours, money }
 
@@ -19,6 +21,7 @@ view PieceScreen(id: Text) at "/kit/{id}" in Shell {
   live me = await Server.account.me()
   live piece = await Server.kit.piece(id)
   live earlier = await Server.charges.list(id)
+  live own = await Server.marks.for_piece(id)
   live details = @piece.details
 
   <title>{@details.name}</title>
@@ -57,6 +60,7 @@ view PieceScreen(id: Text) at "/kit/{id}" in Shell {
     <h2>"If it broke today"</h2>
     <StakeTable stakes={@piece.stakes} currency={@me.currency}/>
   </section>
+  if not @own.sessions.is_empty() { <MarkSection spot_id={id} marks={@own}/> }
   if not @earlier.is_empty() {
     <section>
       <h2>"The ones before it"</h2>

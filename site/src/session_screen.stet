@@ -5,7 +5,7 @@ import ../../src/history { SessionRow, UsedIn }
 import ../../src/sessions
 import ./layout { Shell, Stat }
 import ./session_forms { SessionEditor }
-import ./wording { hours, stretch }
+import ./wording { hours, own_gear, stretch }
 
 view SessionScreen(id: Text) at "/sessions/{id}" in Shell {
   live page = await Server.history.session(id)
@@ -18,10 +18,17 @@ view SessionScreen(id: Text) at "/sessions/{id}" in Shell {
     if not @page.used_in.is_empty() { <UsedInList used_in={@page.used_in}/> }
   } else {
     <SessionEditor id={id} entry={@page.row.entry} pieces={@pieces}/>
+    if not @page.row.marked.is_empty() {
+      <p class="page-form muted">
+        "You've marked that you used your own {locale.list(@page.row.marked)}. That counts as a swap whatever you tick here, until you unmark it on the piece's screen."
+      </p>
+    }
   }
 }
 
 view SessionDetails(row: SessionRow) {
+  live swapped = own_gear(row.swapped, row.marked)
+
   <header>
     <hgroup>
       <h1>"{row.drummer.name}'s session"</h1>
@@ -32,8 +39,8 @@ view SessionDetails(row: SessionRow) {
     <Stat label="Played" value={hours(row.entry.minutes)} hint=""/>
     <Stat
       label="Swapped for their own"
-      value={row.swapped.size.with_noun("piece", "pieces")}
-      hint={locale.list(row.swapped)}
+      value={@swapped.size.with_noun("piece", "pieces")}
+      hint={locale.list(@swapped)}
     />
   </dl>
   if not row.entry.note.is_blank() { <blockquote class="note">{row.entry.note}</blockquote> }

@@ -6,7 +6,7 @@ import ../../src/history { SessionRow }
 import ./layout { LogButton, Shell }
 import ./stakes { DrummerName }
 import ./week_chart { WeekChart }
-import ./wording { hours, stretch }
+import ./wording { hours, own_gear, stretch }
 
 view SessionsScreen(
   edit search: Text = "",
@@ -81,7 +81,7 @@ view SessionCell(row: SessionRow, field: Str) {
     }
     "drummer" => <DrummerName drummer={row.drummer}/>
     "minutes" => "{hours(row.entry.minutes)}"
-    "swapped" => "{row.swapped.join(", ")}"
+    "swapped" => "{own_gear(row.swapped, row.marked).join(", ")}"
     else => <span class="muted">{row.entry.note}</span>
   }
 }

@@ -20,6 +20,11 @@ pub fn stretch(finished: Moment, minutes: Int) -> Text {
   "{locale.date_time(finished - 1m * minutes)} to {locale.moment_time(finished)}"
 }
 
+// The pieces that a drummer used their own gear for, as in ["Crash", "Pedal (marked)"].
+pub fn own_gear(swapped: [Text], marked: [Text]) -> List<Text> {
+  swapped + marked.filter(name => not swapped.has(name)).map(name => "{name} (marked)")
+}
+
 // From 0 to 100. It's 0 if there's nothing to be a part of.
 pub fn percent(part: Int, whole: Int) -> F64 {
   if whole == 0 { 0.0 } else { F64(part) * 100.0 / F64(whole) }
