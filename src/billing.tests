@@ -9,6 +9,7 @@ import ./drummers { Stake }
 import ./helpers { add_piece, february, id_of }
 import ./kit { Details }
 import ./main { play }
+import ./marks
 import ./payments
 import ./replacements { Replacement }
 import ./reports
@@ -30,11 +31,14 @@ table Cost | price: Price | make: Str {
 
 data Playing { start: Slot, count: SlotCount, has_own_crash: Bool, has_own_snare: Bool }
 
-// `which` picks one of the sessions or the charges, and `by` is who tries it.
+// `which` picks one of the sessions or the charges, and `by` is who tries it. If that's none, it's
+// the session's drummer.
 type Step =
   | log(name: Name, playing: Playing)
   | correct(which: u8, playing: Playing)
   | delete(which: u8)
+  | mark_own(which: u8, gear: Gear, by: Name?, is_marked: Bool)
+  | mark_all_own(gear: Gear, by: Name, is_marked: Bool)
   | report(gear: Gear, by: Name)
   | describe(gear: Gear, cost: Cost, installed: Slot?)
   | replace(gear: Gear, at: Slot, cost: Cost, buyer: Name)
@@ -42,7 +46,8 @@ type Step =
   | mark(which: u8, debtor: Name, by: Name, is_paid: Bool)
   | restart
 
-data Played { id: Text, name: Name, playing: Playing }
+// `missing` has the gear that hadn't been added when the session was logged.
+data Played { id: Text, name: Name, playing: Playing, missing: List<Gear>, marked: List<Gear> = [] }
 
 // `number` tells a spot's pieces apart, whatever happens to their dates.
 data OnKit { number: Int = 1, installed: Int = 0, price: Price = 99.99, make: Text = "" }
@@ -81,12 +86,13 @@ fn Playing.has_own(self, gear: Gear) -> Bool {
   if gear is :crash { @has_own_crash } else { @has_own_snare }
 }
 
-fn Playing.slots_on(self, gear: Gear, from: Int, until: Int) -> Int {
-  if @has_own(gear) { 0 } else { @slots().count(slot => from <= slot < until) }
+fn Played.slots_on(self, gear: Gear, from: Int, until: Int) -> Int {
+  if @playing.has_own(gear) or @marked.has(gear) { return 0 }
+  @playing.slots().count(slot => from <= slot < until)
 }
 
 fn Model.counted(self, gear: Gear, from: Int, until: Int) -> List<Played> {
-  @sessions.filter(it => it.playing.slots_on(gear, from, until) > 0)
+  @sessions.filter(it => it.slots_on(gear, from, until) > 0)
 }
 
 // Each share is rounded down, and the spare cents go to those who lost most by that. In a tie
@@ -94,11 +100,11 @@ fn Model.counted(self, gear: Gear, from: Int, until: Int) -> List<Played> {
 fn Model.divide(self, gear: Gear, until: Int, price: Price) -> List<Part> {
   from = @pieces[Int(gear)].installed
   counted = @counted(gear, from, until).sorted_by(it => it.playing.start)
-  all_slots = counted.sum(it => it.playing.slots_on(gear, from, until))
+  all_slots = counted.sum(it => it.slots_on(gear, from, until))
   var parts = List<Part>()
   for name in counted.map(it => it.name) {
     if parts.any(part => part.name == name) { continue }
-    slots = counted.filter(it => it.name == name).sum(it => it.playing.slots_on(gear, from, until))
+    slots = counted.filter(it => it.name == name).sum(it => it.slots_on(gear, from, until))
     parts.push(Part { name, slots, cents: price.units * slots / all_slots })
   }
 
@@ -154,7 +160,8 @@ fn Model.take_step(edit self, step: Step) {
     :log(name, playing) => {
       logged = attempt(() => @clients[Int(name)].send(Server.sessions.log(@entry(playing))))
       expect (logged is none) == @clashes(name, playing)
-      if logged is some(it) { @sessions.push(Played { id: it.id, name, playing }) }
+      missing = Gear.all.filter(gear => Int(gear) >= @spot_ids.size)
+      if logged is some(it) { @sessions.push(Played { id: it.id, name, playing, missing }) }
     }
     :correct(which, playing) => {
       at = pick(which, @sessions.size) else return
@@ -166,12 +173,33 @@ fn Model.take_step(edit self, step: Step) {
     }
     :delete(which) => {
       at = pick(which, @sessions.size) else return
-      Played { id, name, playing } = copy @sessions[at]
+      Played { id, name, playing, .. } = copy @sessions[at]
       done = attempt(
         () => @clients[Int(name)].send(Server.sessions.delete(id, Seen.of(@entry(playing))))
       )
       expect (done is none) == @is_frozen(id)
       if done is not none { _ = @sessions.remove(at) }
+    }
+    :mark_own(which, gear, by, is_marked) => {
+      at = pick(which, @sessions.size) else return
+      Played { id, name, missing, .. } = copy @sessions[at]
+      marker = by else name
+      marking = Server.marks.set(@spot_ids[Int(gear)], id, is_marked)
+      done = attempt(() => @clients[Int(marker)].send(marking))
+      expect (done is not none)
+        == (marker == name and missing.has(gear) and @latest_charge(gear) is none)
+      if done is not none { @set_mark(at, gear, is_marked) }
+    }
+    :mark_all_own(gear, by, is_marked) => {
+      marking = Server.marks.set_all(@spot_ids[Int(gear)], is_marked)
+      done = attempt(() => @clients[Int(by)].send(marking))
+      expect (done is not none) == (@latest_charge(gear) is none)
+      if done is none { return }
+      for at in 0..@sessions.size {
+        if @sessions[at].name == by and @sessions[at].missing.has(gear) {
+          @set_mark(at, gear, is_marked)
+        }
+      }
     }
     :report(gear, by) => {
       // The model has no reports, since they change nothing.
@@ -269,6 +297,11 @@ fn Model.take_step(edit self, step: Step) {
   }
 }
 
+fn Model.set_mark(edit self, at: Int, gear: Gear, is_marked: Bool) {
+  @sessions[at].marked.retain(other => other != gear)
+  if is_marked { @sessions[at].marked.push(gear) }
+}
+
 // This counts back from the newest.
 fn pick(which: u8, size: Int) -> Int? {
   if size == 0 { none } else { size - 1 - Int(which) % size }
@@ -354,16 +387,19 @@ fn Model.check_debts(self, viewer: Name) {
   expect shown.sorted() == owed.sorted()
 }
 
-fn compare(steps: [Step]) {
+// The steps in `before_snare` are taken while the kit only has the crash.
+fn compare(steps: [Step], before_snare: [Step] = []) {
   play(() => {
     clients =
       Name.all.map(name => if name is :keeper { signed_in("admin") } else { joined(name.name) })
     var model = Model {
       user_ids: clients.map(client => id_of(client)),
       clients,
-      spot_ids: [add_piece("Crash", 99.99), add_piece("Snare head", 99.99)],
+      spot_ids: [add_piece("Crash", 99.99)],
     }
 
+    for step in before_snare { model.take_step(step) }
+    model.spot_ids.push(add_piece("Snare head", 99.99))
     for i, step in steps {
       model.take_step(step)
       viewer = Name.all[i % Name.all.size]
@@ -416,4 +452,18 @@ test "so do those of a room where charges are being corrected" (steps: List<Step
     :replace(:crash, 3, :odd, :ann),
   ]
   compare(opening + steps)
+}
+
+// Here the snare head is dated back, over some sessions that are frozen and some that aren't.
+test "so do those of a room where a piece was added late" (steps: List<Step>) with scenarios {
+  set_time_limit(5m)
+  before_snare: List<Step> = [
+    :log(:ann, on_the_kit(-1, 3)),
+    :log(:bo, on_the_kit(1, 4)),
+    :log(:ann, on_the_kit(6, 2)),
+    :log(:cy, on_the_kit(7, 3)),
+    :replace(:crash, 4, :odd, :ann),
+  ]
+  opening: List<Step> = [:mark_own(1, :snare, none, true), :mark_all_own(:snare, :bo, true)]
+  compare(opening + steps, before_snare: before_snare)
 }
