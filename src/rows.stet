@@ -59,6 +59,10 @@ pub SessionIndexes is store.Indexes<Text, Session> {
   }
 }
 
+// A session as it was before and after an edit, a mark or an unmark. It has no `after` if it was
+// deleted. Which pieces that changed isn't saved, since a piece's dates can be set later.
+pub data Correction { made: Moment, before: Session, after: Session? }
+
 // The time that a piece was on the kit, from the minute `installed` up to the minute `removed`.
 pub data Life { spot_id: Text, installed: Int, removed: Int }
 

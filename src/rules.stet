@@ -128,6 +128,24 @@ fn may_mark(db: State, session_id: Str, spot_id: Str) -> Bool {
     and db.charges.count_by(it => it.standing, spot_id) == 0
 }
 
+// Logging a session isn't a correction.
+pub fn corrections_are_recorded(before: State, after: State) -> Bool {
+  after.sessions.all_changes(before.sessions, (id, old_session, _) => {
+    old_session is none or after.corrections.count_under(id) > before.corrections.count_under(id)
+  })
+}
+
+// An edit that changes only the note isn't recorded, so the record can't even tell of one.
+pub fn corrections_are_true(before: State, after: State, tx: Tx) -> Bool {
+  after.corrections.all_changes(before.corrections, ((id, _), old_correction, new_correction) => {
+    (none, some(correction)) = (old_correction, new_correction) else return false
+    correction.made == tx.now
+      and before.sessions.get(id) == correction.before
+      and after.sessions.get(id) == correction.after
+      and correction.after != correction.before
+  })
+}
+
 // ## Charges
 
 pub fn only_keepers_charge(before: State, after: State, tx: Tx) -> Bool {

@@ -4,7 +4,9 @@ import server/private_rows { Private }
 import ../share/minutes { Minute }
 import ../share/playing { Note }
 import ./roles { Role }
-import ./rows { Cancellation, Charge, Payment, Piece, Report, Session, Share, Spot, Use }
+import ./rows {
+  Cancellation, Charge, Correction, Payment, Piece, Report, Session, Share, Spot, Use,
+}
 
 const crash = Spot {
   name: "Crash",
@@ -77,9 +79,16 @@ test "a report is its reporter's, though a keeper can remove it" {
   expect broken_rule("bo", db => db.reports.remove("crash"), reported_room) == rule
 }
 
+// Changes or deletes Ann's session, and records that.
+fn correct(edit db: State, after: Session?) {
+  before = db.sessions.get("1") else panic("every room has that session")
+  db.corrections.put(("1", "{db.corrections.size()}"), Correction { made: now, before, after })
+  if after is some(session) { db.sessions.put("1", session) } else { db.sessions.remove("1") }
+}
+
 test "drummers change only their own sessions" {
   (rule, other) = ("drummers change only their own sessions", each("bo", "kim"))
-  expect broken_rule("ann", db => db.sessions.remove("1")) is none
+  expect broken_rule("ann", db => correct(edit db, none)) is none
   expect broken_rule(other, db => db.sessions.remove("1")) == rule
   expect broken_rule(other, db => db.sessions.put(each("1", "2"), Session {
     ..anns_hour,
@@ -190,7 +199,7 @@ fn pedal_room() -> State {
 }
 
 fn set_marks(edit db: State, marked: List<Text>) {
-  db.sessions.put("1", Session { ..anns_hour, marked })
+  correct(edit db, Session { ..anns_hour, marked })
 }
 
 test "only its drummer can mark a frozen session, and can change nothing else about it" {
@@ -222,6 +231,41 @@ test "a mark is for a spot that came after the session, and has no standing char
   expect broken_rule("ann", it => set_marks(edit it, ["pedal"]), db) == rule
   set_marks(edit db, ["pedal"])
   expect broken_rule("ann", it => set_marks(edit it, []), db) == rule
+}
+
+test "every change to a session is recorded" {
+  rule = "every change to a session is recorded"
+  shorter = Session { ..anns_hour, minutes: 5 }
+  expect broken_rule("ann", db => correct(edit db, shorter)) is none
+  expect broken_rule("ann", db => db.sessions.put("1", shorter)) == rule
+  expect broken_rule("ann", db => db.sessions.remove("1")) == rule
+  expect broken_rule(
+    "ann",
+    db => db.sessions.put("1", Session { ..anns_hour, marked: ["pedal"] }),
+    pedal_room(),
+  ) == rule
+}
+
+test "a correction says just what happened, and is never edited or erased" {
+  rule = "a correction says just what happened, and is never edited or erased"
+  deletion = Correction { made: now, before: anns_hour, after: none }
+  forged = each(
+    Correction { ..deletion, made: now - 1m },
+    Correction { ..deletion, before: Session { ..anns_hour, minutes: 5 } },
+    Correction { ..deletion, after: Session { ..anns_hour, minutes: 5 } },
+  )
+  expect broken_rule("ann", db => {
+    db.sessions.remove("1")
+    db.corrections.put(("1", "0"), forged)
+  }) == rule
+
+  expect broken_rule("ann", db => correct(edit db, anns_hour)) == rule
+
+  var corrected_room = room()
+  correct(edit corrected_room, none)
+  user = each("ann", "kim")
+  expect broken_rule(user, db => db.corrections.put(("1", "0"), forged), corrected_room) == rule
+  expect broken_rule(user, db => db.corrections.remove(("1", "0")), corrected_room) == rule
 }
 
 test "only a keeper can make a charge" {

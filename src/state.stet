@@ -8,7 +8,7 @@ import ../share/playing { Note, longest_session }
 import ../share/prices { Currency }
 import ./names
 import ./roles { Role }
-import ./rows { Charge, ChargeIndexes, Payment, Report, Session, SessionIndexes, Spot, SpotIndexes }
+import ./rows { Charge, ChargeIndexes, Correction, Payment, Report, Session, SessionIndexes, Spot, SpotIndexes }
 import ./rules
 import ./valid
 
@@ -32,6 +32,9 @@ pub type State {
 
   // By drummer id and session id.
   pub notes: store.Table<(Text, Text), Private<Note>> = store.Table(),
+
+  // By session id and the correction's own id.
+  pub corrections: store.Table<(Text, Text), Correction> = store.Table(),
 
   // By charge id and debtor id.
   pub payments: store.Table<(Text, Text), Payment> = store.Table(),
@@ -67,6 +70,7 @@ pub State is saved_state.Stored {
       reports: _,
       sessions: _,
       notes: _,
+      corrections: _,
       charges: _,
       payments: _,
     } = after
@@ -131,6 +135,18 @@ pub State is saved_state.Stored {
       rules.marks_are_allowed(before, after),
     )
     proved require kept_marks
+
+    kept_recorded = tx.keeps_rule(
+      "every change to a session is recorded",
+      rules.corrections_are_recorded(before, after),
+    )
+    proved require kept_recorded
+
+    kept_corrections = tx.keeps_rule(
+      "a correction says just what happened, and is never edited or erased",
+      rules.corrections_are_true(before, after, tx),
+    )
+    proved require kept_corrections
 
     kept_keepers_charge =
       tx.keeps_rule("only a keeper can make a charge", rules.only_keepers_charge(before, after, tx))
