@@ -3,10 +3,6 @@
 ## Open questions
 The brief is silent on these. Each says what the app does for now.
 
-- **Should sessions freeze as soon as a break is reported?** They don't, since the brief freezes them
-  at the charge. Until then a drummer can still shorten or delete theirs, and that leaves no trace.
-  Deleting two of her three hours takes one drummer's share of a 240.00 crash from 180.00 to 120.00.
-  The alternative is to freeze at the report, or to show corrections.
 - **Should marking a share as unpaid leave a record?** It doesn't, so the debtor has nothing to show
   that it was ever marked as paid.
 
@@ -26,6 +22,8 @@ The brief is silent on these. Each says what the app does for now.
 - I can't log a session that hasn't ended, or two that overlap.
 - Only I can say that I used my own gear, and saying so never changes a frozen session's times, note
   or ticks, another spot's shares or any charge.
+- Every edit, deletion, mark and unmark is recorded, unless it changes only the note. The record of a
+  correction is never changed or erased, and never gives away a note.
 
 ### Charges
 - Only the time that I played between a piece's installation and its replacement counts toward it.
@@ -63,12 +61,17 @@ The brief is silent on these. Each says what the app does for now.
 - The kit's screen points out each spot where a drummer can mark, unless its piece went on after all
   of those sessions had ended.
 - A mark stays when its session is edited, and everyone sees it beside the session's ticks.
+- A piece's screen shows everyone the corrections that changed a session's minutes on it, as each
+  drummer's net change, which opens to the corrections, newest first. The form for a replacement
+  shows the same for the date entered, and a receipt shows those made before its charge.
+- Logging a session isn't a correction. A piece's corrections go by its dates, so one that's dated
+  back shows those that were made before it was entered too.
 - Cents that don't divide go to the shares that lost most by rounding, and in a tie to whoever played
   the piece first.
 - What's building up is what I'd pay if every piece broke now. It goes by the price that a keeper
   expects, which after a replacement is the price just paid.
-- A piece that's reported broken goes on counting until it's replaced. It has one report at a time,
-  which its reporter or a keeper can withdraw.
+- A piece that's reported broken goes on counting until it's replaced, and freezes no session. It
+  has one report at a time, which its reporter or a keeper can withdraw.
 - A replacement can be dated in the past, but not before the old piece went on, or in the future.
 - A piece that nobody played is charged to nobody.
 - Shares are owed to whoever bought the replacement. The app keeps track of who has paid, and moves

@@ -83,3 +83,5 @@ fieldset[name=code] { display: contents }
 
 .break .row { flex: 1; justify-content: space-between }
 .break p { overflow-wrap: anywhere }
+
+.net-changes summary strong { margin-inline-start: auto }

@@ -35,6 +35,7 @@ test "each route keeps users apart" with scenarios {
     :shared_input("/_calls/sessions/log /_calls/sessions/update", "swapped"),
     :shared("/_calls/marks/open_spots"),
     :shared_input("/_calls/marks/*", "spot_id"),
+    :shared("/_calls/corrected_hours/for_piece"),
     :shared("/_calls/charges/*"),
     :shared("/_calls/payments/for_charge"),
     :shared("/_calls/payments/outstanding"),

@@ -5,6 +5,7 @@ import ../share/minutes { moment_of }
 import ../share/prices { Money }
 import ./access
 import ./account
+import ./corrected_hours { NetChange }
 import ./corrections
 import ./drummers { Drummer, Stake }
 import ./rows { Charge, Use }
@@ -75,6 +76,7 @@ pub data Receipt {
   stakes: List<Stake>,
   uses: List<UseRow>,
   late_uses: List<UseRow>,
+  net_changes: List<NetChange>,
   canceled: Canceled?,
   cancel_refusal: Text?,
 }
@@ -103,6 +105,7 @@ export query receipt(user: User, db: State, id: Text) -> Receipt {
     stakes: drummers.stakes(db, charge.shares),
     uses: charge.uses.map(use => use_row(db, use)),
     late_uses: corrections.late_uses(db, charge).map(use => use_row(db, use)),
+    net_changes: corrected_hours.net_changes(db, charge.life(), charge_id: id),
     canceled: charge.canceled.map(it => Canceled {
       keeper: account.name_of(db, it.canceled_by),
       at: it.at,

@@ -5,6 +5,7 @@ import fields
 import server/backend { Now, Tx, User }
 import ../share/minutes { moment_of }
 import ./access
+import ./corrected_hours
 import ./rows { Session }
 import ./sessions { Swappable }
 import ./state { State }
@@ -58,13 +59,13 @@ export mutation set(edit db: State, edit tx: Tx, spot_id: Text, session_id: Text
 
   saved = access.session_to_mark(db, tx.user_id, spot_id, session_id)
   check_open(db, spot_id)
-  mark(edit db, spot_id, session_id, saved, is_marked)
+  mark(edit db, edit tx, spot_id, session_id, saved, is_marked)
 }
 
 export mutation set_all(edit db: State, edit tx: Tx, spot_id: Text, is_marked: Bool) {
   sessions = access.markable_sessions(db, tx.user_id, spot_id)
   check_open(db, spot_id)
-  for (id, saved) in sessions { mark(edit db, spot_id, id, saved, is_marked) }
+  for (id, saved) in sessions { mark(edit db, edit tx, spot_id, id, saved, is_marked) }
 }
 
 // Returns why this spot's marks can't be changed just now, or none if they can.
@@ -77,9 +78,9 @@ fn check_open(db: State, spot_id: Str) {
   if refusal(db, spot_id) is some(reason) { fail calls.invalid(reason) }
 }
 
-fn mark(edit db: State, spot_id: Str, id: Str, saved: Session, is_marked: Bool) {
+fn mark(edit db: State, edit tx: Tx, spot_id: Str, id: Str, saved: Session, is_marked: Bool) {
   if saved.marked.has(spot_id) == is_marked { return }
   var marked = saved.marked.filter(other_id => other_id != spot_id)
   if is_marked { marked.push(spot_id) }
-  db.sessions.put(id, Session { ..saved, marked })
+  corrected_hours.save(edit db, edit tx, id, saved, Session { ..saved, marked })
 }

@@ -6,6 +6,7 @@ import ../share/minutes { minute_of, moment_of }
 import ../share/prices { Price }
 import ./access
 import ./billing
+import ./corrected_hours { NetChange }
 import ./corrections
 import ./drummers { Drummer, Stake }
 import ./entered
@@ -55,6 +56,11 @@ fn last_played(db: State, drummer_id: Str) -> Moment? {
 export query preview(_: Staff, db: State, id: Text, replaced: Moment, price: Price) -> List<Stake> {
   life = access.spot(db, id).life(id, replaced)
   drummers.stakes(db, billing.bill(db, life, price).shares)
+}
+
+// The corrections that the receipt would show.
+export query net_changes(_: Staff, db: State, id: Text, replaced: Moment) -> List<NetChange> {
+  corrected_hours.net_changes(db, access.spot(db, id).life(id, replaced))
 }
 
 // Returns the charge's id. Since this freezes sessions for good, it's refused unless the piece and

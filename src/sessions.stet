@@ -6,6 +6,7 @@ import server/private_rows { Private }
 import ../share/minutes { minute_of }
 import ../share/playing { Length, Note }
 import ./access
+import ./corrected_hours
 import ./corrections
 import ./entered
 import ./rows { Session }
@@ -75,16 +76,18 @@ export mutation update(
   // The form doesn't have the session's marks, and leaves them as they are.
   claim db.sessions.row(id)?.marked == (old db).sessions.row(id)?.marked
 
-  entry = change.over(entry_of(user, db, id, access.session_to_change(db, tx.user_id, id)))
+  saved = access.session_to_change(db, tx.user_id, id)
+  entry = change.over(entry_of(user, db, id, saved))
   session = checked_session(db, tx, id, entry)
-  db.sessions.put(id, session)
+  corrected_hours.save(edit db, edit tx, id, saved, session)
   db.notes.put((tx.user_id, id), Private(tx.user_id, entry.note))
   entry_of(user, db, id, session)
 }
 
 export mutation delete(user: User, edit db: State, edit tx: Tx, id: Text, seen: Seen<Entry>) {
-  seen.check_unchanged(entry_of(user, db, id, access.session_to_change(db, tx.user_id, id)))
-  db.sessions.remove(id)
+  saved = access.session_to_change(db, tx.user_id, id)
+  seen.check_unchanged(entry_of(user, db, id, saved))
+  corrected_hours.save(edit db, edit tx, id, saved, none)
   db.notes.remove((tx.user_id, id))
 }
 

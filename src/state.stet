@@ -8,7 +8,9 @@ import ../share/playing { Note, longest_session }
 import ../share/prices { Currency }
 import ./names
 import ./roles { Role }
-import ./rows { Charge, ChargeIndexes, Correction, Payment, Report, Session, SessionIndexes, Spot, SpotIndexes }
+import ./rows {
+  Charge, ChargeIndexes, Correction, Payment, Report, Session, SessionIndexes, Spot, SpotIndexes,
+}
 import ./rules
 import ./valid
 

@@ -7,6 +7,7 @@ import widgets/dialog
 import widgets/menus
 import ../../src/account
 import ../../src/charges
+import ../../src/corrected_hours
 import ../../src/kit { KitPiece }
 import ../../src/marks
 import ../../src/upkeep
@@ -14,6 +15,7 @@ import ./breaks { BreakNotice, ReportButton, WithdrawButton }
 import ./charges_screen { ChargeTable }
 import ./layout { Shell, Stat }
 import ./marking { MarkSection }
+import ./net_changes { NetChanges }
 import ./stakes { StakeTable }
 import ./wording { hours, money }
 
@@ -21,6 +23,7 @@ view PieceScreen(id: Text) at "/kit/{id}" in Shell {
   live me = await Server.account.me()
   live piece = await Server.kit.piece(id)
   live earlier = await Server.charges.list(id)
+  live changes = await Server.corrected_hours.for_piece(id)
   live own = await Server.marks.for_piece(id)
   live details = @piece.details
 
@@ -60,6 +63,7 @@ view PieceScreen(id: Text) at "/kit/{id}" in Shell {
     <h2>"If it broke today"</h2>
     <StakeTable stakes={@piece.stakes} currency={@me.currency}/>
   </section>
+  <NetChanges changes={@changes}/>
   if not @own.sessions.is_empty() { <MarkSection spot_id={id} marks={@own}/> }
   if not @earlier.is_empty() {
     <section>

@@ -10,6 +10,7 @@ import ../../src/corrections
 import ../../src/payments
 import ./debts { DebtList }
 import ./layout { Shell, Stat }
+import ./net_changes { NetChanges }
 import ./stakes { DrummerName, StakeTable }
 import ./wording { hours, money }
 
@@ -63,6 +64,7 @@ view ReceiptScreen(id: Text) at "/charges/{id}" in Shell {
       </section>
     }
   </div>
+  <NetChanges changes={@receipt.net_changes}/>
   if not @receipt.late_uses.is_empty() {
     <section>
       <h2>"Logged too late to count"</h2>

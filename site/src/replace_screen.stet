@@ -7,6 +7,7 @@ import ../../src/account
 import ../../src/kit
 import ../../src/replacements { Regular, Replacement }
 import ./layout { Field, FormButtons, Shell }
+import ./net_changes { NetChanges }
 import ./stakes { DrummerName, StakeTable }
 
 // `redo` is the id of a canceled charge to start from.
@@ -18,11 +19,10 @@ view ReplaceScreen(id: Text, redo: Text? = none) at "/kit/{id}/replace" in Shell
   live details = @piece.details
   live decision = calls.deciding_on(@details)
   var draft = Draft<Replacement>.blank().preset((edit new) => new.set(@suggested))
-  live preview = Server.replacements.preview(
-    id,
-    @draft.replaced.value() else @suggested.replaced,
-    @draft.price.value() else @suggested.price,
-  )
+  live replaced = @draft.replaced.value() else @suggested.replaced
+  live preview =
+    Server.replacements.preview(id, @replaced, @draft.price.value() else @suggested.price)
+  live changes = Server.replacements.net_changes(id, @replaced)
 
   <title>"Replace {@details.name}"</title>
   <header>
@@ -75,6 +75,7 @@ view ReplaceScreen(id: Text, redo: Text? = none) at "/kit/{id}/replace" in Shell
       if @preview is some(stakes) and @draft.price.value() is not none {
         <StakeTable stakes={stakes} currency={@me.currency}/>
       }
+      if @changes is some(changes) { <NetChanges changes={changes}/> }
       <p class="muted">"The sessions that this uses will be frozen for good."</p>
       <FormButtons accept="Record and charge" on.cancel={router.push("/kit/{id}")}/>
     </form>

@@ -15,6 +15,13 @@ pub fn hours(minutes: Int) -> Text {
 
 expect [0, 45, 60, 90, 72_001].map(hours) == ["0h", "45m", "1h", "1h 30m", "1,200h 1m"]
 
+pub fn signed_minutes(minutes: Int) -> Text {
+  sign = if minutes < 0 { "−" } else if minutes > 0 { "+" } else { "" }
+  "{sign}{minutes.abs().with_noun("minute", "minutes")}"
+}
+
+expect [-90, 0, 1].map(signed_minutes) == ["−90 minutes", "0 minutes", "+1 minute"]
+
 // When a session was, as in "Feb 2, 2027, 6:00 PM to 8:00 PM".
 pub fn stretch(finished: Moment, minutes: Int) -> Text {
   "{locale.date_time(finished - 1m * minutes)} to {locale.moment_time(finished)}"
