@@ -11,6 +11,7 @@ import ./corrections
 import ./helpers {
   add_piece, february, id_of, log_session, piece_details, recording, replace_piece,
 }
+import ./history
 import ./kit { Details }
 import ./main { play }
 import ./marks
@@ -94,10 +95,17 @@ test "nobody else can tell what a drummer's note says" with scenarios {
     // The test can't make these calls up by itself, or can't try every input.
     admin.send(Server.upkeep.add_standard_kit())
     gong = add_piece("Gong", 240)
+
+    // A correction and a mark give the others a record to look in.
+    session = ann.send(Server.marks.for_piece(gong)).sessions[0].session_id
+    saved = ann.send(Server.history.session(session)).row.entry
+    _ = ann.send(Server.sessions.update(session, Edit.of(saved, Entry { ..saved, minutes: 30 })))
+    for is_marked in [true, false] { ann.send(Server.marks.set(gong, session, is_marked)) }
     for outsider in [bo, admin, anonymous()] {
       name: UserName = outsider.send(Server.account.me()).name catch _ { "Guest" }
       _ = outsider.post_call(Server.upkeep.add_standard_kit())
       _ = outsider.post_call(Server.replacements.preview(gong, february(3, 0), 240))
+      _ = outsider.post_call(Server.replacements.net_changes(gong, february(3, 0)))
       _ = outsider.post_call(Server.account.rename(Edit.of(name, "Flams")))
     }
 

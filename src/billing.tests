@@ -4,6 +4,7 @@ import calls { Edit, Seen }
 import server/scenarios { TestClient, kill, start }
 import ./account { joined, signed_in }
 import ./charges
+import ./corrected_hours { NetChange }
 import ./corrections
 import ./drummers { Stake }
 import ./helpers { add_piece, february, id_of }
@@ -49,6 +50,9 @@ type Step =
 // `missing` has the gear that hadn't been added when the session was logged.
 data Played { id: Text, name: Name, playing: Playing, missing: List<Gear>, marked: List<Gear> = [] }
 
+// A session before and after it was edited, deleted, marked or unmarked.
+data Changed { before: Played, after: Played? }
+
 // `number` tells a spot's pieces apart, whatever happens to their dates.
 data OnKit { number: Int = 1, installed: Int = 0, price: Price = 99.99, make: Text = "" }
 
@@ -63,6 +67,7 @@ data Charged {
   buyer: Name,
   parts: List<Part>,
   session_ids: List<Text>,
+  changes: List<Changed>,  // Those that had been made by then.
   paid_by: List<Name> = [],
   is_canceled: Bool = false,
   new_make: Text = "",  // The new piece's, when the charge was canceled.
@@ -75,6 +80,7 @@ data Model {
   spot_ids: List<Text>,
   pieces: List<OnKit> = [OnKit {}, OnKit {}],
   sessions: List<Played> = [],
+  changes: List<Changed> = [],
   charges: List<Charged> = [],
 }
 
@@ -169,7 +175,7 @@ fn Model.take_step(edit self, step: Step) {
       change = Edit.of(@entry(@sessions[at].playing), @entry(playing))
       saved = attempt(() => @clients[Int(name)].send(Server.sessions.update(id, change)))
       expect (saved is none) == (@is_frozen(id) or @clashes(name, playing, id))
-      if saved is not none { @sessions[at].playing = playing }
+      if saved is not none { @change(at, Played { ..@sessions[at], playing }) }
     }
     :delete(which) => {
       at = pick(which, @sessions.size) else return
@@ -178,7 +184,7 @@ fn Model.take_step(edit self, step: Step) {
         () => @clients[Int(name)].send(Server.sessions.delete(id, Seen.of(@entry(playing))))
       )
       expect (done is none) == @is_frozen(id)
-      if done is not none { _ = @sessions.remove(at) }
+      if done is not none { @change(at, none) }
     }
     :mark_own(which, gear, by, is_marked) => {
       at = pick(which, @sessions.size) else return
@@ -235,6 +241,8 @@ fn Model.take_step(edit self, step: Step) {
       parts = @divide(gear, at, cost.price)
       stakes = keeper.send(Server.replacements.preview(spot_id, time_of(at), cost.price))
       @check_stakes(stakes, parts)
+      net_changes = keeper.send(Server.replacements.net_changes(spot_id, time_of(at)))
+      @check_changes(net_changes, @changes, gear, piece.installed, at)
 
       recording = Server.replacements.record(
         spot_id,
@@ -260,6 +268,7 @@ fn Model.take_step(edit self, step: Step) {
         buyer,
         parts,
         session_ids,
+        changes: @changes,
       })
 
       @pieces[Int(gear)] = OnKit {
@@ -298,8 +307,14 @@ fn Model.take_step(edit self, step: Step) {
 }
 
 fn Model.set_mark(edit self, at: Int, gear: Gear, is_marked: Bool) {
-  @sessions[at].marked.retain(other => other != gear)
-  if is_marked { @sessions[at].marked.push(gear) }
+  var marked = @sessions[at].marked.filter(other => other != gear)
+  if is_marked { marked.push(gear) }
+  @change(at, Played { ..@sessions[at], marked })
+}
+
+fn Model.change(edit self, at: Int, take after: Played?) {
+  @changes.push(Changed { before: @sessions[at], after })
+  if after is some(played) { @sessions[at] = played } else { _ = @sessions.remove(at) }
 }
 
 // This counts back from the newest.
@@ -314,6 +329,32 @@ fn Model.check_stakes(self, stakes: [Stake], parts: [Part]) {
     == parts.map(it => (copy @user_ids[Int(it.name)], 30 * it.slots, it.cents)).sorted()
 }
 
+fn Model.check_changes(
+  self,
+  shown: [NetChange],
+  changes: [Changed],
+  gear: Gear,
+  from: Int,
+  until: Int,
+) {
+  for name in Name.all {
+    var expected = List<(Moment, Int, Int)>()
+    for change in reverse changes {
+      before = 30 * change.before.slots_on(gear, from, until)
+      after = 30 * (change.after.map(it => it.slots_on(gear, from, until)) else 0)
+      if change.before.name == name and before != after {
+        expected.push((time_of(change.before.playing.start), before, after))
+      }
+    }
+
+    theirs = shown.filter(it => it.drummer.id == @user_ids[Int(name)])
+    expect theirs.size == min(expected.size, 1)
+    expect theirs.flat_map(it => it.corrections.map(row => (row.start, row.before, row.after)))
+      == expected
+    expect theirs.sum(it => it.minutes) == expected.sum(((_, before, after)) => after - before)
+  }
+}
+
 fn Model.check_kit(self, viewer: Name) {
   shown = @clients[Int(viewer)].send(Server.kit.overview())
   var all_parts = List<Part>()
@@ -324,6 +365,8 @@ fn Model.check_kit(self, viewer: Name) {
     expect piece.details.price == on_kit.price and piece.details.model == on_kit.make
     expect piece.my_amount.units == cents_of(parts, viewer)
     @check_stakes(piece.stakes, parts)
+    net_changes = @clients[Int(viewer)].send(Server.corrected_hours.for_piece(piece.id))
+    @check_changes(net_changes, @changes, gear, on_kit.installed, 100)
     all_parts.extend(parts)
   }
 
@@ -336,6 +379,9 @@ fn Model.check_charges(self, viewer: Name) {
   for charge in @charges {
     receipt = @clients[Int(viewer)].send(Server.charges.receipt(charge.id))
     @check_stakes(receipt.stakes, charge.parts)
+    @check_changes(
+      receipt.net_changes, charge.changes, charge.gear, charge.piece.installed, charge.replaced,
+    )
     expect receipt.row.my_amount.units
       == if charge.is_canceled { 0 } else { cents_of(charge.parts, viewer) }
     expect receipt.uses.map(use => copy use.session_id).sorted() == charge.session_ids.sorted()
