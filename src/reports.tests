@@ -1,7 +1,9 @@
 import test_tabs { css }
-import server/scenarios { TestClient, stored_rows }
+import server/scenarios { TestClient, move_clock, stored_rows }
 import ./corrections
-import ./helpers { Room, bill_of, february, piece_details, played_room, replace_piece }
+import ./helpers {
+  Room, bill_of, february, march, march_room, piece_details, played_room, replace_piece, rows_of,
+}
 import ./kit
 import ./main { play }
 import ./upkeep
@@ -86,5 +88,36 @@ test "a drummer reports a break, and the keeper goes from its notice to the char
     expect tab.is_visible(
       "Recorded by Keeper. bo reported the break, and pays nothing extra for that."
     )
+  })
+}
+
+test "correcting a charge's price loses neither piece's report" with test_tabs {
+  play(() => {
+    room = march_room()
+    room.ann.send(Server.reports.add(room.crash, Seen.of(march(1, 12)), "edge crack"))
+    charge = replace_piece(room.crash, 240, march(10, 12))
+    move_clock(24h)
+    room.bo.send(Server.reports.add(room.crash, Seen.of(march(10, 12)), "keyhole"))
+    move_clock(24h)
+    room.keeper.send(Server.corrections.cancel(charge))
+    expect room.bo.open_tab("/").texts(css(".break p"))
+      == ["Broken: Crash. ann reported it on Mar 20, 2027: “edge crack”"]
+
+    is_from_receipt = each(true, false)
+    tab = room.keeper.open_tab(
+      if is_from_receipt { "/charges/{charge}" } else { "/kit/{room.crash}" }
+    )
+    tab.click(if is_from_receipt { "Record it again" } else { "Record replacement" })
+    tab.type("Price paid (USD)", "200")
+    tab.click("Record and charge")
+    expect tab.has_text(css("main"), "ann reported the break")
+    expect rows_of(tab, "Shares") == ["ann | 3h | 75.0% | $150.00", "bo | 1h | 25.0% | $50.00"]
+
+    notices = room.ann.open_tab("/").texts(css(".break p"))
+    if is_from_receipt {
+      expect notices == ["Broken: Crash. bo reported it on Mar 21, 2027: “keyhole”"]
+    } else {
+      expect notices.is_empty()
+    }
   })
 }
