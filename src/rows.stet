@@ -96,12 +96,13 @@ pub data Charge {
 } where piece.installed < replaced
 
 // `piece_number` says which of the spot's pieces was put back, and is none if an earlier release
-// saved this. `new_model` is that of the piece that came off to make way for it.
+// saved this. `new_model` and `new_report` are those of the piece that came off to make way for it.
 pub data Cancellation {
   canceled_by: Text,
   at: Moment,
   piece_number: Int? = none,
   new_model: Model = "",
+  new_report: Report? = none,
 }
 
 pub fn Charge.stands(self) -> Bool { @canceled is none }

@@ -204,6 +204,16 @@ pub fn kit_follows_charges(before: State, after: State) -> Bool {
   })
 }
 
+// A piece that comes off leaves its report with the charge, and one that's put back has its own.
+pub fn reports_follow_pieces(before: State, after: State) -> Bool {
+  after.charges.all_changes(before.charges, (_, _, changed) => {
+    charge = changed else return true
+    outgoing = before.reports.get(charge.spot_id)
+    canceled = charge.canceled else return charge.report == outgoing
+    canceled.new_report == outgoing and after.reports.get(charge.spot_id) == charge.report
+  })
+}
+
 pub fn lives_are_unbroken(before: State, after: State) -> Bool {
   if before.spots.size() == 0 { return all_lives_are_unbroken(after) }
   after.spots.all_changes(before.spots, (id, _, _) => has_lives_in_a_row(after, id))

@@ -353,6 +353,44 @@ test "canceling a charge puts the old piece back, just as it was" {
   }, charged_room()) == swap_rule
 }
 
+const edge_crack = Report { reporter_id: "ann", damage: "edge crack", reported: Moment.epoch() }
+const keyhole = Report { reporter_id: "bo", damage: "keyhole", reported: now - 1m }
+const reported_charge = Charge { ..anns_charge, report: edge_crack }
+
+// The charged room, if Ann had reported the old crash and Bo has reported the new one.
+fn twice_reported_room() -> State {
+  var db = room()
+  add_charge(edit db, reported_charge)
+  db.reports.put("crash", keyhole)
+  db
+}
+
+// Cancels that room's charge, which keeps one report, and leaves another on the kit.
+fn cancel_with_reports(edit db: State, kept: Report?, on_kit: Report?) {
+  cancel(edit db)
+  db.charges.put("c", Charge {
+    ..reported_charge,
+    canceled: Cancellation { ..by_kim, new_report: kept },
+  })
+
+  if on_kit is some(report) { db.reports.put("crash", report) } else { db.reports.remove("crash") }
+}
+
+test "a report goes with its piece, and comes back with it" {
+  rule = "a report goes with its piece, and comes back with it"
+  var reported_room = room()
+  reported_room.reports.put("crash", edge_crack)
+  expect broken_rule("kim", db => add_charge(edit db, anns_charge), reported_room) == rule
+  expect broken_rule("kim", db => add_charge(edit db, reported_charge)) == rule
+
+  wrong = each(none, some(keyhole))
+  expect broken_rule(
+    "kim",
+    db => cancel_with_reports(edit db, keyhole, wrong),
+    twice_reported_room(),
+  ) == rule
+}
+
 // The charge for the crash that took the first one's place, which nobody played.
 const next_charge = Charge {
   ..anns_charge,

@@ -180,6 +180,12 @@ pub State is saved_state.Stored {
     )
     proved require kept_swap
 
+    kept_piece_reports = tx.keeps_rule(
+      "a report goes with its piece, and comes back with it",
+      rules.reports_follow_pieces(before, after),
+    )
+    proved require kept_piece_reports
+
     kept_payments = tx.keeps_rule(
       "a payment is marked by the buyer or a keeper, and never the debtor",
       rules.payments_are_vouched_for(before, after, tx),
