@@ -30,7 +30,7 @@ The brief is silent on these. Each says what the app does for now.
 - I pay nothing toward a piece for a session in which I swapped it for my own, by a tick or a mark.
 - My share is the price times my part of the hours, to within a cent, and the shares add up to the
   price exactly.
-- Reporting a break never changes what anyone pays.
+- A report, restored or not, never changes what anyone pays.
 - Nobody is charged twice for the same time on the same piece.
 - No time falls between two pieces: the new one goes on at the minute that the old one came off.
 - Only a keeper can change the kit or make a charge.
@@ -80,8 +80,9 @@ The brief is silent on these. Each says what the app does for now.
   keeper.
 - Keepers are trusted fully. Nothing that they do needs anyone else's agreement.
 - The buyer can be the keeper who records it, or anyone who has logged a session or bought before.
-- Only a spot's latest charge can be canceled. That puts the old piece back, with no report on it.
-  Any report on the new piece is dropped, and recording the charge again brings back neither.
+- Only a spot's latest charge can be canceled. That puts the old piece back, with the report that
+  it had. "Record it again" gives the new piece the report that it had when that receipt's charge was
+  canceled. Each keeps its reporter, words and time. Any other new piece starts with no report.
 - A canceled charge can be recorded again from its receipt only while its piece is back on the kit.
   The form starts with its price, date and buyer, and the new piece's make and model.
 - A piece's installation time can be corrected only if it didn't replace another.

@@ -13,7 +13,7 @@ import ./main { play }
 import ./marks
 import ./payments
 import ./replacements { Replacement }
-import ./reports
+import ./reports { Break }
 import ./sessions { Entry }
 import ./upkeep
 
@@ -41,9 +41,11 @@ type Step =
   | mark_own(which: u8, gear: Gear, by: Name?, is_marked: Bool)
   | mark_all_own(gear: Gear, by: Name, is_marked: Bool)
   | report(gear: Gear, by: Name)
+  | withdraw(gear: Gear)
   | describe(gear: Gear, cost: Cost, installed: Slot?)
   | replace(gear: Gear, at: Slot, cost: Cost, buyer: Name)
   | cancel(which: u8)
+  | redo(which: u8, at: Slot, cost: Cost)
   | mark(which: u8, debtor: Name, by: Name, is_paid: Bool)
   | restart
 
@@ -54,7 +56,13 @@ data Played { id: Text, name: Name, playing: Playing, missing: List<Gear>, marke
 data Changed { before: Played, after: Played? }
 
 // `number` tells a spot's pieces apart, whatever happens to their dates.
-data OnKit { number: Int = 1, installed: Int = 0, price: Price = 99.99, make: Text = "" }
+data OnKit {
+  number: Int = 1,
+  installed: Int = 0,
+  price: Price = 99.99,
+  make: Text = "",
+  report: Break? = none,
+}
 
 data Part { name: Name, slots: Int, cents: Int }
 
@@ -70,7 +78,7 @@ data Charged {
   changes: List<Changed>,  // Those that had been made by then.
   paid_by: List<Name> = [],
   is_canceled: Bool = false,
-  new_make: Text = "",  // The new piece's, when the charge was canceled.
+  new_piece: OnKit = OnKit {},  // As it was when the charge was canceled.
 }
 
 // `clients` and `user_ids` go by Name, and `spot_ids` and `pieces` by Gear.
@@ -208,9 +216,15 @@ fn Model.take_step(edit self, step: Step) {
       }
     }
     :report(gear, by) => {
-      // The model has no reports, since they change nothing.
       (id, installed) = (@spot_ids[Int(gear)], time_of(@pieces[Int(gear)].installed))
-      _ = attempt(() => @clients[Int(by)].send(Server.reports.add(id, Seen.of(installed), "")))
+      done =
+        attempt(() => @clients[Int(by)].send(Server.reports.add(id, Seen.of(installed), by.name)))
+      expect (done is not none) == (@pieces[Int(gear)].report is none)
+      if done is not none { @pieces[Int(gear)].report = @shown_report(gear) }
+    }
+    :withdraw(gear) => {
+      report = @pieces[Int(gear)].report.take() else return
+      keeper.send(Server.reports.withdraw(@spot_ids[Int(gear)], Seen.of(report.reported)))
     }
     :describe(gear, cost, new_date) => {
       (id, before) = (@spot_ids[Int(gear)], @pieces[Int(gear)].installed)
@@ -233,50 +247,10 @@ fn Model.take_step(edit self, step: Step) {
         make: cost.make,
       }
     }
-    :replace(gear, at, cost, buyer) => {
-      (spot_id, piece) = (copy @spot_ids[Int(gear)], copy @pieces[Int(gear)])
-      may_buy = buyer is :keeper
-        or @sessions.any(it => it.name == buyer)
-        or @charges.any(it => it.buyer == buyer)
-      parts = @divide(gear, at, cost.price)
-      stakes = keeper.send(Server.replacements.preview(spot_id, time_of(at), cost.price))
-      @check_stakes(stakes, parts)
-      net_changes = keeper.send(Server.replacements.net_changes(spot_id, time_of(at)))
-      @check_changes(net_changes, @changes, gear, piece.installed, at)
-
-      recording = Server.replacements.record(
-        spot_id,
-        Seen.of(keeper.send(Server.kit.piece(spot_id)).details),
-        Seen.of(stakes),
-        Replacement {
-          price: cost.price,
-          replaced: time_of(at),
-          buyer_id: @user_ids[Int(buyer)],
-          model: cost.make,
-        },
-      )
-      made = attempt(() => keeper.send(recording))
-      expect (made is not none) == (at > piece.installed and may_buy)
-      id = made else return
-      session_ids = @counted(gear, piece.installed, at).map(it => copy it.id)
-      @charges.push(Charged {
-        id,
-        gear,
-        piece,
-        replaced: at,
-        price: cost.price,
-        buyer,
-        parts,
-        session_ids,
-        changes: @changes,
-      })
-
-      @pieces[Int(gear)] = OnKit {
-        number: piece.number + 1,
-        installed: at,
-        price: cost.price,
-        make: cost.make,
-      }
+    :replace(gear, at, cost, buyer) => @replace(gear, at, cost, buyer, none)
+    :redo(which, at, cost) => {
+      charge = copy @charges[pick(which, @charges.size) else return]
+      @replace(charge.gear, at, cost, charge.buyer, charge)
     }
     :cancel(which) => {
       at = pick(which, @charges.size) else return
@@ -285,7 +259,7 @@ fn Model.take_step(edit self, step: Step) {
       expect (done is not none) == (@latest_charge(gear) == id and paid_by.is_empty())
       if done is none { return }
       @charges[at].is_canceled = true
-      @charges[at].new_make = @pieces[Int(gear)].make
+      @charges[at].new_piece = @pieces[Int(gear)]
       @pieces[Int(gear)] = piece
     }
     :mark(which, debtor, by, is_paid) => {
@@ -306,6 +280,56 @@ fn Model.take_step(edit self, step: Step) {
   }
 }
 
+fn Model.replace(edit self, gear: Gear, at: Slot, cost: Cost, buyer: Name, redo: Charged?) {
+  keeper = copy @clients[Int(Name.keeper)]
+  (spot_id, piece) = (copy @spot_ids[Int(gear)], copy @pieces[Int(gear)])
+  may_buy = buyer is :keeper
+    or @sessions.any(it => it.name == buyer)
+    or @charges.any(it => it.buyer == buyer)
+  parts = @divide(gear, at, cost.price)
+  stakes = keeper.send(Server.replacements.preview(spot_id, time_of(at), cost.price))
+  @check_stakes(stakes, parts)
+  net_changes = keeper.send(Server.replacements.net_changes(spot_id, time_of(at)))
+  @check_changes(net_changes, @changes, gear, piece.installed, at)
+
+  recording = Server.replacements.record(
+    spot_id,
+    Seen.of(keeper.send(Server.kit.piece(spot_id)).details),
+    Seen.of(stakes),
+    redo.map(it => copy it.id),
+    Replacement {
+      price: cost.price,
+      replaced: time_of(at),
+      buyer_id: @user_ids[Int(buyer)],
+      model: cost.make,
+    },
+  )
+  made = attempt(() => keeper.send(recording))
+  may_redo = redo is none or redo?.piece.number == piece.number
+  expect (made is not none) == (at > piece.installed and may_buy and may_redo)
+  id = made else return
+  session_ids = @counted(gear, piece.installed, at).map(it => copy it.id)
+  @charges.push(Charged {
+    id,
+    gear,
+    piece,
+    replaced: at,
+    price: cost.price,
+    buyer,
+    parts,
+    session_ids,
+    changes: @changes,
+  })
+
+  @pieces[Int(gear)] = OnKit {
+    number: piece.number + 1,
+    installed: at,
+    price: cost.price,
+    make: cost.make,
+    report: redo?.new_piece.report,
+  }
+}
+
 fn Model.set_mark(edit self, at: Int, gear: Gear, is_marked: Bool) {
   var marked = @sessions[at].marked.filter(other => other != gear)
   if is_marked { marked.push(gear) }
@@ -323,6 +347,10 @@ fn pick(which: u8, size: Int) -> Int? {
 }
 
 // ## Comparing what's shown
+
+fn Model.shown_report(self, gear: Gear) -> Break? {
+  @clients[Int(Name.keeper)].send(Server.kit.piece(@spot_ids[Int(gear)])).broken
+}
 
 fn Model.check_stakes(self, stakes: [Stake], parts: [Part]) {
   expect stakes.map(it => (copy it.drummer.id, it.minutes, it.amount.units)).sorted()
@@ -364,6 +392,7 @@ fn Model.check_kit(self, viewer: Name) {
     expect piece.details.installed == time_of(on_kit.installed)
     expect piece.details.price == on_kit.price and piece.details.model == on_kit.make
     expect piece.my_amount.units == cents_of(parts, viewer)
+    expect @shown_report(gear) == on_kit.report
     @check_stakes(piece.stakes, parts)
     net_changes = @clients[Int(viewer)].send(Server.corrected_hours.for_piece(piece.id))
     @check_changes(net_changes, @changes, gear, on_kit.installed, 100)
@@ -382,6 +411,7 @@ fn Model.check_charges(self, viewer: Name) {
     @check_changes(
       receipt.net_changes, charge.changes, charge.gear, charge.piece.installed, charge.replaced,
     )
+    expect receipt.reported_by == charge.piece.report?.reporter
     expect receipt.row.my_amount.units
       == if charge.is_canceled { 0 } else { cents_of(charge.parts, viewer) }
     expect receipt.uses.map(use => copy use.session_id).sorted() == charge.session_ids.sorted()
@@ -401,7 +431,7 @@ fn Model.check_redos(self) {
       price: charge.price,
       replaced: time_of(charge.replaced),
       buyer_id: @user_ids[Int(charge.buyer)],
-      model: charge.new_make,
+      model: charge.new_piece.make,
     }
 
     for gear in Gear.all {
@@ -512,4 +542,23 @@ test "so do those of a room where a piece was added late" (steps: List<Step>) wi
   ]
   opening: List<Step> = [:mark_own(1, :snare, none, true), :mark_all_own(:snare, :bo, true)]
   compare(opening + steps, before_snare: before_snare)
+}
+
+// Here three crashes in a row are reported, and both charges are canceled and recorded again.
+test "so do those of a room where reports have been restored" (steps: List<Step>) with scenarios {
+  set_time_limit(5m)
+  opening: List<Step> = [
+    :log(:ann, on_the_kit(1, 5)),
+    :report(:crash, :ann),
+    :replace(:crash, 4, :odd, :ann),
+    :report(:crash, :bo),
+    :replace(:crash, 8, :round, :keeper),
+    :report(:crash, :cy),
+    :cancel(0),
+    :cancel(1),
+    :redo(0, 8, :round),
+    :redo(1, 3, :odd),
+    :redo(1, 8, :tiny),
+  ]
+  compare(opening + steps)
 }

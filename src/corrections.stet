@@ -4,6 +4,7 @@ import calls
 import server/backend { Staff, Tx }
 import ../share/playing { longest_session }
 import ./access
+import ./reports
 import ./rows { Cancellation, Charge, Session, Spot, Use }
 import ./state { State }
 import ./wear
@@ -59,13 +60,13 @@ pub fn may_redo(db: State, charge: Charge) -> Bool {
     and db.spots.get(charge.spot_id)?.is_retired == false
 }
 
-// Puts the old piece back. The charge stays on the record, and its sessions stay frozen.
+// Puts the old piece back, with its report. The charge stays on the record, and its sessions stay
+// frozen.
 export mutation cancel(_: Staff, edit db: State, edit tx: Tx, id: Text) {
   charge = access.charge(db, id)
   if cancel_refusal(db, id, charge) is some(reason) { fail calls.invalid(reason) }
   spot = access.spot(db, charge.spot_id)
   db.spots.put(charge.spot_id, Spot { ..spot, piece: charge.piece })
-  db.reports.remove(charge.spot_id)  // Any report was about the new piece.
   db.charges.put(id, Charge {
     ..charge,
     canceled: Cancellation {
@@ -73,6 +74,9 @@ export mutation cancel(_: Staff, edit db: State, edit tx: Tx, id: Text) {
       at: tx.now,
       piece_number: piece_number(db, charge.spot_id) - 1,
       new_model: spot.piece.model,
+      new_report: db.reports.get(charge.spot_id),
     },
   })
+
+  reports.restore(edit db, charge.spot_id, charge.report)
 }

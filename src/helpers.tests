@@ -110,7 +110,7 @@ pub fn recording(
   piece = keeper.send(Server.kit.piece(spot_id))
   stakes = keeper.send(Server.replacements.preview(spot_id, replaced, price))
   replacement = Replacement { price, replaced, buyer_id: buyer_id else id_of(keeper), model: "" }
-  Server.replacements.record(spot_id, Seen.of(piece.details), Seen.of(stakes), replacement)
+  Server.replacements.record(spot_id, Seen.of(piece.details), Seen.of(stakes), none, replacement)
 }
 
 // Returns the charge's id.

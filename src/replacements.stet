@@ -11,7 +11,8 @@ import ./corrections
 import ./drummers { Drummer, Stake }
 import ./entered
 import ./kit { Details, details_of }
-import ./rows { Charge, Life, Piece, Spot }
+import ./reports
+import ./rows { Cancellation, Charge, Life, Piece, Spot }
 import ./state { State }
 
 // `model` is the new piece's.
@@ -22,8 +23,18 @@ export query suggestion(staff: Staff, db: State, now: Now, id: Text, redo: Text?
   Piece { model, price, .. } = access.spot(db, id).piece
   charge_id = redo
     else return Replacement { price, replaced: now.round_down(1m), buyer_id: staff.id, model }
+  (charge, canceled) = charge_to_redo(db, id, charge_id)
+  Replacement {
+    price: charge.price,
+    replaced: moment_of(charge.replaced),
+    buyer_id: charge.buyer_id,
+    model: canceled.new_model,
+  }
+}
+
+fn charge_to_redo(db: State, spot_id: Str, charge_id: Str) -> (Charge, Cancellation) {
   charge = access.charge(db, charge_id)
-  if charge.spot_id != id or not corrections.may_redo(db, charge) {
+  if charge.spot_id != spot_id or not corrections.may_redo(db, charge) {
     // This kind of refusal also takes away a form that's already open.
     fail calls.forbidden(
       "That charge can't be recorded again, since its piece isn't the one on the kit."
@@ -31,12 +42,7 @@ export query suggestion(staff: Staff, db: State, now: Now, id: Text, redo: Text?
   }
 
   canceled = charge.canceled else panic("only a canceled charge can be redone")
-  Replacement {
-    price: charge.price,
-    replaced: moment_of(charge.replaced),
-    buyer_id: charge.buyer_id,
-    model: canceled.new_model,
-  }
+  (charge, canceled)
 }
 
 // Someone who may be named as the buyer, and when their latest session ended.
@@ -64,7 +70,8 @@ export query net_changes(_: Staff, db: State, id: Text, replaced: Moment) -> Lis
 }
 
 // Returns the charge's id. Since this freezes sessions for good, it's refused unless the piece and
-// the shares are just as the keeper was shown them.
+// the shares are just as the keeper was shown them. `redo` is the id of the canceled charge that's
+// being recorded again, if any.
 export mutation record(
   _: Staff,
   edit db: State,
@@ -72,6 +79,7 @@ export mutation record(
   id: Text,
   seen_piece: Seen<Details>,
   seen_stakes: Seen<List<Stake>>,
+  redo: Text?,
   replacement: Replacement,
 ) -> Text {
   // What's saved is what the keeper entered.
@@ -84,11 +92,27 @@ export mutation record(
       and db.spots.row(id)?.piece.price == replacement.price
   }
 
+  // The new piece has no report, unless it had one when that charge was canceled.
+  claim if succeeds {
+    db.reports.row(id)
+      == if redo is some(canceled_id) {
+        (old db).charges.row(canceled_id)?.canceled?.new_report
+      } else {
+        none
+      }
+  }
+
   spot = access.spot(db, id)
   seen_piece.check_unchanged(
     details_of(spot),
     "That piece has just been replaced or edited. Check it again.",
   )
+  new_report = if redo is some(canceled_id) {
+    charge_to_redo(db, id, canceled_id).1.new_report
+  } else {
+    none
+  }
+
   charge = charge_for(db, tx, id, spot, replacement)
   seen_stakes.check_unchanged(
     drummers.stakes(db, charge.shares),
@@ -98,7 +122,7 @@ export mutation record(
   charge_id = tx.new_id()
   new_piece = Piece { model: replacement.model, price: charge.price, installed: charge.replaced }
   db.spots.put(id, Spot { ..spot, piece: new_piece })
-  db.reports.remove(id)
+  reports.restore(edit db, id, new_report)
   db.charges.insert(charge_id, charge)
   charge_id
 }

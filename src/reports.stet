@@ -24,6 +24,15 @@ pub fn break_at(user: User, db: State, spot_id: Str) -> Break? {
   }
 }
 
+// Gives a piece that has just gone on the kit the report that it had before, or none.
+pub fn restore(edit db: State, spot_id: Str, report: Report?) {
+  if report is some(earlier) {
+    db.reports.put(spot_id, earlier)
+  } else {
+    db.reports.remove(spot_id)
+  }
+}
+
 // `installed` says which piece is meant, since it may have been replaced while the screen was open.
 export mutation add(
   edit db: State,

@@ -38,10 +38,24 @@ pub fn currency_is_settled(before: State, after: State, tx: Tx) -> Bool {
 }
 
 pub fn only_own_reports(before: State, after: State, tx: Tx) -> Bool {
-  after.reports.all_changes(before.reports, (_, old_report, new_report) => {
-    (new_report is none or new_report?.reporter_id == tx.user_id)
-      and (old_report is none or old_report?.reporter_id == tx.user_id or roles.is_keeper(tx.role))
+  after.reports.all_changes(before.reports, (spot_id, old_report, new_report) => {
+    (old_report is none or old_report?.reporter_id == tx.user_id or roles.is_keeper(tx.role))
+      and (new_report is none
+        or new_report?.reporter_id == tx.user_id
+        or is_restored(before, after, spot_id))
   })
+}
+
+// Whether another piece has gone on at this spot, with a report that one of its charges had kept.
+fn is_restored(before: State, after: State, spot_id: Str) -> Bool {
+  report = after.reports.get(spot_id)
+  before.spots.get(spot_id)?.piece.installed != after.spots.get(spot_id)?.piece.installed
+    and before.charges.all()
+      .values()
+      .any(
+        charge => charge.spot_id == spot_id
+          and (charge.report == report or charge.canceled?.new_report == report)
+      )
 }
 
 // ## Sessions

@@ -68,8 +68,8 @@ test "a spot is never erased, and taking it off the kit is final" {
   expect broken_rule("kim", db => db.spots.put("crash", crash), retired_room) == rule
 }
 
-test "a report is its reporter's, though a keeper can remove it" {
-  rule = "a report is its reporter's, though a keeper can remove it"
+test "a report is its reporter's, though a keeper can remove or restore it" {
+  rule = "a report is its reporter's, though a keeper can remove or restore it"
   anns_report = Report { reporter_id: "ann", damage: "", reported: Moment.epoch() }
   var reported_room = room()
   reported_room.reports.put("crash", anns_report)
@@ -383,12 +383,42 @@ test "a report goes with its piece, and comes back with it" {
   expect broken_rule("kim", db => add_charge(edit db, anns_charge), reported_room) == rule
   expect broken_rule("kim", db => add_charge(edit db, reported_charge)) == rule
 
+  expect broken_rule(
+    "kim",
+    db => cancel_with_reports(edit db, keyhole, edge_crack),
+    twice_reported_room(),
+  ) is none
+  expect broken_rule(
+    "kim",
+    db => cancel_with_reports(edit db, none, edge_crack),
+    twice_reported_room(),
+  ) == rule
+
   wrong = each(none, some(keyhole))
   expect broken_rule(
     "kim",
     db => cancel_with_reports(edit db, keyhole, wrong),
     twice_reported_room(),
   ) == rule
+}
+
+test "a keeper restores someone else's report only as it was, and with a change of piece" {
+  rule = "a report is its reporter's, though a keeper can remove or restore it"
+  var db = twice_reported_room()
+  expect broken_rule("kim", it => it.reports.put("crash", edge_crack), db) == rule
+
+  cancel_with_reports(edit db, keyhole, edge_crack)
+  report = each(
+    keyhole,
+    Report { ..keyhole, reporter_id: "cy" },
+    Report { ..keyhole, damage: "" },
+    Report { ..keyhole, reported: now },
+  )
+  expect broken_rule("kim", it => {
+    it.charges.put("d", reported_charge)
+    install(edit it, reported_charge.replaced)
+    it.reports.put("crash", report)
+  }, db) == if report == keyhole { none } else { some(Text(rule)) }
 }
 
 // The charge for the crash that took the first one's place, which nobody played.

@@ -105,7 +105,7 @@ pub State is saved_state.Stored {
     proved require kept_currency
 
     kept_reports = tx.keeps_rule(
-      "a report is its reporter's, though a keeper can remove it",
+      "a report is its reporter's, though a keeper can remove or restore it",
       rules.only_own_reports(before, after, tx),
     )
     proved require kept_reports

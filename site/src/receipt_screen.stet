@@ -91,7 +91,7 @@ view CancelButton(receipt: Receipt) {
     if receipt.cancel_refusal is some(reason) { fail calls.invalid(reason) }
     is_sure = await dialog.confirm(
       "Cancel this charge?",
-      detail: "Nobody will owe anything for it, and the old piece goes back on the kit. Its sessions stay frozen.",
+      detail: "Nobody will owe anything for it, and the old piece goes back on the kit, with any report that it had. Its sessions stay frozen.",
       accept: "Cancel the charge",
       decline: "Keep it",
       is_destructive: true,

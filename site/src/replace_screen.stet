@@ -40,7 +40,8 @@ view ReplaceScreen(id: Text, redo: Text? = none) at "/kit/{id}/replace" in Shell
           "The shares are still being worked out. Check them, and press again."
         )
         // allow(unchecked-edit): The shares are meant to change as the keeper types and watches.
-        charge_id = await Server.replacements.record(id, @decision.seen, Seen.of(stakes), form)
+        charge_id =
+          await Server.replacements.record(id, @decision.seen, Seen.of(stakes), redo, form)
         router.push("/charges/{charge_id}")
       }
     >
