@@ -1,10 +1,11 @@
 import tasks
 import test_tabs { css }
-import server/scenarios { TestClient, stored_rows }
+import server/scenarios { TestClient, move_clock, stored_rows }
 import ./account { joined, signed_in }
 import ./corrections
 import ./helpers {
-  Room, add_piece, february, id_of, log_session, played_room, replace_piece, stats,
+  Room, add_piece, february, id_of, log_session, march, march_room, played_room, replace_piece,
+  rows_of, stats,
 }
 import ./main { play }
 
@@ -115,5 +116,26 @@ test "one press settles all that was shown, and can be undone" with test_tabs {
     expect tab.is_visible("Marked by ann on Mar 1, 2027")
     tab.click("Mark unpaid: bo paid you")
     expect unpaid(room.bo) == ["bo ann 60.00"]
+  })
+}
+
+test "a debtor can show that their share was once marked as paid" with test_tabs {
+  play(() => {
+    room = march_room()
+    charge = replace_piece(room.crash, 240, march(10, 12))
+    for is_paid in [true, true, false, false] {
+      room.keeper.send(Server.payments.set_paid(id_of(room.ann), [charge], is_paid))
+      move_clock(1h)
+    }
+
+    expect stats(room.ann.open_tab("/charges"))[0] == "$180.00"
+    lines: List<Text> = [
+      "Mar 20, 2027, 9:00 AM | ann | Paid | Keeper",
+      "Mar 20, 2027, 11:00 AM | ann | Unpaid | Keeper",
+    ]
+    expect room.ann.open_tab("/charges/{charge}").is_visible("Record of payments")
+    expect rows_of(room.ann.open_tab("/charges/{charge}"), "Record of payments") == lines
+    room.keeper.send(Server.corrections.cancel(charge))
+    expect rows_of(room.ann.open_tab("/charges/{charge}"), "Record of payments") == lines
   })
 }
