@@ -153,3 +153,6 @@ pub ChargeIndexes is store.Indexes<Text, Charge> {
 
 // Says that one share of one charge has been paid.
 pub data Payment { marked_by: Text, marked: Moment }
+
+// What's kept of a payment once its share has been marked as unpaid.
+pub data Reversal { payment: Payment, reversed_by: Text, reversed: Moment }

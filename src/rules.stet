@@ -296,6 +296,27 @@ pub fn payments_are_signed(before: State, after: State, tx: Tx) -> Bool {
   })
 }
 
+pub fn payments_are_kept(before: State, after: State) -> Bool {
+  after.payments.all_changes(before.payments, (key, old_payment, new_payment) => {
+    old_payment is none
+      or (new_payment is none
+        and after.reversals.count_under(key) > before.reversals.count_under(key))
+  })
+}
+
+pub fn reversals_are_true(before: State, after: State, tx: Tx) -> Bool {
+  after.reversals.all_changes(
+    before.reversals,
+    ((charge_id, debtor_id, _), old_reversal, new_reversal) => {
+      (none, some(reversal)) = (old_reversal, new_reversal) else return false
+      reversal.reversed_by == tx.user_id
+        and reversal.reversed == tx.now
+        and before.payments.get((charge_id, debtor_id)) == reversal.payment
+        and not after.payments.has((charge_id, debtor_id))
+    },
+  )
+}
+
 pub fn only_debts_are_paid(before: State, after: State) -> Bool {
   after.payments.all_changes(before.payments, ((charge_id, debtor_id), _, payment) => {
     payment is none

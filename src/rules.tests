@@ -5,7 +5,7 @@ import ../share/minutes { Minute }
 import ../share/playing { Note }
 import ./roles { Role }
 import ./rows {
-  Cancellation, Charge, Correction, Payment, Piece, Report, Session, Share, Spot, Use,
+  Cancellation, Charge, Correction, Payment, Piece, Report, Reversal, Session, Share, Spot, Use,
 }
 
 const crash = Spot {
@@ -505,6 +505,45 @@ test "a payment names who marked it, and when" {
   backdated = Payment { marked_by: "kim", marked: now - 1m }
   expect broken_rule("kim", db => mark_paid(edit db, "ann", "bo"), charged_room()) == rule
   expect broken_rule("kim", db => db.payments.put(("c", "ann"), backdated), charged_room()) == rule
+}
+
+const by_bo = Payment { marked_by: "bo", marked: now - 1m }
+const kims_reversal = Reversal { payment: by_bo, reversed_by: "kim", reversed: now }
+
+// The charged room once Bo has marked Ann's share as paid.
+fn settled_room() -> State {
+  var db = charged_room()
+  db.payments.put(("c", "ann"), by_bo)
+  db
+}
+
+fn reverse_payment(edit db: State, reversal: Reversal) {
+  db.payments.remove(("c", "ann"))
+  db.reversals.put(("c", "ann", "1"), reversal)
+}
+
+test "a payment is never edited, and stays on the record when it's unmarked" {
+  rule = "a payment is never edited, and stays on the record when it's unmarked"
+  expect broken_rule("kim", db => reverse_payment(edit db, kims_reversal), settled_room()) is none
+  expect broken_rule("kim", db => db.payments.remove(("c", "ann")), settled_room()) == rule
+  expect broken_rule("kim", db => mark_paid(edit db, "ann"), settled_room()) == rule
+}
+
+test "a reversal says just what happened, and is never edited or erased" {
+  rule = "a reversal says just what happened, and is never edited or erased"
+  key: (Text, Text, Text) = ("c", "ann", "1")
+  forged = each(
+    Reversal { ..kims_reversal, reversed_by: "bo" },
+    Reversal { ..kims_reversal, reversed: now - 1m },
+    Reversal { ..kims_reversal, payment: Payment { ..by_bo, marked_by: "kim" } },
+  )
+  var db = settled_room()
+  expect broken_rule("kim", it => reverse_payment(edit it, forged), db) == rule
+  expect broken_rule("kim", it => it.reversals.put(key, kims_reversal), db) == rule
+
+  reverse_payment(edit db, kims_reversal)
+  expect broken_rule("kim", it => it.reversals.put(key, forged), db) == rule
+  expect broken_rule("kim", it => it.reversals.remove(key), db) == rule
 }
 
 test "a payment is for a share that's owed" {

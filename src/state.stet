@@ -9,7 +9,7 @@ import ../share/prices { Currency }
 import ./names
 import ./roles { Role }
 import ./rows {
-  Charge, ChargeIndexes, Correction, Payment, Report, Session, SessionIndexes, Spot, SpotIndexes,
+  Charge, ChargeIndexes, Correction, Payment, Report, Reversal, Session, SessionIndexes, Spot, SpotIndexes,
 }
 import ./rules
 import ./valid
@@ -40,6 +40,9 @@ pub type State {
 
   // By charge id and debtor id.
   pub payments: store.Table<(Text, Text), Payment> = store.Table(),
+
+  // By a payment's key, and then the reversal's own id.
+  pub reversals: store.Table<(Text, Text, Text), Reversal> = store.Table(),
 }
 
 pub State is store.Tables
@@ -75,6 +78,7 @@ pub State is saved_state.Stored {
       corrections: _,
       charges: _,
       payments: _,
+      reversals: _,
     } = after
 
     kept_names = tx.keeps_rule(
@@ -197,6 +201,18 @@ pub State is saved_state.Stored {
       rules.payments_are_signed(before, after, tx),
     )
     proved require kept_signed_payments
+
+    kept_on_record = tx.keeps_rule(
+      "a payment is never edited, and stays on the record when it's unmarked",
+      rules.payments_are_kept(before, after),
+    )
+    proved require kept_on_record
+
+    kept_reversals = tx.keeps_rule(
+      "a reversal says just what happened, and is never edited or erased",
+      rules.reversals_are_true(before, after, tx),
+    )
+    proved require kept_reversals
 
     // Only the tests in rules.tests skip the proof, since they break rules on purpose.
     if not tx.skips_proof {
