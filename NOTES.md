@@ -1,10 +1,7 @@
 # Notes
 
 ## Open questions
-The brief is silent on these. Each says what the app does for now.
-
-- **Should marking a share as unpaid leave a record?** It doesn't, so the debtor has nothing to show
-  that it was ever marked as paid.
+There are none.
 
 ## Rules that must always hold
 
@@ -41,6 +38,7 @@ The brief is silent on these. Each says what the app does for now.
   keeper who isn't the debtor.
 - Only a share that's owed can be marked as paid, and the mark says who made it.
 - A charge can't be canceled while any of it is marked as paid.
+- The record of a payment is never changed or erased.
 
 ## Other rules
 - Time is counted in whole minutes, and shown in the device's time zone.
@@ -76,6 +74,9 @@ The brief is silent on these. Each says what the app does for now.
 - A piece that nobody played is charged to nobody.
 - Shares are owed to whoever bought the replacement. The app keeps track of who has paid, and moves
   no money.
+- A receipt lists every marking and unmarking of its shares, oldest first, even once it's canceled. A
+  request that changes nothing adds no line. A payment that a release without this record saved is
+  the first line for its share.
 - A sole keeper's debt to a disabled buyer waits until that buyer is enabled, or there's a second
   keeper.
 - Keepers are trusted fully. Nothing that they do needs anyone else's agreement.

@@ -77,6 +77,7 @@ data Charged {
   session_ids: List<Text>,
   changes: List<Changed>,  // Those that had been made by then.
   paid_by: List<Name> = [],
+  markings: List<(Name, Bool, Name)> = [],  // Whose share, whether it's paid, and who said so.
   is_canceled: Bool = false,
   new_piece: OnKit = OnKit {},  // As it was when the charge was canceled.
 }
@@ -270,6 +271,7 @@ fn Model.take_step(edit self, step: Step) {
       may_mark = by != debtor and (by == charge.buyer or by is :keeper)
       expect (done is not none) == (may_mark and charge.owed_by(debtor) > 0)
       if done is none { return }
+      if charge.paid_by.has(debtor) != is_paid { @charges[at].markings.push((debtor, is_paid, by)) }
       @charges[at].paid_by.retain(name => name != debtor)
       if is_paid { @charges[at].paid_by.push(debtor) }
     }
@@ -412,6 +414,8 @@ fn Model.check_charges(self, viewer: Name) {
       receipt.net_changes, charge.changes, charge.gear, charge.piece.installed, charge.replaced,
     )
     expect receipt.reported_by == charge.piece.report?.reporter
+    expect receipt.markings.map(it => "{it.debtor.name} {it.is_paid} {it.marked_by}".lower_ascii())
+      == charge.markings.map(((debtor, is_paid, by)) => "{debtor.name} {is_paid} {by.name}")
     expect receipt.row.my_amount.units
       == if charge.is_canceled { 0 } else { cents_of(charge.parts, viewer) }
     expect receipt.uses.map(use => copy use.session_id).sorted() == charge.session_ids.sorted()
@@ -506,6 +510,10 @@ test "so do those of a room where money is already owed" (steps: List<Step>) wit
     :log(:keeper, on_the_kit(2, 5)),
     :replace(:crash, 3, :odd, :ann),
     :replace(:snare, 4, :round, :ann),
+    :mark(0, :bo, :keeper, true),
+    :mark(0, :keeper, :ann, true),
+    :mark(0, :bo, :ann, false),
+    :mark(0, :keeper, :ann, false),
     :mark(0, :bo, :ann, true),
     :log(:cy, on_the_kit(2, 3)),
     :replace(:crash, 6, :tiny, :bo),

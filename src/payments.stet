@@ -1,10 +1,11 @@
 // Who owes what, and who has paid. The money itself changes hands outside the app.
+import fields
 import server/backend { Tx, User }
 import ../share/prices { Money }
 import ./access
 import ./account
 import ./drummers { Drummer, drummer }
-import ./rows { Charge, Payment }
+import ./rows { Charge, Payment, Reversal }
 import ./state { State }
 
 // One share of one charge.
@@ -173,10 +174,54 @@ export mutation set_paid(
   // A charge can be large, and other changes wait for this one, so each is only read once.
   for charge_id in Set.of(charge_ids) {
     access.check_payment(db, tx, charge_id, debtor_id)
-    if not is_paid {
-      db.payments.remove((charge_id, debtor_id))
-    } else if not db.payments.has((charge_id, debtor_id)) {
-      db.payments.insert((charge_id, debtor_id), Payment { marked_by: tx.user_id, marked: tx.now })
+    match (db.payments.get((charge_id, debtor_id)), is_paid) {
+      (none, true) => {
+        payment = Payment { id: tx.new_id(), marked_by: tx.user_id, marked: tx.now }
+        db.payments.insert((charge_id, debtor_id), payment)
+      }
+      (some(payment), false) => {
+        reversal = Reversal { payment, reversed_by: tx.user_id, reversed: tx.now }
+        db.reversals.insert((charge_id, debtor_id, tx.new_id()), reversal)
+        db.payments.remove((charge_id, debtor_id))
+      }
+      else => {}
     }
+  }
+}
+
+// One line of a charge's record, which says that a share was marked as paid or as unpaid. Its id is
+// only unique for that debtor.
+pub data Marking { id: Text, debtor: Drummer, is_paid: Bool, marked_by: Text, marked: Moment }
+
+pub Marking is fields.Fields
+
+// Every marking and unmarking of a charge's shares, oldest first.
+pub fn markings(db: State, charge_id: Str) -> List<Marking> {
+  var lines = List<Marking>()
+  for ((_, debtor_id), payment) in db.payments.all().under(charge_id).to_list() {
+    lines.push(paid_line(db, debtor_id, payment))
+  }
+
+  for ((_, debtor_id, id), reversal) in db.reversals.all().under(charge_id).to_list() {
+    lines.push(paid_line(db, debtor_id, reversal.payment))
+    lines.push(Marking {
+      id,
+      debtor: drummer(db, debtor_id),
+      is_paid: false,
+      marked_by: account.name_of(db, reversal.reversed_by),
+      marked: reversal.reversed,
+    })
+  }
+
+  lines.sorted_by(line => (copy line.id, line.marked))
+}
+
+fn paid_line(db: State, debtor_id: Str, payment: Payment) -> Marking {
+  Marking {
+    id: payment.id,
+    debtor: drummer(db, debtor_id),
+    is_paid: true,
+    marked_by: account.name_of(db, payment.marked_by),
+    marked: payment.marked,
   }
 }

@@ -2,6 +2,7 @@ import tasks
 import test_tabs { css }
 import server/scenarios { TestClient, move_clock, stored_rows }
 import ./account { joined, signed_in }
+import ./charges
 import ./corrections
 import ./helpers {
   Room, add_piece, february, id_of, log_session, march, march_room, played_room, replace_piece,
@@ -84,6 +85,34 @@ test "when a share is marked as paid as its charge is canceled, just one of them
   })
 }
 
+test "when two people unmark a share at once, the record has one line for that" {
+  play(() => {
+    room = played_room()
+    (charge, bo) = (ann_buys_both(room), id_of(room.bo))
+    room.ann.send(Server.payments.set_paid(bo, [charge], true))
+    move_clock(-1h)
+    unmarking = Server.payments.set_paid(bo, [charge, charge], false)
+    requests = [room.ann.new_call(unmarking), room.keeper.new_call(unmarking)]
+    expect simulate(only: [], () => tasks.map(requests, call => call.send().status())) == [200, 200]
+    expect room.bo.send(Server.charges.receipt(charge)).markings.map(line => line.is_paid)
+      == [true, false]
+  })
+}
+
+test "a payment that an earlier release saved is the first line of its share's record" {
+  (first, second, third) = (february(1, 9), february(2, 9), february(3, 9))
+  var db = State {}
+  db.payments.insert(("c", "ann"), Payment { marked_by: "kim", marked: second })
+  db.reversals.insert(("c", "bo", "1"), Reversal {
+    payment: Payment { marked_by: "kim", marked: first },
+    reversed_by: "kim",
+    reversed: third,
+  })
+
+  expect markings(db, "c").map(line => (copy line.debtor.id, line.is_paid, line.marked))
+    == [("bo", true, first), ("ann", true, second), ("bo", false, third)]
+}
+
 // ## Through the page
 
 test "each person sees what they owe and are owed" with test_tabs {
@@ -133,7 +162,6 @@ test "a debtor can show that their share was once marked as paid" with test_tabs
       "Mar 20, 2027, 9:00 AM | ann | Paid | Keeper",
       "Mar 20, 2027, 11:00 AM | ann | Unpaid | Keeper",
     ]
-    expect room.ann.open_tab("/charges/{charge}").is_visible("Record of payments")
     expect rows_of(room.ann.open_tab("/charges/{charge}"), "Record of payments") == lines
     room.keeper.send(Server.corrections.cancel(charge))
     expect rows_of(room.ann.open_tab("/charges/{charge}"), "Record of payments") == lines

@@ -151,8 +151,9 @@ pub ChargeIndexes is store.Indexes<Text, Charge> {
   }
 }
 
-// Says that one share of one charge has been paid.
-pub data Payment { marked_by: Text, marked: Moment }
+// Says that one share of one charge has been paid. `id` puts it in order among the reversals, even
+// if the clock has been set back. If an earlier release saved this, that's blank, and comes first.
+pub data Payment { marked_by: Text, marked: Moment, id: Text = "" }
 
 // What's kept of a payment once its share has been marked as unpaid.
 pub data Reversal { payment: Payment, reversed_by: Text, reversed: Moment }

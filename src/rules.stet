@@ -4,7 +4,7 @@ import server/saved_state { Tx }
 import ../share/minutes { minute_of }
 import ./billing { Bill }
 import ./roles
-import ./rows { Charge, Payment, Session }
+import ./rows { Charge, Session }
 import ./state { State }
 import ./valid
 
@@ -292,7 +292,7 @@ pub fn payments_are_vouched_for(before: State, after: State, tx: Tx) -> Bool {
 
 pub fn payments_are_signed(before: State, after: State, tx: Tx) -> Bool {
   after.payments.all_changes(before.payments, (_, _, payment) => {
-    payment is none or payment == Payment { marked_by: tx.user_id, marked: tx.now }
+    payment is none or (payment?.marked_by == tx.user_id and payment?.marked == tx.now)
   })
 }
 

@@ -9,7 +9,8 @@ import ../share/prices { Currency }
 import ./names
 import ./roles { Role }
 import ./rows {
-  Charge, ChargeIndexes, Correction, Payment, Report, Reversal, Session, SessionIndexes, Spot, SpotIndexes,
+  Charge, ChargeIndexes, Correction, Payment, Report, Reversal, Session, SessionIndexes, Spot,
+  SpotIndexes,
 }
 import ./rules
 import ./valid
