@@ -3,13 +3,15 @@
 
 One account logs every session, which is the worst case for the queries that go by drummer.
 """
-import http.cookiejar
+import http.client
+import http.cookies
 import json
 import os
 import re
 import subprocess
+import threading
 import time
-import urllib.request
+from concurrent.futures import ThreadPoolExecutor
 from datetime import datetime, timedelta, timezone
 
 URL = os.environ["URL"]
@@ -18,17 +20,23 @@ DAYS = 3650
 SLOWEST_SECONDS = 5
 SLOWEST_PADDED_SECONDS = 2
 
-browser = urllib.request.build_opener(
-    urllib.request.ProxyHandler({}),
-    urllib.request.HTTPCookieProcessor(http.cookiejar.CookieJar()),
-)
+cookies = http.cookies.SimpleCookie()
+this_thread = threading.local()
 
 
 def call(export, **arguments):
-    headers = {"content-type": "application/json", "origin": URL}
-    request = urllib.request.Request(f"{URL}/_calls/{export}", json.dumps(arguments).encode(), headers)
-    with browser.open(request, timeout=30) as reply:
-        return json.load(reply)
+    """Each thread keeps one connection open, and they all share the cookies."""
+    if not hasattr(this_thread, "connection"):
+        this_thread.connection = http.client.HTTPConnection(URL.removeprefix("http://"), timeout=30)
+    cookie = "; ".join(f"{name}={morsel.value}" for name, morsel in cookies.items())
+    headers = {"content-type": "application/json", "origin": URL, "cookie": cookie}
+    this_thread.connection.request("POST", f"/_calls/{export}", json.dumps(arguments).encode(), headers)
+    reply = this_thread.connection.getresponse()
+    body = reply.read()
+    assert reply.status == 200, (export, reply.status, body)
+    for header in reply.headers.get_all("set-cookie", []):
+        cookies.load(header)
+    return json.loads(body)
 
 
 def timed(export, limit=SLOWEST_SECONDS, **arguments):
@@ -48,7 +56,8 @@ def sign_in():
     for _ in range(300):
         try:
             return call("account/sign_in", email="keeper@example.com", password="a-long-password")
-        except urllib.error.URLError:
+        except ConnectionRefusedError:
+            this_thread.connection.close()
             time.sleep(0.1)
     raise SystemExit("the server didn't start")
 
@@ -81,14 +90,21 @@ def replace(spot, day, buyer=None):
     )
 
 
+def log_session(finished):
+    call("sessions/log", entry={"finished": finished, "minutes": 60, "swapped": [], "note": ""})
+
+
 def fill_and_check():
     sign_in()
     spots = [add_piece(f"Piece {number}") for number in range(12)]
-    for day in range(DAYS):
-        for hour in (10, 14, 18):
-            call("sessions/log", entry={"finished": moment(day, hour), "minutes": 60, "swapped": [], "note": ""})
-        if day % 20 == 19:
-            replace(spots[0], day + 1)
+
+    # Saves that arrive together share a wait for the disk, which is most of this script's time on a slow one.
+    with ThreadPoolExecutor(12) as senders:
+        for first in range(0, DAYS, 20):
+            days = range(first, min(first + 20, DAYS))
+            list(senders.map(log_session, [moment(day, hour) for day in days for hour in (10, 14, 18)]))
+            if len(days) == 20:
+                replace(spots[0], days.stop)
     whole_life = replace(spots[1], DAYS)
 
     played = [piece["minutes"] for piece in timed("kit/overview")["pieces"]]
@@ -108,7 +124,7 @@ def check_padded_calls(spot):
     keeper = call("account/me")["id"]
     sign_in_as_new_drummer()
     ann = call("account/me")["id"]
-    call("sessions/log", entry={"finished": moment(-1), "minutes": 60, "swapped": [], "note": ""})
+    log_session(moment(-1))
     sign_in()
     charge = replace(spot, DAYS, buyer=ann)
     call("account/sign_in", email="ann@example.com", password="a-long-password")
