@@ -113,7 +113,23 @@ def fill_and_check():
     assert [charge["minutes"] for charge in timed("charges/list")] == [20 * 180] * 182 + [DAYS * 180]
     assert timed("payments/outstanding") == []
     assert timed("history/list", query={"search": "keeper"})["total"] == DAYS * 3
+    check_late_piece()
     check_padded_calls(spots[2])
+
+
+def check_late_piece():
+    """Marks and unmarks all ten years at once, for a piece that's dated back, and reads the record of that."""
+    pedal = add_piece("Pedal")
+    assert [spot["id"] for spot in timed("marks/open_spots")] == [pedal]
+    for is_marked in (True, False, True):
+        timed("marks/set_all", spot_id=pedal, is_marked=is_marked)
+        assert call("kit/piece", id=pedal)["minutes"] == (0 if is_marked else DAYS * 180)
+    assert [row["is_marked"] for row in timed("marks/for_piece", spot_id=pedal)["sessions"]] == [True] * DAYS * 3
+
+    changes = timed("corrected_hours/for_piece", id=pedal)
+    assert [(change["minutes"], len(change["corrections"])) for change in changes] == [(-DAYS * 180, DAYS * 9)]
+    assert timed("replacements/net_changes", id=pedal, replaced=moment(DAYS)) == changes
+    assert timed("charges/receipt", id=replace(pedal, DAYS))["net_changes"] == changes
 
 
 def check_padded_calls(spot):
@@ -144,6 +160,7 @@ def check_padded_calls(spot):
     for is_paid in (True, False):
         padded("payments/set_paid", debtor_id=keeper, charge_ids=[charge] * 50_000, is_paid=is_paid)
         assert (call("payments/outstanding") == []) == is_paid
+    assert [line["is_paid"] for line in timed("charges/receipt", id=charge)["markings"]] == [True, False]
 
 
 settings = {"ADMIN_EMAIL": "keeper@example.com", "ADMIN_PASSWORD": "a-long-password", "DATA": "data", "SMTP": "log"}
