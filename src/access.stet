@@ -85,8 +85,24 @@ pub fn session_to_change(db: State, user_id: Str, id: Str) -> Session {
 // The user's sessions that can be marked for this spot, with their ids. An id sorts after earlier
 // ones, so these are the ones that were logged before the spot was added.
 pub fn markable_sessions(db: State, user_id: Str, spot_id: Str) -> List<(Text, Session)> {
+  claim if succeeds {
+    every entry in result {
+      db.sessions.row(entry.0) is some(saved)
+        and identical(saved, entry.1)
+        and saved.drummer_id == user_id
+        and entry.0 < spot_id
+        and db.spots.row(spot_id)?.takes_marks == true
+    }
+  }
+
+  claim if succeeds {
+    every i in 0..result.size {
+      every j in 0..i { result[i].0 != result[j].0 }
+    }
+  }
+
   if not spot(db, spot_id).takes_marks { return [] }
-  db.sessions.all_with_key(it => it.drummer, user_id).before(spot_id).to_list()
+  db.sessions.all().before(spot_id).to_list().filter(((_, played)) => played.drummer_id == user_id)
 }
 
 pub fn session_to_mark(db: State, user_id: Str, spot_id: Str, session_id: Str) -> Session {

@@ -50,12 +50,25 @@ export query open_spots(user: User, db: State) -> List<Swappable> {
   open.map(((id, spot)) => Swappable { id, name: spot.name })
 }
 
+// Whether a session is just as it was, but for its mark for this spot.
+spec fn differs_only_in_mark(before: Session?, after: Session?, spot_id: Str) -> Bool {
+  (some(previous), some(session)) = (before, after) else return before is none and after is none
+  identical(Session { ..session, marked: previous.marked }, previous) and every other_id: Text {
+    other_id == spot_id or session.marked.has(other_id) == previous.marked.has(other_id)
+  }
+}
+
 export mutation set(edit db: State, edit tx: Tx, spot_id: Text, session_id: Text, is_marked: Bool) {
   claim if succeeds {
     db.sessions.row(session_id)?.marked.has(spot_id) == is_marked
   }
 
   claim db.sessions.differs_only_at((old db).sessions, session_id)
+  claim differs_only_in_mark(
+    (old db).sessions.row(session_id),
+    db.sessions.row(session_id),
+    spot_id,
+  )
 
   saved = access.session_to_mark(db, tx.user_id, spot_id, session_id)
   check_open(db, spot_id)
@@ -63,9 +76,35 @@ export mutation set(edit db: State, edit tx: Tx, spot_id: Text, session_id: Text
 }
 
 export mutation set_all(edit db: State, edit tx: Tx, spot_id: Text, is_marked: Bool) {
+  claim every id: Text {
+    differs_only_in_mark((old db).sessions.row(id), db.sessions.row(id), spot_id)
+  }
+
   sessions = access.markable_sessions(db, tx.user_id, spot_id)
   check_open(db, spot_id)
-  for (id, saved) in sessions { mark(edit db, edit tx, spot_id, id, saved, is_marked) }
+  for done, (id, saved) in sessions {
+    invariant every i in done..sessions.size {
+      db.sessions.row(sessions[i].0) is some(row) and identical(row, sessions[i].1)
+    }
+
+    invariant every any_id: Text {
+      differs_only_in_mark((old db).sessions.row(any_id), db.sessions.row(any_id), spot_id)
+    }
+
+    invariant every any_id: Text {
+      db.corrections.count_in(:under(any_id)) >= (old db).corrections.count_in(:under(any_id))
+    }
+
+    invariant every any_id: Text {
+      identical(db.sessions.row(any_id), (old db).sessions.row(any_id))
+        or (any_id < spot_id
+          and db.spots.row(spot_id)?.takes_marks == true
+          and db.corrections.count_in(:under(any_id))
+            > (old db).corrections.count_in(:under(any_id)))
+    }
+
+    mark(edit db, edit tx, spot_id, id, saved, is_marked)
+  }
 }
 
 // Returns why this spot's marks can't be changed just now, or none if they can.

@@ -172,7 +172,32 @@ export mutation set_paid(
   }
 
   // A charge can be large, and other changes wait for this one, so each is only read once.
-  for charge_id in Set.of(charge_ids) {
+  distinct_ids = Set.of(charge_ids)
+  for charge_id in distinct_ids {
+    invariant every id in charge_ids {
+      _rest.has(id) or (db.payments.row((id, debtor_id)) is not none) == is_paid
+    }
+
+    invariant every id: Text {
+      every other_id: Text {
+        identical(db.payments.row((id, other_id)), (old db).payments.row((id, other_id)))
+          or if is_paid {
+            (old db).payments.row((id, other_id)) is none
+          } else {
+            db.payments.row((id, other_id)) is none
+              and db.reversals.count_in(:under((id, other_id)))
+                > (old db).reversals.count_in(:under((id, other_id)))
+          }
+      }
+    }
+
+    invariant every id: Text {
+      every other_id: Text {
+        db.reversals.count_in(:under((id, other_id)))
+          >= (old db).reversals.count_in(:under((id, other_id)))
+      }
+    }
+
     access.check_payment(db, tx, charge_id, debtor_id)
     match (db.payments.get((charge_id, debtor_id)), is_paid) {
       (none, true) => {
