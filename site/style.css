@@ -84,4 +84,4 @@ fieldset[name=code] { display: contents }
 .break .row { flex: 1; justify-content: space-between }
 .break p { overflow-wrap: anywhere }
 
-.net-changes summary strong { margin-inline-start: auto }
+.net-changes summary small { flex: 1 }

@@ -59,7 +59,7 @@ view MarkTable(spot_id: Text, sessions: List<Markable>) {
       match field {
         "start" => {
           "{locale.date_time(session.start)}"
-          if session.is_marked { " " <span class="badge">"I used my own"</span> }
+          if session.is_marked { " " <span class="badge trailing">"I used my own"</span> }
         }
         "minutes" => "{hours(session.minutes)}"
         "counted" => "{hours(session.counted)}"
