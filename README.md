@@ -1,6 +1,6 @@
 # Who Wore Out the Cymbal
 
-A web app for drummers who share a kit. Each logs their sessions, and ticks the pieces that they swapped for their own. When a piece gives out, the room's keeper records the price of the new one, and the app divides that by the hours played on the old one. A drawing of the kit shows what everyone is building up meanwhile, and a ledger shows who still owes whom. NOTES.md has the rules and the open questions.
+A web app for drummers who share a kit. Each logs their sessions, and ticks the pieces that they swapped for their own. When a piece gives out, the room's keeper records the price of the new one, and the app divides that by the hours played on the old one. A drawing of the kit shows what everyone is building up meanwhile, and a ledger shows who still owes whom. Corrections to sessions and marks of payment stay on the record for everyone to see. NOTES.md has the rules.
 
 ## Starting it
 It's written in Stet, and needs Node 22.15 or later to run from source.
@@ -15,12 +15,12 @@ Open http://127.0.0.1:8081 and sign in. You're the keeper, so set up the kit, an
 
 ## Its limits
 - Keepers are trusted fully. One who owes money can cancel the charge and take the piece off the kit, date a first piece after their own sessions, or invite a second address of their own as a keeper and mark the debt as paid.
-- Logging has no limit, and disabling a drummer leaves their sessions there. 100,000 of them slow the kit's screen to about 0.7 s.
+- Logging has no limit, and disabling a drummer leaves their sessions there. 100,000 of them slow the kit's screen to about 0.7 s. Nor do corrections: marking all of those at once takes about 1.5 s, and adds 100,000 lines to the record each time.
 - Look-alike letters of different alphabets, such as a Latin "a" and a Cyrillic one, make different names.
 
 ## What's proved
 Of the arithmetic, for any sessions that may be saved (src/wear.stet, split.stet and billing.stet):
-- A minute counts toward a piece just when it's in a session, the piece was on the kit, and it wasn't swapped. A replacement in the middle of a session neither loses a minute nor counts one twice.
+- A minute counts toward a piece just when it's in a session, the piece was on the kit, and it wasn't swapped, by a tick or a mark. A mark for another spot makes no difference. A replacement in the middle of a session neither loses a minute nor counts one twice.
 - If anyone played the piece, the shares add up to the price. Each drummer who played has one share, which is less than a cent from the price times their part of the time, and nobody else has any.
 - A bill names just the sessions that count toward it, which are the ones that a charge freezes. Their minutes add up to the bill's.
 - For a given price and dates, the shares are the same whoever has reported the break, or if nobody has.
@@ -31,14 +31,19 @@ Of the saved rows, at a start and after every change (src/valid.stet):
 
 Of every mutation, including any that's added later (src/state.stet and rules.stet):
 - A new charge is for the piece that was on the kit, isn't dated in the future, and has the shares that the arithmetic gives for its price and dates.
-- The new piece goes on at the minute that the old one came off. Only a spot's latest charge can be canceled, and that puts the old piece back as it was.
-- Drummers change only their own sessions and notes, and no session is saved before it has ended.
-- A session that a charge has used is never edited or deleted, and nor is its note, even by the change that makes the charge.
+- The new piece goes on at the minute that the old one came off. Only a spot's latest charge can be canceled, and that puts the old piece back as it was, with its report, and keeps the new piece's report.
+- Drummers change only their own sessions, marks and notes, and no session is saved before it has ended.
+- A session that a charge has used is never deleted, and its times, ticks and note never change, even in the change that makes the charge.
+- A session is marked or unmarked only for a spot that was added after it was logged, and has no standing charge. Which came first goes by their ids.
+- Every change to a session's times, ticks or marks, and every deletion, is recorded with its time and the session before and after. That record is never changed or erased.
 - Only a keeper changes the kit or makes a charge, and all that can then happen to a charge is that it's canceled. It names whoever did each. A spot is never erased, or changed once it's off the kit.
 - A payment is marked only by the buyer or a keeper, in their own name, and never by the debtor. It's for a share that's owed, of a charge that stands.
+- A payment is never edited. Unmarking it keeps it in a record, with who did that and when, which is never changed or erased.
 
 Of what the server saves and answers:
 - A new session is saved with the times and swaps that were sent, and a charge with the price, date and buyer. Marking payments changes the ones that were asked for, and no others.
+- Marking changes nothing in a session but its mark for that spot, and an edit leaves its marks alone. A new piece has no report, unless it had one when the charge that's being recorded again was canceled.
+- The corrections that are found for a piece are just the saved ones that changed a session's minutes on it, each with its drummer, time and minutes before and after. Finding them opens no note (src/corrected_hours.stet). Their order, the net changes, and the dates and charge that each screen asks about are only tested.
 - What's building up on a piece is its expected price, divided as above by the minutes logged on it so far. The overview has each piece on the kit once, and a drummer's total is the sum of their shares (src/kit.stet).
 - Who owes whom has each debtor and creditor once, for exactly the unpaid shares of the charges that stand (src/payments.stet). A receipt has the price and the shares that were saved.
 - Only one function can open a saved note, and it opens only its caller's. Nobody else's note makes any difference to the reply for a session's screen, or to a refusal of it (src/privacy.stet).
@@ -53,16 +58,16 @@ Of what the server saves and answers:
 ## What's only checked or tested
 That no two people, and no two spots, have the same name is checked on every change, which is refused if it breaks that. For spots, that check ignores only case and the spaces at each end, and the rest of what counts as the same name is tested.
 
-The rest is tested. That includes signing in, that allowed changes go through, that a correction is saved as it was typed, who gets a spare cent, the preview of a charge, "your share" on a charge, which charge each item of a debt names, finding late sessions, when a charge can be recorded again, and everything on the page. That no other reply gives away a note, and none gives a drummer an email address, is tested by playing a scene twice with different secrets.
+The rest is tested. That includes signing in, that allowed changes go through, that a correction is saved as it was typed, who gets a spare cent, the preview of a charge, "your share" on a charge, which charge each item of a debt names, finding late sessions, when a charge can be recorded again, that marking all misses no session, that a spot from an earlier release takes no marks, the lines of a receipt's record of payments, and everything on the page. That no other reply gives away a note, and none gives a drummer an email address, is tested by playing a scene twice with different secrets.
 
-src/billing.tests compares the server with a plain model, to the cent, over generated histories of two pieces with corrections, cancellations, payments and restarts. src/rules.tests breaks each rule on purpose, and test/ten_years.py runs the server with 11,000 sessions, and sends it padded requests.
+src/billing.tests compares the server with a plain model, to the cent, over generated histories of two pieces with corrections, marks, reports, cancellations, payments and restarts. src/rules.tests breaks each rule on purpose, and test/ten_years.py runs the server with 11,000 sessions, marks them all, and sends it padded requests.
 
 The access test prints one "Not tested" note. Its room has charges, so it can't choose another currency. The test after it tries each currency in a new room.
 
 ## Finding your way
 The server is in src/. Start with rows.stet for the data, state.stet and valid.stet for the rules, and access.stet for who may do what. The page starts in site/src/app.stet, and both sides use share/.
 
-The page uses Stet's look, data table, dialogs, menus, toasts, tooltips and icons. It doesn't use MultiSelect for the swaps, or a combobox for the buyer, since there are only about a dozen choices and a phone shows them all at once. Stet has no charts here, so the kit and the weekly hours are drawn by hand.
+The page uses Stet's look, data table, dialogs, menus, toasts, tooltips and icons. It doesn't use MultiSelect for the swaps, or a combobox for the buyer, since there are only about a dozen choices and a phone shows them all at once. A drummer's corrections open in a `<details>`, and not in the data table's groups, which can't be paged, or in a tree view, which has no columns. Stet has no charts here, so the kit and the weekly hours are drawn by hand.
 
 ## Putting it online
 Stet's pages are experimental.
