@@ -229,6 +229,15 @@ pub State is saved_state.Stored {
       rules.lives_are_unbroken(before, after),
     )
 
+    // These guards are strict enough that whatever rows pass them are valid.
+    proved require if valid.has_sessions_apart(before) and checks.have_passed() {
+      valid.has_sessions_apart(after)
+    }
+
+    proved require if valid.has_unbroken_lives(before) and checks.have_passed() {
+      valid.has_unbroken_lives(after)
+    }
+
     kept_paid_charges = checks.keeps_rule(
       "nothing is paid toward a canceled charge",
       rules.paid_charges_stand(before, after),
@@ -240,15 +249,6 @@ pub State is saved_state.Stored {
       rules.only_debts_are_paid(before, after),
     )
     proved require kept_debts
-
-    // These guards are strict enough that whatever rows pass them are valid.
-    proved require if valid.has_sessions_apart(before) and checks.have_passed() {
-      valid.has_sessions_apart(after)
-    }
-
-    proved require if valid.has_unbroken_lives(before) and checks.have_passed() {
-      valid.has_unbroken_lives(after)
-    }
   }
 }
 
