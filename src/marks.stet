@@ -95,6 +95,7 @@ export mutation set_all(edit db: State, edit tx: Tx, spot_id: Text, is_marked: B
       db.corrections.count_in(:under(any_id)) >= (old db).corrections.count_in(:under(any_id))
     }
 
+    // Whatever has changed so far could be marked, and is on the record, as `State.rules` asks.
     invariant every any_id: Text {
       identical(db.sessions.row(any_id), (old db).sessions.row(any_id))
         or (any_id < spot_id

@@ -178,6 +178,7 @@ export mutation set_paid(
       _rest.has(id) or (db.payments.row((id, debtor_id)) is not none) == is_paid
     }
 
+    // No payment has been edited, and each that has gone is on the record, as `State.rules` asks.
     invariant every id: Text {
       every other_id: Text {
         identical(db.payments.row((id, other_id)), (old db).payments.row((id, other_id)))
