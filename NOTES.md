@@ -7,8 +7,8 @@ There are none.
 
 ### Who may see and do what
 - A **stranger** sees nothing, and can't join without a keeper's invitation.
-- A **drummer** sees the kit, everyone's sessions, and every charge and payment. They log their own
-  sessions, report breaks, and mark what's owed to them as paid.
+- A **drummer** sees the kit, everyone's sessions, and every charge, balance and payment. They log
+  their own sessions, report breaks, and record the payments that they make or receive.
 - A **keeper** is a drummer who also looks after the kit, records replacements, cancels charges, and
   invites and disables people. Only keepers see email addresses.
 - Nobody else can read the note on my session, not even a keeper.
@@ -33,12 +33,21 @@ There are none.
 - Only a keeper can change the kit or make a charge.
 - A charge is never edited or erased. A keeper can cancel it, and it stays on the record.
 
-### Payments
-- I can't mark my own debt as paid, even if I'm a keeper. The person who is owed can, and so can a
-  keeper who isn't the debtor.
-- Only a share that's owed can be marked as paid, and the mark says who made it.
+### Balances and payments
+- My balance is the others' shares of what I bought, minus my shares of what others bought, plus the
+  confirmed payments that I made, minus those that I received. Only standing charges count.
+- The balances always add up to exactly zero, and paying the whole plan leaves everyone square.
+- I can never confirm or reverse a payment that I made, even as a keeper, and only a confirmed
+  payment moves a balance.
+- A payment's people, amount and past steps are never changed or erased, and no payment changes a
+  charge.
+
+### Shares that an earlier release marked as paid
+- No share can be marked as paid any more. One that already is counts in neither balance.
+- I can't mark my own share as unpaid, even if I'm a keeper. Its buyer can, and so can a keeper who
+  isn't the debtor.
 - A charge can't be canceled while any of it is marked as paid.
-- The record of a payment is never changed or erased.
+- The record of a share's markings is never changed or erased.
 
 ## Other rules
 - Time is counted in whole minutes, and shown in the device's time zone.
@@ -57,7 +66,8 @@ There are none.
   added, frozen or not. They mark or unmark one or all, from the piece's screen, but not while the
   spot has a standing charge. A spot that a release without marks added offers none.
 - The kit's screen points out each spot where a drummer can mark, unless its piece went on after all
-  of those sessions had ended.
+  of those sessions had ended, or they've dismissed it for that spot. Dismissing is for good, and for
+  that drummer alone. The piece's screen still offers the marks.
 - A mark stays when its session is edited, and everyone sees it beside the session's ticks.
 - A piece's screen shows everyone the corrections that changed a session's minutes on it, as each
   drummer's net change, which opens to the corrections, newest first. The form for a replacement
@@ -72,13 +82,35 @@ There are none.
   has one report at a time, which its reporter or a keeper can withdraw.
 - A replacement can be dated in the past, but not before the old piece went on, or in the future.
 - A piece that nobody played is charged to nobody.
-- Shares are owed to whoever bought the replacement. The app keeps track of who has paid, and moves
-  no money.
-- A receipt lists every marking and unmarking of its shares, oldest first, even once it's canceled. A
-  request that changes nothing adds no line. A payment that a release without this record saved is
-  the first line for its share.
-- A sole keeper's debt to a disabled buyer waits until that buyer is enabled, or there's a second
+- The app keeps track of who has paid, and moves no money.
+- Charges shows the balance of everyone who can be in a payment, since anyone else is square. Each
+  opens to the charges and confirmed payments that move it, oldest first. A drummer's headline there
+  and on the kit is one net figure.
+- The plan lines up those who owe, and those who are owed, each in the order they were invited, with
+  the first keeper first. The first who owes pays the first who's owed as much as both have left, and
+  so on.
+- A line of the plan offers a filled-in payment to anyone who may record it. If the line is for more
+  than 100,000, that's what is filled in.
+- A payment has a payer, a different payee, and an amount from 0.01 to 100,000. It needn't follow the
+  plan, and paying too much leaves a credit.
+- Each person in a payment has logged a session, bought a piece or been in a payment, even if they're
+  a keeper. A deleted session doesn't count. A canceled charge does, and so does any payment.
+- A payment that's recorded by its payee, or by a keeper who isn't its payer, is confirmed at once,
+  and lists both steps.
+- One that its payer records waits until the payee or such a keeper confirms or declines it, or the
+  payer withdraws it. Meanwhile it shows beside the plan and on the payee's kit screen, and nobody
+  can record another from that payer to that payee.
+- Whoever could confirm a payment can reverse it once it's confirmed. Withdrawing, declining and
+  reversing are final.
+- Repeating a payment's latest step changes nothing, if it's by someone who may take that step. Any
+  other step out of turn is refused.
+- Everyone sees all payments, newest first, with each step, who took it and when.
+- Payments belong to no charge. When one is canceled they stay, and the balances move.
+- A sole keeper's payment to someone who is disabled waits until they're enabled, or there's a second
   keeper.
+- A receipt points to the balances, and doesn't say who still owes. It lists every marking and
+  unmarking of its shares, oldest first, even once it's canceled. A request that changes nothing adds
+  no line. A marking that a release without this record saved is the first line for its share.
 - Keepers are trusted fully. Nothing that they do needs anyone else's agreement.
 - The buyer can be the keeper who records it, or anyone who has logged a session or bought before.
 - Only a spot's latest charge can be canceled. That puts the old piece back, with the report that
@@ -89,7 +121,8 @@ There are none.
 - A piece's installation time can be corrected only if it didn't replace another.
 - Taking a piece off the kit charges nobody, and is final. Its earlier charges stand, and can no
   longer be canceled.
-- Someone who is disabled keeps their hours, and is still charged for them.
+- Someone who is disabled keeps their hours, their balance and their place in the plan, and is still
+  charged.
 - No two people, and no two spots on the kit, have the same name. Case, extra spaces and invisible
   characters don't make a name different. Look-alike letters of different alphabets do.
-- The currency can't be changed once there has been a charge.
+- The currency can't be changed once there has been a charge, or any payment has been recorded.
