@@ -97,6 +97,39 @@ pub fn add_march_piece(name: SpotName, price: Price) -> Text {
   signed_in("admin").send(Server.upkeep.add(details))
 }
 
+// The ids are those of the three charges.
+pub data BilledRoom {
+  keeper: TestClient,
+  ann: TestClient,
+  bo: TestClient,
+  cy: TestClient,
+  crash: Text,
+  head: Text,
+  ride: Text,
+}
+
+// It's March 20. Ann played three pieces for 3 hours, and Bo and Cy for 1 each. On March 10 the
+// keeper bought a crash for 240.00, Ann a snare head for 30.00, and Bo a ride for 100.00.
+pub fn billed_room() -> BilledRoom {
+  move_clock(19 * 24h)
+  (keeper, ann, bo, cy) = (signed_in("admin"), joined("ann"), joined("bo"), joined("cy"))
+  crash = add_march_piece("Crash", 240)
+  head = add_march_piece("Snare head", 30)
+  ride = add_march_piece("Ride", 100)
+  _ = log_session(ann, march(2, 18), 180)
+  _ = log_session(bo, march(3, 18), 60)
+  _ = log_session(cy, march(4, 18), 60)
+  BilledRoom {
+    crash: replace_piece(crash, 240, march(10, 12)),
+    head: replace_piece(head, 30, march(10, 12), id_of(ann)),
+    ride: replace_piece(ride, 100, march(10, 12), id_of(bo)),
+    keeper,
+    ann,
+    bo,
+    cy,
+  }
+}
+
 pub fn id_of(person: TestClient) -> Text { person.send(Server.account.me()).id }
 
 // The call that the keeper's page would make, after showing them the shares as they are now.
