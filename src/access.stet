@@ -151,7 +151,7 @@ pub fn may_be_buyer(db: State, keeper_id: Str, buyer_id: Str) -> Bool {
 }
 
 // Returns why the user can't mark this debtor's share as paid or unpaid, or none if they can.
-pub fn payment_refusal(user_id: Str, rank: Int, saved: Charge, debtor_id: Str) -> Str? {
+pub fn share_refusal(user_id: Str, rank: Int, saved: Charge, debtor_id: Str) -> Str? {
   if not saved.stands() { return "That charge has been canceled." }
   if not saved.is_owed_by(debtor_id) { return "They owe nothing for that charge." }
   if user_id == debtor_id {
@@ -162,9 +162,9 @@ pub fn payment_refusal(user_id: Str, rank: Int, saved: Charge, debtor_id: Str) -
   "Only the person who is owed, or a keeper, can mark a payment."
 }
 
-pub fn check_payment(db: State, tx: Tx, charge_id: Str, debtor_id: Str) {
+pub fn check_share(db: State, tx: Tx, charge_id: Str, debtor_id: Str) {
   saved = charge(db, charge_id)
-  if payment_refusal(tx.user_id, tx.role, saved, debtor_id) is some(reason) {
+  if share_refusal(tx.user_id, tx.role, saved, debtor_id) is some(reason) {
     fail calls.forbidden(reason)
   }
 }

@@ -15,7 +15,7 @@ import ./history
 import ./kit { Details }
 import ./main { play }
 import ./marks
-import ./payments
+import ./paid_shares
 import ./people { invited }
 import ./replacements
 import ./reports
@@ -38,8 +38,8 @@ test "each route keeps users apart" with scenarios {
     :shared_input("/_calls/marks/*", "spot_id"),
     :shared("/_calls/corrected_hours/for_piece"),
     :shared("/_calls/charges/*"),
-    :shared("/_calls/payments/for_charge"),
-    :shared("/_calls/payments/outstanding"),
+    :shared("/_calls/paid_shares/for_charge"),
+    :shared("/_calls/paid_shares/outstanding"),
   ])
 }
 
@@ -179,7 +179,7 @@ fn use_the_room(name: Str, user: TestClient, debtor: TestClient) {
 
   _ = log_session(debtor, february(day, 18), 60)
   charge = replace_piece(crash, 240, february(day, 23), buyer_id: id_of(user))
-  user.send(Server.payments.set_paid(id_of(debtor), [charge], true))
+  user.send(Server.paid_shares.set_paid(id_of(debtor), [charge], true))
   user.send(Server.reports.add(crash, Seen.of(february(day, 23)), "Cracked"))
 }
 

@@ -11,7 +11,7 @@ import ./helpers { add_piece, february, id_of }
 import ./kit { Details }
 import ./main { play }
 import ./marks
-import ./payments
+import ./paid_shares
 import ./replacements { Replacement }
 import ./reports { Break }
 import ./sessions { Entry }
@@ -266,7 +266,7 @@ fn Model.take_step(edit self, step: Step) {
     :mark(which, debtor, by, is_paid) => {
       at = pick(which, @charges.size) else return
       charge = copy @charges[at]
-      marking = Server.payments.set_paid(@user_ids[Int(debtor)], [charge.id], is_paid)
+      marking = Server.paid_shares.set_paid(@user_ids[Int(debtor)], [charge.id], is_paid)
       done = attempt(() => @clients[Int(by)].send(marking))
       may_mark = by != debtor and (by == charge.buyer or by is :keeper)
       expect (done is not none) == (may_mark and charge.owed_by(debtor) > 0)
@@ -458,7 +458,7 @@ fn Model.check_debts(self, viewer: Name) {
     }
   }
 
-  for debt in @clients[Int(viewer)].send(Server.payments.outstanding()) {
+  for debt in @clients[Int(viewer)].send(Server.paid_shares.outstanding()) {
     for item in debt.items {
       shown.push((debt.debtor.id, debt.creditor.id, item.charge_id, item.amount.units))
     }

@@ -8,7 +8,7 @@ import ./account
 import ./corrected_hours { NetChange }
 import ./corrections
 import ./drummers { Drummer, Stake }
-import ./payments { Marking }
+import ./paid_shares { Marking }
 import ./rows { Charge, Use }
 import ./state { State }
 
@@ -108,7 +108,7 @@ export query receipt(user: User, db: State, id: Text) -> Receipt {
     uses: charge.uses.map(use => use_row(db, use)),
     late_uses: corrections.late_uses(db, charge).map(use => use_row(db, use)),
     net_changes: corrected_hours.net_changes(db, charge.life(), charge_id: id),
-    markings: payments.markings(db, id),
+    markings: paid_shares.markings(db, id),
     canceled: charge.canceled.map(it => Canceled {
       keeper: account.name_of(db, it.canceled_by),
       at: it.at,

@@ -41,7 +41,7 @@ pub fn cancel_refusal(db: State, id: Str, charge: Charge) -> Str? {
     return "This piece has been replaced again since. Cancel that charge first."
   }
 
-  if db.payments.count_under(id) > 0 {
+  if db.paid_shares.count_under(id) > 0 {
     return "Some of this has been paid. Have that returned and marked as unpaid first."
   }
 

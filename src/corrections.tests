@@ -8,7 +8,7 @@ import ./helpers {
 import ./history
 import ./kit
 import ./main { play }
-import ./payments
+import ./paid_shares
 import ./people { invited }
 import ./sessions { Entry }
 import ./upkeep
@@ -24,9 +24,9 @@ test "canceling a charge puts the old piece back, and its sessions stay frozen" 
     room.keeper.send(Server.corrections.cancel(charge))
 
     expect room.ann.send(Server.kit.piece(room.crash)) == before
-    expect room.ann.send(Server.payments.outstanding()).is_empty()
+    expect room.ann.send(Server.paid_shares.outstanding()).is_empty()
     expect room.ann.send(Server.history.session(room.first_session)).row.is_frozen
-    expect room.keeper.send(Server.payments.set_paid(id_of(room.ann), [charge], true)) fails e
+    expect room.keeper.send(Server.paid_shares.set_paid(id_of(room.ann), [charge], true)) fails e
       and e.message.contains("canceled")
   })
 }
@@ -50,17 +50,17 @@ test "a charge can't be canceled while it's partly paid, has a later one, or its
     expect room.keeper.send(Server.corrections.cancel(first)) fails e
       and e.message.contains("replaced again")
 
-    room.keeper.send(Server.payments.set_paid(id_of(room.ann), [second], true))
+    room.keeper.send(Server.paid_shares.set_paid(id_of(room.ann), [second], true))
     expect room.keeper.send(Server.corrections.cancel(second)) fails e
       and e.message.contains("has been paid")
-    room.keeper.send(Server.payments.set_paid(id_of(room.ann), [second], false))
+    room.keeper.send(Server.paid_shares.set_paid(id_of(room.ann), [second], false))
     room.keeper.send(Server.corrections.cancel(second))
 
     crash = room.keeper.send(Server.kit.piece(room.crash)).details
     room.keeper.send(Server.upkeep.retire(room.crash, Seen.of(crash)))
     expect room.keeper.send(Server.corrections.cancel(first)) fails e
       and e.message.contains("are final")
-    expect room.ann.send(Server.payments.outstanding()).size == 2
+    expect room.ann.send(Server.paid_shares.outstanding()).size == 2
   })
 }
 
@@ -216,7 +216,7 @@ test "a receipt offers to take late sessions in just when that would work, or sa
     _ = log_session(room.bo, february(14, 18), 60)
     crash = room.keeper.send(Server.kit.piece(room.crash)).details
     match each("nothing", "a payment", "a later charge", "retirement") {
-      "a payment" => room.keeper.send(Server.payments.set_paid(id_of(room.ann), [charge], true))
+      "a payment" => room.keeper.send(Server.paid_shares.set_paid(id_of(room.ann), [charge], true))
       "a later charge" => _ = replace_piece(room.crash, 240)
       "retirement" => room.keeper.send(Server.upkeep.retire(room.crash, Seen.of(crash)))
       else => {}

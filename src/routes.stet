@@ -9,7 +9,7 @@ import ./corrections
 import ./history
 import ./kit
 import ./marks
-import ./payments
+import ./paid_shares
 import ./people
 import ./replacements
 import ./reports
@@ -34,7 +34,7 @@ pub fn add(edit router: backend.Router) {
   history.add_routes(edit router)
   kit.add_routes(edit router)
   marks.add_routes(edit router)
-  payments.add_routes(edit router)
+  paid_shares.add_routes(edit router)
   people.add_routes(edit router)
   replacements.add_routes(edit router)
   reports.add_routes(edit router)

@@ -151,9 +151,15 @@ pub ChargeIndexes is store.Indexes<Text, Charge> {
   }
 }
 
-// Says that one share of one charge has been paid. `id` puts it in order among the reversals, even
+// Says that one share of one charge has been paid. `id` puts it in order among the unmarkings, even
 // if the clock has been set back. If an earlier release saved this, that's blank, and comes first.
-pub data Payment { marked_by: Text, marked: Moment, id: Text = "" }
+pub data PaidShare { marked_by: Text, marked: Moment, id: Text = "" }
 
-// What's kept of a payment once its share has been marked as unpaid.
-pub data Reversal { payment: Payment, reversed_by: Text, reversed: Moment }
+// What's kept of a paid share once it has been marked as unpaid.
+pub data Unmarking { paid: PaidShare, unmarked_by: Text, unmarked: Moment }
+
+pub Unmarking is store.Row {
+  paid as "payment"
+  unmarked_by as "reversed_by"
+  unmarked as "reversed"
+}

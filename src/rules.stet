@@ -281,54 +281,53 @@ fn has_lives_in_a_row(db: State, spot_id: Str) -> Bool {
   db.spots.get(spot_id)?.piece.installed == latest.replaced
 }
 
-// ## Payments
+// ## Paid shares
 
-pub fn payments_are_vouched_for(before: State, after: State, tx: Tx) -> Bool {
-  after.payments.all_changes(before.payments, ((charge_id, debtor_id), _, _) => {
+pub fn paid_shares_are_vouched_for(before: State, after: State, tx: Tx) -> Bool {
+  after.paid_shares.all_changes(before.paid_shares, ((charge_id, debtor_id), _, _) => {
     is_buyer = after.charges.get(charge_id)?.buyer_id == tx.user_id
     debtor_id != tx.user_id and (is_buyer or roles.is_keeper(tx.role))
   })
 }
 
-pub fn payments_are_signed(before: State, after: State, tx: Tx) -> Bool {
-  after.payments.all_changes(before.payments, (_, _, payment) => {
-    payment is none or (payment?.marked_by == tx.user_id and payment?.marked == tx.now)
+pub fn paid_shares_are_signed(before: State, after: State, tx: Tx) -> Bool {
+  after.paid_shares.all_changes(before.paid_shares, (_, _, paid) => {
+    paid is none or (paid?.marked_by == tx.user_id and paid?.marked == tx.now)
   })
 }
 
-pub fn payments_are_kept(before: State, after: State) -> Bool {
-  after.payments.all_changes(before.payments, (key, old_payment, new_payment) => {
-    old_payment is none
-      or (new_payment is none
-        and after.reversals.count_under(key) > before.reversals.count_under(key))
+pub fn paid_shares_are_kept(before: State, after: State) -> Bool {
+  after.paid_shares.all_changes(before.paid_shares, (key, old_paid, new_paid) => {
+    old_paid is none
+      or (new_paid is none
+        and after.unmarkings.count_under(key) > before.unmarkings.count_under(key))
   })
 }
 
-pub fn reversals_are_true(before: State, after: State, tx: Tx) -> Bool {
-  after.reversals.all_changes(
-    before.reversals,
-    ((charge_id, debtor_id, _), old_reversal, new_reversal) => {
-      (none, some(reversal)) = (old_reversal, new_reversal) else return false
-      reversal.reversed_by == tx.user_id
-        and reversal.reversed == tx.now
-        and before.payments.get((charge_id, debtor_id)) == reversal.payment
-        and not after.payments.has((charge_id, debtor_id))
+pub fn unmarkings_are_true(before: State, after: State, tx: Tx) -> Bool {
+  after.unmarkings.all_changes(
+    before.unmarkings,
+    ((charge_id, debtor_id, _), old_unmarking, new_unmarking) => {
+      (none, some(unmarking)) = (old_unmarking, new_unmarking) else return false
+      unmarking.unmarked_by == tx.user_id
+        and unmarking.unmarked == tx.now
+        and before.paid_shares.get((charge_id, debtor_id)) == unmarking.paid
+        and not after.paid_shares.has((charge_id, debtor_id))
     },
   )
 }
 
 pub fn only_debts_are_paid(before: State, after: State) -> Bool {
-  after.payments.all_changes(before.payments, ((charge_id, debtor_id), _, payment) => {
-    payment is none
-      or (after.charges.get(charge_id) is some(charge) and charge.is_owed_by(debtor_id))
+  after.paid_shares.all_changes(before.paid_shares, ((charge_id, debtor_id), _, paid) => {
+    paid is none or (after.charges.get(charge_id) is some(charge) and charge.is_owed_by(debtor_id))
   })
 }
 
 pub fn paid_charges_stand(before: State, after: State) -> Bool {
-  after.payments.all_changes(before.payments, ((charge_id, _), _, payment) => {
-    payment is none or (after.charges.get(charge_id) is some(charge) and charge.stands())
+  after.paid_shares.all_changes(before.paid_shares, ((charge_id, _), _, paid) => {
+    paid is none or (after.charges.get(charge_id) is some(charge) and charge.stands())
   })
     and after.charges.all_changes(before.charges, (id, _, changed) => {
-      (changed is some(charge) and charge.stands()) or after.payments.count_under(id) == 0
+      (changed is some(charge) and charge.stands()) or after.paid_shares.count_under(id) == 0
     })
 }

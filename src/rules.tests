@@ -5,7 +5,7 @@ import ../share/minutes { Minute }
 import ../share/playing { Note }
 import ./roles { Role }
 import ./rows {
-  Cancellation, Charge, Correction, Payment, Piece, Report, Reversal, Session, Share, Spot, Use,
+  Cancellation, Charge, Correction, PaidShare, Piece, Report, Unmarking, Session, Share, Spot, Use,
 }
 
 const crash = Spot {
@@ -484,11 +484,11 @@ test "a server starts on a drummer's sessions just when they don't overlap" {
 }
 
 fn mark_paid(edit db: State, debtor_id: Str, marked_by: Str = "kim") {
-  db.payments.put(("c", debtor_id), Payment { marked_by, marked: now })
+  db.paid_shares.put(("c", debtor_id), PaidShare { marked_by, marked: now })
 }
 
-test "a payment is marked by the buyer or a keeper, and never the debtor" {
-  rule = "a payment is marked by the buyer or a keeper, and never the debtor"
+test "a share is marked by the buyer or a keeper, and never the debtor" {
+  rule = "a share is marked by the buyer or a keeper, and never the debtor"
   for marker in ["bo", "kim"] {
     expect broken_rule(marker, db => mark_paid(edit db, "ann", marker), charged_room()) is none
   }
@@ -500,53 +500,54 @@ test "a payment is marked by the buyer or a keeper, and never the debtor" {
   expect broken_rule("kim", db => mark_paid(edit db, "kim"), charged_room()) == rule
 }
 
-test "a payment names who marked it, and when" {
-  rule = "a payment names who marked it, and when"
-  backdated = Payment { marked_by: "kim", marked: now - 1m }
+test "a paid share names who marked it, and when" {
+  rule = "a paid share names who marked it, and when"
+  backdated = PaidShare { marked_by: "kim", marked: now - 1m }
   expect broken_rule("kim", db => mark_paid(edit db, "ann", "bo"), charged_room()) == rule
-  expect broken_rule("kim", db => db.payments.put(("c", "ann"), backdated), charged_room()) == rule
+  expect broken_rule("kim", db => db.paid_shares.put(("c", "ann"), backdated), charged_room())
+    == rule
 }
 
-const by_bo = Payment { marked_by: "bo", marked: now - 1m }
-const kims_reversal = Reversal { payment: by_bo, reversed_by: "kim", reversed: now }
+const by_bo = PaidShare { marked_by: "bo", marked: now - 1m }
+const kims_unmarking = Unmarking { paid: by_bo, unmarked_by: "kim", unmarked: now }
 
 // The charged room once Bo has marked Ann's share as paid.
 fn settled_room() -> State {
   var db = charged_room()
-  db.payments.put(("c", "ann"), by_bo)
+  db.paid_shares.put(("c", "ann"), by_bo)
   db
 }
 
-fn reverse_payment(edit db: State, reversal: Reversal) {
-  db.payments.remove(("c", "ann"))
-  db.reversals.put(("c", "ann", "1"), reversal)
+fn unmark(edit db: State, unmarking: Unmarking) {
+  db.paid_shares.remove(("c", "ann"))
+  db.unmarkings.put(("c", "ann", "1"), unmarking)
 }
 
-test "a payment is never edited, and stays on the record when it's unmarked" {
-  rule = "a payment is never edited, and stays on the record when it's unmarked"
-  expect broken_rule("kim", db => reverse_payment(edit db, kims_reversal), settled_room()) is none
-  expect broken_rule("kim", db => db.payments.remove(("c", "ann")), settled_room()) == rule
+test "a paid share is never edited, and stays on the record when it's unmarked" {
+  rule = "a paid share is never edited, and stays on the record when it's unmarked"
+  expect broken_rule("kim", db => unmark(edit db, kims_unmarking), settled_room()) is none
+  expect broken_rule("kim", db => db.paid_shares.remove(("c", "ann")), settled_room()) == rule
   expect broken_rule("kim", db => mark_paid(edit db, "ann"), settled_room()) == rule
 }
 
-test "a reversal says just what happened, and is never edited or erased" {
-  rule = "a reversal says just what happened, and is never edited or erased"
+test "an unmarking says just what happened, and is never edited or erased" {
+  rule = "an unmarking says just what happened, and is never edited or erased"
   key: (Text, Text, Text) = ("c", "ann", "1")
   forged = each(
-    Reversal { ..kims_reversal, reversed_by: "bo" },
-    Reversal { ..kims_reversal, reversed: now - 1m },
-    Reversal { ..kims_reversal, payment: Payment { ..by_bo, marked_by: "kim" } },
+    Unmarking { ..kims_unmarking, unmarked_by: "bo" },
+    Unmarking { ..kims_unmarking, unmarked: now - 1m },
+    Unmarking { ..kims_unmarking, paid: PaidShare { ..by_bo, marked_by: "kim" } },
   )
   var db = settled_room()
-  expect broken_rule("kim", it => reverse_payment(edit it, forged), db) == rule
-  expect broken_rule("kim", it => it.reversals.put(key, kims_reversal), db) == rule
+  expect broken_rule("kim", it => unmark(edit it, forged), db) == rule
+  expect broken_rule("kim", it => it.unmarkings.put(key, kims_unmarking), db) == rule
 
-  reverse_payment(edit db, kims_reversal)
-  expect broken_rule("kim", it => it.reversals.put(key, forged), db) == rule
-  expect broken_rule("kim", it => it.reversals.remove(key), db) == rule
+  unmark(edit db, kims_unmarking)
+  expect broken_rule("kim", it => it.unmarkings.put(key, forged), db) == rule
+  expect broken_rule("kim", it => it.unmarkings.remove(key), db) == rule
 }
 
-test "a payment is for a share that's owed" {
+test "a paid share is one that was owed" {
   // Bo bought the piece, Cy's share rounded to nothing, and Di has none.
   var shared_room = room()
   add_charge(edit shared_room, Charge {
@@ -560,7 +561,7 @@ test "a payment is for a share that's owed" {
 
   expect broken_rule("kim", db => mark_paid(edit db, "ann"), shared_room) is none
   expect broken_rule("kim", db => mark_paid(edit db, each("bo", "cy", "di")), shared_room)
-    == "a payment is for a share that's owed"
+    == "a paid share is one that was owed"
 }
 
 test "nothing is paid toward a canceled charge" {

@@ -9,7 +9,7 @@ import ../share/prices { Currency }
 import ./names
 import ./roles { Role }
 import ./rows {
-  Charge, ChargeIndexes, Correction, Payment, Report, Reversal, Session, SessionIndexes, Spot,
+  Charge, ChargeIndexes, Correction, PaidShare, Report, Unmarking, Session, SessionIndexes, Spot,
   SpotIndexes,
 }
 import ./rules
@@ -40,13 +40,17 @@ pub type State {
   pub corrections: store.Table<(Text, Text), Correction> = store.Table(),
 
   // By charge id and debtor id.
-  pub payments: store.Table<(Text, Text), Payment> = store.Table(),
+  pub paid_shares: store.Table<(Text, Text), PaidShare> = store.Table(),
 
-  // By a payment's key, and then the reversal's own id.
-  pub reversals: store.Table<(Text, Text, Text), Reversal> = store.Table(),
+  // By a paid share's key, and then the unmarking's own id.
+  pub unmarkings: store.Table<(Text, Text, Text), Unmarking> = store.Table(),
 }
 
-pub State is store.Tables
+// These two keep the names that they were first saved under.
+pub State is store.Tables {
+  paid_shares as "payments"
+  unmarkings as "reversals"
+}
 
 pub const database = saved_state.Database<State>.new()
 
@@ -78,8 +82,8 @@ pub State is saved_state.Stored {
       notes: _,
       corrections: _,
       charges: _,
-      payments: _,
-      reversals: _,
+      paid_shares: _,
+      unmarkings: _,
     } = after
 
     kept_names = tx.keeps_rule(
@@ -191,29 +195,29 @@ pub State is saved_state.Stored {
     )
     proved require kept_piece_reports
 
-    kept_payments = tx.keeps_rule(
-      "a payment is marked by the buyer or a keeper, and never the debtor",
-      rules.payments_are_vouched_for(before, after, tx),
+    kept_paid_shares = tx.keeps_rule(
+      "a share is marked by the buyer or a keeper, and never the debtor",
+      rules.paid_shares_are_vouched_for(before, after, tx),
     )
-    proved require kept_payments
+    proved require kept_paid_shares
 
-    kept_signed_payments = tx.keeps_rule(
-      "a payment names who marked it, and when",
-      rules.payments_are_signed(before, after, tx),
+    kept_signed_shares = tx.keeps_rule(
+      "a paid share names who marked it, and when",
+      rules.paid_shares_are_signed(before, after, tx),
     )
-    proved require kept_signed_payments
+    proved require kept_signed_shares
 
     kept_on_record = tx.keeps_rule(
-      "a payment is never edited, and stays on the record when it's unmarked",
-      rules.payments_are_kept(before, after),
+      "a paid share is never edited, and stays on the record when it's unmarked",
+      rules.paid_shares_are_kept(before, after),
     )
     proved require kept_on_record
 
-    kept_reversals = tx.keeps_rule(
-      "a reversal says just what happened, and is never edited or erased",
-      rules.reversals_are_true(before, after, tx),
+    kept_unmarkings = tx.keeps_rule(
+      "an unmarking says just what happened, and is never edited or erased",
+      rules.unmarkings_are_true(before, after, tx),
     )
-    proved require kept_reversals
+    proved require kept_unmarkings
 
     // Only the tests in rules.tests skip the proof, since they break rules on purpose.
     if not tx.skips_proof {
@@ -245,7 +249,7 @@ pub State is saved_state.Stored {
     proved require kept_paid_charges
 
     kept_debts = checks.keeps_rule(
-      "a payment is for a share that's owed",
+      "a paid share is one that was owed",
       rules.only_debts_are_paid(before, after),
     )
     proved require kept_debts

@@ -111,7 +111,7 @@ def fill_and_check():
     assert played == [10 * 180, 0] + [DAYS * 180] * 10
     assert len(timed("charges/receipt", id=whole_life)["uses"]) == DAYS * 3
     assert [charge["minutes"] for charge in timed("charges/list")] == [20 * 180] * 182 + [DAYS * 180]
-    assert timed("payments/outstanding") == []
+    assert timed("paid_shares/outstanding") == []
     assert timed("history/list", query={"search": "keeper"})["total"] == DAYS * 3
     check_late_piece()
     check_padded_calls(spots[2])
@@ -158,8 +158,8 @@ def check_padded_calls(spot):
     assert padded("sessions/update", id=session, change={"was": entry, "now": longest}) == entry
 
     for is_paid in (True, False):
-        padded("payments/set_paid", debtor_id=keeper, charge_ids=[charge] * 50_000, is_paid=is_paid)
-        assert (call("payments/outstanding") == []) == is_paid
+        padded("paid_shares/set_paid", debtor_id=keeper, charge_ids=[charge] * 50_000, is_paid=is_paid)
+        assert (call("paid_shares/outstanding") == []) == is_paid
     assert [line["is_paid"] for line in timed("charges/receipt", id=charge)["markings"]] == [True, False]
 
 

@@ -4,14 +4,14 @@ import extra/data_table { column }
 import ../../share/prices { Currency }
 import ../../src/account
 import ../../src/charges { ChargeRow }
-import ../../src/payments
+import ../../src/paid_shares
 import ./debts { Balances, DebtList }
 import ./layout { Shell }
 import ./wording { hours, money }
 
 view ChargesScreen() at "/charges" in Shell {
   live me = await Server.account.me()
-  live outstanding = await Server.payments.outstanding()
+  live outstanding = await Server.paid_shares.outstanding()
   live all = await Server.charges.list(none)
 
   <title>"Charges"</title>

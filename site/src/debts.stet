@@ -3,7 +3,7 @@ import locale
 import widgets/toasts
 import ../../share/prices { Money }
 import ../../src/account { Me }
-import ../../src/payments { Debt }
+import ../../src/paid_shares { Debt }
 import ./layout { Stat }
 import ./stakes { color_of }
 import ./wording { money }
@@ -62,9 +62,9 @@ action mark_paid(debt: Debt) {
   overlap if running
 
   charge_ids = debt.items.map(item => copy item.charge_id)
-  await Server.payments.set_paid(debt.debtor.id, charge_ids, true)
+  await Server.paid_shares.set_paid(debt.debtor.id, charge_ids, true)
   if await toasts.show_with_button("{debt.debtor.name} has paid.", "Undo", kind: :success) {
-    await Server.payments.set_paid(debt.debtor.id, charge_ids, false)
+    await Server.paid_shares.set_paid(debt.debtor.id, charge_ids, false)
   }
 }
 
@@ -90,7 +90,7 @@ view DebtRow(debt: Debt, me: Me, is_itemized: Bool) {
       <button
         class="small ghost"
         aria-label="Mark unpaid: {@title}"
-        on.click={await Server.payments.set_paid(debt.debtor.id, @charge_ids, false)}
+        on.click={await Server.paid_shares.set_paid(debt.debtor.id, @charge_ids, false)}
       >
         "Mark unpaid"
       </button>

@@ -5,7 +5,7 @@ import ../../share/prices { Currency }
 import ../../src/account
 import ../../src/kit { KitPiece, Total }
 import ../../src/marks
-import ../../src/payments
+import ../../src/paid_shares
 import ../../src/upkeep
 import ./breaks { BreakNotice }
 import ./debts { Balances }
@@ -17,7 +17,7 @@ import ./wording { hours, money }
 
 view KitScreen() at "/" in Shell {
   live me = await Server.account.me()
-  live outstanding = await Server.payments.outstanding()
+  live outstanding = await Server.paid_shares.outstanding()
   live room = await Server.kit.overview()
   live markable = await Server.marks.open_spots()
 

@@ -7,7 +7,7 @@ import widgets/dialog
 import ../../src/account
 import ../../src/charges { Canceled, Receipt, UseRow }
 import ../../src/corrections
-import ../../src/payments { Marking }
+import ../../src/paid_shares { Marking }
 import ./debts { DebtList }
 import ./layout { Shell, Stat }
 import ./net_changes { NetChanges }
@@ -17,7 +17,7 @@ import ./wording { hours, money }
 view ReceiptScreen(id: Text) at "/charges/{id}" in Shell {
   live me = await Server.account.me()
   live receipt = await Server.charges.receipt(id)
-  live debts = await Server.payments.for_charge(id)
+  live debts = await Server.paid_shares.for_charge(id)
   live row = @receipt.row
 
   <title>"Who wore out the {@row.name}"</title>

@@ -20,7 +20,7 @@ fn ann_buys_both(room: Room) -> Text {
 }
 
 fn unpaid(viewer: TestClient) -> List<Text> {
-  viewer.send(Server.payments.outstanding()).map(debt => {
+  viewer.send(Server.paid_shares.outstanding()).map(debt => {
     "{debt.debtor.name} {debt.creditor.name} {debt.items.sum(item => item.amount)}"
   })
 }
@@ -30,15 +30,15 @@ test "only the person who is owed, or a keeper, can mark a share as paid" {
     room = played_room()
     (charge, bo) = (ann_buys_both(room), id_of(room.bo))
     expect unpaid(room.bo) == ["bo ann 70.00"]
-    expect room.bo.send(Server.payments.set_paid(bo, [charge], true)) fails e
+    expect room.bo.send(Server.paid_shares.set_paid(bo, [charge], true)) fails e
       and e.message.contains("your own")
-    expect joined("cy").send(Server.payments.set_paid(bo, [charge], true)) fails e
+    expect joined("cy").send(Server.paid_shares.set_paid(bo, [charge], true)) fails e
       and e.kind is :forbidden
 
-    room.ann.send(Server.payments.set_paid(bo, [charge], true))
-    room.keeper.send(Server.payments.set_paid(bo, [charge], true))
+    room.ann.send(Server.paid_shares.set_paid(bo, [charge], true))
+    room.keeper.send(Server.paid_shares.set_paid(bo, [charge], true))
     expect unpaid(room.bo) == ["bo ann 10.00"]
-    room.keeper.send(Server.payments.set_paid(bo, [charge], false))
+    room.keeper.send(Server.paid_shares.set_paid(bo, [charge], false))
     expect unpaid(room.bo) == ["bo ann 70.00"]
   })
 }
@@ -47,7 +47,7 @@ test "a keeper can't mark their own debt as paid" {
   play(() => {
     room = played_room()
     _ = log_session(room.keeper, february(25, 18), 60)
-    paying = Server.payments.set_paid(id_of(room.keeper), [ann_buys_both(room)], true)
+    paying = Server.paid_shares.set_paid(id_of(room.keeper), [ann_buys_both(room)], true)
     expect room.keeper.send(paying) fails e and e.message.contains("your own")
   })
 }
@@ -57,7 +57,7 @@ test "someone who owes nothing can't be marked as having paid" {
     room = played_room()
     charge = ann_buys_both(room)
     for debtor in [id_of(room.ann), "nobody"] {
-      expect room.keeper.send(Server.payments.set_paid(debtor, [charge], true)) fails e
+      expect room.keeper.send(Server.paid_shares.set_paid(debtor, [charge], true)) fails e
         and e.message.contains("owe nothing")
     }
   })
@@ -76,7 +76,7 @@ test "when a share is marked as paid as its charge is canceled, just one of them
     (ann, keeper) = (joined("ann"), signed_in("admin"))
     _ = log_session(ann, february(2, 18), 60)
     charge = replace_piece(add_piece("Crash", 240), 240)
-    marking = keeper.new_call(Server.payments.set_paid(id_of(ann), [charge], true))
+    marking = keeper.new_call(Server.paid_shares.set_paid(id_of(ann), [charge], true))
     canceling = keeper.new_call(Server.corrections.cancel(charge))
     statuses =
       simulate(only: [], () => tasks.map([marking, canceling], call => call.send().status()))
@@ -89,9 +89,9 @@ test "when two people unmark a share at once, the record has one line for that" 
   play(() => {
     room = played_room()
     (charge, bo) = (ann_buys_both(room), id_of(room.bo))
-    room.ann.send(Server.payments.set_paid(bo, [charge], true))
+    room.ann.send(Server.paid_shares.set_paid(bo, [charge], true))
     move_clock(-1h)
-    unmarking = Server.payments.set_paid(bo, [charge, charge], false)
+    unmarking = Server.paid_shares.set_paid(bo, [charge, charge], false)
     requests = [room.ann.new_call(unmarking), room.keeper.new_call(unmarking)]
     expect simulate(only: [], () => tasks.map(requests, call => call.send().status())) == [200, 200]
     expect room.bo.send(Server.charges.receipt(charge)).markings.map(line => line.is_paid)
@@ -102,11 +102,11 @@ test "when two people unmark a share at once, the record has one line for that" 
 test "a payment that an earlier release saved is the first line of its share's record" {
   (first, second, third) = (february(1, 9), february(2, 9), february(3, 9))
   var db = State {}
-  db.payments.insert(("c", "ann"), Payment { marked_by: "kim", marked: second })
-  db.reversals.insert(("c", "bo", "1"), Reversal {
-    payment: Payment { marked_by: "kim", marked: first },
-    reversed_by: "kim",
-    reversed: third,
+  db.paid_shares.insert(("c", "ann"), PaidShare { marked_by: "kim", marked: second })
+  db.unmarkings.insert(("c", "bo", "1"), Unmarking {
+    paid: PaidShare { marked_by: "kim", marked: first },
+    unmarked_by: "kim",
+    unmarked: third,
   })
 
   expect markings(db, "c").map(line => (copy line.debtor.id, line.is_paid, line.marked))
@@ -153,7 +153,7 @@ test "a debtor can show that their share was once marked as paid" with test_tabs
     room = march_room()
     charge = replace_piece(room.crash, 240, march(10, 12))
     for is_paid in [true, true, false, false] {
-      room.keeper.send(Server.payments.set_paid(id_of(room.ann), [charge], is_paid))
+      room.keeper.send(Server.paid_shares.set_paid(id_of(room.ann), [charge], is_paid))
       move_clock(1h)
     }
 

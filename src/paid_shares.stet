@@ -5,7 +5,7 @@ import ../share/prices { Money }
 import ./access
 import ./account
 import ./drummers { Drummer, drummer }
-import ./rows { Charge, Payment, Reversal }
+import ./rows { Charge, PaidShare, Unmarking }
 import ./state { State }
 
 // One share of one charge.
@@ -27,7 +27,7 @@ spec fn owed_for(
   is_due = charge.canceled is none
     and charge.buyer_id == creditor_id
     and debtor_id != creditor_id
-    and db.payments.row((charge_id, debtor_id)) is none
+    and db.paid_shares.row((charge_id, debtor_id)) is none
   charge.shares.sum(share => if is_due and share.drummer_id == debtor_id and share.amount > 0 {
     share.amount.units
   } else {
@@ -69,11 +69,9 @@ fn debts_in(user: User, db: State, charge_id: Str, charge: Charge) -> List<Debt>
     debtor: drummer(db, share.drummer_id),
     creditor: drummer(db, charge.buyer_id),
     items: [Item { charge_id, name: charge.name, amount: share.amount }],
-    paid: db.payments.get((charge_id, share.drummer_id)).map(payment => Paid {
-      marked_by: account.name_of(db, payment.marked_by),
-      marked: payment.marked,
-    }),
-    may_mark: access.payment_refusal(user.id, user.role, charge, share.drummer_id) is none,
+    paid: db.paid_shares.get((charge_id, share.drummer_id))
+      .map(paid => Paid { marked_by: account.name_of(db, paid.marked_by), marked: paid.marked }),
+    may_mark: access.share_refusal(user.id, user.role, charge, share.drummer_id) is none,
   })
 }
 
@@ -161,13 +159,13 @@ export mutation set_paid(
 ) {
   // It marks all that was asked for, and nothing else.
   claim if succeeds {
-    every id in charge_ids { (db.payments.row((id, debtor_id)) is not none) == is_paid }
+    every id in charge_ids { (db.paid_shares.row((id, debtor_id)) is not none) == is_paid }
   }
 
   claim every id: Text {
     every other_id: Text {
       (other_id == debtor_id and charge_ids.has(id))
-        or db.payments.row((id, other_id)) == (old db).payments.row((id, other_id))
+        or db.paid_shares.row((id, other_id)) == (old db).paid_shares.row((id, other_id))
     }
   }
 
@@ -175,40 +173,40 @@ export mutation set_paid(
   distinct_ids = Set.of(charge_ids)
   for charge_id in distinct_ids {
     invariant every id in charge_ids {
-      _rest.has(id) or (db.payments.row((id, debtor_id)) is not none) == is_paid
+      _rest.has(id) or (db.paid_shares.row((id, debtor_id)) is not none) == is_paid
     }
 
     // No payment has been edited, and each that has gone is on the record, as `State.rules` asks.
     invariant every id: Text {
       every other_id: Text {
-        identical(db.payments.row((id, other_id)), (old db).payments.row((id, other_id)))
+        identical(db.paid_shares.row((id, other_id)), (old db).paid_shares.row((id, other_id)))
           or if is_paid {
-            (old db).payments.row((id, other_id)) is none
+            (old db).paid_shares.row((id, other_id)) is none
           } else {
-            db.payments.row((id, other_id)) is none
-              and db.reversals.count_in(:under((id, other_id)))
-                > (old db).reversals.count_in(:under((id, other_id)))
+            db.paid_shares.row((id, other_id)) is none
+              and db.unmarkings.count_in(:under((id, other_id)))
+                > (old db).unmarkings.count_in(:under((id, other_id)))
           }
       }
     }
 
     invariant every id: Text {
       every other_id: Text {
-        db.reversals.count_in(:under((id, other_id)))
-          >= (old db).reversals.count_in(:under((id, other_id)))
+        db.unmarkings.count_in(:under((id, other_id)))
+          >= (old db).unmarkings.count_in(:under((id, other_id)))
       }
     }
 
-    access.check_payment(db, tx, charge_id, debtor_id)
-    match (db.payments.get((charge_id, debtor_id)), is_paid) {
+    access.check_share(db, tx, charge_id, debtor_id)
+    match (db.paid_shares.get((charge_id, debtor_id)), is_paid) {
       (none, true) => {
-        payment = Payment { id: tx.new_id(), marked_by: tx.user_id, marked: tx.now }
-        db.payments.insert((charge_id, debtor_id), payment)
+        paid = PaidShare { id: tx.new_id(), marked_by: tx.user_id, marked: tx.now }
+        db.paid_shares.insert((charge_id, debtor_id), paid)
       }
-      (some(payment), false) => {
-        reversal = Reversal { payment, reversed_by: tx.user_id, reversed: tx.now }
-        db.reversals.insert((charge_id, debtor_id, tx.new_id()), reversal)
-        db.payments.remove((charge_id, debtor_id))
+      (some(paid), false) => {
+        unmarking = Unmarking { paid, unmarked_by: tx.user_id, unmarked: tx.now }
+        db.unmarkings.insert((charge_id, debtor_id, tx.new_id()), unmarking)
+        db.paid_shares.remove((charge_id, debtor_id))
       }
       else => {}
     }
@@ -224,30 +222,30 @@ pub Marking is fields.Fields
 // Every marking and unmarking of a charge's shares, oldest first.
 pub fn markings(db: State, charge_id: Str) -> List<Marking> {
   var lines = List<Marking>()
-  for ((_, debtor_id), payment) in db.payments.all().under(charge_id).to_list() {
-    lines.push(paid_line(db, debtor_id, payment))
+  for ((_, debtor_id), paid) in db.paid_shares.all().under(charge_id).to_list() {
+    lines.push(paid_line(db, debtor_id, paid))
   }
 
-  for ((_, debtor_id, id), reversal) in db.reversals.all().under(charge_id).to_list() {
-    lines.push(paid_line(db, debtor_id, reversal.payment))
+  for ((_, debtor_id, id), unmarking) in db.unmarkings.all().under(charge_id).to_list() {
+    lines.push(paid_line(db, debtor_id, unmarking.paid))
     lines.push(Marking {
       id,
       debtor: drummer(db, debtor_id),
       is_paid: false,
-      marked_by: account.name_of(db, reversal.reversed_by),
-      marked: reversal.reversed,
+      marked_by: account.name_of(db, unmarking.unmarked_by),
+      marked: unmarking.unmarked,
     })
   }
 
   lines.sorted_by(line => (copy line.id, line.marked))
 }
 
-fn paid_line(db: State, debtor_id: Str, payment: Payment) -> Marking {
+fn paid_line(db: State, debtor_id: Str, paid: PaidShare) -> Marking {
   Marking {
-    id: payment.id,
+    id: paid.id,
     debtor: drummer(db, debtor_id),
     is_paid: true,
-    marked_by: account.name_of(db, payment.marked_by),
-    marked: payment.marked,
+    marked_by: account.name_of(db, paid.marked_by),
+    marked: paid.marked,
   }
 }
