@@ -168,3 +168,20 @@ pub fn check_share(db: State, tx: Tx, charge_id: Str, debtor_id: Str) {
     fail calls.forbidden(reason)
   }
 }
+
+// ## Payments
+
+// Anyone else is square, and may not even have accepted their invitation.
+pub fn may_be_in_payment(db: State, id: Str) -> Bool {
+  db.sessions.count_by(it => it.drummer, id) > 0
+    or db.charges.count_by(it => it.buyer, id) > 0
+    or db.payments.count_by(it => it.person, id) > 0
+}
+
+pub fn may_record(user_id: Str, rank: Int, payer_id: Str, payee_id: Str) -> Bool {
+  user_id == payer_id or may_confirm(user_id, rank, payer_id, payee_id)
+}
+
+pub fn may_confirm(user_id: Str, rank: Int, payer_id: Str, payee_id: Str) -> Bool {
+  user_id != payer_id and (user_id == payee_id or roles.is_keeper(rank))
+}

@@ -9,7 +9,7 @@ import ./account { UserName, joined, signed_in }
 import ./charges
 import ./corrections
 import ./helpers {
-  add_piece, february, id_of, log_session, piece_details, recording, replace_piece,
+  add_piece, february, id_of, log_session, paying, piece_details, recording, replace_piece,
 }
 import ./history
 import ./kit { Details }
@@ -40,6 +40,9 @@ test "each route keeps users apart" with scenarios {
     :shared("/_calls/charges/*"),
     :shared("/_calls/paid_shares/for_charge"),
     :shared("/_calls/paid_shares/outstanding"),
+    :shared("/_calls/payments/list"),
+    :shared_input("/_calls/payments/record", "payer_id"),
+    :shared_input("/_calls/payments/record", "payee_id"),
   ])
 }
 
@@ -64,7 +67,9 @@ test "only a keeper can tell what a drummer's email address is" with scenarios {
   set_time_limit(5m)
   two_worlds.run(play, worlds => {
     (admin, (bo, _)) = (signed_in("admin"), invited("bo"))
-    charging = recording(add_piece("Crash", 240), 240)
+    _ = (log_session(admin, february(1, 6), 60), log_session(bo, february(1, 6), 60))
+    crash = add_piece("Crash", 240)
+    charging = recording(crash, 240)
     _ = worlds.secretly_either(
       owner: admin,
       outsiders: [bo, anonymous()],
@@ -72,10 +77,12 @@ test "only a keeper can tell what a drummer's email address is" with scenarios {
       () => admin.post_call(Server.people.invite("Ann", "amy@example.com", :drummer)),
     )
 
-    // The test can't make these two calls up by itself.
+    // The test can't make these calls up by itself.
     for outsider in [bo, anonymous()] {
       expect outsider.send(charging) fails _
       expect outsider.send(Server.upkeep.add_standard_kit()) fails _
+      _ = outsider.post_call(Server.replacements.preview(crash, february(3, 0), 240))
+      _ = outsider.post_call(paying(admin, bo, 5))
     }
   })
 }
@@ -96,6 +103,8 @@ test "nobody else can tell what a drummer's note says" with scenarios {
     admin.send(Server.upkeep.add_standard_kit())
     gong = add_piece("Gong", 240)
 
+    _ = log_session(bo, february(1, 6), 60)
+
     // A correction and a mark give the others a record to look in.
     session = ann.send(Server.marks.for_piece(gong)).sessions[0].session_id
     saved = ann.send(Server.history.session(session)).row.entry
@@ -106,6 +115,7 @@ test "nobody else can tell what a drummer's note says" with scenarios {
       _ = outsider.post_call(Server.upkeep.add_standard_kit())
       _ = outsider.post_call(Server.replacements.preview(gong, february(3, 0), 240))
       _ = outsider.post_call(Server.replacements.net_changes(gong, february(3, 0)))
+      _ = outsider.post_call(paying(ann, bo, 5))
       _ = outsider.post_call(Server.account.rename(Edit.of(name, "Flams")))
     }
 
@@ -148,8 +158,8 @@ fn set_up_users(name: Str) -> Customer {
   }
 }
 
-// Gives the user sessions, a mark, a payment and a report, so that there's something for another to
-// try.
+// Gives the user sessions, a mark, a payment, a paid share and a report, so that there's something
+// for another to try.
 fn use_the_room(name: Str, user: TestClient, debtor: TestClient) {
   keeper = signed_in("admin")
   pedal = keeper.send(Server.kit.overview()).pieces[0].id
@@ -178,6 +188,7 @@ fn use_the_room(name: Str, user: TestClient, debtor: TestClient) {
   user.send(Server.marks.set(stool, unticked, true))
 
   _ = log_session(debtor, february(day, 18), 60)
+  _ = user.send(paying(debtor, user, 5))
   charge = replace_piece(crash, 240, february(day, 23), buyer_id: id_of(user))
   user.send(Server.paid_shares.set_paid(id_of(debtor), [charge], true))
   user.send(Server.reports.add(crash, Seen.of(february(day, 23)), "Cracked"))

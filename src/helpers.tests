@@ -3,14 +3,16 @@
 import calls { ExportCall, Seen }
 import test_tabs { BrowserTab, css }
 import time
+import extra/data_table { Query }
 import server/scenarios { TestClient, move_clock }
 import ../share/gear { Place, SpotName }
 import ../share/playing { Length }
-import ../share/prices { Price }
+import ../share/prices { Amount, Price }
 import ./account { joined, signed_in }
 import ./charges
 import ./drummers { Stake }
 import ./kit { Details }
+import ./payments { NewPayment }
 import ./replacements { Replacement }
 import ./sessions { Entry }
 import ./upkeep
@@ -169,6 +171,19 @@ pub fn billed(viewer: TestClient, charge_id: Str) -> Text {
 
 pub fn building_up(viewer: TestClient, spot_id: Str) -> Text {
   summary(viewer.send(Server.kit.piece(spot_id)).stakes)
+}
+
+// The call that records a payment, and returns its id.
+pub fn paying(payer: TestClient, payee: TestClient, amount: Amount) -> ExportCall<Text> {
+  Server.payments.record(NewPayment { payer_id: id_of(payer), payee_id: id_of(payee), amount })
+}
+
+// Returns each payment with its steps and who took them, newest first.
+pub fn record_of(viewer: TestClient) -> List<Text> {
+  viewer.send(Server.payments.list(Query {})).rows.map(row => {
+    steps = row.steps.map(step => ", {step.kind.name} {step.taken_by}").join("")
+    "{row.payer.name} to {row.payee.name} {row.amount}: recorded {row.recorded_by}{steps}"
+  })
 }
 
 // Returns each row of the table that has this label, as its cells' texts with bars between them.

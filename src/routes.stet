@@ -10,6 +10,7 @@ import ./history
 import ./kit
 import ./marks
 import ./paid_shares
+import ./payments
 import ./people
 import ./replacements
 import ./reports
@@ -35,6 +36,7 @@ pub fn add(edit router: backend.Router) {
   kit.add_routes(edit router)
   marks.add_routes(edit router)
   paid_shares.add_routes(edit router)
+  payments.add_routes(edit router)
   people.add_routes(edit router)
   replacements.add_routes(edit router)
   reports.add_routes(edit router)

@@ -4,7 +4,7 @@ import server/store
 import ../share/gear { Damage, Model, Place, SpotName }
 import ../share/minutes { Minute, minute_of, moment_of }
 import ../share/playing { Length, longest_session }
-import ../share/prices { Money, Price }
+import ../share/prices { Amount, Money, Price }
 
 // One drumhead, cymbal or other part. `price` is what the next one is expected to cost.
 pub data Piece { model: Model, price: Price, installed: Minute }
@@ -148,6 +148,34 @@ pub ChargeIndexes is store.Indexes<Text, Charge> {
     if charge.stands() { @standing.add(charge.spot_id) }
     @buyer.add(charge.buyer_id)
     for use in charge.uses { @session.add(use.session_id) }
+  }
+}
+
+pub type StepKind = confirmed | declined | withdrawn | reversed
+
+pub data Step { kind: StepKind, taken_by: Text, taken: Moment }
+
+// Money that one drummer has given another, which belongs to no charge. `steps` has those that came
+// after it was recorded, oldest first, so it's empty while the payment waits.
+pub data Payment {
+  payer_id: Text,
+  payee_id: Text,
+  amount: Amount,
+  recorded_by: Text,
+  recorded: Moment,
+  steps: List<Step>,
+} where payer_id != payee_id
+
+pub fn Payment.latest_step(self) -> StepKind? { @steps.last()?.kind }
+
+// `waiting` has the payer and the payee of each payment that waits.
+pub data PaymentIndexes { person: store.Index<Text>, waiting: store.Index<(Text, Text)> }
+
+pub PaymentIndexes is store.Indexes<Text, Payment> {
+  fn add_keys(edit self, _id: Text, payment: Payment) {
+    @person.add(payment.payer_id)
+    @person.add(payment.payee_id)
+    if payment.steps.is_empty() { @waiting.add((payment.payer_id, payment.payee_id)) }
   }
 }
 

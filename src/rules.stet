@@ -4,7 +4,7 @@ import server/saved_state { Tx }
 import ../share/minutes { minute_of }
 import ./billing { Bill }
 import ./roles
-import ./rows { Charge, Session }
+import ./rows { Charge, Payment, Session, Step }
 import ./state { State }
 import ./valid
 
@@ -34,7 +34,8 @@ pub fn spots_are_kept(before: State, after: State) -> Bool {
 }
 
 pub fn currency_is_settled(before: State, after: State, tx: Tx) -> Bool {
-  after.currency == before.currency or (roles.is_keeper(tx.role) and before.charges.size() == 0)
+  after.currency == before.currency
+    or (roles.is_keeper(tx.role) and before.charges.size() == 0 and before.payments.size() == 0)
 }
 
 pub fn only_own_reports(before: State, after: State, tx: Tx) -> Bool {
@@ -279,6 +280,50 @@ fn has_lives_in_a_row(db: State, spot_id: Str) -> Bool {
   }
 
   db.spots.get(spot_id)?.piece.installed == latest.replaced
+}
+
+// ## Payments
+
+// One that its payer records waits, and any other is confirmed at once.
+pub fn payments_are_signed(before: State, after: State, tx: Tx) -> Bool {
+  after.payments.all_changes(before.payments, (_, old_payment, new_payment) => {
+    (none, some(payment)) = (old_payment, new_payment) else return true
+    if payment.recorded_by != tx.user_id or payment.recorded != tx.now { return false }
+    if tx.user_id == payment.payer_id { return payment.steps.is_empty() }
+    (tx.user_id == payment.payee_id or roles.is_keeper(tx.role))
+      and payment.steps == [Step { kind: :confirmed, taken_by: tx.user_id, taken: tx.now }]
+  })
+}
+
+pub fn payments_are_allowed(before: State, after: State) -> Bool {
+  after.payments.all_changes(before.payments, (_, old_payment, new_payment) => {
+    (none, some(payment)) = (old_payment, new_payment) else return true
+    has_taken_part(before, payment.payer_id)
+      and has_taken_part(before, payment.payee_id)
+      and not before.has_waiting_payment(payment.payer_id, payment.payee_id)
+  })
+}
+
+fn has_taken_part(db: State, id: Str) -> Bool {
+  db.sessions.count_by(it => it.drummer, id) > 0
+    or db.charges.count_by(it => it.buyer, id) > 0
+    or db.payments.count_by(it => it.person, id) > 0
+}
+
+// All that can happen to a payment is that it gets another step.
+pub fn payments_are_kept(before: State, after: State) -> Bool {
+  after.payments.all_changes(before.payments, (_, old_payment, new_payment) => {
+    previous = old_payment else return true
+    payment = new_payment else return false
+    payment.steps.size == previous.steps.size + 1
+      and Payment { ..payment, steps: payment.steps[..previous.steps.size] } == previous
+  })
+}
+
+pub fn payments_leave_charges(before: State, after: State) -> Bool {
+  after.payments.all_changes(before.payments, (_, _, _) => false)
+    or (after.charges.all_changes(before.charges, (_, _, _) => false)
+      and after.paid_shares.all_changes(before.paid_shares, (_, _, _) => false))
 }
 
 // ## Paid shares

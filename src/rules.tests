@@ -5,7 +5,8 @@ import ../share/minutes { Minute }
 import ../share/playing { Note }
 import ./roles { Role }
 import ./rows {
-  Cancellation, Charge, Correction, PaidShare, Piece, Report, Unmarking, Session, Share, Spot, Use,
+  Cancellation, Charge, Correction, PaidShare, Payment, Piece, Report, Session, Share, Spot, Step,
+  StepKind, Unmarking, Use,
 }
 
 const crash = Spot {
@@ -483,6 +484,80 @@ test "a server starts on a drummer's sessions just when they don't overlap" {
   expect sessions_are_apart(State {}, db) == (drummer_id == "bo" or start == 160)
 }
 
+const from_ann = Payment {
+  payer_id: "ann",
+  payee_id: "bo",
+  amount: 5,
+  recorded_by: "ann",
+  recorded: now,
+  steps: [],
+}
+
+fn step(kind: StepKind, taken_by: Str) -> Step { Step { kind, taken_by, taken: now } }
+
+fn with_steps(steps: List<Step>) -> Payment { Payment { ..from_ann, steps } }
+
+// The charged room, once Ann's payment to Bo has had these steps.
+fn paying_room(steps: List<Step>) -> State {
+  var db = charged_room()
+  db.payments.insert("p", with_steps(steps))
+  db
+}
+
+fn broken_by_payment(user_id: Str, payment: Payment, before: State = charged_room()) -> Text? {
+  broken_rule(user_id, db => db.payments.put("p", payment), before)
+}
+
+test "a payment is recorded by its payer, its payee or a keeper, in their own name" {
+  rule = "a payment is recorded by its payer, its payee or a keeper, in their own name"
+  expect broken_by_payment("ann", from_ann) is none
+  expect broken_by_payment("ann", Payment { ..from_ann, recorded_by: "bo" }) == rule
+  expect broken_by_payment("ann", Payment { ..from_ann, recorded: now - 1m }) == rule
+  expect broken_by_payment("bo", Payment { ..from_ann, recorded_by: "bo" }) == rule
+
+  user = each("ann", "bo", "cy", "kim")
+  confirmed = Payment { ..from_ann, recorded_by: user, steps: [step(:confirmed, user)] }
+  expect broken_by_payment(user, confirmed)
+    == if user is "bo" | "kim" { none } else { some(Text(rule)) }
+}
+
+test "a payment is between people who have taken part, and doesn't join one that waits" {
+  rule = "a payment is between people who have taken part, and doesn't join one that waits"
+  expect broken_by_payment("ann", Payment { ..from_ann, payee_id: "di" }) == rule
+  expect broken_by_payment("di", Payment { ..from_ann, payer_id: "di", recorded_by: "di" }) == rule
+  expect broken_rule("ann", db => db.payments.put("q", from_ann), paying_room([])) == rule
+
+  // Bo has done nothing here but be in a payment.
+  var db = room()
+  db.payments.insert("earlier", with_steps([step(:declined, "bo")]))
+  expect broken_by_payment("ann", from_ann, db) is none
+}
+
+test "a payment's people, amount and past steps are never changed or erased" {
+  rule = "a payment's people, amount and past steps are never changed or erased"
+  db = paying_room([step(:confirmed, "bo")])
+  reversed = with_steps([step(:confirmed, "bo"), step(:reversed, "kim")])
+  expect broken_by_payment("kim", reversed, db) is none
+  forged = each(
+    Payment { ..reversed, payer_id: "cy" },
+    Payment { ..reversed, payee_id: "cy" },
+    Payment { ..reversed, amount: 6 },
+    Payment { ..reversed, recorded_by: "bo" },
+    with_steps([step(:confirmed, "kim"), step(:reversed, "kim")]),
+    with_steps([step(:reversed, "kim")]),
+    from_ann,
+  )
+  expect broken_by_payment("kim", forged, db) == rule
+  expect broken_rule("kim", it => it.payments.remove("p"), db) == rule
+}
+
+test "no payment changes a charge" {
+  expect broken_rule("kim", db => {
+    db.payments.put("p", with_steps([step(:confirmed, "kim")]))
+    cancel(edit db)
+  }, paying_room([])) == "no payment changes a charge"
+}
+
 fn mark_paid(edit db: State, debtor_id: Str, marked_by: Str = "kim") {
   db.paid_shares.put(("c", debtor_id), PaidShare { marked_by, marked: now })
 }
@@ -573,9 +648,13 @@ test "nothing is paid toward a canceled charge" {
   expect broken_rule("kim", db => mark_paid(edit db, "ann"), canceled_room) == rule
 }
 
-test "only a keeper sets the currency, before the first charge" {
-  rule = "only a keeper sets the currency, before the first charge"
+test "only a keeper sets the currency, before the first charge or payment" {
+  rule = "only a keeper sets the currency, before the first charge or payment"
   expect broken_rule("kim", db => db.currency = :eur) is none
   expect broken_rule("ann", db => db.currency = :eur) == rule
   expect broken_rule("kim", db => db.currency = :eur, charged_room()) == rule
+
+  var paid_room = room()
+  paid_room.payments.insert("p", with_steps([step(:withdrawn, "ann")]))
+  expect broken_rule("kim", db => db.currency = :eur, paid_room) == rule
 }

@@ -9,8 +9,8 @@ import ../share/prices { Currency }
 import ./names
 import ./roles { Role }
 import ./rows {
-  Charge, ChargeIndexes, Correction, PaidShare, Report, Unmarking, Session, SessionIndexes, Spot,
-  SpotIndexes,
+  Charge, ChargeIndexes, Correction, PaidShare, Payment, PaymentIndexes, Report, Session,
+  SessionIndexes, Spot, SpotIndexes, Unmarking,
 }
 import ./rules
 import ./valid
@@ -26,6 +26,7 @@ pub type State {
   pub spots: store.Table<Text, Spot, store.InMemory, SpotIndexes> = store.Table(),
   pub sessions: store.Table<Text, Session, store.InMemory, SessionIndexes> = store.Table(),
   pub charges: store.Table<Text, Charge, store.InMemory, ChargeIndexes> = store.Table(),
+  pub payments: store.Table<Text, Payment, store.InMemory, PaymentIndexes> = store.Table(),
 
   // By user id. Show these to others, and not email addresses.
   pub names: store.Table<Text, UserName> = store.Table(),
@@ -46,8 +47,9 @@ pub type State {
   pub unmarkings: store.Table<(Text, Text, Text), Unmarking> = store.Table(),
 }
 
-// These two keep the names that they were first saved under.
+// Paid shares were first saved as "payments", and a saved name can't be given to another table.
 pub State is store.Tables {
+  payments as "transfers"
   paid_shares as "payments"
   unmarkings as "reversals"
 }
@@ -82,6 +84,7 @@ pub State is saved_state.Stored {
       notes: _,
       corrections: _,
       charges: _,
+      payments: _,
       paid_shares: _,
       unmarkings: _,
     } = after
@@ -108,7 +111,7 @@ pub State is saved_state.Stored {
     proved require kept_spots
 
     kept_currency = tx.keeps_rule(
-      "only a keeper sets the currency, before the first charge",
+      "only a keeper sets the currency, before the first charge or payment",
       rules.currency_is_settled(before, after, tx),
     )
     proved require kept_currency
@@ -194,6 +197,28 @@ pub State is saved_state.Stored {
       rules.reports_follow_pieces(before, after),
     )
     proved require kept_piece_reports
+
+    kept_recorders = tx.keeps_rule(
+      "a payment is recorded by its payer, its payee or a keeper, in their own name",
+      rules.payments_are_signed(before, after, tx),
+    )
+    proved require kept_recorders
+
+    kept_people = tx.keeps_rule(
+      "a payment is between people who have taken part, and doesn't join one that waits",
+      rules.payments_are_allowed(before, after),
+    )
+    proved require kept_people
+
+    kept_payments = tx.keeps_rule(
+      "a payment's people, amount and past steps are never changed or erased",
+      rules.payments_are_kept(before, after),
+    )
+    proved require kept_payments
+
+    kept_apart =
+      tx.keeps_rule("no payment changes a charge", rules.payments_leave_charges(before, after))
+    proved require kept_apart
 
     kept_paid_shares = tx.keeps_rule(
       "a share is marked by the buyer or a keeper, and never the debtor",
@@ -282,6 +307,10 @@ pub fn State.overlaps_another(self, id: Str, session: Session) -> Bool {
   }
 
   false
+}
+
+pub fn State.has_waiting_payment(self, payer_id: Str, payee_id: Str) -> Bool {
+  @payments.count_by(it => it.waiting, (payer_id, payee_id)) > 0
 }
 
 pub fn State.is_frozen(self, session_id: Str) -> Bool {

@@ -61,11 +61,11 @@ export mutation retire(_: Staff, edit db: State, id: Text, seen: Seen<Details>) 
   db.reports.remove(id)
 }
 
-// Amounts aren't converted, so this is only for a room that has made no charges.
+// Amounts aren't converted, so this is only for a room that has no charges or payments.
 export mutation set_currency(_: Staff, edit db: State, change: Edit<Currency>) -> Currency {
   currency = change.over(db.currency)
-  if currency != db.currency and db.charges.size() > 0 {
-    fail calls.invalid("The currency can't be changed once there has been a charge.")
+  if currency != db.currency and (db.charges.size() > 0 or db.payments.size() > 0) {
+    fail calls.invalid("The currency can't be changed once there has been a charge or a payment.")
   }
 
   db.currency = currency

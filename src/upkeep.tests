@@ -143,6 +143,8 @@ test "a keeper chooses the currency, which the first charge fixes" with test_tab
     _ = replace_piece(room.crash, 240)
     tab.type("Currency", "gbp")
     tab.click("Save currency")
-    expect tab.is_visible("The currency can't be changed once there has been a charge.")
+    expect tab.is_visible(
+      "The currency can't be changed once there has been a charge or a payment."
+    )
   })
 }

@@ -114,7 +114,9 @@ view CurrencyForm(currency: Currency) {
         for choice in Currency.all { <option value={choice}>{choice.title}</option> }
       </select>
     </label>
-    <p class="muted">"Prices aren't converted, and the currency is fixed by the first charge."</p>
+    <p class="muted">
+      "Prices aren't converted, and the currency is fixed by the first charge or payment."
+    </p>
     <footer><button>"Save currency"</button></footer>
   </form>
 }

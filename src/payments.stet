@@ -1,0 +1,106 @@
+// What one drummer has paid another. The money itself changes hands outside the app.
+import calls
+import fields
+import extra/data_table { Query, ServerPage }
+import server/backend { Tx, User }
+import ../share/prices { Amount }
+import ./access
+import ./account
+import ./drummers { Drummer, drummer }
+import ./rows { Payment, Step, StepKind }
+import ./state { State }
+
+pub data NewPayment { payer_id: Text, payee_id: Text, amount: Amount }
+
+// Returns the payment's id.
+export mutation record(edit db: State, edit tx: Tx, entered: NewPayment) -> Text {
+  // What's saved is what was entered.
+  claim if succeeds {
+    db.payments.row(result) is some(saved)
+      and saved.payer_id == entered.payer_id
+      and saved.payee_id == entered.payee_id
+      and saved.amount == entered.amount
+  }
+
+  NewPayment { payer_id, payee_id, amount } = entered
+  if not access.may_record(tx.user_id, tx.role, payer_id, payee_id) {
+    fail calls.forbidden("Only the payer, the payee or a keeper can record a payment.")
+  }
+
+  if payer_id == payee_id {
+    fail calls.invalid("Choose someone other than the payer.", field: "payee_id")
+  }
+
+  check_person(db, payer_id, "payer_id")
+  check_person(db, payee_id, "payee_id")
+  if db.has_waiting_payment(payer_id, payee_id) {
+    fail calls.invalid(
+      "A payment from this payer to this payee is already waiting. That has to be confirmed, declined or withdrawn first."
+    )
+  }
+
+  var steps = List<Step>()
+  if access.may_confirm(tx.user_id, tx.role, payer_id, payee_id) {
+    steps.push(Step { kind: :confirmed, taken_by: tx.user_id, taken: tx.now })
+  }
+
+  id = tx.new_id()
+  db.payments.insert(id, Payment {
+    payer_id,
+    payee_id,
+    amount,
+    recorded_by: tx.user_id,
+    recorded: tx.now,
+    steps,
+  })
+
+  id
+}
+
+fn check_person(db: State, id: Str, field: Str) {
+  if not access.may_be_in_payment(db, id) {
+    fail calls.invalid("Choose someone who has logged a session or bought a piece.", field: field)
+  }
+}
+
+pub data StepRow { kind: StepKind, taken_by: Text, taken: Moment }
+
+// `steps` has those that came after it was recorded, oldest first.
+pub data PaymentRow {
+  key id: Text,
+  payer: Drummer,
+  payee: Drummer,
+  amount: Amount,
+  recorded_by: Text,
+  recorded: Moment,
+  steps: List<StepRow>,
+}
+
+pub StepRow is fields.Fields
+pub PaymentRow is fields.Fields
+
+fn row_of(db: State, id: Str, payment: Payment) -> PaymentRow {
+  PaymentRow {
+    id,
+    payer: drummer(db, payment.payer_id),
+    payee: drummer(db, payment.payee_id),
+    amount: payment.amount,
+    recorded_by: account.name_of(db, payment.recorded_by),
+    recorded: payment.recorded,
+    steps: payment.steps.map(step => StepRow {
+      kind: step.kind,
+      taken_by: account.name_of(db, step.taken_by),
+      taken: step.taken,
+    }),
+  }
+}
+
+// All payments, newest first, a page at a time.
+export query list(_: User, db: State, query: Query) -> ServerPage<PaymentRow> {
+  page = query.page_of(db.payments.all().reversed().to_list())
+  ServerPage {
+    rows: page.rows.map(((id, payment)) => row_of(db, id, payment)),
+    total: page.total,
+    query,
+  }
+}
