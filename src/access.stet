@@ -6,7 +6,7 @@ import server/backend { Tx, User }
 import server/private_rows { Private }
 import ../share/playing { Note }
 import ./roles
-import ./rows { Charge, Report, Session, Spot }
+import ./rows { Charge, Payment, Report, Session, Spot, StepKind }
 import ./state { State }
 
 // ## The kit
@@ -184,4 +184,21 @@ pub fn may_record(user_id: Str, rank: Int, payer_id: Str, payee_id: Str) -> Bool
 
 pub fn may_confirm(user_id: Str, rank: Int, payer_id: Str, payee_id: Str) -> Bool {
   user_id != payer_id and (user_id == payee_id or roles.is_keeper(rank))
+}
+
+// Returns why this step isn't the user's to take, or none if it is.
+pub fn step_refusal(user_id: Str, rank: Int, saved: Payment, kind: StepKind) -> Str? {
+  if kind is :withdrawn {
+    if user_id == saved.payer_id { return none }
+    return "Only the payer can withdraw a payment."
+  }
+
+  if may_confirm(user_id, rank, saved.payer_id, saved.payee_id) { return none }
+  "Only the payee, or a keeper who isn't the payer, can confirm, decline or reverse a payment."
+}
+
+pub fn payment_to_change(db: State, tx: Tx, id: Str, kind: StepKind) -> Payment {
+  saved = db.payments.get(id) else fail calls.not_found("There's no such payment.")
+  if step_refusal(tx.user_id, tx.role, saved, kind) is some(reason) { fail calls.forbidden(reason) }
+  saved
 }

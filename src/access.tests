@@ -16,6 +16,7 @@ import ./kit { Details }
 import ./main { play }
 import ./marks
 import ./paid_shares
+import ./payments
 import ./people { invited }
 import ./replacements
 import ./reports
@@ -41,6 +42,7 @@ test "each route keeps users apart" with scenarios {
     :shared("/_calls/paid_shares/for_charge"),
     :shared("/_calls/paid_shares/outstanding"),
     :shared("/_calls/payments/list"),
+    :shared("/_calls/payments/waiting"),
     :shared_input("/_calls/payments/record", "payer_id"),
     :shared_input("/_calls/payments/record", "payee_id"),
   ])
@@ -158,7 +160,7 @@ fn set_up_users(name: Str) -> Customer {
   }
 }
 
-// Gives the user sessions, a mark, a payment, a paid share and a report, so that there's something
+// Gives the user sessions, a mark, payments, a paid share and a report, so that there's something
 // for another to try.
 fn use_the_room(name: Str, user: TestClient, debtor: TestClient) {
   keeper = signed_in("admin")
@@ -189,6 +191,8 @@ fn use_the_room(name: Str, user: TestClient, debtor: TestClient) {
 
   _ = log_session(debtor, february(day, 18), 60)
   _ = user.send(paying(debtor, user, 5))
+  user.send(Server.payments.take_step(debtor.send(paying(debtor, user, 6)), :declined))
+  user.send(Server.payments.take_step(user.send(paying(user, debtor, 7)), :withdrawn))
   charge = replace_piece(crash, 240, february(day, 23), buyer_id: id_of(user))
   user.send(Server.paid_shares.set_paid(id_of(debtor), [charge], true))
   user.send(Server.reports.add(crash, Seen.of(february(day, 23)), "Cracked"))

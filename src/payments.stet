@@ -63,9 +63,34 @@ fn check_person(db: State, id: Str, field: Str) {
   }
 }
 
+fn is_in_turn(payment: Payment, kind: StepKind) -> Bool {
+  if kind is :reversed { payment.latest_step() == :confirmed } else { payment.steps.is_empty() }
+}
+
+// Confirms, declines, withdraws or reverses a payment. Its people and amount never change, so the
+// id is enough to say what was agreed to.
+export mutation take_step(edit db: State, edit tx: Tx, id: Text, kind: StepKind) {
+  claim if succeeds { db.payments.row(id)?.steps.last()?.kind == kind }
+  claim db.payments.differs_only_at((old db).payments, id)
+
+  // Repeating the latest step changes nothing.
+  claim if (old db).payments.row(id)?.steps.last()?.kind == kind { identical(db, old db) }
+
+  var payment = access.payment_to_change(db, tx, id, kind)
+  if payment.latest_step() == kind { return }
+  if not is_in_turn(payment, kind) {
+    latest = payment.latest_step() else fail calls.invalid("That payment hasn't been confirmed.")
+    fail calls.invalid("That payment has already been {latest.name}.")
+  }
+
+  payment.steps.push(Step { kind, taken_by: tx.user_id, taken: tx.now })
+  db.payments.put(id, payment)
+}
+
 pub data StepRow { kind: StepKind, taken_by: Text, taken: Moment }
 
-// `steps` has those that came after it was recorded, oldest first.
+// `steps` has those that came after it was recorded, oldest first, and `offered` has those that the
+// user may take next.
 pub data PaymentRow {
   key id: Text,
   payer: Drummer,
@@ -74,12 +99,13 @@ pub data PaymentRow {
   recorded_by: Text,
   recorded: Moment,
   steps: List<StepRow>,
+  offered: List<StepKind>,
 }
 
 pub StepRow is fields.Fields
 pub PaymentRow is fields.Fields
 
-fn row_of(db: State, id: Str, payment: Payment) -> PaymentRow {
+fn row_of(user: User, db: State, id: Str, payment: Payment) -> PaymentRow {
   PaymentRow {
     id,
     payer: drummer(db, payment.payer_id),
@@ -92,15 +118,24 @@ fn row_of(db: State, id: Str, payment: Payment) -> PaymentRow {
       taken_by: account.name_of(db, step.taken_by),
       taken: step.taken,
     }),
+    offered: StepKind.all.filter(kind => {
+      is_in_turn(payment, kind) and access.step_refusal(user.id, user.role, payment, kind) is none
+    }),
   }
 }
 
 // All payments, newest first, a page at a time.
-export query list(_: User, db: State, query: Query) -> ServerPage<PaymentRow> {
+export query list(user: User, db: State, query: Query) -> ServerPage<PaymentRow> {
   page = query.page_of(db.payments.all().reversed().to_list())
   ServerPage {
-    rows: page.rows.map(((id, payment)) => row_of(db, id, payment)),
+    rows: page.rows.map(((id, payment)) => row_of(user, db, id, payment)),
     total: page.total,
     query,
   }
+}
+
+// The payments that wait, newest first.
+export query waiting(user: User, db: State) -> List<PaymentRow> {
+  found = db.payments.all_by(it => it.waiting).to_list().sorted_by(((id, _)) => copy id)
+  found.reversed().map(((id, payment)) => row_of(user, db, id, payment))
 }

@@ -1,9 +1,10 @@
-import calls { Edit }
+import calls { Edit, Seen }
 import tasks
 import server/scenarios { TestClient, anonymous, move_clock }
 import ./account { joined, signed_in }
 import ./helpers { billed_room, february, id_of, log_session, paying, record_of }
 import ./main { play }
+import ./sessions { Entry }
 import ./upkeep
 
 with scenarios
@@ -84,5 +85,54 @@ test "a payment that's still waiting fixes the currency" {
     _ = ann.send(paying(ann, bo, 5))
     expect keeper.send(Server.upkeep.set_currency(Edit.of(:eur, :gbp))) fails e
       and e.message.contains("a charge or a payment")
+  })
+}
+
+test "someone who has been in a payment can be in another, though their session is gone" {
+  play(() => {
+    (room, di, eve) = (billed_room(), joined("di"), joined("eve"))
+    entry = Entry { finished: february(2, 18), minutes: 60 }
+    (dis, eves) = (di.send(Server.sessions.log(entry)).id, eve.send(Server.sessions.log(entry)).id)
+    di.send(Server.payments.take_step(di.send(paying(di, room.bo, 5)), :withdrawn))
+    di.send(Server.sessions.delete(dis, Seen.of(entry)))
+    eve.send(Server.sessions.delete(eves, Seen.of(entry)))
+    _ = di.send(paying(di, room.bo, 5))
+    expect eve.send(paying(eve, room.bo, 5)) fails e and e.message.contains("has logged")
+  })
+}
+
+test "each person is offered just the steps that would be taken, and a repeat adds none" {
+  play(() => {
+    room = billed_room()
+    id = room.cy.send(paying(room.cy, room.bo, 26))
+    if each(false, true) { room.bo.send(Server.payments.take_step(id, :confirmed)) }
+    user = copy [room.cy, room.bo, room.keeper, room.ann][each(0..4)]
+    kind = StepKind.all[each(0..4)]
+    before = user.send(Server.payments.list(Query {})).rows[0]
+    for _ in 0..2 {
+      user.send(Server.payments.take_step(id, kind)) catch e {
+        expect e.kind is :invalid | :forbidden
+      }
+    }
+
+    after = user.send(Server.payments.list(Query {})).rows[0]
+    expect after.steps.size - before.steps.size == before.offered.count(it => it == kind)
+    expect user.send(Server.payments.waiting()).size == if after.steps.is_empty() { 1 } else { 0 }
+  })
+}
+
+test "when a payment is confirmed, declined and withdrawn at once, just one of them succeeds" {
+  play(() => {
+    room = billed_room()
+    id = room.cy.send(paying(room.cy, room.bo, 26))
+    requests = [
+      room.bo.new_call(Server.payments.take_step(id, :confirmed)),
+      room.keeper.new_call(Server.payments.take_step(id, :declined)),
+      room.cy.new_call(Server.payments.take_step(id, :withdrawn)),
+    ]
+    statuses = simulate(only: [], () => tasks.map(requests, call => call.send().status()))
+    expect statuses.sorted() == [200, 400, 400]
+    steps = room.ann.send(Server.payments.list(Query {})).rows[0].steps
+    expect steps.size == 1 and statuses[Int(steps[0].kind)] == 200
   })
 }

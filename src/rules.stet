@@ -320,6 +320,31 @@ pub fn payments_are_kept(before: State, after: State) -> Bool {
   })
 }
 
+pub fn steps_are_in_turn(before: State, after: State, tx: Tx) -> Bool {
+  after.payments.all_changes(before.payments, (_, old_payment, new_payment) => {
+    (some(previous), some(payment)) = (old_payment, new_payment) else return true
+    step = payment.steps.last() else return false
+    is_payer = tx.user_id == payment.payer_id
+    is_allowed = match (previous.steps.last()?.kind, step.kind) {
+      (none, :withdrawn) => is_payer
+      (none, :confirmed | :declined) | (some(:confirmed), :reversed) =>
+        not is_payer and (tx.user_id == payment.payee_id or roles.is_keeper(tx.role))
+      else => false
+    }
+
+    is_allowed and step.taken_by == tx.user_id and step.taken == tx.now
+  })
+}
+
+// The rules above should make this so. It's the harm itself, in case one of them allows too much.
+pub fn payers_move_no_balance(before: State, after: State, tx: Tx) -> Bool {
+  after.payments.all_changes(before.payments, (_, old_payment, new_payment) => {
+    new_payment?.payer_id != tx.user_id
+      or (old_payment?.steps.last()?.kind == :confirmed)
+        == (new_payment?.steps.last()?.kind == :confirmed)
+  })
+}
+
 pub fn payments_leave_charges(before: State, after: State) -> Bool {
   after.payments.all_changes(before.payments, (_, _, _) => false)
     or (after.charges.all_changes(before.charges, (_, _, _) => false)

@@ -551,6 +551,57 @@ test "a payment's people, amount and past steps are never changed or erased" {
   expect broken_rule("kim", it => it.payments.remove("p"), db) == rule
 }
 
+const step_rule = "a payment's step is taken in turn, by someone who may, in their own name"
+
+test "a payment's step is taken in turn, by someone who may" {
+  histories: List<List<StepKind>> = [
+    [],
+    [:confirmed],
+    [:declined],
+    [:withdrawn],
+    [:confirmed, :reversed],
+  ]
+  var accepted = List<Text>()
+  for history in histories {
+    past = history.map(kind => step(kind, if kind is :withdrawn { "ann" } else { "bo" }))
+    for kind in StepKind.all {
+      for user in ["ann", "bo", "cy", "kim"] {
+        broken = broken_by_payment(user, with_steps(past + [step(kind, user)]), paying_room(past))
+        expect broken is none or broken == step_rule
+        if broken is none {
+          accepted.push("{history.last()?.name else "waiting"} {kind.name} {user}")
+        }
+      }
+    }
+  }
+
+  expect accepted == [
+    "waiting confirmed bo", "waiting confirmed kim", "waiting declined bo", "waiting declined kim",
+    "waiting withdrawn ann", "confirmed reversed bo", "confirmed reversed kim",
+  ]
+}
+
+test "a payment's step names who took it, and when" {
+  forged = each(step(:confirmed, "kim"), Step { ..step(:confirmed, "bo"), taken: now - 1m })
+  expect broken_by_payment("bo", with_steps([forged]), paying_room([])) == step_rule
+}
+
+// The rule about steps refuses these first, so the later one is asked directly.
+test "nobody can make their own payment count, or stop it from counting, even as a keeper" {
+  tx = saved_state.fake_tx("ann", now, Role.keeper.rank())
+  confirmed = paying_room([step(:confirmed, "bo")])
+  reversed = paying_room([step(:confirmed, "bo"), step(:reversed, "ann")])
+  for (before, after) in [
+    (paying_room([]), paying_room([step(:confirmed, "ann")])),
+    (confirmed, reversed),
+  ] {
+    expect not steps_are_in_turn(before, after, tx)
+      and not payers_move_no_balance(before, after, tx)
+  }
+
+  expect payers_move_no_balance(paying_room([]), paying_room([step(:withdrawn, "ann")]), tx)
+}
+
 test "no payment changes a charge" {
   expect broken_rule("kim", db => {
     db.payments.put("p", with_steps([step(:confirmed, "kim")]))

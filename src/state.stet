@@ -216,6 +216,18 @@ pub State is saved_state.Stored {
     )
     proved require kept_payments
 
+    kept_steps = tx.keeps_rule(
+      "a payment's step is taken in turn, by someone who may, in their own name",
+      rules.steps_are_in_turn(before, after, tx),
+    )
+    proved require kept_steps
+
+    kept_own_payments = tx.keeps_rule(
+      "nobody can make their own payment count, or stop it from counting",
+      rules.payers_move_no_balance(before, after, tx),
+    )
+    proved require kept_own_payments
+
     kept_apart =
       tx.keeps_rule("no payment changes a charge", rules.payments_leave_charges(before, after))
     proved require kept_apart
