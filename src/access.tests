@@ -41,6 +41,7 @@ test "each route keeps users apart" with scenarios {
     :shared("/_calls/charges/*"),
     :shared("/_calls/paid_shares/for_charge"),
     :shared("/_calls/paid_shares/outstanding"),
+    :shared("/_calls/balances/*"),
     :shared("/_calls/payments/list"),
     :shared("/_calls/payments/waiting"),
     :shared_input("/_calls/payments/record", "payer_id"),
@@ -190,7 +191,8 @@ fn use_the_room(name: Str, user: TestClient, debtor: TestClient) {
   user.send(Server.marks.set(stool, unticked, true))
 
   _ = log_session(debtor, february(day, 18), 60)
-  _ = user.send(paying(debtor, user, 5))
+  _ = user.send(paying(debtor, user, 4))
+  user.send(Server.payments.take_step(user.send(paying(debtor, user, 5)), :reversed))
   user.send(Server.payments.take_step(debtor.send(paying(debtor, user, 6)), :declined))
   user.send(Server.payments.take_step(user.send(paying(user, debtor, 7)), :withdrawn))
   charge = replace_piece(crash, 240, february(day, 23), buyer_id: id_of(user))

@@ -1,8 +1,10 @@
 // Plays generated histories against the server, and against a plain model that counts half hours
 // one at a time. The model shares no code with the server, and has to stay that way.
 import calls { Edit, Seen }
+import extra/data_table { Query }
 import server/scenarios { TestClient, kill, start }
 import ./account { joined, signed_in }
+import ./balances
 import ./charges
 import ./corrected_hours { NetChange }
 import ./corrections
@@ -12,8 +14,10 @@ import ./kit { Details }
 import ./main { play }
 import ./marks
 import ./paid_shares
+import ./payments { NewPayment }
 import ./replacements { Replacement }
 import ./reports { Break }
+import ./rows { StepKind }
 import ./sessions { Entry }
 import ./upkeep
 
@@ -32,8 +36,8 @@ table Cost | price: Price | make: Str {
 
 data Playing { start: Slot, count: SlotCount, has_own_crash: Bool, has_own_snare: Bool }
 
-// `which` picks one of the sessions or the charges, and `by` is who tries it. If that's none, it's
-// the session's drummer.
+// `which` picks one of the sessions, charges or payments, and `by` is who tries it. If that's none,
+// it's the session's drummer.
 type Step =
   | log(name: Name, playing: Playing)
   | correct(which: u8, playing: Playing)
@@ -47,6 +51,8 @@ type Step =
   | cancel(which: u8)
   | redo(which: u8, at: Slot, cost: Cost)
   | mark(which: u8, debtor: Name, by: Name, is_paid: Bool)
+  | pay(payer: Name, payee: Name, cost: Cost, by: Name)
+  | decide(which: u8, kind: StepKind, by: Name)
   | restart
 
 // `missing` has the gear that hadn't been added when the session was logged.
@@ -82,6 +88,9 @@ data Charged {
   new_piece: OnKit = OnKit {},  // As it was when the charge was canceled.
 }
 
+// `steps` has each word of its history, and who is named with it.
+data Paying { id: Text, payer: Name, payee: Name, cents: Int, steps: List<(Text, Name)> }
+
 // `clients` and `user_ids` go by Name, and `spot_ids` and `pieces` by Gear.
 data Model {
   clients: List<TestClient>,
@@ -91,6 +100,7 @@ data Model {
   sessions: List<Played> = [],
   changes: List<Changed> = [],
   charges: List<Charged> = [],
+  payments: List<Paying> = [],
 }
 
 // ## What the rules say
@@ -148,6 +158,44 @@ fn Model.clashes(self, name: Name, playing: Playing, id: Str = "") -> Bool {
 fn Model.latest_charge(self, gear: Gear) -> Text? {
   @charges.last_where(it => it.gear == gear and not it.is_canceled).map(it => copy it.id)
 }
+
+fn Paying.latest(self) -> Str { @steps[@steps.size - 1].0 }
+
+fn may_confirm(by: Name, payer: Name, payee: Name) -> Bool {
+  by == payee or (by is :keeper and payer is not :keeper)
+}
+
+fn Model.has_taken_part(self, name: Name) -> Bool {
+  @sessions.any(it => it.name == name)
+    or @charges.any(it => it.buyer == name)
+    or @payments.any(it => it.payer == name or it.payee == name)
+}
+
+fn Model.is_waiting(self, payer: Name, payee: Name) -> Bool {
+  @payments.any(it => it.payer == payer and it.payee == payee and it.latest() == "recorded")
+}
+
+// The id of each charge and payment that moves this balance, and by how many cents.
+fn Model.items(self, name: Name) -> List<(Text, Int)> {
+  var items = List<(Text, Int)>()
+  for charge in @charges {
+    unpaid = Name.all.filter(debtor => not charge.paid_by.has(debtor))
+    theirs = unpaid.filter(_ => name == charge.buyer).sum(debtor => charge.owed_by(debtor))
+    items.push((charge.id, theirs - if unpaid.has(name) { charge.owed_by(name) } else { 0 }))
+  }
+
+  for payment in @payments {
+    if payment.latest() != "confirmed" { continue }
+    if payment.payer == name { items.push((payment.id, payment.cents)) }
+    if payment.payee == name { items.push((payment.id, -payment.cents)) }
+  }
+
+  items.filter(((_, cents)) => cents != 0)
+}
+
+fn Model.balance(self, name: Name) -> Int { @items(name).sum(((_, cents)) => cents) }
+
+const by_invitation: List<Name> = [:keeper, :ann, :bo, :cy]
 
 // ## Taking a step in both
 
@@ -274,6 +322,39 @@ fn Model.take_step(edit self, step: Step) {
       if charge.paid_by.has(debtor) != is_paid { @charges[at].markings.push((debtor, is_paid, by)) }
       @charges[at].paid_by.retain(name => name != debtor)
       if is_paid { @charges[at].paid_by.push(debtor) }
+    }
+    :pay(payer, payee, cost, by) => {
+      recording = Server.payments.record(NewPayment {
+        payer_id: @user_ids[Int(payer)],
+        payee_id: @user_ids[Int(payee)],
+        amount: cost.price,
+      })
+
+      made = attempt(() => @clients[Int(by)].send(recording))
+      expect (made is not none)
+        == (payer != payee
+          and (by == payer or may_confirm(by, payer, payee))
+          and @has_taken_part(payer)
+          and @has_taken_part(payee)
+          and not @is_waiting(payer, payee))
+      id = made else return
+      var steps: List<(Text, Name)> = [("recorded", by)]
+      if by != payer { steps.push(("confirmed", by)) }
+      @payments.push(Paying { id, payer, payee, cents: cost.price.units, steps })
+    }
+    :decide(which, kind, by) => {
+      at = pick(which, @payments.size) else return
+      payment = copy @payments[at]
+      done = attempt(() => @clients[Int(by)].send(Server.payments.take_step(payment.id, kind)))
+      is_theirs = if kind is :withdrawn {
+        by == payment.payer
+      } else {
+        may_confirm(by, payment.payer, payment.payee)
+      }
+
+      is_next = payment.latest() == if kind is :reversed { "confirmed" } else { "recorded" }
+      expect (done is not none) == (is_theirs and (is_next or payment.latest() == kind.name))
+      if is_theirs and is_next { @payments[at].steps.push((kind.name, by)) }
     }
     :restart => {
       kill()
@@ -467,6 +548,34 @@ fn Model.check_debts(self, viewer: Name) {
   expect shown.sorted() == owed.sorted()
 }
 
+fn Model.check_balances(self, viewer: Name) {
+  shown = @clients[Int(viewer)].send(Server.balances.everyone())
+  names = by_invitation.filter(name => @has_taken_part(name))
+  expect shown.map(it => copy it.drummer.id) == names.map(name => copy @user_ids[Int(name)])
+  for i, name in names {
+    expect shown[i].amount.units == @balance(name)
+    expect shown[i].items.map(item => (copy item.id, item.amount.units)) == @items(name)
+  }
+
+  expect @clients[Int(viewer)].send(Server.balances.mine()).units == @balance(viewer)
+}
+
+fn Model.check_payments(self, viewer: Name) {
+  shown = @clients[Int(viewer)].send(Server.payments.list(Query { page_size: 100 }))
+  expect shown.total == @payments.size
+  for i, row in shown.rows {
+    payment = @payments[@payments.size - 1 - i]
+    expect (row.payer.id, row.payee.id, row.amount.units)
+      == (@user_ids[Int(payment.payer)], @user_ids[Int(payment.payee)], payment.cents)
+    later = row.steps.map(step => ", {step.kind.name} {step.taken_by}").join("")
+    expect "recorded {row.recorded_by}{later}".lower_ascii()
+      == payment.steps.map(((word, by)) => "{word} {by.name}").join(", ")
+  }
+
+  expect @clients[Int(viewer)].send(Server.payments.waiting()).map(row => copy row.id)
+    == @payments.reversed().filter(it => it.latest() == "recorded").map(it => copy it.id)
+}
+
 // The steps in `before_snare` are taken while the kit only has the crash.
 fn compare(steps: [Step], before_snare: [Step] = []) {
   play(() => {
@@ -487,6 +596,8 @@ fn compare(steps: [Step], before_snare: [Step] = []) {
       model.check_charges(viewer)
       model.check_redos()
       model.check_debts(viewer)
+      model.check_balances(viewer)
+      model.check_payments(viewer)
     }
   })
 }
@@ -518,6 +629,26 @@ test "so do those of a room where money is already owed" (steps: List<Step>) wit
     :log(:cy, on_the_kit(2, 3)),
     :replace(:crash, 6, :tiny, :bo),
     :log(:bo, on_the_kit(8, 2)),
+  ]
+  compare(opening + steps)
+}
+
+// These begin with a payment at each stage.
+test "so do those of a room where payments are being made" (steps: List<Step>) with scenarios {
+  set_time_limit(5m)
+  opening: List<Step> = [
+    :log(:bo, on_the_kit(-1, 3)),
+    :log(:ann, on_the_kit(1, 2)),
+    :log(:cy, on_the_kit(2, 5)),
+    :replace(:crash, 3, :odd, :keeper),
+    :replace(:snare, 4, :round, :bo),
+    :pay(:cy, :bo, :round, :cy),
+    :decide(0, :withdrawn, :cy),
+    :pay(:cy, :bo, :odd, :bo),
+    :decide(0, :reversed, :keeper),
+    :pay(:ann, :keeper, :round, :keeper),
+    :pay(:keeper, :cy, :tiny, :keeper),
+    :pay(:bo, :ann, :huge, :bo),
   ]
   compare(opening + steps)
 }

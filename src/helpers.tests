@@ -9,6 +9,7 @@ import ../share/gear { Place, SpotName }
 import ../share/playing { Length }
 import ../share/prices { Amount, Price }
 import ./account { joined, signed_in }
+import ./balances
 import ./charges
 import ./drummers { Stake }
 import ./kit { Details }
@@ -171,6 +172,10 @@ pub fn billed(viewer: TestClient, charge_id: Str) -> Text {
 
 pub fn building_up(viewer: TestClient, spot_id: Str) -> Text {
   summary(viewer.send(Server.kit.piece(spot_id)).stakes)
+}
+
+pub fn balances_of(viewer: TestClient) -> Text {
+  viewer.send(Server.balances.everyone()).map(it => "{it.drummer.name} {it.amount}").join(", ")
 }
 
 // The call that records a payment, and returns its id.

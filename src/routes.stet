@@ -3,6 +3,7 @@ import server/backend
 import server/http
 import ./account
 import ./account_mail
+import ./balances
 import ./charges
 import ./corrected_hours
 import ./corrections
@@ -29,6 +30,7 @@ pub fn config() -> http.Config {
 // A file's add_routes serves its queries and mutations.
 pub fn add(edit router: backend.Router) {
   account.add_routes(edit router)
+  balances.add_routes(edit router)
   charges.add_routes(edit router)
   corrected_hours.add_routes(edit router)
   corrections.add_routes(edit router)
