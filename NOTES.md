@@ -88,7 +88,7 @@ There are none.
   and on the kit is one net figure.
 - The plan lines up those who owe, and those who are owed, each in the order they were invited, with
   the first keeper first. The first who owes pays the first who's owed as much as both have left, and
-  so on.
+  so on. Who was invited first goes by the server's clock at the time.
 - A line of the plan offers a filled-in payment to anyone who may record it. If the line is for more
   than 100,000, that's what is filled in.
 - A payment has a payer, a different payee, and an amount from 0.01 to 100,000. It needn't follow the

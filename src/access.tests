@@ -42,6 +42,7 @@ test "each route keeps users apart" with scenarios {
     :shared("/_calls/paid_shares/for_charge"),
     :shared("/_calls/paid_shares/outstanding"),
     :shared("/_calls/balances/*"),
+    :shared("/_calls/plan/lines"),
     :shared("/_calls/payments/list"),
     :shared("/_calls/payments/waiting"),
     :shared_input("/_calls/payments/record", "payer_id"),

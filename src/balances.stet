@@ -43,7 +43,7 @@ spec fn from_payment(payment: Payment, id: Str) -> Int {
 }
 
 // Someone's balance in cents, going by the saved rows. It's positive if they're owed.
-spec fn balance_of(db: State, id: Str) -> Int {
+pub spec fn balance_of(db: State, id: Str) -> Int {
   db.charges.entries().sum(((charge_id, charge)) => from_charge(db, charge_id, charge, id))
     + db.payments.entries().sum(((_, payment)) => from_payment(payment, id))
 }
@@ -157,8 +157,8 @@ spec fn are_balances_of(balances: [Balance], db: State) -> Bool {
     }
 }
 
-// The balance of everyone who may be in a payment. An id sorts after earlier ones, so the first
-// keeper comes first.
+// The balance of everyone who may be in a payment. An account's id begins with the time that it
+// was made, so the first keeper comes first.
 export query everyone(_: User, db: State) -> List<Balance> {
   claim succeeds and are_balances_of(result, db)
   claim succeeds and result.sum(balance => balance.amount.units) == 0

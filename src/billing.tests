@@ -15,6 +15,7 @@ import ./main { play }
 import ./marks
 import ./paid_shares
 import ./payments { NewPayment }
+import ./plan
 import ./replacements { Replacement }
 import ./reports { Break }
 import ./rows { StepKind }
@@ -196,6 +197,25 @@ fn Model.items(self, name: Name) -> List<(Text, Int)> {
 fn Model.balance(self, name: Name) -> Int { @items(name).sum(((_, cents)) => cents) }
 
 const by_invitation: List<Name> = [:keeper, :ann, :bo, :cy]
+
+// Lays the debts end to end, and the credits beside them. Each pays whoever they lie next to.
+fn Model.plan(self) -> List<(Name, Name, Int)> {
+  var lines = List<(Name, Name, Int)>(), debts = 0
+  for payer in by_invitation {
+    debt = max(-@balance(payer), 0)
+    var credits = 0
+    for payee in by_invitation {
+      credit = max(@balance(payee), 0)
+      overlap = min(debts + debt, credits + credit) - max(debts, credits)
+      if overlap > 0 { lines.push((payer, payee, overlap)) }
+      credits += credit
+    }
+
+    debts += debt
+  }
+
+  lines
+}
 
 // ## Taking a step in both
 
@@ -560,6 +580,16 @@ fn Model.check_balances(self, viewer: Name) {
   expect @clients[Int(viewer)].send(Server.balances.mine()).units == @balance(viewer)
 }
 
+fn Model.check_plan(self, viewer: Name) {
+  shown = @clients[Int(viewer)].send(Server.plan.lines())
+  expect shown.map(it => (copy it.payer.id, copy it.payee.id, it.amount.units, it.is_offered))
+    == @plan().map(((payer, payee, cents)) => {
+      may_record =
+        (viewer == payer or may_confirm(viewer, payer, payee)) and not @is_waiting(payer, payee)
+      (copy @user_ids[Int(payer)], copy @user_ids[Int(payee)], cents, may_record)
+    })
+}
+
 fn Model.check_payments(self, viewer: Name) {
   shown = @clients[Int(viewer)].send(Server.payments.list(Query { page_size: 100 }))
   expect shown.total == @payments.size
@@ -597,6 +627,7 @@ fn compare(steps: [Step], before_snare: [Step] = []) {
       model.check_redos()
       model.check_debts(viewer)
       model.check_balances(viewer)
+      model.check_plan(viewer)
       model.check_payments(viewer)
     }
   })

@@ -14,6 +14,7 @@ import ./charges
 import ./drummers { Stake }
 import ./kit { Details }
 import ./payments { NewPayment }
+import ./plan
 import ./replacements { Replacement }
 import ./sessions { Entry }
 import ./upkeep
@@ -176,6 +177,11 @@ pub fn building_up(viewer: TestClient, spot_id: Str) -> Text {
 
 pub fn balances_of(viewer: TestClient) -> Text {
   viewer.send(Server.balances.everyone()).map(it => "{it.drummer.name} {it.amount}").join(", ")
+}
+
+pub fn plan_of(viewer: TestClient) -> Text {
+  lines = viewer.send(Server.plan.lines())
+  lines.map(line => "{line.payer.name} to {line.payee.name} {line.amount}").join(", ")
 }
 
 // The call that records a payment, and returns its id.

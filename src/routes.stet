@@ -13,6 +13,7 @@ import ./marks
 import ./paid_shares
 import ./payments
 import ./people
+import ./plan
 import ./replacements
 import ./reports
 import ./reset
@@ -40,6 +41,7 @@ pub fn add(edit router: backend.Router) {
   paid_shares.add_routes(edit router)
   payments.add_routes(edit router)
   people.add_routes(edit router)
+  plan.add_routes(edit router)
   replacements.add_routes(edit router)
   reports.add_routes(edit router)
   reset.add_routes(edit router)
