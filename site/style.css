@@ -78,10 +78,9 @@ fieldset[name=code] { display: contents }
 
 .debts li { align-items: center }
 .debts small { padding-inline-start: 1.15rem }
-.debts small a { color: inherit }
 .debts strong { min-width: 4.5rem; text-align: end }
 
 .break .row { flex: 1; justify-content: space-between }
 .break p { overflow-wrap: anywhere }
 
-.net-changes summary small { flex: 1 }
+.net-changes summary small, .balances summary small { flex: 1 }

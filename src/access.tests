@@ -40,7 +40,6 @@ test "each route keeps users apart" with scenarios {
     :shared("/_calls/corrected_hours/for_piece"),
     :shared("/_calls/charges/*"),
     :shared("/_calls/paid_shares/for_charge"),
-    :shared("/_calls/paid_shares/outstanding"),
     :shared("/_calls/balances/*"),
     :shared("/_calls/plan/lines"),
     :shared("/_calls/payments/list"),

@@ -1,8 +1,12 @@
+import calls { Seen }
+import test_tabs { BrowserTab, css }
 import server/scenarios { anonymous }
 import ./account { joined }
 import ./corrections
-import ./helpers { balances_of, billed_room, paying, played_room, replace_piece }
+import ./helpers { balances_of, billed_room, paying, played_room, replace_piece, rows_of, stats }
+import ./kit
 import ./main { play }
+import ./upkeep
 
 with scenarios
 
@@ -41,5 +45,63 @@ test "a stranger sees no balance" {
     _ = billed_room()
     expect anonymous().send(Server.balances.everyone()) fails e and e.kind is :signed_out
     expect anonymous().send(Server.balances.mine()) fails e and e.kind is :signed_out
+  })
+}
+
+// ## Through the page
+
+fn headline(tab: BrowserTab) -> Text {
+  "{tab.texts(css(".stats > :last-child dt")).join("")} {stats(tab).last() else ""}"
+}
+
+test "each person's headline is one net figure, on Charges and on the kit" with test_tabs {
+  play(() => {
+    (room, di) = (billed_room(), joined("di"))
+    for (address, figures) in [("/charges", 1), ("/", 2)] {
+      tabs = [room.ann, room.bo, di].map(person => person.open_tab(address))
+      expect tabs.map(tab => headline(tab))
+        == ["You owe $192.00", "You're owed $26.00", "You're square $0.00"]
+      expect stats(tabs[0]).size == figures
+    }
+
+    for piece in room.keeper.send(Server.kit.overview()).pieces {
+      room.keeper.send(Server.upkeep.retire(piece.id, Seen.of(piece.details)))
+    }
+
+    expect headline(room.ann.open_tab("/")) == "You owe $192.00"
+  })
+}
+
+test "everyone sees the plan and each balance, which opens to what makes it up" with test_tabs {
+  play(() => {
+    room = billed_room()
+    tab = room.cy.open_tab("/charges")
+    expect tab.texts(css(".plan .drummer")) == ["ann pays Keeper", "You pay Keeper", "You pay bo"]
+    expect tab.texts(css(".plan strong")) == ["$192.00", "$48.00", "$26.00"]
+    expect tab.texts(css(".balances .drummer")) == ["Keeper", "ann", "bo", "cy"]
+    expect tab.texts(css(".balances summary strong"))
+      == ["+$240.00", "−$192.00", "+$26.00", "−$74.00"]
+
+    _ = room.keeper.send(paying(room.ann, room.keeper, 100))
+    _ = room.ann.send(paying(room.bo, room.ann, 1))
+    tab.reload()
+    tab.click(css("summary", showing: "ann"))
+    expect rows_of(tab, "Balance of ann") == [
+      "Crash | Mar 10, 2027 | −$144.00",
+      "Snare head | Mar 10, 2027 | +$12.00",
+      "Ride | Mar 10, 2027 | −$60.00",
+      "Payment to Keeper | Mar 20, 2027 | +$100.00",
+      "Payment from bo | Mar 20, 2027 | −$1.00",
+    ]
+    tab.click(css("details[open] a", text: "Ride"))
+    expect tab.address() == "/charges/{room.ride}"
+  })
+}
+
+test "a new room has no balances and no plan" with test_tabs {
+  play(() => {
+    tab = joined("ann").open_tab("/charges")
+    expect tab.is_visible("Everyone is square.") and headline(tab) == "You're square $0.00"
+    expect tab.is_visible("Nobody has played or bought anything yet.")
   })
 }

@@ -548,26 +548,6 @@ fn Model.check_redos(self) {
   }
 }
 
-fn Model.check_debts(self, viewer: Name) {
-  var owed = List<(Text, Text, Text, Int)>(), shown = List<(Text, Text, Text, Int)>()
-  for charge in @charges {
-    for name in Name.all {
-      if charge.owed_by(name) == 0 or charge.paid_by.has(name) { continue }
-      owed.push(
-        (@user_ids[Int(name)], @user_ids[Int(charge.buyer)], charge.id, charge.owed_by(name))
-      )
-    }
-  }
-
-  for debt in @clients[Int(viewer)].send(Server.paid_shares.outstanding()) {
-    for item in debt.items {
-      shown.push((debt.debtor.id, debt.creditor.id, item.charge_id, item.amount.units))
-    }
-  }
-
-  expect shown.sorted() == owed.sorted()
-}
-
 fn Model.check_balances(self, viewer: Name) {
   shown = @clients[Int(viewer)].send(Server.balances.everyone())
   names = by_invitation.filter(name => @has_taken_part(name))
@@ -625,7 +605,6 @@ fn compare(steps: [Step], before_snare: [Step] = []) {
       model.check_kit(viewer)
       model.check_charges(viewer)
       model.check_redos()
-      model.check_debts(viewer)
       model.check_balances(viewer)
       model.check_plan(viewer)
       model.check_payments(viewer)
@@ -633,7 +612,7 @@ fn compare(steps: [Step], before_snare: [Step] = []) {
   })
 }
 
-test "charges, forecasts, debts and frozen sessions match the model" (steps: List<Step>)
+test "charges, forecasts, balances and frozen sessions match the model" (steps: List<Step>)
     with scenarios {
   set_time_limit(5m)
   compare(steps)

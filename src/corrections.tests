@@ -3,7 +3,7 @@ import test_tabs { becomes_true, css }
 import server/scenarios
 import ./charges
 import ./helpers {
-  bill_of, february, id_of, log_session, played_room, replace_piece, rows_of, stats,
+  balances_of, bill_of, february, id_of, log_session, played_room, replace_piece, rows_of, stats,
 }
 import ./history
 import ./kit
@@ -24,7 +24,7 @@ test "canceling a charge puts the old piece back, and its sessions stay frozen" 
     room.keeper.send(Server.corrections.cancel(charge))
 
     expect room.ann.send(Server.kit.piece(room.crash)) == before
-    expect room.ann.send(Server.paid_shares.outstanding()).is_empty()
+    expect balances_of(room.ann) == "Keeper 0.00, ann 0.00, bo 0.00"
     expect room.ann.send(Server.history.session(room.first_session)).row.is_frozen
     expect room.keeper.send(Server.paid_shares.set_paid(id_of(room.ann), [charge], true)) fails e
       and e.message.contains("canceled")
@@ -60,7 +60,7 @@ test "a charge can't be canceled while it's partly paid, has a later one, or its
     room.keeper.send(Server.upkeep.retire(room.crash, Seen.of(crash)))
     expect room.keeper.send(Server.corrections.cancel(first)) fails e
       and e.message.contains("are final")
-    expect room.ann.send(Server.paid_shares.outstanding()).size == 2
+    expect balances_of(room.ann) == "Keeper 240.00, ann -160.00, bo -80.00"
   })
 }
 

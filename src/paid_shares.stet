@@ -35,11 +35,6 @@ spec fn owed_for(
   })
 }
 
-// The cents that they owe for all of these charges.
-spec fn owed(db: State, charges: [(Text, Charge)], debtor_id: Str, creditor_id: Str) -> Int {
-  charges.sum(((id, charge)) => owed_for(db, id, charge, debtor_id, creditor_id))
-}
-
 spec fn cents_in(debt: Debt) -> Int { debt.items.sum(item => item.amount.units) }
 
 // The cents that a list shows one drummer as still owing another.
@@ -77,75 +72,6 @@ fn debts_in(user: User, db: State, charge_id: Str, charge: Charge) -> List<Debt>
 
 export query for_charge(user: User, db: State, id: Text) -> List<Debt> {
   debts_in(user, db, id, access.charge(db, id))
-}
-
-// All that's unpaid in the room, with one debt for each debtor and creditor.
-export query outstanding(user: User, db: State) -> List<Debt> {
-  // Each debt is for just what's still owed, and none is left out or listed twice.
-  claim succeeds and every debt in result {
-    debt.paid is none
-      and cents_in(debt) == owed(db, db.charges.entries(), debt.debtor.id, debt.creditor.id)
-  }
-
-  claim succeeds and every debtor_id: Text {
-    every creditor_id: Text {
-      owed(db, db.charges.entries(), debtor_id, creditor_id) == 0 or any debt in result {
-        debt.debtor.id == debtor_id and debt.creditor.id == creditor_id
-      }
-    }
-  }
-
-  claim succeeds and every i in 0..result.size {
-    every j in 0..i {
-      result[i].debtor.id != result[j].debtor.id or result[i].creditor.id != result[j].creditor.id
-    }
-  }
-
-  var by_pair = Map<(Text, Text), Debt>()
-  charges = db.charges.all().to_list()
-  for at, (id, charge) in charges {
-    invariant is_by_pair(by_pair)
-    invariant every debtor_id: Text {
-      every creditor_id: Text {
-        gathered_for(by_pair, debtor_id, creditor_id)
-          == owed(db, charges[..at], debtor_id, creditor_id)
-      }
-    }
-
-    gather(edit by_pair, debts_in(user, db, id, charge))
-  }
-
-  by_pair.values()
-}
-
-spec fn gathered_for(by_pair: Map<(Text, Text), Debt>, debtor_id: Text, creditor_id: Text) -> Int {
-  if by_pair.get((debtor_id, creditor_id)) is some(debt) { cents_in(debt) } else { 0 }
-}
-
-spec fn is_by_pair(by_pair: Map<(Text, Text), Debt>) -> Bool {
-  every pair, debt in by_pair {
-    pair == (debt.debtor.id, debt.creditor.id) and debt.paid is none
-  }
-}
-
-// Adds the items of each unpaid debt to those that its debtor already owes its creditor.
-fn gather(edit by_pair: Map<(Text, Text), Debt>, debts: [Debt]) {
-  proved require is_by_pair(by_pair)
-  claim is_by_pair(by_pair)
-  claim every debtor_id: Text {
-    every creditor_id: Text {
-      gathered_for(by_pair, debtor_id, creditor_id)
-        == gathered_for(old by_pair, debtor_id, creditor_id)
-          + shown_as_owed(debts, debtor_id, creditor_id)
-    }
-  }
-
-  for debt in debts {
-    if debt.paid is not none { continue }
-    edit gathered =
-      by_pair.get_or_insert((debt.debtor.id, debt.creditor.id), Debt { ..debt, items: [] })
-    gathered.items.extend(debt.items)
-  }
 }
 
 // The page names the charges that it showed, so one that has been made since isn't marked with

@@ -5,8 +5,8 @@ import ./account { joined, signed_in }
 import ./charges
 import ./corrections
 import ./helpers {
-  Room, add_piece, february, id_of, log_session, march, march_room, played_room, replace_piece,
-  rows_of, stats,
+  Room, add_piece, balances_of, february, id_of, log_session, march, march_room, played_room,
+  replace_piece, rows_of, stats,
 }
 import ./main { play }
 
@@ -19,17 +19,11 @@ fn ann_buys_both(room: Room) -> Text {
   crash_charge
 }
 
-fn unpaid(viewer: TestClient) -> List<Text> {
-  viewer.send(Server.paid_shares.outstanding()).map(debt => {
-    "{debt.debtor.name} {debt.creditor.name} {debt.items.sum(item => item.amount)}"
-  })
-}
-
 test "only the person who is owed, or a keeper, can mark a share as paid" {
   play(() => {
     room = played_room()
     (charge, bo) = (ann_buys_both(room), id_of(room.bo))
-    expect unpaid(room.bo) == ["bo ann 70.00"]
+    expect balances_of(room.bo) == "ann 70.00, bo -70.00"
     expect room.bo.send(Server.paid_shares.set_paid(bo, [charge], true)) fails e
       and e.message.contains("your own")
     expect joined("cy").send(Server.paid_shares.set_paid(bo, [charge], true)) fails e
@@ -37,9 +31,9 @@ test "only the person who is owed, or a keeper, can mark a share as paid" {
 
     room.ann.send(Server.paid_shares.set_paid(bo, [charge], true))
     room.keeper.send(Server.paid_shares.set_paid(bo, [charge], true))
-    expect unpaid(room.bo) == ["bo ann 10.00"]
+    expect balances_of(room.bo) == "ann 10.00, bo -10.00"
     room.keeper.send(Server.paid_shares.set_paid(bo, [charge], false))
-    expect unpaid(room.bo) == ["bo ann 70.00"]
+    expect balances_of(room.bo) == "ann 70.00, bo -70.00"
   })
 }
 
@@ -60,14 +54,6 @@ test "someone who owes nothing can't be marked as having paid" {
       expect room.keeper.send(Server.paid_shares.set_paid(debtor, [charge], true)) fails e
         and e.message.contains("owe nothing")
     }
-  })
-}
-
-test "a share that rounds to nothing isn't a debt" {
-  play(() => {
-    room = played_room()
-    _ = replace_piece(room.crash, 0.01)
-    expect unpaid(room.bo) == ["ann Keeper 0.01"]
   })
 }
 
@@ -114,39 +100,6 @@ test "a payment that an earlier release saved is the first line of its share's r
 }
 
 // ## Through the page
-
-test "each person sees what they owe and are owed" with test_tabs {
-  play(() => {
-    room = played_room()
-    _ = replace_piece(room.crash, 240, buyer_id: id_of(room.ann))
-    _ = replace_piece(room.snare, 20)
-    expect stats(room.ann.open_tab("/")) == ["$0.00", "$10.00", "$60.00"]
-
-    tab = room.bo.open_tab("/charges")
-    expect stats(tab) == ["$70.00", "$0.00"] and tab.is_visible("to ann and Keeper")
-    expect tab.texts(css(".debts .drummer")) == ["You owe ann", "You owe Keeper", "ann owes Keeper"]
-    expect tab.texts(css(".debts strong")) == ["$60.00", "$10.00", "$10.00"]
-    expect tab.count(css(".debts button")) == 0
-  })
-}
-
-test "one press settles all that was shown, and can be undone" with test_tabs {
-  play(() => {
-    room = played_room()
-    charge = ann_buys_both(room)
-    tab = room.ann.open_tab("/charges")
-    expect tab.texts(css(".debts small")) == ["Crash $60.00, Snare head $10.00"]
-    tab.click("Mark paid: bo owes you")
-    expect tab.is_visible("Everyone is paid up.")
-    tab.click("Undo")
-    tab.click("Mark paid: bo owes you")
-
-    tab.visit("/charges/{charge}")
-    expect tab.is_visible("Marked by ann on Mar 1, 2027")
-    tab.click("Mark unpaid: bo paid you")
-    expect unpaid(room.bo) == ["bo ann 60.00"]
-  })
-}
 
 test "a debtor can show that their share was once marked as paid" with test_tabs {
   play(() => {

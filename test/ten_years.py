@@ -111,7 +111,7 @@ def fill_and_check():
     assert played == [10 * 180, 0] + [DAYS * 180] * 10
     assert len(timed("charges/receipt", id=whole_life)["uses"]) == DAYS * 3
     assert [charge["minutes"] for charge in timed("charges/list")] == [20 * 180] * 182 + [DAYS * 180]
-    assert timed("paid_shares/outstanding") == []
+    assert [balance["items"] for balance in timed("balances/everyone")] == [[]]
     assert timed("history/list", query={"search": "keeper"})["total"] == DAYS * 3
     check_late_piece()
     check_padded_calls(spots[2])
@@ -159,7 +159,7 @@ def check_padded_calls(spot):
 
     for is_paid in (True, False):
         padded("paid_shares/set_paid", debtor_id=keeper, charge_ids=[charge] * 50_000, is_paid=is_paid)
-        assert (call("paid_shares/outstanding") == []) == is_paid
+        assert (call("plan/lines") == []) == is_paid
     assert [line["is_paid"] for line in timed("charges/receipt", id=charge)["markings"]] == [True, False]
 
 

@@ -1,34 +1,34 @@
-// Everything that has been replaced.
+// Where everyone stands, and everything that has been replaced.
 import locale
 import extra/data_table { column }
 import ../../share/prices { Currency }
 import ../../src/account
+import ../../src/balances
 import ../../src/charges { ChargeRow }
-import ../../src/paid_shares
-import ./debts { Balances, DebtList }
+import ../../src/plan
+import ./balance_list { BalanceList, Headline }
 import ./layout { Shell }
+import ./settling { Plan }
 import ./wording { hours, money }
 
 view ChargesScreen() at "/charges" in Shell {
   live me = await Server.account.me()
-  live outstanding = await Server.paid_shares.outstanding()
+  live everyone = await Server.balances.everyone()
+  live lines = await Server.plan.lines()
   live all = await Server.charges.list(none)
+  live mine = @everyone.first_where(it => it.drummer.id == @me.id)?.amount else 0
 
   <title>"Charges"</title>
   <header>
     <hgroup>
-      <h1>"Charges"</h1><p>"Each share is owed to whoever bought the replacement."</p>
+      <h1>"Charges"</h1><p>"Your shares, purchases and payments add up to one balance."</p>
     </hgroup>
   </header>
-  <dl class="stats"><Balances outstanding={@outstanding} me={@me}/></dl>
-  <section>
-    <h2>"Still to settle"</h2>
-    if @outstanding.is_empty() {
-      <p class="muted">"Everyone is paid up."</p>
-    } else {
-      <DebtList debts={@outstanding} me={@me} is_itemized={true}/>
-    }
-  </section>
+  <dl class="stats"><Headline balance={@mine} currency={@me.currency}/></dl>
+  <div class="columns">
+    <Plan lines={@lines} me={@me}/>
+    <BalanceList everyone={@everyone} currency={@me.currency}/>
+  </div>
   <section>
     <h2>"What has been replaced"</h2>
     <ChargeTable rows={@all} currency={@me.currency}/>

@@ -4,47 +4,17 @@ import widgets/toasts
 import ../../share/prices { Money }
 import ../../src/account { Me }
 import ../../src/paid_shares { Debt }
-import ./layout { Stat }
 import ./stakes { color_of }
 import ./wording { money }
 
 fn total(debts: [Debt]) -> Money { debts.sum(debt => debt.items.sum(item => item.amount)) }
 
-// Two figures for a `<dl class="stats">`.
-pub view Balances(outstanding: List<Debt>, me: Me) {
-  live owing = outstanding.filter(debt => debt.debtor.id == me.id)
-  live owed = outstanding.filter(debt => debt.creditor.id == me.id)
-
-  <Stat
-    label="You owe"
-    value={money(total(@owing), me.currency)}
-    hint={
-      if @owing.is_empty() {
-        "You're all paid up"
-      } else {
-        "to {locale.list(@owing.map(debt => copy debt.creditor.name))}"
-      }
-    }
-  />
-  <Stat
-    label="You're owed"
-    value={money(total(@owed), me.currency)}
-    hint={
-      if @owed.is_empty() {
-        "Nobody owes you"
-      } else {
-        "by {locale.list(@owed.map(debt => copy debt.debtor.name))}"
-      }
-    }
-  />
-}
-
 // The viewer's own come first.
-pub view DebtList(debts: List<Debt>, me: Me, is_itemized: Bool) {
+pub view DebtList(debts: List<Debt>, me: Me) {
   <ul class="list debts">
     for debt in debts.sorted_by(it => (it.debtor.id != me.id, it.creditor.id != me.id))
         key (debt.debtor.id, debt.creditor.id) {
-      <DebtRow debt={debt} me={me} is_itemized={is_itemized}/>
+      <DebtRow debt={debt} me={me}/>
     }
   </ul>
 }
@@ -68,7 +38,7 @@ action mark_paid(debt: Debt) {
   }
 }
 
-view DebtRow(debt: Debt, me: Me, is_itemized: Bool) {
+view DebtRow(debt: Debt, me: Me) {
   live title = headline(debt, me)
   live charge_ids = debt.items.map(item => copy item.charge_id)
 
@@ -77,13 +47,6 @@ view DebtRow(debt: Debt, me: Me, is_itemized: Bool) {
       <span class="drummer color-{color_of(debt.debtor)}">{@title}</span>
       if debt.paid is some(paid) {
         <small>"Marked by {paid.marked_by} on {locale.moment_date(paid.marked)}"</small>
-      } else if is_itemized {
-        <small>
-          for i, item in debt.items {
-            if i > 0 { ", " }
-            <a href="/charges/{item.charge_id}">"{item.name} {money(item.amount, me.currency)}"</a>
-          }
-        </small>
       }
     </div>
     if debt.may_mark and debt.paid is not none {

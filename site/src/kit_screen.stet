@@ -3,12 +3,12 @@ import icons { Icon }
 import extra/data_table { column }
 import ../../share/prices { Currency }
 import ../../src/account
+import ../../src/balances
 import ../../src/kit { KitPiece, Total }
 import ../../src/marks
-import ../../src/paid_shares
 import ../../src/upkeep
+import ./balance_list { Headline }
 import ./breaks { BreakNotice }
-import ./debts { Balances }
 import ./kit_drawing { KitDrawing }
 import ./layout { LogButton, Shell, Stat }
 import ./marking { MarkNotice }
@@ -17,7 +17,7 @@ import ./wording { hours, money }
 
 view KitScreen() at "/" in Shell {
   live me = await Server.account.me()
-  live outstanding = await Server.paid_shares.outstanding()
+  live balance = await Server.balances.mine()
   live room = await Server.kit.overview()
   live markable = await Server.marks.open_spots()
 
@@ -38,6 +38,9 @@ view KitScreen() at "/" in Shell {
   }
   if not @markable.is_empty() { <MarkNotice spots={@markable}/> }
   if @room.pieces.is_empty() {
+    if @balance != 0 {
+      <dl class="stats"><Headline balance={@balance} currency={@me.currency}/></dl>
+    }
     <NoKit is_keeper={@me.is_keeper}/>
   } else {
     <dl class="stats">
@@ -46,7 +49,7 @@ view KitScreen() at "/" in Shell {
         value={money(@room.pieces.sum(piece => piece.my_amount), @me.currency)}
         hint="if everything broke today"
       />
-      <Balances outstanding={@outstanding} me={@me}/>
+      <Headline balance={@balance} currency={@me.currency}/>
     </dl>
     <div class="stage">
       if @room.pieces.any(piece => piece.details.place is not :elsewhere) {

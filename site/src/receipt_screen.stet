@@ -60,7 +60,7 @@ view ReceiptScreen(id: Text) at "/charges/{id}" in Shell {
     </section>
     if not @debts.is_empty() {
       <section>
-        <h2>"Who has paid"</h2><DebtList debts={@debts} me={@me} is_itemized={false}/>
+        <h2>"Who has paid"</h2><DebtList debts={@debts} me={@me}/>
       </section>
     }
   </div>

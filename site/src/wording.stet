@@ -4,6 +4,11 @@ import ../../share/prices { Currency, Money }
 
 pub fn money(amount: Money, currency: Currency) -> Text { locale.money(amount, currency.code) }
 
+pub fn signed_money(amount: Money, currency: Currency) -> Text {
+  sign = if amount < 0 { "−" } else if amount > 0 { "+" } else { "" }
+  "{sign}{money(amount.abs(), currency)}"
+}
+
 // Playing time never turns into days, since hours are what a price is divided by.
 pub fn hours(minutes: Int) -> Text {
   match (minutes / 60, minutes % 60) {
