@@ -2,8 +2,10 @@ pub type Money = Decimal(2)
 
 pub type Price = Money where 0.01 <= it <= 100_000, "Enter a price from 0.01 to 100,000."
 
+pub const largest_payment: Money = 100_000
+
 // What one payment can be for.
-pub type Amount = Money where 0.01 <= it <= 100_000, "Enter an amount from 0.01 to 100,000."
+pub type Amount = Money where 0.01 <= it <= largest_payment, "Enter an amount from 0.01 to 100,000."
 
 // Each of these has two decimal places.
 pub table Currency | code: Str | title: Str {

@@ -80,7 +80,9 @@ fieldset[name=code] { display: contents }
 .debts small { padding-inline-start: 1.15rem }
 .debts strong { min-width: 4.5rem; text-align: end }
 
-.break .row { flex: 1; justify-content: space-between }
-.break p { overflow-wrap: anywhere }
+.steps { margin: 0; padding: 0; list-style: none }
+
+.break .row, .awaited > .row { flex: 1; justify-content: space-between }
+.break p, .awaited p { overflow-wrap: anywhere }
 
 .net-changes summary small, .balances summary small { flex: 1 }

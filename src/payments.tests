@@ -1,8 +1,12 @@
 import calls { Edit, Seen }
 import tasks
+import test_tabs { becomes_true, css }
 import server/scenarios { TestClient, anonymous, move_clock }
 import ./account { joined, signed_in }
-import ./helpers { billed_room, february, id_of, log_session, paying, record_of }
+import ./helpers {
+  add_march_piece, billed_room, february, id_of, log_session, march, paying, record_of,
+  replace_piece, rows_of, stats,
+}
 import ./main { play }
 import ./sessions { Entry }
 import ./upkeep
@@ -134,5 +138,105 @@ test "when a payment is confirmed, declined and withdrawn at once, just one of t
     expect statuses.sorted() == [200, 400, 400]
     steps = room.ann.send(Server.payments.list(Query {})).rows[0].steps
     expect steps.size == 1 and statuses[Int(steps[0].kind)] == 200
+  })
+}
+
+// ## Through the page
+
+test "a payer records part of a line, and the payee confirms it from the kit's screen"
+    with test_tabs {
+  play(() => {
+    room = billed_room()
+    tab = room.ann.open_tab("/charges")
+    expect tab.count(css(".plan button")) == 1
+    tab.click("Record: You pay Keeper")
+    expect tab.value("Amount (USD)") == "192.00"
+    tab.type("Amount (USD)", "0")
+    tab.click("Record it")
+    expect tab.texts(css(".field-error")) == ["Enter an amount from 0.01 to 100,000."]
+    tab.type("Amount (USD)", "100")
+    tab.click("Record it")
+    expect tab.texts(css(".waiting li")) == ["ann to Keeper Doesn't count yet Withdraw $100.00"]
+    expect tab.texts(css(".plan strong")) == ["$192.00", "$48.00", "$26.00"]
+    expect tab.count(css(".plan button")) == 0 and stats(tab) == ["$192.00"]
+
+    for other in [copy room.ann, copy room.bo] {
+      expect other.open_tab("/").count(css(".awaited")) == 0
+    }
+
+    kit = room.keeper.open_tab("/")
+    expect kit.has_text(css(".awaited"), "ann has recorded a payment of $100.00 to you")
+    kit.click("Confirm $100.00 from ann to Keeper")
+    expect kit.count(css(".awaited")) == 0 and stats(kit)[1] == "$140.00"
+    expect becomes_true(10s, () => stats(tab) == ["$92.00"])
+    expect tab.count(css(".waiting")) == 0 and not tab.is_visible("Withdraw")
+  })
+}
+
+test "everyone sees each payment's steps, newest payment first" with test_tabs {
+  play(() => {
+    room = billed_room()
+    cys = room.cy.open_tab("/charges")
+    cys.click("Record: You pay Keeper")
+    cys.type("Amount (USD)", "7")
+    cys.click("Cancel")
+    for is_withdrawn in [true, false] {
+      cys.click("Record: You pay bo")
+      cys.click("Record it")
+      move_clock(1h)
+      if not is_withdrawn { break }
+      cys.click(css(".waiting button", text: "Withdraw"))
+      cys.click("Withdraw it")
+    }
+
+    bos = room.bo.open_tab("/charges")
+    bos.click(css(".waiting button", text: "Decline"))
+    bos.click("Decline it")
+    bos.click("Record a payment")
+    bos.type("Paid by", id_of(room.cy))
+    bos.type("Paid to", id_of(room.bo))
+    bos.type("Amount (USD)", "30")
+    bos.click("Record it")
+    expect bos.is_visible("You owe") and stats(bos) == ["$4.00"]
+    move_clock(1h)
+    bos.click("Reverse $30.00 from cy to bo")
+    bos.click("Reverse it")
+
+    day = "Mar 20, 2027"
+    expect rows_of(room.ann.open_tab("/charges"), "Payments") == [
+      "cy to bo Reversed | Recorded by bo, {day}, 11:00 AM Confirmed by bo, {day}, 11:00 AM Reversed by bo, {day}, 12:00 PM | $30.00",
+      "cy to bo Declined | Recorded by cy, {day}, 10:00 AM Declined by bo, {day}, 11:00 AM | $26.00",
+      "cy to bo Withdrawn | Recorded by cy, {day}, 9:00 AM Withdrawn by cy, {day}, 10:00 AM | $26.00",
+    ]
+  })
+}
+
+test "older payments are on later pages" with test_tabs {
+  play(() => {
+    room = billed_room()
+    _ = room.bo.send(paying(room.cy, room.bo, 1))
+    for _ in 0..10 { _ = room.bo.send(paying(room.cy, room.bo, 2)) }
+    tab = room.ann.open_tab("/charges")
+    expect tab.texts(css("[aria-label=Payments] strong")) == List.filled(10, Text("$2.00"))
+    tab.click("Next page")
+    expect tab.texts(css("[aria-label=Payments] strong")) == ["$1.00"]
+  })
+}
+
+test "a line that's too large for one payment offers the largest" with test_tabs {
+  play(() => {
+    room = billed_room()
+    for name in ["Gong", "Timpani"] {
+      _ = replace_piece(add_march_piece(name, 100_000), 100_000, march(10, 12))
+    }
+
+    tab = room.keeper.open_tab("/charges")
+    for left in ["$120,192.00", "$20,192.00"] {
+      expect tab.texts(css(".plan strong"))[0] == left
+      tab.click("Record: ann pays you")
+      tab.click("Record it")
+    }
+
+    expect tab.texts(css(".plan .drummer")) == ["bo pays you", "cy pays you"]
   })
 }

@@ -1,20 +1,25 @@
 // Where everyone stands, and everything that has been replaced.
 import locale
-import extra/data_table { column }
+import extra/data_table { Query, column }
 import ../../share/prices { Currency }
 import ../../src/account
 import ../../src/balances
 import ../../src/charges { ChargeRow }
+import ../../src/payments
 import ../../src/plan
 import ./balance_list { BalanceList, Headline }
 import ./layout { Shell }
+import ./payment_list { PaymentTable }
 import ./settling { Plan }
 import ./wording { hours, money }
 
-view ChargesScreen() at "/charges" in Shell {
+// `page` and `page_size` are those of the payments, which the server sends a page at a time.
+view ChargesScreen(edit page: Int = 1, edit page_size: Int = 10) at "/charges" in Shell {
   live me = await Server.account.me()
   live everyone = await Server.balances.everyone()
   live lines = await Server.plan.lines()
+  live waiting = await Server.payments.waiting()
+  live found = await Server.payments.list(Query { page: @page, page_size: @page_size })
   live all = await Server.charges.list(none)
   live mine = @everyone.first_where(it => it.drummer.id == @me.id)?.amount else 0
 
@@ -26,9 +31,18 @@ view ChargesScreen() at "/charges" in Shell {
   </header>
   <dl class="stats"><Headline balance={@mine} currency={@me.currency}/></dl>
   <div class="columns">
-    <Plan lines={@lines} me={@me}/>
+    <Plan lines={@lines} waiting={@waiting} people={@everyone.map(it => copy it.drummer)} me={@me}/>
     <BalanceList everyone={@everyone} currency={@me.currency}/>
   </div>
+  <section>
+    <h2>"Payments"</h2>
+    <PaymentTable
+      found={@found}
+      query={Query { page: @page, page_size: @page_size }}
+      currency={@me.currency}
+      on.query={(@page, @page_size) = (value.page, value.page_size)}
+    />
+  </section>
   <section>
     <h2>"What has been replaced"</h2>
     <ChargeTable rows={@all} currency={@me.currency}/>

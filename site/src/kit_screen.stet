@@ -6,18 +6,21 @@ import ../../src/account
 import ../../src/balances
 import ../../src/kit { KitPiece, Total }
 import ../../src/marks
+import ../../src/payments
 import ../../src/upkeep
 import ./balance_list { Headline }
 import ./breaks { BreakNotice }
 import ./kit_drawing { KitDrawing }
 import ./layout { LogButton, Shell, Stat }
 import ./marking { MarkNotice }
+import ./payment_list { WaitingNotice }
 import ./stakes { DrummerName, StakeBar }
 import ./wording { hours, money }
 
 view KitScreen() at "/" in Shell {
   live me = await Server.account.me()
   live balance = await Server.balances.mine()
+  live waiting = await Server.payments.waiting()
   live room = await Server.kit.overview()
   live markable = await Server.marks.open_spots()
 
@@ -35,6 +38,9 @@ view KitScreen() at "/" in Shell {
         <a class="button small" href="/kit/{piece.id}/replace">"Record replacement"</a>
       }
     </BreakNotice>
+  }
+  for payment in @waiting if payment.payee.id == @me.id {
+    <WaitingNotice payment={payment} currency={@me.currency}/>
   }
   if not @markable.is_empty() { <MarkNotice spots={@markable}/> }
   if @room.pieces.is_empty() {
