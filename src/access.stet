@@ -150,16 +150,16 @@ pub fn may_be_buyer(db: State, keeper_id: Str, buyer_id: Str) -> Bool {
     or db.charges.count_by(it => it.buyer, buyer_id) > 0
 }
 
-// Returns why the user can't mark this debtor's share as paid or unpaid, or none if they can.
+// Returns why the user can't mark this debtor's share as unpaid, or none if they can.
 pub fn share_refusal(user_id: Str, rank: Int, saved: Charge, debtor_id: Str) -> Str? {
   if not saved.stands() { return "That charge has been canceled." }
   if not saved.is_owed_by(debtor_id) { return "They owe nothing for that charge." }
   if user_id == debtor_id {
-    return "You can't mark your own debt. Ask the person you paid."
+    return "You can't unmark your own share. Ask the person you paid."
   }
 
   if user_id == saved.buyer_id or roles.is_keeper(rank) { return none }
-  "Only the person who is owed, or a keeper, can mark a payment."
+  "Only the person who is owed, or a keeper, can mark a share as unpaid."
 }
 
 pub fn check_share(db: State, tx: Tx, charge_id: Str, debtor_id: Str) {

@@ -161,7 +161,7 @@ fn set_up_users(name: Str) -> Customer {
   }
 }
 
-// Gives the user sessions, a mark, payments, a paid share and a report, so that there's something
+// Gives the user sessions, a mark, payments, a debtor and a report, so that there's something
 // for another to try.
 fn use_the_room(name: Str, user: TestClient, debtor: TestClient) {
   keeper = signed_in("admin")
@@ -196,7 +196,7 @@ fn use_the_room(name: Str, user: TestClient, debtor: TestClient) {
   user.send(Server.payments.take_step(debtor.send(paying(debtor, user, 6)), :declined))
   user.send(Server.payments.take_step(user.send(paying(user, debtor, 7)), :withdrawn))
   charge = replace_piece(crash, 240, february(day, 23), buyer_id: id_of(user))
-  user.send(Server.paid_shares.set_paid(id_of(debtor), [charge], true))
+  user.send(Server.paid_shares.mark_unpaid(charge, id_of(debtor)))
   user.send(Server.reports.add(crash, Seen.of(february(day, 23)), "Cracked"))
 }
 

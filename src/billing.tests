@@ -9,7 +9,9 @@ import ./charges
 import ./corrected_hours { NetChange }
 import ./corrections
 import ./drummers { Stake }
+import ./earlier { OwingRoom, play_owing_room }
 import ./helpers { add_piece, february, id_of }
+import ./history
 import ./kit { Details }
 import ./main { play }
 import ./marks
@@ -51,7 +53,7 @@ type Step =
   | replace(gear: Gear, at: Slot, cost: Cost, buyer: Name)
   | cancel(which: u8)
   | redo(which: u8, at: Slot, cost: Cost)
-  | mark(which: u8, debtor: Name, by: Name, is_paid: Bool)
+  | mark_unpaid(which: u8, debtor: Name, by: Name)
   | pay(payer: Name, payee: Name, cost: Cost, by: Name)
   | decide(which: u8, kind: StepKind, by: Name)
   | restart
@@ -331,17 +333,16 @@ fn Model.take_step(edit self, step: Step) {
       @charges[at].new_piece = @pieces[Int(gear)]
       @pieces[Int(gear)] = piece
     }
-    :mark(which, debtor, by, is_paid) => {
+    :mark_unpaid(which, debtor, by) => {
       at = pick(which, @charges.size) else return
       charge = copy @charges[at]
-      marking = Server.paid_shares.set_paid(@user_ids[Int(debtor)], [charge.id], is_paid)
+      marking = Server.paid_shares.mark_unpaid(charge.id, @user_ids[Int(debtor)])
       done = attempt(() => @clients[Int(by)].send(marking))
       may_mark = by != debtor and (by == charge.buyer or by is :keeper)
       expect (done is not none) == (may_mark and charge.owed_by(debtor) > 0)
       if done is none { return }
-      if charge.paid_by.has(debtor) != is_paid { @charges[at].markings.push((debtor, is_paid, by)) }
+      if charge.paid_by.has(debtor) { @charges[at].markings.push((debtor, false, by)) }
       @charges[at].paid_by.retain(name => name != debtor)
-      if is_paid { @charges[at].paid_by.push(debtor) }
     }
     :pay(payer, payee, cost, by) => {
       recording = Server.payments.record(NewPayment {
@@ -410,7 +411,19 @@ fn Model.replace(edit self, gear: Gear, at: Slot, cost: Cost, buyer: Name, redo:
   made = attempt(() => keeper.send(recording))
   may_redo = redo is none or redo?.piece.number == piece.number
   expect (made is not none) == (at > piece.installed and may_buy and may_redo)
-  id = made else return
+  if made is some(id) { @add_charge(id, gear, at, cost, buyer, redo) }
+}
+
+fn Model.add_charge(
+  edit self,
+  id: Str,
+  gear: Gear,
+  at: Slot,
+  cost: Cost,
+  buyer: Name,
+  redo: Charged?,
+) {
+  (piece, parts) = (copy @pieces[Int(gear)], @divide(gear, at, cost.price))
   session_ids = @counted(gear, piece.installed, at).map(it => copy it.id)
   @charges.push(Charged {
     id,
@@ -517,6 +530,9 @@ fn Model.check_charges(self, viewer: Name) {
     expect receipt.reported_by == charge.piece.report?.reporter
     expect receipt.markings.map(it => "{it.debtor.name} {it.is_paid} {it.marked_by}".lower_ascii())
       == charge.markings.map(((debtor, is_paid, by)) => "{debtor.name} {is_paid} {by.name}")
+    paid = @clients[Int(viewer)].send(Server.paid_shares.for_charge(charge.id))
+    expect paid.map(it => (copy it.debtor.id, it.amount.units)).sorted()
+      == charge.paid_by.map(name => (copy @user_ids[Int(name)], charge.owed_by(name))).sorted()
     expect receipt.row.my_amount.units
       == if charge.is_canceled { 0 } else { cents_of(charge.parts, viewer) }
     expect receipt.uses.map(use => copy use.session_id).sorted() == charge.session_ids.sorted()
@@ -586,6 +602,19 @@ fn Model.check_payments(self, viewer: Name) {
     == @payments.reversed().filter(it => it.latest() == "recorded").map(it => copy it.id)
 }
 
+fn Model.follow(edit self, steps: [Step]) {
+  for i, step in steps {
+    @take_step(step)
+    viewer = Name.all[i % Name.all.size]
+    @check_kit(viewer)
+    @check_charges(viewer)
+    @check_redos()
+    @check_balances(viewer)
+    @check_plan(viewer)
+    @check_payments(viewer)
+  }
+}
+
 // The steps in `before_snare` are taken while the kit only has the crash.
 fn compare(steps: [Step], before_snare: [Step] = []) {
   play(() => {
@@ -599,16 +628,7 @@ fn compare(steps: [Step], before_snare: [Step] = []) {
 
     for step in before_snare { model.take_step(step) }
     model.spot_ids.push(add_piece("Snare head", 99.99))
-    for i, step in steps {
-      model.take_step(step)
-      viewer = Name.all[i % Name.all.size]
-      model.check_kit(viewer)
-      model.check_charges(viewer)
-      model.check_redos()
-      model.check_balances(viewer)
-      model.check_plan(viewer)
-      model.check_payments(viewer)
-    }
+    model.follow(steps)
   })
 }
 
@@ -622,25 +642,48 @@ fn on_the_kit(start: Slot, count: SlotCount) -> Playing {
   Playing { start, count, has_own_crash: false, has_own_snare: false }
 }
 
-// Few generated histories get as far as a debt, so these begin with several.
+// What had happened in the room that the earlier release saved.
+fn model_of(room: OwingRoom) -> Model {
+  clients: List<TestClient> = [room.ann, room.bo, room.cy, room.keeper]
+  var model = Model {
+    user_ids: clients.map(client => id_of(client)),
+    clients,
+    spot_ids: room.ann.send(Server.kit.overview()).pieces.map(piece => copy piece.id),
+  }
+
+  logged = room.ann.send(Server.history.list(Query { sort: "when" })).rows
+  played: List<(Name, Playing)> = [
+    (:bo, on_the_kit(-1, 3)), (:ann, on_the_kit(1, 2)), (:keeper, on_the_kit(2, 5)),
+  ]
+  for i, (name, playing) in played {
+    model.sessions.push(Played { id: logged[i].id, name, playing, missing: [] })
+  }
+
+  model.add_charge(room.crash, :crash, 3, :odd, :ann, none)
+  model.charges[0].paid_by = [:keeper]
+  model.charges[0].markings = [(:keeper, true, :ann)]
+  model.add_charge(room.snare, :snare, 4, :round, :ann, none)
+  model.charges[1].paid_by = [:bo]
+  model.charges[1].markings = [
+    (:bo, true, :keeper), (:keeper, true, :ann), (:bo, false, :ann), (:keeper, false, :ann),
+    (:bo, true, :ann),
+  ]
+  model
+}
+
+// Few generated histories get as far as a debt, and none can mark a share as paid, so these begin
+// with several of each.
 test "so do those of a room where money is already owed" (steps: List<Step>) with scenarios {
   set_time_limit(5m)
   opening: List<Step> = [
-    :log(:bo, on_the_kit(-1, 3)),
-    :log(:ann, on_the_kit(1, 2)),
-    :log(:keeper, on_the_kit(2, 5)),
-    :replace(:crash, 3, :odd, :ann),
-    :replace(:snare, 4, :round, :ann),
-    :mark(0, :bo, :keeper, true),
-    :mark(0, :keeper, :ann, true),
-    :mark(0, :bo, :ann, false),
-    :mark(0, :keeper, :ann, false),
-    :mark(0, :bo, :ann, true),
     :log(:cy, on_the_kit(2, 3)),
     :replace(:crash, 6, :tiny, :bo),
     :log(:bo, on_the_kit(8, 2)),
   ]
-  compare(opening + steps)
+  play_owing_room(room => {
+    var model = model_of(room)
+    model.follow(opening + steps)
+  })
 }
 
 // These begin with a payment at each stage.

@@ -42,7 +42,7 @@ pub fn cancel_refusal(db: State, id: Str, charge: Charge) -> Str? {
   }
 
   if db.paid_shares.count_under(id) > 0 {
-    return "Some of this has been paid. Have that returned and marked as unpaid first."
+    return "Some of this has been paid. Have that marked as unpaid first, and record it as a payment."
   }
 
   none

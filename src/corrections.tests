@@ -2,8 +2,10 @@ import calls { Seen }
 import test_tabs { becomes_true, css }
 import server/scenarios
 import ./charges
+import ./earlier { play_billed_room }
 import ./helpers {
-  balances_of, bill_of, february, id_of, log_session, played_room, replace_piece, rows_of, stats,
+  balances_of, bill_of, february, id_of, log_session, march, played_room, replace_piece, rows_of,
+  stats,
 }
 import ./history
 import ./kit
@@ -26,7 +28,7 @@ test "canceling a charge puts the old piece back, and its sessions stay frozen" 
     expect room.ann.send(Server.kit.piece(room.crash)) == before
     expect balances_of(room.ann) == "Keeper 0.00, ann 0.00, bo 0.00"
     expect room.ann.send(Server.history.session(room.first_session)).row.is_frozen
-    expect room.keeper.send(Server.paid_shares.set_paid(id_of(room.ann), [charge], true)) fails e
+    expect room.keeper.send(Server.paid_shares.mark_unpaid(charge, id_of(room.ann))) fails e
       and e.message.contains("canceled")
   })
 }
@@ -42,7 +44,7 @@ test "canceling a charge again doesn't undo the one that took its place" {
   })
 }
 
-test "a charge can't be canceled while it's partly paid, has a later one, or its piece is gone" {
+test "a charge can't be canceled while it has a later one, or its piece is gone" {
   play(() => {
     room = played_room()
     (first, second) =
@@ -50,10 +52,6 @@ test "a charge can't be canceled while it's partly paid, has a later one, or its
     expect room.keeper.send(Server.corrections.cancel(first)) fails e
       and e.message.contains("replaced again")
 
-    room.keeper.send(Server.paid_shares.set_paid(id_of(room.ann), [second], true))
-    expect room.keeper.send(Server.corrections.cancel(second)) fails e
-      and e.message.contains("has been paid")
-    room.keeper.send(Server.paid_shares.set_paid(id_of(room.ann), [second], false))
     room.keeper.send(Server.corrections.cancel(second))
 
     crash = room.keeper.send(Server.kit.piece(room.crash)).details
@@ -91,7 +89,8 @@ test "a late session is pointed out, and the keeper takes it in by recording the
     tab.click("Record it again")
     expect rows_of(tab, "Shares") == ["ann | 3h | 50.0% | $100.00", "bo | 3h | 50.0% | $100.00"]
     tab.click("Record and charge")
-    expect tab.is_visible("bo owes ann") and not tab.is_visible("Logged too late to count")
+    expect balances_of(room.bo) == "ann 100.00, bo -100.00"
+    expect tab.is_visible("was bought by ann") and not tab.is_visible("Logged too late to count")
   })
 }
 
@@ -210,15 +209,15 @@ test "nobody is promised a redo of a charge that's final" with test_tabs {
 
 test "a receipt offers to take late sessions in just when that would work, or says why not"
     with test_tabs {
-  play(() => {
-    room = played_room()
-    charge = replace_piece(room.crash, 240, february(15, 12))
-    _ = log_session(room.bo, february(14, 18), 60)
-    crash = room.keeper.send(Server.kit.piece(room.crash)).details
-    match each("nothing", "a payment", "a later charge", "retirement") {
-      "a payment" => room.keeper.send(Server.paid_shares.set_paid(id_of(room.ann), [charge], true))
-      "a later charge" => _ = replace_piece(room.crash, 240)
-      "retirement" => room.keeper.send(Server.upkeep.retire(room.crash, Seen.of(crash)))
+  play_billed_room(room => {
+    obstacle = each("nothing", "a paid share", "a later charge", "retirement")
+    charge = if obstacle == "a paid share" { room.crash } else { room.ride }
+    _ = log_session(room.bo, march(7, 18), 60)
+    spot_id = room.ann.send(Server.charges.receipt(charge)).spot_id
+    details = room.keeper.send(Server.kit.piece(spot_id)).details
+    match obstacle {
+      "a later charge" => _ = replace_piece(spot_id, 240, march(15, 12))
+      "retirement" => room.keeper.send(Server.upkeep.retire(spot_id, Seen.of(details)))
       else => {}
     }
 

@@ -1,19 +1,21 @@
 // Rooms as they were saved by the last release in which a share could be marked as paid. No later
 // one can make such rows, so test/earlier has each room's data folder, from a scene of that
 // release.
-import server/scenarios { move_clock, start, write_file }
+import server/scenarios { TestClient, move_clock, start, write_file }
 import ./account { signed_in }
 import ./charges
 import ./helpers { BilledRoom, billed }
 import ./main { play }
 
 const billed_files = embed "../test/earlier/billed_room/"
+const owing_files = embed "../test/earlier/owing_room/"
 
-// It's March 21, which is after all that was saved.
+// It's March 28. Every scene gives its calls the same idempotency keys, so those in the folder need
+// time to expire.
 fn play_on(files: [(Str, [u8])], scene: fn()) {
   play(autostart: false, () => {
     for (name, contents) in files { write_file("data/{name}", contents) }
-    move_clock(20 * 24h)
+    move_clock(27 * 24h)
     start([])
     scene()
   })
@@ -28,10 +30,36 @@ pub fn play_billed_room(scene: fn(BilledRoom)) {
   })
 }
 
-test "a room that the earlier release saved still opens" with scenarios {
+// The ids are those of the two charges.
+pub data OwingRoom {
+  keeper: TestClient,
+  ann: TestClient,
+  bo: TestClient,
+  cy: TestClient,
+  crash: Text,
+  snare: Text,
+}
+
+// Ann bought a crash and a snare head, which Bo and the keeper had played too. She marked the
+// keeper's 20.00 for the crash as paid. Their shares of the head were marked and unmarked, and then
+// she marked Bo's 6.67 again. billing.tests has the sessions and the dates.
+pub fn play_owing_room(scene: fn(OwingRoom)) {
+  play_on(owing_files, () => {
+    (keeper, ann, bo, cy) = (signed_in("admin"), signed_in("ann"), signed_in("bo"), signed_in("cy"))
+    ids = ann.send(Server.charges.list(none)).map(row => copy row.id)
+    scene(OwingRoom { keeper, ann, bo, cy, crash: ids[0], snare: ids[1] })
+  })
+}
+
+test "the rooms that the earlier release saved still open" with scenarios {
   play_billed_room(room => {
     expect billed(room.cy, room.crash) == "ann 180 144.00, bo 60 48.00, cy 60 48.00"
     markings = room.cy.send(Server.charges.receipt(room.crash)).markings
     expect markings.map(line => "{line.debtor.name} {line.is_paid}") == ["bo true"]
+  })
+
+  play_owing_room(room => {
+    expect billed(room.cy, room.crash) == "bo 60 40.00, ann 60 39.99, Keeper 30 20.00"
+    expect billed(room.cy, room.snare) == "bo 60 6.67, ann 60 6.67, Keeper 60 6.66"
   })
 }

@@ -1,142 +1,48 @@
-// Who owes what, and who has paid. The money itself changes hands outside the app.
+// The shares that an earlier release marked as paid. Payments have taken the place of that, so
+// these can only be shown, and marked as unpaid.
 import fields
 import server/backend { Tx, User }
 import ../share/prices { Money }
 import ./access
 import ./account
 import ./drummers { Drummer, drummer }
-import ./rows { Charge, PaidShare, Unmarking }
+import ./rows { PaidShare, Unmarking }
 import ./state { State }
 
-// One share of one charge.
-pub data Item { key charge_id: Text, name: Text, amount: Money }
+pub data PaidRow {
+  debtor: Drummer,
+  buyer: Drummer,
+  amount: Money,
+  marked_by: Text,
+  marked: Moment,
+  may_unmark: Bool,
+}
 
-pub data Paid { marked_by: Text, marked: Moment }
-
-// What one drummer owes another, or has paid them.
-pub data Debt { debtor: Drummer, creditor: Drummer, items: List<Item>, paid: Paid?, may_mark: Bool }
-
-// The cents that one drummer still owes another for one charge, going by the saved rows.
-spec fn owed_for(
-  db: State,
-  charge_id: Str,
-  charge: Charge,
-  debtor_id: Str,
-  creditor_id: Str,
-) -> Int {
-  is_due = charge.canceled is none
-    and charge.buyer_id == creditor_id
-    and debtor_id != creditor_id
-    and db.paid_shares.row((charge_id, debtor_id)) is none
-  charge.shares.sum(share => if is_due and share.drummer_id == debtor_id and share.amount > 0 {
-    share.amount.units
-  } else {
-    0
+export query for_charge(user: User, db: State, id: Text) -> List<PaidRow> {
+  charge = access.charge(db, id)
+  charge.shares.filter_map(share => {
+    paid = try db.paid_shares.get((id, share.drummer_id))
+    PaidRow {
+      debtor: drummer(db, share.drummer_id),
+      buyer: drummer(db, charge.buyer_id),
+      amount: share.amount,
+      marked_by: account.name_of(db, paid.marked_by),
+      marked: paid.marked,
+      may_unmark: access.share_refusal(user.id, user.role, charge, share.drummer_id) is none,
+    }
   })
 }
 
-spec fn cents_in(debt: Debt) -> Int { debt.items.sum(item => item.amount.units) }
+export mutation mark_unpaid(edit db: State, edit tx: Tx, charge_id: Text, debtor_id: Text) {
+  // It unmarks the share that was asked for, and no other.
+  claim if succeeds { db.paid_shares.row((charge_id, debtor_id)) is none }
+  claim db.paid_shares.differs_only_at((old db).paid_shares, (charge_id, debtor_id))
 
-// The cents that a list shows one drummer as still owing another.
-spec fn shown_as_owed(debts: [Debt], debtor_id: Str, creditor_id: Str) -> Int {
-  debts.sum(
-    debt => if debt.paid is none
-        and debt.debtor.id == debtor_id
-        and debt.creditor.id == creditor_id {
-      cents_in(debt)
-    } else {
-      0
-    }
-  )
-}
-
-// Gives a debt of one item for each share that's owed.
-fn debts_in(user: User, db: State, charge_id: Str, charge: Charge) -> List<Debt> {
-  claim every debtor_id: Text {
-    every creditor_id: Text {
-      shown_as_owed(result, debtor_id, creditor_id)
-        == owed_for(db, charge_id, charge, debtor_id, creditor_id)
-    }
-  }
-
-  if not charge.stands() { return [] }
-  charge.shares.filter(share => charge.is_debt(share)).map(share => Debt {
-    debtor: drummer(db, share.drummer_id),
-    creditor: drummer(db, charge.buyer_id),
-    items: [Item { charge_id, name: charge.name, amount: share.amount }],
-    paid: db.paid_shares.get((charge_id, share.drummer_id))
-      .map(paid => Paid { marked_by: account.name_of(db, paid.marked_by), marked: paid.marked }),
-    may_mark: access.share_refusal(user.id, user.role, charge, share.drummer_id) is none,
-  })
-}
-
-export query for_charge(user: User, db: State, id: Text) -> List<Debt> {
-  debts_in(user, db, id, access.charge(db, id))
-}
-
-// The page names the charges that it showed, so one that has been made since isn't marked with
-// them.
-export mutation set_paid(
-  edit db: State,
-  edit tx: Tx,
-  debtor_id: Text,
-  charge_ids: List<Text>,
-  is_paid: Bool,
-) {
-  // It marks all that was asked for, and nothing else.
-  claim if succeeds {
-    every id in charge_ids { (db.paid_shares.row((id, debtor_id)) is not none) == is_paid }
-  }
-
-  claim every id: Text {
-    every other_id: Text {
-      (other_id == debtor_id and charge_ids.has(id))
-        or db.paid_shares.row((id, other_id)) == (old db).paid_shares.row((id, other_id))
-    }
-  }
-
-  // A charge can be large, and other changes wait for this one, so each is only read once.
-  distinct_ids = Set.of(charge_ids)
-  for charge_id in distinct_ids {
-    invariant every id in charge_ids {
-      _rest.has(id) or (db.paid_shares.row((id, debtor_id)) is not none) == is_paid
-    }
-
-    // No payment has been edited, and each that has gone is on the record, as `State.rules` asks.
-    invariant every id: Text {
-      every other_id: Text {
-        identical(db.paid_shares.row((id, other_id)), (old db).paid_shares.row((id, other_id)))
-          or if is_paid {
-            (old db).paid_shares.row((id, other_id)) is none
-          } else {
-            db.paid_shares.row((id, other_id)) is none
-              and db.unmarkings.count_in(:under((id, other_id)))
-                > (old db).unmarkings.count_in(:under((id, other_id)))
-          }
-      }
-    }
-
-    invariant every id: Text {
-      every other_id: Text {
-        db.unmarkings.count_in(:under((id, other_id)))
-          >= (old db).unmarkings.count_in(:under((id, other_id)))
-      }
-    }
-
-    access.check_share(db, tx, charge_id, debtor_id)
-    match (db.paid_shares.get((charge_id, debtor_id)), is_paid) {
-      (none, true) => {
-        paid = PaidShare { id: tx.new_id(), marked_by: tx.user_id, marked: tx.now }
-        db.paid_shares.insert((charge_id, debtor_id), paid)
-      }
-      (some(paid), false) => {
-        unmarking = Unmarking { paid, unmarked_by: tx.user_id, unmarked: tx.now }
-        db.unmarkings.insert((charge_id, debtor_id, tx.new_id()), unmarking)
-        db.paid_shares.remove((charge_id, debtor_id))
-      }
-      else => {}
-    }
-  }
+  access.check_share(db, tx, charge_id, debtor_id)
+  paid = db.paid_shares.get((charge_id, debtor_id)) else return
+  unmarking = Unmarking { paid, unmarked_by: tx.user_id, unmarked: tx.now }
+  db.unmarkings.insert((charge_id, debtor_id, tx.new_id()), unmarking)
+  db.paid_shares.remove((charge_id, debtor_id))
 }
 
 // One line of a charge's record, which says that a share was marked as paid or as unpaid. Its id is

@@ -1,91 +1,64 @@
 import tasks
 import test_tabs { css }
-import server/scenarios { TestClient, move_clock, stored_rows }
-import ./account { joined, signed_in }
+import server/scenarios { move_clock }
 import ./charges
 import ./corrections
-import ./helpers {
-  Room, add_piece, balances_of, february, id_of, log_session, march, march_room, played_room,
-  replace_piece, rows_of, stats,
-}
+import ./earlier { play_billed_room, play_owing_room }
+import ./helpers { balances_of, billed_room, february, id_of, plan_of, rows_of }
 import ./main { play }
 
 with scenarios
 
-// Ann buys both pieces, so Bo owes her 60.00 and 10.00. Returns the crash's charge.
-fn ann_buys_both(room: Room) -> Text {
-  crash_charge = replace_piece(room.crash, 240, buyer_id: id_of(room.ann))
-  _ = replace_piece(room.snare, 20, buyer_id: id_of(room.ann))
-  crash_charge
-}
-
-test "only the person who is owed, or a keeper, can mark a share as paid" {
-  play(() => {
-    room = played_room()
-    (charge, bo) = (ann_buys_both(room), id_of(room.bo))
-    expect balances_of(room.bo) == "ann 70.00, bo -70.00"
-    expect room.bo.send(Server.paid_shares.set_paid(bo, [charge], true)) fails e
-      and e.message.contains("your own")
-    expect joined("cy").send(Server.paid_shares.set_paid(bo, [charge], true)) fails e
-      and e.kind is :forbidden
-
-    room.ann.send(Server.paid_shares.set_paid(bo, [charge], true))
-    room.keeper.send(Server.paid_shares.set_paid(bo, [charge], true))
-    expect balances_of(room.bo) == "ann 10.00, bo -10.00"
-    room.keeper.send(Server.paid_shares.set_paid(bo, [charge], false))
-    expect balances_of(room.bo) == "ann 70.00, bo -70.00"
+test "only the person who is owed, or a keeper, can mark a share as unpaid" {
+  play_owing_room(room => {
+    unmarking = Server.paid_shares.mark_unpaid(room.snare, id_of(room.bo))
+    expect room.bo.send(unmarking) fails e and e.message.contains("your own")
+    expect room.cy.send(unmarking) fails e and e.kind is :forbidden
+    expect balances_of(room.bo) == "Keeper -6.66, ann 46.66, bo -40.00"
+    [room.ann, room.keeper][each(0, 1)].send(unmarking)
+    expect balances_of(room.bo) == "Keeper -6.66, ann 53.33, bo -46.67"
   })
 }
 
-test "a keeper can't mark their own debt as paid" {
-  play(() => {
-    room = played_room()
-    _ = log_session(room.keeper, february(25, 18), 60)
-    paying = Server.paid_shares.set_paid(id_of(room.keeper), [ann_buys_both(room)], true)
-    expect room.keeper.send(paying) fails e and e.message.contains("your own")
+test "a keeper can't mark their own share as unpaid" {
+  play_owing_room(room => {
+    unmarking = Server.paid_shares.mark_unpaid(room.crash, id_of(room.keeper))
+    expect room.keeper.send(unmarking) fails e and e.message.contains("your own")
   })
 }
 
-test "someone who owes nothing can't be marked as having paid" {
-  play(() => {
-    room = played_room()
-    charge = ann_buys_both(room)
+test "someone who owes nothing has no share to mark as unpaid" {
+  play_owing_room(room => {
     for debtor in [id_of(room.ann), "nobody"] {
-      expect room.keeper.send(Server.paid_shares.set_paid(debtor, [charge], true)) fails e
+      expect room.keeper.send(Server.paid_shares.mark_unpaid(room.crash, debtor)) fails e
         and e.message.contains("owe nothing")
     }
   })
 }
 
-test "when a share is marked as paid as its charge is canceled, just one of them succeeds" {
-  play(() => {
-    (ann, keeper) = (joined("ann"), signed_in("admin"))
-    _ = log_session(ann, february(2, 18), 60)
-    charge = replace_piece(add_piece("Crash", 240), 240)
-    marking = keeper.new_call(Server.paid_shares.set_paid(id_of(ann), [charge], true))
-    canceling = keeper.new_call(Server.corrections.cancel(charge))
+test "when a share is marked as unpaid as its charge is canceled, it's unmarked first" {
+  play_billed_room(room => {
+    unmarking = room.keeper.new_call(Server.paid_shares.mark_unpaid(room.crash, id_of(room.bo)))
+    canceling = room.keeper.new_call(Server.corrections.cancel(room.crash))
     statuses =
-      simulate(only: [], () => tasks.map([marking, canceling], call => call.send().status()))
-    expect statuses == [200, 400] or statuses == [403, 200]
-    expect stored_rows("payments").size == if statuses[0] == 200 { 1 } else { 0 }
+      simulate(only: [], () => tasks.map([unmarking, canceling], call => call.send().status()))
+    expect statuses == [200, 400] or statuses == [200, 200]
+    expect room.bo.send(Server.paid_shares.for_charge(room.crash)).is_empty()
   })
 }
 
 test "when two people unmark a share at once, the record has one line for that" {
-  play(() => {
-    room = played_room()
-    (charge, bo) = (ann_buys_both(room), id_of(room.bo))
-    room.ann.send(Server.paid_shares.set_paid(bo, [charge], true))
-    move_clock(-1h)
-    unmarking = Server.paid_shares.set_paid(bo, [charge, charge], false)
+  play_owing_room(room => {
+    move_clock(-28 * 24h)
+    unmarking = Server.paid_shares.mark_unpaid(room.snare, id_of(room.bo))
     requests = [room.ann.new_call(unmarking), room.keeper.new_call(unmarking)]
     expect simulate(only: [], () => tasks.map(requests, call => call.send().status())) == [200, 200]
-    expect room.bo.send(Server.charges.receipt(charge)).markings.map(line => line.is_paid)
-      == [true, false]
+    expect room.bo.send(Server.charges.receipt(room.snare)).markings.map(line => line.is_paid)
+      == [true, true, false, false, true, false]
   })
 }
 
-test "a payment that an earlier release saved is the first line of its share's record" {
+test "a marking that was saved with no id is the first line of its share's record" {
   (first, second, third) = (february(1, 9), february(2, 9), february(3, 9))
   var db = State {}
   db.paid_shares.insert(("c", "ann"), PaidShare { marked_by: "kim", marked: second })
@@ -101,22 +74,38 @@ test "a payment that an earlier release saved is the first line of its share's r
 
 // ## Through the page
 
-test "a debtor can show that their share was once marked as paid" with test_tabs {
+test "a receipt points to the balances, and doesn't offer to mark a share as paid" with test_tabs {
   play(() => {
-    room = march_room()
-    charge = replace_piece(room.crash, 240, march(10, 12))
-    for is_paid in [true, true, false, false] {
-      room.keeper.send(Server.paid_shares.set_paid(id_of(room.ann), [charge], is_paid))
-      move_clock(1h)
-    }
+    room = billed_room()
+    tab = room.keeper.open_tab("/charges/{room.crash}")
+    expect tab.texts(css("main button")).filter(text => text.contains("paid")).is_empty()
+    expect not tab.screen().contains("owes")
+    tab.click("the balances")
+    expect tab.address() == "/charges"
+  })
+}
 
-    expect stats(room.ann.open_tab("/charges"))[0] == "$180.00"
+test "a share that was marked as paid counts in neither balance, until it's marked as unpaid"
+    with test_tabs {
+  play_billed_room(room => {
+    expect balances_of(room.bo) == "Keeper 192.00, ann -192.00, bo 74.00, cy -74.00"
+    expect plan_of(room.bo) == "ann to Keeper 192.00, cy to bo 74.00"
+    expect room.keeper.send(Server.corrections.cancel(room.crash)) fails e
+      and e.message.contains("has been paid")
+    expect room.bo.open_tab("/charges/{room.crash}").texts(css(".debts li"))
+      == ["You paid Keeper Marked by Keeper on Mar 20, 2027 $48.00"]
+
+    tab = room.keeper.open_tab("/charges/{room.crash}")
+    tab.click("Mark unpaid: bo paid you")
+    tab.click("Mark it unpaid")
+    expect balances_of(room.bo) == "Keeper 240.00, ann -192.00, bo 26.00, cy -74.00"
+    expect tab.count(css(".debts")) == 0
     lines: List<Text> = [
-      "Mar 20, 2027, 9:00 AM | ann | Paid | Keeper",
-      "Mar 20, 2027, 11:00 AM | ann | Unpaid | Keeper",
+      "Mar 20, 2027, 9:00 AM | bo | Paid | Keeper",
+      "Mar 28, 2027, 9:00 AM | bo | Unpaid | Keeper",
     ]
-    expect rows_of(room.ann.open_tab("/charges/{charge}"), "Record of payments") == lines
-    room.keeper.send(Server.corrections.cancel(charge))
-    expect rows_of(room.ann.open_tab("/charges/{charge}"), "Record of payments") == lines
+    expect rows_of(tab, "Record of payments") == lines
+    room.keeper.send(Server.corrections.cancel(room.crash))
+    expect rows_of(room.bo.open_tab("/charges/{room.crash}"), "Record of payments") == lines
   })
 }

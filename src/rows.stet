@@ -179,8 +179,9 @@ pub PaymentIndexes is store.Indexes<Text, Payment> {
   }
 }
 
-// Says that one share of one charge has been paid. `id` puts it in order among the unmarkings, even
-// if the clock has been set back. If an earlier release saved this, that's blank, and comes first.
+// Says that one share of one charge has been paid. Only an earlier release could save one. `id`
+// puts it in order among the unmarkings, even if the clock has been set back. The oldest releases
+// left that blank, which comes first.
 pub data PaidShare { marked_by: Text, marked: Moment, id: Text = "" }
 
 // What's kept of a paid share once it has been marked as unpaid.

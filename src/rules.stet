@@ -353,16 +353,15 @@ pub fn payments_leave_charges(before: State, after: State) -> Bool {
 
 // ## Paid shares
 
+// So the ones that an earlier release marked can't be edited either.
+pub fn no_share_is_marked(before: State, after: State) -> Bool {
+  after.paid_shares.all_changes(before.paid_shares, (_, _, paid) => paid is none)
+}
+
 pub fn paid_shares_are_vouched_for(before: State, after: State, tx: Tx) -> Bool {
   after.paid_shares.all_changes(before.paid_shares, ((charge_id, debtor_id), _, _) => {
     is_buyer = after.charges.get(charge_id)?.buyer_id == tx.user_id
     debtor_id != tx.user_id and (is_buyer or roles.is_keeper(tx.role))
-  })
-}
-
-pub fn paid_shares_are_signed(before: State, after: State, tx: Tx) -> Bool {
-  after.paid_shares.all_changes(before.paid_shares, (_, _, paid) => {
-    paid is none or (paid?.marked_by == tx.user_id and paid?.marked == tx.now)
   })
 }
 

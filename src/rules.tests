@@ -613,27 +613,6 @@ fn mark_paid(edit db: State, debtor_id: Str, marked_by: Str = "kim") {
   db.paid_shares.put(("c", debtor_id), PaidShare { marked_by, marked: now })
 }
 
-test "a share is marked by the buyer or a keeper, and never the debtor" {
-  rule = "a share is marked by the buyer or a keeper, and never the debtor"
-  for marker in ["bo", "kim"] {
-    expect broken_rule(marker, db => mark_paid(edit db, "ann", marker), charged_room()) is none
-  }
-
-  for marker in ["ann", "cy"] {
-    expect broken_rule(marker, db => mark_paid(edit db, "ann", marker), charged_room()) == rule
-  }
-
-  expect broken_rule("kim", db => mark_paid(edit db, "kim"), charged_room()) == rule
-}
-
-test "a paid share names who marked it, and when" {
-  rule = "a paid share names who marked it, and when"
-  backdated = PaidShare { marked_by: "kim", marked: now - 1m }
-  expect broken_rule("kim", db => mark_paid(edit db, "ann", "bo"), charged_room()) == rule
-  expect broken_rule("kim", db => db.paid_shares.put(("c", "ann"), backdated), charged_room())
-    == rule
-}
-
 const by_bo = PaidShare { marked_by: "bo", marked: now - 1m }
 const kims_unmarking = Unmarking { paid: by_bo, unmarked_by: "kim", unmarked: now }
 
@@ -649,11 +628,31 @@ fn unmark(edit db: State, unmarking: Unmarking) {
   db.unmarkings.put(("c", "ann", "1"), unmarking)
 }
 
-test "a paid share is never edited, and stays on the record when it's unmarked" {
-  rule = "a paid share is never edited, and stays on the record when it's unmarked"
+test "no share is marked as paid any more" {
+  user = each("ann", "bo", "kim")
+  expect broken_rule(
+    user,
+    db => mark_paid(edit db, "ann", user),
+    each(charged_room(), settled_room()),
+  ) == "no share is marked as paid any more"
+}
+
+test "a share is unmarked by the buyer or a keeper, and never the debtor" {
+  rule = "a share is unmarked by the buyer or a keeper, and never the debtor"
+  user = each("ann", "bo", "cy", "kim")
+  unmarking = Unmarking { ..kims_unmarking, unmarked_by: user }
+  expect broken_rule(user, db => unmark(edit db, unmarking), settled_room())
+    == if user is "bo" | "kim" { none } else { some(Text(rule)) }
+
+  var kims_room = charged_room()
+  mark_paid(edit kims_room, "kim", "bo")
+  expect broken_rule("kim", db => db.paid_shares.remove(("c", "kim")), kims_room) == rule
+}
+
+test "a paid share stays on the record when it's unmarked" {
+  rule = "a paid share stays on the record when it's unmarked"
   expect broken_rule("kim", db => unmark(edit db, kims_unmarking), settled_room()) is none
   expect broken_rule("kim", db => db.paid_shares.remove(("c", "ann")), settled_room()) == rule
-  expect broken_rule("kim", db => mark_paid(edit db, "ann"), settled_room()) == rule
 }
 
 test "an unmarking says just what happened, and is never edited or erased" {
@@ -673,7 +672,7 @@ test "an unmarking says just what happened, and is never edited or erased" {
   expect broken_rule("kim", it => it.unmarkings.remove(key), db) == rule
 }
 
-test "a paid share is one that was owed" {
+test "a server starts on a paid share just when it was owed" {
   // Bo bought the piece, Cy's share rounded to nothing, and Di has none.
   var shared_room = room()
   add_charge(edit shared_room, Charge {
@@ -685,9 +684,9 @@ test "a paid share is one that was owed" {
     ],
   })
 
-  expect broken_rule("kim", db => mark_paid(edit db, "ann"), shared_room) is none
-  expect broken_rule("kim", db => mark_paid(edit db, each("bo", "cy", "di")), shared_room)
-    == "a paid share is one that was owed"
+  debtor_id = each("ann", "bo", "cy", "di")
+  mark_paid(edit shared_room, debtor_id)
+  expect only_debts_are_paid(State {}, shared_room) == (debtor_id == "ann")
 }
 
 test "nothing is paid toward a canceled charge" {
@@ -696,7 +695,8 @@ test "nothing is paid toward a canceled charge" {
   mark_paid(edit paid_room, "ann")
   cancel(edit canceled_room)
   expect broken_rule("kim", cancel, paid_room) == rule
-  expect broken_rule("kim", db => mark_paid(edit db, "ann"), canceled_room) == rule
+  mark_paid(edit canceled_room, "ann")
+  expect paid_charges_stand(State {}, paid_room) and not paid_charges_stand(State {}, canceled_room)
 }
 
 test "only a keeper sets the currency, before the first charge or payment" {

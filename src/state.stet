@@ -232,20 +232,18 @@ pub State is saved_state.Stored {
       tx.keeps_rule("no payment changes a charge", rules.payments_leave_charges(before, after))
     proved require kept_apart
 
+    kept_closed =
+      tx.keeps_rule("no share is marked as paid any more", rules.no_share_is_marked(before, after))
+    proved require kept_closed
+
     kept_paid_shares = tx.keeps_rule(
-      "a share is marked by the buyer or a keeper, and never the debtor",
+      "a share is unmarked by the buyer or a keeper, and never the debtor",
       rules.paid_shares_are_vouched_for(before, after, tx),
     )
     proved require kept_paid_shares
 
-    kept_signed_shares = tx.keeps_rule(
-      "a paid share names who marked it, and when",
-      rules.paid_shares_are_signed(before, after, tx),
-    )
-    proved require kept_signed_shares
-
     kept_on_record = tx.keeps_rule(
-      "a paid share is never edited, and stays on the record when it's unmarked",
+      "a paid share stays on the record when it's unmarked",
       rules.paid_shares_are_kept(before, after),
     )
     proved require kept_on_record

@@ -137,12 +137,11 @@ def check_padded_calls(spot):
 
     The work mustn't be the padding times the history, or one request would hold up the room.
     """
-    keeper = call("account/me")["id"]
     sign_in_as_new_drummer()
     ann = call("account/me")["id"]
     log_session(moment(-1))
     sign_in()
-    charge = replace(spot, DAYS, buyer=ann)
+    replace(spot, DAYS, buyer=ann)
     call("account/sign_in", email="ann@example.com", password="a-long-password")
 
     def padded(export, **arguments):
@@ -156,11 +155,6 @@ def check_padded_calls(spot):
     longest = entry | {"swapped": [spot] * 50_000}
     session = padded("sessions/log", entry=longest)["id"]
     assert padded("sessions/update", id=session, change={"was": entry, "now": longest}) == entry
-
-    for is_paid in (True, False):
-        padded("paid_shares/set_paid", debtor_id=keeper, charge_ids=[charge] * 50_000, is_paid=is_paid)
-        assert (call("plan/lines") == []) == is_paid
-    assert [line["is_paid"] for line in timed("charges/receipt", id=charge)["markings"]] == [True, False]
 
 
 settings = {"ADMIN_EMAIL": "keeper@example.com", "ADMIN_PASSWORD": "a-long-password", "DATA": "data", "SMTP": "log"}

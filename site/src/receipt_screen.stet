@@ -8,16 +8,16 @@ import ../../src/account
 import ../../src/charges { Canceled, Receipt, UseRow }
 import ../../src/corrections
 import ../../src/paid_shares { Marking }
-import ./debts { DebtList }
 import ./layout { Shell, Stat }
 import ./net_changes { NetChanges }
+import ./paid_share_list { PaidShareList }
 import ./stakes { DrummerName, StakeTable }
 import ./wording { hours, money }
 
 view ReceiptScreen(id: Text) at "/charges/{id}" in Shell {
   live me = await Server.account.me()
   live receipt = await Server.charges.receipt(id)
-  live debts = await Server.paid_shares.for_charge(id)
+  live paid = await Server.paid_shares.for_charge(id)
   live row = @receipt.row
 
   <title>"Who wore out the {@row.name}"</title>
@@ -57,11 +57,12 @@ view ReceiptScreen(id: Text) at "/charges/{id}" in Shell {
           " {reporter} reported the break, and pays nothing extra for that."
         }
       </p>
+      if not @row.is_canceled {
+        <p>"To see who should pay whom, go to " <a href="/charges">"the balances"</a> "."</p>
+      }
     </section>
-    if not @debts.is_empty() {
-      <section>
-        <h2>"Who has paid"</h2><DebtList debts={@debts} me={@me}/>
-      </section>
+    if not @paid.is_empty() {
+      <PaidShareList charge_id={id} shares={@paid} me={@me}/>
     }
   </div>
   if not @receipt.markings.is_empty() {
@@ -94,7 +95,7 @@ view CancelButton(receipt: Receipt) {
     if receipt.cancel_refusal is some(reason) { fail calls.invalid(reason) }
     is_sure = await dialog.confirm(
       "Cancel this charge?",
-      detail: "Nobody will owe anything for it, and the old piece goes back on the kit, with any report that it had. Its sessions stay frozen.",
+      detail: "Nobody will owe anything for it, and the old piece goes back on the kit, with any report that it had. Its sessions stay frozen. Payments stay too, so the balances will move.",
       accept: "Cancel the charge",
       decline: "Keep it",
       is_destructive: true,

@@ -1,0 +1,55 @@
+// A charge's shares that an earlier release marked as paid.
+import locale
+import widgets/dialog
+import ../../src/account { Me }
+import ../../src/paid_shares { PaidRow }
+import ./stakes { color_of }
+import ./wording { money }
+
+pub view PaidShareList(charge_id: Text, shares: List<PaidRow>, me: Me) {
+  <section>
+    <h2>"Marked as paid"</h2>
+    <ul class="list debts">
+      for share in shares key share.debtor.id {
+        <ShareRow charge_id={charge_id} share={share} me={me}/>
+      }
+    </ul>
+    <p class="muted">"These shares count in nobody's balance."</p>
+  </section>
+}
+
+fn title_of(share: PaidRow, me: Me) -> Text {
+  debtor = if share.debtor.id == me.id { "You" } else { share.debtor.name[..] }
+  buyer = if share.buyer.id == me.id { "you" } else { share.buyer.name[..] }
+  "{debtor} paid {buyer}"
+}
+
+view ShareRow(charge_id: Text, share: PaidRow, me: Me) {
+  live title = title_of(share, me)
+
+  fn mark_unpaid() {
+    is_sure = await dialog.confirm(
+      "Mark this share as unpaid?",
+      detail: "It will count in both balances, and can't be marked as paid again. If the money did change hands, record that as a payment.",
+      accept: "Mark it unpaid",
+      decline: "Keep it",
+      is_destructive: true,
+    )
+    if is_sure {
+      await Server.paid_shares.mark_unpaid(charge_id, share.debtor.id)
+    }
+  }
+
+  <li>
+    <div>
+      <span class="drummer color-{color_of(share.debtor)}">{@title}</span>
+      <small>"Marked by {share.marked_by} on {locale.moment_date(share.marked)}"</small>
+    </div>
+    if share.may_unmark {
+      <button class="small ghost" aria-label="Mark unpaid: {@title}" on.click={await mark_unpaid()}>
+        "Mark unpaid"
+      </button>
+    }
+    <strong class="number success">{money(share.amount, me.currency)}</strong>
+  </li>
+}

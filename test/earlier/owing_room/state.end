@@ -1,0 +1,2 @@
+
+427187955 25556 40 2 6301
