@@ -82,7 +82,7 @@ fieldset[name=code] { display: contents }
 
 .steps { margin: 0; padding: 0; list-style: none }
 
-.break .row, .awaited > .row { flex: 1; justify-content: space-between }
+.break .row, .awaited > .row, .markable > .row { flex: 1; justify-content: space-between }
 .break p, .awaited p { overflow-wrap: anywhere }
 
 .net-changes summary small, .balances summary small { flex: 1 }

@@ -40,14 +40,22 @@ export query for_piece(user: User, db: State, now: Now, spot_id: Text) -> Marks 
 }
 
 // The spots where the user can mark a session. A piece that went on after all of those had ended is
-// left out, since a mark would make no difference to it.
+// left out, since a mark would make no difference to it. So is a spot that they've dismissed.
 export query open_spots(user: User, db: State) -> List<Swappable> {
   open = access.spots(db).filter(
     ((id, spot)) => refusal(db, id) is none
+      and not db.dismissals.has((user.id, id))
       and access.markable_sessions(db, user.id, id)
         .any(((_, session)) => session.end() > spot.piece.installed)
   )
   open.map(((id, spot)) => Swappable { id, name: spot.name })
+}
+
+// Takes a spot out of the user's notice for good. They can still mark their sessions for it.
+export mutation dismiss(edit db: State, edit tx: Tx, spot_id: Text) {
+  _ = access.spot(db, spot_id)
+  if db.dismissals.has((tx.user_id, spot_id)) { return }
+  db.dismissals.insert((tx.user_id, spot_id), tx.now)
 }
 
 // Whether a session is just as it was, but for its mark for this spot.

@@ -1,12 +1,13 @@
 import calls { Edit, Seen }
 import tasks
 import test_tabs { css }
-import server/scenarios
+import server/scenarios { kill, start }
+import ./account { signed_in }
 import ./charges
 import ./corrections
 import ./helpers {
-  add_march_piece, billed, building_up, log_session, march, march_room, piece_details, recording,
-  replace_piece, rows_of,
+  add_march_piece, billed, billed_room, building_up, log_session, march, march_room, piece_details,
+  recording, replace_piece, rows_of,
 }
 import ./history
 import ./kit { Details }
@@ -173,5 +174,35 @@ test "a drummer is told that a spot's charge has to be canceled first" with test
     expect tab.count(css(".markable")) == 0
     tab.visit("/kit/{pedal}")
     expect tab.has_text(css("main"), "has to be canceled first") and not tab.is_visible("Mark all")
+  })
+}
+
+test "a drummer dismisses the notice for one spot, for good and for themselves alone"
+    with test_tabs {
+  play(() => {
+    room = billed_room()
+    pedal = add_march_piece("Pedal", 120)
+    tab = room.ann.open_tab("/")
+    tab.click("Dismiss for Pedal")
+    expect tab.count(css(".markable")) == 0
+    tab.close()
+    room.ann.send(Server.marks.dismiss(pedal))
+    expect room.ann.send(Server.marks.dismiss("nothing")) fails e and e.kind is :not_found
+
+    kill()
+    start([])
+    phone = signed_in("ann").open_tab("/", browser: "phone")
+    expect phone.is_visible("The kit") and phone.count(css(".markable")) == 0
+    expect room.bo.open_tab("/").texts(css(".markable a")) == ["Pedal"]
+    phone.visit("/kit/{pedal}")
+    phone.click("Mark all")
+    expect building_up(room.bo, pedal) == "bo 60 60.00, cy 60 60.00"
+
+    _ = add_march_piece("Stool", 40)
+    phone.visit("/")
+    expect phone.texts(css(".markable a")) == ["Stool"]
+    bos = room.bo.open_tab("/")
+    bos.click("Dismiss for Stool")
+    expect bos.texts(css(".markable a")) == ["Pedal"]
   })
 }

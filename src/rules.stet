@@ -143,6 +143,12 @@ fn may_mark(db: State, session_id: Str, spot_id: Str) -> Bool {
     and db.charges.count_by(it => it.standing, spot_id) == 0
 }
 
+pub fn only_own_dismissals(before: State, after: State, tx: Tx) -> Bool {
+  after.dismissals.all_changes(before.dismissals, ((drummer_id, _), dismissed, _) => {
+    drummer_id == tx.user_id and dismissed is none
+  })
+}
+
 // Logging a session isn't a correction.
 pub fn corrections_are_recorded(before: State, after: State) -> Bool {
   after.sessions.all_changes(before.sessions, (id, old_session, _) => {

@@ -234,6 +234,15 @@ test "a mark is for a spot that came after the session, and has no standing char
   expect broken_rule("ann", it => set_marks(edit it, []), db) == rule
 }
 
+test "a drummer dismisses only their own notice, and for good" {
+  rule = "a drummer dismisses only their own notice, and for good"
+  var db = pedal_room()
+  expect broken_rule("ann", it => it.dismissals.put(("ann", "pedal"), now), db) is none
+  expect broken_rule("kim", it => it.dismissals.put(("ann", "pedal"), now), db) == rule
+  db.dismissals.put(("ann", "pedal"), now)
+  expect broken_rule("ann", it => it.dismissals.remove(("ann", "pedal")), db) == rule
+}
+
 test "every change to a session is recorded" {
   rule = "every change to a session is recorded"
   shorter = Session { ..anns_hour, minutes: 5 }

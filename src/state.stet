@@ -40,6 +40,9 @@ pub type State {
   // By session id and the correction's own id.
   pub corrections: store.Table<(Text, Text), Correction> = store.Table(),
 
+  // When a drummer dismissed the notice about marks, by drummer id and spot id.
+  pub dismissals: store.Table<(Text, Text), Moment> = store.Table(),
+
   // By charge id and debtor id.
   pub paid_shares: store.Table<(Text, Text), PaidShare> = store.Table(),
 
@@ -83,6 +86,7 @@ pub State is saved_state.Stored {
       sessions: _,
       notes: _,
       corrections: _,
+      dismissals: _,
       charges: _,
       payments: _,
       paid_shares: _,
@@ -149,6 +153,12 @@ pub State is saved_state.Stored {
       rules.marks_are_allowed(before, after),
     )
     proved require kept_marks
+
+    kept_dismissals = tx.keeps_rule(
+      "a drummer dismisses only their own notice, and for good",
+      rules.only_own_dismissals(before, after, tx),
+    )
+    proved require kept_dismissals
 
     kept_recorded = tx.keeps_rule(
       "every change to a session is recorded",

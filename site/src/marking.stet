@@ -9,14 +9,23 @@ import ./wording { hours }
 pub view MarkNotice(spots: List<Swappable>) {
   <div class="alert markable">
     <Icon name={icons.info}/>
-    <p>
-      "Did you use your own? You can mark the sessions that you logged before the keeper added "
-      for i, spot in spots {
-        if i > 0 { ", " }
-        <a href="/kit/{spot.id}">{spot.name}</a>
-      }
-      "."
-    </p>
+    <div class="row">
+      <p>
+        "Did you use your own? You can mark the sessions that you logged before the keeper added "
+        for i, spot in spots {
+          if i > 0 { ", " }
+          <a href="/kit/{spot.id}">{spot.name}</a>
+        }
+        "."
+      </p>
+      <div class="row">
+        for spot in spots {
+          <button class="small ghost" on.click={await Server.marks.dismiss(spot.id)}>
+            "Dismiss for {spot.name}"
+          </button>
+        }
+      </div>
+    </div>
   </div>
 }
 
