@@ -80,7 +80,7 @@ fieldset[name=code] { display: contents }
 .debts small { padding-inline-start: 1.15rem }
 .debts strong { min-width: 4.5rem; text-align: end }
 
-.steps { margin: 0; padding: 0; list-style: none }
+.steps { margin: 0; padding: 0.25rem 0; list-style: none }
 
 .break .row, .awaited > .row, .markable > .row { flex: 1; justify-content: space-between }
 .break p, .awaited p { overflow-wrap: anywhere }

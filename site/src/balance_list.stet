@@ -53,7 +53,7 @@ view ItemTable(items: List<Item>, label: Str, currency: Currency) {
   live columns = [
     column("name", "For", sortable: false),
     column("date", "Date"),
-    column("amount", "Amount", cell_class: "card-top"),
+    column("amount", "Amount"),
   ]
   live table = data_table.table(items, item => item.id, @columns, default_sort: "date")
 
@@ -61,7 +61,7 @@ view ItemTable(items: List<Item>, label: Str, currency: Currency) {
     table={@table}
     label={label}
     empty="No charge or payment counts toward this."
-    class="in-pane"
+    cards={false}
   >
     view cell(item, field) {
       match field {
