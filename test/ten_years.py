@@ -115,6 +115,7 @@ def fill_and_check():
     assert timed("history/list", query={"search": "keeper"})["total"] == DAYS * 3
     check_late_piece()
     check_padded_calls(spots[2])
+    check_payments()
 
 
 def check_late_piece():
@@ -155,6 +156,25 @@ def check_padded_calls(spot):
     longest = entry | {"swapped": [spot] * 50_000}
     session = padded("sessions/log", entry=longest)["id"]
     assert padded("sessions/update", id=session, change={"was": entry, "now": longest}) == entry
+
+
+def check_payments():
+    """The keeper owes Ann 20.00 by now. She records a cent of that for each day, and then reverses the last."""
+    keeper, ann = [balance["drummer"]["id"] for balance in call("balances/everyone")]
+    cent = {"payer_id": keeper, "payee_id": ann, "amount": 0.01}
+    with ThreadPoolExecutor(12) as senders:
+        list(senders.map(lambda _: call("payments/record", entered=cent), range(DAYS - 1)))
+    last = timed("payments/record", entered=cent)
+    timed("payments/take_step", id=last, kind="reversed")
+
+    credit = (DAYS - 1 - 2000) / 100
+    everyone = timed("balances/everyone")
+    assert [(float(it["amount"]), len(it["items"])) for it in everyone] == [(credit, DAYS), (-credit, DAYS)]
+    assert float(timed("balances/mine")) == -credit
+    assert [(line["payer"]["id"], float(line["amount"])) for line in timed("plan/lines")] == [(ann, credit)]
+    assert timed("payments/waiting") == []
+    listed = timed("payments/list", SLOWEST_PADDED_SECONDS, query={"search": "e " * 900_000, "page_size": 10**9})
+    assert listed["total"] == DAYS and listed["rows"][0]["id"] == last
 
 
 settings = {"ADMIN_EMAIL": "keeper@example.com", "ADMIN_PASSWORD": "a-long-password", "DATA": "data", "SMTP": "log"}
