@@ -130,8 +130,30 @@ fn all_items(db: State) -> List<Item> {
   claim cents_in(result) == 0
   claim every id: Text { cents_for(result, id) == balance_of(db, id) }
 
-  db.charges.all().to_list().flat_map(((id, charge)) => charge_items(db, id, charge))
-    + db.payments.all().to_list().flat_map(((id, payment)) => payment_items(db, id, payment))
+  charges = db.charges.all().to_list()
+  payments = db.payments.all().to_list()
+  var items = List<Item>()
+  for at, (id, charge) in charges {
+    invariant every drummer_id: Text {
+      cents_for(items, drummer_id)
+        == charges[..at].sum(((charge_id, it)) => from_charge(db, charge_id, it, drummer_id))
+    }
+
+    items.append(charge_items(db, id, charge))
+  }
+
+  spec from_charges = items
+  for at, (id, payment) in payments {
+    invariant every drummer_id: Text {
+      cents_for(items, drummer_id)
+        == cents_for(from_charges, drummer_id)
+          + payments[..at].sum(((_, it)) => from_payment(it, drummer_id))
+    }
+
+    items.append(payment_items(db, id, payment))
+  }
+
+  items
 }
 
 export query mine(user: User, db: State) -> Money {
@@ -163,17 +185,56 @@ export query everyone(_: User, db: State) -> List<Balance> {
   claim succeeds and are_balances_of(result, db)
   claim succeeds and result.sum(balance => balance.amount.units) == 0
 
-  var by_drummer = Map<Text, List<Item>>()
-  for id in db.names.all().keys() {
-    if access.may_be_in_payment(db, id) { by_drummer[id] = [] }
+  ids = db.names.all().keys().filter(id => access.may_be_in_payment(db, id))
+  in_order(db, by_drummer(ids, all_items(db)))
+}
+
+fn in_order(db: State, gathered: Map<Text, List<Item>>) -> List<Balance> {
+  claim every balance in result {
+    balance.amount.units == gathered_for(gathered, balance.drummer.id)
+      and balance.amount.units == cents_in(balance.items)
   }
 
-  for item in all_items(db) { by_drummer.get_or_insert(item.drummer_id, []).push(item) }
-  balances = by_drummer.map((id, items) => Balance {
-    drummer: drummer(db, id),
-    amount: items.sum(item => item.amount),
-    items,
-  })
+  claim every id: Text {
+    not gathered.has(id) or any balance in result { balance.drummer.id == id }
+  }
 
-  balances.sorted_by(balance => copy balance.drummer.id)
+  claim every i in 0..result.size {
+    every j in 0..i { result[j].drummer.id < result[i].drummer.id }
+  }
+
+  claim result.sum(balance => balance.amount.units)
+    == gathered.values().sum(theirs => cents_in(theirs))
+
+  var balances = List<Balance>()
+  for id, items in gathered {
+    balances.push(Balance {
+      drummer: drummer(db, id),
+      amount: items.sum(item => item.amount),
+      items,
+    })
+  }
+
+  balances.sort_by(balance => copy balance.drummer.id)
+  balances
+}
+
+spec fn gathered_for(gathered: Map<Text, List<Item>>, id: Text) -> Int {
+  if gathered.get(id) is some(items) { cents_in(items) } else { 0 }
+}
+
+// Each of `ids` gets a list, even if they have no items.
+fn by_drummer(ids: [Text], items: [Item]) -> Map<Text, List<Item>> {
+  claim every id: Text { gathered_for(result, id) == cents_for(items, id) }
+  claim result.values().sum(theirs => cents_in(theirs)) == cents_in(items)
+
+  var gathered = Map.of(ids, id => (copy id, List<Item>()))
+  for at, item in items {
+    invariant every id: Text { gathered_for(gathered, id) == cents_for(items[..at], id) }
+    invariant gathered.values().sum(theirs => cents_in(theirs)) == cents_in(items[..at])
+
+    gathered.get_or_insert(item.drummer_id, []).push(item)
+  }
+
+  gathered
 }

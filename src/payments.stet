@@ -20,6 +20,7 @@ export mutation record(edit db: State, edit tx: Tx, entered: NewPayment) -> Text
       and saved.payer_id == entered.payer_id
       and saved.payee_id == entered.payee_id
       and saved.amount == entered.amount
+      and db.payments.differs_only_at((old db).payments, result)
   }
 
   NewPayment { payer_id, payee_id, amount } = entered

@@ -17,10 +17,63 @@ spec fn moved_by(lines: [Line], id: Str) -> Int {
   })
 }
 
+// Whether neither the payers nor the payees ever go back to someone who was invited earlier.
+spec fn is_in_order(lines: [Line]) -> Bool {
+  every i in 0..lines.size {
+    every j in 0..i {
+      lines[j].payer.id <= lines[i].payer.id and lines[j].payee.id <= lines[i].payee.id
+    }
+  }
+}
+
+spec fn is_needed(line: Line, everyone: [Balance]) -> Bool {
+  line.amount > 0
+    and (any balance in everyone { balance.drummer.id == line.payer.id and balance.amount < 0 })
+    and any balance in everyone { balance.drummer.id == line.payee.id and balance.amount > 0 }
+}
+
 // The first who owes pays the first who's owed as much as both have left, and so on.
 fn settle(everyone: [Balance]) -> List<Line> {
+  proved require everyone.sum(balance => balance.amount.units) == 0
+  proved require every i in 0..everyone.size {
+    every j in 0..i { everyone[j].drummer.id < everyone[i].drummer.id }
+  }
+
+  claim every balance in everyone {
+    balance.amount.units + moved_by(result, balance.drummer.id) == 0
+  }
+
+  claim every id: Text {
+    moved_by(result, id) == 0 or any balance in everyone { balance.drummer.id == id }
+  }
+
+  claim every line in result { is_needed(line, everyone) }
+  claim is_in_order(result)
+
   var left = everyone.map(balance => balance.amount), lines = List<Line>()
   loop {
+    invariant left.size == everyone.size and left.sum(amount => amount.units) == 0
+    invariant every i in 0..left.size {
+      left[i].units == everyone[i].amount.units + moved_by(lines, everyone[i].drummer.id)
+    }
+
+    invariant every i in 0..left.size {
+      (left[i] >= 0 or everyone[i].amount < 0) and (left[i] <= 0 or everyone[i].amount > 0)
+    }
+
+    invariant every id: Text {
+      moved_by(lines, id) == 0 or any balance in everyone { balance.drummer.id == id }
+    }
+
+    invariant every line in lines { is_needed(line, everyone) }
+    invariant is_in_order(lines)
+    invariant every line in lines {
+      every i in 0..left.size {
+        (left[i] >= 0 or line.payer.id <= everyone[i].drummer.id)
+          and (left[i] <= 0 or line.payee.id <= everyone[i].drummer.id)
+      }
+    }
+
     payer = left.find_where(amount => amount < 0) else break
     payee = left.find_where(amount => amount > 0) else break
     amount = min(-left[payer], left[payee])
@@ -42,6 +95,8 @@ export query lines(user: User, db: State) -> List<Line> {
       and balances.balance_of(db, line.payer.id) < 0
       and balances.balance_of(db, line.payee.id) > 0
   }
+
+  claim succeeds and is_in_order(result)
 
   settle(balances.everyone(user, db)).map(line => Line {
     ..line,

@@ -272,17 +272,17 @@ pub State is saved_state.Stored {
 
   // A new release also tests these on all the rows that it starts with.
   fn invariants(before: State, after: State, edit checks: saved_state.Checks) {
+    // These guards are strict enough that whatever rows pass them are valid. Each proof comes right
+    // after its guard, and isn't found further down.
     checks.guard_rule("a drummer's sessions don't overlap", rules.sessions_are_apart(before, after))
-    checks.guard_rule(
-      "no time at a spot is charged for twice, or left out",
-      rules.lives_are_unbroken(before, after),
-    )
-
-    // These guards are strict enough that whatever rows pass them are valid.
     proved require if valid.has_sessions_apart(before) and checks.have_passed() {
       valid.has_sessions_apart(after)
     }
 
+    checks.guard_rule(
+      "no time at a spot is charged for twice, or left out",
+      rules.lives_are_unbroken(before, after),
+    )
     proved require if valid.has_unbroken_lives(before) and checks.have_passed() {
       valid.has_unbroken_lives(after)
     }
@@ -330,6 +330,13 @@ pub fn State.overlaps_another(self, id: Str, session: Session) -> Bool {
 }
 
 pub fn State.has_waiting_payment(self, payer_id: Str, payee_id: Str) -> Bool {
+  claim result == any id: Text {
+    @payments.row(id) is some(it)
+      and it.payer_id == payer_id
+      and it.payee_id == payee_id
+      and it.steps.is_empty()
+  }
+
   @payments.count_by(it => it.waiting, (payer_id, payee_id)) > 0
 }
 
