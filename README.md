@@ -1,6 +1,6 @@
 # Who Wore Out the Cymbal
 
-A web app for drummers who share a kit. Each logs their sessions, and ticks the pieces that they swapped for their own. When a piece gives out, the room's keeper records the price of the new one, and the app divides that by the hours played on the old one. A drawing of the kit shows what everyone is building up meanwhile, and a ledger shows who still owes whom. Corrections to sessions and marks of payment stay on the record for everyone to see. NOTES.md has the rules.
+A web app for drummers who share a kit. Each logs their sessions, and ticks the pieces that they swapped for their own. When a piece gives out, the room's keeper records the price of the new one, and the app divides that by the hours played on the old one. A drawing of the kit shows what everyone is building up meanwhile, and each drummer has one balance, with a plan of who should pay whom. Payments and corrections to sessions stay on the record for everyone to see. NOTES.md has the rules.
 
 ## Starting it
 It's written in Stet, and needs Node 22.15 or later to run from source.
@@ -14,8 +14,10 @@ Open http://127.0.0.1:8081 and sign in. You're the keeper, so set up the kit, an
     stet accept            # records the saved types, after they change
 
 ## Its limits
-- Keepers are trusted fully. One who owes money can cancel the charge and take the piece off the kit, date a first piece after their own sessions, or invite a second address of their own as a keeper and mark the debt as paid.
+- Keepers are trusted fully. One who owes money can cancel the charge and take the piece off the kit, date a first piece after their own sessions, or invite a second address of their own as a keeper and confirm their own payment.
 - Logging has no limit, and disabling a drummer leaves their sessions there. 100,000 of them slow the kit's screen to about 0.7 s. Nor do corrections: marking all of those at once takes about 1.5 s, and adds 100,000 lines to the record each time.
+- Payments have no limit either. With 95,000 that count, the kit's screen takes 50 ms longer, and the balances take 0.25 s to send, since they list every one.
+- The plan's order of invitation goes by the server's clock. Someone who is invited while that's set back can come before those who were invited earlier.
 - Look-alike letters of different alphabets, such as a Latin "a" and a Cyrillic one, make different names.
 
 ## What's proved
@@ -37,37 +39,45 @@ Of every mutation, including any that's added later (src/state.stet and rules.st
 - A session is marked or unmarked only for a spot that was added after it was logged, and has no standing charge. Which came first goes by their ids.
 - Every change to a session's times, ticks or marks, and every deletion, is recorded with its time and the session before and after. That record is never changed or erased.
 - Only a keeper changes the kit or makes a charge, and all that can then happen to a charge is that it's canceled. It names whoever did each. A spot is never erased, or changed once it's off the kit.
-- A payment is marked only by the buyer or a keeper, in their own name, and never by the debtor. It's for a share that's owed, of a charge that stands.
-- A payment is never edited. Unmarking it keeps it in a record, with who did that and when, which is never changed or erased.
+- A payment is recorded by its payer, its payee or a keeper, in their own name. It waits if the payer recorded it, and is otherwise confirmed at once. Both people have a session, a purchase or an earlier payment, and no other payment from that payer to that payee was waiting.
+- A payment's people, amount and past steps never change, and it's never erased. Each new step is in turn, names who took it and when, and is theirs to take. No payer can make their own payment count, or stop it from counting.
+- A change to a payment changes no charge, and once there's a payment or a charge the currency stays as it is.
+- No share is marked as paid any more. One that was is unmarked only by the buyer or a keeper, and never by the debtor, and its charge stands until then. Unmarking keeps it in a record, with who did that and when, which is never changed or erased.
+- A drummer dismisses only their own notice about marks, and that's never undone.
+
+Of the balances and the plan, for any saved rows (src/balances.stet and plan.stet):
+- A balance is the others' shares of what that drummer bought, minus their shares of what others bought, plus the confirmed payments that they made, minus those that they received. Canceled charges and shares that are marked as paid count for nothing.
+- The list has everyone who isn't square, once, and adds up to exactly zero. Each balance's items add up to it. Which charge or payment each item names is only tested.
+- Paying the whole plan leaves everyone square. Each line is for more than nothing, from someone who owes to someone who is owed, and both payers and payees come in the order of their ids. That ids go in the order of invitation is only tested.
 
 Of what the server saves and answers:
-- A new session is saved with the times and swaps that were sent, and a charge with the price, date and buyer. Marking payments changes the ones that were asked for, and no others.
+- A new session is saved with the times and swaps that were sent, and a charge with the price, date and buyer. A payment is saved with the people and amount that were sent. A step or an unmarking changes the payment or share that was asked for, and no other, and repeating a payment's latest step changes nothing.
 - Marking changes nothing in a session but its mark for that spot, and an edit leaves its marks alone. A new piece has no report, unless it had one when the charge that's being recorded again was canceled.
 - The corrections that are found for a piece are just the saved ones that changed a session's minutes on it, each with its drummer, time and minutes before and after. Finding them opens no note (src/corrected_hours.stet). Their order, the net changes, and the dates and charge that each screen asks about are only tested.
 - What's building up on a piece is its expected price, divided as above by the minutes logged on it so far. The overview has each piece on the kit once, and a drummer's total is the sum of their shares (src/kit.stet).
-- Who owes whom has each debtor and creditor once, for exactly the unpaid shares of the charges that stand (src/payments.stet). A receipt has the price and the shares that were saved.
+- A receipt has the price and the shares that were saved.
 - Only one function can open a saved note, and it opens only its caller's. Nobody else's note makes any difference to the reply for a session's screen, or to a refusal of it (src/privacy.stet).
 
 ### Where the proofs stop
-- They end at the server's reply. The page adds up its own headline figures, and is only tested.
+- They end at the server's reply. The page adds up what you're building up, and is only tested.
 - They say what an accepted change may do, and not that a fair one is accepted, or that a call never panics.
-- They don't know which purchase a charge is for. A keeper can record one twice, for different hours.
+- They don't know which purchase a charge is for. A keeper can record one twice, for different hours. Nor do they know that money changed hands, so a payee and a keeper can each record the same payment, until one is reversed.
 - They take Stet's own libraries, such as its store and its sign-in, on trust, and the server's clock too.
-- Rows from a backup or another release weren't made by these mutations. A start checks that their sessions don't overlap, that their pieces follow one another, and that their payments are for debts. It refuses them otherwise, but doesn't work their shares out again.
+- Rows from a backup or another release weren't made by these mutations. A start checks that their sessions don't overlap, that their pieces follow one another, and that their paid shares were owed. It refuses them otherwise, but doesn't work their shares out again, or retrace their payments' steps.
 
 ## What's only checked or tested
 That no two people, and no two spots, have the same name is checked on every change, which is refused if it breaks that. For spots, that check ignores only case and the spaces at each end, and the rest of what counts as the same name is tested.
 
-The rest is tested. That includes signing in, that allowed changes go through, that a correction is saved as it was typed, who gets a spare cent, the preview of a charge, "your share" on a charge, which charge each item of a debt names, finding late sessions, when a charge can be recorded again, that marking all misses no session, that a spot from an earlier release takes no marks, the lines of a receipt's record of payments, and everything on the page. That no other reply gives away a note, and none gives a drummer an email address, is tested by playing a scene twice with different secrets.
+The rest is tested. That includes signing in, that allowed changes go through, that a correction is saved as it was typed, who gets a spare cent, the preview of a charge, "your share" on a charge, the lists of payments and the buttons that they and the plan offer, that a dismissed spot leaves the notice, finding late sessions, when a charge can be recorded again, that marking all misses no session, that a spot from an earlier release takes no marks, a receipt's paid shares and its record of them, and everything on the page. That no other reply gives away a note, and none gives a drummer an email address, is tested by playing a scene twice with different secrets.
 
-src/billing.tests compares the server with a plain model, to the cent, over generated histories of two pieces with corrections, marks, reports, cancellations, payments and restarts. src/rules.tests breaks each rule on purpose, and test/ten_years.py runs the server with 11,000 sessions, marks them all, and sends it padded requests.
+src/billing.tests compares the server with a plain model, to the cent, over generated histories of two pieces with corrections, marks, reports, cancellations, payments and restarts. src/rules.tests breaks each rule on purpose, and test/ten_years.py runs the server with 11,000 sessions and 3,650 payments, marks all the sessions, and sends it padded requests. test/earlier has two small rooms as an earlier release saved them, with shares marked as paid, for the tests of those to start from.
 
 The access test prints one "Not tested" note. Its room has charges, so it can't choose another currency. The test after it tries each currency in a new room.
 
 ## Finding your way
 The server is in src/. Start with rows.stet for the data, state.stet and valid.stet for the rules, and access.stet for who may do what. The page starts in site/src/app.stet, and both sides use share/.
 
-The page uses Stet's look, data table, dialogs, menus, toasts, tooltips and icons. It doesn't use MultiSelect for the swaps, or a combobox for the buyer, since there are only about a dozen choices and a phone shows them all at once. A drummer's corrections open in a `<details>`, and not in the data table's groups, which can't be paged, or in a tree view, which has no columns. Stet has no charts here, so the kit and the weekly hours are drawn by hand.
+The page uses Stet's look, data table, dialogs, menus, toasts, tooltips and icons. It doesn't use MultiSelect for the swaps, or a combobox for the buyer, payer or payee, since there are only about a dozen choices and a phone shows them all at once. A drummer's corrections and balance each open in a `<details>`, and not in the data table's groups, which can't be paged, or in a tree view, which has no columns. The plan and the payments that wait are plain lists, since each line is a sentence with a button, in a fixed order. Stet has no charts here, so the kit and the weekly hours are drawn by hand.
 
 ## Putting it online
 Stet's pages are experimental.
