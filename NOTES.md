@@ -1,7 +1,10 @@
 # Notes
 
 ## Open questions
-There are none.
+- **What should "Everyone has paid" do with a line that the keeper who presses it pays?** Its ticket
+  says that the payments count at once, but nobody can confirm a payment that they made. That rule is
+  kept: such a line is recorded, and waits for its payee or another keeper. The question and the
+  notice afterward both say so.
 
 ## Rules that must always hold
 
@@ -41,6 +44,9 @@ There are none.
   payment moves a balance.
 - A payment's people, amount and past steps are never changed or erased, and no payment changes a
   charge.
+- Only a keeper can record the whole plan. That records all of the payments that they agreed to, or
+  none, and never one that they weren't shown.
+- Agreeing twice to the same lines, from one device or two, never makes the same money count twice.
 
 ### Shares that an earlier release marked as paid
 - No share can be marked as paid any more. One that already is counts in neither balance.
@@ -91,6 +97,15 @@ There are none.
   so on. Who was invited first goes by the server's clock at the time.
 - A line of the plan offers a filled-in payment to anyone who may record it. If the line is for more
   than 100,000, that's what is filled in.
+- "Everyone has paid" is offered to keepers when it has a line to record. It asks first, showing the
+  lines and their total, and then says how many it recorded and their total. Each becomes an ordinary
+  payment, in the plan's order, just as if that keeper had recorded it by hand.
+- It leaves out a line if a payment from its payer to its payee is waiting, or else if it's for more
+  than 100,000. The question names each of those, and says why.
+- The question keeps the lines that it opened with. If the lines to record are different by the time
+  the keeper agrees, nothing is recorded, and they're told to check the plan again. So they are if a
+  payment has been recorded meanwhile from a line's payer to its payee, even if the line has come
+  back the same. A new name, or a change to a line that stays left out, doesn't stop it.
 - A payment has a payer, a different payee, and an amount from 0.01 to 100,000. It needn't follow the
   plan, and paying too much leaves a credit.
 - Each person in a payment has logged a session, bought a piece or been in a payment, even if they're
