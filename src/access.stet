@@ -182,6 +182,8 @@ pub fn may_record(user_id: Str, rank: Int, payer_id: Str, payee_id: Str) -> Bool
   user_id == payer_id or may_confirm(user_id, rank, payer_id, payee_id)
 }
 
+pub fn may_record_whole_plan(rank: Int) -> Bool { roles.is_keeper(rank) }
+
 pub fn may_confirm(user_id: Str, rank: Int, payer_id: Str, payee_id: Str) -> Bool {
   user_id != payer_id and (user_id == payee_id or roles.is_keeper(rank))
 }

@@ -1,13 +1,29 @@
 // Who should pay whom, so that everyone is square.
 import server/backend { User }
-import ../share/prices { Money }
+import ../share/prices { Amount, Money }
 import ./access
 import ./balances { Balance }
 import ./drummers { Drummer }
+import ./payments { NewPayment }
 import ./state { State }
 
-// `is_offered` says whether the user may record such a payment just now.
-pub data Line { payer: Drummer, payee: Drummer, amount: Money, is_offered: Bool = false }
+// What a keeper agrees to for one line. It has no names, since those can change harmlessly.
+// `earlier` counts the payments that there have ever been from this payer to this payee, so a line
+// that has been recorded can't pass for one that later charges bring back.
+pub data Due { payment: NewPayment, will_wait: Bool, earlier: Int }
+
+// What recording the whole plan would do with a line.
+pub type Fate = recorded(Due) | already_waiting | too_large
+
+// `is_offered` says whether the user may record such a payment just now. `fate` is none unless they
+// may record the whole plan.
+pub data Line {
+  payer: Drummer,
+  payee: Drummer,
+  amount: Money,
+  is_offered: Bool = false,
+  fate: Fate? = none,
+}
 
 // The cents that paying these lines would add to someone's balance.
 spec fn moved_by(lines: [Line], id: Str) -> Int {
@@ -102,5 +118,18 @@ export query lines(user: User, db: State) -> List<Line> {
     ..line,
     is_offered: access.may_record(user.id, user.role, line.payer.id, line.payee.id)
       and not db.has_waiting_payment(line.payer.id, line.payee.id),
+    fate: fate_of(user, db, line),
+  })
+}
+
+fn fate_of(user: User, db: State, line: Line) -> Fate? {
+  if not access.may_record_whole_plan(user.role) { return none }
+  (payer_id, payee_id) = (line.payer.id, line.payee.id)
+  if db.has_waiting_payment(payer_id, payee_id) { return :already_waiting }
+  amount = Amount.of(line.amount) else return :too_large
+  :recorded(Due {
+    payment: NewPayment { payer_id, payee_id, amount },
+    will_wait: not access.may_confirm(user.id, user.role, payer_id, payee_id),
+    earlier: db.payments.count_by(it => it.pair, (payer_id, payee_id)),
   })
 }

@@ -37,6 +37,39 @@ test "the first who owes pays the first who's owed, and each line is offered to 
   })
 }
 
+fn fates(viewer: TestClient) -> List<Text> {
+  viewer.send(Server.plan.lines()).map(line => match line.fate {
+    some(:recorded(due)) => "{due.payment.amount} {if due.will_wait { "waits" } else { "counts" }}"
+    some(:already_waiting) => "already waiting"
+    some(:too_large) => "too large"
+    none => "not offered"
+  })
+}
+
+test "only a keeper is told what recording the whole plan would do with each line" {
+  play(() => {
+    room = billed_room()
+    expect fates(room.keeper) == ["192.00 counts", "48.00 counts", "26.00 counts"]
+    expect fates(room.ann) == ["not offered", "not offered", "not offered"]
+    room.keeper.send(Server.people.set_role(id_of(room.cy), :keeper))
+    expect fates(room.cy) == ["192.00 counts", "48.00 waits", "26.00 waits"]
+  })
+}
+
+test "a line is left out if it's over 100,000, or if a payment waits in the same direction" {
+  play(() => {
+    room = billed_room()
+    _ = room.ann.send(paying(room.keeper, room.ann, 99_808))
+    _ = room.bo.send(paying(room.bo, room.cy, 1))
+    expect fates(room.keeper) == ["100000.00 counts", "48.00 counts", "26.00 counts"]
+    _ = room.ann.send(paying(room.keeper, room.ann, 0.01))
+    _ = room.cy.send(paying(room.cy, room.bo, 1))
+    expect fates(room.keeper) == ["too large", "48.00 counts", "already waiting"]
+    _ = room.ann.send(paying(room.ann, room.keeper, 1))
+    expect fates(room.keeper) == ["already waiting", "48.00 counts", "already waiting"]
+  })
+}
+
 test "a payment that its payer records counts for nothing until it's confirmed" {
   play(() => {
     room = billed_room()

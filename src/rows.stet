@@ -168,13 +168,18 @@ pub data Payment {
 
 pub fn Payment.latest_step(self) -> StepKind? { @steps.last()?.kind }
 
-// `waiting` has the payer and the payee of each payment that waits.
-pub data PaymentIndexes { person: store.Index<Text>, waiting: store.Index<(Text, Text)> }
+// `pair` has the payer and the payee of each payment, and `waiting` those of each one that waits.
+pub data PaymentIndexes {
+  person: store.Index<Text>,
+  pair: store.Index<(Text, Text)>,
+  waiting: store.Index<(Text, Text)>,
+}
 
 pub PaymentIndexes is store.Indexes<Text, Payment> {
   fn add_keys(edit self, _id: Text, payment: Payment) {
     @person.add(payment.payer_id)
     @person.add(payment.payee_id)
+    @pair.add((payment.payer_id, payment.payee_id))
     if payment.steps.is_empty() { @waiting.add((payment.payer_id, payment.payee_id)) }
   }
 }
