@@ -9,7 +9,8 @@ import ./account { UserName, joined, signed_in }
 import ./charges
 import ./corrections
 import ./helpers {
-  add_piece, february, id_of, log_session, paying, piece_details, recording, replace_piece,
+  add_piece, agreeing, february, id_of, log_session, paying, piece_details, recording,
+  replace_piece,
 }
 import ./history
 import ./kit { Details }
@@ -86,6 +87,7 @@ test "only a keeper can tell what a drummer's email address is" with scenarios {
       expect outsider.send(Server.upkeep.add_standard_kit()) fails _
       _ = outsider.post_call(Server.replacements.preview(crash, february(3, 0), 240))
       _ = outsider.post_call(paying(admin, bo, 5))
+      expect outsider.send(agreeing(admin)) fails _
     }
   })
 }
@@ -119,6 +121,7 @@ test "nobody else can tell what a drummer's note says" with scenarios {
       _ = outsider.post_call(Server.replacements.preview(gong, february(3, 0), 240))
       _ = outsider.post_call(Server.replacements.net_changes(gong, february(3, 0)))
       _ = outsider.post_call(paying(ann, bo, 5))
+      _ = outsider.post_call(agreeing(admin))
       _ = outsider.post_call(Server.account.rename(Edit.of(name, "Flams")))
     }
 
@@ -155,6 +158,7 @@ fn set_up_users(name: Str) -> Customer {
     staff: [copy admin],  // They may see every user's data.
     staff_only: [
       "/_calls/corrections/*", "/_calls/people/*", "/_calls/replacements/*", "/_calls/upkeep/*",
+      "/_calls/whole_plan/*",
     ],
     refused: [(signed_out, members_routes), (disabled, members_routes)],
     leavers: [(leaver, admin.new_call(Server.people.set_disabled(leaver_id, true)))],

@@ -14,10 +14,11 @@ import ./charges
 import ./drummers { Stake }
 import ./kit { Details }
 import ./payments { NewPayment }
-import ./plan
+import ./plan { Due }
 import ./replacements { Replacement }
 import ./sessions { Entry }
 import ./upkeep
+import ./whole_plan
 
 pub fn february(day: Int, hour: Int) -> Moment {
   (time.Date.of(2027, 2, day) else panic("there's no such day")).start_of_day() + 1h * hour
@@ -187,6 +188,17 @@ pub fn plan_of(viewer: TestClient) -> Text {
 // The call that records a payment, and returns its id.
 pub fn paying(payer: TestClient, payee: TestClient, amount: Amount) -> ExportCall<Text> {
   Server.payments.record(NewPayment { payer_id: id_of(payer), payee_id: id_of(payee), amount })
+}
+
+pub fn dues_of(keeper: TestClient) -> List<Due> {
+  keeper.send(Server.plan.lines()).filter_map(line => {
+    if line.fate is some(:recorded(due)) { some(copy due) } else { none }
+  })
+}
+
+// The call that this keeper's page would make, after showing them the plan as it is now.
+pub fn agreeing(keeper: TestClient) -> ExportCall<List<Text>> {
+  Server.whole_plan.record(Seen.of(dues_of(keeper)))
 }
 
 // Returns each payment with its steps and who took them, newest first.

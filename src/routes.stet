@@ -20,6 +20,7 @@ import ./reset
 import ./sessions
 import ./state { database }
 import ./upkeep
+import ./whole_plan
 
 // To keep one user from filling the server, add `calls_per_tenant` (`stet doc OVERLOAD`).
 pub fn config() -> http.Config {
@@ -47,6 +48,7 @@ pub fn add(edit router: backend.Router) {
   reset.add_routes(edit router)
   sessions.add_routes(edit router)
   upkeep.add_routes(edit router)
+  whole_plan.add_routes(edit router)
   backend.add_sign_out(edit router, database)
   router.background(() => account_mail.send_codes(database))
   router.background(() => account_mail.send_links(database))
