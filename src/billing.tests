@@ -10,19 +10,20 @@ import ./corrected_hours { NetChange }
 import ./corrections
 import ./drummers { Stake }
 import ./earlier { OwingRoom, play_owing_room }
-import ./helpers { add_piece, february, id_of }
+import ./helpers { add_piece, dues_of, february, id_of }
 import ./history
 import ./kit { Details }
 import ./main { play }
 import ./marks
 import ./paid_shares
 import ./payments { NewPayment }
-import ./plan
+import ./plan { Due }
 import ./replacements { Replacement }
 import ./reports { Break }
 import ./rows { StepKind }
 import ./sessions { Entry }
 import ./upkeep
+import ./whole_plan
 
 // Time is in half hours, and both pieces go on at 0.
 type Slot = Int where -3 <= it <= 16
@@ -40,7 +41,7 @@ table Cost | price: Price | make: Str {
 data Playing { start: Slot, count: SlotCount, has_own_crash: Bool, has_own_snare: Bool }
 
 // `which` picks one of the sessions, charges or payments, and `by` is who tries it. If that's none,
-// it's the session's drummer.
+// it's the session's drummer, or the keeper who agrees to the whole plan.
 type Step =
   | log(name: Name, playing: Playing)
   | correct(which: u8, playing: Playing)
@@ -56,6 +57,8 @@ type Step =
   | mark_unpaid(which: u8, debtor: Name, by: Name)
   | pay(payer: Name, payee: Name, cost: Cost, by: Name)
   | decide(which: u8, kind: StepKind, by: Name)
+  | open_question
+  | agree(by: Name?)
   | restart
 
 // `missing` has the gear that hadn't been added when the session was logged.
@@ -94,6 +97,9 @@ data Charged {
 // `steps` has each word of its history, and who is named with it.
 data Paying { id: Text, payer: Name, payee: Name, cents: Int, steps: List<(Text, Name)> }
 
+// What the keeper was last shown of the whole plan, and how many payments there were by then.
+data Question { lines: List<(Name, Name, Int)> = [], dues: List<Due> = [], payment_count: Int = 0 }
+
 // `clients` and `user_ids` go by Name, and `spot_ids` and `pieces` by Gear.
 data Model {
   clients: List<TestClient>,
@@ -104,6 +110,7 @@ data Model {
   changes: List<Changed> = [],
   charges: List<Charged> = [],
   payments: List<Paying> = [],
+  question: Question = Question {},
 }
 
 // ## What the rules say
@@ -217,6 +224,16 @@ fn Model.plan(self) -> List<(Name, Name, Int)> {
   }
 
   lines
+}
+
+fn Model.lines_to_record(self) -> List<(Name, Name, Int)> {
+  @plan().filter(((payer, payee, cents)) => not @is_waiting(payer, payee) and cents <= 10_000_000)
+}
+
+fn Model.has_question_changed(self) -> Bool {
+  @question.lines != @lines_to_record() or @payments[@question.payment_count..].any(it => {
+    @question.lines.any(((payer, payee, _)) => it.payer == payer and it.payee == payee)
+  })
 }
 
 // ## Taking a step in both
@@ -358,10 +375,7 @@ fn Model.take_step(edit self, step: Step) {
           and @has_taken_part(payer)
           and @has_taken_part(payee)
           and not @is_waiting(payer, payee))
-      id = made else return
-      var steps: List<(Text, Name)> = [("recorded", by)]
-      if by != payer { steps.push(("confirmed", by)) }
-      @payments.push(Paying { id, payer, payee, cents: cost.price.units, steps })
+      if made is some(id) { @add_payment(id, payer, payee, cost.price.units, by) }
     }
     :decide(which, kind, by) => {
       at = pick(which, @payments.size) else return
@@ -377,11 +391,37 @@ fn Model.take_step(edit self, step: Step) {
       expect (done is not none) == (is_theirs and (is_next or payment.latest() == kind.name))
       if is_theirs and is_next { @payments[at].steps.push((kind.name, by)) }
     }
+    :open_question => {
+      @question = Question {
+        lines: @lines_to_record(),
+        dues: dues_of(keeper),
+        payment_count: @payments.size,
+      }
+    }
+    :agree(by) => @agree(by else :keeper)
     :restart => {
       kill()
       start([])
     }
   }
+}
+
+fn Model.add_payment(edit self, id: Str, payer: Name, payee: Name, cents: Int, by: Name) {
+  var steps: List<(Text, Name)> = [("recorded", by)]
+  if by != payer { steps.push(("confirmed", by)) }
+  @payments.push(Paying { id, payer, payee, cents, steps })
+}
+
+// The question stays open, so that it can be agreed to again.
+fn Model.agree(edit self, by: Name) {
+  lines = copy @question.lines
+  made = attempt(() => @clients[Int(by)].send(Server.whole_plan.record(Seen.of(@question.dues))))
+  expect (made is not none)
+    == (by is :keeper and not lines.is_empty() and not @has_question_changed())
+  ids = made else return
+  expect ids.size == lines.size
+  for i, (payer, payee, cents) in lines { @add_payment(ids[i], payer, payee, cents, by) }
+  expect @lines_to_record().is_empty()
 }
 
 fn Model.replace(edit self, gear: Gear, at: Slot, cost: Cost, buyer: Name, redo: Charged?) {
@@ -584,6 +624,12 @@ fn Model.check_plan(self, viewer: Name) {
         (viewer == payer or may_confirm(viewer, payer, payee)) and not @is_waiting(payer, payee)
       (copy @user_ids[Int(payer)], copy @user_ids[Int(payee)], cents, may_record)
     })
+
+  dues = dues_of(@clients[Int(viewer)]).map(due => copy due.payment)
+  expect dues.map(it => (copy it.payer_id, copy it.payee_id, it.amount.units))
+    == @lines_to_record().filter(_ => viewer is :keeper).map(((payer, payee, cents)) => {
+      (copy @user_ids[Int(payer)], copy @user_ids[Int(payee)], cents)
+    })
 }
 
 fn Model.check_payments(self, viewer: Name) {
@@ -704,6 +750,25 @@ test "so do those of a room where payments are being made" (steps: List<Step>) w
     :pay(:bo, :ann, :huge, :bo),
   ]
   compare(opening + steps)
+}
+
+// Here the keeper is shown a plan with a line that they pay, one that counts at once and one that's
+// too large. They agree to it after the steps, and then twice to the plan as it is by then.
+test "so do those of a room where the whole plan is being recorded" (steps: List<Step>)
+    with scenarios {
+  set_time_limit(5m)
+  opening: List<Step> = [
+    :log(:keeper, on_the_kit(0, 1)),
+    :log(:ann, on_the_kit(1, 2)),
+    :log(:bo, on_the_kit(2, 1)),
+    :replace(:crash, 3, :odd, :ann),
+    :log(:cy, on_the_kit(4, 2)),
+    :replace(:snare, 6, :round, :bo),
+    :pay(:bo, :cy, :huge, :cy),
+    :pay(:bo, :cy, :odd, :cy),
+    :open_question,
+  ]
+  compare(opening + steps + [:agree(none), :open_question, :agree(none), :agree(none)])
 }
 
 // Few get as far as a correction either. Here two charges are canceled to mend the first one's
