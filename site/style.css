@@ -78,6 +78,7 @@ fieldset[name=code] { display: contents }
 
 .debts li { align-items: center }
 .debts small { padding-inline-start: 1.15rem }
+.to-record small, .left-out small { white-space: normal; overflow-wrap: anywhere }
 .debts strong { min-width: 4.5rem; text-align: end }
 
 .steps { margin: 0; padding: 0.25rem 0; list-style: none }

@@ -1,10 +1,11 @@
 // Most of these are the cases that came with "Everyone has paid".
 import tasks
-import server/scenarios { anonymous, kill, start }
-import ./account { signed_in }
+import test_tabs { BrowserTab, becomes_true, css, role }
+import server/scenarios { TestClient, anonymous, kill, start, wait }
+import ./account { UserName, signed_in }
 import ./helpers {
   add_march_piece, agreeing, balances_of, billed_room, dues_of, id_of, march, paying, plan_of,
-  record_of, replace_piece,
+  record_of, replace_piece, rows_of,
 }
 import ./main { play }
 import ./people
@@ -188,5 +189,188 @@ test "whatever fails, all of the payments are recorded or none, and trying again
     expect saved == three_payments or (saved.is_empty() and not is_answered)
     expect room.keeper.post_call(asking).status() == if saved.is_empty() { 200 } else { 400 }
     expect record_of(room.ann) == three_payments
+  })
+}
+
+// ## Through the page
+
+const button = "Everyone has paid"
+
+const check_again =
+  "The plan has changed since you were shown it, so this recorded nothing. Check the plan again."
+
+const three_lines: List<Text> = [
+  "ann to Keeper $192.00",
+  "cy to Keeper $48.00",
+  "cy to bo $26.00",
+  "Total $266.00",
+]
+
+const cys_lines: List<Text> = ["cy to Keeper $48.00", "cy to bo $26.00", "Total $74.00"]
+
+fn open_question(keeper: TestClient) -> BrowserTab {
+  tab = keeper.open_tab("/charges")
+  tab.click(button)
+  tab
+}
+
+fn to_record(tab: BrowserTab) -> List<Text> { tab.texts(css(".to-record li")) }
+
+fn left_out(tab: BrowserTab) -> List<Text> { tab.texts(css(".left-out li")) }
+
+fn plan_amounts(tab: BrowserTab) -> List<Text> { tab.texts(css(".plan strong")) }
+
+test "a keeper is shown the lines and their total, backs out, and then agrees" with test_tabs {
+  play(() => {
+    room = billed_room()
+    for drummer in [copy room.ann, copy room.bo] {
+      theirs = drummer.open_tab("/charges")
+      expect plan_amounts(theirs).size == 3 and not theirs.is_visible(button)
+    }
+
+    tab = open_question(room.keeper)
+    expect to_record(tab) == three_lines and not tab.is_visible("Left out")
+    tab.click("Cancel")
+    expect record_of(room.ann).is_empty() and tab.count(css(".plan button")) == 3
+
+    tab.click(button)
+    tab.click("Record 3 payments")
+    expect tab.is_visible("Recorded 3 payments, for $266.00.") and to_record(tab).is_empty()
+    expect tab.is_visible("Everyone is square.") and not tab.is_visible(button)
+    steps = "Recorded by Keeper, Mar 20, 2027, 9:00 AM Confirmed by Keeper, Mar 20, 2027, 9:00 AM"
+    expect rows_of(room.ann.open_tab("/charges"), "Payments") == [
+      "cy to bo Confirmed | {steps} | $26.00",
+      "cy to Keeper Confirmed | {steps} | $48.00",
+      "ann to Keeper Confirmed | {steps} | $192.00",
+    ]
+  })
+}
+
+test "the question leaves out a line whose payment waits, and says so" with test_tabs {
+  play(() => {
+    room = billed_room()
+    _ = room.ann.send(paying(room.ann, room.keeper, 100))
+    tab = open_question(room.keeper)
+    expect to_record(tab) == cys_lines
+    expect left_out(tab)
+      == ["ann to Keeper A payment from ann to Keeper is already waiting. $192.00"]
+    tab.click("Record 2 payments")
+    expect tab.is_visible("Recorded 2 payments, for $74.00.")
+    expect balances_of(room.ann) == "Keeper 192.00, ann -192.00, bo 0.00, cy 0.00"
+    expect plan_amounts(tab) == ["$192.00"] and not tab.is_visible(button)
+
+    tab.click(css(".waiting button", text: "Confirm"))
+    tab.click(button)
+    expect to_record(tab) == ["ann to Keeper $92.00", "Total $92.00"]
+    tab.click("Record 1 payment")
+    expect balances_of(room.ann) == all_square
+  })
+}
+
+test "the question leaves out a line that's too large, and says so" with test_tabs {
+  play(() => {
+    room = billed_room()
+    _ = room.ann.send(paying(room.keeper, room.ann, 100_000))
+    tab = open_question(room.keeper)
+    expect to_record(tab) == cys_lines
+    expect left_out(tab) == [
+      "ann to Keeper It's too large, since a payment can't be for more than 100,000. $100,192.00",
+    ]
+    tab.click("Record 2 payments")
+    expect balances_of(room.ann) == "Keeper 100192.00, ann -100192.00, bo 0.00, cy 0.00"
+    expect not tab.is_visible(button)
+  })
+}
+
+test "the total can be more than one payment can" with test_tabs {
+  play(() => {
+    room = billed_room()
+    _ = room.ann.send(paying(room.keeper, room.ann, 99_808))
+    tab = open_question(room.keeper)
+    expect to_record(tab).last() == "Total $100,074.00"
+    tab.click("Record 3 payments")
+    expect tab.is_visible("Recorded 3 payments, for $100,074.00.")
+    expect balances_of(room.ann) == all_square
+  })
+}
+
+test "a keeper is told, before and after, that what they paid themselves waits" with test_tabs {
+  play(() => {
+    room = billed_room()
+    room.keeper.send(Server.people.set_role(id_of(room.ann), :keeper))
+    tab = open_question(room.ann)
+    own = "ann to Keeper You paid this, so it will wait for Keeper or another keeper to confirm it. $192.00"
+    expect to_record(tab) == [own] + three_lines[1..]
+    tab.click("Record 3 payments")
+    expect tab.is_visible(
+      "Recorded 3 payments, for $266.00. The $192.00 that you paid waits to be confirmed."
+    )
+    expect tab.texts(css(".waiting strong")) == ["$192.00"] and not tab.is_visible(button)
+  })
+}
+
+test "an open question keeps its lines when a payment changes the plan, and is then refused"
+    with test_tabs {
+  play(() => {
+    room = billed_room()
+    tab = open_question(room.keeper)
+    _ = room.bo.send(paying(room.cy, room.bo, 10))
+    wait(10s)
+    expect to_record(tab) == three_lines
+    tab.click("Record 3 payments")
+    expect tab.count(role(:alert), showing: check_again) == 1 and to_record(tab).is_empty()
+    expect plan_amounts(tab) == ["$192.00", "$48.00", "$16.00"]
+    expect record_of(room.ann) == ["cy to bo 10.00: recorded bo, confirmed bo"]
+
+    tab.click(button)
+    expect to_record(tab) == three_lines[..2] + ["cy to bo $16.00", "Total $256.00"]
+    tab.click("Record 3 payments")
+    expect balances_of(room.ann) == all_square and not tab.is_visible(check_again)
+  })
+}
+
+test "an open question is refused once one of its lines has a payment waiting" with test_tabs {
+  play(() => {
+    room = billed_room()
+    tab = open_question(room.keeper)
+    _ = room.cy.send(paying(room.cy, room.keeper, 48))
+    tab.click("Record 3 payments")
+    expect tab.is_visible(check_again) and balances_of(room.ann) == first_balances
+    expect record_of(room.ann) == ["cy to Keeper 48.00: recorded cy"]
+  })
+}
+
+test "the plan is recorded once, though a reply is lost and a second device agrees too"
+    with test_tabs {
+  play(() => {
+    room = billed_room()
+    (laptop, phone) = (open_question(room.keeper), open_question(signed_in("admin")))
+    laptop.set_network(:lost_reply(1), only: "/_calls/whole_plan/record")
+    laptop.click("Record 3 payments")
+    expect becomes_true(30s, () => laptop.is_visible("Recorded 3 payments, for $266.00."))
+    wait(10s)
+    phone.click("Record 3 payments")
+    expect phone.is_visible(check_again) and phone.is_visible("Everyone is square.")
+    expect record_of(room.ann) == three_payments and balances_of(room.ann) == all_square
+  })
+}
+
+test "the button and its question fit a phone, even with a long name" with test_tabs {
+  play(() => {
+    room = billed_room()
+    name = UserName.of("W".repeat(100)) else panic("that's short enough")
+    _ = room.cy.send(Server.account.rename(calls.Edit.of("cy", name)))
+    _ = room.cy.send(paying(room.cy, room.bo, 1))
+    tab = room.keeper.open_tab("/charges")
+    tab.resize(320, 640)
+    box = tab.bounding_box(button)
+    expect box.x >= 0.0 and box.x + box.width <= 320.0
+    tab.click(button)
+    for part in [role(:dialog), css(".left-out small")] {
+      expect not tab.overflows_horizontally(part)
+    }
+
+    tab.click("Record 2 payments")
+    expect record_of(room.ann).size == 3
   })
 }

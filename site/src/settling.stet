@@ -4,6 +4,7 @@ import ../../src/account { Me }
 import ../../src/drummers { Drummer }
 import ../../src/payments { PaymentRow }
 import ../../src/plan { Line }
+import ./everyone_paid { EveryonePaid }
 import ./payment_form { PaymentDialog, Prefill }
 import ./payment_list { WaitingList }
 import ./stakes { color_of }
@@ -34,6 +35,7 @@ pub view Plan(lines: List<Line>, waiting: List<PaymentRow>, people: List<Drummer
         }
       </ul>
     }
+    <EveryonePaid lines={lines} currency={me.currency}/>
     if not waiting.is_empty() { <WaitingList waiting={waiting} currency={me.currency}/> }
     if @prefill is some(prefill) {
       <PaymentDialog prefill={prefill} people={people} me={me} on.close={@prefill = none}/>
