@@ -116,6 +116,7 @@ def fill_and_check():
     check_late_piece()
     check_padded_calls(spots[2])
     check_payments()
+    check_whole_plan()
 
 
 def check_late_piece():
@@ -175,6 +176,14 @@ def check_payments():
     assert timed("payments/waiting") == []
     listed = timed("payments/list", SLOWEST_PADDED_SECONDS, query={"search": "e " * 900_000, "page_size": 10**9})
     assert listed["total"] == DAYS and listed["rows"][0]["id"] == last
+
+
+def check_whole_plan():
+    """Ann has been paid too much by now. The keeper records that she has paid it back."""
+    sign_in()
+    dues = [line["fate"]["recorded"] for line in timed("plan/lines")]
+    assert len(timed("whole_plan/record", agreed=dues)) == 1
+    assert [float(balance["amount"]) for balance in call("balances/everyone")] == [0, 0]
 
 
 settings = {"ADMIN_EMAIL": "keeper@example.com", "ADMIN_PASSWORD": "a-long-password", "DATA": "data", "SMTP": "log"}
