@@ -23,7 +23,13 @@ export mutation record(edit db: State, edit tx: Tx, entered: NewPayment) -> Text
       and db.payments.differs_only_at((old db).payments, result)
   }
 
-  NewPayment { payer_id, payee_id, amount } = entered
+  check_allowed(db, tx, entered)
+  save(edit db, edit tx, entered)
+}
+
+// Fails unless the user may record this payment just now.
+pub fn check_allowed(db: State, tx: Tx, entered: NewPayment) {
+  NewPayment { payer_id, payee_id, .. } = entered
   if not access.may_record(tx.user_id, tx.role, payer_id, payee_id) {
     fail calls.forbidden("Only the payer, the payee or a keeper can record a payment.")
   }
@@ -39,7 +45,15 @@ export mutation record(edit db: State, edit tx: Tx, entered: NewPayment) -> Text
       "A payment from this payer to this payee is already waiting. That has to be confirmed, declined or withdrawn first."
     )
   }
+}
 
+// Saves a payment that has passed `check_allowed`, and returns its id.
+pub fn save(edit db: State, edit tx: Tx, entered: NewPayment) -> Text {
+  // The store counts no higher than 2^50.
+  claim db.payment_count(entered.payer_id, entered.payee_id)
+    >= min((old db).payment_count(entered.payer_id, entered.payee_id) + 1, 1 << 50)
+
+  NewPayment { payer_id, payee_id, amount } = entered
   var steps = List<Step>()
   if access.may_confirm(tx.user_id, tx.role, payer_id, payee_id) {
     steps.push(Step { kind: :confirmed, taken_by: tx.user_id, taken: tx.now })

@@ -101,6 +101,24 @@ fn settle(everyone: [Balance]) -> List<Line> {
   lines
 }
 
+pub spec fn is_current(db: State, due: Due) -> Bool {
+  due.earlier == db.payment_count(due.payment.payer_id, due.payment.payee_id)
+}
+
+spec fn is_fate_of(fate: Fate?, line: Line, db: State) -> Bool {
+  is_waiting = db.has_waiting_payment(line.payer.id, line.payee.id)
+  match fate {
+    none => true
+    some(:already_waiting) => is_waiting
+    some(:too_large) => line.amount.units > 10_000_000
+    some(:recorded(due)) => not is_waiting
+      and due.payment.payer_id == line.payer.id
+      and due.payment.payee_id == line.payee.id
+      and due.payment.amount == line.amount
+      and is_current(db, due)
+  }
+}
+
 export query lines(user: User, db: State) -> List<Line> {
   // Paying the whole plan leaves everyone square.
   claim succeeds and every id: Text { balances.balance_of(db, id) + moved_by(result, id) == 0 }
@@ -113,6 +131,7 @@ export query lines(user: User, db: State) -> List<Line> {
   }
 
   claim succeeds and is_in_order(result)
+  claim succeeds and every line in result { is_fate_of(line.fate, line, db) }
 
   settle(balances.everyone(user, db)).map(line => Line {
     ..line,
@@ -123,6 +142,9 @@ export query lines(user: User, db: State) -> List<Line> {
 }
 
 fn fate_of(user: User, db: State, line: Line) -> Fate? {
+  proved require line.amount > 0
+  claim is_fate_of(result, line, db)
+
   if not access.may_record_whole_plan(user.role) { return none }
   (payer_id, payee_id) = (line.payer.id, line.payee.id)
   if db.has_waiting_payment(payer_id, payee_id) { return :already_waiting }
@@ -130,6 +152,19 @@ fn fate_of(user: User, db: State, line: Line) -> Fate? {
   :recorded(Due {
     payment: NewPayment { payer_id, payee_id, amount },
     will_wait: not access.may_confirm(user.id, user.role, payer_id, payee_id),
-    earlier: db.payments.count_by(it => it.pair, (payer_id, payee_id)),
+    earlier: db.payment_count(payer_id, payee_id),
+  })
+}
+
+// The lines that recording the whole plan would record, in order.
+pub fn dues(user: User, db: State) -> List<Due> {
+  claim succeeds and every due in result {
+    balances.balance_of(db, due.payment.payer_id) < 0
+      and balances.balance_of(db, due.payment.payee_id) > 0
+      and is_current(db, due)
+  }
+
+  lines(user, db).filter_map(line => {
+    if line.fate is some(:recorded(due)) { some(copy due) } else { none }
   })
 }

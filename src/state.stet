@@ -340,6 +340,11 @@ pub fn State.has_waiting_payment(self, payer_id: Str, payee_id: Str) -> Bool {
   @payments.count_by(it => it.waiting, (payer_id, payee_id)) > 0
 }
 
+// How many payments there have ever been from this payer to this payee.
+pub fn State.payment_count(self, payer_id: Text, payee_id: Text) -> Int {
+  @payments.count_by(it => it.pair, (payer_id, payee_id))
+}
+
 pub fn State.is_frozen(self, session_id: Str) -> Bool {
   @charges.count_by(it => it.session, session_id) > 0
 }
