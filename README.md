@@ -1,6 +1,6 @@
 # Who Wore Out the Cymbal
 
-A web app for drummers who share a kit. Each logs their sessions, and ticks the pieces that they swapped for their own. When a piece gives out, the room's keeper records the price of the new one, and the app divides that by the hours played on the old one. A drawing of the kit shows what everyone is building up meanwhile, and each drummer has one balance, with a plan of who should pay whom. Payments and corrections to sessions stay on the record for everyone to see. NOTES.md has the rules.
+A web app for drummers who share a kit. Each logs their sessions, and ticks the pieces that they swapped for their own. When a piece gives out, the room's keeper records the price of the new one, and the app divides that by the hours played on the old one. A drawing of the kit shows what everyone is building up meanwhile, and each drummer has one balance, with a plan of who should pay whom, which a keeper can record in one go. Payments and corrections to sessions stay on the record for everyone to see. NOTES.md has the rules.
 
 ## Starting it
 It's written in Stet, and needs Node 22.15 or later to run from source.
@@ -52,6 +52,9 @@ Of the balances and the plan, for any saved rows (src/balances.stet and plan.ste
 
 Of what the server saves and answers:
 - A new session is saved with the times and swaps that were sent, and a charge with the price, date and buyer. A payment is saved with the people and amount that were sent. A step or an unmarking changes the payment or share that was asked for, and no other, and repeating a payment's latest step changes nothing.
+- When "Everyone has paid" is accepted, each line that the keeper agreed to is saved as one new payment, with that payer, payee and amount, and no other payment is added or changed. Each is from someone who owed to someone who was owed, and counts at once unless that keeper is its payer (src/whole_plan.stet).
+- A line is marked as left out only if a payment from its payer to its payee waits, or it's for more than 100,000. That every other line is recorded, in the plan's order, is only tested.
+- A line is accepted only if it comes with the present count of payments from its payer to its payee, and saving a payment raises that count. That a second agreement is therefore refused is only tested.
 - Marking changes nothing in a session but its mark for that spot, and an edit leaves its marks alone. A new piece has no report, unless it had one when the charge that's being recorded again was canceled.
 - The corrections that are found for a piece are just the saved ones that changed a session's minutes on it, each with its drummer, time and minutes before and after. Finding them opens no note (src/corrected_hours.stet). Their order, the net changes, and the dates and charge that each screen asks about are only tested.
 - What's building up on a piece is its expected price, divided as above by the minutes logged on it so far. The overview has each piece on the kit once, and a drummer's total is the sum of their shares (src/kit.stet).
@@ -61,23 +64,23 @@ Of what the server saves and answers:
 ### Where the proofs stop
 - They end at the server's reply. The page adds up what you're building up, and is only tested.
 - They say what an accepted change may do, and not that a fair one is accepted, or that a call never panics.
-- They don't know which purchase a charge is for. A keeper can record one twice, for different hours. Nor do they know that money changed hands, so a payee and a keeper can each record the same payment, until one is reversed.
+- They don't know which purchase a charge is for. A keeper can record one twice, for different hours. Nor do they know that money changed hands, so a payee and a keeper can each record the same payment, by hand or from the plan, until one is reversed.
 - They take Stet's own libraries, such as its store and its sign-in, on trust, and the server's clock too.
 - Rows from a backup or another release weren't made by these mutations. A start checks that their sessions don't overlap, that their pieces follow one another, and that their paid shares were owed. It refuses them otherwise, but doesn't work their shares out again, or retrace their payments' steps.
 
 ## What's only checked or tested
 That no two people, and no two spots, have the same name is checked on every change, which is refused if it breaks that. For spots, that check ignores only case and the spaces at each end, and the rest of what counts as the same name is tested.
 
-The rest is tested. That includes signing in, that allowed changes go through, that a correction is saved as it was typed, who gets a spare cent, the preview of a charge, "your share" on a charge, the lists of payments and the buttons that they and the plan offer, that a dismissed spot leaves the notice, finding late sessions, when a charge can be recorded again, that marking all misses no session, that a spot from an earlier release takes no marks, a receipt's paid shares and its record of them, and everything on the page. That no other reply gives away a note, and none gives a drummer an email address, is tested by playing a scene twice with different secrets.
+The rest is tested. That includes signing in, that allowed changes go through, that a correction is saved as it was typed, who gets a spare cent, the preview of a charge, "your share" on a charge, the lists of payments and the buttons that they and the plan offer, that only a keeper can record the whole plan, that the page sends the lines that it showed, that a crash saves all of them or none, that a dismissed spot leaves the notice, finding late sessions, when a charge can be recorded again, that marking all misses no session, that a spot from an earlier release takes no marks, a receipt's paid shares and its record of them, and everything on the page. That no other reply gives away a note, and none gives a drummer an email address, is tested by playing a scene twice with different secrets.
 
-src/billing.tests compares the server with a plain model, to the cent, over generated histories of two pieces with corrections, marks, reports, cancellations, payments and restarts. src/rules.tests breaks each rule on purpose, and test/ten_years.py runs the server with 11,000 sessions and 3,650 payments, marks all the sessions, and sends it padded requests. test/earlier has two small rooms as an earlier release saved them, with shares marked as paid, for the tests of those to start from.
+src/billing.tests compares the server with a plain model, to the cent, over generated histories of two pieces with corrections, marks, reports, cancellations, payments, whole plans and restarts. src/rules.tests breaks each rule on purpose, and test/ten_years.py runs the server with 11,000 sessions and 3,650 payments, marks all the sessions, and sends it padded requests. test/earlier has two small rooms as an earlier release saved them, with shares marked as paid, for the tests of those to start from.
 
 The access test prints one "Not tested" note. Its room has charges, so it can't choose another currency. The test after it tries each currency in a new room.
 
 ## Finding your way
 The server is in src/. Start with rows.stet for the data, state.stet and valid.stet for the rules, and access.stet for who may do what. The page starts in site/src/app.stet, and both sides use share/.
 
-The page uses Stet's look, data table, dialogs, menus, toasts, tooltips and icons. It doesn't use MultiSelect for the swaps, or a combobox for the buyer, payer or payee, since there are only about a dozen choices and a phone shows them all at once. A drummer's corrections and balance each open in a `<details>`, and not in the data table's groups, which can't be paged, or in a tree view, which has no columns. The plan and the payments that wait are plain lists, since each line is a sentence with a button, in a fixed order. Stet has no charts here, so the kit and the weekly hours are drawn by hand.
+The page uses Stet's look, data table, dialogs, menus, toasts, tooltips and icons. It doesn't use MultiSelect for the swaps, or a combobox for the buyer, payer or payee, since there are only about a dozen choices and a phone shows them all at once. A drummer's corrections and balance each open in a `<details>`, and not in the data table's groups, which can't be paged, or in a tree view, which has no columns. The plan and the payments that wait are plain lists, since each line is a sentence with a button, in a fixed order. So are the lines in the question that "Everyone has paid" asks, which is a dialog of its own because `dialog.confirm` shows only text. Stet has no charts here, so the kit and the weekly hours are drawn by hand.
 
 ## Putting it online
 Stet's pages are experimental.
