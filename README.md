@@ -21,57 +21,67 @@ Open http://127.0.0.1:8081 and sign in. You're the keeper, so set up the kit, an
 - Look-alike letters of different alphabets, such as a Latin "a" and a Cyrillic one, make different names.
 
 ## What's proved
-Of the arithmetic, for any sessions that may be saved (src/wear.stet, split.stet and billing.stet):
-- A minute counts toward a piece just when it's in a session, the piece was on the kit, and it wasn't swapped, by a tick or a mark. A mark for another spot makes no difference. A replacement in the middle of a session neither loses a minute nor counts one twice.
+A *spot* is a job on the kit, such as the crash, which one piece after another fills. A drummer says that they used their own gear by a *tick* on a session, or by a *mark* afterward if the spot wasn't there to tick. A charge *stands* until it's canceled.
+
+Of dividing a price (src/wear.stet, split.stet and billing.stet):
+- A minute counts toward a piece just when it's in a logged session, the piece was on the kit, and the session has no tick or mark for that spot. A replacement in the middle of a session neither loses a minute nor counts one twice.
 - If anyone played the piece, the shares add up to the price. Each drummer who played has one share, which is less than a cent from the price times their part of the time, and nobody else has any.
-- A bill names just the sessions that count toward it, which are the ones that a charge freezes. Their minutes add up to the bill's.
+- A charge lists just the sessions that count toward it, and freezes those. Their minutes add up to the charge's.
 - For a given price and dates, the shares are the same whoever has reported the break, or if nobody has.
 
-Of the saved rows, at a start and after every change (src/valid.stet):
+Of what's saved, at all times (src/valid.stet):
 - No drummer has two sessions that overlap.
-- From a spot's first piece on, each minute belongs to just one piece: one that has a standing charge, or the one that's there now. So no time is charged for twice, and none falls between two pieces.
+- From a spot's first piece on, each minute belongs to just one piece: one that has a standing charge, or the one that's there now. So no time at a spot is charged for twice, and none falls between two pieces.
 
-Of every mutation, including any that's added later (src/state.stet and rules.stet):
-- A new charge is for the piece that was on the kit, isn't dated in the future, and has the shares that the arithmetic gives for its price and dates.
-- The new piece goes on at the minute that the old one came off. Only a spot's latest charge can be canceled, and that puts the old piece back as it was, with its report, and keeps the new piece's report.
+Of every change that the server makes, including any kind that's added later (src/state.stet and rules.stet):
+- A new charge is for the piece that was on the kit, isn't dated in the future, and is divided as above.
+- The new piece goes on at the minute that the old one came off. Only a spot's latest charge can be canceled. That puts the old piece back as it was, with its report, and keeps a copy of the new piece's report.
 - Drummers change only their own sessions, marks and notes, and no session is saved before it has ended.
-- A session that a charge has used is never deleted, and its times, ticks and note never change, even in the change that makes the charge.
-- A session is marked or unmarked only for a spot that was added after it was logged, and has no standing charge. Which came first goes by their ids.
+- A session that a charge has used is never deleted, and its times, ticks and note never change.
+- A session is marked or unmarked only for a spot that was added after it was logged, and has no standing charge.
 - Every change to a session's times, ticks or marks, and every deletion, is recorded with its time and the session before and after. That record is never changed or erased.
-- Only a keeper changes the kit or makes a charge, and all that can then happen to a charge is that it's canceled. It names whoever did each. A spot is never erased, or changed once it's off the kit.
-- A payment is recorded by its payer, its payee or a keeper, in their own name. It waits if the payer recorded it, and is otherwise confirmed at once. Both people have a session, a purchase or an earlier payment, and no other payment from that payer to that payee was waiting.
-- A payment's people, amount and past steps never change, and it's never erased. Each new step is in turn, names who took it and when, and is theirs to take. No payer can make their own payment count, or stop it from counting.
+- Only a keeper changes the kit, makes a charge or cancels one, and nothing else can happen to a charge. It names who made it and who canceled it. A spot is never erased, or changed once it's off the kit.
+- A payment is recorded by its payer, its payee or a keeper, in their own name. It waits if the payer recorded it, and is otherwise confirmed at once.
+- A payment is recorded only between people who each have a session, a purchase or an earlier payment, and only if no other from that payer to that payee is waiting.
+- A payment is never erased, and its people, amount and history never change. Each step (confirming, declining, withdrawing or reversing) is taken in turn by someone who may take it, and says who and when. No payer can make their own payment count, or reverse it.
 - A change to a payment changes no charge, and once there's a payment or a charge the currency stays as it is.
-- No share is marked as paid any more. One that was is unmarked only by the buyer or a keeper, and never by the debtor, and its charge stands until then. Unmarking keeps it in a record, with who did that and when, which is never changed or erased.
+- An earlier release could mark a share as paid, and this one can't. Such a share is unmarked only by the buyer or a keeper, and never by whoever owed it, and its charge can't be canceled until then. Who unmarked it, and when, stays on the record for good.
 - A drummer dismisses only their own notice about marks, and that's never undone.
 
-Of the balances and the plan, for any saved rows (src/balances.stet and plan.stet):
+Of the balances and the plan (src/balances.stet and plan.stet):
 - A balance is the others' shares of what that drummer bought, minus their shares of what others bought, plus the confirmed payments that they made, minus those that they received. Canceled charges and shares that are marked as paid count for nothing.
-- The list has everyone who isn't square, once, and adds up to exactly zero. Each balance's items add up to it. Which charge or payment each item names is only tested.
-- Paying the whole plan leaves everyone square. Each line is for more than nothing, from someone who owes to someone who is owed, and both payers and payees come in the order of their ids. That ids go in the order of invitation is only tested.
+- The balances list everyone who isn't square, once, and add up to exactly zero. Each balance's items add up to it. Which charge or payment each item names is only tested.
+- Paying the whole plan leaves everyone square. Each line is for more than nothing, from someone who owes to someone who is owed. Payers and payees both come in the order that they were invited.
 
-Of what the server saves and answers:
-- A new session is saved with the times and swaps that were sent, and a charge with the price, date and buyer. A payment is saved with the people and amount that were sent. A step or an unmarking changes the payment or share that was asked for, and no other, and repeating a payment's latest step changes nothing.
-- When "Everyone has paid" is accepted, each line that the keeper agreed to is saved as one new payment, with that payer, payee and amount, and no other payment is added or changed. Each is from someone who owed to someone who was owed, and counts at once unless that keeper is its payer (src/whole_plan.stet).
-- A line is marked as left out only if a payment from its payer to its payee waits, or it's for more than 100,000. That every other line is recorded, in the plan's order, is only tested.
-- A line is accepted only if it comes with the present count of payments from its payer to its payee, and saving a payment raises that count. That a second agreement is therefore refused is only tested.
-- Marking changes nothing in a session but its mark for that spot, and an edit leaves its marks alone. A new piece has no report, unless it had one when the charge that's being recorded again was canceled.
-- The corrections that are found for a piece are just the saved ones that changed a session's minutes on it, each with its drummer, time and minutes before and after. Finding them opens no note (src/corrected_hours.stet). Their order, the net changes, and the dates and charge that each screen asks about are only tested.
-- What's building up on a piece is its expected price, divided as above by the minutes logged on it so far. The overview has each piece on the kit once, and a drummer's total is the sum of their shares (src/kit.stet).
+Of "Everyone has paid" (src/whole_plan.stet and plan.stet):
+- Each line that the keeper agreed to is saved as one new payment, with that payer, payee and amount, and no other payment is added or changed. Each is from someone who owed to someone who was owed, and counts at once unless that keeper is its payer.
+- A line is said to be left out only if a payment from its payer to its payee waits, or it's for more than 100,000.
+- It's only tested that all the other lines are recorded, for the plan's amounts and in its order, and that nothing is if they've changed since the keeper was shown them.
+- Agreeing twice records nothing more, but only part of that is proved: a line is accepted only with the present count of payments from its payer to its payee, and each new payment raises that count.
+
+Of what else the server saves and answers:
+- A new session is saved with the times and ticks that were sent, a charge with the price, date and buyer, and a payment with the people and amount.
+- A step changes only the payment that was asked for, and repeating its latest step changes nothing. Marking a share as unpaid changes no other share.
+- Marking a session changes nothing in it but its mark for that spot, and an edit leaves its marks alone.
+- A new piece has no report, unless a canceled charge is being recorded again. It then gets back the one that it had.
+- The corrections that are found for a piece are just those that changed a session's minutes on it, each with its drummer, time and minutes before and after (src/corrected_hours.stet). Finding them opens no note. Their order, the net changes, and which of them each screen asks for are only tested.
+- What's building up on a piece is its expected price, divided as above by the minutes logged on it so far. The kit lists each piece once, and a drummer's total is the sum of their shares (src/kit.stet).
 - A receipt has the price and the shares that were saved.
-- Only one function can open a saved note, and it opens only its caller's. Nobody else's note makes any difference to the reply for a session's screen, or to a refusal of it (src/privacy.stet).
+- A note is opened only for its writer. Nobody else's note makes any difference to what you're sent when you open a session (src/privacy.stet). That no other screen gives one away is only tested.
 
 ### Where the proofs stop
-- They end at the server's reply. The page adds up what you're building up, and is only tested.
+- They end at the server's reply. The page is only tested, and that includes its sum of what you're building up.
+- They know people, sessions and spots by their ids. That the right name is shown beside each figure is only tested. So is that ids go in order of time, which decides who was invited first, and whether a spot came after a session.
 - They say what an accepted change may do, and not that a fair one is accepted, or that a call never panics.
-- They don't know which purchase a charge is for. A keeper can record one twice, for different hours. Nor do they know that money changed hands, so a payee and a keeper can each record the same payment, by hand or from the plan, until one is reversed.
+- They know only the hours that have been logged. A session that's logged after a charge pays nothing toward it, unless a keeper cancels the charge and records it again.
+- They don't know which purchase a charge is for, so a keeper can record one twice, for different hours. Nor do they know that money changed hands, so the same cash can be recorded twice, by hand or from the plan. It then counts twice until one is reversed.
 - They take Stet's own libraries, such as its store and its sign-in, on trust, and the server's clock too.
-- Rows from a backup or another release weren't made by these mutations. A start checks that their sessions don't overlap, that their pieces follow one another, and that their paid shares were owed. It refuses them otherwise, but doesn't work their shares out again, or retrace their payments' steps.
+- They don't cover how the data in a backup, or from another release, was made. The server refuses to start on it if sessions overlap, pieces don't follow one another, or a paid share wasn't owed. It doesn't work its shares out again, or retrace its payments' steps.
 
 ## What's only checked or tested
-That no two people, and no two spots, have the same name is checked on every change, which is refused if it breaks that. For spots, that check ignores only case and the spaces at each end, and the rest of what counts as the same name is tested.
+That no two people, and no two spots, have the same name is checked on every change, which is refused if it breaks that. For spots, that check ignores only case and the spaces at each end, and the rest of what counts as the same name is tested. Some invisible characters get past it, as REVIEWS.md shows.
 
-The rest is tested. That includes signing in, that allowed changes go through, that a correction is saved as it was typed, who gets a spare cent, the preview of a charge, "your share" on a charge, the lists of payments and the buttons that they and the plan offer, that only a keeper can record the whole plan, that the page sends the lines that it showed, that a crash saves all of them or none, that a dismissed spot leaves the notice, finding late sessions, when a charge can be recorded again, that marking all misses no session, that a spot from an earlier release takes no marks, a receipt's paid shares and its record of them, and everything on the page. That no other reply gives away a note, and none gives a drummer an email address, is tested by playing a scene twice with different secrets.
+The rest is tested. That includes signing in, that a stranger sees nothing, that only a keeper can invite, promote or disable people, that allowed changes go through, that a correction is saved as it was typed, who gets a spare cent, the preview of a charge, "your share" on a charge, the lists of payments and the buttons that they and the plan offer, that only a keeper can record the whole plan, that the page sends the lines that it showed, that a crash saves all of them or none, that a dismissed spot leaves the notice, finding late sessions, when a charge can be recorded again, that marking all misses no session, that a spot from an earlier release takes no marks, a receipt's paid shares and its record of them, and everything on the page. That no other reply gives away a note, and none gives a drummer an email address, is tested by playing a scene twice with different secrets.
 
 src/billing.tests compares the server with a plain model, to the cent, over generated histories of two pieces with corrections, marks, reports, cancellations, payments, whole plans and restarts. src/rules.tests breaks each rule on purpose, and test/ten_years.py runs the server with 11,000 sessions and 3,650 payments, marks all the sessions, and sends it padded requests. test/earlier has two small rooms as an earlier release saved them, with shares marked as paid, for the tests of those to start from.
 
