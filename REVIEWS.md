@@ -33,3 +33,31 @@ NOTES.md's open question also stands: a line that the keeper who presses the but
 ### Smaller things
 - On a phone, a question with 24 lines opens scrolled to its end, so its heading and first lines are out of sight. The total and the buttons show.
 - After a length button such as "2h" is pressed on "Log a session", a reload or Back puts the length and the ticks back to their defaults. It says so only if a note had been typed.
+
+## 2027-01-09, a second look
+
+The code is the same as above, so that bug and those questions still stand. I found one more small bug, in "Record it again". I found no wrong share or balance, lost row, leak or panic.
+
+"The played room" below is the ticket's room before anything was replaced: Ann has played 3 hours, and Bo and Cy 1 each.
+
+### What I tried
+- **In Chromium, against the built server:** two drummers sharing one browser, with a note left half typed as one signs out, goes offline or is disabled; a keeper demoted with Room open; double clicks on Confirm, Dismiss and Mark; questions and forms left open while their piece, session, payer or buyer changed; one session edited on two devices; forms returned to after a while; amounts typed in twelve locales; years from 1 to 275,760; and made-up addresses.
+- **Accounts and mail:** links that were withdrawn or disabled; an invitation left for 60 days; odd addresses; a relay that was down across a restart, and then refused one address; SITE_URL with a slash or a path; and ADMIN_EMAIL set to a drummer's address.
+- **Saved data:** a room made by the build of 46a1ada, upgraded through 48ee6c1 with tabs open, and then given back to the old build, which refused it; six kills while eight callers saved 5,600 sessions, charges and payments, none of which was lost; a payment whose reply was lost across a restart; the clock set back five days; and DATA_THERE with no data.
+- **A large room:** 8 drummers, 10,950 sessions and 481 charges. Every share and balance agreed with a separate calculation. At a phone's width and a quarter of the speed, each screen opened within 1.3 s, or 4.6 s when asked for 1,000 rows.
+- **Not tried:** out/backup, since this toolchain lacks the part that `stet deploy docker` needs.
+
+### Bugs
+**2. "Record it again" is offered for a piece that isn't back on the kit.**
+- **Input:** the crash is replaced on 10 March by model B, and B on 20 March by model C, which Bo buys for 200.00. Cy reports "C is cracked". The keeper cancels both charges, latest first. The first crash is then replaced on 25 March by model X, with "Record replacement". Cy plays X for an hour on 27 March. The keeper opens the canceled receipt for B.
+- **Right answer:** it has no "Record it again", and asking for that is refused. NOTES.md allows it "only while its piece is back on the kit". B isn't, and X can't be B with a corrected date, since it went on after B had come off.
+- **What it did:** it offered the link, and filled in 200.00, Bo and model C. It refused 20 March, but only for being before the piece was installed. With the date changed to 30 March, it charged Cy 200.00 for X, owed to Bo, and showed the new piece as broken, with Cy's old report. If X is dated 5 March instead, the form goes through as it's filled in.
+
+### For the owner to decide
+As above, each follows the rules as they're written, and I saw each happen.
+
+9. **A form that's returned to keeps everything but its date.** In the played room, Bo plays 5 more hours on 12 March. The keeper fills in a 199.00 crash for 10 March, looks at Sessions for a minute, and presses Back. The price and buyer are still there, but the date is now today. Recording it charged Bo 119.40 in place of 39.80, and used his later session, which freezes it for good. A notice does say "This page has changed", and quotes the date. A reload does the same, as do "Add a piece" and, after five minutes, "Log a session". Should the date be kept too?
+10. **Taking a piece off and adding it again drops its ticks.** In the played room, Bo plays 4 more hours and ticks Crash. The keeper takes Crash off the kit, adds "Crash" with the same date, and records a 240.00 replacement. Bo is charged 133.33 in place of 48.00, while Sessions still says that he swapped Crash. Only a mark would have stopped that. Should the keeper be warned when a new spot has an old one's name?
+11. **Drummers may never get the chance to mark.** In the ticket's room, the keeper adds a pedal dated 1 March, and at once records that it was replaced on 3 March. Cy gets no notice. His frozen session of 4 March builds up all 100.00 of the next pedal, and he can't mark it, though the standing charge didn't use it. Should a charge block only the marks that would change it?
+12. **A name can read as "you", or as nothing.** In the ticket's room, Bo renames himself `you`, and the keeper's plan says "Cy pays you 26.00" for money that's Bo's. A lone soft hyphen is accepted as a name too, and shows as a blank.
+13. **Sessions can be deleted after a break is reported.** In the played room, Bo reports the crash, and Ann deletes her 3 hours. Bo and Cy pay 120.00 each in place of 48.00. The receipt shows her −180 minutes, but only she can put them back.
