@@ -1,10 +1,7 @@
 # Notes
 
 ## Open questions
-- **What should "Everyone has paid" do with a line that the keeper who presses it pays?** Its ticket
-  says that the payments count at once, but nobody can confirm a payment that they made. That rule is
-  kept: such a line is recorded, and waits for its payee or another keeper. The question and the
-  notice afterward both say so.
+None.
 
 ## Rules that must always hold
 
@@ -100,6 +97,8 @@
 - "Everyone has paid" is offered to keepers when it has a line to record. It asks first, showing the
   lines and their total, and then says how many it recorded and their total. Each becomes an ordinary
   payment, in the plan's order, just as if that keeper had recorded it by hand.
+- A line that the keeper who presses it pays is recorded, and waits for its payee or another keeper.
+  The question and the notice afterward both say so.
 - It leaves out a line if a payment from its payer to its payee is waiting, or else if it's for more
   than 100,000. The question names each of those, and says why.
 - The question keeps the lines that it opened with. If the lines to record are different by the time
