@@ -5,7 +5,7 @@ import test_tabs { BrowserTab, css }
 import time
 import extra/data_table { Query }
 import server/scenarios { TestClient, move_clock }
-import ../share/gear { Place, SpotName }
+import ../share/gear { Model, Place, SpotName }
 import ../share/playing { Length }
 import ../share/prices { Amount, Price }
 import ./account { joined, signed_in }
@@ -102,6 +102,31 @@ pub fn add_march_piece(name: SpotName, price: Price) -> Text {
   signed_in("admin").send(Server.upkeep.add(details))
 }
 
+// The ids are those of the three spots.
+pub data UnbilledRoom {
+  keeper: TestClient,
+  ann: TestClient,
+  bo: TestClient,
+  cy: TestClient,
+  crash: Text,
+  head: Text,
+  ride: Text,
+}
+
+// It's March 20. Three pieces went on on March 1. Ann played them for 3 hours, and Bo and Cy for 1
+// each.
+pub fn unbilled_room() -> UnbilledRoom {
+  move_clock(19 * 24h)
+  (keeper, ann, bo, cy) = (signed_in("admin"), joined("ann"), joined("bo"), joined("cy"))
+  crash = add_march_piece("Crash", 240)
+  head = add_march_piece("Snare head", 30)
+  ride = add_march_piece("Ride", 100)
+  _ = log_session(ann, march(2, 18), 180)
+  _ = log_session(bo, march(3, 18), 60)
+  _ = log_session(cy, march(4, 18), 60)
+  UnbilledRoom { keeper, ann, bo, cy, crash, head, ride }
+}
+
 // The ids are those of the three charges.
 pub data BilledRoom {
   keeper: TestClient,
@@ -113,17 +138,10 @@ pub data BilledRoom {
   ride: Text,
 }
 
-// It's March 20. Ann played three pieces for 3 hours, and Bo and Cy for 1 each. On March 10 the
-// keeper bought a crash for 240.00, Ann a snare head for 30.00, and Bo a ride for 100.00.
+// That room, once on March 10 the keeper bought a crash for 240.00, Ann a snare head for 30.00, and
+// Bo a ride for 100.00.
 pub fn billed_room() -> BilledRoom {
-  move_clock(19 * 24h)
-  (keeper, ann, bo, cy) = (signed_in("admin"), joined("ann"), joined("bo"), joined("cy"))
-  crash = add_march_piece("Crash", 240)
-  head = add_march_piece("Snare head", 30)
-  ride = add_march_piece("Ride", 100)
-  _ = log_session(ann, march(2, 18), 180)
-  _ = log_session(bo, march(3, 18), 60)
-  _ = log_session(cy, march(4, 18), 60)
+  UnbilledRoom { keeper, ann, bo, cy, crash, head, ride } = unbilled_room()
   BilledRoom {
     crash: replace_piece(crash, 240, march(10, 12)),
     head: replace_piece(head, 30, march(10, 12), id_of(ann)),
@@ -143,12 +161,14 @@ pub fn recording(
   price: Price,
   replaced: Moment = march(1, 9),
   buyer_id: Text? = none,
+  model: Model = "",
+  redo: Text? = none,
 ) -> ExportCall<Text> {
   keeper = signed_in("admin")
   piece = keeper.send(Server.kit.piece(spot_id))
   stakes = keeper.send(Server.replacements.preview(spot_id, replaced, price))
-  replacement = Replacement { price, replaced, buyer_id: buyer_id else id_of(keeper), model: "" }
-  Server.replacements.record(spot_id, Seen.of(piece.details), Seen.of(stakes), none, replacement)
+  replacement = Replacement { price, replaced, buyer_id: buyer_id else id_of(keeper), model }
+  Server.replacements.record(spot_id, Seen.of(piece.details), Seen.of(stakes), redo, replacement)
 }
 
 // Returns the charge's id.

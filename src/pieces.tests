@@ -1,0 +1,80 @@
+import calls { Seen }
+import test_tabs { css }
+import server/scenarios { TestClient, kill, move_clock, start }
+import ./charges
+import ./corrections
+import ./helpers {
+  UnbilledRoom, balances_of, id_of, log_session, march, recording, rows_of, unbilled_room,
+}
+import ./kit
+import ./main { play }
+import ./replacements
+import ./reports
+
+with scenarios
+
+// Returns the charges for the first crash and for model B, which have both been canceled. B was
+// replaced by C, which Cy reported. It's March 30.
+fn cancel_two_charges(room: UnbilledRoom) -> (Text, Text) {
+  move_clock(10 * 24h)
+  _ = log_session(room.cy, march(12, 18), 60)
+  first = room.keeper.send(recording(room.crash, 240, march(10, 12), model: "B"))
+  second = room.keeper.send(recording(room.crash, 200, march(20, 12), id_of(room.bo), model: "C"))
+  room.cy.send(Server.reports.add(room.crash, Seen.of(march(20, 12)), "C is cracked"))
+  for id in [second, first] { room.keeper.send(Server.corrections.cancel(id)) }
+  (first, second)
+}
+
+fn offers_redo(keeper: TestClient, charge_id: Str) -> Bool {
+  tab = keeper.open_tab("/charges/{charge_id}")
+  is_offered = tab.is_visible("Record it again")
+  tab.close()
+  is_offered
+}
+
+test "a canceled charge can't be recorded again for a piece that has taken its piece's place"
+    with test_tabs {
+  play(() => {
+    room = unbilled_room()
+    (first, second) = cancel_two_charges(room)
+    _ = room.keeper.send(recording(room.crash, 240, march(each(25, 5, 10), 12), model: "X"))
+    _ = log_session(room.cy, march(27, 18), 60)
+    for id in [first, second] {
+      expect not offers_redo(room.keeper, id)
+      expect room.keeper.send(Server.replacements.suggestion(room.crash, id)) fails e
+        and e.message.contains("can't be recorded again")
+      expect room.keeper.send(recording(room.crash, 200, march(29, 12), redo: id)) fails e
+        and e.message.contains("can't be recorded again")
+    }
+
+    crash = room.ann.send(Server.kit.piece(room.crash))
+    expect crash.details.model == "X" and crash.broken is none
+  })
+}
+
+test "recording a charge again puts the same piece on, even with another date and model"
+    with test_tabs {
+  play(() => {
+    room = unbilled_room()
+    (first, second) = cancel_two_charges(room)
+    expect not offers_redo(room.keeper, second)
+    tab = room.keeper.open_tab("/charges/{first}")
+    tab.click("Record it again")
+    tab.type("When the new one went on", "2027-03-11T12:00")
+    tab.type("Make and model of the new one", "B2")
+    tab.click("Record and charge")
+    expect rows_of(tab, "Shares")
+      == ["ann | 3h | 60.0% | $144.00", "bo | 1h | 20.0% | $48.00", "cy | 1h | 20.0% | $48.00"]
+    expect offers_redo(room.keeper, second) and not offers_redo(room.keeper, first)
+
+    kill()
+    start([])
+    tab.visit("/charges/{second}")
+    tab.click("Record it again")
+    tab.click("Record and charge")
+    expect rows_of(tab, "Shares") == ["cy | 1h | 100.0% | $200.00"]
+    expect balances_of(room.ann) == "Keeper 240.00, ann -144.00, bo 152.00, cy -248.00"
+    crash = room.ann.send(Server.kit.piece(room.crash))
+    expect crash.details.model == "C" and crash.broken?.damage == "C is cracked"
+  })
+}
