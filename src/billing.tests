@@ -67,9 +67,9 @@ data Played { id: Text, name: Name, playing: Playing, missing: List<Gear>, marke
 // A session before and after it was edited, deleted, marked or unmarked.
 data Changed { before: Played, after: Played? }
 
-// `number` tells a spot's pieces apart, whatever happens to their dates.
+// `serial` is stamped on a piece when it's bought, and stays whatever happens to its date or make.
 data OnKit {
-  number: Int = 1,
+  serial: Int = 0,
   installed: Int = 0,
   price: Price = 99.99,
   make: Text = "",
@@ -449,7 +449,7 @@ fn Model.replace(edit self, gear: Gear, at: Slot, cost: Cost, buyer: Name, redo:
     },
   )
   made = attempt(() => keeper.send(recording))
-  may_redo = redo is none or redo?.piece.number == piece.number
+  may_redo = redo is none or redo?.piece.serial == piece.serial
   expect (made is not none) == (at > piece.installed and may_buy and may_redo)
   if made is some(id) { @add_charge(id, gear, at, cost, buyer, redo) }
 }
@@ -478,7 +478,7 @@ fn Model.add_charge(
   })
 
   @pieces[Int(gear)] = OnKit {
-    number: piece.number + 1,
+    serial: redo?.new_piece.serial else @charges.size,
     installed: at,
     price: cost.price,
     make: cost.make,
@@ -567,6 +567,8 @@ fn Model.check_charges(self, viewer: Name) {
     @check_changes(
       receipt.net_changes, charge.changes, charge.gear, charge.piece.installed, charge.replaced,
     )
+    expect (receipt.canceled?.may_redo == true)
+      == (@pieces[Int(charge.gear)].serial == charge.piece.serial)
     expect receipt.reported_by == charge.piece.report?.reporter
     expect receipt.markings.map(it => "{it.debtor.name} {it.is_paid} {it.marked_by}".lower_ascii())
       == charge.markings.map(((debtor, is_paid, by)) => "{debtor.name} {is_paid} {by.name}")
@@ -597,7 +599,7 @@ fn Model.check_redos(self) {
 
     for gear in Gear.all {
       asking = Server.replacements.suggestion(@spot_ids[Int(gear)], charge.id)
-      is_back = gear == charge.gear and @pieces[Int(gear)].number == charge.piece.number
+      is_back = gear == charge.gear and @pieces[Int(gear)].serial == charge.piece.serial
       expect attempt(() => @clients[Int(Name.keeper)].send(asking))
         == if is_back { some(copy entered) } else { none }
     }
@@ -662,18 +664,23 @@ fn Model.follow(edit self, steps: [Step]) {
 }
 
 // The steps in `before_snare` are taken while the kit only has the crash.
+fn new_model(before_snare: [Step] = []) -> Model {
+  clients =
+    Name.all.map(name => if name is :keeper { signed_in("admin") } else { joined(name.name) })
+  var model = Model {
+    user_ids: clients.map(client => id_of(client)),
+    clients,
+    spot_ids: [add_piece("Crash", 99.99)],
+  }
+
+  for step in before_snare { model.take_step(step) }
+  model.spot_ids.push(add_piece("Snare head", 99.99))
+  model
+}
+
 fn compare(steps: [Step], before_snare: [Step] = []) {
   play(() => {
-    clients =
-      Name.all.map(name => if name is :keeper { signed_in("admin") } else { joined(name.name) })
-    var model = Model {
-      user_ids: clients.map(client => id_of(client)),
-      clients,
-      spot_ids: [add_piece("Crash", 99.99)],
-    }
-
-    for step in before_snare { model.take_step(step) }
-    model.spot_ids.push(add_piece("Snare head", 99.99))
+    var model = new_model(before_snare)
     model.follow(steps)
   })
 }
@@ -782,9 +789,39 @@ test "so do those of a room where charges are being corrected" (steps: List<Step
     :cancel(0),
     :cancel(1),
     :describe(:crash, :odd, 2),
-    :replace(:crash, 3, :odd, :ann),
+    :redo(1, 3, :odd),
   ]
   compare(opening + steps)
+}
+
+// Each is a step that changes which piece is on the kit. `gap` is how long the old one lasted, and
+// there are so few that different pieces often have the same dates.
+type Swap = buy(gap: Gap) | redo(which: u8, gap: Gap) | cancel_latest
+type Gap = Int where 1 <= it <= 2
+
+fn Model.step_for(self, swap: Swap) -> Step? {
+  installed = @pieces[Int(Gear.crash)].installed
+  match swap {
+    :buy(gap) => :replace(:crash, try Slot.of(installed + gap), :round, :keeper)
+    :redo(which, gap) => :redo(which, try Slot.of(installed + gap), :odd)
+    :cancel_latest =>
+      :cancel(try u8.of(try @charges.reversed().find_where(it => not it.is_canceled)))
+  }
+}
+
+// Here three crashes in a row have come off and been put back, and one of them is replaced anew.
+test "so do those of a room where pieces keep coming and going" (swaps: List<Swap>) with scenarios {
+  set_time_limit(5m)
+  opening: List<Swap> = [
+    :buy(1), :buy(1), :buy(1), :cancel_latest, :cancel_latest, :cancel_latest, :redo(2, 1), :buy(1),
+  ]
+  play(() => {
+    var model = new_model()
+    model.follow([:log(:ann, on_the_kit(0, 5))])
+    for swap in opening + swaps {
+      if model.step_for(swap) is some(step) { model.follow([step]) }
+    }
+  })
 }
 
 // Here the snare head is dated back, over some sessions that are frozen and some that aren't.
