@@ -18,6 +18,7 @@ Open http://127.0.0.1:8081 and sign in. You're the keeper, so set up the kit, an
 - Logging has no limit, and disabling a drummer leaves their sessions there. 100,000 of them slow the kit's screen to about 0.7 s. Nor do corrections: marking all of those at once takes about 1.5 s, and adds 100,000 lines to the record each time.
 - Payments have no limit either. With 95,000 that count, the kit's screen takes 50 ms longer, and the balances take 0.25 s to send, since they list every one.
 - The plan's order of invitation goes by the server's clock. Someone who is invited while that's set back can come before those who were invited earlier.
+- Earlier releases didn't save whether a charge came from "Record it again". So a piece that one of them put on counts as a new one, even if it had been on the kit before, and a receipt from that earlier time doesn't offer "Record it again" for it. Use "Record replacement", which brings back no report. Nor is it offered for a charge that the very first releases canceled.
 - Look-alike letters of different alphabets, such as a Latin "a" and a Cyrillic one, make different names.
 
 ## What's proved

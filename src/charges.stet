@@ -112,7 +112,7 @@ export query receipt(user: User, db: State, id: Text) -> Receipt {
     canceled: charge.canceled.map(it => Canceled {
       keeper: account.name_of(db, it.canceled_by),
       at: it.at,
-      may_redo: corrections.may_redo(db, charge),
+      may_redo: corrections.may_redo(db, id, charge),
     }),
     cancel_refusal: corrections.cancel_refusal(db, id, charge).map(reason => Text(reason)),
   }

@@ -4,6 +4,7 @@ import calls
 import server/backend { Staff, Tx }
 import ../share/playing { longest_session }
 import ./access
+import ./pieces
 import ./reports
 import ./rows { Cancellation, Charge, Session, Spot, Use }
 import ./state { State }
@@ -48,15 +49,9 @@ pub fn cancel_refusal(db: State, id: Str, charge: Charge) -> Str? {
   none
 }
 
-// Which of a spot's pieces is on the kit, counting from 1. A date can't say that, since a charge is
-// often canceled in order to correct one.
-fn piece_number(db: State, spot_id: Str) -> Int {
-  db.charges.count_by(it => it.standing, spot_id) + 1
-}
-
 // Whether this charge was canceled, and its piece is on the kit and waiting to be charged for.
-pub fn may_redo(db: State, charge: Charge) -> Bool {
-  charge.canceled?.piece_number == piece_number(db, charge.spot_id)
+pub fn may_redo(db: State, id: Str, charge: Charge) -> Bool {
+  pieces.put_back_by(db, id, charge) == pieces.on_kit(db, charge.spot_id)
     and db.spots.get(charge.spot_id)?.is_retired == false
 }
 
@@ -72,7 +67,7 @@ export mutation cancel(_: Staff, edit db: State, edit tx: Tx, id: Text) {
     canceled: Cancellation {
       canceled_by: tx.user_id,
       at: tx.now,
-      piece_number: piece_number(db, charge.spot_id) - 1,
+      piece_number: db.charges.count_by(it => it.standing, charge.spot_id),
       new_model: spot.piece.model,
       new_report: db.reports.get(charge.spot_id),
     },

@@ -1,6 +1,5 @@
-// Rooms as they were saved by the last release in which a share could be marked as paid. No later
-// one can make such rows, so test/earlier has each room's data folder, from a scene of that
-// release.
+// Rooms as earlier releases saved them. This one can't make such rows, so test/earlier has each
+// room's data folder, from a scene of its release.
 import server/scenarios { TestClient, move_clock, start, write_file }
 import ./account { signed_in }
 import ./charges
@@ -8,6 +7,7 @@ import ./helpers { BilledRoom, billed }
 import ./main { play }
 
 const billed_files = embed "../test/earlier/billed_room/"
+const canceled_files = embed "../test/earlier/canceled_room/"
 const owing_files = embed "../test/earlier/owing_room/"
 
 // It's March 28. Every scene gives its calls the same idempotency keys, so those in the folder need
@@ -48,6 +48,17 @@ pub fn play_owing_room(scene: fn(OwingRoom)) {
     (keeper, ann, bo, cy) = (signed_in("admin"), signed_in("ann"), signed_in("bo"), signed_in("cy"))
     ids = ann.send(Server.charges.list(none)).map(row => copy row.id)
     scene(OwingRoom { keeper, ann, bo, cy, crash: ids[0], snare: ids[1] })
+  })
+}
+
+// This is `unbilled_room`, before charges said whether they were recorded again. Cy played on March
+// 12. Each piece was replaced by B on March 10, and B by C on March 15. All of those charges were
+// canceled but the head's first, and then the ride was replaced by a B again. The scene gets the
+// charges' ids in that order: two for the crash, two for the head and three for the ride.
+pub fn play_canceled_room(scene: fn(TestClient, List<Text>)) {
+  play_on(canceled_files, () => {
+    keeper = signed_in("admin")
+    scene(keeper, keeper.send(Server.charges.list(none)).map(row => copy row.id))
   })
 }
 

@@ -3,6 +3,7 @@ import test_tabs { css }
 import server/scenarios { TestClient, kill, move_clock, start }
 import ./charges
 import ./corrections
+import ./earlier { play_canceled_room }
 import ./helpers {
   UnbilledRoom, balances_of, id_of, log_session, march, recording, rows_of, unbilled_room,
 }
@@ -76,5 +77,21 @@ test "recording a charge again puts the same piece on, even with another date an
     expect balances_of(room.ann) == "Keeper 240.00, ann -144.00, bo 152.00, cy -248.00"
     crash = room.ann.send(Server.kit.piece(room.crash))
     expect crash.details.model == "C" and crash.broken?.damage == "C is cracked"
+  })
+}
+
+test "an earlier release's charge can be recorded again just if its piece is known to be on the kit" {
+  play_canceled_room((keeper, ids) => {
+    receipts = ids.map(id => keeper.send(Server.charges.receipt(id)))
+    expect receipts.map(it => it.canceled?.may_redo == true)
+      == [true, false, false, true, false, false, false]
+
+    // Recording the ride's first charge again is known to put its B on.
+    keeper.send(Server.corrections.cancel(ids[6]))
+    for first in [0, 4] {
+      spot_id = receipts[first].spot_id
+      _ = keeper.send(recording(spot_id, 240, march(11, 12), redo: ids[first]))
+      _ = keeper.send(recording(spot_id, 200, march(15, 12), redo: ids[first + 1]))
+    }
   })
 }

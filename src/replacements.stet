@@ -11,6 +11,7 @@ import ./corrections
 import ./drummers { Drummer, Stake }
 import ./entered
 import ./kit { Details, details_of }
+import ./pieces
 import ./reports
 import ./rows { Cancellation, Charge, Life, Piece, Spot }
 import ./state { State }
@@ -34,7 +35,7 @@ export query suggestion(staff: Staff, db: State, now: Now, id: Text, redo: Text?
 
 fn charge_to_redo(db: State, spot_id: Str, charge_id: Str) -> (Charge, Cancellation) {
   charge = access.charge(db, charge_id)
-  if charge.spot_id != spot_id or not corrections.may_redo(db, charge) {
+  if charge.spot_id != spot_id or not corrections.may_redo(db, charge_id, charge) {
     // This kind of refusal also takes away a form that's already open.
     fail calls.forbidden(
       "That charge can't be recorded again, since its piece isn't the one on the kit."
@@ -107,13 +108,14 @@ export mutation record(
     details_of(spot),
     "That piece has just been replaced or edited. Check it again.",
   )
-  new_report = if redo is some(canceled_id) {
-    charge_to_redo(db, id, canceled_id).1.new_report
+  (restored_piece_id, new_report) = if redo is some(canceled_id) {
+    (earlier, canceled) = charge_to_redo(db, id, canceled_id)
+    (some(pieces.put_on_by(canceled_id, earlier)), canceled.new_report)
   } else {
-    none
+    (none, none)
   }
 
-  charge = charge_for(db, tx, id, spot, replacement)
+  charge = Charge { ..charge_for(db, tx, id, spot, replacement), restored_piece_id }
   seen_stakes.check_unchanged(
     drummers.stakes(db, charge.shares),
     "The hours have just changed. Check the new shares, and record it again.",

@@ -80,7 +80,8 @@ pub type Played = Int where 1 <= it <= longest_session
 pub data Share { drummer_id: Text, minutes: Int, amount: Money }
 
 // The record of a replacement. `name` and `piece` are the spot's as they were, and each share is
-// owed to the buyer.
+// owed to the buyer. `restored_piece_id` is the new piece's id, if this records a canceled charge
+// again. An earlier release didn't save that.
 pub data Charge {
   spot_id: Text,
   name: SpotName,
@@ -93,10 +94,12 @@ pub data Charge {
   uses: List<Use>,
   shares: List<Share>,
   canceled: Cancellation? = none,
+  restored_piece_id: Text? = none,
 } where piece.installed < replaced
 
-// `piece_number` says which of the spot's pieces was put back, and is none if an earlier release
-// saved this. `new_model` and `new_report` are those of the piece that came off to make way for it.
+// `piece_number` is 1 if the piece that was put back was the spot's first, 2 if it replaced that, and
+// so on. It's none if an earlier release saved this. `new_model` and `new_report` are those of the
+// piece that came off to make way for it.
 pub data Cancellation {
   canceled_by: Text,
   at: Moment,
