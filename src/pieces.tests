@@ -1,11 +1,12 @@
 import calls { Seen }
-import test_tabs { css }
+import test_tabs { css, wait }
 import server/scenarios { TestClient, kill, move_clock, start }
 import ./charges
 import ./corrections
 import ./earlier { play_canceled_room }
 import ./helpers {
-  UnbilledRoom, balances_of, id_of, log_session, march, recording, rows_of, unbilled_room,
+  UnbilledRoom, balances_of, billed, id_of, log_session, march, recording, replace_piece, rows_of,
+  unbilled_room,
 }
 import ./kit
 import ./main { play }
@@ -93,5 +94,42 @@ test "an earlier release's charge can be recorded again just if its piece is kno
       _ = keeper.send(recording(spot_id, 240, march(11, 12), redo: ids[first]))
       _ = keeper.send(recording(spot_id, 200, march(15, 12), redo: ids[first + 1]))
     }
+  })
+}
+
+// ## Forms that are left open
+
+const model_field = "Make and model of the new one"
+
+test "a form whose piece has been replaced on another device records nothing, however often it's pressed"
+    with test_tabs {
+  play(() => {
+    room = unbilled_room()
+    move_clock(10 * 24h)
+    _ = log_session(room.cy, march(12, 18), 60)
+    tab = room.keeper.open_tab("/kit/{room.crash}")
+    tab.click("Record replacement")
+    tab.type("Price paid (USD)", "100.00")
+    tab.type(model_field, "B")
+    charge = replace_piece(room.crash, 100, march(10, 12))
+    for _ in 0..3 {
+      wait(2s)
+      tab.click("Record and charge")
+      expect room.ann.send(Server.charges.list(none)).size == 1
+      expect tab.has_text(css("form"), "has already been replaced")
+    }
+
+    expect billed(room.ann, charge) == "ann 180 60.00, bo 60 20.00, cy 60 20.00"
+    tab.reload()
+    expect tab.has_text(css("main"), "has already been replaced") and tab.count(css("form")) == 0
+
+    tab.click("Kit")
+    tab.click("Crash")
+    tab.click("Record replacement")
+    expect tab.value(model_field) == ""
+    tab.type("Price paid (USD)", "80")
+    tab.type("When the new one went on", "2027-03-20T12:00")
+    tab.click("Record and charge")
+    expect rows_of(tab, "Shares") == ["cy | 1h | 100.0% | $80.00"]
   })
 }
