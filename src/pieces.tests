@@ -133,3 +133,87 @@ test "a form whose piece has been replaced on another device records nothing, ho
     expect rows_of(tab, "Shares") == ["cy | 1h | 100.0% | $80.00"]
   })
 }
+
+table PieceForm | field: Str                      | button: Str {
+  replacement   | "Make and model of the new one" | "Record and charge"
+  report        | "What happened"                 | "Report it"
+  details       | "Make and model"                | "Save"
+}
+
+type Swap = buy | cancel_latest | redo
+
+// Has another device take these steps, and returns whether the piece that `charge_id` put on is
+// then on the kit. Pieces that take each other's place have the same date, price and model.
+fn is_on_kit_after(room: UnbilledRoom, charge_id: Str, swaps: [Swap]) -> Bool {
+  // Each charge, and whether it puts that piece on.
+  var standing: List<(Text, Bool)> = [(charge_id, true)], canceled = List<(Text, Bool)>()
+  for swap in swaps {
+    date = march(10 + standing.size, 12)
+    match swap {
+      :buy => {
+        standing.push((replace_piece(room.crash, 240, date), false))
+        canceled.clear()
+      }
+      :cancel_latest => {
+        latest = standing.pop() else continue
+        room.keeper.send(Server.corrections.cancel(latest.0))
+        canceled.push(latest)
+      }
+      :redo => {
+        (id, is_it) = canceled.pop() else continue
+        standing.push((room.keeper.send(recording(room.crash, 240, date, redo: id)), is_it))
+      }
+    }
+
+    wait(2s)
+  }
+
+  standing.last()?.1 == true
+}
+
+// Whether what was typed in a piece's form is saved, if it's pressed three times after these steps.
+// It has to be just when its own piece is on the kit, unless the form was taken away meanwhile.
+fn check_form(kind: PieceForm, swaps: [Swap], is_reloaded: Bool) {
+  play(() => {
+    room = unbilled_room()
+    charge_id = replace_piece(room.crash, 240, march(10, 12))
+    tab = room.keeper.open_tab(match kind {
+      :replacement => "/kit/{room.crash}/replace"
+      :report => "/kit/{room.crash}"
+      :details => "/kit/{room.crash}/edit"
+    })
+
+    if kind is :report { tab.click("Report a break") }
+    tab.type(kind.field, "Typed")
+    is_on_kit = is_on_kit_after(room, charge_id, swaps)
+    charge_count = room.ann.send(Server.charges.list(none)).size
+    if is_reloaded { tab.reload() }
+    for _ in 0..3 {
+      if tab.is_visible(kind.button) { tab.click(kind.button) }
+      wait(2s)
+    }
+
+    crash = room.ann.send(Server.kit.piece(room.crash))
+    is_saved = crash.details.model == "Typed" or crash.broken?.damage == "Typed"
+    if not is_on_kit {
+      expect not is_saved and room.ann.send(Server.charges.list(none)).size == charge_count
+    } else if not is_reloaded and kind is not :details {
+      expect is_saved
+    }
+  })
+}
+
+test "a form acts only on the piece that it opened for" (
+  kind: PieceForm,
+  swaps: [Swap; 3],
+  is_reloaded: Bool,
+) with test_tabs {
+  set_time_limit(5m)
+  check_form(kind, swaps, is_reloaded)
+}
+
+test "a form tells its piece from one just like it, and knows it when it's back" with test_tabs {
+  set_time_limit(5m)
+  kind = PieceForm.all[each(0..3)]
+  check_form(kind, [:cancel_latest, each(Swap.buy, Swap.redo)], false)
+}
