@@ -30,7 +30,7 @@ None.
 - A report, restored or not, never changes what anyone pays.
 - Nobody is charged twice for the same time on the same piece.
 - No time falls between two pieces: the new one goes on at the minute that the old one came off.
-- A canceled receipt charges only for its own piece.
+- A replacement's form, or a canceled receipt, charges only for its own piece.
 - Only a keeper can change the kit or make a charge.
 - A charge is never edited or erased. A keeper can cancel it, and it stays on the record.
 
@@ -135,6 +135,10 @@ None.
   The form starts with its price, date and buyer, and the new piece's make and model.
 - A piece that "Record it again" puts on is the same piece as before, even with a corrected date or
   model. One that "Record replacement" puts on is a different piece.
+- While the piece that a replacement's or a report's form opened for isn't on the kit, the form
+  records nothing, however often it's pressed, and says why. After Back or a reload, a replacement's
+  screen says so with no form. "Edit details" starts over when its piece changes. What was entered
+  for one piece never comes back for another.
 - A piece's installation time can be corrected only if it didn't replace another.
 - Taking a piece off the kit charges nobody, and is final. Its earlier charges stand, and can no
   longer be canceled.

@@ -201,7 +201,7 @@ fn use_the_room(name: Str, user: TestClient, debtor: TestClient) {
   user.send(Server.payments.take_step(user.send(paying(user, debtor, 7)), :withdrawn))
   charge = replace_piece(crash, 240, february(day, 23), buyer_id: id_of(user))
   user.send(Server.paid_shares.mark_unpaid(charge, id_of(debtor)))
-  user.send(Server.reports.add(crash, Seen.of(february(day, 23)), "Cracked"))
+  user.send(Server.reports.add(crash, charge, "Cracked"))
 }
 
 // The test can't do this by itself, since it would give each piece the same name.

@@ -10,7 +10,7 @@ import ./corrected_hours { NetChange }
 import ./corrections
 import ./drummers { Stake }
 import ./earlier { OwingRoom, play_owing_room }
-import ./helpers { add_piece, dues_of, february, id_of }
+import ./helpers { add_piece, dues_of, february, id_of, reporting }
 import ./history
 import ./kit { Details }
 import ./main { play }
@@ -304,9 +304,7 @@ fn Model.take_step(edit self, step: Step) {
       }
     }
     :report(gear, by) => {
-      (id, installed) = (@spot_ids[Int(gear)], time_of(@pieces[Int(gear)].installed))
-      done =
-        attempt(() => @clients[Int(by)].send(Server.reports.add(id, Seen.of(installed), by.name)))
+      done = attempt(() => @clients[Int(by)].send(reporting(@spot_ids[Int(gear)], by.name)))
       expect (done is not none) == (@pieces[Int(gear)].report is none)
       if done is not none { @pieces[Int(gear)].report = @shown_report(gear) }
     }
@@ -436,9 +434,11 @@ fn Model.replace(edit self, gear: Gear, at: Slot, cost: Cost, buyer: Name, redo:
   net_changes = keeper.send(Server.replacements.net_changes(spot_id, time_of(at)))
   @check_changes(net_changes, @changes, gear, piece.installed, at)
 
+  shown = keeper.send(Server.kit.piece(spot_id))
   recording = Server.replacements.record(
     spot_id,
-    Seen.of(keeper.send(Server.kit.piece(spot_id)).details),
+    shown.piece_id,
+    Seen.of(shown.details),
     Seen.of(stakes),
     redo.map(it => copy it.id),
     Replacement {

@@ -3,11 +3,12 @@ import test_tabs { BrowserTab, css }
 import server/scenarios { TestClient, kill, start, stored_rows }
 import ./charges
 import ./corrections
-import ./helpers { add_march_piece, building_up, march, march_room, replace_piece, rows_of }
+import ./helpers {
+  add_march_piece, building_up, march, march_room, replace_piece, reporting, rows_of,
+}
 import ./history
 import ./main { play }
 import ./marks
-import ./reports
 import ./sessions { Entry }
 
 with scenarios
@@ -47,7 +48,7 @@ fn on_receipt(viewer: TestClient, charge_id: Str) -> List<Text> {
 test "everyone can see why a drummer's share of a broken crash has fallen" with test_tabs {
   play(() => {
     room = march_room()
-    room.bo.send(Server.reports.add(room.crash, Seen.of(march(1, 12)), ""))
+    room.bo.send(reporting(room.crash))
     delete(room.ann, room.anns[0])
     scenarios.move_clock(24h)
     correct(room.ann, room.anns[1], entry => Entry { ..entry, minutes: 30 })

@@ -5,7 +5,7 @@ import test_tabs { BrowserTab, css }
 import time
 import extra/data_table { Query }
 import server/scenarios { TestClient, move_clock }
-import ../share/gear { Model, Place, SpotName }
+import ../share/gear { Damage, Model, Place, SpotName }
 import ../share/playing { Length }
 import ../share/prices { Amount, Price }
 import ./account { joined, signed_in }
@@ -16,6 +16,7 @@ import ./kit { Details }
 import ./payments { NewPayment }
 import ./plan { Due }
 import ./replacements { Replacement }
+import ./reports
 import ./sessions { Entry }
 import ./upkeep
 import ./whole_plan
@@ -168,7 +169,14 @@ pub fn recording(
   piece = keeper.send(Server.kit.piece(spot_id))
   stakes = keeper.send(Server.replacements.preview(spot_id, replaced, price))
   replacement = Replacement { price, replaced, buyer_id: buyer_id else id_of(keeper), model }
-  Server.replacements.record(spot_id, Seen.of(piece.details), Seen.of(stakes), redo, replacement)
+  Server.replacements.record(
+    spot_id,
+    piece.piece_id,
+    Seen.of(piece.details),
+    Seen.of(stakes),
+    redo,
+    replacement,
+  )
 }
 
 // Returns the charge's id.
@@ -179,6 +187,11 @@ pub fn replace_piece(
   buyer_id: Text? = none,
 ) -> Text {
   signed_in("admin").send(recording(spot_id, price, replaced, buyer_id))
+}
+
+// The call that reports the piece that's at this spot now.
+pub fn reporting(spot_id: Str, damage: Damage = "") -> ExportCall<()> {
+  Server.reports.add(spot_id, signed_in("admin").send(Server.kit.piece(spot_id)).piece_id, damage)
 }
 
 // Returns each drummer's name, minutes and share.

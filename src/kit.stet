@@ -7,6 +7,7 @@ import ../share/prices { Money, Price }
 import ./access
 import ./billing
 import ./drummers { Drummer, Stake }
+import ./pieces { on_kit }
 import ./reports { Break }
 import ./rows { Life, Piece, Spot }
 import ./split
@@ -20,9 +21,10 @@ pub fn details_of(spot: Spot) -> Details {
   Details { name: spot.name, place: spot.place, model, price, installed: moment_of(installed) }
 }
 
-// `id` is its spot's, and `minutes` is how long everyone has played it.
+// `id` is its spot's, `piece_id` is its own, and `minutes` is how long everyone has played it.
 pub data KitPiece {
   key id: Text,
+  piece_id: Text,
   details: Details,
   broken: Break?,
   stakes: List<Stake>,
@@ -64,6 +66,7 @@ fn forecast(user: User, db: State, now: Moment, id: Str, spot: Spot) -> KitPiece
   mine = shares.first_where(share => share.drummer_id == user.id)
   KitPiece {
     id,
+    piece_id: on_kit(db, id),
     details: details_of(spot),
     broken: reports.break_at(user, db, id),
     stakes: drummers.stakes(db, shares),

@@ -29,3 +29,16 @@ pub fn put_back_by(db: State, id: Str, charge: Charge) -> Text? {
 
   panic("every piece but a spot's first was put on by a charge")
 }
+
+// Returns why a form that opened for this piece can't be sent, or none if it can.
+pub fn refusal(db: State, spot_id: Str, piece_id: Str) -> Str? {
+  claim (result is none) == (on_kit(db, spot_id) == piece_id)
+
+  if on_kit(db, spot_id) == piece_id { return none }
+  standing = db.charges.all_with_key(it => it.standing, spot_id).to_list()
+  if piece_id == spot_id or standing.any(((id, charge)) => put_on_by(id, charge) == piece_id) {
+    return "The piece that this form opened for has already been replaced, so it records nothing."
+  }
+
+  "The piece that this form opened for came off when a charge was canceled, so it records nothing."
+}

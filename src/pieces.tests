@@ -5,13 +5,12 @@ import ./charges
 import ./corrections
 import ./earlier { play_canceled_room }
 import ./helpers {
-  UnbilledRoom, balances_of, billed, id_of, log_session, march, recording, replace_piece, rows_of,
-  unbilled_room,
+  UnbilledRoom, balances_of, billed, id_of, log_session, march, recording, replace_piece, reporting,
+  rows_of, unbilled_room,
 }
 import ./kit
 import ./main { play }
-import ./replacements
-import ./reports
+import ./replacements { Replacement }
 
 with scenarios
 
@@ -22,7 +21,7 @@ fn cancel_two_charges(room: UnbilledRoom) -> (Text, Text) {
   _ = log_session(room.cy, march(12, 18), 60)
   first = room.keeper.send(recording(room.crash, 240, march(10, 12), model: "B"))
   second = room.keeper.send(recording(room.crash, 200, march(20, 12), id_of(room.bo), model: "C"))
-  room.cy.send(Server.reports.add(room.crash, Seen.of(march(20, 12)), "C is cracked"))
+  room.cy.send(reporting(room.crash, "C is cracked"))
   for id in [second, first] { room.keeper.send(Server.corrections.cancel(id)) }
   (first, second)
 }
@@ -216,4 +215,32 @@ test "a form tells its piece from one just like it, and knows it when it's back"
   set_time_limit(5m)
   kind = PieceForm.all[each(0..3)]
   check_form(kind, [:cancel_latest, each(Swap.buy, Swap.redo)], false)
+}
+
+test "the server charges only for the form's own piece, whatever else the page has caught up with" {
+  play(() => {
+    room = unbilled_room()
+    first = replace_piece(room.crash, 240, march(10, 12))
+    opened = room.keeper.send(Server.kit.piece(room.crash))
+    stakes = room.keeper.send(Server.replacements.preview(room.crash, march(15, 12), 80))
+    entered = Replacement {
+      price: 80,
+      replaced: march(15, 12),
+      buyer_id: id_of(room.ann),
+      model: "",
+    }
+
+    stale = Server.replacements.record(
+      room.crash,
+      opened.piece_id,
+      Seen.of(opened.details),
+      Seen.of(stakes),
+      none,
+      entered,
+    )
+    room.keeper.send(Server.corrections.cancel(first))
+    _ = replace_piece(room.crash, 240, march(10, 12))
+    expect room.keeper.send(Server.kit.piece(room.crash)).details == opened.details
+    expect room.keeper.send(stale) fails e and e.message.contains("when a charge was canceled")
+  })
 }

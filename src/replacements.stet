@@ -46,6 +46,11 @@ fn charge_to_redo(db: State, spot_id: Str, charge_id: Str) -> (Charge, Cancellat
   (charge, canceled)
 }
 
+// Why the form that opened for this piece can record nothing, or none if it can.
+export query refusal(_: Staff, db: State, id: Text, piece_id: Text?) -> Text? {
+  pieces.refusal(db, id, try piece_id).map(reason => Text(reason))
+}
+
 // Someone who may be named as the buyer, and when their latest session ended.
 pub data Regular { drummer: Drummer, last_played: Moment? }
 
@@ -71,13 +76,14 @@ export query net_changes(_: Staff, db: State, id: Text, replaced: Moment) -> Lis
 }
 
 // Returns the charge's id. Since this freezes sessions for good, it's refused unless the piece and
-// the shares are just as the keeper was shown them. `redo` is the id of the canceled charge that's
-// being recorded again, if any.
+// the shares are just as the keeper was shown them. `piece_id` says which piece the form opened
+// for, and `redo` is the id of the canceled charge that's being recorded again, if any.
 export mutation record(
   _: Staff,
   edit db: State,
   edit tx: Tx,
   id: Text,
+  piece_id: Text,
   seen_piece: Seen<Details>,
   seen_stakes: Seen<List<Stake>>,
   redo: Text?,
@@ -93,6 +99,15 @@ export mutation record(
       and db.spots.row(id)?.piece.price == replacement.price
   }
 
+  // It charges only for the piece that the form opened for, and that a canceled receipt was for.
+  claim if succeeds {
+    pieces.on_kit(old db, id) == piece_id
+      and if redo is some(canceled_id) {
+        (old db).charges.row(canceled_id) is some(earlier)
+          and pieces.put_back_by(old db, canceled_id, earlier) == piece_id
+      }
+  }
+
   // The new piece has no report, unless it had one when that charge was canceled.
   claim if succeeds {
     db.reports.row(id)
@@ -104,10 +119,8 @@ export mutation record(
   }
 
   spot = access.spot(db, id)
-  seen_piece.check_unchanged(
-    details_of(spot),
-    "That piece has just been replaced or edited. Check it again.",
-  )
+  if pieces.refusal(db, id, piece_id) is some(reason) { fail calls.invalid(reason) }
+  seen_piece.check_unchanged(details_of(spot), "That piece has just been edited. Check it again.")
   (restored_piece_id, new_report) = if redo is some(canceled_id) {
     (earlier, canceled) = charge_to_redo(db, id, canceled_id)
     (some(pieces.put_on_by(canceled_id, earlier)), canceled.new_report)

@@ -97,7 +97,7 @@ test "a piece that's recorded from three screens at once is charged for once" {
     room = played_room()
     call = recording(add_piece("Ride", 300), 300)
     replies = tasks.map_index(3, _ => room.keeper.post_call(call))
-    expect replies.count(reply => reply.contains("has just been replaced")) == 2
+    expect replies.count(reply => reply.contains("has already been replaced")) == 2
     expect stored_rows("charges").size == 1
   })
 }

@@ -4,9 +4,9 @@ import calls { Seen }
 import fields
 import server/backend { Tx, User }
 import ../share/gear { Damage }
-import ../share/minutes { moment_of }
 import ./access
 import ./account
+import ./pieces
 import ./rows { Report }
 import ./state { State }
 
@@ -33,18 +33,12 @@ pub fn restore(edit db: State, spot_id: Str, report: Report?) {
   }
 }
 
-// `installed` says which piece is meant, since it may have been replaced while the screen was open.
-export mutation add(
-  edit db: State,
-  edit tx: Tx,
-  id: Text,
-  installed: Seen<Moment>,
-  damage: Damage,
-) {
-  installed.check_unchanged(
-    moment_of(access.spot(db, id).piece.installed),
-    "That piece has just been replaced.",
-  )
+// `piece_id` says which piece is meant, since it may have been replaced while the form was open.
+export mutation add(edit db: State, edit tx: Tx, id: Text, piece_id: Text, damage: Damage) {
+  claim if succeeds { pieces.on_kit(old db, id) == piece_id }
+
+  _ = access.spot(db, id)
+  if pieces.refusal(db, id, piece_id) is some(reason) { fail calls.invalid(reason) }
   if db.reports.get(id) is some(earlier) {
     fail calls.invalid("{account.name_of(db, earlier.reporter_id)} has already reported that.")
   }

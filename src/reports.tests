@@ -2,7 +2,8 @@ import test_tabs { css }
 import server/scenarios { TestClient, move_clock, stored_rows }
 import ./corrections
 import ./helpers {
-  Room, bill_of, february, march, march_room, piece_details, played_room, replace_piece, rows_of,
+  Room, bill_of, february, march, march_room, piece_details, played_room, replace_piece, reporting,
+  rows_of,
 }
 import ./kit
 import ./main { play }
@@ -10,9 +11,7 @@ import ./upkeep
 
 with scenarios
 
-fn report_crash(reporter: TestClient, room: Room) {
-  reporter.send(Server.reports.add(room.crash, Seen.of(february(1, 12)), ""))
-}
+fn report_crash(reporter: TestClient, room: Room) { reporter.send(reporting(room.crash)) }
 
 test "the shares are the same whoever reports the break" {
   play(() => {
@@ -50,10 +49,13 @@ test "a report goes with its piece, and a late one isn't put on the new piece" {
   play(() => {
     room = played_room()
     report_crash(room.ann, room)
-    room.bo.send(Server.reports.add(room.snare, Seen.of(february(1, 12)), ""))
+    room.bo.send(reporting(room.snare))
+    late = reporting(room.crash)
     _ = replace_piece(room.crash, 240)
     room.keeper.send(Server.upkeep.retire(room.snare, Seen.of(piece_details("Snare head", 20))))
-    expect report_crash(room.bo, room) fails e and e.message == "That piece has just been replaced."
+    expect room.bo.send(late) fails e
+      and e.message
+        == "The piece that this form opened for has already been replaced, so it records nothing."
     expect stored_rows("reports").is_empty()
   })
 }
@@ -62,7 +64,7 @@ test "a report on a new piece isn't left on the old one when that's put back" {
   play(() => {
     room = played_room()
     charge = replace_piece(room.crash, 240, february(15, 12))
-    room.ann.send(Server.reports.add(room.crash, Seen.of(february(15, 12)), ""))
+    room.ann.send(reporting(room.crash))
     room.keeper.send(Server.corrections.cancel(charge))
     expect room.ann.send(Server.kit.piece(room.crash)).broken is none
   })
@@ -94,10 +96,10 @@ test "a drummer reports a break, and the keeper goes from its notice to the char
 test "correcting a charge's price loses neither piece's report" with test_tabs {
   play(() => {
     room = march_room()
-    room.ann.send(Server.reports.add(room.crash, Seen.of(march(1, 12)), "edge crack"))
+    room.ann.send(reporting(room.crash, "edge crack"))
     charge = replace_piece(room.crash, 240, march(10, 12))
     move_clock(24h)
-    room.bo.send(Server.reports.add(room.crash, Seen.of(march(10, 12)), "keyhole"))
+    room.bo.send(reporting(room.crash, "keyhole"))
     move_clock(24h)
     room.keeper.send(Server.corrections.cancel(charge))
     expect room.bo.open_tab("/").texts(css(".break p"))

@@ -81,10 +81,12 @@ def add_piece(name):
 
 def replace(spot, day, buyer=None):
     replacement = {"price": 20, "replaced": moment(day), "buyer_id": buyer or call("account/me")["id"], "model": ""}
+    piece = call("kit/piece", id=spot)
     return call(
         "replacements/record",
         id=spot,
-        seen_piece=call("kit/piece", id=spot)["details"],
+        piece_id=piece["piece_id"],
+        seen_piece=piece["details"],
         seen_stakes=call("replacements/preview", id=spot, replaced=moment(day), price=20),
         replacement=replacement,
     )
@@ -113,10 +115,20 @@ def fill_and_check():
     assert [charge["minutes"] for charge in timed("charges/list")] == [20 * 180] * 182 + [DAYS * 180]
     assert [balance["items"] for balance in timed("balances/everyone")] == [[]]
     assert timed("history/list", query={"search": "keeper"})["total"] == DAYS * 3
+    check_old_pieces(spots[0])
     check_late_piece()
     check_padded_calls(spots[2])
     check_payments()
     check_whole_plan()
+
+
+def check_old_pieces(spot):
+    """Asks for the form of the spot's last piece but one, and cancels the charge that replaced it."""
+    *_, before_last, last = [charge["id"] for charge in call("charges/list", spot_id=spot)]
+    assert "already been replaced" in timed("replacements/refusal", id=spot, piece_id=before_last)
+    timed("corrections/cancel", id=last)
+    assert timed("charges/receipt", id=last)["canceled"]["may_redo"]
+    assert call("replacements/refusal", id=spot, piece_id=before_last) is None
 
 
 def check_late_piece():

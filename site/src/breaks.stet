@@ -8,18 +8,18 @@ import ../../src/reports { Break }
 import ./layout { Field, FormButtons }
 
 pub view ReportButton(piece: KitPiece) {
-  live decision = calls.deciding_on(piece.details.installed)
-  var is_open = false
+  // The id of the piece that the form opened for, while it's open.
+  var opened_for: Text? = none
 
   if piece.broken is none {
-    <button on.click={@is_open = true}>"Report a break"</button>
+    <button on.click={@opened_for = piece.piece_id}>"Report a break"</button>
   }
-  if @is_open {
-    <dialog.Dialog aria-label="Report a break" on.close={@is_open = false}>
+  if @opened_for is some(piece_id) {
+    <dialog.Dialog aria-label="Report a break" on.close={@opened_for = none}>
       <form
         on.submit={
-          await Server.reports.add(piece.id, @decision.seen, form)
-          @is_open = false
+          await Server.reports.add(piece.id, piece_id, form)
+          if @opened_for == piece_id { @opened_for = none }
         }
       >
         <h2>"Report a break: {piece.details.name}"</h2>
@@ -33,7 +33,7 @@ pub view ReportButton(piece: KitPiece) {
           autocomplete="off"
           autofocus
         />
-        <FormButtons accept="Report it" on.cancel={@is_open = false}/>
+        <FormButtons accept="Report it" on.cancel={@opened_for = none}/>
       </form>
     </dialog.Dialog>
   }

@@ -42,7 +42,7 @@ view EditPieceScreen(id: Text) at "/kit/{id}/edit" in Shell {
   <form
     class="page-form"
     edits={edit @draft}
-    key={id}
+    key={@piece.piece_id}
     on.submit={
       await Server.upkeep.update(id, form)
       router.push("/kit/{id}")
