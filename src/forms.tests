@@ -1,10 +1,14 @@
 // What's entered in a form has to come back whole, after Back or a reload.
+import calls { Edit }
 import test_tabs { BrowserTab, wait }
 import server/scenarios
 import ./account { sign_in_by_form }
-import ./helpers { id_of, log_session, march, rows_of, unbilled_room }
+import ./helpers { UnbilledRoom, id_of, log_session, march, rows_of, unbilled_room }
 import ./history
+import ./kit { Details }
 import ./main { play }
+import ./sessions { Entry }
+import ./upkeep
 
 with scenarios
 
@@ -74,4 +78,113 @@ test "a new piece's form keeps its name and date" with test_tabs {
     tab.reload()
     expect values(tab, ["Name", "Installed"]) == ["Pedal", "2027-03-01T12:00"]
   })
+}
+
+// ## Any form, with any entries
+
+type Form = replace | log | add_piece | edit_session | edit_piece
+
+// A way to enter something. `press` is a button, and the field that it fills in.
+type Entering =
+  | typing(label: Text, text: Text)
+  | tick(label: Text)
+  | press(button: Text, label: Text)
+
+fn ways_to_fill(form: Form, room: UnbilledRoom) -> List<Entering> {
+  match form {
+    :replace => [
+      :typing("Price paid (USD)", "199.00"),
+      :typing("Bought by", id_of(room.bo)),
+      :typing("When the new one went on", "2027-03-10T12:00"),
+      :typing("Make and model of the new one", "B"),
+    ]
+    :log | :edit_session => [
+      :press("2h", "Minutes played"),
+      :typing("Minutes played", "9000"),
+      :typing("Finished", "2027-03-18T20:00"),
+      :tick("Crash"),
+      :typing("Note to self", "Flams"),
+    ]
+    :add_piece | :edit_piece => [
+      :typing("Name", "Pedal"),
+      :typing("Place in the drawing", "china"),
+      :typing("Make and model", "B"),
+      :typing("Price of a new one (USD)", "12.50"),
+      :typing("Installed", "2027-02-20T12:00"),
+    ]
+  }
+}
+
+fn shown_by(tab: BrowserTab, way: Entering) -> Text {
+  match way {
+    :typing(label, _) | :press(_, label) => tab.value(label)
+    :tick(label) => "{tab.is_checked(label)}"
+  }
+}
+
+// Has another device change what each form would start with: the keeper's latest session, which
+// makes their habit, and the crash.
+fn change_defaults(room: UnbilledRoom, session_id: Str) {
+  entry = room.keeper.send(Server.history.session(session_id)).row.entry
+  longer = Entry { ..entry, minutes: entry.minutes + 5 }
+  _ = room.keeper.send(Server.sessions.update(session_id, Edit.of(entry, longer)))
+  crash = room.keeper.send(Server.kit.piece(room.crash)).details
+  dearer = Details { ..crash, price: crash.price + 1 }
+  _ = room.keeper.send(Server.upkeep.update(room.crash, Edit.of(crash, dearer)))
+}
+
+type Absence = none_at_all | ten_minutes | defaults_change
+data Visit { entries: [u8; 2], absence: Absence, is_by_back: Bool }
+
+// On each visit the keeper enters a little more, and then leaves and comes back.
+fn check_visits(form: Form, visits: [Visit]) {
+  play(() => {
+    room = unbilled_room()
+    _ = log_session(room.keeper, march(5, 18), 45)
+    session_id = log_session(room.keeper, march(6, 18), 45)
+    tab = room.keeper.open_tab(match form {
+      :replace => "/kit/{room.crash}/replace"
+      :log => "/log"
+      :add_piece => "/new-piece"
+      :edit_session => "/sessions/{session_id}"
+      :edit_piece => "/kit/{room.crash}/edit"
+    })
+
+    ways = ways_to_fill(form, room)
+    var entered = List<Entering>()
+    for visit in visits {
+      for which in visit.entries {
+        way = ways[Int(which) % ways.size]
+        match way {
+          :typing(label, text) => tab.type(label, text)
+          :tick(label) | :press(label, _) => tab.click(label)
+        }
+
+        entered.push(way)
+      }
+
+      as_left = entered.map(way => shown_by(tab, way))
+      if visit.is_by_back { tab.click("Charges") }
+      if visit.absence is :defaults_change { change_defaults(room, session_id) }
+      wait(if visit.absence is :ten_minutes { 10m } else { 2s })
+      if visit.is_by_back { tab.back() } else { tab.reload() }
+      wait(2s)
+      expect entered.map(way => shown_by(tab, way)) == as_left
+    }
+  })
+}
+
+test "a form comes back with all that was entered" (form: Form, visits: [Visit; 3]) with test_tabs {
+  set_time_limit(5m)
+  check_visits(form, visits)
+}
+
+test "each form does so, though the time and what it starts with have both moved on"
+    with test_tabs {
+  set_time_limit(5m)
+  is_by_back = each(false, true)
+  check_visits(Form.all[each(0..5)], [
+    Visit { entries: [0, 3], absence: :defaults_change, is_by_back },
+    Visit { entries: [2, 4], absence: :ten_minutes, is_by_back },
+  ])
 }
