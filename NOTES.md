@@ -46,6 +46,9 @@ None.
   none, and never one that they weren't shown.
 - Agreeing twice to the same lines, from one device or two, never makes the same money count twice.
 
+### Forms
+- A form never comes back with some of what I entered, and a default in place of the rest.
+
 ### Shares that an earlier release marked as paid
 - No share can be marked as paid any more. One that already is counts in neither balance.
 - I can't mark my own share as unpaid, even if I'm a keeper. Its buyer can, and so can a keeper who
@@ -55,6 +58,11 @@ None.
 
 ## Other rules
 - Time is counted in whole minutes, and shown in the device's time zone.
+- After Back or a reload, the forms for a replacement, a session and a piece come back as they were
+  left, even a date that wasn't touched. One that has nothing entered starts with the present time.
+- A link opens a new form for a replacement, a new session or a new piece. If the time or anything
+  else that it starts with has moved on, what was entered before waits there for "Continue here".
+- Saving, Cancel, Discard and signing out each erase what was entered.
 - A session is from 5 minutes to 12 hours long. Two drummers' sessions may overlap, as in a lesson.
 - Logging has no limit, and nobody can remove another drummer's sessions.
 - A session's note is frozen along with it. Canceling a charge thaws no session.
@@ -136,9 +144,9 @@ None.
 - A piece that "Record it again" puts on is the same piece as before, even with a corrected date or
   model. One that "Record replacement" puts on is a different piece.
 - While the piece that a replacement's or a report's form opened for isn't on the kit, the form
-  records nothing, however often it's pressed, and says why. After Back or a reload, a replacement's
-  screen says so with no form. "Edit details" starts over when its piece changes. What was entered
-  for one piece never comes back for another.
+  records nothing, however often it's pressed, and says why. After a reload, a replacement's screen
+  says so with no form. "Edit details" starts over when its piece changes. What was entered for one
+  piece never comes back for another.
 - A piece's installation time can be corrected only if it didn't replace another.
 - Taking a piece off the kit charges nobody, and is final. Its earlier charges stand, and can no
   longer be canceled.

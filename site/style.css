@@ -60,6 +60,8 @@ fieldset[name=code] { display: contents }
 .page-form { width: 100%; max-width: 38rem; margin-inline: auto }
 .columns > aside, .columns > form { align-self: start }
 .pair { display: grid; grid-template-columns: repeat(auto-fit, minmax(14rem, 1fr)); gap: 1rem }
+/* These are a draft's "Continue here" and "Discard". */
+form > :not(header, fieldset, footer) button + button { margin-inline-start: 0.5rem }
 .note { white-space: pre-wrap; overflow-wrap: anywhere }
 
 .lengths { width: 100% }

@@ -1,7 +1,7 @@
 // What's entered in a form has to come back whole, after Back or a reload.
 import calls { Edit }
 import test_tabs { BrowserTab, wait }
-import server/scenarios
+import server/scenarios { stored_rows }
 import ./account { sign_in_by_form }
 import ./helpers { UnbilledRoom, id_of, log_session, march, rows_of, unbilled_room }
 import ./history
@@ -11,6 +11,9 @@ import ./sessions { Entry }
 import ./upkeep
 
 with scenarios
+
+// A scene only jumps over a wait that's longer than that.
+fn wait_ten_minutes() { scenarios.wait(10m + 1s, jumps: 2) }
 
 fn values(tab: BrowserTab, labels: [Str]) -> List<Text> { labels.map(label => tab.value(label)) }
 
@@ -22,6 +25,7 @@ const replacement_fields: [Str] = [
 ]
 
 test "a replacement's form keeps its date, and so charges for the right hours" with test_tabs {
+  set_time_limit(3m)
   play(() => {
     room = unbilled_room()
     later = log_session(room.bo, march(12, 12), 300)
@@ -30,10 +34,10 @@ test "a replacement's form keeps its date, and so charges for the right hours" w
     entered: List<Text> = ["199.00", id_of(room.ann), "2027-03-10T12:00", "B"]
     for i, label in replacement_fields { tab.type(label, entered[i]) }
     tab.click("Sessions")
-    wait(10m)
+    wait_ten_minutes()
     tab.back()
     expect values(tab, replacement_fields) == entered
-    wait(10m)
+    wait_ten_minutes()
     tab.reload()
     expect values(tab, replacement_fields) == entered
 
@@ -48,6 +52,7 @@ test "a replacement's form keeps its date, and so charges for the right hours" w
 
 test "a session's form keeps its length, ticks, date and note, for that drummer alone"
     with test_tabs {
+  set_time_limit(3m)
   play(() => {
     tab = unbilled_room().ann.open_tab("/log")
     fields: [Str] = ["Minutes played", "Finished", "Note to self"]
@@ -57,7 +62,7 @@ test "a session's form keeps its length, ticks, date and note, for that drummer 
     expect tab.value("Minutes played") == "120" and tab.is_checked("Crash")
     tab.type("Finished", "2027-03-18T20:00")
     tab.type("Note to self", "Flams")
-    wait(10m)
+    wait_ten_minutes()
     tab.reload()
     expect values(tab, fields) == ["120", "2027-03-18T20:00", "Flams"] and tab.is_checked("Crash")
 
@@ -74,9 +79,103 @@ test "a new piece's form keeps its name and date" with test_tabs {
     tab = unbilled_room().keeper.open_tab("/new-piece")
     tab.type("Name", "Pedal")
     tab.type("Installed", "2027-03-01T12:00")
-    wait(10m)
+    wait_ten_minutes()
     tab.reload()
     expect values(tab, ["Name", "Installed"]) == ["Pedal", "2027-03-01T12:00"]
+  })
+}
+
+// Ann has begun a session at 9:00, with a note and no date.
+fn begin_session(room: UnbilledRoom) -> BrowserTab {
+  tab = room.ann.open_tab("/sessions")
+  tab.click("Log a session")
+  tab.type("Note to self", "Flams")
+  tab
+}
+
+const session_fields: [Str] = ["Finished", "Note to self"]
+
+test "a link opens a new form, which offers to continue the old one" with test_tabs {
+  play(() => {
+    tab = begin_session(unbilled_room())
+    tab.click("Sessions")
+    wait_ten_minutes()
+    tab.click("Log a session")
+    expect values(tab, session_fields) == ["2027-03-20T09:10", ""]
+    is_continued = each(true, false)
+    if is_continued { tab.click("Continue here") }
+    tab.type("Note to self", "Rolls")
+    wait_ten_minutes()
+    tab.reload()
+    expect values(tab, session_fields)
+      == [if is_continued { "2027-03-20T09:00" } else { "2027-03-20T09:10" }, "Rolls"]
+  })
+}
+
+test "going back past a new form brings back the old one" with test_tabs {
+  play(() => {
+    tab = begin_session(unbilled_room())
+    tab.click("Sessions")
+    wait_ten_minutes()
+    tab.click("Log a session")
+    for _ in 0..2 { tab.back() }
+    expect values(tab, session_fields) == ["2027-03-20T09:00", "Flams"]
+  })
+}
+
+test "nothing is left of a form once it's saved, canceled or discarded, or its drummer signs out"
+    with test_tabs {
+  set_time_limit(3m)
+  play(() => {
+    tab = begin_session(unbilled_room())
+    wait_ten_minutes()
+    tab.reload()
+    button = each("Log it", "Cancel", "Discard", "Sign out")
+    tab.click(button)
+    if button == "Sign out" { sign_in_by_form(tab, "ann", "a-password") }
+    if button != "Discard" { tab.visit("/log") }
+    expect values(tab, session_fields) == ["2027-03-20T09:10", ""]
+    expect not tab.screen().contains("Flams")
+  })
+}
+
+test "a draft that's left waiting doesn't hold back the date of later forms" with test_tabs {
+  set_time_limit(3m)
+  play(() => {
+    tab = begin_session(unbilled_room())
+    tab.click("Sessions")
+    wait_ten_minutes()
+    tab.click("Log a session")
+    tab.click("2h")
+    tab.click("Log it")
+    wait_ten_minutes()
+    tab.visit("/log")
+    expect values(tab, session_fields) == ["2027-03-20T09:20", ""]
+  })
+}
+
+test "two tabs each get back their own entries" with test_tabs {
+  play(() => {
+    room = unbilled_room()
+    first = begin_session(room)
+    wait_ten_minutes()
+    second = room.ann.open_tab("/log")
+    second.type("Note to self", "Rolls")
+    wait_ten_minutes()
+    for tab in [first, second] { tab.reload() }
+    expect values(first, session_fields) == ["2027-03-20T09:00", "Flams"]
+    expect values(second, session_fields) == ["2027-03-20T09:10", "Rolls"]
+  })
+}
+
+test "a form that was saved doesn't come back, though the reply was lost" with test_tabs {
+  play(() => {
+    tab = begin_session(unbilled_room())
+    tab.set_network(:lost_reply(1))
+    tab.click("Log it")
+    tab.reload()
+    wait(1m)
+    expect tab.value("Note to self") == "" and stored_rows("sessions").size == 4
   })
 }
 
@@ -166,7 +265,7 @@ fn check_visits(form: Form, visits: [Visit]) {
       as_left = entered.map(way => shown_by(tab, way))
       if visit.is_by_back { tab.click("Charges") }
       if visit.absence is :defaults_change { change_defaults(room, session_id) }
-      wait(if visit.absence is :ten_minutes { 10m } else { 2s })
+      if visit.absence is :ten_minutes { wait_ten_minutes() } else { wait(2s) }
       if visit.is_by_back { tab.back() } else { tab.reload() }
       wait(2s)
       expect entered.map(way => shown_by(tab, way)) == as_left

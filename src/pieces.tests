@@ -133,6 +133,27 @@ test "a form whose piece has been replaced on another device records nothing, ho
   })
 }
 
+test "a form that's gone back to is still for its own piece, and has its entries once that's back"
+    with test_tabs {
+  play(() => {
+    room = unbilled_room()
+    tab = room.keeper.open_tab("/kit/{room.crash}/replace")
+    tab.type(model_field, "B")
+    tab.click("Sessions")
+    charge = replace_piece(room.crash, 100, march(10, 12))
+    tab.back()
+    wait(2s)
+    tab.click("Record and charge")
+    expect tab.has_text(css("form"), "has already been replaced")
+    expect room.ann.send(Server.charges.list(none)).size == 1
+    tab.reload()
+    wait(2m)
+    room.keeper.send(Server.corrections.cancel(charge))
+    wait(2s)
+    expect tab.value(model_field) == "B"
+  })
+}
+
 table PieceForm | field: Str                      | button: Str {
   replacement   | "Make and model of the new one" | "Record and charge"
   report        | "What happened"                 | "Report it"

@@ -1,5 +1,6 @@
 // How a keeper records that a piece was replaced, which makes a charge.
 import calls { Seen }
+import json { Json }
 import server/backend { Now, Staff, Tx }
 import ../share/gear { Model }
 import ../share/minutes { minute_of, moment_of }
@@ -18,6 +19,8 @@ import ./state { State }
 
 // `model` is the new piece's.
 pub data Replacement { price: Price, replaced: Moment, buyer_id: Text, model: Model }
+
+pub Replacement is Json
 
 // What the form starts with. That's a replacement just now, unless it's to `redo` a charge.
 export query suggestion(staff: Staff, db: State, now: Now, id: Text, redo: Text?) -> Replacement {

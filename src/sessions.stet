@@ -1,6 +1,7 @@
 // How drummers log their sessions, and correct them.
 import calls { Edit, Seen }
 import fields
+import json { Json }
 import server/backend { Tx, User }
 import server/private_rows { Private }
 import ../share/minutes { minute_of }
@@ -16,7 +17,7 @@ import ./state { State }
 // of the spots where the drummer used their own gear.
 pub data Entry { finished: Moment, minutes: Length, swapped: List<Text> = [], note: Note = "" }
 
-pub Entry is fields.Fields
+pub Entry is fields.Fields, Json
 
 // The note is blank unless the session is the user's own.
 pub fn entry_of(user: User, db: State, id: Str, session: Session) -> Entry {

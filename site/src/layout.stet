@@ -75,10 +75,19 @@ view SectionLink(to: Href, is_open: Bool, children: view()) {
 // the div.
 pub view Field(label: Str, ...input) {<div><label>{label} <input .../></label></div>}
 
-// Cancel is a button and not a link, since what was typed would come back after a link.
+// Cancel resets the form, or what was typed would come back.
 pub view FormButtons(accept: Str, on.cancel) {
   <footer>
-    <button type="button" class="ghost" on.click={on.cancel()}>"Cancel"</button>
+    <button
+      type="button"
+      class="ghost"
+      on.click={
+        form.reset()
+        on.cancel()
+      }
+    >
+      "Cancel"
+    </button>
     <button class="primary">{accept}</button>
   </footer>
 }

@@ -1,4 +1,5 @@
 // Where a keeper adds a piece, or corrects one.
+import drafts
 import editing { Draft }
 import router
 import ../../share/gear { Place }
@@ -7,13 +8,15 @@ import ../../src/account
 import ../../src/kit { Details }
 import ../../src/upkeep
 import ./layout { Field, FormButtons, Shell }
+import ./openings { opening }
 
 view NewPieceScreen() at "/new-piece" in Shell {
   live me = await Server.account.me()
   var now = Clock.now().round_down(1m)
+  live opened = opening("new piece", @now)
   var draft = Draft<Details>.blank().preset((edit new) => {
     new.place.set(:elsewhere)
-    new.installed.set(@now)
+    new.installed.set(@opened.start)
   })
 
   <title>"Add a piece"</title>
@@ -28,6 +31,7 @@ view NewPieceScreen() at "/new-piece" in Shell {
   >
     <h1>"Add a piece"</h1>
     <PieceFields details={edit @draft} currency={@me.currency}/>
+    <drafts.Autosave name="new piece"/>
     <FormButtons accept="Add to the kit" on.cancel={router.push("/")}/>
   </form>
 }
@@ -50,6 +54,7 @@ view EditPieceScreen(id: Text) at "/kit/{id}/edit" in Shell {
   >
     <h1>"Edit {@details.name}"</h1>
     <PieceFields details={edit @draft} currency={@me.currency}/>
+    <drafts.Autosave name="details {@piece.piece_id}"/>
     <FormButtons accept="Save" on.cancel={router.push("/kit/{id}")}/>
   </form>
 }

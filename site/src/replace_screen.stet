@@ -1,5 +1,6 @@
 // Where a keeper records a replacement, and sees how it would be divided before they do.
 import calls { Seen }
+import drafts
 import editing { Draft }
 import icons { Icon }
 import locale
@@ -10,6 +11,7 @@ import ../../src/kit { KitPiece }
 import ../../src/replacements { Regular, Replacement }
 import ./layout { Field, FormButtons, Shell }
 import ./net_changes { NetChanges }
+import ./openings { opening }
 import ./stakes { DrummerName, StakeTable }
 
 // `redo` is the id of a canceled charge to start from. `piece_id` says which piece the form opened
@@ -79,7 +81,9 @@ view ReplaceForm(
   currency: Currency,
 ) {
   live decision = calls.deciding_on(piece.details)
-  var draft = Draft<Replacement>.blank().preset((edit new) => new.set(suggested))
+  live name = "replace {piece_id} {redo else "anew"}"
+  live opened = opening(@name, suggested)
+  var draft = Draft<Replacement>.blank().preset((edit new) => new.set(@opened.start))
   live replaced = @draft.replaced.value() else suggested.replaced
   live preview =
     Server.replacements.preview(piece.id, @replaced, @draft.price.value() else suggested.price)
@@ -136,6 +140,7 @@ view ReplaceForm(
       if @changes is some(changes) { <NetChanges changes={changes}/> }
       <p class="muted">"The sessions that this uses will be frozen for good."</p>
     }
+    <drafts.Autosave name={@name}/>
     <FormButtons accept="Record and charge" on.cancel={router.push("/kit/{piece.id}")}/>
   </form>
 }

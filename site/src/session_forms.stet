@@ -1,5 +1,6 @@
 // Where a drummer logs a session, or corrects one.
 import calls
+import drafts
 import editing { Draft }
 import locale
 import router
@@ -9,6 +10,7 @@ import ../../share/playing { Length }
 import ../../src/history
 import ../../src/sessions { Entry, Swappable }
 import ./layout { Field, FormButtons, Shell }
+import ./openings { opening }
 import ./wording { hours, stretch }
 
 // The form starts as a session that has just ended, and otherwise follows the drummer's habit.
@@ -16,9 +18,9 @@ view LogScreen() at "/log" in Shell {
   live pieces = await Server.sessions.swappable()
   live habit = await Server.sessions.habit()
   var now = Clock.now().round_down(5m)
-  var draft = Draft<Entry>.blank().preset((edit new) => {
-    new.set(Entry { finished: @now, minutes: @habit.minutes, swapped: @habit.swapped })
-  })
+  live opened =
+    opening("log", Entry { finished: @now, minutes: @habit.minutes, swapped: @habit.swapped })
+  var draft = Draft<Entry>.blank().preset((edit new) => new.set(@opened.start))
 
   <title>"Log a session"</title>
   <form
@@ -33,6 +35,7 @@ view LogScreen() at "/log" in Shell {
   >
     <h1>"Log a session"</h1>
     <EntryFields entry={edit @draft} pieces={@pieces}/>
+    <drafts.Autosave name="log"/>
     <FormButtons accept="Log it" on.cancel={router.push("/")}/>
   </form>
 }
@@ -77,6 +80,7 @@ pub view SessionEditor(id: Text, entry: Entry, pieces: List<Swappable>) {
       <button type="button" class="ghost danger end" on.click={await delete()}>"Delete"</button>
     </header>
     <EntryFields entry={edit @draft} pieces={pieces}/>
+    <drafts.Autosave name="session"/>
     <FormButtons accept="Save" on.cancel={router.push("/sessions")}/>
   </form>
 }
