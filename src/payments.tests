@@ -1,11 +1,11 @@
 import calls { Edit, Seen }
 import tasks
-import test_tabs { becomes_true, css }
+import test_tabs { becomes_true, css, wait }
 import server/scenarios { TestClient, anonymous, move_clock }
 import ./account { joined, signed_in }
 import ./helpers {
-  add_march_piece, billed_room, february, id_of, log_session, march, paying, record_of,
-  replace_piece, rows_of, stats,
+  add_march_piece, agreeing, balances_of, billed_room, february, id_of, log_session, march, paying,
+  record_of, replace_piece, rows_of, stats,
 }
 import ./main { play }
 import ./sessions { Entry }
@@ -238,5 +238,51 @@ test "a line that's too large for one payment offers the largest" with test_tabs
     }
 
     expect tab.texts(css(".plan .drummer")) == ["bo pays you", "cy pays you"]
+  })
+}
+
+test "a line's form records nothing once the whole plan has been recorded, but a new form does"
+    with test_tabs {
+  play(() => {
+    room = billed_room()
+    tab = room.keeper.open_tab("/charges")
+    tab.click("Record: ann pays you")
+    _ = room.keeper.send(agreeing(room.keeper))
+    for _ in 0..2 {
+      wait(2s)
+      tab.click("Record it")
+      expect balances_of(room.ann) == "Keeper 0.00, ann 0.00, bo 0.00, cy 0.00"
+      expect tab.has_text(
+        css("dialog"),
+        "A payment from ann to Keeper has been recorded since this form opened",
+      )
+    }
+
+    expect record_of(room.ann).size == 3
+    tab.click("Cancel")
+    tab.click("Record a payment")
+    tab.type("Paid by", id_of(room.ann))
+    tab.type("Paid to", id_of(room.keeper))
+    tab.type("Amount (USD)", "192.00")
+    tab.click("Record it")
+    expect balances_of(room.ann) == "Keeper -192.00, ann 192.00, bo 0.00, cy 0.00"
+  })
+}
+
+test "a payment for one line stops the other forms for that line, and no others" with test_tabs {
+  play(() => {
+    room = billed_room()
+    (bos, keepers) = (room.bo.open_tab("/charges"), room.keeper.open_tab("/charges"))
+    other = signed_in("admin").open_tab("/charges")
+    bos.click("Record: cy pays you")
+    keepers.click("Record: cy pays bo")
+    other.click("Record: ann pays you")
+    bos.click("Record it")
+    wait(2s)
+    keepers.click("Record it")
+    other.type("Amount (USD)", "100.00")
+    other.click("Record it")
+    expect balances_of(room.ann) == "Keeper 140.00, ann -92.00, bo 0.00, cy -48.00"
+    expect keepers.has_text(css("dialog"), "A payment from cy to bo has been recorded")
   })
 }
