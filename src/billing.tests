@@ -16,7 +16,7 @@ import ./kit { Details }
 import ./main { play }
 import ./marks
 import ./paid_shares
-import ./payments { NewPayment }
+import ./payments { NewPayment, OpenedLine }
 import ./plan { Due }
 import ./replacements { Replacement }
 import ./reports { Break }
@@ -41,7 +41,8 @@ table Cost | price: Price | make: Str {
 data Playing { start: Slot, count: SlotCount, has_own_crash: Bool, has_own_snare: Bool }
 
 // `which` picks one of the sessions, charges or payments, and `by` is who tries it. If that's none,
-// it's the session's drummer, or the keeper who agrees to the whole plan.
+// it's the session's drummer, or the keeper who agrees to the whole plan. A line's form keeps its
+// own payer or payee where that's none.
 type Step =
   | log(name: Name, playing: Playing)
   | correct(which: u8, playing: Playing)
@@ -56,6 +57,8 @@ type Step =
   | redo(which: u8, at: Slot, cost: Cost)
   | mark_unpaid(which: u8, debtor: Name, by: Name)
   | pay(payer: Name, payee: Name, cost: Cost, by: Name)
+  | open_line(which: u8)
+  | send_line(payer: Name?, payee: Name?, cost: Cost, by: Name)
   | decide(which: u8, kind: StepKind, by: Name)
   | open_question
   | agree(by: Name?)
@@ -100,6 +103,9 @@ data Paying { id: Text, payer: Name, payee: Name, cents: Int, steps: List<(Text,
 // What the keeper was last shown of the whole plan, and how many payments there were by then.
 data Question { lines: List<(Name, Name, Int)> = [], dues: List<Due> = [], payment_count: Int = 0 }
 
+// The form that was last opened from a line, and how many payments there were by then.
+data LineForm { payer: Name, payee: Name, opened: OpenedLine, payment_count: Int }
+
 // `clients` and `user_ids` go by Name, and `spot_ids` and `pieces` by Gear.
 data Model {
   clients: List<TestClient>,
@@ -111,6 +117,7 @@ data Model {
   charges: List<Charged> = [],
   payments: List<Paying> = [],
   question: Question = Question {},
+  line_form: LineForm? = none,
 }
 
 // ## What the rules say
@@ -236,6 +243,11 @@ fn Model.has_question_changed(self) -> Bool {
   })
 }
 
+fn Model.is_stopped(self, form: LineForm, payer: Name, payee: Name) -> Bool {
+  [payer, payee].all(name => name == form.payer or name == form.payee)
+    and @payments[form.payment_count..].any(it => it.payer == form.payer and it.payee == form.payee)
+}
+
 // ## Taking a step in both
 
 fn time_of(slot: Int) -> Moment { february(1, 12) + 30m * slot }
@@ -359,21 +371,21 @@ fn Model.take_step(edit self, step: Step) {
       if charge.paid_by.has(debtor) { @charges[at].markings.push((debtor, false, by)) }
       @charges[at].paid_by.retain(name => name != debtor)
     }
-    :pay(payer, payee, cost, by) => {
-      recording = Server.payments.record(NewPayment {
-        payer_id: @user_ids[Int(payer)],
-        payee_id: @user_ids[Int(payee)],
-        amount: cost.price,
-      })
+    :pay(payer, payee, cost, by) => @pay(payer, payee, cost, by, none)
+    :open_line(which) => {
+      at = pick(which, @plan().size) else return
+      ((payer, payee, _), line) = (@plan()[at], keeper.send(Server.plan.lines())[at])
+      opened = OpenedLine {
+        payer_id: line.payer.id,
+        payee_id: line.payee.id,
+        earlier: line.earlier,
+      }
 
-      made = attempt(() => @clients[Int(by)].send(recording))
-      expect (made is not none)
-        == (payer != payee
-          and (by == payer or may_confirm(by, payer, payee))
-          and @has_taken_part(payer)
-          and @has_taken_part(payee)
-          and not @is_waiting(payer, payee))
-      if made is some(id) { @add_payment(id, payer, payee, cost.price.units, by) }
+      @line_form = LineForm { payer, payee, opened, payment_count: @payments.size }
+    }
+    :send_line(payer, payee, cost, by) => {
+      form = copy @line_form else return
+      @pay(payer else form.payer, payee else form.payee, cost, by, form)
     }
     :decide(which, kind, by) => {
       at = pick(which, @payments.size) else return
@@ -402,6 +414,24 @@ fn Model.take_step(edit self, step: Step) {
       start([])
     }
   }
+}
+
+fn Model.pay(edit self, payer: Name, payee: Name, cost: Cost, by: Name, form: LineForm?) {
+  entered = NewPayment {
+    payer_id: @user_ids[Int(payer)],
+    payee_id: @user_ids[Int(payee)],
+    amount: cost.price,
+  }
+
+  made = attempt(() => @clients[Int(by)].send(Server.payments.record(entered, line: form?.opened)))
+  expect (made is not none)
+    == (payer != payee
+      and (by == payer or may_confirm(by, payer, payee))
+      and @has_taken_part(payer)
+      and @has_taken_part(payee)
+      and not @is_waiting(payer, payee)
+      and not (form is some(it) and @is_stopped(it, payer, payee)))
+  if made is some(id) { @add_payment(id, payer, payee, cost.price.units, by) }
 }
 
 fn Model.add_payment(edit self, id: Str, payer: Name, payee: Name, cents: Int, by: Name) {
@@ -776,6 +806,29 @@ test "so do those of a room where the whole plan is being recorded" (steps: List
     :open_question,
   ]
   compare(opening + steps + [:agree(none), :open_question, :agree(none), :agree(none)])
+}
+
+// Here a form is opened on Ann's line to Bo. After the steps it's sent both ways round, before
+// and after a payment for that line, and then to someone else.
+test "so do those of a room where a line's form is left open" (steps: List<Step>) with scenarios {
+  set_time_limit(5m)
+  opening: List<Step> = [
+    :log(:ann, on_the_kit(0, 2)),
+    :log(:bo, on_the_kit(2, 1)),
+    :log(:cy, on_the_kit(3, 1)),
+    :replace(:crash, 4, :odd, :bo),
+    :pay(:ann, :bo, :tiny, :bo),
+    :open_line(1),
+  ]
+  closing: List<Step> = [
+    :send_line(:bo, :ann, :tiny, :keeper),
+    :send_line(none, none, :tiny, :keeper),
+    :decide(0, :reversed, :keeper),
+    :send_line(none, none, :tiny, :bo),
+    :send_line(:bo, :ann, :tiny, :keeper),
+    :send_line(none, :cy, :tiny, :keeper),
+  ]
+  compare(opening + steps + closing)
 }
 
 // Few get as far as a correction either. Here two charges are canceled to mend the first one's

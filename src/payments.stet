@@ -12,8 +12,17 @@ import ./state { State }
 
 pub data NewPayment { payer_id: Text, payee_id: Text, amount: Amount }
 
-// Returns the payment's id.
-export mutation record(edit db: State, edit tx: Tx, entered: NewPayment) -> Text {
+// A line of the plan, when its form opened. `earlier` counts the payments that there had ever been
+// from its payer to its payee.
+pub data OpenedLine { payer_id: Text, payee_id: Text, earlier: Int }
+
+// Returns the payment's id. `line` is the one that the form was filled in from, if any.
+export mutation record(
+  edit db: State,
+  edit tx: Tx,
+  entered: NewPayment,
+  line: OpenedLine? = none,
+) -> Text {
   // What's saved is what was entered.
   claim if succeeds {
     db.payments.row(result) is some(saved)
@@ -21,6 +30,14 @@ export mutation record(edit db: State, edit tx: Tx, entered: NewPayment) -> Text
       and saved.payee_id == entered.payee_id
       and saved.amount == entered.amount
       and db.payments.differs_only_at((old db).payments, result)
+  }
+
+  // Once a line has had a payment, its form adds none between its two people, in either direction.
+  claim if succeeds and line is some(opened) {
+    opened.earlier == (old db).payment_count(opened.payer_id, opened.payee_id)
+      or (db.payments.row(result) is some(saved) and any id in [saved.payer_id, saved.payee_id] {
+        id != opened.payer_id and id != opened.payee_id
+      })
   }
 
   check_allowed(db, tx, entered)

@@ -16,13 +16,14 @@ pub data Due { payment: NewPayment, will_wait: Bool, earlier: Int }
 pub type Fate = recorded(Due) | already_waiting | too_large
 
 // `is_offered` says whether the user may record such a payment just now. `fate` is none unless they
-// may record the whole plan.
+// may record the whole plan. `earlier` is as for a Due.
 pub data Line {
   payer: Drummer,
   payee: Drummer,
   amount: Money,
   is_offered: Bool = false,
   fate: Fate? = none,
+  earlier: Int = 0,
 }
 
 // The cents that paying these lines would add to someone's balance.
@@ -132,12 +133,16 @@ export query lines(user: User, db: State) -> List<Line> {
 
   claim succeeds and is_in_order(result)
   claim succeeds and every line in result { is_fate_of(line.fate, line, db) }
+  claim succeeds and every line in result {
+    line.earlier == db.payment_count(line.payer.id, line.payee.id)
+  }
 
   settle(balances.everyone(user, db)).map(line => Line {
     ..line,
     is_offered: access.may_record(user.id, user.role, line.payer.id, line.payee.id)
       and not db.has_waiting_payment(line.payer.id, line.payee.id),
     fate: fate_of(user, db, line),
+    earlier: db.payment_count(line.payer.id, line.payee.id),
   })
 }
 

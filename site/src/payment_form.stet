@@ -3,18 +3,23 @@ import widgets/dialog
 import ../../share/prices { Money }
 import ../../src/account { Me }
 import ../../src/drummers { Drummer }
-import ../../src/payments
+import ../../src/payments { OpenedLine }
 import ./layout { Field, FormButtons }
 
-// What the form starts with.
-pub data Prefill { payer_id: Text, payee_id: Text = "", amount: Money? = none }
+// What the form starts with, and the line of the plan that it came from.
+pub data Prefill {
+  payer_id: Text,
+  payee_id: Text = "",
+  amount: Money? = none,
+  line: OpenedLine? = none,
+}
 
 pub view PaymentDialog(prefill: Prefill, people: List<Drummer>, me: Me, on.close) {
   <dialog.Dialog aria-label="Record a payment" on.close={on.close()}>
     <form
       on.submit={
-        // allow(unchecked-edit): This adds a payment, and the plan only suggests its fields.
-        _ = await Server.payments.record(form)
+        // allow(unchecked-edit): This adds a payment, and the server checks the line that it's for.
+        _ = await Server.payments.record(form, line: prefill.line)
         await on.close()
       }
     >

@@ -2,7 +2,7 @@
 import ../../share/prices { largest_payment }
 import ../../src/account { Me }
 import ../../src/drummers { Drummer }
-import ../../src/payments { PaymentRow }
+import ../../src/payments { OpenedLine, PaymentRow }
 import ../../src/plan { Line }
 import ./everyone_paid { EveryonePaid }
 import ./payment_form { PaymentDialog, Prefill }
@@ -68,5 +68,6 @@ fn prefill_of(line: Line) -> Prefill {
     payer_id: line.payer.id,
     payee_id: line.payee.id,
     amount: min(line.amount, largest_payment),
+    line: OpenedLine { payer_id: line.payer.id, payee_id: line.payee.id, earlier: line.earlier },
   }
 }
