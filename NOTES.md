@@ -45,6 +45,8 @@ None.
 - Only a keeper can record the whole plan. That records all of the payments that they agreed to, or
   none, and never one that they weren't shown.
 - Agreeing twice to the same lines, from one device or two, never makes the same money count twice.
+- A line's form never records money between its two people once a payment has been recorded for that
+  line since it opened.
 
 ### Forms
 - A form never comes back with some of what I entered, and a default in place of the rest.
@@ -103,6 +105,9 @@ None.
   so on. Who was invited first goes by the server's clock at the time.
 - A line of the plan offers a filled-in payment to anyone who may record it. If the line is for more
   than 100,000, that's what is filled in.
+- That form is stopped by any payment from its payer to its payee since it opened, even one that
+  waits or has been undone. It then records nothing between those two, in either direction, and says
+  why. It can still be changed to name someone else. "Record a payment" is never stopped in this way.
 - "Everyone has paid" is offered to keepers when it has a line to record. It asks first, showing the
   lines and their total, and then says how many it recorded and their total. Each becomes an ordinary
   payment, in the plan's order, just as if that keeper had recorded it by hand.

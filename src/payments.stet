@@ -40,8 +40,22 @@ export mutation record(
       })
   }
 
+  if line is some(opened) { check_line(db, opened, entered) }
   check_allowed(db, tx, entered)
   save(edit db, edit tx, entered)
+}
+
+// A line's form can be changed to name other people, and is then like any other.
+fn check_line(db: State, line: OpenedLine, entered: NewPayment) {
+  OpenedLine { payer_id, payee_id, earlier } = line
+  is_between_them = (entered.payer_id == payer_id and entered.payee_id == payee_id)
+    or (entered.payer_id == payee_id and entered.payee_id == payer_id)
+  if is_between_them and db.payment_count(payer_id, payee_id) != earlier {
+    (payer, payee) = (account.name_of(db, payer_id), account.name_of(db, payee_id))
+    fail calls.invalid(
+      "A payment from {payer} to {payee} has been recorded since this form opened, so it records nothing between them. For a second payment, use “Record a payment”."
+    )
+  }
 }
 
 // Fails unless the user may record this payment just now.

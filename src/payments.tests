@@ -56,6 +56,18 @@ test "when a payer records a payment from two devices at once, just one is saved
   })
 }
 
+test "when a line's form is sent by its payer, its payee and a keeper at once, just one is saved" {
+  play(() => {
+    room = billed_room()
+    (payer_id, payee_id) = (id_of(room.cy), id_of(room.bo))
+    line = OpenedLine { payer_id, payee_id, earlier: 0 }
+    recording = Server.payments.record(NewPayment { payer_id, payee_id, amount: 26 }, line: line)
+    requests = [room.cy, room.bo, room.keeper].map(sender => sender.new_call(recording))
+    statuses = simulate(only: [], () => tasks.map(requests, call => call.send().status()))
+    expect statuses.sorted() == [200, 400, 400] and record_of(room.ann).size == 1
+  })
+}
+
 // The page's types can't hold an amount that's out of range.
 fn post_amount(payer: TestClient, payee: TestClient, amount: Str) -> Int {
   people = "\"payer_id\":\"{id_of(payer)}\",\"payee_id\":\"{id_of(payee)}\""
@@ -284,5 +296,26 @@ test "a payment for one line stops the other forms for that line, and no others"
     other.click("Record it")
     expect balances_of(room.ann) == "Keeper 140.00, ann -92.00, bo 0.00, cy -48.00"
     expect keepers.has_text(css("dialog"), "A payment from cy to bo has been recorded")
+  })
+}
+
+test "a payment's form closes at Back or a reload, and opens again with none of what was entered"
+    with test_tabs {
+  play(() => {
+    room = billed_room()
+    tab = room.keeper.open_tab("/sessions")
+    tab.click("Charges")
+    tab.click("Record: ann pays you")
+    tab.type("Paid to", id_of(room.bo))
+    tab.type("Amount (USD)", "7")
+    if each(true, false) {
+      tab.reload()
+    } else {
+      tab.back()
+      tab.forward()
+    }
+
+    tab.click("Record: ann pays you")
+    expect tab.value("Amount (USD)") == "192.00" and tab.value("Paid to") == id_of(room.keeper)
   })
 }

@@ -191,8 +191,11 @@ def check_payments():
 
 
 def check_whole_plan():
-    """Ann has been paid too much by now. The keeper records that she has paid it back."""
+    """Ann has been paid too much by now. The keeper records a cent from her line's form, and then the rest."""
     sign_in()
+    [line] = call("plan/lines")
+    people = {"payer_id": line["payer"]["id"], "payee_id": line["payee"]["id"]}
+    timed("payments/record", entered=people | {"amount": 0.01}, line=people | {"earlier": line["earlier"]})
     dues = [line["fate"]["recorded"] for line in timed("plan/lines")]
     assert len(timed("whole_plan/record", agreed=dues)) == 1
     assert [float(balance["amount"]) for balance in call("balances/everyone")] == [0, 0]
