@@ -3,7 +3,7 @@ import test_tabs { css }
 import server/scenarios { Reply, TestClient, anonymous, checkpoint }
 import ../share/gear { SpotName }
 import ./account { mailed_code, signed_in }
-import ./helpers { add_piece, piece_details }
+import ./helpers { add_piece, billed_room, piece_details }
 import ./kit { Details }
 import ./main { play }
 import ./people
@@ -94,6 +94,35 @@ test "nobody can take another's name by adding a space or an invisible character
     for twin in twins {
       expect bo.send(Server.account.rename(Edit.of("bo", twin))) fails e
         and e.message.contains("already goes by")
+    }
+  })
+}
+
+test "a name can't be disguised by a blank or by reversing it, or show nothing" with scenarios {
+  play(() => {
+    room = billed_room()
+    refused: List<(UserName, Text)> = [
+      ("Keeper\u{2800}", "already goes by"),
+      ("\u{202e}nnA\u{202c}", "direction of writing"),
+      ("\u{ad}", "shows nothing"),
+      ("\u{2800}", "shows nothing"),
+    ]
+    for (name, reason) in refused {
+      expect room.bo.send(Server.account.rename(Edit.of("bo", name))) fails e
+        and e.message.contains(reason)
+    }
+
+    expect room.keeper.send(Server.people.invite("Ann\u{2800}", "di@example.com", :drummer)) fails e
+      and e.message.contains("already goes by")
+    expect room.keeper.send(Server.upkeep.add(Details {
+      ..piece_details("Gong", 9),
+      name: "Crash\u{2800}",
+    })) fails e and e.message.contains("already has a piece")
+
+    accepted: List<UserName> = ["bo", "Zoë", "Ann Lee", "דנה", "دانة"]
+    for i in 1..accepted.size {
+      expect room.bo.send(Server.account.rename(Edit.of(accepted[i - 1], accepted[i])))
+        == accepted[i]
     }
   })
 }
