@@ -1,5 +1,6 @@
 import calls { Edit }
 import test_tabs { css }
+import unicode
 import server/scenarios { Reply, TestClient, anonymous, checkpoint }
 import ../share/gear { SpotName }
 import ./account { mailed_code, signed_in }
@@ -128,20 +129,38 @@ test "a name can't be disguised by a blank or by reversing it, or show nothing" 
 }
 
 // A change to a name that doesn't make it another. `at` and `which` pick a place and a character.
-type Disguise = capital(at: u8) | invisible(at: u8, which: u8) | wider_gap(which: u8)
+type Disguise =
+  | capital(at: u8)
+  | invisible(at: u8, which: u8)
+  | wider_gap(which: u8)
+  | padding(is_in_front: Bool, which: u8)
 
 const invisibles: List<Text> = [
   "\u{ad}",
   "\u{200b}",
   "\u{200d}",
-  "\u{200e}",
   "\u{2060}",
   "\u{fe0f}",
   "\u{feff}",
   "\u{1}",
+  "\u{fff9}",
+  "\u{fffc}",
 ]
 
-const gaps: List<Text> = ["  ", "\t", "\n", "\u{a0}", "\u{2003}", " \u{a0}"]
+const gaps: List<Text> = [
+  "  ",
+  "\t",
+  "\n",
+  "\u{a0}",
+  "\u{2003}",
+  " \u{a0}",
+  "\u{2800}",
+  "\u{115f}",
+  "\u{1160}",
+  "\u{3164}",
+  "\u{ffa0}",
+  "\u{1d159}",
+]
 
 fn disguised(name: Str, disguises: [Disguise]) -> Text {
   var letters = List.filled_by(name.size, i => Text(name[i..i + 1]))
@@ -152,6 +171,10 @@ fn disguised(name: Str, disguises: [Disguise]) -> Text {
       :invisible(at, which) =>
         letters[Int(at) % name.size] += invisibles[Int(which) % invisibles.size]
       :wider_gap(which) => letters[gap_at] = gaps[Int(which) % gaps.size]
+      :padding(is_in_front, which) => {
+        gap = gaps[Int(which) % gaps.size]
+        if is_in_front { letters[0] = gap + letters[0] } else { letters[name.size - 1] += gap }
+      }
     }
   }
 
@@ -172,6 +195,55 @@ test "a name is taken however it's disguised, and one with another letter isn't"
         keeper.post_call(Server.upkeep.update(crash_id, Edit.of(crash, Details { ..crash, name }))),
       ]
       expect replies.all(reply => reply.status() == if is_taken { 400 } else { 200 })
+    }
+  })
+}
+
+// The status of each way to give this name to someone or something.
+fn statuses_for(typed: Str) -> List<Int> {
+  name = SpotName.of(typed) else panic("that's short enough, and isn't all spaces")
+  (keeper, crash) = (signed_in("admin"), piece_details("Crash", 240))
+  crash_id = keeper.send(Server.kit.overview()).pieces[0].id
+  replies: List<Reply> = [
+    keeper.post_call(Server.account.rename(Edit.of("Keeper", name))),
+    keeper.post_call(Server.people.invite(name, "bo@example.com", :drummer)),
+    keeper.post_call(Server.upkeep.add(piece_details(name, 9))),
+    keeper.post_call(Server.upkeep.update(crash_id, Edit.of(crash, Details { ..crash, name }))),
+  ]
+  replies.map(reply => reply.status())
+}
+
+test "nothing gets a name that's made only of blanks and invisible characters" (picks: [u8; 3])
+    with scenarios {
+  play(() => {
+    _ = add_piece("Crash", 240)
+    unseen = invisibles + gaps
+    name = picks.map(which => copy unseen[Int(which) % unseen.size]).join("")
+    if not name.is_blank() { expect statuses_for(name) == [400, 400, 400, 400] }
+  })
+}
+
+test "every blank counts as a space, and every invisible character as nothing" with scenarios {
+  play(() => {
+    (_, _) = (add_piece("Crash", 240), add_piece("Ann Lee", 9))
+    signed_in("admin").send(Server.people.invite("Ann Lee", "ann@example.com", :drummer))
+    for name in gaps.map(gap => "Ann{gap}Lee") + invisibles.map(it => "A{it}nn Lee") {
+      expect statuses_for(name) == [400, 400, 400, 400]
+    }
+  })
+}
+
+test "nothing gets a name with any character that Unicode lists as setting the direction"
+    with scenarios {
+  play(() => {
+    _ = add_piece("Crash", 240)
+    ranges = unicode.property_ranges("Bidi_Control") else panic("that's a property")
+    expect not ranges.is_empty()
+    for range in ranges.chunks(2) {
+      for code in range[0]..=range[1] {
+        turn = Char.of(code) else panic("that's a character")
+        expect statuses_for("Zo{turn}e") == [400, 400, 400, 400]
+      }
     }
   })
 }
