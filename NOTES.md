@@ -158,5 +158,9 @@ None.
 - Someone who is disabled keeps their hours, their balance and their place in the plan, and is still
   charged.
 - No two people, and no two spots on the kit, have the same name. Case, extra spaces and invisible
-  characters don't make a name different. Look-alike letters of different alphabets do.
+  characters don't make a name different. Look-alike letters of different alphabets do. A character
+  that shows as a blank counts as a space.
+- A name is refused if it shows nothing, or has an invisible character that changes the direction of
+  writing, even a left-to-right or right-to-left mark. That goes for invitations and pieces too.
+- A name that an earlier release took stays, and stops nothing, until it's changed.
 - The currency can't be changed once there has been a charge, or any payment has been recorded.

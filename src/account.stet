@@ -4,6 +4,7 @@ import server/backend { Password, Session, User }
 import ../share/joining { anyone_may_join }
 import ../share/prices { Currency }
 import ./account_mail
+import ./names
 import ./roles
 import ./state { database, State }
 
@@ -18,8 +19,11 @@ export query me(user: User, db: State) -> Me {
   Me { id: user.id, name, is_keeper: roles.is_keeper(user.role), currency: db.currency }
 }
 
-// People are told apart by name on every screen, so two can't have the same one.
+// People are told apart by name on every screen, so two can't have the same one. A name that an
+// earlier release took can be kept, though.
 pub fn set_name(edit db: State, user_id: Str, name: UserName) {
+  if db.names.get(user_id) == name { return }
+  if names.refusal(name) is some(reason) { fail calls.invalid(reason, field: "name") }
   if db.has_namesake(user_id, name) {
     fail calls.invalid("Someone in the room already goes by that name.", field: "name")
   }

@@ -8,6 +8,7 @@ import ./main { play }
 
 const billed_files = embed "../test/earlier/billed_room/"
 const canceled_files = embed "../test/earlier/canceled_room/"
+const disguised_files = embed "../test/earlier/disguised_room/"
 const owing_files = embed "../test/earlier/owing_room/"
 
 // It's March 28. Every scene gives its calls the same idempotency keys, so those in the folder need
@@ -22,8 +23,14 @@ fn play_on(files: [(Str, [u8])], scene: fn()) {
 }
 
 // This is `billed_room`, once the keeper had marked Bo's 48.00 for the crash as paid.
-pub fn play_billed_room(scene: fn(BilledRoom)) {
-  play_on(billed_files, () => {
+pub fn play_billed_room(scene: fn(BilledRoom)) { play_on_billed(billed_files, scene) }
+
+// This is `billed_room`, from when names could be disguised. Bo is "Keeper" and a blank, and Cy is
+// "nnA" reversed. Someone called by a soft hyphen is invited, and the kit has three such names too.
+pub fn play_disguised_room(scene: fn(BilledRoom)) { play_on_billed(disguised_files, scene) }
+
+fn play_on_billed(files: [(Str, [u8])], scene: fn(BilledRoom)) {
+  play_on(files, () => {
     (keeper, ann, bo, cy) = (signed_in("admin"), signed_in("ann"), signed_in("bo"), signed_in("cy"))
     ids = ann.send(Server.charges.list(none)).map(row => copy row.id)
     scene(BilledRoom { keeper, ann, bo, cy, crash: ids[0], head: ids[1], ride: ids[2] })

@@ -4,7 +4,10 @@ import unicode
 import server/scenarios { Reply, TestClient, anonymous, checkpoint }
 import ../share/gear { SpotName }
 import ./account { mailed_code, signed_in }
-import ./helpers { add_piece, billed_room, piece_details }
+import ./earlier { play_disguised_room }
+import ./helpers {
+  add_piece, agreeing, billed_room, log_session, march, paying, piece_details, replace_piece,
+}
 import ./kit { Details }
 import ./main { play }
 import ./people
@@ -125,6 +128,33 @@ test "a name can't be disguised by a blank or by reversing it, or show nothing" 
       expect room.bo.send(Server.account.rename(Edit.of(accepted[i - 1], accepted[i])))
         == accepted[i]
     }
+  })
+}
+
+test "a room that already has such names still works, and they can be put right" with scenarios {
+  play_disguised_room(room => {
+    everyone: List<TestClient> = [room.keeper, room.ann, room.bo, room.cy]
+    for i, person in everyone {
+      _ = log_session(person, march(15, 18), 60)
+      _ = person.send(paying(everyone[(i + 1) % 4], person, 1))
+      name = person.send(Server.account.me()).name
+      expect person.send(Server.account.rename(Edit.of(name, name))) == name
+    }
+
+    expect room.keeper.send(agreeing(room.keeper)).size == 3
+    room.keeper.send(Server.people.invite("\u{ad}", "di@example.com", :drummer))
+    pieces = room.ann.send(Server.kit.overview()).pieces
+    expect pieces.size == 6
+    for piece in pieces {
+      cheaper = Details { ..piece.details, price: 5 }
+      expect room.keeper.send(Server.upkeep.update(piece.id, Edit.of(piece.details, cheaper)))
+        == cheaper
+      _ = replace_piece(piece.id, 5, march(20, 12))
+    }
+
+    expect room.bo.send(Server.account.rename(Edit.of("Keeper\u{2800}", "Bo"))) == "Bo"
+    expect room.bo.send(Server.account.rename(Edit.of("Bo", "Keeper\u{2800}"))) fails e
+      and e.message.contains("already goes by")
   })
 }
 

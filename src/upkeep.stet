@@ -39,11 +39,9 @@ export mutation update(
 fn checked_spot(db: State, id: Str, details: Details, now: Moment) -> Spot {
   Details { name, place, model, price, .. } = details
   installed = entered.past_minute(details.installed, now, "installed")
-  if access.spots(db).any(
-    ((other_id, other)) => other_id != id and names.key_of(other.name) == names.key_of(name)
-  ) {
-    fail calls.invalid("The kit already has a piece with that name.", field: "name")
-  }
+
+  // A name that an earlier release took can be kept.
+  if db.spots.get(id)?.name != name { check_name(db, id, name) }
 
   if db.spots.find(it => it.place, place.name) is some((other_id, other)) and other_id != id {
     fail calls.invalid("{other.name} is already there in the drawing.", field: "place")
@@ -51,6 +49,15 @@ fn checked_spot(db: State, id: Str, details: Details, now: Moment) -> Spot {
 
   takes_marks = db.spots.get(id)?.takes_marks else true
   Spot { name, place, piece: Piece { model, price, installed }, takes_marks }
+}
+
+fn check_name(db: State, id: Str, name: Str) {
+  if names.refusal(name) is some(reason) { fail calls.invalid(reason, field: "name") }
+  if access.spots(db).any(
+    ((other_id, other)) => other_id != id and names.key_of(other.name) == names.key_of(name)
+  ) {
+    fail calls.invalid("The kit already has a piece with that name.", field: "name")
+  }
 }
 
 // For a piece that goes without being replaced, as when it's sold or was added by mistake.
