@@ -19,7 +19,8 @@ Open http://127.0.0.1:8081 and sign in. You're the keeper, so set up the kit, an
 - Payments have no limit either. With 95,000 that count, the kit's screen takes 50 ms longer, and the balances take 0.25 s to send, since they list every one.
 - The plan's order of invitation goes by the server's clock. Someone who is invited while that's set back can come before those who were invited earlier.
 - Earlier releases didn't save whether a charge came from "Record it again". So a piece that one of them put on counts as a new one, even if it had been on the kit before, and a receipt from that earlier time doesn't offer "Record it again" for it. Use "Record replacement", which brings back no report. Nor is it offered for a charge that the very first releases canceled.
-- Look-alike letters of different alphabets, such as a Latin "a" and a Cyrillic one, make different names.
+- Look-alike letters of different alphabets, such as a Latin "a" and a Cyrillic one, make different names. A disguised name that an earlier release took stays until it's changed, and only its owner can change a person's.
+- What's entered in a form is kept on that device until it's saved, canceled or discarded, or its drummer signs out. It comes straight back after Back or a reload in the same tab. In another tab it may wait for "Continue here". The forms for a payment and a report close instead.
 
 ## What's proved
 A *spot* is a job on the kit, such as the crash, which one piece after another fills. A drummer says that they used their own gear by a *tick* on a session, or by a *mark* afterward if the spot wasn't there to tick. A charge *stands* until it's canceled.
@@ -62,6 +63,8 @@ Of "Everyone has paid" (src/whole_plan.stet and plan.stet):
 
 Of what else the server saves and answers:
 - A new session is saved with the times and ticks that were sent, a charge with the price, date and buyer, and a payment with the people and amount.
+- A replacement or a report is saved only while the piece that it names is on the kit, and a canceled charge is recorded again only for the piece that it put back. Working out which piece is which (src/pieces.stet) is only tested, as is that each form names the piece that it opened for.
+- Each line of the plan comes with the count of payments from its payer to its payee. A payment that names a line is saved between those two, in either direction, only while that count is the same. That a line's form names its line is only tested.
 - A step changes only the payment that was asked for, and repeating its latest step changes nothing. Marking a share as unpaid changes no other share.
 - Marking a session changes nothing in it but its mark for that spot, and an edit leaves its marks alone.
 - A new piece has no report, unless a canceled charge is being recorded again. It then gets back the one that it had.
@@ -75,23 +78,23 @@ Of what else the server saves and answers:
 - They know people, sessions and spots by their ids. That the right name is shown beside each figure is only tested. So is that ids go in order of time, which decides who was invited first, and whether a spot came after a session.
 - They say what an accepted change may do, and not that a fair one is accepted, or that a call never panics.
 - They know only the hours that have been logged. A session that's logged after a charge pays nothing toward it, unless a keeper cancels the charge and records it again.
-- They don't know which purchase a charge is for, so a keeper can record one twice, for different hours. Nor do they know that money changed hands, so the same cash can be recorded twice, by hand or from the plan. It then counts twice until one is reversed.
+- They don't know which purchase a charge is for, so a keeper who opens a new form can record one twice, for different hours. Nor do they know that money changed hands, so the same cash can be recorded twice, by hand or from a line that's opened afterward. It then counts twice until one is reversed.
 - They take Stet's own libraries, such as its store and its sign-in, on trust, and the server's clock too.
 - They don't cover how the data in a backup, or from another release, was made. The server refuses to start on it if sessions overlap, pieces don't follow one another, or a paid share wasn't owed. It doesn't work its shares out again, or retrace its payments' steps.
 
 ## What's only checked or tested
-That no two people, and no two spots, have the same name is checked on every change, which is refused if it breaks that. For spots, that check ignores only case and the spaces at each end, and the rest of what counts as the same name is tested. Some invisible characters get past it, as REVIEWS.md shows.
+That no person or spot is given a name that another has is checked on every change, which is refused if it breaks that. For spots, that check ignores only case and the spaces at each end, and the rest of what counts as the same name is tested. So is refusing a name that shows nothing, or changes the direction of writing.
 
-The rest is tested. That includes signing in, that a stranger sees nothing, that only a keeper can invite, promote or disable people, that allowed changes go through, that a correction is saved as it was typed, who gets a spare cent, the preview of a charge, "your share" on a charge, the lists of payments and the buttons that they and the plan offer, that only a keeper can record the whole plan, that the page sends the lines that it showed, that a crash saves all of them or none, that a dismissed spot leaves the notice, finding late sessions, when a charge can be recorded again, that marking all misses no session, that a spot from an earlier release takes no marks, a receipt's paid shares and its record of them, and everything on the page. That no other reply gives away a note, and none gives a drummer an email address, is tested by playing a scene twice with different secrets.
+The rest is tested. That includes signing in, that a stranger sees nothing, that only a keeper can invite, promote or disable people, that allowed changes go through, that a correction is saved as it was typed, who gets a spare cent, the preview of a charge, "your share" on a charge, the lists of payments and the buttons that they and the plan offer, that only a keeper can record the whole plan, that the page sends the lines that it showed, that a crash saves all of them or none, that a dismissed spot leaves the notice, finding late sessions, that a form comes back with all that was entered, that marking all misses no session, that a spot from an earlier release takes no marks, a receipt's paid shares and its record of them, and everything on the page. That no other reply gives away a note, and none gives a drummer an email address, is tested by playing a scene twice with different secrets.
 
-src/billing.tests compares the server with a plain model, to the cent, over generated histories of two pieces with corrections, marks, reports, cancellations, payments, whole plans and restarts. src/rules.tests breaks each rule on purpose, and test/ten_years.py runs the server with 11,000 sessions and 3,650 payments, marks all the sessions, and sends it padded requests. test/earlier has two small rooms as an earlier release saved them, with shares marked as paid, for the tests of those to start from.
+src/billing.tests compares the server with a plain model, to the cent, over generated histories of two pieces with corrections, marks, reports, cancellations, payments, lines' forms, whole plans and restarts. src/forms.tests and src/pieces.tests draw what's entered in a form, and what happens while it's left. src/rules.tests breaks each rule on purpose, and test/ten_years.py runs the server with 11,000 sessions and 3,650 payments, marks all the sessions, and sends it padded requests. test/earlier has four small rooms as earlier releases saved them, with shares marked as paid, canceled charges or disguised names, for the tests of those to start from.
 
 The access test prints one "Not tested" note. Its room has charges, so it can't choose another currency. The test after it tries each currency in a new room.
 
 ## Finding your way
 The server is in src/. Start with rows.stet for the data, state.stet and valid.stet for the rules, and access.stet for who may do what. The page starts in site/src/app.stet, and both sides use share/.
 
-The page uses Stet's look, data table, dialogs, menus, toasts, tooltips and icons. It doesn't use MultiSelect for the swaps, or a combobox for the buyer, payer or payee, since there are only about a dozen choices and a phone shows them all at once. A drummer's corrections and balance each open in a `<details>`, and not in the data table's groups, which can't be paged, or in a tree view, which has no columns. The plan and the payments that wait are plain lists, since each line is a sentence with a button, in a fixed order. So are the lines in the question that "Everyone has paid" asks, which is a dialog of its own because `dialog.confirm` shows only text. Stet has no charts here, so the kit and the weekly hours are drawn by hand.
+The page uses Stet's look, data table, dialogs, menus, toasts, tooltips, icons and drafts. It doesn't use MultiSelect for the swaps, or a combobox for the buyer, payer or payee, since there are only about a dozen choices and a phone shows them all at once. A drummer's corrections and balance each open in a `<details>`, and not in the data table's groups, which can't be paged, or in a tree view, which has no columns. The plan and the payments that wait are plain lists, since each line is a sentence with a button, in a fixed order. So are the lines in the question that "Everyone has paid" asks, which is a dialog of its own because `dialog.confirm` shows only text. It doesn't use `drafts.UnsavedDrafts`, which would list what was entered for an old piece beside the new one's form. Stet has no charts here, so the kit and the weekly hours are drawn by hand.
 
 ## Putting it online
 Stet's pages are experimental.
