@@ -1,6 +1,6 @@
 # Who Wore Out the Cymbal
 
-A web app for drummers who share a kit. Each logs their sessions, and ticks the pieces that they swapped for their own. When a piece gives out, the room's keeper records the price of the new one, and the app divides that by the hours played on the old one. A drawing of the kit shows what everyone is building up meanwhile, and each drummer has one balance, with a plan of who should pay whom, which a keeper can record in one go. Payments and corrections to sessions stay on the record for everyone to see. NOTES.md has the rules.
+A web app for drummers who share a kit. Each logs their sessions, and ticks the pieces that they swapped for their own. When a piece gives out, the room's keeper records the price of the new one, and the app divides that by the hours played on the old one. A drawing of the kit shows what everyone is building up meanwhile, and each drummer has one balance, with a plan of who should pay whom, which a keeper can record in one go. Payments and corrections to sessions stay on the record for everyone to see. The app keeps track of who has paid, and moves no money. NOTES.md has the rules.
 
 ## Starting it
 It's written in Stet, and needs Node 22.15 or later to run from source.
@@ -15,11 +15,18 @@ Open http://127.0.0.1:8081 and sign in. You're the keeper, so set up the kit, an
 
 ## Its limits
 - Keepers are trusted fully. One who owes money can cancel the charge and take the piece off the kit, date a first piece after their own sessions, or invite a second address of their own as a keeper and confirm their own payment.
+- "Everyone has paid" records a payer's other lines while a payment of theirs waits. Say that Cy owes the keeper 48.00 and Bo 26.00, and records all 74.00 to the keeper. The button leaves out the 48.00 but records the 26.00, so once the 74.00 is confirmed, Cy has been credited with 100.00. Deal with the payments that wait first.
+- A mistyped session can't be corrected once it's frozen. Canceling the charge doesn't thaw it, so recording that again uses the same hours.
+- The buyer bears the whole price of a piece that nobody played. That includes a piece whose players haven't logged their sessions yet.
+- Ticks don't follow a piece that's taken off the kit and added again. It comes back as a new spot, so those sessions count toward it until their drummers mark them, though Sessions still shows the old ticks.
+- A standing charge blocks every mark for its spot, even a mark on a session that the charge didn't use.
+- Someone can be named "you". The plan then says "Cy pays you" to people who aren't the payee.
+- Sessions can be deleted after a break is reported, since only a charge freezes them. The others then pay more. The receipt shows the deletion, but only that drummer can log the hours again.
 - Logging has no limit, and disabling a drummer leaves their sessions there. 100,000 of them slow the kit's screen to about 0.7 s. Nor do corrections: marking all of those at once takes about 1.5 s, and adds 100,000 lines to the record each time.
 - Payments have no limit either. With 95,000 that count, the kit's screen takes 50 ms longer, and the balances take 0.25 s to send, since they list every one.
 - The plan's order of invitation goes by the server's clock. Someone who is invited while that's set back can come before those who were invited earlier.
 - Earlier releases didn't save whether a charge came from "Record it again". So a piece that one of them put on counts as a new one, even if it had been on the kit before, and a receipt from that earlier time doesn't offer "Record it again" for it. Use "Record replacement", which brings back no report. Nor is it offered for a charge that the very first releases canceled.
-- Look-alike letters of different alphabets, such as a Latin "a" and a Cyrillic one, make different names. A disguised name that an earlier release took stays until it's changed, and only its owner can change a person's.
+- Look-alike letters of different alphabets, such as a Latin "a" and a Cyrillic one, make different names. A disguised name that an earlier release took stays, and stops nothing, until it's changed, and only its owner can change a person's.
 - What's entered in a form is kept on that device until it's saved, canceled or discarded, or its drummer signs out. It comes straight back after Back or a reload in the same tab. In another tab it may wait for "Continue here". The forms for a payment and a report close instead.
 
 ## What's proved
