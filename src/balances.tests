@@ -3,9 +3,10 @@ import test_tabs { BrowserTab, css }
 import server/scenarios { anonymous }
 import ./account { joined }
 import ./corrections
-import ./helpers { balances_of, billed_room, paying, played_room, replace_piece, rows_of, stats }
+import ./helpers { balances_of, paying, replace_piece, rows_of, stats }
 import ./kit
 import ./main { play }
+import ./rooms { billed_room, february_room }
 import ./upkeep
 
 with scenarios
@@ -19,7 +20,7 @@ test "a balance is made up of the standing charges and the confirmed payments" {
     _ = room.keeper.send(paying(room.ann, room.keeper, 100))
     _ = room.ann.send(paying(room.cy, room.ann, 1))
     _ = room.ann.send(paying(room.ann, room.bo, 2))
-    room.keeper.send(Server.corrections.cancel(room.ride))
+    room.keeper.send(Server.corrections.cancel(room.ride_charge))
     anns = di.send(Server.balances.everyone())[1]
     expect anns.items.map(item => "{item.source.name} {item.name} {item.amount}") == [
       "charge Crash -144.00",
@@ -33,7 +34,7 @@ test "a balance is made up of the standing charges and the confirmed payments" {
 
 test "a share that rounds to nothing is no part of a balance" {
   play(() => {
-    room = played_room()
+    room = february_room()
     _ = replace_piece(room.crash, 0.01)
     expect balances_of(room.bo) == "Keeper 0.01, ann -0.01, bo 0.00"
     expect room.bo.send(Server.balances.everyone())[2].items.is_empty()
@@ -94,7 +95,7 @@ test "everyone sees the plan and each balance, which opens to what makes it up" 
       "Payment from bo | Mar 20, 2027 | −$1.00",
     ]
     tab.click(css("details[open] a", text: "Ride"))
-    expect tab.address() == "/charges/{room.ride}"
+    expect tab.address() == "/charges/{room.ride_charge}"
   })
 }
 

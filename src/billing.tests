@@ -742,10 +742,10 @@ fn model_of(room: OwingRoom) -> Model {
     model.sessions.push(Played { id: logged[i].id, name, playing, missing: [] })
   }
 
-  model.add_charge(room.crash, :crash, 3, :odd, :ann, none)
+  model.add_charge(room.crash_charge, :crash, 3, :odd, :ann, none)
   model.charges[0].paid_by = [:keeper]
   model.charges[0].markings = [(:keeper, true, :ann)]
-  model.add_charge(room.snare, :snare, 4, :round, :ann, none)
+  model.add_charge(room.snare_charge, :snare, 4, :round, :ann, none)
   model.charges[1].paid_by = [:bo]
   model.charges[1].markings = [
     (:bo, true, :keeper), (:keeper, true, :ann), (:bo, false, :ann), (:keeper, false, :ann),

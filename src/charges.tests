@@ -1,14 +1,15 @@
 import test_tabs { becomes_true, css }
 import server/scenarios
 import ./account { joined }
-import ./helpers { february, id_of, played_room, replace_piece, rows_of, stats }
+import ./helpers { february, id_of, replace_piece, rows_of, stats }
 import ./main { play }
+import ./rooms { february_room }
 
 with scenarios, test_tabs
 
 test "a keeper sees the shares as they type, and the receipt has the same" {
   play(() => {
-    room = played_room()
+    room = february_room()
     tab = room.keeper.open_tab("/kit/{room.crash}")
     tab.click("Record replacement")
     expect rows_of(tab, "Shares") == ["ann | 3h | 75.0% | $180.00", "bo | 1h | 25.0% | $60.00"]
@@ -36,7 +37,7 @@ test "a keeper sees the shares as they type, and the receipt has the same" {
 
 test "a keeper whose form was open doesn't charge for a piece that has been replaced meanwhile" {
   play(() => {
-    room = played_room()
+    room = february_room()
     tab = room.keeper.open_tab("/kit/{room.crash}/replace")
     _ = replace_piece(room.crash, 240, february(15, 12))
     expect becomes_true(10s, () => tab.has_text(css("hgroup"), "Feb 15"))
@@ -48,7 +49,7 @@ test "a keeper whose form was open doesn't charge for a piece that has been repl
 
 test "the list has every charge, and a piece's screen has its own" {
   play(() => {
-    room = played_room()
+    room = february_room()
     _ = replace_piece(room.crash, 300, february(15, 12))
     _ = replace_piece(room.snare, 30, buyer_id: id_of(room.ann))
     crash: Text = "Crash | Feb 15, 2027 | Keeper | 3h | $300.00 | $100.00"
@@ -66,7 +67,7 @@ test "a room where nothing has broken says so" {
 
 test "a session that's frozen while it's being edited says why, and is marked in the log" {
   play(() => {
-    room = played_room()
+    room = february_room()
     tab = room.ann.open_tab("/sessions/{room.first_session}")
     _ = replace_piece(room.crash, 240, february(3, 12))
     expect becomes_true(

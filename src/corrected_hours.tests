@@ -3,12 +3,11 @@ import test_tabs { BrowserTab, css }
 import server/scenarios { TestClient, kill, start, stored_rows }
 import ./charges
 import ./corrections
-import ./helpers {
-  add_march_piece, building_up, march, march_room, replace_piece, reporting, rows_of,
-}
+import ./helpers { add_march_piece, building_up, march, replace_piece, reporting, rows_of }
 import ./history
 import ./main { play }
 import ./marks
+import ./rooms { one_piece_room }
 import ./sessions { Entry }
 
 with scenarios
@@ -47,11 +46,11 @@ fn on_receipt(viewer: TestClient, charge_id: Str) -> List<Text> {
 
 test "everyone can see why a drummer's share of a broken crash has fallen" with test_tabs {
   play(() => {
-    room = march_room()
+    room = one_piece_room()
     room.bo.send(reporting(room.crash))
-    delete(room.ann, room.anns[0])
+    delete(room.ann, room.anns_sessions[0])
     scenarios.move_clock(24h)
-    correct(room.ann, room.anns[1], entry => Entry { ..entry, minutes: 30 })
+    correct(room.ann, room.anns_sessions[1], entry => Entry { ..entry, minutes: 30 })
 
     tab = room.bo.open_tab("/kit/{room.crash}")
     expect rows_of(tab, "Shares") == ["ann | 1h 30m | 60.0% | $144.00", "bo | 1h | 40.0% | $96.00"]
@@ -79,14 +78,14 @@ test "everyone can see why a drummer's share of a broken crash has fallen" with 
 
 test "only an edit that changes a session's minutes on the piece is listed" with test_tabs {
   play(() => {
-    room = march_room()
-    correct(room.ann, room.anns[0], entry => Entry { ..entry, note: "Flams" })
+    room = one_piece_room()
+    correct(room.ann, room.anns_sessions[0], entry => Entry { ..entry, note: "Flams" })
     expect stored_rows("corrections").is_empty()
-    correct(room.ann, room.anns[1], entry => Entry { ..entry, finished: march(6, 19) })
+    correct(room.ann, room.anns_sessions[1], entry => Entry { ..entry, finished: march(6, 19) })
     expect on_piece(room.bo, room.crash).is_empty()
 
-    correct(room.bo, room.bos, entry => Entry { ..entry, minutes: 90 })
-    correct(room.ann, room.anns[2], entry => Entry { ..entry, swapped: [room.crash] })
+    correct(room.bo, room.bos_session, entry => Entry { ..entry, minutes: 90 })
+    correct(room.ann, room.anns_sessions[2], entry => Entry { ..entry, swapped: [room.crash] })
     expect on_piece(room.bo, room.crash) == ["ann -60: 60 to 0", "bo 30: 60 to 90"]
     expect building_up(room.bo, room.crash) == "ann 120 137.14, bo 90 102.86"
 
@@ -100,12 +99,12 @@ test "only an edit that changes a session's minutes on the piece is listed" with
 
 test "each mark and unmark is a correction to that spot's piece, and to no other" {
   play(() => {
-    room = march_room()
+    room = one_piece_room()
     charge = replace_piece(room.crash, 240, march(10, 12))
     (pedal, stool) = (add_march_piece("Pedal", 120), add_march_piece("Stool", 40))
-    room.ann.send(Server.marks.set(pedal, room.anns[0], true))
+    room.ann.send(Server.marks.set(pedal, room.anns_sessions[0], true))
     room.ann.send(Server.marks.set_all(pedal, true))
-    room.ann.send(Server.marks.set(pedal, room.anns[2], false))
+    room.ann.send(Server.marks.set(pedal, room.anns_sessions[2], false))
     expect on_piece(room.bo, pedal) == ["ann -120: 0 to 60, 60 to 0, 60 to 0, 60 to 0"]
     expect on_piece(room.bo, stool).is_empty() and on_receipt(room.bo, charge).is_empty()
   })
@@ -113,7 +112,7 @@ test "each mark and unmark is a correction to that spot's piece, and to no other
 
 test "a receipt has only the corrections that were made before its charge" {
   play(() => {
-    room = march_room()
+    room = one_piece_room()
     _ = replace_piece(room.crash, 240, march(10, 12))
     pedal = add_march_piece("Pedal", 120)
     first = replace_piece(pedal, 120, march(11, 12))
@@ -129,7 +128,7 @@ test "a receipt has only the corrections that were made before its charge" {
 test "a keeper can page through corrections in the form without recording the charge"
     with test_tabs {
   play(() => {
-    room = march_room()
+    room = one_piece_room()
     pedal = add_march_piece("Pedal", 120)
     for i in 0..9 { room.ann.send(Server.marks.set_all(pedal, i % 2 == 0)) }
     form = room.keeper.open_tab("/kit/{pedal}/replace")

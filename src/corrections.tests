@@ -4,14 +4,14 @@ import server/scenarios
 import ./charges
 import ./earlier { play_billed_room }
 import ./helpers {
-  balances_of, bill_of, february, id_of, log_session, march, played_room, replace_piece, rows_of,
-  stats,
+  balances_of, billed, february, id_of, log_session, march, replace_piece, rows_of, stats,
 }
 import ./history
 import ./kit
 import ./main { play }
 import ./paid_shares
 import ./people { invited }
+import ./rooms { february_room }
 import ./sessions { Entry }
 import ./upkeep
 
@@ -19,7 +19,7 @@ with scenarios
 
 test "canceling a charge puts the old piece back, and its sessions stay frozen" {
   play(() => {
-    room = played_room()
+    room = february_room()
     before = room.ann.send(Server.kit.piece(room.crash))
     charge = replace_piece(room.crash, 2_400, february(15, 12))
     expect room.ann.send(Server.corrections.cancel(charge)) fails e and e.kind is :forbidden
@@ -35,10 +35,10 @@ test "canceling a charge puts the old piece back, and its sessions stay frozen" 
 
 test "canceling a charge again doesn't undo the one that took its place" {
   play(() => {
-    room = played_room()
+    room = february_room()
     mistake = replace_piece(room.crash, 2_400)
     room.keeper.send(Server.corrections.cancel(mistake))
-    expect bill_of(room, replace_piece(room.crash, 240)) == "ann 180 180.00, bo 60 60.00"
+    expect billed(room.ann, replace_piece(room.crash, 240)) == "ann 180 180.00, bo 60 60.00"
     expect room.keeper.send(Server.corrections.cancel(mistake)) fails e
       and e.message.contains("already been canceled")
   })
@@ -46,7 +46,7 @@ test "canceling a charge again doesn't undo the one that took its place" {
 
 test "a charge can't be canceled while it has a later one, or its piece is gone" {
   play(() => {
-    room = played_room()
+    room = february_room()
     (first, second) =
       (replace_piece(room.crash, 240, february(15, 12)), replace_piece(room.crash, 240))
     expect room.keeper.send(Server.corrections.cancel(first)) fails e
@@ -65,7 +65,7 @@ test "a charge can't be canceled while it has a later one, or its piece is gone"
 test "a late session is pointed out, and the keeper takes it in by recording the charge again"
     with test_tabs {
   play(() => {
-    room = played_room()
+    room = february_room()
     charge = replace_piece(room.crash, 200, february(27, 12), buyer_id: id_of(room.ann))
     _ = log_session(room.ann, february(28, 18), 60)
     _ = log_session(room.bo, february(26, 18), 60, swapped: [room.crash])
@@ -75,7 +75,7 @@ test "a late session is pointed out, and the keeper takes it in by recording the
     bos.type("Finished", "2027-02-25T20:00")
     bos.click("Log it")
     expect bos.has_text(css(".toast"), "too late to count toward Crash")
-    expect bill_of(room, charge) == "ann 180 150.00, bo 60 50.00"
+    expect billed(room.ann, charge) == "ann 180 150.00, bo 60 50.00"
 
     tab = room.keeper.open_tab("/charges")
     expect tab.is_visible("1 late session")
@@ -96,7 +96,7 @@ test "a late session is pointed out, and the keeper takes it in by recording the
 
 test "a charge that has been recorded again can't be recorded a third time" with test_tabs {
   play(() => {
-    room = played_room()
+    room = february_room()
     mistake = replace_piece(room.crash, 300, february(25, 12))
     room.keeper.send(Server.corrections.cancel(mistake))
     left_open = room.keeper.open_tab("/kit/{room.crash}/replace?redo={mistake}")
@@ -109,7 +109,7 @@ test "a charge that has been recorded again can't be recorded a third time" with
 
 test "recording a charge again keeps the make and model of the new piece" with test_tabs {
   play(() => {
-    room = played_room()
+    room = february_room()
     tab = room.keeper.open_tab("/kit/{room.crash}/replace")
     tab.type("Make and model of the new one", "Paiste 2002")
     tab.click("Record and charge")
@@ -123,7 +123,7 @@ test "recording a charge again keeps the make and model of the new piece" with t
 
 test "another keeper can redo a charge whose buyer doesn't play" with test_tabs {
   play(() => {
-    (room, (kim, _)) = (played_room(), invited("kim", :keeper))
+    (room, (kim, _)) = (february_room(), invited("kim", :keeper))
     charge = replace_piece(room.crash, 240)
     kim.send(Server.corrections.cancel(charge))
     tab = kim.open_tab("/charges/{charge}")
@@ -135,7 +135,7 @@ test "another keeper can redo a charge whose buyer doesn't play" with test_tabs 
 
 test "a late session is found though it began before the piece went on, until the charge is canceled" {
   play(() => {
-    room = played_room()
+    room = february_room()
     charge = replace_piece(room.crash, 240)
     late = log_session(room.ann, february(1, 1), 720)
     expect room.ann.send(Server.history.session(late)).missed == ["Crash"]
@@ -152,7 +152,7 @@ test "a late session is found though it began before the piece went on, until th
 test "a drummer who corrects a session into a piece that's been charged for is told so"
     with test_tabs {
   play(() => {
-    room = played_room()
+    room = february_room()
     _ = replace_piece(room.crash, 240, february(15, 12))
     tab = room.bo.open_tab("/sessions/{log_session(room.bo, february(25, 18), 60)}")
     tab.type("Finished", "2027-02-14T19:00")
@@ -166,7 +166,7 @@ test "by either form, a drummer is warned just when a charge has missed their se
     with test_tabs {
   set_time_limit(3m)
   play(() => {
-    room = played_room()
+    room = february_room()
     charge = replace_piece(room.crash, 240, february(15, 12))
     for is_correction in [false, true] {
       for (finished, has_own_crash, is_missed) in [
@@ -195,7 +195,7 @@ test "by either form, a drummer is warned just when a charge has missed their se
 
 test "nobody is promised a redo of a charge that's final" with test_tabs {
   play(() => {
-    room = played_room()
+    room = february_room()
     charge = replace_piece(room.crash, 240)
     crash = room.keeper.send(Server.kit.piece(room.crash)).details
     room.keeper.send(Server.upkeep.retire(room.crash, Seen.of(crash)))
@@ -211,7 +211,7 @@ test "a receipt offers to take late sessions in just when that would work, or sa
     with test_tabs {
   play_billed_room(room => {
     obstacle = each("nothing", "a paid share", "a later charge", "retirement")
-    charge = if obstacle == "a paid share" { room.crash } else { room.ride }
+    charge = if obstacle == "a paid share" { room.crash_charge } else { room.ride_charge }
     _ = log_session(room.bo, march(7, 18), 60)
     spot_id = room.ann.send(Server.charges.receipt(charge)).spot_id
     details = room.keeper.send(Server.kit.piece(spot_id)).details

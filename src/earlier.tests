@@ -3,8 +3,9 @@
 import server/scenarios { TestClient, move_clock, start, write_file }
 import ./account { signed_in }
 import ./charges
-import ./helpers { BilledRoom, billed }
+import ./helpers { billed }
 import ./main { play }
+import ./rooms { BilledRoom }
 
 const billed_files = embed "../test/earlier/billed_room/"
 const canceled_files = embed "../test/earlier/canceled_room/"
@@ -22,6 +23,11 @@ fn play_on(files: [(Str, [u8])], scene: fn()) {
   })
 }
 
+// The oldest comes first.
+fn charge_ids(viewer: TestClient) -> List<Text> {
+  viewer.send(Server.charges.list(none)).map(row => copy row.id)
+}
+
 // This is `billed_room`, once the keeper had marked Bo's 48.00 for the crash as paid.
 pub fn play_billed_room(scene: fn(BilledRoom)) { play_on_billed(billed_files, scene) }
 
@@ -32,52 +38,63 @@ pub fn play_disguised_room(scene: fn(BilledRoom)) { play_on_billed(disguised_fil
 fn play_on_billed(files: [(Str, [u8])], scene: fn(BilledRoom)) {
   play_on(files, () => {
     (keeper, ann, bo, cy) = (signed_in("admin"), signed_in("ann"), signed_in("bo"), signed_in("cy"))
-    ids = ann.send(Server.charges.list(none)).map(row => copy row.id)
-    scene(BilledRoom { keeper, ann, bo, cy, crash: ids[0], head: ids[1], ride: ids[2] })
+    ids = charge_ids(ann)
+    spot_ids = ids.map(id => ann.send(Server.charges.receipt(id)).spot_id)
+    scene(BilledRoom {
+      keeper,
+      ann,
+      bo,
+      cy,
+      crash: spot_ids[0],
+      snare: spot_ids[1],
+      ride: spot_ids[2],
+      crash_charge: ids[0],
+      snare_charge: ids[1],
+      ride_charge: ids[2],
+    })
   })
 }
 
-// The ids are those of the two charges.
 pub data OwingRoom {
   keeper: TestClient,
   ann: TestClient,
   bo: TestClient,
   cy: TestClient,
-  crash: Text,
-  snare: Text,
+  crash_charge: Text,
+  snare_charge: Text,
 }
 
 // Ann bought a crash and a snare head, which Bo and the keeper had played too. She marked the
-// keeper's 20.00 for the crash as paid. Their shares of the head were marked and unmarked, and then
-// she marked Bo's 6.67 again. billing.tests has the sessions and the dates.
+// keeper's 20.00 for the crash as paid. Their shares of the snare were marked and unmarked, and
+// then she marked Bo's 6.67 again. billing.tests has the sessions and the dates.
 pub fn play_owing_room(scene: fn(OwingRoom)) {
   play_on(owing_files, () => {
     (keeper, ann, bo, cy) = (signed_in("admin"), signed_in("ann"), signed_in("bo"), signed_in("cy"))
-    ids = ann.send(Server.charges.list(none)).map(row => copy row.id)
-    scene(OwingRoom { keeper, ann, bo, cy, crash: ids[0], snare: ids[1] })
+    ids = charge_ids(ann)
+    scene(OwingRoom { keeper, ann, bo, cy, crash_charge: ids[0], snare_charge: ids[1] })
   })
 }
 
 // This is `unbilled_room`, before charges said whether they were recorded again. Cy played on March
 // 12. Each piece was replaced by B on March 10, and B by C on March 15. All of those charges were
-// canceled but the head's first, and then the ride was replaced by a B again. The scene gets the
-// charges' ids in that order: two for the crash, two for the head and three for the ride.
+// canceled but the snare's first, and then the ride was replaced by a B again. The scene gets the
+// charges' ids in that order: two for the crash, two for the snare and three for the ride.
 pub fn play_canceled_room(scene: fn(TestClient, List<Text>)) {
   play_on(canceled_files, () => {
     keeper = signed_in("admin")
-    scene(keeper, keeper.send(Server.charges.list(none)).map(row => copy row.id))
+    scene(keeper, charge_ids(keeper))
   })
 }
 
 test "the rooms that the earlier release saved still open" with scenarios {
   play_billed_room(room => {
-    expect billed(room.cy, room.crash) == "ann 180 144.00, bo 60 48.00, cy 60 48.00"
-    markings = room.cy.send(Server.charges.receipt(room.crash)).markings
+    expect billed(room.cy, room.crash_charge) == "ann 180 144.00, bo 60 48.00, cy 60 48.00"
+    markings = room.cy.send(Server.charges.receipt(room.crash_charge)).markings
     expect markings.map(line => "{line.debtor.name} {line.is_paid}") == ["bo true"]
   })
 
   play_owing_room(room => {
-    expect billed(room.cy, room.crash) == "bo 60 40.00, ann 60 39.99, Keeper 30 20.00"
-    expect billed(room.cy, room.snare) == "bo 60 6.67, ann 60 6.67, Keeper 60 6.66"
+    expect billed(room.cy, room.crash_charge) == "bo 60 40.00, ann 60 39.99, Keeper 30 20.00"
+    expect billed(room.cy, room.snare_charge) == "bo 60 6.67, ann 60 6.67, Keeper 60 6.66"
   })
 }

@@ -3,10 +3,11 @@ import calls { Edit }
 import test_tabs { BrowserTab, wait }
 import server/scenarios { stored_rows }
 import ./account { sign_in_by_form }
-import ./helpers { UnbilledRoom, id_of, log_session, march, rows_of, unbilled_room }
+import ./helpers { id_of, log_session, march, rows_of }
 import ./history
 import ./kit { Details }
 import ./main { play }
+import ./rooms { UnbilledRoom, unbilled_room }
 import ./sessions { Entry }
 import ./upkeep
 

@@ -1,14 +1,14 @@
-// What the scenes share. A scene starts on 2027-03-01, just after 09:00 UTC, so they fill in what
-// was played in February.
+// The steps that scenes share, and how they read back what's shown. rooms.tests has the rooms that
+// they start from. A scene starts on 2027-03-01, just after 09:00 UTC.
 import calls { ExportCall, Seen }
 import test_tabs { BrowserTab, css }
 import time
 import extra/data_table { Query }
-import server/scenarios { TestClient, move_clock }
+import server/scenarios { TestClient }
 import ../share/gear { Damage, Model, Place, SpotName }
 import ../share/playing { Length }
 import ../share/prices { Amount, Price }
-import ./account { joined, signed_in }
+import ./account { signed_in }
 import ./balances
 import ./charges
 import ./drummers { Stake }
@@ -53,105 +53,10 @@ pub fn log_session(
   drummer.send(Server.sessions.log(Entry { finished: start + 1m * minutes, minutes, swapped })).id
 }
 
-// `crash` and `snare` are the ids of spots, and `first_session` is the id of Ann's on February 2.
-pub data Room {
-  keeper: TestClient,
-  ann: TestClient,
-  bo: TestClient,
-  crash: Text,
-  snare: Text,
-  first_session: Text,
-}
-
-// Ann has played a 240.00 crash for 3 hours and Bo for 1, and each has played a 20.00 snare head
-// for 3. Bo's other hours were on his own crash, or before either piece was installed.
-pub fn played_room() -> Room {
-  (ann, bo) = (joined("ann"), joined("bo"))
-  (crash, snare) = (add_piece("Crash", 240), add_piece("Snare head", 20))
-  _ = log_session(bo, february(1, 8), 240)
-  first_session = log_session(ann, february(2, 18), 120)
-  _ = log_session(bo, february(3, 18), 60)
-  _ = log_session(bo, february(10, 18), 120, swapped: [crash])
-  _ = log_session(ann, february(20, 18), 60)
-  Room { keeper: signed_in("admin"), ann, bo, crash, snare, first_session }
-}
-
-// `anns` has the ids of her sessions, oldest first.
-pub data MarchRoom {
-  keeper: TestClient,
-  ann: TestClient,
-  bo: TestClient,
-  crash: Text,
-  anns: List<Text>,
-  bos: Text,
-}
-
-// It's March 20. A 240.00 crash went on on March 1. Ann played it for an hour on each of the next
-// three days, and Bo on the day after.
-pub fn march_room() -> MarchRoom {
-  move_clock(19 * 24h)
-  (keeper, ann, bo) = (signed_in("admin"), joined("ann"), joined("bo"))
-  crash = add_march_piece("Crash", 240)
-  anns = [2, 3, 4].map(day => log_session(ann, march(day, 18), 60))
-  bos = log_session(bo, march(5, 18), 60)
-  MarchRoom { keeper, ann, bo, crash, anns, bos }
-}
-
 // Has the keeper add a piece that's dated March 1, and returns its spot's id.
 pub fn add_march_piece(name: SpotName, price: Price) -> Text {
   details = Details { ..piece_details(name, price), installed: march(1, 12) }
   signed_in("admin").send(Server.upkeep.add(details))
-}
-
-// The ids are those of the three spots.
-pub data UnbilledRoom {
-  keeper: TestClient,
-  ann: TestClient,
-  bo: TestClient,
-  cy: TestClient,
-  crash: Text,
-  head: Text,
-  ride: Text,
-}
-
-// It's March 20. Three pieces went on on March 1. Ann played them for 3 hours, and Bo and Cy for 1
-// each.
-pub fn unbilled_room() -> UnbilledRoom {
-  move_clock(19 * 24h)
-  (keeper, ann, bo, cy) = (signed_in("admin"), joined("ann"), joined("bo"), joined("cy"))
-  crash = add_march_piece("Crash", 240)
-  head = add_march_piece("Snare head", 30)
-  ride = add_march_piece("Ride", 100)
-  _ = log_session(ann, march(2, 18), 180)
-  _ = log_session(bo, march(3, 18), 60)
-  _ = log_session(cy, march(4, 18), 60)
-  UnbilledRoom { keeper, ann, bo, cy, crash, head, ride }
-}
-
-// The ids are those of the three charges.
-pub data BilledRoom {
-  keeper: TestClient,
-  ann: TestClient,
-  bo: TestClient,
-  cy: TestClient,
-  crash: Text,
-  head: Text,
-  ride: Text,
-}
-
-// That room, once on March 10 the keeper bought a crash for 240.00, Ann a snare head for 30.00, and
-// Bo a ride for 100.00.
-pub fn billed_room() -> BilledRoom {
-  UnbilledRoom { keeper, ann, bo, cy, crash, head, ride } = unbilled_room()
-  BilledRoom {
-    crash: replace_piece(crash, 240, march(10, 12)),
-    head: replace_piece(head, 30, march(10, 12), id_of(ann)),
-    ride: replace_piece(ride, 100, march(10, 12), id_of(bo)),
-    keeper,
-    ann,
-    bo,
-    cy,
-  }
 }
 
 pub fn id_of(person: TestClient) -> Text { person.send(Server.account.me()).id }
@@ -198,8 +103,6 @@ pub fn reporting(spot_id: Str, damage: Damage = "") -> ExportCall<()> {
 pub fn summary(stakes: [Stake]) -> Text {
   stakes.map(stake => "{stake.drummer.name} {stake.minutes} {stake.amount}").join(", ")
 }
-
-pub fn bill_of(room: Room, charge_id: Str) -> Text { billed(room.ann, charge_id) }
 
 pub fn billed(viewer: TestClient, charge_id: Str) -> Text {
   summary(viewer.send(Server.charges.receipt(charge_id)).stakes)

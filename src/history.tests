@@ -1,14 +1,15 @@
 import test_tabs { becomes_true, css }
 import server/scenarios
 import ./account { joined }
-import ./helpers { february, log_session, march, played_room, rows_of }
+import ./helpers { february, log_session, march, rows_of }
 import ./main { play }
+import ./rooms { february_room }
 
 with scenarios
 
 test "the log has everyone's sessions, newest first" with test_tabs {
   play(() => {
-    tab = played_room().ann.open_tab("/")
+    tab = february_room().ann.open_tab("/")
     tab.click("Sessions")
     expect rows_of(tab, "Sessions") == [
       "Feb 20, 2027, 6:00 PM to 7:00 PM | ann | 1h",
@@ -22,7 +23,7 @@ test "the log has everyone's sessions, newest first" with test_tabs {
 
 test "the log can be narrowed to a drummer and sorted" with test_tabs {
   play(() => {
-    bo = played_room().bo
+    bo = february_room().bo
     tab = bo.open_tab("/sessions?filter=drummer:{bo.send(Server.account.me()).id}")
     tab.click("Played")
     expect tab.texts(css("td.card-top")) == ["1h", "2h", "4h"]
@@ -31,7 +32,7 @@ test "the log can be narrowed to a drummer and sorted" with test_tabs {
 
 test "the chart has each week's hours, and each drummer's part of them" with test_tabs {
   play(() => {
-    room = played_room()
+    room = february_room()
     _ = (log_session(room.ann, february(28, 23), 90), log_session(room.ann, march(1, 7), 30))
     tab = room.ann.open_tab("/sessions")
     expect tab.texts(css(".weeks li:has(.total) small"))
@@ -44,7 +45,7 @@ test "the chart has each week's hours, and each drummer's part of them" with tes
 
 test "a keyboard can find out each drummer's hours in a week" with test_tabs {
   play(() => {
-    tab = played_room().ann.open_tab("/sessions")
+    tab = february_room().ann.open_tab("/sessions")
     tab.press_in(css("main header a"), "tab")
     expect becomes_true(2s, () => tab.is_visible("ann 2h, bo 5h"))
   })
@@ -52,7 +53,7 @@ test "a keyboard can find out each drummer's hours in a week" with test_tabs {
 
 test "the chart goes back twelve weeks, and a bar is as high as its hours" with test_tabs {
   play(() => {
-    room = played_room()
+    room = february_room()
     first_monday = march(1, 0) - 24h * 77
     _ = (log_session(room.ann, first_monday, 105), log_session(room.bo, first_monday - 1h, 60))
     tab = room.ann.open_tab("/sessions")
@@ -70,7 +71,7 @@ test "a room where nobody has played says so" with test_tabs {
 
 test "a search finds a note only for its writer" {
   play(() => {
-    room = played_room()
+    room = february_room()
     _ = room.ann.send(Server.sessions.log(Entry {
       finished: february(25, 18),
       minutes: 60,

@@ -1,14 +1,15 @@
 import test_tabs { css }
 import server/scenarios { anonymous }
 import ./account { joined, signed_in }
-import ./helpers { played_room, replace_piece, rows_of, stats }
+import ./helpers { replace_piece, rows_of, stats }
 import ./main { play }
+import ./rooms { february_room }
 
 with scenarios
 
 test "each drummer sees the share that they're building up on each piece" with test_tabs {
   play(() => {
-    room = played_room()
+    room = february_room()
     tab = room.ann.open_tab("/")
     expect rows_of(tab, "Pieces")
       == ["Crash | 4h | 3h | $240.00 | $180.00", "Snare head | 6h | 3h | $20.00 | $10.00"]
@@ -25,7 +26,7 @@ test "each drummer sees the share that they're building up on each piece" with t
 test "the drawing has the viewer's share of each piece, and an arc for each drummer"
     with test_tabs {
   play(() => {
-    tab = played_room().bo.open_tab("/")
+    tab = february_room().bo.open_tab("/")
     expect tab.texts(css(".kit text")) == ["Crash", "$60.00", "Snare head", "$10.00"]
     expect tab.count(css(".kit .arc")) == 4
     (anns, bos) = (css("[aria-label^=Crash] .color-1"), css("[aria-label^=Crash] .color-2"))
@@ -49,7 +50,7 @@ test "a keeper sets up an empty room, and a drummer who is waiting sees the kit 
 
 test "a piece's screen has everyone's hours and share" with test_tabs {
   play(() => {
-    tab = played_room().bo.open_tab("/")
+    tab = february_room().bo.open_tab("/")
     tab.click("Crash, your share $60.00")
     expect stats(tab) == ["$60.00", "4h", "$240.00"] and tab.is_visible("1h by you")
     expect rows_of(tab, "Shares") == ["ann | 3h | 75.0% | $180.00", "bo | 1h | 25.0% | $60.00"]
@@ -65,7 +66,7 @@ test "a stranger sees nothing of the kit" {
 
 test "every share can be read on a phone without scrolling sideways" with test_tabs {
   play(() => {
-    room = played_room()
+    room = february_room()
     tab = room.ann.open_tab("/kit/{room.crash}")
     tab.resize(360, 800)
     expect tab.bounding_boxes(css("td strong")).all(box => box.x + box.width <= 360.0)
@@ -75,7 +76,7 @@ test "every share can be read on a phone without scrolling sideways" with test_t
 test "on every screen, whatever has a tooltip can be reached by Tab" with scenarios, test_tabs {
   set_time_limit(2m)
   play(() => {
-    room = played_room()
+    room = february_room()
     charge = replace_piece(room.snare, 20)
     tab = room.keeper.open_tab("/")
     paths: List<Text> = [

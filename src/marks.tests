@@ -6,12 +6,13 @@ import ./account { signed_in }
 import ./charges
 import ./corrections
 import ./helpers {
-  add_march_piece, billed, billed_room, building_up, log_session, march, march_room, piece_details,
-  recording, replace_piece, rows_of,
+  add_march_piece, billed, building_up, log_session, march, piece_details, recording, replace_piece,
+  rows_of,
 }
 import ./history
 import ./kit { Details }
 import ./main { play }
+import ./rooms { billed_room, one_piece_room }
 import ./sessions { Entry }
 import ./upkeep
 
@@ -19,36 +20,37 @@ with scenarios
 
 test "a mark counts as a swap for that spot alone, and its session stays frozen" {
   play(() => {
-    room = march_room()
+    room = one_piece_room()
     charge = replace_piece(room.crash, 240, march(10, 12))
     (pedal, stool) = (add_march_piece("Pedal", 120), add_march_piece("Stool", 40))
-    entry = room.ann.send(Server.history.session(room.anns[0])).row.entry
+    entry = room.ann.send(Server.history.session(room.anns_sessions[0])).row.entry
     expect building_up(room.bo, pedal) == "ann 180 90.00, bo 60 30.00"
 
-    room.ann.send(Server.marks.set(pedal, room.anns[0], true))
+    room.ann.send(Server.marks.set(pedal, room.anns_sessions[0], true))
     expect building_up(room.bo, pedal) == "ann 120 80.00, bo 60 40.00"
     room.ann.send(Server.marks.set_all(pedal, true))
     expect building_up(room.bo, pedal) == "bo 60 120.00"
-    room.ann.send(Server.marks.set(pedal, room.anns[2], false))
+    room.ann.send(Server.marks.set(pedal, room.anns_sessions[2], false))
     expect building_up(room.bo, pedal) == "ann 60 60.00, bo 60 60.00"
 
     expect building_up(room.bo, stool) == "ann 180 30.00, bo 60 10.00"
     expect billed(room.bo, charge) == "ann 180 180.00, bo 60 60.00"
-    expect room.ann.send(Server.history.session(room.anns[0])).row.entry == entry
-    shortening = Server.sessions.update(room.anns[0], Edit.of(entry, Entry { ..entry, minutes: 5 }))
+    expect room.ann.send(Server.history.session(room.anns_sessions[0])).row.entry == entry
+    shortening =
+      Server.sessions.update(room.anns_sessions[0], Edit.of(entry, Entry { ..entry, minutes: 5 }))
     expect room.ann.send(shortening) fails e and e.message.contains("frozen")
-    expect room.ann.send(Server.sessions.delete(room.anns[0], Seen.of(entry))) fails e
+    expect room.ann.send(Server.sessions.delete(room.anns_sessions[0], Seen.of(entry))) fails e
       and e.message.contains("frozen")
   })
 }
 
 test "a mark is refused on someone else's session, and on one whose form had the tick" {
   play(() => {
-    room = march_room()
+    room = one_piece_room()
     charge = replace_piece(room.crash, 240, march(10, 12))
     pedal = add_march_piece("Pedal", 120)
     for other in [copy room.bo, copy room.keeper] {
-      expect other.send(Server.marks.set(pedal, room.anns[0], true)) fails e
+      expect other.send(Server.marks.set(pedal, room.anns_sessions[0], true)) fails e
         and e.kind is :forbidden
     }
 
@@ -56,7 +58,7 @@ test "a mark is refused on someone else's session, and on one whose form had the
     expect room.ann.send(Server.marks.set(pedal, later, true)) fails e
       and e.message.contains("there to tick")
     room.keeper.send(Server.corrections.cancel(charge))
-    expect room.ann.send(Server.marks.set(room.crash, room.anns[0], true)) fails e
+    expect room.ann.send(Server.marks.set(room.crash, room.anns_sessions[0], true)) fails e
       and e.message.contains("there to tick")
 
     room.ann.send(Server.marks.set_all(pedal, true))
@@ -66,11 +68,11 @@ test "a mark is refused on someone else's session, and on one whose form had the
 
 test "a spot's marks can't be changed until its charge is canceled" {
   play(() => {
-    room = march_room()
+    room = one_piece_room()
     _ = replace_piece(room.crash, 240, march(10, 12))
     pedal = add_march_piece("Pedal", 120)
     first = replace_piece(pedal, 120, march(11, 12))
-    expect room.ann.send(Server.marks.set(pedal, room.anns[0], true)) fails e
+    expect room.ann.send(Server.marks.set(pedal, room.anns_sessions[0], true)) fails e
       and e.message.contains("has to be canceled first")
 
     room.keeper.send(Server.corrections.cancel(first))
@@ -79,7 +81,7 @@ test "a spot's marks can't be changed until its charge is canceled" {
     expect billed(room.bo, first) == "ann 180 90.00, bo 60 30.00"
     expect billed(room.bo, second) == "bo 60 120.00"
     expect room.bo.send(Server.charges.receipt(second)).late_uses.is_empty()
-    expect room.ann.send(Server.history.session(room.anns[0])).missed.is_empty()
+    expect room.ann.send(Server.history.session(room.anns_sessions[0])).missed.is_empty()
     expect room.ann.send(Server.marks.set_all(pedal, false)) fails e
       and e.message.contains("has to be canceled first")
   })
@@ -87,11 +89,11 @@ test "a spot's marks can't be changed until its charge is canceled" {
 
 test "a mark outlasts an edit of its session or its spot" {
   play(() => {
-    room = march_room()
+    room = one_piece_room()
     pedal = add_march_piece("Pedal", 120)
-    room.ann.send(Server.marks.set(pedal, room.anns[0], true))
-    entry = room.ann.send(Server.history.session(room.anns[0])).row.entry
-    _ = room.ann.send(Server.sessions.update(room.anns[0], Edit.of(entry, Entry {
+    room.ann.send(Server.marks.set(pedal, room.anns_sessions[0], true))
+    entry = room.ann.send(Server.history.session(room.anns_sessions[0])).row.entry
+    _ = room.ann.send(Server.sessions.update(room.anns_sessions[0], Edit.of(entry, Entry {
       ..entry,
       minutes: 120,
     })))
@@ -104,14 +106,14 @@ test "a mark outlasts an edit of its session or its spot" {
 
     expect building_up(room.bo, pedal) == "ann 120 40.00, bo 60 20.00"
 
-    room.ann.send(Server.marks.set(pedal, room.anns[0], false))
+    room.ann.send(Server.marks.set(pedal, room.anns_sessions[0], false))
     expect building_up(room.bo, pedal) == "ann 240 48.00, bo 60 12.00"
   })
 }
 
 test "when a drummer marks a piece as the keeper charges for it, just one of them succeeds" {
   play(() => {
-    room = march_room()
+    room = one_piece_room()
     pedal = add_march_piece("Pedal", 120)
     marking = room.ann.new_call(Server.marks.set_all(pedal, true))
     charging = room.keeper.new_call(recording(pedal, 120, march(11, 12)))
@@ -122,7 +124,7 @@ test "when a drummer marks a piece as the keeper charges for it, just one of the
 
 test "a drummer with frozen sessions needn't pay for a pedal that's dated back" with test_tabs {
   play(() => {
-    room = march_room()
+    room = one_piece_room()
     _ = replace_piece(room.crash, 240, march(10, 12))
     tab = room.ann.open_tab("/kit/{add_march_piece("Pedal", 120)}")
     expect rows_of(tab, "Shares") == ["ann | 3h | 75.0% | $90.00", "bo | 1h | 25.0% | $30.00"]
@@ -133,7 +135,7 @@ test "a drummer with frozen sessions needn't pay for a pedal that's dated back" 
 
 test "the kit's screen leads a drummer to the sessions that they can mark" with test_tabs {
   play(() => {
-    room = march_room()
+    room = one_piece_room()
     _ = room.keeper.send(Server.upkeep.add(Details {
       ..piece_details("Gong", 90),
       installed: march(4, 19),
@@ -157,9 +159,10 @@ test "the kit's screen leads a drummer to the sessions that they can mark" with 
     tab.click("Mark all")
     tab.click("Unmark Mar 4, 2027, 6:00 PM")
     expect building_up(room.bo, pedal) == "ann 90 72.00, bo 60 48.00"
-    expect room.bo.open_tab("/sessions/{room.anns[0]}").is_visible("Pedal (marked)")
+    expect room.bo.open_tab("/sessions/{room.anns_sessions[0]}").is_visible("Pedal (marked)")
     expect room.bo.open_tab("/sessions?search=pedal").count(css("td", text: "Pedal (marked)")) == 2
-    expect room.ann.open_tab("/sessions/{room.anns[0]}").has_text(css("main"), "your own Pedal")
+    expect room.ann.open_tab("/sessions/{room.anns_sessions[0]}")
+      .has_text(css("main"), "your own Pedal")
     tab.click("Unmark all")
     expect building_up(room.bo, pedal) == "ann 210 93.33, bo 60 26.67"
   })
@@ -167,7 +170,7 @@ test "the kit's screen leads a drummer to the sessions that they can mark" with 
 
 test "a drummer is told that a spot's charge has to be canceled first" with test_tabs {
   play(() => {
-    room = march_room()
+    room = one_piece_room()
     pedal = add_march_piece("Pedal", 120)
     _ = replace_piece(pedal, 120, march(3, 12))
     tab = room.ann.open_tab("/")

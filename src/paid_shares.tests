@@ -4,14 +4,15 @@ import server/scenarios { move_clock }
 import ./charges
 import ./corrections
 import ./earlier { play_billed_room, play_owing_room }
-import ./helpers { balances_of, billed_room, february, id_of, plan_of, rows_of }
+import ./helpers { balances_of, february, id_of, plan_of, rows_of }
 import ./main { play }
+import ./rooms { billed_room }
 
 with scenarios
 
 test "only the person who is owed, or a keeper, can mark a share as unpaid" {
   play_owing_room(room => {
-    unmarking = Server.paid_shares.mark_unpaid(room.snare, id_of(room.bo))
+    unmarking = Server.paid_shares.mark_unpaid(room.snare_charge, id_of(room.bo))
     expect room.bo.send(unmarking) fails e and e.message.contains("your own")
     expect room.cy.send(unmarking) fails e and e.kind is :forbidden
     expect balances_of(room.bo) == "Keeper -6.66, ann 46.66, bo -40.00"
@@ -22,7 +23,7 @@ test "only the person who is owed, or a keeper, can mark a share as unpaid" {
 
 test "a keeper can't mark their own share as unpaid" {
   play_owing_room(room => {
-    unmarking = Server.paid_shares.mark_unpaid(room.crash, id_of(room.keeper))
+    unmarking = Server.paid_shares.mark_unpaid(room.crash_charge, id_of(room.keeper))
     expect room.keeper.send(unmarking) fails e and e.message.contains("your own")
   })
 }
@@ -30,7 +31,7 @@ test "a keeper can't mark their own share as unpaid" {
 test "someone who owes nothing has no share to mark as unpaid" {
   play_owing_room(room => {
     for debtor in [id_of(room.ann), "nobody"] {
-      expect room.keeper.send(Server.paid_shares.mark_unpaid(room.crash, debtor)) fails e
+      expect room.keeper.send(Server.paid_shares.mark_unpaid(room.crash_charge, debtor)) fails e
         and e.message.contains("owe nothing")
     }
   })
@@ -38,22 +39,24 @@ test "someone who owes nothing has no share to mark as unpaid" {
 
 test "when a share is marked as unpaid as its charge is canceled, it's unmarked first" {
   play_billed_room(room => {
-    unmarking = room.keeper.new_call(Server.paid_shares.mark_unpaid(room.crash, id_of(room.bo)))
-    canceling = room.keeper.new_call(Server.corrections.cancel(room.crash))
+    unmarking =
+      room.keeper.new_call(Server.paid_shares.mark_unpaid(room.crash_charge, id_of(room.bo)))
+    canceling = room.keeper.new_call(Server.corrections.cancel(room.crash_charge))
     statuses =
       simulate(only: [], () => tasks.map([unmarking, canceling], call => call.send().status()))
     expect statuses == [200, 400] or statuses == [200, 200]
-    expect room.bo.send(Server.paid_shares.for_charge(room.crash)).is_empty()
+    expect room.bo.send(Server.paid_shares.for_charge(room.crash_charge)).is_empty()
   })
 }
 
 test "when two people unmark a share at once, the record has one line for that" {
   play_owing_room(room => {
     move_clock(-28 * 24h)
-    unmarking = Server.paid_shares.mark_unpaid(room.snare, id_of(room.bo))
+    unmarking = Server.paid_shares.mark_unpaid(room.snare_charge, id_of(room.bo))
     requests = [room.ann.new_call(unmarking), room.keeper.new_call(unmarking)]
     expect simulate(only: [], () => tasks.map(requests, call => call.send().status())) == [200, 200]
-    expect room.bo.send(Server.charges.receipt(room.snare)).markings.map(line => line.is_paid)
+    expect room.bo.send(Server.charges.receipt(room.snare_charge)).markings
+        .map(line => line.is_paid)
       == [true, true, false, false, true, false]
   })
 }
@@ -77,7 +80,7 @@ test "a marking that was saved with no id is the first line of its share's recor
 test "a receipt points to the balances, and doesn't offer to mark a share as paid" with test_tabs {
   play(() => {
     room = billed_room()
-    tab = room.keeper.open_tab("/charges/{room.crash}")
+    tab = room.keeper.open_tab("/charges/{room.crash_charge}")
     expect tab.texts(css("main button")).filter(text => text.contains("paid")).is_empty()
     expect not tab.screen().contains("owes")
     tab.click("the balances")
@@ -90,12 +93,12 @@ test "a share that was marked as paid counts in neither balance, until it's mark
   play_billed_room(room => {
     expect balances_of(room.bo) == "Keeper 192.00, ann -192.00, bo 74.00, cy -74.00"
     expect plan_of(room.bo) == "ann to Keeper 192.00, cy to bo 74.00"
-    expect room.keeper.send(Server.corrections.cancel(room.crash)) fails e
+    expect room.keeper.send(Server.corrections.cancel(room.crash_charge)) fails e
       and e.message.contains("has been paid")
-    expect room.bo.open_tab("/charges/{room.crash}").texts(css(".debts li"))
+    expect room.bo.open_tab("/charges/{room.crash_charge}").texts(css(".debts li"))
       == ["You paid Keeper Marked by Keeper on Mar 20, 2027 $48.00"]
 
-    tab = room.keeper.open_tab("/charges/{room.crash}")
+    tab = room.keeper.open_tab("/charges/{room.crash_charge}")
     tab.click("Mark unpaid: bo paid you")
     tab.click("Mark it unpaid")
     expect balances_of(room.bo) == "Keeper 240.00, ann -192.00, bo 26.00, cy -74.00"
@@ -105,7 +108,7 @@ test "a share that was marked as paid counts in neither balance, until it's mark
       "Mar 28, 2027, 9:00 AM | bo | Unpaid | Keeper",
     ]
     expect rows_of(tab, "Record of payments") == lines
-    room.keeper.send(Server.corrections.cancel(room.crash))
-    expect rows_of(room.bo.open_tab("/charges/{room.crash}"), "Record of payments") == lines
+    room.keeper.send(Server.corrections.cancel(room.crash_charge))
+    expect rows_of(room.bo.open_tab("/charges/{room.crash_charge}"), "Record of payments") == lines
   })
 }

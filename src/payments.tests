@@ -4,10 +4,11 @@ import test_tabs { becomes_true, css, wait }
 import server/scenarios { TestClient, anonymous, move_clock }
 import ./account { joined, signed_in }
 import ./helpers {
-  add_march_piece, agreeing, balances_of, billed_room, february, id_of, log_session, march, paying,
-  record_of, replace_piece, rows_of, stats,
+  add_march_piece, agreeing, balances_of, february, id_of, log_session, march, paying, record_of,
+  replace_piece, rows_of, stats,
 }
 import ./main { play }
+import ./rooms { billed_room }
 import ./sessions { Entry }
 import ./upkeep
 

@@ -5,14 +5,13 @@ import server/scenarios { Reply, TestClient, anonymous, checkpoint }
 import ../share/gear { SpotName }
 import ./account { mailed_code, signed_in }
 import ./earlier { play_disguised_room }
-import ./helpers {
-  add_piece, agreeing, billed_room, log_session, march, paying, piece_details, replace_piece,
-}
+import ./helpers { add_piece, agreeing, log_session, march, paying, piece_details, replace_piece }
 import ./kit { Details }
 import ./main { play }
 import ./people
 import ./reset
 import ./roles { Role }
+import ./rooms { billed_room }
 import ./upkeep
 
 // Returns someone whom the first keeper has invited, and their account's id.

@@ -5,12 +5,12 @@ import ./charges
 import ./corrections
 import ./earlier { play_canceled_room }
 import ./helpers {
-  UnbilledRoom, balances_of, billed, id_of, log_session, march, recording, replace_piece, reporting,
-  rows_of, unbilled_room,
+  balances_of, billed, id_of, log_session, march, recording, replace_piece, reporting, rows_of,
 }
 import ./kit
 import ./main { play }
 import ./replacements { Replacement }
+import ./rooms { UnbilledRoom, unbilled_room }
 
 with scenarios
 

@@ -1,15 +1,14 @@
 // Most of these are the cases that came with balances and payments, from end to end.
 import server/scenarios { TestClient, anonymous, kill, start }
 import ./account { joined }
-import ./charges
 import ./corrections
 import ./helpers {
-  balances_of, billed, billed_room, id_of, log_session, march, paying, plan_of, record_of,
-  replace_piece,
+  balances_of, billed, id_of, log_session, march, paying, plan_of, record_of, replace_piece,
 }
 import ./main { play }
 import ./payments
 import ./people
+import ./rooms { billed_room }
 import ./rows { StepKind }
 
 with scenarios
@@ -133,11 +132,10 @@ test "a charge that has been paid for can be canceled and recorded again, with n
     expect plan_of(room.ann) == ""
 
     _ = log_session(room.cy, march(7, 18), 60)
-    room.keeper.send(Server.corrections.cancel(room.crash))
+    room.keeper.send(Server.corrections.cancel(room.crash_charge))
     expect balances_of(room.ann) == "Keeper -240.00, ann 144.00, bo 48.00, cy 48.00"
 
-    spot_id = room.ann.send(Server.charges.receipt(room.crash)).spot_id
-    again = replace_piece(spot_id, 240, march(10, 12))
+    again = replace_piece(room.crash, 240, march(10, 12))
     expect billed(room.ann, again) == "ann 180 120.00, cy 120 80.00, bo 60 40.00"
     expect balances_of(room.ann) == "Keeper 0.00, ann 24.00, bo 8.00, cy -32.00"
     expect plan_of(room.ann) == "cy to ann 24.00, cy to bo 8.00"

@@ -1,21 +1,19 @@
 import test_tabs { css }
 import server/scenarios { TestClient, move_clock, stored_rows }
 import ./corrections
-import ./helpers {
-  Room, bill_of, february, march, march_room, piece_details, played_room, replace_piece, reporting,
-  rows_of,
-}
+import ./helpers { billed, february, march, piece_details, replace_piece, reporting, rows_of }
 import ./kit
 import ./main { play }
+import ./rooms { FebruaryRoom, february_room, one_piece_room }
 import ./upkeep
 
 with scenarios
 
-fn report_crash(reporter: TestClient, room: Room) { reporter.send(reporting(room.crash)) }
+fn report_crash(reporter: TestClient, room: FebruaryRoom) { reporter.send(reporting(room.crash)) }
 
 test "the shares are the same whoever reports the break" {
   play(() => {
-    room = played_room()
+    room = february_room()
     reporter = each("ann", "bo", "keeper")
     report_crash(
       if reporter == "ann" {
@@ -27,13 +25,13 @@ test "the shares are the same whoever reports the break" {
       },
       room,
     )
-    expect bill_of(room, replace_piece(room.crash, 0.1)) == "ann 180 0.08, bo 60 0.02"
+    expect billed(room.ann, replace_piece(room.crash, 0.1)) == "ann 180 0.08, bo 60 0.02"
   })
 }
 
 test "a piece has one report, which only its reporter or a keeper can withdraw" {
   play(() => {
-    room = played_room()
+    room = february_room()
     for withdrawer in [copy room.ann, copy room.keeper] {
       report_crash(room.ann, room)
       expect report_crash(room.bo, room) fails e and e.message == "ann has already reported that."
@@ -47,7 +45,7 @@ test "a piece has one report, which only its reporter or a keeper can withdraw" 
 
 test "a report goes with its piece, and a late one isn't put on the new piece" {
   play(() => {
-    room = played_room()
+    room = february_room()
     report_crash(room.ann, room)
     room.bo.send(reporting(room.snare))
     late = reporting(room.crash)
@@ -62,7 +60,7 @@ test "a report goes with its piece, and a late one isn't put on the new piece" {
 
 test "a report on a new piece isn't left on the old one when that's put back" {
   play(() => {
-    room = played_room()
+    room = february_room()
     charge = replace_piece(room.crash, 240, february(15, 12))
     room.ann.send(reporting(room.crash))
     room.keeper.send(Server.corrections.cancel(charge))
@@ -72,7 +70,7 @@ test "a report on a new piece isn't left on the old one when that's put back" {
 
 test "a drummer reports a break, and the keeper goes from its notice to the charge" with test_tabs {
   play(() => {
-    room = played_room()
+    room = february_room()
     bos = room.bo.open_tab("/kit/{room.crash}")
     bos.click("Report a break")
     bos.type("What happened", "Cracked at the edge")
@@ -95,7 +93,7 @@ test "a drummer reports a break, and the keeper goes from its notice to the char
 
 test "correcting a charge's price loses neither piece's report" with test_tabs {
   play(() => {
-    room = march_room()
+    room = one_piece_room()
     room.ann.send(reporting(room.crash, "edge crack"))
     charge = replace_piece(room.crash, 240, march(10, 12))
     move_clock(24h)

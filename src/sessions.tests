@@ -2,9 +2,10 @@ import tasks
 import test_tabs { css, open_blank_tab, wait }
 import server/scenarios { TestClient, kill, start, stored_rows }
 import ./account { joined, sign_in_by_form, signed_in }
-import ./helpers { add_piece, february, log_session, march, played_room, rows_of, stats }
+import ./helpers { add_piece, february, log_session, march, rows_of, stats }
 import ./history
 import ./main { play }
+import ./rooms { february_room }
 
 with scenarios
 
@@ -111,7 +112,7 @@ test "a session that's sent again after the server is killed gets the same answe
 
 test "a session adds to every piece but those that were swapped" with test_tabs {
   play(() => {
-    tab = played_room().bo.open_tab("/")
+    tab = february_room().bo.open_tab("/")
     tab.click("Log a session")
     tab.click("2h")
     expect tab.texts(css("output")) == ["Mar 1, 2027, 7:00 AM to 9:00 AM"]
@@ -132,7 +133,7 @@ test "a session adds to every piece but those that were swapped" with test_tabs 
 
 test "a swap is ticked in advance once it has been made twice running" with test_tabs {
   play(() => {
-    room = played_room()
+    room = february_room()
     _ = log_session(room.bo, february(11, 18), 45, swapped: [room.crash, room.snare])
     tab = room.bo.open_tab("/log")
     expect tab.value("Minutes played") == "45"
@@ -153,7 +154,7 @@ test "a session is logged once though the reply is lost" with test_tabs {
 
 test "times are entered and shown in the drummer's own time zone" with test_tabs {
   play(() => {
-    room = played_room()
+    room = february_room()
     tab = open_blank_tab()
     tab.set_time_zone("America/New_York")
     tab.visit("/sessions/{room.first_session}")
@@ -167,7 +168,7 @@ test "times are entered and shown in the drummer's own time zone" with test_tabs
 
 test "a session is a form for its drummer, and only something to read for the rest" with test_tabs {
   play(() => {
-    room = played_room()
+    room = february_room()
     (anns, bos) = (room.ann.open_tab("/sessions/{room.first_session}"), room.bo.open_tab("/"))
     anns.click("Crash")
     anns.type("Note to self", "Flams")

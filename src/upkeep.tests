@@ -1,8 +1,9 @@
 import test_tabs { css }
 import server/scenarios { TestClient }
 import ./account { joined, signed_in }
-import ./helpers { add_piece, march, piece_details, played_room, replace_piece, rows_of, stats }
+import ./helpers { add_piece, march, piece_details, replace_piece, rows_of, stats }
 import ./main { play }
+import ./rooms { february_room }
 
 with scenarios
 
@@ -104,7 +105,7 @@ test "a drummer can't change the kit" {
 
 test "a keeper adds a piece, corrects its date, and takes it off" with test_tabs {
   play(() => {
-    tab = played_room().keeper.open_tab("/")
+    tab = february_room().keeper.open_tab("/")
     tab.click("Add a piece")
     tab.type("Name", "Ride")
     tab.type("Place in the drawing", "ride")
@@ -134,7 +135,7 @@ test "a keeper adds a piece, corrects its date, and takes it off" with test_tabs
 
 test "a keeper chooses the currency, which the first charge fixes" with test_tabs {
   play(() => {
-    room = played_room()
+    room = february_room()
     tab = room.keeper.open_tab("/room")
     tab.type("Currency", "eur")
     tab.click("Save currency")

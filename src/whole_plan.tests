@@ -4,11 +4,12 @@ import test_tabs { BrowserTab, becomes_true, css, role }
 import server/scenarios { TestClient, anonymous, kill, start, wait }
 import ./account { UserName, signed_in }
 import ./helpers {
-  add_march_piece, agreeing, balances_of, billed_room, dues_of, id_of, march, paying, plan_of,
-  record_of, replace_piece, rows_of,
+  add_march_piece, agreeing, balances_of, dues_of, id_of, march, paying, plan_of, record_of,
+  replace_piece, rows_of,
 }
 import ./main { play }
 import ./people
+import ./rooms { billed_room }
 
 with scenarios
 
