@@ -10,9 +10,8 @@ import ./charges
 import ./corrections
 import ./helpers {
   add_piece, agreeing, february, id_of, log_session, paying, piece_details, recording,
-  replace_piece,
+  replace_piece, saved_entry,
 }
-import ./history
 import ./kit { Details }
 import ./main { play }
 import ./marks
@@ -112,7 +111,7 @@ test "nobody else can tell what a drummer's note says" with scenarios {
 
     // A correction and a mark give the others a record to look in.
     session = ann.send(Server.marks.for_piece(gong)).sessions[0].session_id
-    saved = ann.send(Server.history.session(session)).row.entry
+    saved = saved_entry(ann, session)
     _ = ann.send(Server.sessions.update(session, Edit.of(saved, Entry { ..saved, minutes: 30 })))
     for is_marked in [true, false] { ann.send(Server.marks.set(gong, session, is_marked)) }
     for outsider in [bo, admin, anonymous()] {

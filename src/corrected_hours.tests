@@ -3,8 +3,7 @@ import test_tabs { BrowserTab, css }
 import server/scenarios { TestClient, kill, start, stored_rows }
 import ./charges
 import ./corrections
-import ./helpers { add_march_piece, building_up, march, replace_piece, reporting, rows_of }
-import ./history
+import ./helpers { add_piece, building_up, march, replace_piece, reporting, rows_of, saved_entry }
 import ./main { play }
 import ./marks
 import ./rooms { one_piece_room }
@@ -13,12 +12,12 @@ import ./sessions { Entry }
 with scenarios
 
 fn correct(drummer: TestClient, id: Str, change: fn(Entry) -> Entry) {
-  entry = drummer.send(Server.history.session(id)).row.entry
+  entry = saved_entry(drummer, id)
   _ = drummer.send(Server.sessions.update(id, Edit.of(entry, change(entry))))
 }
 
 fn delete(drummer: TestClient, id: Str) {
-  entry = drummer.send(Server.history.session(id)).row.entry
+  entry = saved_entry(drummer, id)
   drummer.send(Server.sessions.delete(id, Seen.of(entry)))
 }
 
@@ -101,7 +100,7 @@ test "each mark and unmark is a correction to that spot's piece, and to no other
   play(() => {
     room = one_piece_room()
     charge = replace_piece(room.crash, 240, march(10, 12))
-    (pedal, stool) = (add_march_piece("Pedal", 120), add_march_piece("Stool", 40))
+    (pedal, stool) = (add_piece("Pedal", 120, march(1, 12)), add_piece("Stool", 40, march(1, 12)))
     room.ann.send(Server.marks.set(pedal, room.anns_sessions[0], true))
     room.ann.send(Server.marks.set_all(pedal, true))
     room.ann.send(Server.marks.set(pedal, room.anns_sessions[2], false))
@@ -114,7 +113,7 @@ test "a receipt has only the corrections that were made before its charge" {
   play(() => {
     room = one_piece_room()
     _ = replace_piece(room.crash, 240, march(10, 12))
-    pedal = add_march_piece("Pedal", 120)
+    pedal = add_piece("Pedal", 120, march(1, 12))
     first = replace_piece(pedal, 120, march(11, 12))
     room.keeper.send(Server.corrections.cancel(first))
     scenarios.move_clock(each(0h, -2h))
@@ -129,7 +128,7 @@ test "a keeper can page through corrections in the form without recording the ch
     with test_tabs {
   play(() => {
     room = one_piece_room()
-    pedal = add_march_piece("Pedal", 120)
+    pedal = add_piece("Pedal", 120, march(1, 12))
     for i in 0..9 { room.ann.send(Server.marks.set_all(pedal, i % 2 == 0)) }
     form = room.keeper.open_tab("/kit/{pedal}/replace")
     expect anns_corrections(form).size == 1 + 25

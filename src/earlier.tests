@@ -1,10 +1,10 @@
 // Rooms as earlier releases saved them. This one can't make such rows, so test/earlier has each
 // room's data folder, from a scene of its release.
-import server/scenarios { TestClient, move_clock, start, write_file }
+import server/scenarios { TestClient }
 import ./account { signed_in }
 import ./charges
 import ./helpers { billed }
-import ./main { play }
+import ./main { play_on_data }
 import ./rooms { BilledRoom }
 
 const billed_files = embed "../test/earlier/billed_room/"
@@ -14,14 +14,7 @@ const owing_files = embed "../test/earlier/owing_room/"
 
 // It's March 28. Every scene gives its calls the same idempotency keys, so those in the folder need
 // time to expire.
-fn play_on(files: [(Str, [u8])], scene: fn()) {
-  play(autostart: false, () => {
-    for (name, contents) in files { write_file("data/{name}", contents) }
-    move_clock(27 * 24h)
-    start([])
-    scene()
-  })
-}
+fn play_on(files: [(Str, [u8])], scene: fn()) { play_on_data(files, 27 * 24h, scene) }
 
 // The oldest comes first.
 fn charge_ids(viewer: TestClient) -> List<Text> {

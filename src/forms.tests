@@ -3,7 +3,7 @@ import calls { Edit }
 import test_tabs { BrowserTab, wait }
 import server/scenarios { stored_rows }
 import ./account { sign_in_by_form }
-import ./helpers { id_of, log_session, march, rows_of }
+import ./helpers { id_of, log_session, march, rows_of, saved_entry }
 import ./history
 import ./kit { Details }
 import ./main { play }
@@ -225,7 +225,7 @@ fn shown_by(tab: BrowserTab, way: Entering) -> Text {
 // Has another device change what each form would start with: the keeper's latest session, which
 // makes their habit, and the crash.
 fn change_defaults(room: UnbilledRoom, session_id: Str) {
-  entry = room.keeper.send(Server.history.session(session_id)).row.entry
+  entry = saved_entry(room.keeper, session_id)
   longer = Entry { ..entry, minutes: entry.minutes + 5 }
   _ = room.keeper.send(Server.sessions.update(session_id, Edit.of(entry, longer)))
   crash = room.keeper.send(Server.kit.piece(room.crash)).details

@@ -12,6 +12,7 @@ import ./account { signed_in }
 import ./balances
 import ./charges
 import ./drummers { Stake }
+import ./history
 import ./kit { Details }
 import ./payments { NewPayment }
 import ./plan { Due }
@@ -27,20 +28,19 @@ pub fn february(day: Int, hour: Int) -> Moment {
 
 pub fn march(day: Int, hour: Int) -> Moment { february(28, hour) + 24h * day }
 
-// A piece that was installed at noon on February 1.
-pub fn piece_details(name: SpotName, price: Price) -> Details {
+pub fn piece_details(name: SpotName, price: Price, installed: Moment = february(1, 12)) -> Details {
   place: Place = match name {
     "Crash" => :left_crash
     "Snare head" => :snare
     else => :elsewhere
   }
 
-  Details { name, place, model: "", price, installed: february(1, 12) }
+  Details { name, place, model: "", price, installed }
 }
 
-// Has the keeper add such a piece, and returns its spot's id.
-pub fn add_piece(name: SpotName, price: Price) -> Text {
-  signed_in("admin").send(Server.upkeep.add(piece_details(name, price)))
+// Has the keeper add a piece, and returns its spot's id.
+pub fn add_piece(name: SpotName, price: Price, installed: Moment = february(1, 12)) -> Text {
+  signed_in("admin").send(Server.upkeep.add(piece_details(name, price, installed)))
 }
 
 // Returns the session's id.
@@ -53,10 +53,9 @@ pub fn log_session(
   drummer.send(Server.sessions.log(Entry { finished: start + 1m * minutes, minutes, swapped })).id
 }
 
-// Has the keeper add a piece that's dated March 1, and returns its spot's id.
-pub fn add_march_piece(name: SpotName, price: Price) -> Text {
-  details = Details { ..piece_details(name, price), installed: march(1, 12) }
-  signed_in("admin").send(Server.upkeep.add(details))
+// A session as its form would have it. The note is blank unless it's the viewer's own.
+pub fn saved_entry(viewer: TestClient, session_id: Str) -> Entry {
+  viewer.send(Server.history.session(session_id)).row.entry
 }
 
 pub fn id_of(person: TestClient) -> Text { person.send(Server.account.me()).id }

@@ -6,8 +6,8 @@ import ./account { signed_in }
 import ./charges
 import ./corrections
 import ./helpers {
-  add_march_piece, billed, building_up, log_session, march, piece_details, recording, replace_piece,
-  rows_of,
+  add_piece, billed, building_up, log_session, march, piece_details, recording, replace_piece,
+  rows_of, saved_entry,
 }
 import ./history
 import ./kit { Details }
@@ -22,8 +22,8 @@ test "a mark counts as a swap for that spot alone, and its session stays frozen"
   play(() => {
     room = one_piece_room()
     charge = replace_piece(room.crash, 240, march(10, 12))
-    (pedal, stool) = (add_march_piece("Pedal", 120), add_march_piece("Stool", 40))
-    entry = room.ann.send(Server.history.session(room.anns_sessions[0])).row.entry
+    (pedal, stool) = (add_piece("Pedal", 120, march(1, 12)), add_piece("Stool", 40, march(1, 12)))
+    entry = saved_entry(room.ann, room.anns_sessions[0])
     expect building_up(room.bo, pedal) == "ann 180 90.00, bo 60 30.00"
 
     room.ann.send(Server.marks.set(pedal, room.anns_sessions[0], true))
@@ -35,7 +35,7 @@ test "a mark counts as a swap for that spot alone, and its session stays frozen"
 
     expect building_up(room.bo, stool) == "ann 180 30.00, bo 60 10.00"
     expect billed(room.bo, charge) == "ann 180 180.00, bo 60 60.00"
-    expect room.ann.send(Server.history.session(room.anns_sessions[0])).row.entry == entry
+    expect saved_entry(room.ann, room.anns_sessions[0]) == entry
     shortening =
       Server.sessions.update(room.anns_sessions[0], Edit.of(entry, Entry { ..entry, minutes: 5 }))
     expect room.ann.send(shortening) fails e and e.message.contains("frozen")
@@ -48,7 +48,7 @@ test "a mark is refused on someone else's session, and on one whose form had the
   play(() => {
     room = one_piece_room()
     charge = replace_piece(room.crash, 240, march(10, 12))
-    pedal = add_march_piece("Pedal", 120)
+    pedal = add_piece("Pedal", 120, march(1, 12))
     for other in [copy room.bo, copy room.keeper] {
       expect other.send(Server.marks.set(pedal, room.anns_sessions[0], true)) fails e
         and e.kind is :forbidden
@@ -70,7 +70,7 @@ test "a spot's marks can't be changed until its charge is canceled" {
   play(() => {
     room = one_piece_room()
     _ = replace_piece(room.crash, 240, march(10, 12))
-    pedal = add_march_piece("Pedal", 120)
+    pedal = add_piece("Pedal", 120, march(1, 12))
     first = replace_piece(pedal, 120, march(11, 12))
     expect room.ann.send(Server.marks.set(pedal, room.anns_sessions[0], true)) fails e
       and e.message.contains("has to be canceled first")
@@ -90,9 +90,9 @@ test "a spot's marks can't be changed until its charge is canceled" {
 test "a mark outlasts an edit of its session or its spot" {
   play(() => {
     room = one_piece_room()
-    pedal = add_march_piece("Pedal", 120)
+    pedal = add_piece("Pedal", 120, march(1, 12))
     room.ann.send(Server.marks.set(pedal, room.anns_sessions[0], true))
-    entry = room.ann.send(Server.history.session(room.anns_sessions[0])).row.entry
+    entry = saved_entry(room.ann, room.anns_sessions[0])
     _ = room.ann.send(Server.sessions.update(room.anns_sessions[0], Edit.of(entry, Entry {
       ..entry,
       minutes: 120,
@@ -114,7 +114,7 @@ test "a mark outlasts an edit of its session or its spot" {
 test "when a drummer marks a piece as the keeper charges for it, just one of them succeeds" {
   play(() => {
     room = one_piece_room()
-    pedal = add_march_piece("Pedal", 120)
+    pedal = add_piece("Pedal", 120, march(1, 12))
     marking = room.ann.new_call(Server.marks.set_all(pedal, true))
     charging = room.keeper.new_call(recording(pedal, 120, march(11, 12)))
     replies = simulate(only: [], () => tasks.map([marking, charging], call => call.send()))
@@ -126,7 +126,7 @@ test "a drummer with frozen sessions needn't pay for a pedal that's dated back" 
   play(() => {
     room = one_piece_room()
     _ = replace_piece(room.crash, 240, march(10, 12))
-    tab = room.ann.open_tab("/kit/{add_march_piece("Pedal", 120)}")
+    tab = room.ann.open_tab("/kit/{add_piece("Pedal", 120, march(1, 12))}")
     expect rows_of(tab, "Shares") == ["ann | 3h | 75.0% | $90.00", "bo | 1h | 25.0% | $30.00"]
     tab.click("Mark all")
     expect rows_of(tab, "Shares") == ["bo | 1h | 100.0% | $120.00"]
@@ -136,16 +136,12 @@ test "a drummer with frozen sessions needn't pay for a pedal that's dated back" 
 test "the kit's screen leads a drummer to the sessions that they can mark" with test_tabs {
   play(() => {
     room = one_piece_room()
-    _ = room.keeper.send(Server.upkeep.add(Details {
-      ..piece_details("Gong", 90),
-      installed: march(4, 19),
-    }))
-
+    _ = add_piece("Gong", 90, march(4, 19))
     tab = room.ann.open_tab("/")
     expect tab.count(css(".markable")) == 0
     expect room.bo.open_tab("/").texts(css(".markable a")) == ["Gong"]
 
-    pedal = add_march_piece("Pedal", 120)
+    pedal = add_piece("Pedal", 120, march(1, 12))
     _ = log_session(room.ann, march(6, 18), 30)
     expect room.keeper.open_tab("/").count(css(".markable")) == 0
     tab.reload()
@@ -171,7 +167,7 @@ test "the kit's screen leads a drummer to the sessions that they can mark" with 
 test "a drummer is told that a spot's charge has to be canceled first" with test_tabs {
   play(() => {
     room = one_piece_room()
-    pedal = add_march_piece("Pedal", 120)
+    pedal = add_piece("Pedal", 120, march(1, 12))
     _ = replace_piece(pedal, 120, march(3, 12))
     tab = room.ann.open_tab("/")
     expect tab.count(css(".markable")) == 0
@@ -184,7 +180,7 @@ test "a drummer dismisses the notice for one spot, for good and for themselves a
     with test_tabs {
   play(() => {
     room = billed_room()
-    pedal = add_march_piece("Pedal", 120)
+    pedal = add_piece("Pedal", 120, march(1, 12))
     tab = room.ann.open_tab("/")
     tab.click("Dismiss for Pedal")
     expect tab.count(css(".markable")) == 0
@@ -201,7 +197,7 @@ test "a drummer dismisses the notice for one spot, for good and for themselves a
     phone.click("Mark all")
     expect building_up(room.bo, pedal) == "bo 60 60.00, cy 60 60.00"
 
-    _ = add_march_piece("Stool", 40)
+    _ = add_piece("Stool", 40, march(1, 12))
     phone.visit("/")
     expect phone.texts(css(".markable a")) == ["Stool"]
     bos = room.bo.open_tab("/")

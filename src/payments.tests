@@ -4,7 +4,7 @@ import test_tabs { becomes_true, css, wait }
 import server/scenarios { TestClient, anonymous, move_clock }
 import ./account { joined, signed_in }
 import ./helpers {
-  add_march_piece, agreeing, balances_of, february, id_of, log_session, march, paying, record_of,
+  add_piece, agreeing, balances_of, february, id_of, log_session, march, paying, record_of,
   replace_piece, rows_of, stats,
 }
 import ./main { play }
@@ -240,7 +240,7 @@ test "a line that's too large for one payment offers the largest" with test_tabs
   play(() => {
     room = billed_room()
     for name in ["Gong", "Timpani"] {
-      _ = replace_piece(add_march_piece(name, 100_000), 100_000, march(10, 12))
+      _ = replace_piece(add_piece(name, 100_000, march(1, 12)), 100_000, march(10, 12))
     }
 
     tab = room.keeper.open_tab("/charges")

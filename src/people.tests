@@ -5,7 +5,9 @@ import server/scenarios { Reply, TestClient, anonymous, checkpoint }
 import ../share/gear { SpotName }
 import ./account { mailed_code, signed_in }
 import ./earlier { play_disguised_room }
-import ./helpers { add_piece, agreeing, log_session, march, paying, piece_details, replace_piece }
+import ./helpers {
+  add_piece, agreeing, id_of, log_session, march, paying, piece_details, replace_piece,
+}
 import ./kit { Details }
 import ./main { play }
 import ./people
@@ -19,12 +21,8 @@ pub fn invited(name: Str, role: Role = :drummer) -> (TestClient, Text) {
   (admin, since) = (signed_in("admin"), checkpoint())
   admin.send(Server.people.invite(name, "{name}@example.com", role))
   anonymous().send(Server.reset.set_password(mailed_code(name, since), "a-password"))
-  (signed_in(name), id_of(admin, name))
-}
-
-fn id_of(staff: TestClient, name: Str) -> Text {
-  everyone = staff.send(Server.people.list())
-  copy (everyone.first_where(it => it.email == "{name}@example.com") else panic("not listed")).id
+  person = signed_in(name)
+  (copy person, id_of(person))
 }
 
 test "a keeper invites another, demotes them, and disables them" with scenarios, test_tabs {
@@ -62,7 +60,7 @@ test "a drummer can't invite anyone, give a role or disable anyone" with scenari
 test "a keeper can disable another, even the first, but not themselves" with scenarios {
   play(() => {
     ((ann, ann_id), first) = (invited("ann", :keeper), signed_in("admin"))
-    ann.send(Server.people.set_disabled(id_of(ann, "admin"), true))
+    ann.send(Server.people.set_disabled(id_of(first), true))
     expect first.send(Server.people.list()) fails e and e.kind is :signed_out
     expect ann.send(Server.people.set_disabled(ann_id, true)) fails e and e.kind is :forbidden
   })

@@ -2,9 +2,8 @@ import calls { Edit }
 import tasks
 import server/scenarios { kill, start, stored_rows }
 import ./helpers {
-  add_piece, billed, february, id_of, log_session, march, recording, replace_piece,
+  add_piece, billed, february, id_of, log_session, march, recording, replace_piece, saved_entry,
 }
-import ./history
 import ./main { play }
 import ./people
 import ./rooms { february_room }
@@ -59,14 +58,14 @@ test "a charge freezes the sessions that it used, and no others" {
     afterward = log_session(room.ann, february(15, 12), 60)
     _ = replace_piece(room.crash, 240, february(15, 12))
 
-    seen = room.ann.send(Server.history.session(room.first_session)).row.entry
+    seen = saved_entry(room.ann, room.first_session)
     shortening =
       Server.sessions.update(room.first_session, Edit.of(seen, Entry { ..seen, minutes: 5 }))
     expect room.ann.send(shortening) fails e and e.message.contains("frozen")
     expect room.ann.send(Server.sessions.delete(room.first_session, Seen.of(seen))) fails e
       and e.message.contains("frozen")
     for id in [on_own_crash, afterward] {
-      entry = room.ann.send(Server.history.session(id)).row.entry
+      entry = saved_entry(room.ann, id)
       room.ann.send(Server.sessions.delete(id, Seen.of(entry)))
     }
   })
@@ -108,7 +107,7 @@ test "when a drummer deletes a session as the keeper charges for it, just one of
   play(() => {
     simulate(only: [], () => {
       room = february_room()
-      seen = room.ann.send(Server.history.session(room.first_session)).row.entry
+      seen = saved_entry(room.ann, room.first_session)
       deleting = room.ann.new_call(Server.sessions.delete(room.first_session, Seen.of(seen)))
       charging = room.keeper.new_call(recording(room.crash, 240))
       replies = tasks.map([deleting, charging], call => call.send())

@@ -3,7 +3,7 @@
 // earlier.tests has the rooms that only an earlier release could make.
 import server/scenarios { TestClient, move_clock }
 import ./account { joined, signed_in }
-import ./helpers { add_march_piece, add_piece, february, id_of, log_session, march, replace_piece }
+import ./helpers { add_piece, february, id_of, log_session, march, replace_piece }
 
 // ## On March 1, after a month of playing
 
@@ -46,7 +46,7 @@ pub data OnePieceRoom {
 pub fn one_piece_room() -> OnePieceRoom {
   move_clock(19 * 24h)
   (keeper, ann, bo) = (signed_in("admin"), joined("ann"), joined("bo"))
-  crash = add_march_piece("Crash", 240)
+  crash = add_piece("Crash", 240, march(1, 12))
   anns_sessions = [2, 3, 4].map(day => log_session(ann, march(day, 18), 60))
   bos_session = log_session(bo, march(5, 18), 60)
   OnePieceRoom { keeper, ann, bo, crash, anns_sessions, bos_session }
@@ -66,9 +66,9 @@ pub data UnbilledRoom {
 pub fn unbilled_room() -> UnbilledRoom {
   move_clock(19 * 24h)
   (keeper, ann, bo, cy) = (signed_in("admin"), joined("ann"), joined("bo"), joined("cy"))
-  crash = add_march_piece("Crash", 240)
-  snare = add_march_piece("Snare head", 30)
-  ride = add_march_piece("Ride", 100)
+  crash = add_piece("Crash", 240, march(1, 12))
+  snare = add_piece("Snare head", 30, march(1, 12))
+  ride = add_piece("Ride", 100, march(1, 12))
   _ = log_session(ann, march(2, 18), 180)
   _ = log_session(bo, march(3, 18), 60)
   _ = log_session(cy, march(4, 18), 60)

@@ -2,16 +2,11 @@ import tasks
 import test_tabs { css, open_blank_tab, wait }
 import server/scenarios { TestClient, kill, start, stored_rows }
 import ./account { joined, sign_in_by_form, signed_in }
-import ./helpers { add_piece, february, log_session, march, rows_of, stats }
-import ./history
+import ./helpers { add_piece, february, log_session, march, rows_of, saved_entry, stats }
 import ./main { play }
 import ./rooms { february_room }
 
 with scenarios
-
-fn saved_entry(drummer: TestClient, id: Str) -> Entry {
-  drummer.send(Server.history.session(id)).row.entry
-}
 
 test "a drummer logs a session, corrects it and deletes it" {
   play(() => {

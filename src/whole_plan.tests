@@ -4,7 +4,7 @@ import test_tabs { BrowserTab, becomes_true, css, role }
 import server/scenarios { TestClient, anonymous, kill, start, wait }
 import ./account { UserName, signed_in }
 import ./helpers {
-  add_march_piece, agreeing, balances_of, dues_of, id_of, march, paying, plan_of, record_of,
+  add_piece, agreeing, balances_of, dues_of, id_of, march, paying, plan_of, record_of,
   replace_piece, rows_of,
 }
 import ./main { play }
@@ -133,9 +133,9 @@ test "agreeing again records nothing, though new charges have brought the same l
     room = billed_room()
     (shown, asking) = (plan_of(room.keeper), agreeing(room.keeper))
     _ = room.keeper.send(asking)
-    _ = replace_piece(add_march_piece("China", 240), 240, march(10, 12))
-    _ = replace_piece(add_march_piece("Tom head", 30), 30, march(10, 12), id_of(room.ann))
-    _ = replace_piece(add_march_piece("Hats", 100), 100, march(10, 12), id_of(room.bo))
+    _ = replace_piece(add_piece("China", 240, march(1, 12)), 240, march(10, 12))
+    _ = replace_piece(add_piece("Tom head", 30, march(1, 12)), 30, march(10, 12), id_of(room.ann))
+    _ = replace_piece(add_piece("Hats", 100, march(1, 12)), 100, march(10, 12), id_of(room.bo))
     expect plan_of(room.keeper) == shown
     expect room.keeper.send(asking) fails e and says_to_check(e)
     expect balances_of(room.ann) == first_balances and record_of(room.ann) == three_payments
