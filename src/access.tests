@@ -148,6 +148,7 @@ fn set_up_users(name: Str) -> Customer {
   (leaver, leaver_id) = invited("left-{name}", :keeper)
   (disabled, disabled_id) = invited("off-{name}")
   _ = (log_session(leaver, february(1, 6), 60), log_session(disabled, february(1, 6), 60))
+  _ = admin.send(Server.people.list())  // This is where the test finds an invitation to withdraw.
   admin.send(Server.people.set_disabled(disabled_id, true))
   expect signed_out.post("/_calls/sign_out", "").status() == 204
   use_the_room(name, user, leaver)
