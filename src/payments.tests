@@ -300,6 +300,25 @@ test "a payment for one line stops the other forms for that line, and no others"
   })
 }
 
+test "a line's form is stopped by a payment that was withdrawn, and not by one the other way"
+    with test_tabs {
+  play(() => {
+    room = billed_room()
+    (bos, keepers) = (room.bo.open_tab("/charges"), room.keeper.open_tab("/charges"))
+    bos.click("Record: cy pays you")
+    keepers.click("Record: ann pays you")
+    room.cy.send(Server.payments.take_step(room.cy.send(paying(room.cy, room.bo, 26)), :withdrawn))
+    _ = room.ann.send(paying(room.keeper, room.ann, 8))
+    wait(2s)
+
+    bos.click("Record it")
+    expect bos.has_text(css("dialog"), "A payment from cy to bo has been recorded since")
+    keepers.click("Record it")
+    expect balances_of(room.ann) == "Keeper 56.00, ann -8.00, bo 26.00, cy -74.00"
+    expect record_of(room.ann).size == 3
+  })
+}
+
 test "a payment's form closes at Back or a reload, and opens again with none of what was entered"
     with test_tabs {
   play(() => {

@@ -1,19 +1,21 @@
 import calls { Edit }
-import test_tabs { css }
+import test_tabs { css, open_tab }
 import unicode
 import server/scenarios { Reply, TestClient, anonymous, checkpoint }
 import ../share/gear { SpotName }
-import ./account { mailed_code, signed_in }
+import ./account { mailed_code, sign_in_by_form, signed_in }
 import ./earlier { play_disguised_room }
 import ./helpers {
-  add_piece, agreeing, id_of, log_session, march, paying, piece_details, replace_piece,
+  add_piece, agreeing, balances_of, id_of, log_session, march, paying, piece_details, replace_piece,
+  rows_of,
 }
 import ./kit { Details }
 import ./main { play }
+import ./payments
 import ./people
 import ./reset
 import ./roles { Role }
-import ./rooms { billed_room }
+import ./rooms { billed_room, unbilled_room }
 import ./upkeep
 
 // Returns someone whom the first keeper has invited, and their account's id.
@@ -44,6 +46,47 @@ test "a keeper invites another, demotes them, and disables them" with scenarios,
     office.click("Change ann")
     office.click("Disable")
     expect ann.send(Server.people.list()) fails e and e.kind is :signed_out
+  })
+}
+
+test "an invitation that's withdrawn leaves no account, and frees its name"
+    with scenarios, test_tabs {
+  play(() => {
+    (room, since) = (unbilled_room(), checkpoint())
+    room.keeper.send(Server.people.invite("Di", "di@example.com", :drummer))
+    (code, office) = (mailed_code("di", since), room.keeper.open_tab("/room"))
+    office.click("Change Di")
+    office.click("Withdraw the invitation")
+    expect rows_of(office, "People") == [
+      "ann | ann@example.com | Drummer",
+      "bo | bo@example.com | Drummer",
+      "cy | cy@example.com | Drummer",
+      "Keeper | admin@example.com | Keeper",
+    ]
+    expect anonymous().send(Server.reset.set_password(code, "a-password")) fails e
+      and e.kind is :invalid
+    expect room.bo.send(Server.account.rename(Edit.of("bo", "Di"))) == "Di"
+
+    tab = open_tab("/")
+    sign_in_by_form(tab, "di", "a-password")
+    expect tab.is_visible("Those details don't match an account.")
+    expect tab.is_visible("New to the room? Ask its keeper to invite you.")
+    expect tab.texts(css("a, button")) == ["Sign in", "Forgot your password?"]
+  })
+}
+
+test "someone who's enabled again has their old password, and confirms a payment that waited"
+    with scenarios {
+  play(() => {
+    room = billed_room()
+    (bo_id, payment) = (id_of(room.bo), room.keeper.send(paying(room.keeper, room.bo, 10)))
+    room.keeper.send(Server.people.set_disabled(bo_id, true))
+    expect anonymous().send(Server.account.sign_in("bo@example.com", "a-password")) fails _
+    expect balances_of(room.ann) == "Keeper 240.00, ann -192.00, bo 26.00, cy -74.00"
+
+    room.keeper.send(Server.people.set_disabled(bo_id, false))
+    signed_in("bo").send(Server.payments.take_step(payment, :confirmed))
+    expect balances_of(room.ann) == "Keeper 250.00, ann -192.00, bo 16.00, cy -74.00"
   })
 }
 

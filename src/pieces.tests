@@ -10,7 +10,8 @@ import ./helpers {
 import ./kit
 import ./main { play }
 import ./replacements { Replacement }
-import ./rooms { UnbilledRoom, unbilled_room }
+import ./rooms { UnbilledRoom, billed_room, unbilled_room }
+import ./upkeep
 
 with scenarios
 
@@ -77,6 +78,52 @@ test "recording a charge again puts the same piece on, even with another date an
     expect balances_of(room.ann) == "Keeper 240.00, ann -144.00, bo 152.00, cy -248.00"
     crash = room.ann.send(Server.kit.piece(room.crash))
     expect crash.details.model == "C" and crash.broken?.damage == "C is cracked"
+  })
+}
+
+test "a canceled charge can't be recorded again once its piece has been taken off the kit"
+    with test_tabs {
+  play(() => {
+    room = billed_room()
+    room.keeper.send(Server.corrections.cancel(room.crash_charge))
+    expect offers_redo(room.keeper, room.crash_charge)
+    again = recording(room.crash, 240, march(10, 12), redo: room.crash_charge)
+
+    crash = room.keeper.send(Server.kit.piece(room.crash)).details
+    room.keeper.send(Server.upkeep.retire(room.crash, Seen.of(crash)))
+    expect not offers_redo(room.keeper, room.crash_charge)
+    expect room.keeper.send(Server.replacements.suggestion(room.crash, room.crash_charge)) fails e
+      and e.message == "That piece has been taken off the kit."
+    expect room.keeper.send(again) fails e and e.message == "That piece has been taken off the kit."
+    expect balances_of(room.ann) == "Keeper 0.00, ann -48.00, bo 74.00, cy -26.00"
+  })
+}
+
+test "two canceled charges for one piece each fill in their own form, until one is recorded again"
+    with test_tabs {
+  play(() => {
+    room = unbilled_room()
+    first = replace_piece(room.crash, 240, march(10, 12))
+    room.keeper.send(Server.corrections.cancel(first))
+    second =
+      room.keeper.send(recording(room.crash, 200, march(11, 12), id_of(room.bo), redo: first))
+    room.keeper.send(Server.corrections.cancel(second))
+
+    tab = room.keeper.open_tab("/")
+    labels: [Str] = ["Price paid (USD)", "When the new one went on", "Bought by"]
+    filled_in: List<List<Text>> = [
+      ["240.00", "2027-03-10T12:00", id_of(room.keeper)],
+      ["200.00", "2027-03-11T12:00", id_of(room.bo)],
+    ]
+    for i, id in [first, second] {
+      tab.visit("/charges/{id}")
+      tab.click("Record it again")
+      expect labels.map(label => tab.value(label)) == filled_in[i]
+    }
+
+    tab.click("Record and charge")
+    expect balances_of(room.ann) == "Keeper 0.00, ann -120.00, bo 160.00, cy -40.00"
+    expect not offers_redo(room.keeper, first) and not offers_redo(room.keeper, second)
   })
 }
 

@@ -3,8 +3,10 @@ import test_tabs { css, open_blank_tab, wait }
 import server/scenarios { TestClient, kill, start, stored_rows }
 import ./account { joined, sign_in_by_form, signed_in }
 import ./helpers { add_piece, february, log_session, march, rows_of, saved_entry, stats }
+import ./kit
 import ./main { play }
-import ./rooms { february_room }
+import ./rooms { february_room, unbilled_room }
+import ./upkeep
 
 with scenarios
 
@@ -133,6 +135,38 @@ test "a swap is ticked in advance once it has been made twice running" with test
     tab = room.bo.open_tab("/log")
     expect tab.value("Minutes played") == "45"
     expect tab.is_checked("Crash") and not tab.is_checked("Snare head")
+  })
+}
+
+test "a tick for a spot that has left the kit stays in the log, and isn't carried over"
+    with test_tabs {
+  play(() => {
+    room = unbilled_room()
+    _ = log_session(room.bo, march(5, 18), 90, swapped: [room.crash, room.ride])
+    _ = log_session(room.bo, march(6, 18), 45, swapped: [room.crash, room.ride])
+    ride = room.keeper.send(Server.kit.piece(room.ride)).details
+    room.keeper.send(Server.upkeep.retire(room.ride, Seen.of(ride)))
+
+    tab = room.bo.open_tab("/log")
+    expect room.bo.send(Server.sessions.habit()).swapped == [room.crash]
+    expect tab.value("Minutes played") == "45"
+    expect tab.is_checked("Crash")
+      and not tab.is_checked("Snare head")
+      and not tab.is_visible("Ride")
+    expect room.ann.open_tab("/log").value("Minutes played") == "60"
+
+    // The order goes by the new names, whatever their case.
+    _ = room.ann.send(Server.account.rename(Edit.of("ann", "Ann")))
+    _ = room.bo.send(Server.account.rename(Edit.of("bo", "al")))
+    _ = room.cy.send(Server.account.rename(Edit.of("cy", "Cy")))
+    tab.visit("/sessions?sort=drummer")
+    expect rows_of(tab, "Sessions") == [
+      "Mar 3, 2027, 6:00 PM to 7:00 PM | al | 1h",
+      "Mar 5, 2027, 6:00 PM to 7:30 PM | al | 1h 30m | Crash, Ride",
+      "Mar 6, 2027, 6:00 PM to 6:45 PM | al | 45m | Crash, Ride",
+      "Mar 2, 2027, 6:00 PM to 9:00 PM | Ann | 3h",
+      "Mar 4, 2027, 6:00 PM to 7:00 PM | Cy | 1h",
+    ]
   })
 }
 

@@ -1,9 +1,12 @@
 import test_tabs { css }
 import server/scenarios { TestClient }
 import ./account { joined, signed_in }
-import ./helpers { add_piece, march, piece_details, replace_piece, rows_of, stats }
+import ./corrections
+import ./helpers {
+  add_piece, building_up, log_session, march, piece_details, replace_piece, rows_of, stats,
+}
 import ./main { play }
-import ./rooms { february_room }
+import ./rooms { billed_room, february_room }
 
 with scenarios
 
@@ -130,6 +133,29 @@ test "a keeper adds a piece, corrects its date, and takes it off" with test_tabs
     tab.click("Take off the kit")
     tab.click("Take it off")
     expect tab.address() == "/" and rows_of(tab, "Pieces").size == 2
+  })
+}
+
+test "a spot's new name shows on its ticks and its pieces, but not on its charges" with test_tabs {
+  play(() => {
+    room = billed_room()
+    _ = log_session(room.bo, march(12, 18), 60, swapped: [room.crash])
+    crash = room.keeper.send(Server.kit.piece(room.crash)).details
+    renaming = Edit.of(crash, Details { ..crash, name: "Left crash" })
+    _ = room.keeper.send(Server.upkeep.update(room.crash, renaming))
+
+    tab = room.ann.open_tab("/charges/{room.crash_charge}")
+    expect tab.texts(css("h1")) == ["Crash, replaced Mar 10, 2027"]
+    tab.click("Charges")
+    tab.click(css("summary", showing: "ann"))
+    expect rows_of(tab, "Balance of ann")[0] == "Crash | Mar 10, 2027 | −$144.00"
+    tab.click("Sessions")
+    expect rows_of(tab, "Sessions")[0] == "Mar 12, 2027, 6:00 PM to 7:00 PM | bo | 1h | Left crash"
+
+    room.keeper.send(Server.corrections.cancel(room.crash_charge))
+    tab.visit("/kit/{room.crash}")
+    expect tab.texts(css("h1")) == ["Left crash"]
+    expect building_up(room.ann, room.crash) == "ann 180 144.00, bo 60 48.00, cy 60 48.00"
   })
 }
 
