@@ -17,7 +17,7 @@ import ./main { play }
 import ./marks
 import ./paid_shares
 import ./payments
-import ./people { invited }
+import ./people
 import ./replacements
 import ./reports
 import ./sessions { Entry }
@@ -28,7 +28,6 @@ import ./upkeep
 test "each route keeps users apart" with scenarios {
   set_time_limit(5m)
   access_test.run(play_in_used_room, set_up_users, [
-    :shared("/_calls/account/join"),
     :shared("/_calls/reset/*"),
     :shared("/_calls/kit/*"),
     :shared("/_calls/reports/add"),
@@ -69,7 +68,7 @@ test "a keeper can choose any currency for a new room, and nobody else can" with
 test "only a keeper can tell what a drummer's email address is" with scenarios {
   set_time_limit(5m)
   two_worlds.run(play, worlds => {
-    (admin, (bo, _)) = (signed_in("admin"), invited("bo"))
+    (admin, bo) = (signed_in("admin"), joined("bo"))
     _ = (log_session(admin, february(1, 6), 60), log_session(bo, february(1, 6), 60))
     crash = add_piece("Crash", 240)
     charging = recording(crash, 240)
@@ -138,18 +137,18 @@ fn play_in_used_room(scene: fn()) {
   })
 }
 
-// All but joining, signing in and out, and resetting a password.
-const members_routes = "/_calls/* except /_calls/account/join /_calls/account/sign_in /_calls/reset/* /_calls/session /_calls/sign_out"
+// All but signing in and out, and resetting a password.
+const members_routes =
+  "/_calls/* except /_calls/account/sign_in /_calls/reset/* /_calls/session /_calls/sign_out"
 
 // This is called for each of two users, on one server. If the test can't make an export work, it
 // prints a line to add here, and a release waits for that.
 fn set_up_users(name: Str) -> Customer {
   (user, signed_out, admin) = (joined(name), joined("old-{name}"), signed_in("admin"))
-  (leaver, leaver_id) = invited("left-{name}", :keeper)
-  (disabled, disabled_id) = invited("off-{name}")
+  (leaver, disabled) = (joined("left-{name}", :keeper), joined("off-{name}"))
   _ = (log_session(leaver, february(1, 6), 60), log_session(disabled, february(1, 6), 60))
   _ = admin.send(Server.people.list())  // This is where the test finds an invitation to withdraw.
-  admin.send(Server.people.set_disabled(disabled_id, true))
+  admin.send(Server.people.set_disabled(id_of(disabled), true))
   expect signed_out.post("/_calls/sign_out", "").status() == 204
   use_the_room(name, user, leaver)
   use_every_place(admin)
@@ -161,7 +160,7 @@ fn set_up_users(name: Str) -> Customer {
       "/_calls/whole_plan/*",
     ],
     refused: [(signed_out, members_routes), (disabled, members_routes)],
-    leavers: [(leaver, admin.new_call(Server.people.set_disabled(leaver_id, true)))],
+    leavers: [(leaver, admin.new_call(Server.people.set_disabled(id_of(leaver), true)))],
   }
 }
 

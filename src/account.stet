@@ -1,9 +1,8 @@
-// Joining, signing in, and a user's own account.
+// Signing in, and a user's own account. Nobody can make an account for themselves, since anyone who
+// logs a session changes what the others pay. A keeper invites each of them, in people.stet.
 import calls { Edit }
 import server/backend { Password, Session, User }
-import ../share/joining { anyone_may_join }
 import ../share/prices { Currency }
-import ./account_mail
 import ./names
 import ./roles
 import ./state { database, State }
@@ -35,26 +34,6 @@ export mutation rename(user: User, edit db: State, name: Edit<UserName>) -> User
   new_name = name.over(me(user, db).name)
   set_name(edit db, user.id, new_name)
   new_name
-}
-
-// The page calls this twice: the first call mails a code, and the second brings it. Without that, a
-// stranger could take someone's address, and be given their records by staff who go by it. The
-// function that's passed last runs in the transaction that adds the user. It can refuse them or
-// save rows.
-export mutation join(
-  edit session: Session,
-  name: UserName,
-  email: Text,
-  password: Password,
-  code: Text?,
-) by anyone {
-  safe to repeat
-
-  if not anyone_may_join { fail calls.forbidden("You need an invitation to join.") }
-  account_mail.check_can_send()
-  backend.sign_up_with_code(edit session, email, password, code, database, (draft, user) => {
-    draft.state.names.insert(user.id, name)
-  })
 }
 
 export mutation sign_in(edit session: Session, email: Text, password: Password) by anyone {

@@ -1,6 +1,7 @@
 import calls { Seen }
 import test_tabs { becomes_true, css }
 import server/scenarios
+import ./account { joined }
 import ./charges
 import ./earlier { play_billed_room }
 import ./helpers {
@@ -10,7 +11,7 @@ import ./history
 import ./kit
 import ./main { play }
 import ./paid_shares
-import ./people { invited }
+import ./people
 import ./rooms { february_room }
 import ./sessions { Entry }
 import ./upkeep
@@ -123,7 +124,7 @@ test "recording a charge again keeps the make and model of the new piece" with t
 
 test "another keeper can redo a charge whose buyer doesn't play" with test_tabs {
   play(() => {
-    (room, (kim, _)) = (february_room(), invited("kim", :keeper))
+    (room, kim) = (february_room(), joined("kim", :keeper))
     charge = replace_piece(room.crash, 240)
     kim.send(Server.corrections.cancel(charge))
     tab = kim.open_tab("/charges/{charge}")
@@ -174,7 +175,7 @@ test "by either form, a drummer is warned just when a charge has missed their se
         ("2027-02-15T13:00", false, false),
         ("2027-02-14T19:00", true, false),
       ] {
-        drummer = invited("cy{room.keeper.send(Server.people.list()).size}").0
+        drummer = joined("cy{room.keeper.send(Server.people.list()).size}")
         tab = if is_correction {
           drummer.open_tab("/sessions/{log_session(drummer, february(25, 18), 60)}")
         } else {

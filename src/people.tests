@@ -3,7 +3,7 @@ import test_tabs { css, open_tab }
 import unicode
 import server/scenarios { Reply, TestClient, anonymous, checkpoint }
 import ../share/gear { SpotName }
-import ./account { mailed_code, sign_in_by_form, signed_in }
+import ./account { joined, mailed_code, sign_in_by_form, signed_in }
 import ./earlier { play_disguised_room }
 import ./helpers {
   add_piece, agreeing, balances_of, id_of, log_session, march, paying, piece_details, replace_piece,
@@ -14,18 +14,8 @@ import ./main { play }
 import ./payments
 import ./people
 import ./reset
-import ./roles { Role }
 import ./rooms { billed_room, unbilled_room }
 import ./upkeep
-
-// Returns someone whom the first keeper has invited, and their account's id.
-pub fn invited(name: Str, role: Role = :drummer) -> (TestClient, Text) {
-  (admin, since) = (signed_in("admin"), checkpoint())
-  admin.send(Server.people.invite(name, "{name}@example.com", role))
-  anonymous().send(Server.reset.set_password(mailed_code(name, since), "a-password"))
-  person = signed_in(name)
-  (copy person, id_of(person))
-}
 
 test "a keeper invites another, demotes them, and disables them" with scenarios, test_tabs {
   play(() => {
@@ -92,26 +82,26 @@ test "someone who's enabled again has their old password, and confirms a payment
 
 test "a drummer can't invite anyone, give a role or disable anyone" with scenarios {
   play(() => {
-    ((ann, ann_id), (_, bo_id)) = (invited("ann"), invited("bo"))
+    (ann, bo) = (joined("ann"), joined("bo"))
     inviting = Server.people.invite("cy", "cy@example.com", :drummer)
     expect ann.send(inviting) fails e and e.kind is :forbidden
-    expect ann.send(Server.people.set_role(ann_id, :keeper)) fails e and e.kind is :forbidden
-    expect ann.send(Server.people.set_disabled(bo_id, true)) fails e and e.kind is :forbidden
+    expect ann.send(Server.people.set_role(id_of(ann), :keeper)) fails e and e.kind is :forbidden
+    expect ann.send(Server.people.set_disabled(id_of(bo), true)) fails e and e.kind is :forbidden
   })
 }
 
 test "a keeper can disable another, even the first, but not themselves" with scenarios {
   play(() => {
-    ((ann, ann_id), first) = (invited("ann", :keeper), signed_in("admin"))
+    (ann, first) = (joined("ann", :keeper), signed_in("admin"))
     ann.send(Server.people.set_disabled(id_of(first), true))
     expect first.send(Server.people.list()) fails e and e.kind is :signed_out
-    expect ann.send(Server.people.set_disabled(ann_id, true)) fails e and e.kind is :forbidden
+    expect ann.send(Server.people.set_disabled(id_of(ann), true)) fails e and e.kind is :forbidden
   })
 }
 
 test "a drummer changes their name, but not to someone else's" with scenarios, test_tabs {
   play(() => {
-    ((ann, _), _) = (invited("ann"), invited("bo"))
+    (ann, _) = (joined("ann"), joined("bo"))
     tab = ann.open_tab("/account")
     tab.type("Your name", " BO")
     tab.click("Save name")
@@ -132,7 +122,7 @@ test "a keeper who's added at a start doesn't get a name that someone has" {
 
 test "nobody can take another's name by adding a space or an invisible character" with scenarios {
   play(() => {
-    ((ann, _), (bo, _)) = (invited("ann"), invited("bo"))
+    (ann, bo) = (joined("ann"), joined("bo"))
     _ = ann.send(Server.account.rename(Edit.of("ann", "Ann Lee")))
     twins: List<UserName> = ["Ann  Lee", "Ann Lee\u{200b}", "An\u{ad}n Lee"]
     for twin in twins {
