@@ -94,7 +94,7 @@ That no person or spot is given a name that another has is checked on every chan
 
 The rest is tested. That includes signing in, that a stranger sees nothing, that only a keeper can invite, promote or disable people, that allowed changes go through, that a correction is saved as it was typed, who gets a spare cent, the preview of a charge, "your share" on a charge, the lists of payments and the buttons that they and the plan offer, that only a keeper can record the whole plan, that the page sends the lines that it showed, that a crash saves all of them or none, that a dismissed spot leaves the notice, finding late sessions, that a form comes back with all that was entered, that marking all misses no session, that a spot from an earlier release takes no marks, a receipt's paid shares and its record of them, and everything on the page. That no other reply gives away a note, and none gives a drummer an email address, is tested by playing a scene twice with different secrets.
 
-src/billing.tests compares the server with a plain model, to the cent, over generated histories of two pieces with corrections, marks, reports, cancellations, payments, lines' forms, whole plans and restarts. src/forms.tests and src/pieces.tests draw what's entered in a form, and what happens while it's left. src/rules.tests breaks each rule on purpose, and test/ten_years.py runs the server with 11,000 sessions and 3,650 payments, marks all the sessions, and sends it padded requests. test/earlier has four small rooms as earlier releases saved them, with shares marked as paid, canceled charges or disguised names, for the tests of those to start from.
+src/model/ compares the server with a plain model, to the cent, over generated histories of two pieces with corrections, marks, reports, cancellations, payments, lines' forms, whole plans and restarts. src/forms.tests and src/pieces.tests draw what's entered in a form, and what happens while it's left. src/rules.tests breaks each rule on purpose, and test/ten_years.py runs the server with 11,000 sessions and 3,650 payments, marks all the sessions, and sends it padded requests. test/earlier has four small rooms as earlier releases saved them, with shares marked as paid, canceled charges or disguised names, for the tests of those to start from.
 
 The access test prints one "Not tested" note. Its room has charges, so it can't choose another currency. The test after it tries each currency in a new room.
 

@@ -59,7 +59,7 @@ pub data OwingRoom {
 
 // Ann bought a crash and a snare head, which Bo and the keeper had played too. She marked the
 // keeper's 20.00 for the crash as paid. Their shares of the snare were marked and unmarked, and
-// then she marked Bo's 6.67 again. billing.tests has the sessions and the dates.
+// then she marked Bo's 6.67 again. model/histories.tests has the sessions and the dates.
 pub fn play_owing_room(scene: fn(OwingRoom)) {
   play_on(owing_files, () => {
     (keeper, ann, bo, cy) = (signed_in("admin"), signed_in("ann"), signed_in("bo"), signed_in("cy"))
