@@ -75,7 +75,7 @@ Of what else the server saves and answers:
 - A step changes only the payment that was asked for, and repeating its latest step changes nothing. Marking a share as unpaid changes no other share.
 - Marking a session changes nothing in it but its mark for that spot, and an edit leaves its marks alone.
 - A new piece has no report, unless a canceled charge is being recorded again. It then gets back the one that it had.
-- The corrections that are found for a piece are just those that changed a session's minutes on it, each with its drummer, time and minutes before and after (src/corrected_hours.stet). Finding them opens no note. Their order, the net changes, and which of them each screen asks for are only tested.
+- The corrections that are found for a piece are just those that changed a session's minutes on it, each with its drummer, time and minutes before and after (src/corrections.stet). Finding them opens no note. Their order, the net changes, and which of them each screen asks for are only tested.
 - What's building up on a piece is its expected price, divided as above by the minutes logged on it so far. The kit lists each piece once, and a drummer's total is the sum of their shares (src/kit.stet).
 - A receipt has the price and the shares that were saved.
 - A note is opened only for its writer. Nobody else's note makes any difference to what you're sent when you open a session (src/privacy.stet). That no other screen gives one away is only tested.

@@ -6,8 +6,8 @@ import ../share/gear { Place, SpotName }
 import ../share/playing { Note }
 import ../share/prices { Currency }
 import ./account { UserName, joined, signed_in }
+import ./cancellations
 import ./charges
-import ./corrections
 import ./helpers {
   add_piece, agreeing, february, id_of, log_session, paying, piece_details, recording,
   replace_piece, saved_entry,
@@ -36,7 +36,7 @@ test "each route keeps users apart" with scenarios {
     :shared_input("/_calls/sessions/log /_calls/sessions/update", "swapped"),
     :shared("/_calls/marks/open_spots"),
     :shared_input("/_calls/marks/*", "spot_id"),
-    :shared("/_calls/corrected_hours/for_piece"),
+    :shared("/_calls/corrections/for_piece"),
     :shared("/_calls/charges/*"),
     :shared("/_calls/paid_shares/for_charge"),
     :shared("/_calls/balances/*"),
@@ -132,7 +132,7 @@ test "nobody else can tell what a drummer's note says" with scenarios {
 fn play_in_used_room(scene: fn()) {
   play(() => {
     charge = replace_piece(add_piece("Pedal", 90), 90, february(1, 13))
-    signed_in("admin").send(Server.corrections.cancel(charge))
+    signed_in("admin").send(Server.cancellations.cancel(charge))
     scene()
   })
 }
@@ -156,7 +156,7 @@ fn set_up_users(name: Str) -> Customer {
     people: [user],
     staff: [copy admin],  // They may see every user's data.
     staff_only: [
-      "/_calls/corrections/*", "/_calls/people/*", "/_calls/replacements/*", "/_calls/upkeep/*",
+      "/_calls/cancellations/*", "/_calls/people/*", "/_calls/replacements/*", "/_calls/upkeep/*",
       "/_calls/whole_plan/*",
     ],
     refused: [(signed_out, members_routes), (disabled, members_routes)],

@@ -2,7 +2,7 @@ import calls { Seen }
 import test_tabs { BrowserTab, css }
 import server/scenarios { anonymous }
 import ./account { joined }
-import ./corrections
+import ./cancellations
 import ./helpers { balances_of, paying, replace_piece, rows_of, stats }
 import ./kit
 import ./main { play }
@@ -20,7 +20,7 @@ test "a balance is made up of the standing charges and the confirmed payments" {
     _ = room.keeper.send(paying(room.ann, room.keeper, 100))
     _ = room.ann.send(paying(room.cy, room.ann, 1))
     _ = room.ann.send(paying(room.ann, room.bo, 2))
-    room.keeper.send(Server.corrections.cancel(room.ride_charge))
+    room.keeper.send(Server.cancellations.cancel(room.ride_charge))
     anns = di.send(Server.balances.everyone())[1]
     expect anns.items.map(item => "{item.source.name} {item.name} {item.amount}") == [
       "charge Crash -144.00",

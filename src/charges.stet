@@ -5,9 +5,10 @@ import ../share/minutes { moment_of }
 import ../share/prices { Money }
 import ./access
 import ./account
-import ./corrected_hours { NetChange }
-import ./corrections
+import ./cancellations
+import ./corrections { NetChange }
 import ./drummers { Drummer, Stake }
+import ./late_sessions
 import ./paid_shares { Marking }
 import ./rows { Charge, Use }
 import ./state { State }
@@ -39,7 +40,7 @@ fn row_of(user: User, db: State, id: Str, charge: Charge) -> ChargeRow {
     minutes: charge.shares.sum(share => share.minutes),
     my_amount: if charge.stands() { charge.share_of(user.id)?.amount else 0 } else { 0 },
     is_canceled: not charge.stands(),
-    late_count: corrections.late_uses(db, charge).size,
+    late_count: late_sessions.late_uses(db, charge).size,
   }
 }
 
@@ -106,14 +107,14 @@ export query receipt(user: User, db: State, id: Text) -> Receipt {
     reported_by: charge.report.map(report => account.name_of(db, report.reporter_id)),
     stakes: drummers.stakes(db, charge.shares),
     uses: charge.uses.map(use => use_row(db, use)),
-    late_uses: corrections.late_uses(db, charge).map(use => use_row(db, use)),
-    net_changes: corrected_hours.net_changes(db, charge.life(), charge_id: id),
+    late_uses: late_sessions.late_uses(db, charge).map(use => use_row(db, use)),
+    net_changes: corrections.net_changes(db, charge.life(), charge_id: id),
     markings: paid_shares.markings(db, id),
     canceled: charge.canceled.map(it => Canceled {
       keeper: account.name_of(db, it.canceled_by),
       at: it.at,
-      may_redo: corrections.may_redo(db, id, charge),
+      may_redo: cancellations.may_redo(db, id, charge),
     }),
-    cancel_refusal: corrections.cancel_refusal(db, id, charge).map(reason => Text(reason)),
+    cancel_refusal: cancellations.refusal(db, id, charge).map(reason => Text(reason)),
   }
 }

@@ -1,77 +1,104 @@
-// What happens when a charge turns out to be wrong. It's never edited, but a keeper can cancel it
-// and record it again.
-import calls
-import server/backend { Staff, Tx }
-import ../share/playing { longest_session }
+// The record of how sessions were changed after they were logged, which everyone in the room can
+// see. It's made of saved sessions, which have no notes.
+import fields
+import server/backend { Now, Tx, User }
+import server/private_rows
+import ../share/minutes { moment_of }
 import ./access
-import ./pieces
-import ./reports
-import ./rows { Cancellation, Charge, Session, Spot, Use }
+import ./drummers { Drummer, drummer }
+import ./rows { Correction, Life, Session }
 import ./state { State }
 import ./wear
 
-// The sessions that would have counted toward a charge, had they been logged before it was made.
-pub fn late_uses(db: State, charge: Charge) -> List<Use> {
-  if not charge.stands() { return [] }
-  counted = Set.of(charge.uses.map(use => copy use.session_id))
-  nearby = db.sessions
-    .all_by(it => it.start)
-    .from(charge.piece.installed - longest_session)
-    .before(charge.replaced)
-  wear.uses(nearby.to_list().filter(((id, _)) => not counted.has(id)), charge.life())
+// Puts `after` in place of a saved session, or deletes that if it's none, and records the change.
+pub fn save(edit db: State, edit tx: Tx, id: Str, before: Session, after: Session?) {
+  if after == before { return }
+  db.corrections.insert((id, tx.new_id()), Correction { made: tx.now, before, after })
+  if after is some(session) { db.sessions.put(id, session) } else { db.sessions.remove(id) }
 }
 
-// The names of the pieces that this session has come too late for.
-pub fn missed_pieces(db: State, id: Str, session: Session) -> List<Text> {
-  missed = db.charges.all()
-    .values()
-    .filter(charge => charge.stands() and wear.minutes_on(session, charge.life()) > 0)
-    .filter(charge => not charge.uses.any(use => use.session_id == id))
-  missed.map(charge => Text(charge.name))
+// `start` is when the session began before the correction, and `new_start` is none if it was
+// deleted. `before` and `after` are its minutes on the piece.
+pub data CorrectionRow {
+  key id: Text,
+  drummer_id: Text,
+  made: Moment,
+  start: Moment,
+  new_start: Moment?,
+  before: Int,
+  after: Int,
 }
 
-// Returns why this charge can't be canceled, or none if it can.
-pub fn cancel_refusal(db: State, id: Str, charge: Charge) -> Str? {
-  if not charge.stands() { return "That charge has already been canceled." }
-  spot = db.spots.get(charge.spot_id) else panic("a spot is never removed")
-  if spot.is_retired {
-    return "This piece has been taken off the kit, so its charges are final."
+pub CorrectionRow is fields.Fields
+
+// One drummer's corrections, newest first, and the minutes that they add up to.
+pub data NetChange { drummer: Drummer, minutes: Int, corrections: List<CorrectionRow> }
+
+// The corrections that changed a session's minutes on this piece. If there's a charge, it's just
+// those that were made before it.
+pub fn net_changes(db: State, life: Life, charge_id: Str? = none) -> List<NetChange> {
+  claim never uses private_rows.read_as  // So it can't open anyone's note.
+
+  var by_drummer = Map<Text, List<CorrectionRow>>()
+  for row in rows_for(db, life, charge_id).sorted_by(it => copy it.id).reversed() {
+    by_drummer.get_or_insert(row.drummer_id, []).push(row)
   }
 
-  if spot.piece.installed != charge.replaced {
-    return "This piece has been replaced again since. Cancel that charge first."
-  }
-
-  if db.paid_shares.count_under(id) > 0 {
-    return "Some of this has been paid. Have that marked as unpaid first, and record it as a payment."
-  }
-
-  none
-}
-
-// Whether this charge was canceled, and its piece is on the kit and waiting to be charged for.
-pub fn may_redo(db: State, id: Str, charge: Charge) -> Bool {
-  pieces.put_back_by(db, id, charge) == pieces.on_kit(db, charge.spot_id)
-    and db.spots.get(charge.spot_id)?.is_retired == false
-}
-
-// Puts the old piece back, with its report. The charge stays on the record, and its sessions stay
-// frozen.
-export mutation cancel(_: Staff, edit db: State, edit tx: Tx, id: Text) {
-  charge = access.charge(db, id)
-  if cancel_refusal(db, id, charge) is some(reason) { fail calls.invalid(reason) }
-  spot = access.spot(db, charge.spot_id)
-  db.spots.put(charge.spot_id, Spot { ..spot, piece: charge.piece })
-  db.charges.put(id, Charge {
-    ..charge,
-    canceled: Cancellation {
-      canceled_by: tx.user_id,
-      at: tx.now,
-      piece_number: db.charges.count_by(it => it.standing, charge.spot_id),
-      new_model: spot.piece.model,
-      new_report: db.reports.get(charge.spot_id),
-    },
+  by_drummer.map((id, corrections) => NetChange {
+    drummer: drummer(db, id),
+    minutes: corrections.sum(row => row.after - row.before),
+    corrections,
   })
+}
 
-  reports.restore(edit db, charge.spot_id, charge.report)
+spec fn minutes_after(correction: Correction, life: Life) -> Int {
+  if correction.after is some(session) { wear.minutes_on(session, life) } else { 0 }
+}
+
+spec fn is_listed(id: Str, correction: Correction, life: Life, charge_id: Str?) -> Bool {
+  wear.minutes_on(correction.before, life) != minutes_after(correction, life)
+    and not (charge_id is some(limit) and id > limit)
+}
+
+fn rows_for(db: State, life: Life, charge_id: Str?) -> List<CorrectionRow> {
+  // No correction to this piece is hidden, and none is made up or put down to someone else.
+  claim every entry in db.corrections.entries() {
+    if is_listed(entry.0.1, entry.1, life, charge_id) {
+      any row in result { row.id == entry.0.1 }
+    }
+  }
+
+  claim every row in result {
+    any entry in db.corrections.entries() {
+      is_listed(entry.0.1, entry.1, life, charge_id)
+        and row.id == entry.0.1
+        and row.drummer_id == entry.1.before.drummer_id
+        and row.made == entry.1.made
+        and row.before == wear.minutes_on(entry.1.before, life)
+        and row.after == minutes_after(entry.1, life)
+    }
+  }
+
+  var found = List<CorrectionRow>()
+  for ((_, id), correction) in db.corrections.all().to_list() {
+    if charge_id is some(limit) and id > limit { continue }  // An id sorts after earlier ones.
+    before = wear.minutes_on(correction.before, life)
+    after = correction.after.map(session => wear.minutes_on(session, life)) else 0
+    if before == after { continue }
+    found.push(CorrectionRow {
+      id,
+      drummer_id: correction.before.drummer_id,
+      made: correction.made,
+      start: moment_of(correction.before.start),
+      new_start: correction.after.map(session => moment_of(session.start)),
+      before,
+      after,
+    })
+  }
+
+  found
+}
+
+export query for_piece(_user: User, db: State, now: Now, id: Text) -> List<NetChange> {
+  net_changes(db, access.spot(db, id).life(id, now))
 }

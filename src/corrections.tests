@@ -1,233 +1,140 @@
-import calls { Seen }
-import test_tabs { becomes_true, css }
-import server/scenarios
-import ./account { joined }
+import calls { Edit, Seen }
+import test_tabs { BrowserTab, css }
+import server/scenarios { TestClient, kill, start, stored_rows }
+import ./cancellations
 import ./charges
-import ./earlier { play_billed_room }
-import ./helpers {
-  balances_of, billed, february, id_of, log_session, march, replace_piece, rows_of, stats,
-}
-import ./history
-import ./kit
+import ./helpers { add_piece, building_up, march, replace_piece, reporting, rows_of, saved_entry }
 import ./main { play }
-import ./paid_shares
-import ./people
-import ./rooms { february_room }
+import ./marks
+import ./rooms { one_piece_room }
 import ./sessions { Entry }
-import ./upkeep
 
 with scenarios
 
-test "canceling a charge puts the old piece back, and its sessions stay frozen" {
-  play(() => {
-    room = february_room()
-    before = room.ann.send(Server.kit.piece(room.crash))
-    charge = replace_piece(room.crash, 2_400, february(15, 12))
-    expect room.ann.send(Server.corrections.cancel(charge)) fails e and e.kind is :forbidden
-    room.keeper.send(Server.corrections.cancel(charge))
+fn correct(drummer: TestClient, id: Str, change: fn(Entry) -> Entry) {
+  entry = saved_entry(drummer, id)
+  _ = drummer.send(Server.sessions.update(id, Edit.of(entry, change(entry))))
+}
 
-    expect room.ann.send(Server.kit.piece(room.crash)) == before
-    expect balances_of(room.ann) == "Keeper 0.00, ann 0.00, bo 0.00"
-    expect room.ann.send(Server.history.session(room.first_session)).row.is_frozen
-    expect room.keeper.send(Server.paid_shares.mark_unpaid(charge, id_of(room.ann))) fails e
-      and e.message.contains("canceled")
+fn delete(drummer: TestClient, id: Str) {
+  entry = saved_entry(drummer, id)
+  drummer.send(Server.sessions.delete(id, Seen.of(entry)))
+}
+
+// Opens Ann's corrections, and returns her net change and then each row.
+fn anns_corrections(tab: BrowserTab) -> List<Text> {
+  tab.click(css("summary"))
+  tab.texts(css("summary strong")) + rows_of(tab, "Corrections by ann")
+}
+
+// Returns each drummer's net change, and then the minutes before and after each correction.
+fn listed(changes: [NetChange]) -> List<Text> {
+  changes.map(change => {
+    steps = change.corrections.map(row => "{row.before} to {row.after}")
+    "{change.drummer.name} {change.minutes}: {steps.join(", ")}"
   })
 }
 
-test "canceling a charge again doesn't undo the one that took its place" {
+fn on_piece(viewer: TestClient, spot_id: Str) -> List<Text> {
+  listed(viewer.send(Server.corrections.for_piece(spot_id)))
+}
+
+fn on_receipt(viewer: TestClient, charge_id: Str) -> List<Text> {
+  listed(viewer.send(Server.charges.receipt(charge_id)).net_changes)
+}
+
+test "everyone can see why a drummer's share of a broken crash has fallen" with test_tabs {
   play(() => {
-    room = february_room()
-    mistake = replace_piece(room.crash, 2_400)
-    room.keeper.send(Server.corrections.cancel(mistake))
-    expect billed(room.ann, replace_piece(room.crash, 240)) == "ann 180 180.00, bo 60 60.00"
-    expect room.keeper.send(Server.corrections.cancel(mistake)) fails e
-      and e.message.contains("already been canceled")
+    room = one_piece_room()
+    room.bo.send(reporting(room.crash))
+    delete(room.ann, room.anns_sessions[0])
+    scenarios.move_clock(24h)
+    correct(room.ann, room.anns_sessions[1], entry => Entry { ..entry, minutes: 30 })
+
+    tab = room.bo.open_tab("/kit/{room.crash}")
+    expect rows_of(tab, "Shares") == ["ann | 1h 30m | 60.0% | $144.00", "bo | 1h | 40.0% | $96.00"]
+    expect tab.texts(css("summary strong")) == ["−90 minutes"]
+    shown: List<Text> = [
+      "−90 minutes",
+      "Mar 21, 2027, 9:00 AM | Mar 3, 2027 | 60 | 30",
+      "Mar 20, 2027, 9:00 AM | Mar 2, 2027 (deleted) | 60 | 0",
+    ]
+    expect anns_corrections(tab) == shown
+
+    form = room.keeper.open_tab("/kit/{room.crash}/replace")
+    form.type("When the new one went on", "2027-03-03T12:00")
+    expect form.texts(css("summary strong")) == ["−60 minutes"]
+    form.type("When the new one went on", "2027-03-10T12:00")
+    expect anns_corrections(form) == shown
+    form.click("Record and charge")
+
+    kill()
+    start([])
+    expect anns_corrections(room.bo.open_tab(form.address())) == shown
+    expect not room.bo.open_tab("/kit/{room.crash}").is_visible("Corrections")
   })
 }
 
-test "a charge can't be canceled while it has a later one, or its piece is gone" {
+test "only an edit that changes a session's minutes on the piece is listed" with test_tabs {
   play(() => {
-    room = february_room()
-    (first, second) =
-      (replace_piece(room.crash, 240, february(15, 12)), replace_piece(room.crash, 240))
-    expect room.keeper.send(Server.corrections.cancel(first)) fails e
-      and e.message.contains("replaced again")
+    room = one_piece_room()
+    correct(room.ann, room.anns_sessions[0], entry => Entry { ..entry, note: "Flams" })
+    expect stored_rows("corrections").is_empty()
+    correct(room.ann, room.anns_sessions[1], entry => Entry { ..entry, finished: march(6, 19) })
+    expect on_piece(room.bo, room.crash).is_empty()
 
-    room.keeper.send(Server.corrections.cancel(second))
+    correct(room.bo, room.bos_session, entry => Entry { ..entry, minutes: 90 })
+    correct(room.ann, room.anns_sessions[2], entry => Entry { ..entry, swapped: [room.crash] })
+    expect on_piece(room.bo, room.crash) == ["ann -60: 60 to 0", "bo 30: 60 to 90"]
+    expect building_up(room.bo, room.crash) == "ann 120 137.14, bo 90 102.86"
 
-    crash = room.keeper.send(Server.kit.piece(room.crash)).details
-    room.keeper.send(Server.upkeep.retire(room.crash, Seen.of(crash)))
-    expect room.keeper.send(Server.corrections.cancel(first)) fails e
-      and e.message.contains("are final")
-    expect balances_of(room.ann) == "Keeper 240.00, ann -160.00, bo -80.00"
+    // With this date, the move took an hour from the old crash and gave it to the new one.
+    charge = replace_piece(room.crash, 240, march(6, 12))
+    expect on_receipt(room.bo, charge) == ["ann -120: 60 to 0, 60 to 0", "bo 30: 60 to 90"]
+    expect anns_corrections(room.bo.open_tab("/kit/{room.crash}"))
+      == ["+60 minutes", "Mar 20, 2027, 9:00 AM | Mar 3, 2027 (moved to Mar 6, 2027) | 0 | 60"]
   })
 }
 
-test "a late session is pointed out, and the keeper takes it in by recording the charge again"
+test "each mark and unmark is a correction to that spot's piece, and to no other" {
+  play(() => {
+    room = one_piece_room()
+    charge = replace_piece(room.crash, 240, march(10, 12))
+    (pedal, stool) = (add_piece("Pedal", 120, march(1, 12)), add_piece("Stool", 40, march(1, 12)))
+    room.ann.send(Server.marks.set(pedal, room.anns_sessions[0], true))
+    room.ann.send(Server.marks.set_all(pedal, true))
+    room.ann.send(Server.marks.set(pedal, room.anns_sessions[2], false))
+    expect on_piece(room.bo, pedal) == ["ann -120: 0 to 60, 60 to 0, 60 to 0, 60 to 0"]
+    expect on_piece(room.bo, stool).is_empty() and on_receipt(room.bo, charge).is_empty()
+  })
+}
+
+test "a receipt has only the corrections that were made before its charge" {
+  play(() => {
+    room = one_piece_room()
+    _ = replace_piece(room.crash, 240, march(10, 12))
+    pedal = add_piece("Pedal", 120, march(1, 12))
+    first = replace_piece(pedal, 120, march(11, 12))
+    room.keeper.send(Server.cancellations.cancel(first))
+    scenarios.move_clock(each(0h, -2h))
+    room.ann.send(Server.marks.set_all(pedal, true))
+    second = replace_piece(pedal, 120, march(11, 12))
+    expect on_receipt(room.bo, first).is_empty()
+    expect on_receipt(room.bo, second) == ["ann -180: 60 to 0, 60 to 0, 60 to 0"]
+  })
+}
+
+test "a keeper can page through corrections in the form without recording the charge"
     with test_tabs {
   play(() => {
-    room = february_room()
-    charge = replace_piece(room.crash, 200, february(27, 12), buyer_id: id_of(room.ann))
-    _ = log_session(room.ann, february(28, 18), 60)
-    _ = log_session(room.bo, february(26, 18), 60, swapped: [room.crash])
-    bos = room.bo.open_tab("/log")
-    bos.click("Crash")  // He has swapped it twice running, so this unticks it.
-    bos.type("Minutes played", "120")
-    bos.type("Finished", "2027-02-25T20:00")
-    bos.click("Log it")
-    expect bos.has_text(css(".toast"), "too late to count toward Crash")
-    expect billed(room.ann, charge) == "ann 180 150.00, bo 60 50.00"
-
-    tab = room.keeper.open_tab("/charges")
-    expect tab.is_visible("1 late session")
-    tab.click("Crash")
-    expect rows_of(tab, "Late sessions") == ["Feb 25, 2027, 6:00 PM | bo | 2h"]
-    tab.click("Cancel this charge")
-    tab.click("Cancel the charge")
-    expect tab.has_text(css(".alert"), "Keeper canceled this on Mar 1, 2027")
-    expect stats(room.ann.open_tab("/charges/{charge}"))[0] == "$0.00"
-
-    tab.click("Record it again")
-    expect rows_of(tab, "Shares") == ["ann | 3h | 50.0% | $100.00", "bo | 3h | 50.0% | $100.00"]
-    tab.click("Record and charge")
-    expect balances_of(room.bo) == "ann 100.00, bo -100.00"
-    expect tab.is_visible("was bought by ann") and not tab.is_visible("Logged too late to count")
-  })
-}
-
-test "a charge that has been recorded again can't be recorded a third time" with test_tabs {
-  play(() => {
-    room = february_room()
-    mistake = replace_piece(room.crash, 300, february(25, 12))
-    room.keeper.send(Server.corrections.cancel(mistake))
-    left_open = room.keeper.open_tab("/kit/{room.crash}/replace?redo={mistake}")
-    _ = replace_piece(room.crash, 300, february(15, 12))
-
-    expect not room.keeper.open_tab("/charges/{mistake}").is_visible("Record it again")
-    expect becomes_true(10s, () => not left_open.is_visible("Record and charge"))
-  })
-}
-
-test "recording a charge again keeps the make and model of the new piece" with test_tabs {
-  play(() => {
-    room = february_room()
-    tab = room.keeper.open_tab("/kit/{room.crash}/replace")
-    tab.type("Make and model of the new one", "Paiste 2002")
-    tab.click("Record and charge")
-    tab.click("Cancel this charge")
-    tab.click("Cancel the charge")
-    tab.click("Record it again")
-    tab.click("Record and charge")
-    expect room.ann.send(Server.kit.piece(room.crash)).details.model == "Paiste 2002"
-  })
-}
-
-test "another keeper can redo a charge whose buyer doesn't play" with test_tabs {
-  play(() => {
-    (room, kim) = (february_room(), joined("kim", :keeper))
-    charge = replace_piece(room.crash, 240)
-    kim.send(Server.corrections.cancel(charge))
-    tab = kim.open_tab("/charges/{charge}")
-    tab.click("Record it again")
-    tab.click("Record and charge")
-    expect tab.is_visible("was bought by Keeper")
-  })
-}
-
-test "a late session is found though it began before the piece went on, until the charge is canceled" {
-  play(() => {
-    room = february_room()
-    charge = replace_piece(room.crash, 240)
-    late = log_session(room.ann, february(1, 1), 720)
-    expect room.ann.send(Server.history.session(late)).missed == ["Crash"]
-    expect room.ann.send(Server.history.session(room.first_session)).missed.is_empty()
-    expect room.bo.send(Server.charges.receipt(charge)).late_uses.map(use => use.minutes) == [60]
-
-    room.keeper.send(Server.corrections.cancel(charge))
-    expect room.bo.send(Server.charges.receipt(charge)).late_uses.is_empty()
-    logging = Server.sessions.log(Entry { finished: february(25, 18), minutes: 60 })
-    expect room.bo.send(logging).missed.is_empty()
-  })
-}
-
-test "a drummer who corrects a session into a piece that's been charged for is told so"
-    with test_tabs {
-  play(() => {
-    room = february_room()
-    _ = replace_piece(room.crash, 240, february(15, 12))
-    tab = room.bo.open_tab("/sessions/{log_session(room.bo, february(25, 18), 60)}")
-    tab.type("Finished", "2027-02-14T19:00")
-    tab.click("Save")
-    expect tab.texts(css(".toast")).any(text => text.contains("too late to count toward Crash"))
-  })
-}
-
-// The crash's charge is for the time up to noon on February 15.
-test "by either form, a drummer is warned just when a charge has missed their session"
-    with test_tabs {
-  set_time_limit(3m)
-  play(() => {
-    room = february_room()
-    charge = replace_piece(room.crash, 240, february(15, 12))
-    for is_correction in [false, true] {
-      for (finished, has_own_crash, is_missed) in [
-        ("2027-02-15T12:59", false, true),
-        ("2027-02-15T13:00", false, false),
-        ("2027-02-14T19:00", true, false),
-      ] {
-        drummer = joined("cy{room.keeper.send(Server.people.list()).size}")
-        tab = if is_correction {
-          drummer.open_tab("/sessions/{log_session(drummer, february(25, 18), 60)}")
-        } else {
-          drummer.open_tab("/log")
-        }
-
-        tab.type("Finished", finished)
-        if has_own_crash { tab.click("Crash") }
-        tab.click(if is_correction { "Save" } else { "Log it" })
-        late_uses = drummer.send(Server.charges.receipt(charge)).late_uses
-        expect late_uses.any(use => use.drummer.id == id_of(drummer)) == is_missed
-        expect tab.texts(css(".toast")).any(text => text.contains("too late")) == is_missed
-        tab.close()
-      }
-    }
-  })
-}
-
-test "nobody is promised a redo of a charge that's final" with test_tabs {
-  play(() => {
-    room = february_room()
-    charge = replace_piece(room.crash, 240)
-    crash = room.keeper.send(Server.kit.piece(room.crash)).details
-    room.keeper.send(Server.upkeep.retire(room.crash, Seen.of(crash)))
-    tab = room.bo.open_tab("/log")
-    tab.click("Log it")
-    expect tab.has_text(css(".toast"), "too late") and not tab.has_text(css(".toast"), "redo")
-    tab.visit("/charges/{charge}")
-    expect tab.has_text(css("main"), "its charges are final")
-  })
-}
-
-test "a receipt offers to take late sessions in just when that would work, or says why not"
-    with test_tabs {
-  play_billed_room(room => {
-    obstacle = each("nothing", "a paid share", "a later charge", "retirement")
-    charge = if obstacle == "a paid share" { room.crash_charge } else { room.ride_charge }
-    _ = log_session(room.bo, march(7, 18), 60)
-    spot_id = room.ann.send(Server.charges.receipt(charge)).spot_id
-    details = room.keeper.send(Server.kit.piece(spot_id)).details
-    match obstacle {
-      "a later charge" => _ = replace_piece(spot_id, 240, march(15, 12))
-      "retirement" => room.keeper.send(Server.upkeep.retire(spot_id, Seen.of(details)))
-      else => {}
-    }
-
-    shown = room.ann.open_tab("/charges/{charge}").screen()
-    room.keeper.send(Server.corrections.cancel(charge)) catch refusal {
-      expect shown.contains(refusal.message) and not shown.contains("a keeper can cancel")
-      return
-    }
-
-    expect shown.contains("a keeper can cancel")
+    room = one_piece_room()
+    pedal = add_piece("Pedal", 120, march(1, 12))
+    for i in 0..9 { room.ann.send(Server.marks.set_all(pedal, i % 2 == 0)) }
+    form = room.keeper.open_tab("/kit/{pedal}/replace")
+    expect anns_corrections(form).size == 1 + 25
+    form.click("Next page")
+    expect rows_of(form, "Corrections by ann").size == 2 and stored_rows("charges").is_empty()
+    form.click("Record and charge")
+    expect stored_rows("charges").size == 1
   })
 }

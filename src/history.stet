@@ -7,8 +7,9 @@ import server/backend { Now, User }
 import ../share/minutes { minute_of, moment_of }
 import ./access
 import ./account
-import ./corrections
+import ./cancellations
 import ./drummers { Drummer, drummer }
+import ./late_sessions
 import ./rows { Session }
 import ./sessions { Entry, entry_of }
 import ./state { State }
@@ -59,7 +60,7 @@ export query session(user: User, db: State, id: Text) -> SessionPage {
         replaced: moment_of(charge.replaced),
         is_canceled: not charge.stands(),
       }),
-    missed: corrections.missed_pieces(db, id, found),
+    missed: late_sessions.missed_pieces(db, id, found),
     refusal: access.session_refusal(db, user.id, id, found).map(reason => Text(reason)),
   }
 }

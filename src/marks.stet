@@ -5,7 +5,7 @@ import fields
 import server/backend { Now, Tx, User }
 import ../share/minutes { moment_of }
 import ./access
-import ./corrected_hours
+import ./corrections
 import ./rows { Session }
 import ./sessions { Swappable }
 import ./state { State }
@@ -130,5 +130,5 @@ fn mark(edit db: State, edit tx: Tx, spot_id: Str, id: Str, saved: Session, is_m
   if saved.marked.has(spot_id) == is_marked { return }
   var marked = saved.marked.filter(other_id => other_id != spot_id)
   if is_marked { marked.push(spot_id) }
-  corrected_hours.save(edit db, edit tx, id, saved, Session { ..saved, marked })
+  corrections.save(edit db, edit tx, id, saved, Session { ..saved, marked })
 }

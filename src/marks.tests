@@ -3,11 +3,11 @@ import tasks
 import test_tabs { css }
 import server/scenarios { kill, start }
 import ./account { signed_in }
+import ./cancellations
 import ./charges
-import ./corrections
 import ./helpers {
-  add_piece, billed, building_up, log_session, march, piece_details, recording, replace_piece,
-  rows_of, saved_entry,
+  add_piece, billed, building_up, log_session, march, recording, replace_piece, rows_of,
+  saved_entry,
 }
 import ./history
 import ./kit { Details }
@@ -57,7 +57,7 @@ test "a mark is refused on someone else's session, and on one whose form had the
     later = log_session(room.ann, march(6, 18), 60)
     expect room.ann.send(Server.marks.set(pedal, later, true)) fails e
       and e.message.contains("there to tick")
-    room.keeper.send(Server.corrections.cancel(charge))
+    room.keeper.send(Server.cancellations.cancel(charge))
     expect room.ann.send(Server.marks.set(room.crash, room.anns_sessions[0], true)) fails e
       and e.message.contains("there to tick")
 
@@ -75,7 +75,7 @@ test "a spot's marks can't be changed until its charge is canceled" {
     expect room.ann.send(Server.marks.set(pedal, room.anns_sessions[0], true)) fails e
       and e.message.contains("has to be canceled first")
 
-    room.keeper.send(Server.corrections.cancel(first))
+    room.keeper.send(Server.cancellations.cancel(first))
     room.ann.send(Server.marks.set_all(pedal, true))
     second = replace_piece(pedal, 120, march(11, 12))
     expect billed(room.bo, first) == "ann 180 90.00, bo 60 30.00"

@@ -1,8 +1,8 @@
 import tasks
 import test_tabs { css }
 import server/scenarios { move_clock }
+import ./cancellations
 import ./charges
-import ./corrections
 import ./earlier { play_billed_room, play_owing_room }
 import ./helpers { balances_of, february, id_of, plan_of, rows_of }
 import ./main { play }
@@ -41,7 +41,7 @@ test "when a share is marked as unpaid as its charge is canceled, it's unmarked 
   play_billed_room(room => {
     unmarking =
       room.keeper.new_call(Server.paid_shares.mark_unpaid(room.crash_charge, id_of(room.bo)))
-    canceling = room.keeper.new_call(Server.corrections.cancel(room.crash_charge))
+    canceling = room.keeper.new_call(Server.cancellations.cancel(room.crash_charge))
     statuses =
       simulate(only: [], () => tasks.map([unmarking, canceling], call => call.send().status()))
     expect statuses == [200, 400] or statuses == [200, 200]
@@ -93,7 +93,7 @@ test "a share that was marked as paid counts in neither balance, until it's mark
   play_billed_room(room => {
     expect balances_of(room.bo) == "Keeper 192.00, ann -192.00, bo 74.00, cy -74.00"
     expect plan_of(room.bo) == "ann to Keeper 192.00, cy to bo 74.00"
-    expect room.keeper.send(Server.corrections.cancel(room.crash_charge)) fails e
+    expect room.keeper.send(Server.cancellations.cancel(room.crash_charge)) fails e
       and e.message.contains("has been paid")
     expect room.bo.open_tab("/charges/{room.crash_charge}").texts(css(".debts li"))
       == ["You paid Keeper Marked by Keeper on Mar 20, 2027 $48.00"]
@@ -108,7 +108,7 @@ test "a share that was marked as paid counts in neither balance, until it's mark
       "Mar 28, 2027, 9:00 AM | bo | Unpaid | Keeper",
     ]
     expect rows_of(tab, "Record of payments") == lines
-    room.keeper.send(Server.corrections.cancel(room.crash_charge))
+    room.keeper.send(Server.cancellations.cancel(room.crash_charge))
     expect rows_of(room.bo.open_tab("/charges/{room.crash_charge}"), "Record of payments") == lines
   })
 }

@@ -1,8 +1,8 @@
 import calls { Seen }
 import test_tabs { css, wait }
 import server/scenarios { TestClient, kill, move_clock, start }
+import ./cancellations
 import ./charges
-import ./corrections
 import ./earlier { play_canceled_room }
 import ./helpers {
   balances_of, billed, id_of, log_session, march, recording, replace_piece, reporting, rows_of,
@@ -23,7 +23,7 @@ fn cancel_two_charges(room: UnbilledRoom) -> (Text, Text) {
   first = room.keeper.send(recording(room.crash, 240, march(10, 12), model: "B"))
   second = room.keeper.send(recording(room.crash, 200, march(20, 12), id_of(room.bo), model: "C"))
   room.cy.send(reporting(room.crash, "C is cracked"))
-  for id in [second, first] { room.keeper.send(Server.corrections.cancel(id)) }
+  for id in [second, first] { room.keeper.send(Server.cancellations.cancel(id)) }
   (first, second)
 }
 
@@ -85,7 +85,7 @@ test "a canceled charge can't be recorded again once its piece has been taken of
     with test_tabs {
   play(() => {
     room = billed_room()
-    room.keeper.send(Server.corrections.cancel(room.crash_charge))
+    room.keeper.send(Server.cancellations.cancel(room.crash_charge))
     expect offers_redo(room.keeper, room.crash_charge)
     again = recording(room.crash, 240, march(10, 12), redo: room.crash_charge)
 
@@ -104,10 +104,10 @@ test "two canceled charges for one piece each fill in their own form, until one 
   play(() => {
     room = unbilled_room()
     first = replace_piece(room.crash, 240, march(10, 12))
-    room.keeper.send(Server.corrections.cancel(first))
+    room.keeper.send(Server.cancellations.cancel(first))
     second =
       room.keeper.send(recording(room.crash, 200, march(11, 12), id_of(room.bo), redo: first))
-    room.keeper.send(Server.corrections.cancel(second))
+    room.keeper.send(Server.cancellations.cancel(second))
 
     tab = room.keeper.open_tab("/")
     labels: [Str] = ["Price paid (USD)", "When the new one went on", "Bought by"]
@@ -134,7 +134,7 @@ test "an earlier release's charge can be recorded again just if its piece is kno
       == [true, false, false, true, false, false, false]
 
     // Recording the ride's first charge again is known to put its B on.
-    keeper.send(Server.corrections.cancel(ids[6]))
+    keeper.send(Server.cancellations.cancel(ids[6]))
     for first in [0, 4] {
       spot_id = receipts[first].spot_id
       _ = keeper.send(recording(spot_id, 240, march(11, 12), redo: ids[first]))
@@ -195,7 +195,7 @@ test "a form that's gone back to is still for its own piece, and has its entries
     expect room.ann.send(Server.charges.list(none)).size == 1
     tab.reload()
     wait(2m)
-    room.keeper.send(Server.corrections.cancel(charge))
+    room.keeper.send(Server.cancellations.cancel(charge))
     wait(2s)
     expect tab.value(model_field) == "B"
   })
@@ -223,7 +223,7 @@ fn is_on_kit_after(room: UnbilledRoom, charge_id: Str, swaps: [Swap]) -> Bool {
       }
       :cancel_latest => {
         latest = standing.pop() else continue
-        room.keeper.send(Server.corrections.cancel(latest.0))
+        room.keeper.send(Server.cancellations.cancel(latest.0))
         canceled.push(latest)
       }
       :redo => {
@@ -306,7 +306,7 @@ test "the server charges only for the form's own piece, whatever else the page h
       none,
       entered,
     )
-    room.keeper.send(Server.corrections.cancel(first))
+    room.keeper.send(Server.cancellations.cancel(first))
     _ = replace_piece(room.crash, 240, march(10, 12))
     expect room.keeper.send(Server.kit.piece(room.crash)).details == opened.details
     expect room.keeper.send(stale) fails e and e.message.contains("when a charge was canceled")

@@ -1,7 +1,7 @@
 // Most of these are the cases that came with balances and payments, from end to end.
 import server/scenarios { TestClient, anonymous, kill, start }
 import ./account { joined }
-import ./corrections
+import ./cancellations
 import ./helpers {
   balances_of, billed, id_of, log_session, march, paying, plan_of, record_of, replace_piece,
 }
@@ -132,7 +132,7 @@ test "a charge that has been paid for can be canceled and recorded again, with n
     expect plan_of(room.ann) == ""
 
     _ = log_session(room.cy, march(7, 18), 60)
-    room.keeper.send(Server.corrections.cancel(room.crash_charge))
+    room.keeper.send(Server.cancellations.cancel(room.crash_charge))
     expect balances_of(room.ann) == "Keeper -240.00, ann 144.00, bo 48.00, cy 48.00"
 
     again = replace_piece(room.crash, 240, march(10, 12))

@@ -7,8 +7,8 @@ import ../share/minutes { minute_of, moment_of }
 import ../share/prices { Price }
 import ./access
 import ./billing
-import ./corrected_hours { NetChange }
-import ./corrections
+import ./cancellations
+import ./corrections { NetChange }
 import ./drummers { Drummer, Stake }
 import ./entered
 import ./kit { Details, details_of }
@@ -38,7 +38,7 @@ export query suggestion(staff: Staff, db: State, now: Now, id: Text, redo: Text?
 
 fn charge_to_redo(db: State, spot_id: Str, charge_id: Str) -> (Charge, Cancellation) {
   charge = access.charge(db, charge_id)
-  if charge.spot_id != spot_id or not corrections.may_redo(db, charge_id, charge) {
+  if charge.spot_id != spot_id or not cancellations.may_redo(db, charge_id, charge) {
     // This kind of refusal also takes away a form that's already open.
     fail calls.forbidden(
       "That charge can't be recorded again, since its piece isn't the one on the kit."
@@ -75,7 +75,7 @@ export query preview(_: Staff, db: State, id: Text, replaced: Moment, price: Pri
 
 // The corrections that the receipt would show.
 export query net_changes(_: Staff, db: State, id: Text, replaced: Moment) -> List<NetChange> {
-  corrected_hours.net_changes(db, access.spot(db, id).life(id, replaced))
+  corrections.net_changes(db, access.spot(db, id).life(id, replaced))
 }
 
 // Returns the charge's id. Since this freezes sessions for good, it's refused unless the piece and

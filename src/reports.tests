@@ -1,6 +1,6 @@
 import test_tabs { css }
 import server/scenarios { TestClient, move_clock, stored_rows }
-import ./corrections
+import ./cancellations
 import ./helpers { billed, february, march, piece_details, replace_piece, reporting, rows_of }
 import ./kit
 import ./main { play }
@@ -63,7 +63,7 @@ test "a report on a new piece isn't left on the old one when that's put back" {
     room = february_room()
     charge = replace_piece(room.crash, 240, february(15, 12))
     room.ann.send(reporting(room.crash))
-    room.keeper.send(Server.corrections.cancel(charge))
+    room.keeper.send(Server.cancellations.cancel(charge))
     expect room.ann.send(Server.kit.piece(room.crash)).broken is none
   })
 }
@@ -99,7 +99,7 @@ test "correcting a charge's price loses neither piece's report" with test_tabs {
     move_clock(24h)
     room.bo.send(reporting(room.crash, "keyhole"))
     move_clock(24h)
-    room.keeper.send(Server.corrections.cancel(charge))
+    room.keeper.send(Server.cancellations.cancel(charge))
     expect room.bo.open_tab("/").texts(css(".break p"))
       == ["Broken: Crash. ann reported it on Mar 20, 2027: “edge crack”"]
 

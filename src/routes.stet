@@ -4,8 +4,8 @@ import server/http
 import ./account
 import ./account_mail
 import ./balances
+import ./cancellations
 import ./charges
-import ./corrected_hours
 import ./corrections
 import ./history
 import ./kit
@@ -33,8 +33,8 @@ pub fn config() -> http.Config {
 pub fn add(edit router: backend.Router) {
   account.add_routes(edit router)
   balances.add_routes(edit router)
+  cancellations.add_routes(edit router)
   charges.add_routes(edit router)
-  corrected_hours.add_routes(edit router)
   corrections.add_routes(edit router)
   history.add_routes(edit router)
   kit.add_routes(edit router)

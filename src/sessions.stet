@@ -7,9 +7,10 @@ import server/private_rows { Private }
 import ../share/minutes { minute_of }
 import ../share/playing { Length, Note }
 import ./access
-import ./corrected_hours
+import ./cancellations
 import ./corrections
 import ./entered
+import ./late_sessions
 import ./rows { Session }
 import ./state { State }
 
@@ -64,7 +65,7 @@ export mutation log(edit db: State, edit tx: Tx, entry: Entry) -> Logged {
   session = checked_session(db, tx, id, entry)
   db.sessions.insert(id, session)
   db.notes.insert((tx.user_id, id), Private(tx.user_id, entry.note))
-  Logged { id, missed: corrections.missed_pieces(db, id, session) }
+  Logged { id, missed: late_sessions.missed_pieces(db, id, session) }
 }
 
 export mutation update(
@@ -80,7 +81,7 @@ export mutation update(
   saved = access.session_to_change(db, tx.user_id, id)
   entry = change.over(entry_of(user, db, id, saved))
   session = checked_session(db, tx, id, entry)
-  corrected_hours.save(edit db, edit tx, id, saved, session)
+  corrections.save(edit db, edit tx, id, saved, session)
   db.notes.put((tx.user_id, id), Private(tx.user_id, entry.note))
   entry_of(user, db, id, session)
 }
@@ -88,7 +89,7 @@ export mutation update(
 export mutation delete(user: User, edit db: State, edit tx: Tx, id: Text, seen: Seen<Entry>) {
   saved = access.session_to_change(db, tx.user_id, id)
   seen.check_unchanged(entry_of(user, db, id, saved))
-  corrected_hours.save(edit db, edit tx, id, saved, none)
+  corrections.save(edit db, edit tx, id, saved, none)
   db.notes.remove((tx.user_id, id))
 }
 

@@ -1,6 +1,6 @@
 import tasks
 import test_tabs { css, open_blank_tab, wait }
-import server/scenarios { TestClient, kill, start, stored_rows }
+import server/scenarios { kill, start, stored_rows }
 import ./account { joined, sign_in_by_form, signed_in }
 import ./helpers { add_piece, february, log_session, march, rows_of, saved_entry, stats }
 import ./kit

@@ -1,7 +1,7 @@
 import test_tabs { css }
 import server/scenarios { TestClient }
 import ./account { joined, signed_in }
-import ./corrections
+import ./cancellations
 import ./helpers {
   add_piece, building_up, log_session, march, piece_details, replace_piece, rows_of, stats,
 }
@@ -152,7 +152,7 @@ test "a spot's new name shows on its ticks and its pieces, but not on its charge
     tab.click("Sessions")
     expect rows_of(tab, "Sessions")[0] == "Mar 12, 2027, 6:00 PM to 7:00 PM | bo | 1h | Left crash"
 
-    room.keeper.send(Server.corrections.cancel(room.crash_charge))
+    room.keeper.send(Server.cancellations.cancel(room.crash_charge))
     tab.visit("/kit/{room.crash}")
     expect tab.texts(css("h1")) == ["Left crash"]
     expect building_up(room.ann, room.crash) == "ann 180 144.00, bo 60 48.00, cy 60 48.00"

@@ -126,7 +126,7 @@ def check_old_pieces(spot):
     """Asks for the form of the spot's last piece but one, and cancels the charge that replaced it."""
     *_, before_last, last = [charge["id"] for charge in call("charges/list", spot_id=spot)]
     assert "already been replaced" in timed("replacements/refusal", id=spot, piece_id=before_last)
-    timed("corrections/cancel", id=last)
+    timed("cancellations/cancel", id=last)
     assert timed("charges/receipt", id=last)["canceled"]["may_redo"]
     assert call("replacements/refusal", id=spot, piece_id=before_last) is None
 
@@ -140,7 +140,7 @@ def check_late_piece():
         assert call("kit/piece", id=pedal)["minutes"] == (0 if is_marked else DAYS * 180)
     assert [row["is_marked"] for row in timed("marks/for_piece", spot_id=pedal)["sessions"]] == [True] * DAYS * 3
 
-    changes = timed("corrected_hours/for_piece", id=pedal)
+    changes = timed("corrections/for_piece", id=pedal)
     assert [(change["minutes"], len(change["corrections"])) for change in changes] == [(-DAYS * 180, DAYS * 9)]
     assert timed("replacements/net_changes", id=pedal, replaced=moment(DAYS)) == changes
     assert timed("charges/receipt", id=replace(pedal, DAYS))["net_changes"] == changes

@@ -1,7 +1,7 @@
 // How each drummer's corrections have changed their minutes on a piece.
 import locale
 import extra/data_table { column }
-import ../../src/corrected_hours { CorrectionRow, NetChange }
+import ../../src/corrections { CorrectionRow, NetChange }
 import ./stakes { DrummerName }
 import ./wording { signed_minutes }
 

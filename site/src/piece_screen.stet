@@ -7,7 +7,7 @@ import widgets/dialog
 import widgets/menus
 import ../../src/account
 import ../../src/charges
-import ../../src/corrected_hours
+import ../../src/corrections
 import ../../src/kit { KitPiece }
 import ../../src/marks
 import ../../src/upkeep
@@ -23,7 +23,7 @@ view PieceScreen(id: Text) at "/kit/{id}" in Shell {
   live me = await Server.account.me()
   live piece = await Server.kit.piece(id)
   live earlier = await Server.charges.list(id)
-  live changes = await Server.corrected_hours.for_piece(id)
+  live changes = await Server.corrections.for_piece(id)
   live own = await Server.marks.for_piece(id)
   live details = @piece.details
 

@@ -5,8 +5,8 @@ import locale
 import extra/data_table { column }
 import widgets/dialog
 import ../../src/account
+import ../../src/cancellations
 import ../../src/charges { Canceled, Receipt, UseRow }
-import ../../src/corrections
 import ../../src/paid_shares { Marking }
 import ./layout { Shell, Stat }
 import ./net_changes { NetChanges }
@@ -100,7 +100,7 @@ view CancelButton(receipt: Receipt) {
       decline: "Keep it",
       is_destructive: true,
     )
-    if is_sure { await Server.corrections.cancel(receipt.row.id) }
+    if is_sure { await Server.cancellations.cancel(receipt.row.id) }
   }
 
   <button on.click={await cancel()}>"Cancel this charge"</button>

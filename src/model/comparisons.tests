@@ -2,7 +2,7 @@
 import extra/data_table { Query }
 import ../balances
 import ../charges
-import ../corrected_hours { NetChange }
+import ../corrections { NetChange }
 import ../drummers { Stake }
 import ../helpers { dues_of }
 import ../kit
@@ -64,7 +64,7 @@ fn check_kit(trial: Trial, viewer: Name) {
     expect piece.my_amount.units == cents_of(parts, viewer)
     expect trial.shown_report(gear) == on_kit.report
     check_stakes(trial, piece.stakes, parts)
-    net_changes = trial.client(viewer).send(Server.corrected_hours.for_piece(piece.id))
+    net_changes = trial.client(viewer).send(Server.corrections.for_piece(piece.id))
     check_changes(trial, net_changes, trial.model.changes, gear, on_kit.installed, 100)
     all_parts.extend(parts)
   }

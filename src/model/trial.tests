@@ -1,7 +1,7 @@
 // Takes each step on the server and in the model, which says whether it has to be refused.
 import calls { Edit, Seen }
 import server/scenarios { TestClient, kill, start }
-import ../corrections
+import ../cancellations
 import ../helpers { dues_of, february, id_of, reporting }
 import ../kit { Details }
 import ../marks
@@ -237,7 +237,7 @@ fn Trial.replace(edit self, gear: Gear, at: Slot, cost: Cost, buyer: Name, redo:
 fn Trial.cancel(edit self, which: u8) {
   at = pick(which, @model.charges.size) else return
   Charged { id, gear, piece, paid_by, .. } = copy @model.charges[at]
-  done = attempt(() => @client(:keeper).send(Server.corrections.cancel(id)))
+  done = attempt(() => @client(:keeper).send(Server.cancellations.cancel(id)))
   expect (done is not none) == (@model.latest_charge(gear) == id and paid_by.is_empty())
   if done is none { return }
   @model.charges[at].is_canceled = true
