@@ -9,7 +9,7 @@ import ./cancellations
 import ./corrections { NetChange }
 import ./drummers { Drummer, Stake }
 import ./late_sessions
-import ./paid_shares { Marking }
+import ./paid_shares { ShareMarking }
 import ./rows { Charge, Use }
 import ./state { State }
 
@@ -79,7 +79,7 @@ pub data Receipt {
   uses: List<UseRow>,
   late_uses: List<UseRow>,
   net_changes: List<NetChange>,
-  markings: List<Marking>,
+  share_markings: List<ShareMarking>,
   canceled: Canceled?,
   cancel_refusal: Text?,
 }
@@ -109,7 +109,7 @@ export query receipt(user: User, db: State, id: Text) -> Receipt {
     uses: charge.uses.map(use => use_row(db, use)),
     late_uses: late_sessions.late_uses(db, charge).map(use => use_row(db, use)),
     net_changes: corrections.net_changes(db, charge.life(), charge_id: id),
-    markings: paid_shares.markings(db, id),
+    share_markings: paid_shares.markings(db, id),
     canceled: charge.canceled.map(it => Canceled {
       keeper: account.name_of(db, it.canceled_by),
       at: it.at,

@@ -82,7 +82,7 @@ pub fn play_canceled_room(scene: fn(TestClient, List<Text>)) {
 test "the rooms that the earlier release saved still open" with scenarios {
   play_billed_room(room => {
     expect billed(room.cy, room.crash_charge) == "ann 180 144.00, bo 60 48.00, cy 60 48.00"
-    markings = room.cy.send(Server.charges.receipt(room.crash_charge)).markings
+    markings = room.cy.send(Server.charges.receipt(room.crash_charge)).share_markings
     expect markings.map(line => "{line.debtor.name} {line.is_paid}") == ["bo true"]
   })
 

@@ -115,9 +115,9 @@ test "when a drummer marks a piece as the keeper charges for it, just one of the
   play(() => {
     room = one_piece_room()
     pedal = add_piece("Pedal", 120, march(1, 12))
-    marking = room.ann.new_call(Server.marks.set_all(pedal, true))
+    setting = room.ann.new_call(Server.marks.set_all(pedal, true))
     charging = room.keeper.new_call(recording(pedal, 120, march(11, 12)))
-    replies = simulate(only: [], () => tasks.map([marking, charging], call => call.send()))
+    replies = simulate(only: [], () => tasks.map([setting, charging], call => call.send()))
     expect replies.count(reply => reply.status() == 200) == 1
   })
 }

@@ -6,7 +6,7 @@ import ../share/prices { Money }
 import ./access
 import ./account
 import ./drummers { Drummer, drummer }
-import ./rows { PaidShare, Unmarking }
+import ./rows { PaidShare, ShareUnmarking }
 import ./state { State }
 
 pub data PaidRow {
@@ -40,27 +40,27 @@ export mutation mark_unpaid(edit db: State, edit tx: Tx, charge_id: Text, debtor
 
   access.check_share(db, tx, charge_id, debtor_id)
   paid = db.paid_shares.get((charge_id, debtor_id)) else return
-  unmarking = Unmarking { paid, unmarked_by: tx.user_id, unmarked: tx.now }
+  unmarking = ShareUnmarking { paid, unmarked_by: tx.user_id, unmarked: tx.now }
   db.unmarkings.insert((charge_id, debtor_id, tx.new_id()), unmarking)
   db.paid_shares.remove((charge_id, debtor_id))
 }
 
 // One line of a charge's record, which says that a share was marked as paid or as unpaid. Its id is
 // only unique for that debtor.
-pub data Marking { id: Text, debtor: Drummer, is_paid: Bool, marked_by: Text, marked: Moment }
+pub data ShareMarking { id: Text, debtor: Drummer, is_paid: Bool, marked_by: Text, marked: Moment }
 
-pub Marking is fields.Fields
+pub ShareMarking is fields.Fields
 
 // Every marking and unmarking of a charge's shares, oldest first.
-pub fn markings(db: State, charge_id: Str) -> List<Marking> {
-  var lines = List<Marking>()
+pub fn markings(db: State, charge_id: Str) -> List<ShareMarking> {
+  var lines = List<ShareMarking>()
   for ((_, debtor_id), paid) in db.paid_shares.all().under(charge_id).to_list() {
     lines.push(paid_line(db, debtor_id, paid))
   }
 
   for ((_, debtor_id, id), unmarking) in db.unmarkings.all().under(charge_id).to_list() {
     lines.push(paid_line(db, debtor_id, unmarking.paid))
-    lines.push(Marking {
+    lines.push(ShareMarking {
       id,
       debtor: drummer(db, debtor_id),
       is_paid: false,
@@ -72,8 +72,8 @@ pub fn markings(db: State, charge_id: Str) -> List<Marking> {
   lines.sorted_by(line => (copy line.id, line.marked))
 }
 
-fn paid_line(db: State, debtor_id: Str, paid: PaidShare) -> Marking {
-  Marking {
+fn paid_line(db: State, debtor_id: Str, paid: PaidShare) -> ShareMarking {
+  ShareMarking {
     id: paid.id,
     debtor: drummer(db, debtor_id),
     is_paid: true,

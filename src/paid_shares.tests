@@ -55,7 +55,7 @@ test "when two people unmark a share at once, the record has one line for that" 
     unmarking = Server.paid_shares.mark_unpaid(room.snare_charge, id_of(room.bo))
     requests = [room.ann.new_call(unmarking), room.keeper.new_call(unmarking)]
     expect simulate(only: [], () => tasks.map(requests, call => call.send().status())) == [200, 200]
-    expect room.bo.send(Server.charges.receipt(room.snare_charge)).markings
+    expect room.bo.send(Server.charges.receipt(room.snare_charge)).share_markings
         .map(line => line.is_paid)
       == [true, true, false, false, true, false]
   })
@@ -65,7 +65,7 @@ test "a marking that was saved with no id is the first line of its share's recor
   (first, second, third) = (february(1, 9), february(2, 9), february(3, 9))
   var db = State {}
   db.paid_shares.insert(("c", "ann"), PaidShare { marked_by: "kim", marked: second })
-  db.unmarkings.insert(("c", "bo", "1"), Unmarking {
+  db.unmarkings.insert(("c", "bo", "1"), ShareUnmarking {
     paid: PaidShare { marked_by: "kim", marked: first },
     unmarked_by: "kim",
     unmarked: third,

@@ -193,9 +193,9 @@ pub PaymentIndexes is store.Indexes<Text, Payment> {
 pub data PaidShare { marked_by: Text, marked: Moment, id: Text = "" }
 
 // What's kept of a paid share once it has been marked as unpaid.
-pub data Unmarking { paid: PaidShare, unmarked_by: Text, unmarked: Moment }
+pub data ShareUnmarking { paid: PaidShare, unmarked_by: Text, unmarked: Moment }
 
-pub Unmarking is store.Row {
+pub ShareUnmarking is store.Row {
   paid as "payment"
   unmarked_by as "reversed_by"
   unmarked as "reversed"

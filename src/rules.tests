@@ -6,7 +6,7 @@ import ../share/playing { Note }
 import ./roles { Role }
 import ./rows {
   Cancellation, Charge, Correction, PaidShare, Payment, Piece, Report, Session, Share, Spot, Step,
-  StepKind, Unmarking, Use,
+  StepKind, ShareUnmarking, Use,
 }
 
 const crash = Spot {
@@ -623,7 +623,7 @@ fn mark_paid(edit db: State, debtor_id: Str, marked_by: Str = "kim") {
 }
 
 const by_bo = PaidShare { marked_by: "bo", marked: now - 1m }
-const kims_unmarking = Unmarking { paid: by_bo, unmarked_by: "kim", unmarked: now }
+const kims_unmarking = ShareUnmarking { paid: by_bo, unmarked_by: "kim", unmarked: now }
 
 // The charged room once Bo has marked Ann's share as paid.
 fn settled_room() -> State {
@@ -632,7 +632,7 @@ fn settled_room() -> State {
   db
 }
 
-fn unmark(edit db: State, unmarking: Unmarking) {
+fn unmark(edit db: State, unmarking: ShareUnmarking) {
   db.paid_shares.remove(("c", "ann"))
   db.unmarkings.put(("c", "ann", "1"), unmarking)
 }
@@ -649,7 +649,7 @@ test "no share is marked as paid any more" {
 test "a share is unmarked by the buyer or a keeper, and never the debtor" {
   rule = "a share is unmarked by the buyer or a keeper, and never the debtor"
   user = each("ann", "bo", "cy", "kim")
-  unmarking = Unmarking { ..kims_unmarking, unmarked_by: user }
+  unmarking = ShareUnmarking { ..kims_unmarking, unmarked_by: user }
   expect broken_rule(user, db => unmark(edit db, unmarking), settled_room())
     == if user is "bo" | "kim" { none } else { some(Text(rule)) }
 
@@ -668,9 +668,9 @@ test "an unmarking says just what happened, and is never edited or erased" {
   rule = "an unmarking says just what happened, and is never edited or erased"
   key: (Text, Text, Text) = ("c", "ann", "1")
   forged = each(
-    Unmarking { ..kims_unmarking, unmarked_by: "bo" },
-    Unmarking { ..kims_unmarking, unmarked: now - 1m },
-    Unmarking { ..kims_unmarking, paid: PaidShare { ..by_bo, marked_by: "kim" } },
+    ShareUnmarking { ..kims_unmarking, unmarked_by: "bo" },
+    ShareUnmarking { ..kims_unmarking, unmarked: now - 1m },
+    ShareUnmarking { ..kims_unmarking, paid: PaidShare { ..by_bo, marked_by: "kim" } },
   )
   var db = settled_room()
   expect broken_rule("kim", it => unmark(edit it, forged), db) == rule

@@ -10,7 +10,7 @@ import ./names
 import ./roles { Role }
 import ./rows {
   Charge, ChargeIndexes, Correction, PaidShare, Payment, PaymentIndexes, Report, Session,
-  SessionIndexes, Spot, SpotIndexes, Unmarking,
+  SessionIndexes, Spot, SpotIndexes, ShareUnmarking,
 }
 import ./rules
 import ./valid
@@ -47,7 +47,7 @@ pub type State {
   pub paid_shares: store.Table<(Text, Text), PaidShare> = store.Table(),
 
   // By a paid share's key, and then the unmarking's own id.
-  pub unmarkings: store.Table<(Text, Text, Text), Unmarking> = store.Table(),
+  pub unmarkings: store.Table<(Text, Text, Text), ShareUnmarking> = store.Table(),
 }
 
 // Paid shares were first saved as "payments", and a saved name can't be given to another table.

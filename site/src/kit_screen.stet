@@ -12,8 +12,8 @@ import ./balance_list { Headline }
 import ./breaks { BreakNotice }
 import ./kit_drawing { KitDrawing }
 import ./layout { LogButton, Shell, Stat }
-import ./marking { MarkNotice }
 import ./payment_list { WaitingNotice }
+import ./session_marks { MarkNotice }
 import ./stakes { DrummerName, StakeBar }
 import ./wording { hours, money }
 

@@ -1,9 +1,10 @@
-// A charge's shares that an earlier release marked as paid.
+// A charge's shares that an earlier release marked as paid, and the record of that.
 import locale
+import extra/data_table { column }
 import widgets/dialog
 import ../../src/account { Me }
-import ../../src/paid_shares { PaidRow }
-import ./stakes { color_of }
+import ../../src/paid_shares { PaidRow, ShareMarking }
+import ./stakes { DrummerName, color_of }
 import ./wording { money }
 
 pub view PaidShareList(charge_id: Text, shares: List<PaidRow>, me: Me) {
@@ -52,4 +53,26 @@ view ShareRow(charge_id: Text, share: PaidRow, me: Me) {
     }
     <strong class="number success">{money(share.amount, me.currency)}</strong>
   </li>
+}
+
+pub view ShareMarkingTable(markings: List<ShareMarking>) {
+  live columns = [
+    column("marked", "When", sortable: false),
+    column("debtor.name", "Whose share", sortable: false),
+    column("is_paid", "Marked as", sortable: false),
+    column("marked_by", "By", sortable: false),
+  ]
+  live table = data_table.table(markings, line => "{line.debtor.id} {line.id}", @columns)
+
+  <data_table.Table table={@table} label="Record of payments">
+    view cell(line, field) {
+      match field {
+        "marked" => "{locale.date_time(line.marked)}"
+        "debtor.name" => <DrummerName drummer={line.debtor}/>
+        "is_paid" => "{if line.is_paid { "Paid" } else { "Unpaid" }}"
+        else => "{line.marked_by}"
+      }
+    }
+  </data_table.Table>
+  if @table.page_count > 1 { <data_table.Footer table={@table}/> }
 }

@@ -14,8 +14,8 @@ import ../../src/upkeep
 import ./breaks { BreakNotice, ReportButton, WithdrawButton }
 import ./charges_screen { ChargeTable }
 import ./layout { Shell, Stat }
-import ./marking { MarkSection }
 import ./net_changes { NetChanges }
+import ./session_marks { MarkSection }
 import ./stakes { StakeTable }
 import ./wording { hours, money }
 

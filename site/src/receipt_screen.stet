@@ -7,10 +7,10 @@ import widgets/dialog
 import ../../src/account
 import ../../src/cancellations
 import ../../src/charges { Canceled, Receipt, UseRow }
-import ../../src/paid_shares { Marking }
+import ../../src/paid_shares
 import ./layout { Shell, Stat }
 import ./net_changes { NetChanges }
-import ./paid_share_list { PaidShareList }
+import ./paid_share_list { PaidShareList, ShareMarkingTable }
 import ./stakes { DrummerName, StakeTable }
 import ./wording { hours, money }
 
@@ -65,8 +65,10 @@ view ReceiptScreen(id: Text) at "/charges/{id}" in Shell {
       <PaidShareList charge_id={id} shares={@paid} me={@me}/>
     }
   </div>
-  if not @receipt.markings.is_empty() {
-    <section><h2>"Record of payments"</h2><MarkingTable markings={@receipt.markings}/></section>
+  if not @receipt.share_markings.is_empty() {
+    <section>
+      <h2>"Record of payments"</h2><ShareMarkingTable markings={@receipt.share_markings}/>
+    </section>
   }
   <NetChanges changes={@receipt.net_changes}/>
   if not @receipt.late_uses.is_empty() {
@@ -116,28 +118,6 @@ view CanceledNotice(canceled: Canceled, receipt: Receipt, is_keeper: Bool) {
       }
     </p>
   </div>
-}
-
-view MarkingTable(markings: List<Marking>) {
-  live columns = [
-    column("marked", "When", sortable: false),
-    column("debtor.name", "Whose share", sortable: false),
-    column("is_paid", "Marked as", sortable: false),
-    column("marked_by", "By", sortable: false),
-  ]
-  live table = data_table.table(markings, line => "{line.debtor.id} {line.id}", @columns)
-
-  <data_table.Table table={@table} label="Record of payments">
-    view cell(line, field) {
-      match field {
-        "marked" => "{locale.date_time(line.marked)}"
-        "debtor.name" => <DrummerName drummer={line.debtor}/>
-        "is_paid" => "{if line.is_paid { "Paid" } else { "Unpaid" }}"
-        else => "{line.marked_by}"
-      }
-    }
-  </data_table.Table>
-  if @table.page_count > 1 { <data_table.Footer table={@table}/> }
 }
 
 view UseTable(uses: List<UseRow>, label: Str) {

@@ -85,8 +85,9 @@ fn check_charges(trial: Trial, viewer: Name) {
     expect (receipt.canceled?.may_redo == true)
       == (trial.model.pieces[Int(charge.gear)].serial == charge.piece.serial)
     expect receipt.reported_by == charge.piece.report?.reporter
-    expect receipt.markings.map(it => "{it.debtor.name} {it.is_paid} {it.marked_by}".lower_ascii())
-      == charge.markings.map(((debtor, is_paid, by)) => "{debtor.name} {is_paid} {by.name}")
+    expect receipt.share_markings.map(
+      it => "{it.debtor.name} {it.is_paid} {it.marked_by}".lower_ascii()
+    ) == charge.markings.map(((debtor, is_paid, by)) => "{debtor.name} {is_paid} {by.name}")
     paid = trial.client(viewer).send(Server.paid_shares.for_charge(charge.id))
     expect paid.map(it => (copy it.debtor.id, it.amount.units)).sorted()
       == charge.paid_by.map(name => (trial.user_id(name), charge.owed_by(name))).sorted()
