@@ -1,5 +1,5 @@
-// What happens when a charge turns out to be wrong. It's never edited, but a keeper can cancel it
-// and record it again.
+// What happens when a charge turns out to be wrong. It's never edited, but a keeper can cancel it.
+// redos.stet is about recording it again.
 import calls
 import server/backend { Staff, Tx }
 import ./access
@@ -17,6 +17,7 @@ pub fn refusal(db: State, id: Str, charge: Charge) -> Str? {
     return "This piece has been taken off the kit, so its charges are final."
   }
 
+  // A spot's standing charges follow one another, so only the latest ends as this piece went on.
   if spot.piece.installed != charge.replaced {
     return "This piece has been replaced again since. Cancel that charge first."
   }
@@ -26,12 +27,6 @@ pub fn refusal(db: State, id: Str, charge: Charge) -> Str? {
   }
 
   none
-}
-
-// Whether this charge was canceled, and its piece is on the kit and waiting to be charged for.
-pub fn may_redo(db: State, id: Str, charge: Charge) -> Bool {
-  pieces.put_back_by(db, id, charge) == pieces.on_kit(db, charge.spot_id)
-    and db.spots.get(charge.spot_id)?.is_retired == false
 }
 
 // Puts the old piece back, with its report. The charge stays on the record, and its sessions stay

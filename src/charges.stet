@@ -10,6 +10,7 @@ import ./corrections { NetChange }
 import ./drummers { Drummer, Stake }
 import ./late_sessions
 import ./paid_shares { ShareMarking }
+import ./redos
 import ./rows { Charge, Use }
 import ./state { State }
 
@@ -113,7 +114,7 @@ export query receipt(user: User, db: State, id: Text) -> Receipt {
     canceled: charge.canceled.map(it => Canceled {
       keeper: account.name_of(db, it.canceled_by),
       at: it.at,
-      may_redo: cancellations.may_redo(db, id, charge),
+      may_redo: redos.is_allowed(db, id, charge),
     }),
     cancel_refusal: cancellations.refusal(db, id, charge).map(reason => Text(reason)),
   }

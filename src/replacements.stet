@@ -13,8 +13,9 @@ import ./drummers { Drummer, Stake }
 import ./entered
 import ./kit { Details, details_of }
 import ./pieces
+import ./redos { Redo }
 import ./reports
-import ./rows { Cancellation, Charge, Life, Piece, Spot }
+import ./rows { Charge, Life, Piece, Spot }
 import ./state { State }
 
 // `model` is the new piece's.
@@ -27,26 +28,13 @@ export query suggestion(staff: Staff, db: State, now: Now, id: Text, redo: Text?
   Piece { model, price, .. } = access.spot(db, id).piece
   charge_id = redo
     else return Replacement { price, replaced: now.round_down(1m), buyer_id: staff.id, model }
-  (charge, canceled) = charge_to_redo(db, id, charge_id)
+  Redo { charge, new_model, .. } = redos.checked(db, id, charge_id)
   Replacement {
     price: charge.price,
     replaced: moment_of(charge.replaced),
     buyer_id: charge.buyer_id,
-    model: canceled.new_model,
+    model: new_model,
   }
-}
-
-fn charge_to_redo(db: State, spot_id: Str, charge_id: Str) -> (Charge, Cancellation) {
-  charge = access.charge(db, charge_id)
-  if charge.spot_id != spot_id or not cancellations.may_redo(db, charge_id, charge) {
-    // This kind of refusal also takes away a form that's already open.
-    fail calls.forbidden(
-      "That charge can't be recorded again, since its piece isn't the one on the kit."
-    )
-  }
-
-  canceled = charge.canceled else panic("only a canceled charge can be redone")
-  (charge, canceled)
 }
 
 // Why the form that opened for this piece can record nothing, or none if it can.
@@ -107,7 +95,7 @@ export mutation record(
     pieces.on_kit(old db, id) == piece_id
       and if redo is some(canceled_id) {
         (old db).charges.row(canceled_id) is some(earlier)
-          and pieces.put_back_by(old db, canceled_id, earlier) == piece_id
+          and redos.put_back_by(old db, canceled_id, earlier) == piece_id
       }
   }
 
@@ -124,14 +112,12 @@ export mutation record(
   spot = access.spot(db, id)
   if pieces.refusal(db, id, piece_id) is some(reason) { fail calls.invalid(reason) }
   seen_piece.check_unchanged(details_of(spot), "That piece has just been edited. Check it again.")
-  (restored_piece_id, new_report) = if redo is some(canceled_id) {
-    (earlier, canceled) = charge_to_redo(db, id, canceled_id)
-    (some(pieces.put_on_by(canceled_id, earlier)), canceled.new_report)
-  } else {
-    (none, none)
+  redone = redo.map(canceled_id => redos.checked(db, id, canceled_id))
+  charge = Charge {
+    ..charge_for(db, tx, id, spot, replacement),
+    restored_piece_id: redone?.new_piece_id,
   }
 
-  charge = Charge { ..charge_for(db, tx, id, spot, replacement), restored_piece_id }
   seen_stakes.check_unchanged(
     drummers.stakes(db, charge.shares),
     "The hours have just changed. Check the new shares, and record it again.",
@@ -140,7 +126,7 @@ export mutation record(
   charge_id = tx.new_id()
   new_piece = Piece { model: replacement.model, price: charge.price, installed: charge.replaced }
   db.spots.put(id, Spot { ..spot, piece: new_piece })
-  reports.restore(edit db, id, new_report)
+  reports.restore(edit db, id, redone?.new_report)
   db.charges.insert(charge_id, charge)
   charge_id
 }

@@ -97,9 +97,10 @@ pub data Charge {
   restored_piece_id: Text? = none,
 } where piece.installed < replaced
 
-// `piece_number` is 1 if the piece that was put back was the spot's first, 2 if it replaced that,
-// and so on. It's none if an earlier release saved this. `new_model` and `new_report` are those of
-// the piece that came off to make way for it.
+// `piece_number` is the place in line of the piece that was put back: 1 for the spot's first, 2 for
+// one that replaced the first, and so on. Canceling frees a number for another piece, so it's no
+// id, but `redos.put_back_by` works the id out from it. It's none if an earlier release saved this.
+// `new_model` and `new_report` are those of the piece that came off to make way for it.
 pub data Cancellation {
   canceled_by: Text,
   at: Moment,
