@@ -11,8 +11,8 @@ import ./state { State }
 
 // ## The kit
 
-pub fn spot(db: State, id: Str) -> Spot {
-  found = db.spots.get(id) else fail calls.not_found("There's no such piece on the kit.")
+pub fn spot(db: State, spot_id: Str) -> Spot {
+  found = db.spots.get(spot_id) else fail calls.not_found("There's no such piece on the kit.")
   if found.is_retired {
     fail calls.not_found("That piece has been taken off the kit.")
   }

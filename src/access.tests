@@ -168,7 +168,7 @@ fn set_up_users(name: Str) -> Customer {
 // for another to try.
 fn use_the_room(name: Str, user: TestClient, debtor: TestClient) {
   keeper = signed_in("admin")
-  pedal = keeper.send(Server.kit.overview()).pieces[0].id
+  pedal = keeper.send(Server.kit.overview()).pieces[0].spot_id
   _ = keeper.send(
     Server.replacements.suggestion(pedal, keeper.send(Server.charges.list(none))[0].id)
   )
@@ -198,6 +198,11 @@ fn use_the_room(name: Str, user: TestClient, debtor: TestClient) {
   user.send(Server.payments.take_step(user.send(paying(debtor, user, 5)), :reversed))
   user.send(Server.payments.take_step(debtor.send(paying(debtor, user, 6)), :declined))
   user.send(Server.payments.take_step(user.send(paying(user, debtor, 7)), :withdrawn))
+
+  // The test doesn't find out by itself how to withdraw a report.
+  user.send(Server.reports.add(crash, crash, "Cracked"))
+  broken = user.send(Server.kit.piece(crash)).broken else panic("it was reported")
+  user.send(Server.reports.withdraw(crash, Seen.of(broken.reported)))
   charge = replace_piece(crash, 240, february(day, 23), buyer_id: id_of(user))
   user.send(Server.paid_shares.mark_unpaid(charge, id_of(debtor)))
   user.send(Server.reports.add(crash, charge, "Cracked"))

@@ -66,7 +66,7 @@ test "each person's headline is one net figure, on Charges and on the kit" with 
     }
 
     for piece in room.keeper.send(Server.kit.overview()).pieces {
-      room.keeper.send(Server.upkeep.retire(piece.id, Seen.of(piece.details)))
+      room.keeper.send(Server.upkeep.retire(piece.spot_id, Seen.of(piece.details)))
     }
 
     expect headline(room.ann.open_tab("/")) == "You owe $192.00"

@@ -99,6 +99,6 @@ fn rows_for(db: State, life: Life, charge_id: Str?) -> List<CorrectionRow> {
   found
 }
 
-export query for_piece(_user: User, db: State, now: Now, id: Text) -> List<NetChange> {
-  net_changes(db, access.spot(db, id).life(id, now))
+export query for_piece(_user: User, db: State, now: Now, spot_id: Text) -> List<NetChange> {
+  net_changes(db, access.spot(db, spot_id).life(spot_id, now))
 }

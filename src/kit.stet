@@ -21,9 +21,9 @@ pub fn details_of(spot: Spot) -> Details {
   Details { name: spot.name, place: spot.place, model, price, installed: moment_of(installed) }
 }
 
-// `id` is its spot's, `piece_id` is its own, and `minutes` is how long everyone has played it.
+// The piece that's at a spot now. `minutes` is how long everyone has played it.
 pub data KitPiece {
-  key id: Text,
+  key spot_id: Text,
   piece_id: Text,
   details: Details,
   broken: Break?,
@@ -39,8 +39,8 @@ pub KitPiece is fields.Fields
 // Whether these figures are what a charge would come to, if the piece were replaced now at the
 // price that's expected.
 spec fn is_forecast(shown: KitPiece, user: User, db: State, now: Moment) -> Bool {
-  spot = db.spots.row(shown.id) else return false
-  life = Life { spot_id: shown.id, installed: spot.piece.installed, removed: minute_of(now) }
+  spot = db.spots.row(shown.spot_id) else return false
+  life = Life { spot_id: shown.spot_id, installed: spot.piece.installed, removed: minute_of(now) }
   (price, all_minutes) = (spot.piece.price, billing.played(db, life))
   shown.details.price == price
     and shown.minutes == all_minutes
@@ -58,17 +58,17 @@ spec fn is_forecast(shown: KitPiece, user: User, db: State, now: Moment) -> Bool
     }
 }
 
-fn forecast(user: User, db: State, now: Moment, id: Str, spot: Spot) -> KitPiece {
-  proved require db.spots.row(id) is some(saved) and identical(saved, spot)
-  claim result.id == id and is_forecast(result, user, db, now)
+fn forecast(user: User, db: State, now: Moment, spot_id: Str, spot: Spot) -> KitPiece {
+  proved require db.spots.row(spot_id) is some(saved) and identical(saved, spot)
+  claim result.spot_id == spot_id and is_forecast(result, user, db, now)
 
-  shares = billing.bill(db, spot.life(id, now), spot.piece.price).shares
+  shares = billing.bill(db, spot.life(spot_id, now), spot.piece.price).shares
   mine = shares.first_where(share => share.drummer_id == user.id)
   KitPiece {
-    id,
-    piece_id: on_kit(db, id),
+    spot_id,
+    piece_id: on_kit(db, spot_id),
     details: details_of(spot),
-    broken: reports.break_at(user, db, id),
+    broken: reports.break_at(user, db, spot_id),
     stakes: drummers.stakes(db, shares),
     minutes: shares.sum(share => share.minutes),
     my_minutes: mine?.minutes else 0,
@@ -86,15 +86,16 @@ export query overview(user: User, db: State, now: Now) -> Overview {
   claim succeeds and are_totals_of(result.totals, result.pieces)
 
   // Each piece that's on the kit is counted once, and no other is.
-  claim succeeds and every id: Text {
-    (db.spots.row(id)?.is_retired == false) == any piece in result.pieces { piece.id == id }
+  claim succeeds and every spot_id: Text {
+    (db.spots.row(spot_id)?.is_retired == false)
+      == any piece in result.pieces { piece.spot_id == spot_id }
   }
 
   claim succeeds and every i in 0..result.pieces.size {
-    every j in 0..i { result.pieces[i].id != result.pieces[j].id }
+    every j in 0..i { result.pieces[i].spot_id != result.pieces[j].spot_id }
   }
 
-  pieces = access.spots(db).map(((id, spot)) => forecast(user, db, now, id, spot))
+  pieces = access.spots(db).map(((spot_id, spot)) => forecast(user, db, now, spot_id, spot))
   Overview { pieces, totals: totals(pieces) }
 }
 
@@ -141,8 +142,10 @@ fn totals(pieces: [KitPiece]) -> List<Total> {
   by_drummer.values().sorted_by(total => -total.amount.units)
 }
 
-export query piece(user: User, db: State, now: Now, id: Text) -> KitPiece {
-  claim if succeeds { result.id == id and is_forecast(result, user, db, now) }
+export query piece(user: User, db: State, now: Now, spot_id: Text) -> KitPiece {
+  claim if succeeds {
+    result.spot_id == spot_id and is_forecast(result, user, db, now)
+  }
 
-  forecast(user, db, now, id, access.spot(db, id))
+  forecast(user, db, now, spot_id, access.spot(db, spot_id))
 }

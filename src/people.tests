@@ -177,9 +177,9 @@ test "a room that already has such names still works, and they can be put right"
     expect pieces.size == 6
     for piece in pieces {
       cheaper = Details { ..piece.details, price: 5 }
-      expect room.keeper.send(Server.upkeep.update(piece.id, Edit.of(piece.details, cheaper)))
+      expect room.keeper.send(Server.upkeep.update(piece.spot_id, Edit.of(piece.details, cheaper)))
         == cheaper
-      _ = replace_piece(piece.id, 5, march(20, 12))
+      _ = replace_piece(piece.spot_id, 5, march(20, 12))
     }
 
     expect room.bo.send(Server.account.rename(Edit.of("Keeper\u{2800}", "Bo"))) == "Bo"
@@ -263,7 +263,7 @@ test "a name is taken however it's disguised, and one with another letter isn't"
 fn statuses_for(typed: Str) -> List<Int> {
   name = SpotName.of(typed) else panic("that's short enough, and isn't all spaces")
   (keeper, crash) = (signed_in("admin"), piece_details("Crash", 240))
-  crash_id = keeper.send(Server.kit.overview()).pieces[0].id
+  crash_id = keeper.send(Server.kit.overview()).pieces[0].spot_id
   replies: List<Reply> = [
     keeper.post_call(Server.account.rename(Edit.of("Keeper", name))),
     keeper.post_call(Server.people.invite(name, "bo@example.com", :drummer)),

@@ -24,11 +24,17 @@ pub data Replacement { price: Price, replaced: Moment, buyer_id: Text, model: Mo
 pub Replacement is Json
 
 // What the form starts with. That's a replacement just now, unless it's to `redo` a charge.
-export query suggestion(staff: Staff, db: State, now: Now, id: Text, redo: Text?) -> Replacement {
-  Piece { model, price, .. } = access.spot(db, id).piece
+export query suggestion(
+  staff: Staff,
+  db: State,
+  now: Now,
+  spot_id: Text,
+  redo: Text?,
+) -> Replacement {
+  Piece { model, price, .. } = access.spot(db, spot_id).piece
   charge_id = redo
     else return Replacement { price, replaced: now.round_down(1m), buyer_id: staff.id, model }
-  Redo { charge, new_model, .. } = redos.checked(db, id, charge_id)
+  Redo { charge, new_model, .. } = redos.checked(db, spot_id, charge_id)
   Replacement {
     price: charge.price,
     replaced: moment_of(charge.replaced),
@@ -38,8 +44,8 @@ export query suggestion(staff: Staff, db: State, now: Now, id: Text, redo: Text?
 }
 
 // Why the form that opened for this piece can record nothing, or none if it can.
-export query refusal(_: Staff, db: State, id: Text, piece_id: Text?) -> Text? {
-  pieces.refusal(db, id, try piece_id).map(reason => Text(reason))
+export query refusal(_: Staff, db: State, spot_id: Text, piece_id: Text?) -> Text? {
+  pieces.refusal(db, spot_id, try piece_id).map(reason => Text(reason))
 }
 
 // Someone who may be named as the buyer, and when their latest session ended.
@@ -56,14 +62,20 @@ fn last_played(db: State, drummer_id: Str) -> Moment? {
 }
 
 // How the price would be divided.
-export query preview(_: Staff, db: State, id: Text, replaced: Moment, price: Price) -> List<Stake> {
-  life = access.spot(db, id).life(id, replaced)
+export query preview(
+  _: Staff,
+  db: State,
+  spot_id: Text,
+  replaced: Moment,
+  price: Price,
+) -> List<Stake> {
+  life = access.spot(db, spot_id).life(spot_id, replaced)
   drummers.stakes(db, billing.bill(db, life, price).shares)
 }
 
 // The corrections that the receipt would show.
-export query net_changes(_: Staff, db: State, id: Text, replaced: Moment) -> List<NetChange> {
-  corrections.net_changes(db, access.spot(db, id).life(id, replaced))
+export query net_changes(_: Staff, db: State, spot_id: Text, replaced: Moment) -> List<NetChange> {
+  corrections.net_changes(db, access.spot(db, spot_id).life(spot_id, replaced))
 }
 
 // Returns the charge's id. Since this freezes sessions for good, it's refused unless the piece and
@@ -73,7 +85,7 @@ export mutation record(
   _: Staff,
   edit db: State,
   edit tx: Tx,
-  id: Text,
+  spot_id: Text,
   piece_id: Text,
   seen_piece: Seen<Details>,
   seen_stakes: Seen<List<Stake>>,
@@ -83,16 +95,16 @@ export mutation record(
   // What's saved is what the keeper entered.
   claim if succeeds {
     db.charges.row(result) is some(saved)
-      and saved.spot_id == id
+      and saved.spot_id == spot_id
       and saved.price == replacement.price
       and saved.buyer_id == replacement.buyer_id
       and saved.replaced == minute_of(replacement.replaced)
-      and db.spots.row(id)?.piece.price == replacement.price
+      and db.spots.row(spot_id)?.piece.price == replacement.price
   }
 
   // It charges only for the piece that the form opened for, and that a canceled receipt was for.
   claim if succeeds {
-    pieces.on_kit(old db, id) == piece_id
+    pieces.on_kit(old db, spot_id) == piece_id
       and if redo is some(canceled_id) {
         (old db).charges.row(canceled_id) is some(earlier)
           and redos.put_back_by(old db, canceled_id, earlier) == piece_id
@@ -101,7 +113,7 @@ export mutation record(
 
   // The new piece has no report, unless it had one when that charge was canceled.
   claim if succeeds {
-    db.reports.row(id)
+    db.reports.row(spot_id)
       == if redo is some(canceled_id) {
         (old db).charges.row(canceled_id)?.canceled?.new_report
       } else {
@@ -109,12 +121,12 @@ export mutation record(
       }
   }
 
-  spot = access.spot(db, id)
-  if pieces.refusal(db, id, piece_id) is some(reason) { fail calls.invalid(reason) }
+  spot = access.spot(db, spot_id)
+  if pieces.refusal(db, spot_id, piece_id) is some(reason) { fail calls.invalid(reason) }
   seen_piece.check_unchanged(details_of(spot), "That piece has just been edited. Check it again.")
-  redone = redo.map(canceled_id => redos.checked(db, id, canceled_id))
+  redone = redo.map(canceled_id => redos.checked(db, spot_id, canceled_id))
   charge = Charge {
-    ..charge_for(db, tx, id, spot, replacement),
+    ..charge_for(db, tx, spot_id, spot, replacement),
     restored_piece_id: redone?.new_piece_id,
   }
 
@@ -125,8 +137,8 @@ export mutation record(
 
   charge_id = tx.new_id()
   new_piece = Piece { model: replacement.model, price: charge.price, installed: charge.replaced }
-  db.spots.put(id, Spot { ..spot, piece: new_piece })
-  reports.restore(edit db, id, redone?.new_report)
+  db.spots.put(spot_id, Spot { ..spot, piece: new_piece })
+  reports.restore(edit db, spot_id, redone?.new_report)
   db.charges.insert(charge_id, charge)
   charge_id
 }

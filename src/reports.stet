@@ -34,19 +34,19 @@ pub fn restore(edit db: State, spot_id: Str, report: Report?) {
 }
 
 // `piece_id` says which piece is meant, since it may have been replaced while the form was open.
-export mutation add(edit db: State, edit tx: Tx, id: Text, piece_id: Text, damage: Damage) {
-  claim if succeeds { pieces.on_kit(old db, id) == piece_id }
+export mutation add(edit db: State, edit tx: Tx, spot_id: Text, piece_id: Text, damage: Damage) {
+  claim if succeeds { pieces.on_kit(old db, spot_id) == piece_id }
 
-  _ = access.spot(db, id)
-  if pieces.refusal(db, id, piece_id) is some(reason) { fail calls.invalid(reason) }
-  if db.reports.get(id) is some(earlier) {
+  _ = access.spot(db, spot_id)
+  if pieces.refusal(db, spot_id, piece_id) is some(reason) { fail calls.invalid(reason) }
+  if db.reports.get(spot_id) is some(earlier) {
     fail calls.invalid("{account.name_of(db, earlier.reporter_id)} has already reported that.")
   }
 
-  db.reports.insert(id, Report { reporter_id: tx.user_id, damage, reported: tx.now })
+  db.reports.insert(spot_id, Report { reporter_id: tx.user_id, damage, reported: tx.now })
 }
 
-export mutation withdraw(edit db: State, edit tx: Tx, id: Text, reported: Seen<Moment>) {
-  reported.check_unchanged(access.report_to_withdraw(db, tx, id).reported)
-  db.reports.remove(id)
+export mutation withdraw(edit db: State, edit tx: Tx, spot_id: Text, reported: Seen<Moment>) {
+  reported.check_unchanged(access.report_to_withdraw(db, tx, spot_id).reported)
+  db.reports.remove(spot_id)
 }

@@ -25,7 +25,8 @@ import ./whole_plan
 // To keep one user from filling the server, add `calls_per_tenant` (`stet doc OVERLOAD`).
 pub fn config() -> http.Config {
   http.Config {
-    logged_params: ["id"],  // The log shows each mutation's id, so it mustn't be a secret.
+    // The log shows these of each mutation, so they mustn't be secrets.
+    logged_params: ["id", "spot_id"],
   }
 }
 

@@ -67,8 +67,8 @@ pub data Correction { made: Moment, before: Session, after: Session? }
 pub data Life { spot_id: Text, installed: Int, removed: Int }
 
 // The life of the piece that's on the kit, were it to come off at this moment.
-pub fn Spot.life(self, id: Str, until: Moment) -> Life {
-  Life { spot_id: id, installed: @piece.installed, removed: minute_of(until) }
+pub fn Spot.life(self, spot_id: Str, until: Moment) -> Life {
+  Life { spot_id, installed: @piece.installed, removed: minute_of(until) }
 }
 
 // The minutes of one session that were played on a piece.

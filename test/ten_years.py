@@ -81,13 +81,13 @@ def add_piece(name):
 
 def replace(spot, day, buyer=None):
     replacement = {"price": 20, "replaced": moment(day), "buyer_id": buyer or call("account/me")["id"], "model": ""}
-    piece = call("kit/piece", id=spot)
+    piece = call("kit/piece", spot_id=spot)
     return call(
         "replacements/record",
-        id=spot,
+        spot_id=spot,
         piece_id=piece["piece_id"],
         seen_piece=piece["details"],
-        seen_stakes=call("replacements/preview", id=spot, replaced=moment(day), price=20),
+        seen_stakes=call("replacements/preview", spot_id=spot, replaced=moment(day), price=20),
         replacement=replacement,
     )
 
@@ -125,10 +125,10 @@ def fill_and_check():
 def check_old_pieces(spot):
     """Asks for the form of the spot's last piece but one, and cancels the charge that replaced it."""
     *_, before_last, last = [charge["id"] for charge in call("charges/list", spot_id=spot)]
-    assert "already been replaced" in timed("replacements/refusal", id=spot, piece_id=before_last)
+    assert "already been replaced" in timed("replacements/refusal", spot_id=spot, piece_id=before_last)
     timed("cancellations/cancel", id=last)
     assert timed("charges/receipt", id=last)["canceled"]["may_redo"]
-    assert call("replacements/refusal", id=spot, piece_id=before_last) is None
+    assert call("replacements/refusal", spot_id=spot, piece_id=before_last) is None
 
 
 def check_late_piece():
@@ -137,12 +137,12 @@ def check_late_piece():
     assert [spot["id"] for spot in timed("marks/open_spots")] == [pedal]
     for is_marked in (True, False, True):
         timed("marks/set_all", spot_id=pedal, is_marked=is_marked)
-        assert call("kit/piece", id=pedal)["minutes"] == (0 if is_marked else DAYS * 180)
+        assert call("kit/piece", spot_id=pedal)["minutes"] == (0 if is_marked else DAYS * 180)
     assert [row["is_marked"] for row in timed("marks/for_piece", spot_id=pedal)["sessions"]] == [True] * DAYS * 3
 
-    changes = timed("corrections/for_piece", id=pedal)
+    changes = timed("corrections/for_piece", spot_id=pedal)
     assert [(change["minutes"], len(change["corrections"])) for change in changes] == [(-DAYS * 180, DAYS * 9)]
-    assert timed("replacements/net_changes", id=pedal, replaced=moment(DAYS)) == changes
+    assert timed("replacements/net_changes", spot_id=pedal, replaced=moment(DAYS)) == changes
     assert timed("charges/receipt", id=replace(pedal, DAYS))["net_changes"] == changes
 
 

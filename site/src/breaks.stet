@@ -18,7 +18,7 @@ pub view ReportButton(piece: KitPiece) {
     <dialog.Dialog aria-label="Report a break" on.close={@opened_for = none}>
       <form
         on.submit={
-          await Server.reports.add(piece.id, piece_id, form)
+          await Server.reports.add(piece.spot_id, piece_id, form)
           if @opened_for == piece_id { @opened_for = none }
         }
       >
@@ -57,7 +57,7 @@ pub view WithdrawButton(piece: KitPiece, broken: Break) {
   live decision = calls.deciding_on(broken.reported)
 
   if broken.may_withdraw {
-    <button class="small" on.click={await Server.reports.withdraw(piece.id, @decision.seen)}>
+    <button class="small" on.click={await Server.reports.withdraw(piece.spot_id, @decision.seen)}>
       "Withdraw the report"
     </button>
   }

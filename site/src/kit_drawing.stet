@@ -50,7 +50,7 @@ pub view KitDrawing(pieces: List<KitPiece>, currency: Currency) {
 
 view DrawnPiece(piece: KitPiece, outline: Outline, amount: Str) {
   <g class="piece" transform="translate({outline.x} {outline.y})">
-    <a href="/kit/{piece.id}" aria-label="{piece.details.name}, your share {amount}">
+    <a href="/kit/{piece.spot_id}" aria-label="{piece.details.name}, your share {amount}">
       <Edge outline={outline} grow={8} class="track"/>
       for i, stake in piece.stakes key stake.drummer.id {
         before = percent(piece.stakes[..i].sum(earlier => earlier.minutes), piece.minutes)

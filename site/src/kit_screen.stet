@@ -35,7 +35,7 @@ view KitScreen() at "/" in Shell {
     broken = piece.broken else continue
     <BreakNotice piece={piece} broken={broken}>
       if @me.is_keeper {
-        <a class="button small" href="/kit/{piece.id}/replace">"Record replacement"</a>
+        <a class="button small" href="/kit/{piece.spot_id}/replace">"Record replacement"</a>
       }
     </BreakNotice>
   }
@@ -124,13 +124,13 @@ view PieceTable(pieces: List<KitPiece>, currency: Currency) {
     column("details.price", "New one", cell_class: "wide-only"),
     column("my_amount", "Your share", cell_class: "card-top"),
   ]
-  live table = data_table.table(pieces, piece => piece.id, @columns, is_paged: false)
+  live table = data_table.table(pieces, piece => piece.spot_id, @columns, is_paged: false)
 
   <data_table.Table table={@table} label="Pieces">
     view cell(piece, field) {
       match field {
         "details.name" => {
-          <a class="row-link" href="/kit/{piece.id}">{piece.details.name}</a>
+          <a class="row-link" href="/kit/{piece.spot_id}">{piece.details.name}</a>
           if piece.broken is not none { <span class="badge danger trailing">"Broken"</span> }
           if not piece.details.model.is_blank() {
             <small class="muted model">{piece.details.model}</small>

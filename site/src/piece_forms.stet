@@ -25,8 +25,8 @@ view NewPieceScreen() at "/new-piece" in Shell {
     edits={edit @draft}
     key={1}
     on.submit={
-      id = await Server.upkeep.add(form)
-      router.push("/kit/{id}")
+      spot_id = await Server.upkeep.add(form)
+      router.push("/kit/{spot_id}")
     }
   >
     <h1>"Add a piece"</h1>
@@ -36,9 +36,9 @@ view NewPieceScreen() at "/new-piece" in Shell {
   </form>
 }
 
-view EditPieceScreen(id: Text) at "/kit/{id}/edit" in Shell {
+view EditPieceScreen(spot_id: Text) at "/kit/{spot_id}/edit" in Shell {
   live me = await Server.account.me()
-  live piece = await Server.kit.piece(id)
+  live piece = await Server.kit.piece(spot_id)
   live details = @piece.details
   var draft = Draft.of(@details)
 
@@ -48,14 +48,14 @@ view EditPieceScreen(id: Text) at "/kit/{id}/edit" in Shell {
     edits={edit @draft}
     key={@piece.piece_id}
     on.submit={
-      await Server.upkeep.update(id, form)
-      router.push("/kit/{id}")
+      await Server.upkeep.update(spot_id, form)
+      router.push("/kit/{spot_id}")
     }
   >
     <h1>"Edit {@details.name}"</h1>
     <PieceFields details={edit @draft} currency={@me.currency}/>
     <drafts.Autosave name="details {@piece.piece_id}"/>
-    <FormButtons accept="Save" on.cancel={router.push("/kit/{id}")}/>
+    <FormButtons accept="Save" on.cancel={router.push("/kit/{spot_id}")}/>
   </form>
 }
 

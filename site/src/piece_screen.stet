@@ -19,12 +19,12 @@ import ./session_marks { MarkSection }
 import ./stakes { StakeTable }
 import ./wording { hours, money }
 
-view PieceScreen(id: Text) at "/kit/{id}" in Shell {
+view PieceScreen(spot_id: Text) at "/kit/{spot_id}" in Shell {
   live me = await Server.account.me()
-  live piece = await Server.kit.piece(id)
-  live earlier = await Server.charges.list(id)
-  live changes = await Server.corrections.for_piece(id)
-  live own = await Server.marks.for_piece(id)
+  live piece = await Server.kit.piece(spot_id)
+  live earlier = await Server.charges.list(spot_id)
+  live changes = await Server.corrections.for_piece(spot_id)
+  live own = await Server.marks.for_piece(spot_id)
   live details = @piece.details
 
   <title>{@details.name}</title>
@@ -64,7 +64,7 @@ view PieceScreen(id: Text) at "/kit/{id}" in Shell {
     <StakeTable stakes={@piece.stakes} currency={@me.currency}/>
   </section>
   <NetChanges changes={@changes}/>
-  if not @own.sessions.is_empty() { <MarkSection spot_id={id} marks={@own}/> }
+  if not @own.sessions.is_empty() { <MarkSection spot_id={spot_id} marks={@own}/> }
   if not @earlier.is_empty() {
     <section>
       <h2>"The ones before it"</h2>
@@ -84,15 +84,15 @@ view KeeperButtons(piece: KitPiece) {
       is_destructive: true,
     )
     if not is_sure { return }
-    await Server.upkeep.retire(piece.id, @decision.seen)
+    await Server.upkeep.retire(piece.spot_id, @decision.seen)
     router.push("/")
   }
 
   <div class="row">
-    <a class="button primary" href="/kit/{piece.id}/replace">"Record replacement"</a>
+    <a class="button primary" href="/kit/{piece.spot_id}/replace">"Record replacement"</a>
     <menus.Menu class="icon" aria-label="More">
       view label() { <Icon name={icons.ellipsis}/> }
-      <menus.MenuLink href="/kit/{piece.id}/edit">"Edit details"</menus.MenuLink>
+      <menus.MenuLink href="/kit/{piece.spot_id}/edit">"Edit details"</menus.MenuLink>
       <menus.MenuItem on.click={await retire()}>"Take off the kit"</menus.MenuItem>
     </menus.Menu>
   </div>

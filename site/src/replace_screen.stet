@@ -14,51 +14,57 @@ import ./net_changes { NetChanges }
 import ./openings { opening }
 import ./stakes { DrummerName, StakeTable }
 
-// `redo` is the id of a canceled charge to start from. `piece_id` says which piece the form opened
-// for. It's kept in the address, so that Back or a reload doesn't turn this into the next one's
-// form.
+// Which piece the form is for. A link names none, and means the one that's on the kit. That's then
+// put in the address, so that Back or a reload doesn't turn this into the next piece's form.
+helper form_piece(in_address: Text?, on_kit: Text, on.keep: Text) {
+  var on_kit_at_opening = on_kit
+
+  pub live id = in_address else on_kit
+  pub live was_on_kit = @id == @on_kit_at_opening
+
+  task keep_in_address {
+    run while in_address is none
+
+    on.keep(on_kit)
+  }
+}
+
+// `redo` is the id of a canceled charge to start from.
 view ReplaceScreen(
-  id: Text,
+  spot_id: Text,
   redo: Text? = none,
   edit piece_id: Text? = none,
-) at "/kit/{id}/replace" in Shell {
+) at "/kit/{spot_id}/replace" in Shell {
   live me = await Server.account.me()
-  live piece = await Server.kit.piece(id)
-  live refusal = await Server.replacements.refusal(id, @piece_id)
-  live suggested = await Server.replacements.suggestion(id, redo)
+  live on_kit = await Server.kit.piece(spot_id)
+  live refusal = await Server.replacements.refusal(spot_id, @piece_id)
+  live suggested = await Server.replacements.suggestion(spot_id, redo)
   live regulars = await Server.replacements.regulars()
-  live opened_for = @piece_id else @piece.piece_id
+  live own_piece = form_piece(@piece_id, @on_kit.piece_id, on.keep: @piece_id = value)
 
-  // A form that's open stays if its piece goes, but none is opened for a piece that has gone.
-  var first_on_kit = @piece.piece_id
-
-  task keep_piece {
-    run while @piece_id is none
-
-    @piece_id = @piece.piece_id
-  }
-
-  <title>"Replace {@piece.details.name}"</title>
+  <title>"Replace {@on_kit.details.name}"</title>
   <header>
     <hgroup>
-      <h1>"Replace {@piece.details.name}"</h1>
+      <h1>"Replace {@on_kit.details.name}"</h1>
       if @refusal is none {
-        <p>"The old one went on {locale.date_time(@piece.details.installed)}."</p>
+        <p>"The old one went on {locale.date_time(@on_kit.details.installed)}."</p>
       }
     </hgroup>
   </header>
   if @refusal is some(reason) {
     <div class="alert warning" role="status">
       <Icon name={icons.ban}/>
-      <p>"{reason} " <a href="/kit/{id}">"See what's on the kit"</a></p>
+      <p>"{reason} " <a href="/kit/{spot_id}">"See what's on the kit"</a></p>
     </div>
   }
-  if @refusal is none or @opened_for == @first_on_kit {
+
+  // A form that's open stays if its piece goes, but none is opened for a piece that has gone.
+  if @refusal is none or @own_piece.was_on_kit {
     <div class="columns" style.gap="3rem">
       <ReplaceForm
-        key={(@opened_for, redo)}
-        piece={@piece}
-        piece_id={@opened_for}
+        key={(@own_piece.id, redo)}
+        on_kit={@on_kit}
+        piece_id={@own_piece.id}
         redo={redo}
         refusal={@refusal}
         suggested={@suggested}
@@ -70,9 +76,9 @@ view ReplaceScreen(
   }
 }
 
-// `piece` is the one that's on the kit now. If that isn't `piece_id`'s, `refusal` says why.
+// The form is for `piece_id`. If another piece is on the kit by now, `refusal` says why.
 view ReplaceForm(
-  piece: KitPiece,
+  on_kit: KitPiece,
   piece_id: Text,
   redo: Text?,
   refusal: Text?,
@@ -80,14 +86,17 @@ view ReplaceForm(
   regulars: List<Regular>,
   currency: Currency,
 ) {
-  live decision = calls.deciding_on(piece.details)
+  live decision = calls.deciding_on(on_kit.details)
   live name = "replace {piece_id} {redo else "anew"}"
   live opened = opening(@name, suggested)
   var draft = Draft<Replacement>.blank().preset((edit new) => new.set(@opened.start))
   live replaced = @draft.replaced.value() else suggested.replaced
-  live preview =
-    Server.replacements.preview(piece.id, @replaced, @draft.price.value() else suggested.price)
-  live changes = Server.replacements.net_changes(piece.id, @replaced)
+  live preview = Server.replacements.preview(
+    on_kit.spot_id,
+    @replaced,
+    @draft.price.value() else suggested.price,
+  )
+  live changes = Server.replacements.net_changes(on_kit.spot_id, @replaced)
 
   <form
     edits={edit @draft}
@@ -99,7 +108,7 @@ view ReplaceForm(
       )
       // allow(unchecked-edit): The shares are meant to change as the keeper types and watches.
       charge_id = await Server.replacements.record(
-        piece.id,
+        on_kit.spot_id,
         piece_id,
         @decision.seen,
         Seen.of(stakes),
@@ -141,7 +150,7 @@ view ReplaceForm(
       <p class="muted">"The sessions that this uses will be frozen for good."</p>
     }
     <drafts.Autosave name={@name}/>
-    <FormButtons accept="Record and charge" on.cancel={router.push("/kit/{piece.id}")}/>
+    <FormButtons accept="Record and charge" on.cancel={router.push("/kit/{on_kit.spot_id}")}/>
   </form>
 }
 

@@ -64,7 +64,7 @@ fn check_kit(trial: Trial, viewer: Name) {
     expect piece.my_amount.units == cents_of(parts, viewer)
     expect trial.shown_report(gear) == on_kit.report
     check_stakes(trial, piece.stakes, parts)
-    net_changes = trial.client(viewer).send(Server.corrections.for_piece(piece.id))
+    net_changes = trial.client(viewer).send(Server.corrections.for_piece(piece.spot_id))
     check_changes(trial, net_changes, trial.model.changes, gear, on_kit.installed, 100)
     all_parts.extend(parts)
   }

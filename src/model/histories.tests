@@ -75,7 +75,7 @@ test "debts and the shares that an earlier release marked as paid match the mode
     :log(:bo, on_the_kit(8, 2)),
   ]
   play_owing_room(room => {
-    spot_ids = room.ann.send(Server.kit.overview()).pieces.map(piece => copy piece.id)
+    spot_ids = room.ann.send(Server.kit.overview()).pieces.map(piece => copy piece.spot_id)
     var trial = Trial([room.ann, room.bo, room.cy, room.keeper], spot_ids)
     trial.model = model_of(room)
     trial.follow(opening + steps)
