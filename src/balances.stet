@@ -4,9 +4,10 @@ import fields
 import server/backend { User }
 import ../share/minutes { moment_of }
 import ../share/prices { Money }
+import ../share/roster { Drummer }
 import ./access
 import ./account
-import ./drummers { Drummer, drummer }
+import ./drummers { drummer }
 import ./rows { Charge, Payment }
 import ./state { State }
 

@@ -3,11 +3,12 @@ import fields
 import server/backend { User }
 import ../share/minutes { moment_of }
 import ../share/prices { Money }
+import ../share/roster { Drummer }
 import ./access
 import ./account
 import ./cancellations
 import ./corrections { NetChange }
-import ./drummers { Drummer, Stake }
+import ./drummers { Stake }
 import ./late_sessions
 import ./paid_shares { ShareMarking }
 import ./redos

@@ -4,8 +4,9 @@ import fields
 import server/backend { Now, Tx, User }
 import server/private_rows
 import ../share/minutes { moment_of }
+import ../share/roster { Drummer }
 import ./access
-import ./drummers { Drummer, drummer }
+import ./drummers { drummer }
 import ./rows { Correction, Life, Session }
 import ./state { State }
 import ./wear

@@ -1,12 +1,10 @@
 // How people and their shares are shown to the others. Only people.stet gives out email addresses.
 import fields
 import ../share/prices { Money }
+import ../share/roster { Drummer }
 import ./account
 import ./rows { Share }
 import ./state { State }
-
-// `number` counts from 0 in the order that they were invited, and picks their color.
-pub data Drummer { key id: Text, name: Text, number: Int }
 
 pub fn drummer(db: State, id: Str) -> Drummer {
   claim result.id == id
@@ -17,7 +15,6 @@ pub fn drummer(db: State, id: Str) -> Drummer {
 // One drummer's part of a price.
 pub data Stake { drummer: Drummer, minutes: Int, amount: Money }
 
-pub Drummer is fields.Fields
 pub Stake is fields.Fields
 
 pub spec fn share_in(stake: Stake) -> Share {

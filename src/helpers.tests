@@ -6,6 +6,7 @@ import time
 import extra/data_table { Query }
 import server/scenarios { TestClient }
 import ../share/gear { Damage, Model, Place, SpotName }
+import ../share/plan_lines { dues_in }
 import ../share/playing { Length }
 import ../share/prices { Amount, Price }
 import ./account { signed_in }
@@ -15,7 +16,7 @@ import ./drummers { Stake }
 import ./history
 import ./kit { Details }
 import ./payments { NewPayment }
-import ./plan { Due }
+import ./plan
 import ./replacements { Replacement }
 import ./reports
 import ./sessions { Entry }
@@ -125,15 +126,9 @@ pub fn paying(payer: TestClient, payee: TestClient, amount: Amount) -> ExportCal
   Server.payments.record(NewPayment { payer_id: id_of(payer), payee_id: id_of(payee), amount })
 }
 
-pub fn dues_of(keeper: TestClient) -> List<Due> {
-  keeper.send(Server.plan.lines()).filter_map(line => {
-    if line.fate is some(:recorded(due)) { some(copy due) } else { none }
-  })
-}
-
 // The call that this keeper's page would make, after showing them the plan as it is now.
 pub fn agreeing(keeper: TestClient) -> ExportCall<List<Text>> {
-  Server.whole_plan.record(Seen.of(dues_of(keeper)))
+  Server.whole_plan.record(Seen.of(dues_in(keeper.send(Server.plan.lines()))))
 }
 
 // Returns each payment with its steps and who took them, newest first.

@@ -5,10 +5,11 @@ import unicode
 import extra/data_table { Query, ServerPage }
 import server/backend { Now, User }
 import ../share/minutes { minute_of, moment_of }
+import ../share/roster { Drummer }
 import ./access
 import ./account
 import ./cancellations
-import ./drummers { Drummer, drummer }
+import ./drummers { drummer }
 import ./late_sessions
 import ./rows { Session }
 import ./sessions { Entry, entry_of }

@@ -4,9 +4,10 @@ import server/backend { Now, User }
 import ../share/gear { Model, Place, SpotName }
 import ../share/minutes { minute_of, moment_of }
 import ../share/prices { Money, Price }
+import ../share/roster { Drummer }
 import ./access
 import ./billing
-import ./drummers { Drummer, Stake }
+import ./drummers { Stake }
 import ./pieces { on_kit }
 import ./reports { Break }
 import ./rows { Life, Piece, Spot }

@@ -3,9 +3,10 @@
 import fields
 import server/backend { Tx, User }
 import ../share/prices { Money }
+import ../share/roster { Drummer }
 import ./access
 import ./account
-import ./drummers { Drummer, drummer }
+import ./drummers { drummer }
 import ./rows { PaidShare, ShareUnmarking }
 import ./state { State }
 

@@ -3,25 +3,24 @@ import calls
 import fields
 import extra/data_table { Query, ServerPage }
 import server/backend { Tx, User }
+import ../share/plan_lines { LineStamp }
 import ../share/prices { Amount }
+import ../share/roster { Drummer }
 import ./access
 import ./account
-import ./drummers { Drummer, drummer }
+import ./drummers { drummer }
 import ./rows { Payment, Step, StepKind }
 import ./state { State }
 
 pub data NewPayment { payer_id: Text, payee_id: Text, amount: Amount }
 
-// A line of the plan, when its form opened. `earlier` counts the payments that there had ever been
-// from its payer to its payee.
-pub data OpenedLine { payer_id: Text, payee_id: Text, earlier: Int }
-
-// Returns the payment's id. `line` is the one that the form was filled in from, if any.
+// Returns the payment's id. If the form was filled in from a line of the plan, `line` is the stamp
+// that it had then.
 export mutation record(
   edit db: State,
   edit tx: Tx,
   entered: NewPayment,
-  line: OpenedLine? = none,
+  line: LineStamp? = none,
 ) -> Text {
   // What's saved is what was entered.
   claim if succeeds {
@@ -34,7 +33,7 @@ export mutation record(
 
   // Once a line has had a payment, its form adds none between its two people, in either direction.
   claim if succeeds and line is some(opened) {
-    opened.earlier == (old db).payment_count(opened.payer_id, opened.payee_id)
+    opened.payment_count == (old db).payment_count(opened.payer_id, opened.payee_id)
       or (db.payments.row(result) is some(saved) and any id in [saved.payer_id, saved.payee_id] {
         id != opened.payer_id and id != opened.payee_id
       })
@@ -46,11 +45,11 @@ export mutation record(
 }
 
 // A line's form can be changed to name other people, and is then like any other.
-fn check_line(db: State, line: OpenedLine, entered: NewPayment) {
-  OpenedLine { payer_id, payee_id, earlier } = line
+fn check_line(db: State, line: LineStamp, entered: NewPayment) {
+  LineStamp { payer_id, payee_id, payment_count } = line
   is_between_them = (entered.payer_id == payer_id and entered.payee_id == payee_id)
     or (entered.payer_id == payee_id and entered.payee_id == payer_id)
-  if is_between_them and db.payment_count(payer_id, payee_id) != earlier {
+  if is_between_them and db.payment_count(payer_id, payee_id) != payment_count {
     (payer, payee) = (account.name_of(db, payer_id), account.name_of(db, payee_id))
     fail calls.invalid(
       "A payment from {payer} to {payee} has been recorded since this form opened, so it records nothing between them. For a second payment, use “Record a payment”."

@@ -61,7 +61,7 @@ test "when a line's form is sent by its payer, its payee and a keeper at once, j
   play(() => {
     room = billed_room()
     (payer_id, payee_id) = (id_of(room.cy), id_of(room.bo))
-    line = OpenedLine { payer_id, payee_id, earlier: 0 }
+    line = LineStamp { payer_id, payee_id, payment_count: 0 }
     recording = Server.payments.record(NewPayment { payer_id, payee_id, amount: 26 }, line: line)
     requests = [room.cy, room.bo, room.keeper].map(sender => sender.new_call(recording))
     statuses = simulate(only: [], () => tasks.map(requests, call => call.send().status()))

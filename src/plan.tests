@@ -38,7 +38,7 @@ test "the first who owes pays the first who's owed, and each line is offered to 
 
 fn fates(viewer: TestClient) -> List<Text> {
   viewer.send(Server.plan.lines()).map(line => match line.fate {
-    some(:recorded(due)) => "{due.payment.amount} {if due.will_wait { "waits" } else { "counts" }}"
+    some(:recorded(due)) => "{due.amount} {if due.will_wait { "waits" } else { "counts" }}"
     some(:already_waiting) => "already waiting"
     some(:too_large) => "too large"
     none => "not offered"

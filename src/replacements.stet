@@ -5,11 +5,12 @@ import server/backend { Now, Staff, Tx }
 import ../share/gear { Model }
 import ../share/minutes { minute_of, moment_of }
 import ../share/prices { Price }
+import ../share/roster { Drummer }
 import ./access
 import ./billing
 import ./cancellations
 import ./corrections { NetChange }
-import ./drummers { Drummer, Stake }
+import ./drummers { Stake }
 import ./entered
 import ./kit { Details, details_of }
 import ./pieces

@@ -2,10 +2,11 @@
 import tasks
 import test_tabs { BrowserTab, becomes_true, css, role }
 import server/scenarios { TestClient, anonymous, kill, start, wait }
+import ../share/plan_lines { dues_in }
 import ./account { UserName, signed_in }
 import ./helpers {
-  add_piece, agreeing, balances_of, dues_of, id_of, march, paying, plan_of, record_of,
-  replace_piece, rows_of,
+  add_piece, agreeing, balances_of, id_of, march, paying, plan_of, record_of, replace_piece,
+  rows_of,
 }
 import ./main { play }
 import ./people
@@ -88,9 +89,9 @@ test "a drummer, a stranger and a keeper who has been demoted are refused" {
 test "nothing is recorded unless the lines are just those to record, in order" {
   play(() => {
     room = billed_room()
-    dues = dues_of(room.keeper)
+    dues = dues_in(room.keeper.send(Server.plan.lines()))
     var raised = copy dues
-    raised[2].payment.amount = 26.01
+    raised[2].amount = 26.01
     wrong: List<List<Due>> = [[], dues[..2], dues + dues[2..], dues.reversed(), raised]
     for agreed in wrong {
       expect room.keeper.send(Server.whole_plan.record(Seen.of(agreed))) fails e

@@ -195,7 +195,7 @@ def check_whole_plan():
     sign_in()
     [line] = call("plan/lines")
     people = {"payer_id": line["payer"]["id"], "payee_id": line["payee"]["id"]}
-    timed("payments/record", entered=people | {"amount": 0.01}, line=people | {"earlier": line["earlier"]})
+    timed("payments/record", entered=people | {"amount": 0.01}, line=line["stamp"])
     dues = [line["fate"]["recorded"] for line in timed("plan/lines")]
     assert len(timed("whole_plan/record", agreed=dues)) == 1
     assert [float(balance["amount"]) for balance in call("balances/everyone")] == [0, 0]

@@ -2,18 +2,14 @@
 import calls { Seen }
 import widgets/dialog
 import widgets/toasts
+import ../../share/plan_lines { Due, Line, dues_in }
 import ../../share/prices { Currency, Money }
-import ../../src/plan { Due, Line }
 import ../../src/whole_plan
 import ./layout { FormButtons }
 import ./stakes { DrummerName }
 import ./wording { money }
 
-fn due_of(line: Line) -> Due? {
-  if line.fate is some(:recorded(due)) { some(copy due) } else { none }
-}
-
-fn total_of(dues: [Due]) -> Money { dues.sum(due => Money(due.payment.amount)) }
+fn total_of(dues: [Due]) -> Money { dues.sum(due => Money(due.amount)) }
 
 pub view EveryonePaid(lines: List<Line>, currency: Currency) {
   // This is a copy, or the lines could change under the keeper as they agree.
@@ -30,7 +26,7 @@ pub view EveryonePaid(lines: List<Line>, currency: Currency) {
     toasts.show(report(dues, currency), kind: :success, duration: 10s)
   }
 
-  if lines.any(line => due_of(line) is not none) {
+  if not dues_in(lines).is_empty() {
     <div class="row">
       <button class="primary" disabled={record.running} on.click={@shown = lines}>
         "Everyone has paid"
@@ -43,15 +39,15 @@ pub view EveryonePaid(lines: List<Line>, currency: Currency) {
 }
 
 view Question(lines: List<Line>, currency: Currency, on.agree: List<Due>, on.close) {
-  live dues = lines.filter_map(due_of)
-  live left_out = lines.filter(line => due_of(line) is none)
+  live dues = dues_in(lines)
+  live left_out = lines.filter(line => line.due() is none)
 
   <dialog.Dialog aria-label="Has everyone paid?" on.close={on.close()}>
     <form on.submit={on.agree(@dues)}>
       <h2>"Has everyone paid?"</h2>
       <p class="muted">"Each of these will be recorded as a payment."</p>
       <ul class="list debts to-record">
-        for line in lines if due_of(line) is not none key (line.payer.id, line.payee.id) {
+        for line in lines if line.due() is not none key (line.payer.id, line.payee.id) {
           <QuestionRow line={line} currency={currency}/>
         }
         <li>

@@ -1,9 +1,10 @@
 // Where a payment is recorded.
 import widgets/dialog
+import ../../share/plan_lines { LineStamp }
 import ../../share/prices { Money }
+import ../../share/roster { Drummer }
 import ../../src/account { Me }
-import ../../src/drummers { Drummer }
-import ../../src/payments { OpenedLine }
+import ../../src/payments
 import ./layout { Field, FormButtons }
 
 // What the form starts with, and the line of the plan that it came from.
@@ -11,7 +12,7 @@ pub data Prefill {
   payer_id: Text,
   payee_id: Text = "",
   amount: Money? = none,
-  line: OpenedLine? = none,
+  line: LineStamp? = none,
 }
 
 pub view PaymentDialog(prefill: Prefill, people: List<Drummer>, me: Me, on.close) {

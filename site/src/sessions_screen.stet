@@ -1,7 +1,7 @@
 // Everything that has been played. The server sends a page at a time.
 import icons { Icon }
 import extra/data_table { FilterOption, Query, column }
-import ../../src/drummers { Drummer }
+import ../../share/roster { Drummer }
 import ../../src/history { SessionRow }
 import ./layout { LogButton, Shell }
 import ./stakes { DrummerName }

@@ -1,9 +1,9 @@
 // Who should pay whom, and the payments that are on their way.
+import ../../share/plan_lines { Line }
 import ../../share/prices { largest_payment }
+import ../../share/roster { Drummer }
 import ../../src/account { Me }
-import ../../src/drummers { Drummer }
-import ../../src/payments { OpenedLine, PaymentRow }
-import ../../src/plan { Line }
+import ../../src/payments { PaymentRow }
 import ./everyone_paid { EveryonePaid }
 import ./payment_form { PaymentDialog, Prefill }
 import ./payment_list { WaitingList }
@@ -68,6 +68,6 @@ fn prefill_of(line: Line) -> Prefill {
     payer_id: line.payer.id,
     payee_id: line.payee.id,
     amount: min(line.amount, largest_payment),
-    line: OpenedLine { payer_id: line.payer.id, payee_id: line.payee.id, earlier: line.earlier },
+    line: line.stamp,
   }
 }

@@ -1,7 +1,8 @@
 // Drummers and their shares. Each drummer has the same color on every screen.
 import extra/data_table { column }
 import ../../share/prices { Currency }
-import ../../src/drummers { Drummer, Stake }
+import ../../share/roster { Drummer }
+import ../../src/drummers { Stake }
 import ./wording { hours, money, percent }
 
 // style.css has a class for each color, from color-0 on.

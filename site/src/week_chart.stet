@@ -1,7 +1,7 @@
 // The hours played in each recent week, by drummer. Weeks begin on Monday, in the device's zone.
 import locale
 import time
-import ../../src/drummers { Drummer }
+import ../../share/roster { Drummer }
 import ../../src/history { Playing }
 import ./stakes { DrummerName, color_of }
 import ./wording { hours, percent }

@@ -1,10 +1,11 @@
 // Compares what the server shows with what the model says.
 import extra/data_table { Query }
+import ../../share/plan_lines { dues_in }
 import ../balances
 import ../charges
 import ../corrections { NetChange }
 import ../drummers { Stake }
-import ../helpers { dues_of }
+import ../helpers
 import ../kit
 import ../paid_shares
 import ../payments
@@ -143,8 +144,7 @@ fn check_plan(trial: Trial, viewer: Name) {
       (trial.user_id(payer), trial.user_id(payee), cents, may_record)
     })
 
-  dues = dues_of(trial.client(viewer)).map(due => copy due.payment)
-  expect dues.map(it => (copy it.payer_id, copy it.payee_id, it.amount.units))
+  expect dues_in(shown).map(it => (copy it.stamp.payer_id, copy it.stamp.payee_id, it.amount.units))
     == trial.model.lines_to_record()
       .filter(_ => viewer is :keeper)
       .map(((payer, payee, cents)) => (trial.user_id(payer), trial.user_id(payee), cents))

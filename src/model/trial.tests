@@ -1,13 +1,14 @@
 // Takes each step on the server and in the model, which says whether it has to be refused.
 import calls { Edit, Seen }
 import server/scenarios { TestClient, kill, start }
+import ../../share/plan_lines { Due, LineStamp, dues_in }
 import ../cancellations
-import ../helpers { dues_of, february, id_of, reporting }
+import ../helpers { february, id_of, reporting }
 import ../kit { Details }
 import ../marks
 import ../paid_shares
-import ../payments { NewPayment, OpenedLine }
-import ../plan { Due }
+import ../payments { NewPayment }
+import ../plan
 import ../replacements { Replacement }
 import ../reports { Break }
 import ../rows { StepKind }
@@ -51,7 +52,7 @@ pub data Trial {
   user_ids: List<Text>,
   spot_ids: List<Text>,
   shown_dues: List<Due> = [],
-  opened_line: OpenedLine? = none,
+  opened_line: LineStamp? = none,
   model: Model = Model {},
 }
 
@@ -281,12 +282,7 @@ fn Trial.pay(edit self, payer: Name, payee: Name, cost: Cost, by: Name, form: Li
 fn Trial.open_line(edit self, which: u8) {
   at = pick(which, @model.plan().size) else return
   ((payer, payee, _), line) = (@model.plan()[at], @client(:keeper).send(Server.plan.lines())[at])
-  @opened_line = OpenedLine {
-    payer_id: line.payer.id,
-    payee_id: line.payee.id,
-    earlier: line.earlier,
-  }
-
+  @opened_line = line.stamp
   @model.line_form = LineForm { payer, payee, payment_count: @model.payments.size }
 }
 
@@ -311,7 +307,7 @@ fn Trial.decide(edit self, which: u8, kind: StepKind, by: Name) {
 }
 
 fn Trial.open_question(edit self) {
-  @shown_dues = dues_of(@client(:keeper))
+  @shown_dues = dues_in(@client(:keeper).send(Server.plan.lines()))
   @model.question = Question {
     lines: @model.lines_to_record(),
     payment_count: @model.payments.size,
