@@ -1,11 +1,11 @@
 // Rooms as earlier releases saved them. This one can't make such rows, so test/earlier has each
 // room's data folder, from a scene of its release.
-import server/scenarios { TestClient }
+import server/scenarios { TestClient, stored_rows }
 import ./account { signed_in }
 import ./charges
-import ./helpers { billed }
-import ./main { play_on_data }
-import ./rooms { BilledRoom }
+import ./helpers { balances_of, billed, id_of }
+import ./main { play, play_on_data }
+import ./rooms { BilledRoom, billed_room }
 
 const billed_files = embed "../test/earlier/billed_room/"
 const canceled_files = embed "../test/earlier/canceled_room/"
@@ -89,5 +89,37 @@ test "the rooms that the earlier release saved still open" with scenarios {
   play_owing_room(room => {
     expect billed(room.cy, room.crash_charge) == "bo 60 40.00, ann 60 39.99, Keeper 30 20.00"
     expect billed(room.cy, room.snare_charge) == "bo 60 6.67, ann 60 6.67, Keeper 60 6.66"
+  })
+}
+
+// These are calls as that release's page sent them. If a line with `earlier` were read as no line,
+// its form would lose its check, and the same cash could count twice.
+test "a tab that was left open from before the calls were renamed is refused, and never misread"
+    with scenarios {
+  play(() => {
+    room = billed_room()
+    people = "\"payer_id\":\"{id_of(room.ann)}\",\"payee_id\":\"{id_of(room.keeper)}\""
+    payment = "\{{people},\"amount\":192.00}"
+    old_calls: List<(Text, Text)> = [
+      (
+        "payments/record?stet-names=1858ee.329a14.9691a5.f325dc.fd3240",
+        "\{\"entered\":{payment},\"line\":\{{people},\"earlier\":0}}",
+      ),
+      (
+        "whole_plan/record?stet-names=329a14.71c61c.e08ebf.f325dc",
+        "\{\"agreed\":[\{\"payment\":{payment},\"will_wait\":false,\"earlier\":0}]}",
+      ),
+      ("corrections/cancel?stet-names=329a14.f325dc", "\{\"id\":\"{room.crash_charge}\"}"),
+      (
+        "reports/add?stet-names=329a14.f325dc",
+        "\{\"id\":\"{room.ride}\",\"piece_id\":\"{room.ride_charge}\",\"damage\":\"\"}",
+      ),
+    ]
+    before = balances_of(room.ann)
+    for (address, body) in old_calls {
+      expect room.keeper.post("/_calls/{address}", body).contains("out of date")
+    }
+
+    expect balances_of(room.ann) == before and stored_rows("reports").is_empty()
   })
 }
