@@ -101,13 +101,13 @@ spec fn has_true_stamp(line: Line, db: State) -> Bool {
     and is_current(db, line.stamp)
 }
 
-spec fn has_true_fate(line: Line, db: State) -> Bool {
-  is_waiting = db.has_waiting_payment(line.payer.id, line.payee.id)
-  match line.fate {
+spec fn is_fate_of(fate: Fate?, stamp: LineStamp, owed: Money, db: State) -> Bool {
+  is_waiting = db.has_waiting_payment(stamp.payer_id, stamp.payee_id)
+  match fate {
     none => true
     some(:already_waiting) => is_waiting
-    some(:too_large) => line.amount.units > 10_000_000
-    some(:recorded(due)) => not is_waiting and due.stamp == line.stamp and due.amount == line.amount
+    some(:too_large) => owed.units > 10_000_000
+    some(:recorded(due)) => not is_waiting and due.stamp == stamp and due.amount == owed
   }
 }
 
@@ -125,7 +125,7 @@ export query lines(user: User, db: State) -> List<Line> {
   }
 
   claim succeeds and is_in_order(debts_in(result))
-  claim succeeds and every line in result { has_true_fate(line, db) }
+  claim succeeds and every line in result { is_fate_of(line.fate, line.stamp, line.amount, db) }
   claim succeeds and every line in result { has_true_stamp(line, db) }
 
   settle(balances.everyone(user, db)).map(debt => line_for(user, db, debt))
@@ -148,6 +148,7 @@ fn line_for(user: User, db: State, debt: Debt) -> Line {
 
 fn fate_of(user: User, db: State, stamp: LineStamp, owed: Money) -> Fate? {
   proved require owed > 0
+  claim is_fate_of(result, stamp, owed, db)
 
   if not access.may_record_whole_plan(user.role) { return none }
   LineStamp { payer_id, payee_id, .. } = stamp
